@@ -2,6 +2,9 @@
 //
 // A matrix is cut into strips of 16 columns, and each strip is stored row by row. A kernel runs
 // down one strip through consecutive memory, and keeps its running totals in registers.
+part root
+
+import math
 
 // Four AVX2 vectors, so that a running total has four independent chains of additions.
 const lanes = 16
@@ -37,6 +40,15 @@ pub inline fn Matrix.set(edit self, row: Size, column: Size, value: F64) {
   require column < @width
 
   @strips[column / lanes][row][column % lanes] = value
+}
+
+// One entry of a sparse vector.
+pub data Term { index: Size, weight: F64 }
+
+pub inline fn Matrix.row_dot(self, row: Size, terms: [Term]) -> F64 {
+  var sum = 0.0
+  for term in terms { sum += term.weight * @at(row, term.index) }
+  sum
 }
 
 pub fn Matrix.transposed(self) -> Matrix {

@@ -1,5 +1,5 @@
 import random
-import ./plain_matrix { Side, expect_near, random_matrix, upper_triangle }
+import ./plain_matrix { Side, expect_near, random_matrix, random_terms, squared, upper_triangle }
 
 test "a product matches the plain one" (seed: u64, height: Side, inner: Side, width: Side) {
   var rng = random.new(seed)
@@ -15,4 +15,71 @@ test "a triangular product overwrites what was there" (seed: u64, size: Side) {
   var product = random_matrix(edit rng, size, size)
   Multiplier(right).apply(left, :upper_triangular, edit product)
   expect_near(product, plain_matrix.product(left, right), 1e-13)
+}
+
+fn random_root(edit rng: random.Rng, size: Size) -> Root {
+  Root { upper: upper_triangle(random_matrix(edit rng, size, size)) }
+}
+
+test "absorbing rows adds their covariance" (seed: u64, size: Side, height: Side) {
+  var rng = random.new(seed)
+  var root = random_root(edit rng, size), rows = random_matrix(edit rng, height, size)
+  expected = squared(root.upper).plus(squared(rows))
+  root.absorb(edit rows)
+  expect_near(squared(root.upper), expected, 1e-12)
+  expect_near(root.upper, upper_triangle(root.upper), 0.0)
+}
+
+test "a column that's near underflow doesn't distort the others" {
+  tiny = F64.from_decimal(3, -each(130..170))
+  var root = Root.zeros(2)
+  var rows = Matrix.filled_by(2, 2, (row, column) => if column == 0 { tiny } else { F64(row + 3) })
+  root.absorb(edit rows)
+  expect root.variance([Term { index: 1, weight: 1.0 }]).is_near(25.0, 1e-13)
+}
+
+test "a measurement matches the textbook's update" (seed: u64, size: Side) {
+  var rng = random.new(seed)
+  var root = random_root(edit rng, size)
+  terms = random_terms(edit rng, size)
+  sigma = 0.1 + rng.float()
+  seen = plain_matrix.row_of(terms, size)
+  before = squared(root.upper)
+  expected_gain = plain_matrix.kalman_gain(before, seen, sigma)
+  learned = plain_matrix.product(expected_gain, plain_matrix.product(seen, before))
+
+  gain = root.observe(terms, sigma)
+  expect_near(Matrix.filled_by(gain.size, 1, (row, _) => gain[row]), expected_gain, 1e-11)
+  expect_near(squared(root.upper).plus(learned), before, 1e-11)
+  expect_near(root.upper, upper_triangle(root.upper), 0.0)
+}
+
+test "no measurement increases any variance, however badly it's scaled" (seed: u64, size: Side) {
+  var rng = random.new(seed)
+  scales = List.filled_by(size, _ => F64.from_decimal(1, rng.between(-20, 20)))
+  var root = Root { upper: random_root(edit rng, size).upper.times(Root.diagonal(scales).upper) }
+  for _ in 0..5 {
+    sums = List.filled_by(size, _ => random_terms(edit rng, size))
+      + List.filled_by(size, index => List.filled(1, Term { index, weight: 1.0 }))
+    before = root
+    _ = root.observe(random_terms(edit rng, size), F64.from_decimal(1, rng.between(-30, 30)))
+    for terms in sums {
+      // Rounding is relative to the terms, since their sum may cancel.
+      rounding = 1e-13 * math.sum_of(terms, term => before.variance([term]).sqrt())
+      expect root.variance(terms).sqrt() <= before.variance(terms).sqrt() + rounding
+    }
+  }
+}
+
+test "a precise fix on a vague position leaves the fix's own error" {
+  position = [Term { index: 0, weight: 1.0 }]
+  var root = Root.diagonal([1e9])
+  _ = root.observe(position, 1e-3)
+  expect root.variance(position).is_near(1e-6, 1e-20)
+}
+
+test "an overflow doesn't look like perfect knowledge" {
+  var root = Root.diagonal([1e150])
+  _ = root.observe([Term { index: 0, weight: 1e10 }], 1.0)
+  expect root.variance([Term { index: 0, weight: 1.0 }]).is_nan()
 }

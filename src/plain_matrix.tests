@@ -1,6 +1,6 @@
 // Slow and obvious matrix arithmetic, which the vector kernels are tested against.
 import random
-import ./matrix { Matrix }
+import ./matrix { Matrix, Term }
 
 // Sizes on both sides of one strip and of two.
 pub type Side = Int where 1 <= it <= 35
@@ -34,4 +34,23 @@ pub fn expect_near(actual: Matrix, expected: Matrix, tolerance: F64) {
       expect actual.at(row, column).is_near(expected.at(row, column), tolerance)
     }
   }
+}
+
+// The covariance that these rows are a factor of.
+pub fn squared(rows: Matrix) -> Matrix { product(rows.transposed(), rows) }
+
+pub fn row_of(terms: [Term], width: Size) -> Matrix {
+  var row = Matrix.zeros(1, width)
+  for term in terms { row.set(0, term.index, row.at(0, term.index) + term.weight) }
+  row
+}
+
+// The textbook's gain, Phᵀ / (hPhᵀ + σ²), as a column.
+pub fn kalman_gain(covariance: Matrix, seen: Matrix, sigma: F64) -> Matrix {
+  cross = product(covariance, seen.transposed())
+  cross.scaled(1.0 / (product(seen, cross).at(0, 0) + sigma * sigma))
+}
+
+pub fn random_terms(edit rng: random.Rng, size: Size) -> List<Term> {
+  List.filled_by(1 + rng.below(3), _ => Term { index: rng.below(size), weight: rng.normal() })
 }
