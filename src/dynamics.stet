@@ -1,0 +1,82 @@
+// Turns continuous dynamics into their effect over one step.
+//
+// The errors are a row x, and dx/dt = x·rates, so `rates.at(from, to)` is how fast one drives
+// another. Both functions solve a short interval, and double it until it's as long as the step.
+import ./matrix { Matrix, Root }
+
+// With a norm of at most a half, the first term that's left out is below 1e-22.
+const max_short_norm = 0.5
+const series_terms = 18
+
+// The 8-point Gauss-Legendre rule on -1..1. Each node also has a mirror image.
+type Node { offset: F64, weight: F64 }
+
+const nodes = [
+  Node { offset: 0.1834346424956498, weight: 0.362683783378362 },
+  Node { offset: 0.525532409916329, weight: 0.31370664587788727 },
+  Node { offset: 0.7966664774136267, weight: 0.22238103445337448 },
+  Node { offset: 0.9602898564975363, weight: 0.10122853629037626 },
+]
+
+// Returns exp(rates·seconds), which carries the errors forward by that time.
+pub fn transition(rates: Matrix, seconds: F64) -> Matrix {
+  doublings = doublings_for(rates, seconds)
+  var change = short_change(rates, seconds.ldexp(-doublings))
+  for _ in 0..doublings { change = doubled(change) }
+
+  plus_identity(change)
+}
+
+// Returns the covariance that builds up in that time, if each row of `inputs` is driven by its own
+// white noise of unit density. That's the integral of MᵀM, where M = inputs·exp(rates·t).
+pub fn accumulated_noise(rates: Matrix, inputs: Matrix, seconds: F64) -> Root {
+  doublings = doublings_for(rates, seconds)
+  short = seconds.ldexp(-doublings)
+  var noise = Root.zeros(rates.width)
+  for node in nodes {
+    for offset in [-node.offset, node.offset] {
+      carried = inputs.times(transition(rates, short * (1.0 + offset) / 2.0))
+      var rows = carried.scaled((node.weight * short / 2.0).sqrt())
+      noise.absorb(edit rows)
+    }
+  }
+
+  var change = short_change(rates, short)
+  for _ in 0..doublings {
+    var first_half = noise.upper.times(plus_identity(change))
+    noise.absorb(edit first_half)
+    change = doubled(change)
+  }
+
+  noise
+}
+
+fn doublings_for(rates: Matrix, seconds: F64) -> Int {
+  var norm = 0.0
+  for row in 0..rates.height {
+    var sum = 0.0
+    for column in 0..rates.width { sum += rates.at(row, column).abs() }
+    norm = max(norm, sum * seconds)
+  }
+
+  if not norm.is_finite() { panic("a study's rates are far from overflow") }
+  var doublings = 0
+  while norm.ldexp(-doublings) > max_short_norm { doublings += 1 }
+  doublings
+}
+
+// Returns exp(rates·seconds) - I. Leaving out the identity keeps the digits of a slow drift when a
+// fast one forces a very short interval.
+fn short_change(rates: Matrix, seconds: F64) -> Matrix {
+  var change = Matrix.zeros(rates.height, rates.width)
+  for term in reverse 1..series_terms + 1 {
+    change = plus_identity(change).times(rates).scaled(seconds / F64(term))
+  }
+
+  change
+}
+
+// (I + C)² - I
+fn doubled(change: Matrix) -> Matrix { change.scaled(2.0).plus(change.times(change)) }
+
+fn plus_identity(change: Matrix) -> Matrix { change.plus(Matrix.identity(change.width)) }
