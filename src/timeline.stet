@@ -1,0 +1,98 @@
+// When each signal gives a fix, and when outages block them. Times here are counted in steps.
+
+// A line of the schedule: a fix at `first`, and every `period` steps after it, as far as `last`.
+pub data Fixes { signal: Size, first: Size, period: Period, last: Size }
+
+pub type Period = Size where it >= 1
+
+// It blocks a fix at `start`, but not one at `end`.
+pub data Outage { start: Size, end: Size }
+
+pub spec fn Fixes.has(self, signal: Int, step: Int) -> Bool {
+  @signal == signal and @first <= step <= @last and (step - @first) % @period == 0
+}
+
+// The schedule, with a table that answers for any step at once, however many lines it has.
+pub type Schedule {
+  pub readonly steps: Size,
+  pub readonly fixes: List<Fixes>,
+  by_signal: List<List<Bool>>,
+}
+  claim every signal, marks in @by_signal {
+    marks.size == @steps and every step, mark in marks {
+      mark == any line in @fixes { line.has(signal, step) }
+    }
+  }
+
+pub fn Schedule.new(steps: Size, signals: Size, fixes: [Fixes]) -> Schedule {
+  claim result.steps == steps and result.fixes == fixes
+
+  Schedule {
+    steps,
+    fixes,
+    by_signal: List.filled_by(signals, signal => marks_for(signal, steps, fixes)),
+  }
+}
+
+fn marks_for(signal: Size, steps: Size, fixes: [Fixes]) -> List<Bool> {
+  claim result.size == steps
+  claim every step, mark in result {
+    mark == any line in fixes { line.has(signal, step) }
+  }
+
+  var marks = List.filled(steps, false)
+  for done, line in fixes {
+    invariant marks.size == steps
+    invariant every step, mark in marks {
+      mark == any earlier in fixes[..done] { earlier.has(signal, step) }
+    }
+
+    if line.signal == signal { line.mark(edit marks) }
+  }
+
+  marks
+}
+
+fn Fixes.mark(self, edit marks: [Bool]) {
+  claim every step, mark in marks { mark == ((old marks)[step] or @has(@signal, step)) }
+
+  for step in @first..min(@last + 1, marks.size) {
+    invariant every at, mark in marks {
+      mark == ((old marks)[at] or (at < step and @has(@signal, at)))
+    }
+
+    if (step - @first) % @period == 0 { marks[step] = true }
+  }
+}
+
+// A fix is due if some line schedules it, and no outage covers it.
+pub spec fn is_due(schedule: Schedule, outages: [Outage], signal: Int, step: Int) -> Bool {
+  (any line in schedule.fixes { line.has(signal, step) })
+    and not any outage in outages { outage.start <= step < outage.end }
+}
+
+// Given the signal that each measurement needs, returns the measurements to apply at this step.
+pub fn Schedule.due(self, outages: [Outage], signals: [Size], step: Size) -> List<Size> {
+  claim every index, signal in signals {
+    result.count(listed => listed == index)
+      == if is_due(self, outages, signal, step) { 1 } else { 0 }
+  }
+
+  claim every outage in outages {
+    if outage.start <= step < outage.end { result.is_empty() }
+  }
+
+  var due = List<Size>()
+  if outages.any(outage => outage.start <= step < outage.end) { return due }
+  for index, signal in signals {
+    invariant every listed in due { listed < index }
+    invariant every done in 0..index {
+      due.count(listed => listed == done)
+        == if is_due(self, outages, signals[done], step) { 1 } else { 0 }
+    }
+
+    if @by_signal[signal][step] { due.push(index) }
+  }
+
+  due
+}
