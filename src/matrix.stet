@@ -51,6 +51,12 @@ pub inline fn Matrix.row_dot(self, row: Size, terms: [Term]) -> F64 {
   sum
 }
 
+pub fn Matrix.add_to_row(edit self, row: Size, terms: [Term], factor: F64) {
+  for term in terms {
+    @set(row, term.index, @at(row, term.index) + factor * term.weight)
+  }
+}
+
 pub fn Matrix.transposed(self) -> Matrix {
   Matrix.filled_by(@width, @height, (row, column) => @at(column, row))
 }

@@ -57,7 +57,9 @@ test "a measurement matches the textbook's update" (seed: u64, size: Side) {
 test "no measurement increases any variance, however badly it's scaled" (seed: u64, size: Side) {
   var rng = random.new(seed)
   scales = List.filled_by(size, _ => F64.from_decimal(1, rng.between(-20, 20)))
-  var root = Root { upper: random_root(edit rng, size).upper.times(Root.diagonal(scales).upper) }
+  unscaled = random_root(edit rng, size).upper
+  upper = Matrix.filled_by(size, size, (row, column) => unscaled.at(row, column) * scales[column])
+  var root = Root { upper }
   for _ in 0..5 {
     sums = List.filled_by(size, _ => random_terms(edit rng, size))
       + List.filled_by(size, index => List.filled(1, Term { index, weight: 1.0 }))
@@ -73,13 +75,13 @@ test "no measurement increases any variance, however badly it's scaled" (seed: u
 
 test "a precise fix on a vague position leaves the fix's own error" {
   position = [Term { index: 0, weight: 1.0 }]
-  var root = Root.diagonal([1e9])
+  var root = Root { upper: Matrix.identity(1).scaled(1e9) }
   _ = root.observe(position, 1e-3)
   expect root.variance(position).is_near(1e-6, 1e-20)
 }
 
 test "an overflow doesn't look like perfect knowledge" {
-  var root = Root.diagonal([1e150])
+  var root = Root { upper: Matrix.identity(1).scaled(1e150) }
   _ = root.observe([Term { index: 0, weight: 1e10 }], 1.0)
   expect root.variance([Term { index: 0, weight: 1.0 }]).is_nan()
 }

@@ -11,11 +11,11 @@ const negligible_variance = 1e-280
 
 pub fn Root.zeros(size: Size) -> Root { Root { upper: Matrix.zeros(size, size) } }
 
-// The covariance of independent errors with these standard deviations.
-pub fn Root.diagonal(sigmas: [F64]) -> Root {
-  var root = Root.zeros(sigmas.size)
-  for index, sigma in sigmas { root.upper.set(index, index, sigma) }
-  root
+// Unlike an assignment, this reuses the memory.
+pub fn Root.copy_from(edit self, other: Root) {
+  require other.upper.width == @upper.width
+
+  for index, edit strip in @upper.strips { strip.copy_from(other.upper.strips[index]) }
 }
 
 // The variance of a weighted sum of the errors.

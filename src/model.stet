@@ -1,0 +1,29 @@
+// The linear error model of a vehicle with one set of sensors. States are known by their indexes.
+import ./matrix { Matrix, Term }
+
+pub data Model {
+  sources: List<Source>,
+  rates: Matrix,         // `rates.at(from, to)` is how fast one state drives another, per second.
+  initial: List<Input>,  // Each is scaled by a random constant with a variance of 1.
+  noises: List<Input>,   // Each is driven by white noise with a density of 1.
+  measurements: List<Measurement>,
+  outputs: List<Term>,  // The accuracy is the root sum square of these.
+}
+
+// A line of the error budget. The vehicle's own states have no sensor.
+pub data Source { sensor: Text?, name: Text }
+
+// How one independent random cause enters the states.
+pub data Input { source: Size, terms: List<Term> }
+
+// One number that a sensor measures at each fix of its signal.
+pub data Measurement { source: Size, signal: Size, terms: List<Term>, sigma: F64 }
+
+pub fn Model.size(self) -> Size { @rates.width }
+
+// Returns a matrix with a row for each input.
+pub fn Model.rows(self, inputs: [Input]) -> Matrix {
+  var rows = Matrix.zeros(inputs.size, @size())
+  for row, input in inputs { rows.add_to_row(row, input.terms, 1.0) }
+  rows
+}

@@ -1,0 +1,154 @@
+// A textbook filter to test against, and random flights to try it on. It keeps a whole covariance
+// for each source, integrates by Runge-Kutta, and uses none of the kernels or the schedule's table.
+import random
+import ./matrix { Matrix, Term }
+import ./model { Input, Measurement, Model, Source }
+import ./plain_matrix { product, random_terms, row_of, squared }
+import ./timeline { Fixes, Outage, Schedule }
+
+pub const step_seconds = 0.05
+
+pub data Case { model: Model, steps: Size, fixes: List<Fixes>, outages: List<Outage> }
+
+pub fn Case.schedule(self) -> Schedule { Schedule(@steps, 2, @fixes) }
+
+pub fn random_case(edit rng: random.Rng, size: Size, steps: Size) -> Case {
+  model = Model {
+    sources: List.filled_by(3, index => Source { sensor: none, name: "source {index}" }),
+    rates: plain_matrix.random_matrix(edit rng, size, size),
+    initial: random_inputs(edit rng, size),
+    noises: random_inputs(edit rng, size),
+    measurements: List.filled_by(rng.below(4), _ => random_measurement(edit rng, size)),
+    outputs: random_terms(edit rng, size),
+  }
+
+  fixes = List.filled_by(rng.below(5), _ => Fixes {
+    signal: rng.below(2),
+    first: rng.below(steps / 2),
+    period: 1 + rng.below(3),
+    last: steps / 2 + rng.below(steps / 2),
+  })
+
+  outages = List.filled_by(rng.below(3), _ => {
+    start = rng.below(steps)
+    Outage { start, end: start + rng.below(4) }
+  })
+
+  Case { model, steps, fixes, outages }
+}
+
+fn random_inputs(edit rng: random.Rng, size: Size) -> List<Input> {
+  List.filled_by(rng.below(size + 3), _ => Input {
+    source: rng.below(3),
+    terms: random_terms(edit rng, size),
+  })
+}
+
+pub fn random_measurement(edit rng: random.Rng, size: Size) -> Measurement {
+  terms = random_terms(edit rng, size)
+  Measurement { source: rng.below(3), signal: rng.below(2), terms, sigma: 0.1 + rng.float() }
+}
+
+// One state that starts at zero and walks by a variance of 1 each second, with a fix of `sigma`.
+pub fn random_walk(sigma: F64) -> Model {
+  terms: List<Term> = [Term { index: 0, weight: 1.0 }]
+  Model {
+    sources: [Source { sensor: none, name: "walk" }, Source { sensor: none, name: "fix" }],
+    rates: Matrix.zeros(1, 1),
+    initial: [],
+    noises: [Input { source: 0, terms }],
+    measurements: [Measurement { source: 1, signal: 0, terms, sigma }],
+    outputs: terms,
+  }
+}
+
+// Each source's part of the outputs' variance, before a step's fixes and after them.
+pub data Variances { before: List<F64>, after: List<F64> }
+
+pub fn fly(case: Case) -> List<Variances> {
+  model = case.model
+  noises = by_source(model, model.noises)
+  var parts = by_source(model, model.initial), history = List<Variances>()
+  for step in 0..case.steps {
+    before = parts.map(part => output_variance(model, part))
+    for measurement in model.measurements {
+      if has_fix(case, measurement.signal, step) { measure(edit parts, measurement) }
+    }
+
+    history.push(Variances { before, after: parts.map(part => output_variance(model, part)) })
+    for source, edit part in parts { part = drifted(part, model.rates, noises[source]) }
+  }
+
+  history
+}
+
+fn has_fix(case: Case, signal: Size, step: Size) -> Bool {
+  for outage in case.outages {
+    for blocked in outage.start..outage.end {
+      if blocked == step { return false }
+    }
+  }
+
+  for line in case.fixes {
+    var time = line.first
+    while time <= line.last {
+      if time == step and line.signal == signal { return true }
+      time += line.period
+    }
+  }
+
+  false
+}
+
+fn by_source(model: Model, inputs: [Input]) -> List<Matrix> {
+  size = model.rates.width
+  var parts = List.filled(model.sources.size, Matrix.zeros(size, size))
+  for input in inputs {
+    parts[input.source] = parts[input.source].plus(squared(row_of(input.terms, size)))
+  }
+
+  parts
+}
+
+fn output_variance(model: Model, covariance: Matrix) -> F64 {
+  var sum = 0.0
+  for term in model.outputs {
+    sum += term.weight.powi(2) * covariance.at(term.index, term.index)
+  }
+
+  sum
+}
+
+// Joseph's form, with the gain that's best for the sum of the parts.
+fn measure(edit parts: [Matrix], measurement: Measurement) {
+  size = parts[0].width
+  var total = Matrix.zeros(size, size)
+  for part in parts { total = total.plus(part) }
+
+  seen = row_of(measurement.terms, size)
+  gain = plain_matrix.kalman_gain(total, seen, measurement.sigma)
+  kept = Matrix.identity(size).plus(product(gain, seen).scaled(-1.0))
+  for edit part in parts { part = product(product(kept, part), kept.transposed()) }
+
+  noise = squared(gain.transposed().scaled(measurement.sigma))
+  parts[measurement.source] = parts[measurement.source].plus(noise)
+}
+
+fn drifted(take start: Matrix, rates: Matrix, noise: Matrix) -> Matrix {
+  h = step_seconds / 4.0
+  var covariance = start
+  for _ in 0..4 {
+    a = slope(covariance, rates, noise)
+    b = slope(covariance.plus(a.scaled(h / 2.0)), rates, noise)
+    c = slope(covariance.plus(b.scaled(h / 2.0)), rates, noise)
+    d = slope(covariance.plus(c.scaled(h)), rates, noise)
+    covariance = covariance.plus(a.plus(d).plus(b.plus(c).scaled(2.0)).scaled(h / 6.0))
+  }
+
+  covariance
+}
+
+fn slope(covariance: Matrix, rates: Matrix, noise: Matrix) -> Matrix {
+  half = product(covariance, rates)
+  half.plus(half.transposed()).plus(noise)
+}
