@@ -1,0 +1,207 @@
+// Reads a study: checks its names, turns its times into steps, and builds each set's model.
+import json
+import ./matrix { Matrix, Term }
+import ./model { Input, Measurement, Model, Source }
+import ./study_file {
+  Cost, Interval, Limit, Seconds, Sensor, SensorSet, State, StudyFile, Time, Weights,
+}
+import ./timeline { Fixes, Outage, Schedule }
+
+pub data Study {
+  step: Interval,
+  limit: Limit,
+  schedule: Schedule,
+  outages: List<Outage>,
+  candidates: List<Candidate>,
+}
+
+pub data Candidate { name: Text, cost: Cost, model: Model }
+
+pub data Invalid { message: Text }
+
+pub fn read(text: Str) -> Study {
+  file = json.decode_strict<StudyFile>(text) catch e { fail Invalid { message: "{e}" } }
+  check_distinct(file.sensors.map(sensor => sensor.name), "sensors")
+  check_distinct(file.sets.map(set => set.name), "sets")
+  check_distinct(file.states.map(state => state.name), "states")
+  check_distinct(file.limit.states, "limit")
+  signals = Set.of(file.fixes.map(line => line.signal)).keys()
+
+  // A mistake in a sensor is reported even if no set has it.
+  for sensor in file.sensors { _ = build_model(file, [sensor], signals) }
+
+  Study {
+    step: file.step,
+    limit: file.limit,
+    schedule: build_schedule(file, signals),
+    outages: file.outages.map(line => Outage {
+      start: to_steps(line.start, file.step, "outages"),
+      end: to_steps(line.end, file.step, "outages"),
+    }),
+    candidates: file.sets.map(set => build_candidate(file, set, signals)),
+  }
+}
+
+pub fn Study.seconds(self, steps: Size) -> Text { seconds_text(@step * steps) }
+
+fn seconds_text(time: Seconds) -> Text { time.text().without_trailing_zeros() }
+
+// A flight's history has an entry for each step, and no list can be longer than this.
+const max_steps = (1 << 48) - 1
+
+fn to_steps(time: Time, step: Interval, place: Str) -> Size {
+  // No time is moved to fit the steps.
+  claim if succeeds { result * step.units == time.units }
+
+  if time.units % step.units != 0 {
+    fail Invalid {
+      message: "{place}: {seconds_text(time)} s isn't a whole number of {seconds_text(step)} s steps",
+    }
+  }
+
+  steps = time.units / step.units
+  if steps > max_steps {
+    fail Invalid { message: "{place}: {seconds_text(time)} s is too many steps" }
+  }
+
+  steps
+}
+
+fn check_distinct(names: [Text], place: Str) {
+  var seen = Set<Text>()
+  for name in names {
+    if seen.has(name) {
+      fail Invalid { message: "{place}: the name \"{name}\" is used twice" }
+    }
+
+    seen.add(name)
+  }
+}
+
+fn build_schedule(file: StudyFile, signals: [Text]) -> Schedule {
+  for signal in signals {
+    if not file.sensors.any(
+      sensor => sensor.measurements.any(reading => reading.signal == signal)
+    ) {
+      fail Invalid { message: "fixes: no sensor measures the signal \"{signal}\"" }
+    }
+  }
+
+  last_step = to_steps(file.duration, file.step, "duration")
+  fixes = file.fixes.map(line => {
+    signal = signals.find(line.signal) else panic("the signals were taken from these lines")
+    first = to_steps(line.start, file.step, "fixes")
+    period = line.period else return Fixes { signal, first, period: 1, last: first }
+    last = to_steps(line.end else file.duration, file.step, "fixes")
+    Fixes { signal, first, period: to_steps(period, file.step, "fixes"), last }
+  })
+
+  Schedule(last_step + 1, signals.size, fixes)
+}
+
+fn build_candidate(file: StudyFile, set: SensorSet, signals: [Text]) -> Candidate {
+  place = "set \"{set.name}\""
+  check_distinct(set.sensors, place)
+  var sensors = List<Sensor>(), cost: Cost = 0
+  for name in set.sensors {
+    sensor = file.sensors.first_where(listed => listed.name == name)
+      else fail Invalid { message: "{place}: there's no sensor \"{name}\"" }
+    cost = cost.checked_add(sensor.cost)
+      else fail Invalid { message: "{place}: its cost is too large" }
+    sensors.push(sensor)
+  }
+
+  Candidate { name: set.name, cost, model: build_model(file, sensors, signals) }
+}
+
+// The states that the vehicle, or one sensor, may name, with their indexes in the model.
+type Scope { sensor: Text?, states: Map<Text, Size> }
+
+fn Scope.place(self) -> Text {
+  if @sensor is some(name) { "sensor \"{name}\"" } else { "the vehicle" }
+}
+
+fn Scope.term(self, name: Str, weight: F64) -> Term {
+  index = @states.get(name) else fail Invalid { message: "{@place()} has no state \"{name}\"" }
+  Term { index, weight }
+}
+
+fn Scope.terms(self, weights: Weights, factor: F64) -> List<Term> {
+  weights.map((name, weight) => @term(name, factor * weight))
+}
+
+fn build_model(file: StudyFile, sensors: [Sensor], signals: [Text]) -> Model {
+  // The sensors' errors come before the vehicle's states, which they drive. That makes the
+  // transition nearly triangular, and the kernels skip its zeros.
+  error_count = sensors.sum(sensor => sensor.errors.size)
+  size = error_count + file.states.size
+  var vehicle = Scope { sensor: none, states: Map() }
+  for offset, state in file.states { vehicle.states[state.name] = error_count + offset }
+
+  var model = Model {
+    sources: [],
+    rates: Matrix.zeros(size, size),
+    initial: [],
+    noises: [],
+    measurements: [],
+    outputs: file.limit.states.map(name => vehicle.term(name, file.limit.sigmas)),
+  }
+
+  for state in file.states { add_state(edit model, vehicle, state) }
+  var first_error = 0
+  for sensor in sensors {
+    var scope = Scope { sensor: sensor.name, states: vehicle.states }
+    check_distinct(
+      vehicle.states.keys()
+        + sensor.errors.map(error => error.name)
+        + sensor.noises.map(noise => noise.name)
+        + sensor.measurements.map(reading => reading.name),
+      scope.place(),
+    )
+
+    for offset, error in sensor.errors { scope.states[error.name] = first_error + offset }
+    add_sensor(edit model, scope, sensor, signals)
+    first_error += sensor.errors.size
+  }
+
+  model
+}
+
+fn add_sensor(edit model: Model, scope: Scope, sensor: Sensor, signals: [Text]) {
+  for error in sensor.errors { add_state(edit model, scope, error) }
+  for noise in sensor.noises {
+    source = add_source(edit model, scope, noise.name)
+    model.noises.push(Input { source, terms: scope.terms(noise.drives, noise.density) })
+  }
+
+  for reading in sensor.measurements {
+    signal = signals.find(reading.signal)
+      else fail Invalid { message: "{scope.place()}: no fix has the signal \"{reading.signal}\"" }
+    source = add_source(edit model, scope, reading.name)
+    terms = scope.terms(reading.sees, 1.0)
+    model.measurements.push(Measurement { source, signal, terms, sigma: reading.sigma })
+  }
+}
+
+fn add_state(edit model: Model, scope: Scope, state: State) {
+  source = add_source(edit model, scope, state.name)
+  initial = scope.term(state.name, state.sigma)
+  model.initial.push(Input { source, terms: [initial] })
+  model.rates.add_to_row(initial.index, scope.terms(state.drives, 1.0), 1.0)
+
+  var density: F64 = state.random_walk
+  if state.correlation_time is some(time) {
+    // A Gauss-Markov error decays, and gets just enough noise to keep its sigma steady.
+    model.rates.add_to_row(initial.index, [Term { ..initial, weight: -1.0 / time }], 1.0)
+    density = density.hypot(state.sigma * (2.0 / time).sqrt())
+  }
+
+  if density > 0.0 {
+    model.noises.push(Input { source, terms: [Term { ..initial, weight: density }] })
+  }
+}
+
+fn add_source(edit model: Model, scope: Scope, name: Str) -> Size {
+  model.sources.push(Source { sensor: scope.sensor, name })
+  model.sources.size - 1
+}

@@ -1,0 +1,94 @@
+import ./filter { Filter }
+
+const small_bytes: [u8] = embed "../examples/small.json"
+
+fn read_edited(from: Str, to: Str) -> Study {
+  small = small_bytes.utf8_lossy()
+  expect small.contains(from)
+  read(small.replace(from, to))
+}
+
+fn refusal(from: Str, to: Str) -> Text {
+  _ = read_edited(from, to) catch e { return e.message }
+  "accepted"
+}
+
+test "times become exact steps, and a set costs what its sensors do" {
+  study = read_edited(`"step": 1`, `"step": 0.1`)
+  expect study.schedule.steps == 1001
+  expect study.schedule.fixes == [Fixes { signal: 0, first: 0, period: 10, last: 1000 }]
+  expect study.outages == [Outage { start: 400, end: 700 }]
+  expect study.seconds(3) == "0.3" and study.seconds(1000) == "100"
+  expect study.candidates.map(set => "{set.name} {set.cost}") == ["basic 150.00", "radar 950.00"]
+}
+
+test "a line may be one fix, or have an end" {
+  expect read_edited(`"start": 0, "period": 1`, `"start": 7`).schedule.fixes
+    == [Fixes { signal: 0, first: 7, period: 1, last: 7 }]
+  expect read_edited(`"period": 1`, `"period": 2, "end": 9`).schedule.fixes
+    == [Fixes { signal: 0, first: 0, period: 2, last: 9 }]
+}
+
+// The variance of the basic set's position after 10 s with no fixes.
+fn unaided_variance(study: Study) -> F64 {
+  Filter(study.candidates[0].model, 1.0).fly(Schedule(11, 1, []), [])[10].before.powi(2)
+}
+
+test "each kind of error grows as the textbook says" {
+  start_and_gusts = 9.0 + 10.0
+  constant = 0.25 * 100.0
+  walk = 4.0 * 1000.0 / 3.0
+  markov = 2.0 * 0.25 * 3600.0 * (1.0 / 6.0 + F64(-1.0 / 6.0).expm1())
+  expect unaided_variance(read_edited(`"correlation_time": 60,`, ""))
+    .is_near(start_and_gusts + constant, 1e-10)
+  expect unaided_variance(read_edited(`"correlation_time": 60`, `"random_walk": 2`))
+    .is_near(start_and_gusts + constant + walk, 1e-10)
+  expect unaided_variance(read_edited(`"max"`, `"sigmas": 2, "max"`))
+    .is_near(4.0 * (start_and_gusts + markov), 1e-10)
+}
+
+test "a wrong name is refused" {
+  expect refusal(`["position"]`, `["wind"]`) == `the vehicle has no state "wind"`
+  expect refusal(`"sees": {"position"`, `"sees": {"wind"`)
+    == `sensor "receiver" has no state "wind"`
+  expect refusal(`["doppler",`, `["lidar",`) == `set "radar": there's no sensor "lidar"`
+  expect refusal(`"beacon", "sigma"`, `"gnss", "sigma"`)
+    == `sensor "receiver": no fix has the signal "gnss"`
+  expect refusal(`"fixes": [`, `"fixes": [{"signal": "gnss", "start": 0}, `)
+    == `fixes: no sensor measures the signal "gnss"`
+}
+
+test "a repeated name is refused" {
+  expect refusal(`["doppler",`, `["receiver",`) == `set "radar": the name "receiver" is used twice`
+  expect refusal(`"radar"`, `"basic"`) == `sets: the name "basic" is used twice`
+  expect refusal(`"doppler"`, `"air data"`) == `sensors: the name "air data" is used twice`
+  expect refusal(`"wind"`, `"position"`) == `sensor "air data": the name "position" is used twice`
+  expect refusal(`["position"]`, `["position", "position"]`)
+    == `limit: the name "position" is used twice`
+}
+
+test "a time that doesn't fit the steps is refused" {
+  expect refusal(`"period": 1`, `"period": 1.5`) == "fixes: 1.5 s isn't a whole number of 1 s steps"
+  expect refusal(`"end": 70`, `"end": 70.1`) == "outages: 70.1 s isn't a whole number of 1 s steps"
+  expect refusal("1,\n  \"duration\": 100", `0.000001, "duration": 9000000000000`)
+    == "duration: 9000000000000 s is too many steps"
+}
+
+test "a number that's out of range is refused" {
+  positive = "must be from 1e-50 to 1e50"
+  expect refusal(`"sigma": 4`, `"sigma": 0`) == `"sensors[2].measurements[0].sigma": ` + positive
+  expect refusal(`"max": 9`, `"max": "NaN"`) == `"limit.max": ` + positive
+  expect refusal(`"sigma": 3`, `"sigma": -3`)
+    == `"states[0].sigma": must be 0, or from 1e-50 to 1e50`
+  expect refusal(`"sees": {"position": 1`, `"sees": {"position": 1e200`).ends_with("1e50 in size")
+  expect refusal(`"step": 1`, `"step": 0`) == `"step": must be more than 0`
+  expect refusal(`"cost": 50`, `"cost": -50`) == `"sensors[2].cost": can't be negative`
+  expect refusal(`"cost": 50`, `"cost": 92233720368547758`) == `set "basic": its cost is too large`
+  expect refusal(`"end": 70`, `"end": 39`) == `"outages[0]": ends before it starts`
+  expect refusal(`"period": 1`, `"end": 9`) == `"fixes[0]": has an end, so it needs a period`
+}
+
+test "a misspelled field isn't ignored" {
+  expect refusal(`"outages"`, `"outage"`)
+    == "line 28: outage isn't allowed here. Did you mean outages?"
+}
