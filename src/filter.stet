@@ -24,6 +24,8 @@ pub fn Filter.new(take model: Model, step_seconds: F64) -> Filter {
 // The accuracy just before a step's fixes, and just after them. An overflow makes it infinite.
 pub data Accuracy { before: F64, after: F64 }
 
+pub fn Accuracy.is_within(self, limit: F64) -> Bool { @before <= limit and @after <= limit }
+
 // A measurement that was applied, and its Kalman gain.
 pub data Update { measurement: Size, gain: List<F64> }
 

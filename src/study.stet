@@ -42,6 +42,8 @@ pub fn read(text: Str) -> Study {
   }
 }
 
+pub fn Study.step_seconds(self) -> F64 { F64.from_decimal(@step.units, -Seconds.places) }
+
 pub fn Study.seconds(self, steps: Size) -> Text { seconds_text(@step * steps) }
 
 fn seconds_text(time: Seconds) -> Text { time.text().without_trailing_zeros() }
