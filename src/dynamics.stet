@@ -60,9 +60,8 @@ fn doublings_for(rates: Matrix, seconds: F64) -> Int {
   }
 
   if not norm.is_finite() { panic("a study's rates are far from overflow") }
-  var doublings = 0
-  while norm.ldexp(-doublings) > max_short_norm { doublings += 1 }
-  doublings
+  (_, exponent) = (norm / max_short_norm).frexp()
+  max(exponent, 0)
 }
 
 // Returns exp(rates·seconds) - I. Leaving out the identity keeps the digits of a slow drift when a

@@ -1,0 +1,67 @@
+// These tests run the real main on a simulated machine.
+//
+// The radar set can be worked out by hand. Its variance grows by 1.25² each second, and a fix has a
+// variance of 16, so before each fix it settles at 5.842, the root of p² - 1.5625p - 25.
+import server/scenarios { CommandResult, run_command }
+
+const small_bytes: [u8] = embed "../examples/small.json"
+const small: Text = small_bytes.utf8_lossy()
+
+fn with_tool(scene: fn()) {
+  scenarios.run(main, autostart: false, files: [("small.json", small)], scene)
+}
+
+test "the report picks the cheapest set that passes" with scenarios {
+  with_tool(() => {
+    result = run_command("small.json")
+    expect result.exit_code == 0
+    expect result.stdout.starts_with("""
+      Limit: 9 m (1 sigma of position)
+      set      cost  worst (m)  at (s)  verdict
+      basic  150.00     12.599      70  fails at 60 s
+      radar  950.00     7.2606      70  passes
+
+      Cheapest set that meets the limit: radar
+
+      Accuracy of radar over time
+      up to (s)  best (m)  worst (m)
+              0       2.4          3  ##########
+              5    2.0826      2.706  #########
+      """)
+    expect result.stdout.contains("\n      100    2.0687      2.417  ########\n")
+
+    looser = run_command("-", input: small.replace(`"max": 9`, `"max": 13`))
+    expect looser.stdout.contains("Cheapest set that meets the limit: basic\n")
+  })
+}
+
+test "if no set passes, it exits with 1 and shows the closest" with scenarios {
+  with_tool(() => {
+    result = run_command("-", input: small.replace(`"max": 9`, `"max": 7.26`))
+    expect result.exit_code == 1
+    expect result.stdout.contains("No listed set meets the limit.\n\nAccuracy of radar")
+    expect result.stdout.count("over the limit") == 1
+  })
+}
+
+test "the CSV has every step" with scenarios {
+  with_tool(() => {
+    lines = run_command("small.json --csv --set basic").stdout.lines().map(line => "{line}")
+    expect lines.size == 102
+    expect lines[0] == "seconds,before_fixes,after_fixes"
+    expect lines[1].starts_with("0,3,2.4")
+    expect lines[71].starts_with("70,12.59")
+  })
+}
+
+fn refused(message: Str) -> CommandResult {
+  CommandResult { exit_code: 2, stderr: "navbudget: {message}\n" }
+}
+
+test "a mistake exits with 2" with scenarios {
+  with_tool(() => {
+    expect run_command("missing") == refused(`"missing": no such file or folder`)
+    expect run_command("-", input: "") == refused("must be JSON, but is empty")
+    expect run_command("small.json --set lidar") == refused(`--set: there's no set "lidar"`)
+  })
+}

@@ -1,0 +1,78 @@
+// The sections of the report, as text.
+import printf
+import unicode { format_table }
+import ./comparison { Trial }
+import ./study { Study }
+
+const history_rows = 20
+const bar_width = 30
+
+fn number(value: F64) -> Text {
+  if value.is_finite() { printf.format_double(value, 'g', 5) } else { "overflow" }
+}
+
+fn bar(value: F64, full: F64) -> Text {
+  share = if value >= full { 1.0 } else { value / full }
+  "#".repeat((share * F64(bar_width)).round().to_int_clamped(0, bar_width))
+}
+
+pub fn verdicts(study: Study, trials: [Trial], cheapest: Size?) -> Text {
+  limit = study.limit
+  var rows: List<List<Text>> = [["set", "cost", "worst ({limit.unit})", "at (s)", "verdict"]]
+  for trial in trials {
+    worst = trial.worst_step()
+    verdict = match trial.first_breach(limit.max) {
+      some(step) => "fails at {study.seconds(step)} s"
+      none => "passes"
+    }
+
+    rows.push([
+      trial.name,
+      trial.cost.text(),
+      number(trial.history[worst].before),
+      study.seconds(worst),
+      verdict,
+    ])
+  }
+
+  choice = match cheapest {
+    some(index) => "Cheapest set that meets the limit: {trials[index].name}"
+    none => "No listed set meets the limit."
+  }
+
+  "Limit: {limit.max} {limit.unit} ({limit.sigmas} sigma of {limit.states.join(", ")})\n"
+    + format_table(rows, [:left, :right, :right, :right])
+    + "\n{choice}\n"
+}
+
+// Each row gives the extremes of a stretch of the flight, so that no peak falls between two rows.
+pub fn history(study: Study, trial: Trial) -> Text {
+  limit = study.limit
+  steps = trial.history.size
+  stride = max((steps - 1).ceil_div(history_rows), 1)
+  full = max(trial.history[trial.worst_step()].before, limit.max)
+  var rows: List<List<Text>> = [["up to (s)", "best ({limit.unit})", "worst ({limit.unit})"]]
+  for row in 0..=(steps - 1).ceil_div(stride) {
+    start = max((row - 1) * stride + 1, 0)
+    end = min(row * stride + 1, steps)
+    var best = F64.infinity(), worst = 0.0
+    for accuracy in trial.history[start..end] {
+      best = min(best, accuracy.after)
+      worst = max(worst, accuracy.before)
+    }
+
+    warning = if worst > limit.max { " over the limit" } else { "" }
+    rows.push([study.seconds(end - 1), number(best), number(worst), bar(worst, full) + warning])
+  }
+
+  "Accuracy of {trial.name} over time\n" + format_table(rows, [:right, :right, :right])
+}
+
+pub fn history_csv(study: Study, trial: Trial) -> Text {
+  var csv = "seconds,before_fixes,after_fixes\n"
+  for step, accuracy in trial.history {
+    csv.add("{study.seconds(step)},{accuracy.before},{accuracy.after}\n")
+  }
+
+  csv
+}
