@@ -1,24 +1,28 @@
 import cli
 import io
 import system
+import ./budget
 import ./comparison { Trial }
 import ./report
 import ./study { Invalid, Study }
+import ./study_file { Time }
 
 // Propagates a navigation filter's uncertainty through a flight, and finds the cheapest sensor set
 // that meets a limit. Exits with 0 if some set does, 1 if none does, and 2 for a mistake.
 data Options {
   file: cli.FileOrDash,  // the study, in JSON, or - for standard input
   set: Text?,            // give details of this set, in place of the cheapest that passes
+  at: Time?,             // split the error among its sources at this time, in place of the worst
   csv: Bool,             // print only that set's accuracy at every step, as CSV
 }
 
-Options is cli.Cli { file as "STUDY", set as "--set NAME" }
+Options is cli.Cli { file as "STUDY", set as "--set NAME", at as "--at SECONDS" }
 
 data Outcome { text: Text, has_passing_set: Bool }
 
 fn analyze(plan: Study, options: Options) -> Outcome {
   named = options.set.map(name => find_set(plan, name))
+  budget_step = options.at.map(time => plan.step_at(time, "--at"))
 
   trials = comparison.fly_all(plan)
   cheapest = comparison.cheapest_passing(trials, plan.limit.max)
@@ -28,7 +32,13 @@ fn analyze(plan: Study, options: Options) -> Outcome {
     return Outcome { text: report.history_csv(plan, trial), has_passing_set }
   }
 
-  sections = [report.verdicts(plan, trials, cheapest), report.history(plan, trial)]
+  step = budget_step else trial.worst_step()
+  variances = budget.variances(trial.filter, plan.schedule, plan.outages, step)
+  sections = [
+    report.verdicts(plan, trials, cheapest),
+    report.history(plan, trial),
+    report.budget(plan, trial, step, variances),
+  ]
 
   Outcome { text: sections.join("\n"), has_passing_set }
 }

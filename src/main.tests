@@ -44,6 +44,39 @@ test "if no set passes, it exits with 1 and shows the closest" with scenarios {
   })
 }
 
+test "the budget is for the worst step, or the one that's asked for" with scenarios {
+  with_tool(() => {
+    expect run_command("small.json").stdout.contains("of radar at 70 s, before any fix: 7.2606 m\n")
+
+    // The first fix has a gain of 9/25, which leaves 16/25 of 3 m, and adds 9/25 of 4 m.
+    expect run_command("small.json --at 1").stdout.contains("""
+      source               error (m)  share
+      (vehicle): position       1.92  50.3%  ###############
+      receiver: range           1.44  28.3%  ########
+      doppler: speckle          1.25  21.3%  ######
+      """)
+  })
+}
+
+test "a set that overflows fails, and doesn't stop the others" with scenarios {
+  with_tool(() => {
+    unstable = small.replace(`60, "drives": {`, `60, "drives": {"wind": 50, `)
+    result = run_command("- --set basic", input: unstable)
+    expect result.exit_code == 0
+    expect result.stdout.contains("basic  150.00   overflow")
+    expect result.stdout.contains("meets the limit: radar\n")
+    expect result.stdout.contains("before any fix: overflow\n")
+  })
+}
+
+test "a flight may be one step with no error" with scenarios {
+  with_tool(() => {
+    brief = small.replace(`"duration": 100`, `"duration": 0`).replace(`"sigma": 3`, `"sigma": 0`)
+    expect run_command("-", input: brief).stdout
+      .contains("basic at 0 s, before any fix: no error\n")
+  })
+}
+
 test "the CSV has every step" with scenarios {
   with_tool(() => {
     lines = run_command("small.json --csv --set basic").stdout.lines().map(line => "{line}")
@@ -60,6 +93,7 @@ fn refused(message: Str) -> CommandResult {
 
 test "a mistake exits with 2" with scenarios {
   with_tool(() => {
+    expect run_command("small.json --at 101") == refused("--at: the flight ends at 100 s")
     expect run_command("missing") == refused(`"missing": no such file or folder`)
     expect run_command("-", input: "") == refused("must be JSON, but is empty")
     expect run_command("small.json --set lidar") == refused(`--set: there's no set "lidar"`)

@@ -1,4 +1,5 @@
 // The sections of the report, as text.
+import math
 import printf
 import unicode { format_table }
 import ./comparison { Trial }
@@ -75,4 +76,44 @@ pub fn history_csv(study: Study, trial: Trial) -> Text {
   }
 
   csv
+}
+
+// Lists the sensors, and then the single sources, with the largest share of the variance first.
+pub fn budget(study: Study, trial: Trial, step: Size, variances: [F64]) -> Text {
+  unit = study.limit.unit
+  whole = trial.history[step].before
+  title = "Error budget of {trial.name} at {study.seconds(step)} s, before any fix"
+  total = math.sum(variances)
+  if not (whole.is_finite() and total.is_finite()) { return "{title}: overflow\n" }
+  if total == 0.0 { return "{title}: no error\n" }
+
+  var by_sensor = Map<Text, F64>(), by_source = List<Share>()
+  for index, source in trial.filter.model.sources {
+    sensor = source.sensor else "(vehicle)"
+    by_sensor.get_or_insert(sensor, 0.0) += variances[index]
+    by_source.push(Share { label: "{sensor}: {source.name}", variance: variances[index] })
+  }
+
+  sensors = by_sensor.map((label, variance) => Share { label, variance })
+  "{title}: {number(whole)} {unit}\n"
+    + share_table("sensor", sensors, total, unit)
+    + "\n"
+    + share_table("source", by_source, total, unit)
+}
+
+type Share { label: Text, variance: F64 }
+
+fn share_table(heading: Str, shares: [Share], total: F64, unit: Str) -> Text {
+  var rows: List<List<Text>> = [[heading, "error ({unit})", "share"]]
+  for share in shares.sorted_by(each => -each.variance) {
+    percent = (share.variance / total * 100.0).to_fixed(1)
+    rows.push([
+      share.label,
+      number(share.variance.sqrt()),
+      "{percent}%",
+      bar(share.variance, total),
+    ])
+  }
+
+  format_table(rows, [:left, :right, :right])
 }

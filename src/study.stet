@@ -46,6 +46,16 @@ pub fn Study.step_seconds(self) -> F64 { F64.from_decimal(@step.units, -Seconds.
 
 pub fn Study.seconds(self, steps: Size) -> Text { seconds_text(@step * steps) }
 
+// Returns the step for a time that the option `place` gave.
+pub fn Study.step_at(self, time: Time, place: Str) -> Size {
+  step = to_steps(time, @step, place)
+  if step >= @schedule.steps {
+    fail Invalid { message: "{place}: the flight ends at {@seconds(@schedule.steps - 1)} s" }
+  }
+
+  step
+}
+
 fn seconds_text(time: Seconds) -> Text { time.text().without_trailing_zeros() }
 
 // A flight's history has an entry for each step, and no list can be longer than this.
