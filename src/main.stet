@@ -6,23 +6,28 @@ import ./comparison { Trial }
 import ./report
 import ./study { Invalid, Study }
 import ./study_file { Time }
+import ./tolerance
 
 // Propagates a navigation filter's uncertainty through a flight, and finds the cheapest sensor set
 // that meets a limit. Exits with 0 if some set does, 1 if none does, and 2 for a mistake.
 data Options {
-  file: cli.FileOrDash,  // the study, in JSON, or - for standard input
-  set: Text?,            // give details of this set, in place of the cheapest that passes
-  at: Time?,             // split the error among its sources at this time, in place of the worst
-  csv: Bool,             // print only that set's accuracy at every step, as CSV
+  file: cli.FileOrDash,   // the study, in JSON, or - for standard input
+  set: Text?,             // give details of this set, in place of the cheapest that passes
+  at: Time?,              // split the error among its sources at this time, in place of the worst
+  outage_at: List<Time>,  // also find the longest outage that could start then
+  csv: Bool,              // print only that set's accuracy at every step, as CSV
 }
 
-Options is cli.Cli { file as "STUDY", set as "--set NAME", at as "--at SECONDS" }
+Options is cli.Cli {
+  file as "STUDY", set as "--set NAME", at as "--at SECONDS", outage_at as "--outage-at SECONDS"
+}
 
 data Outcome { text: Text, has_passing_set: Bool }
 
 fn analyze(plan: Study, options: Options) -> Outcome {
   named = options.set.map(name => find_set(plan, name))
   budget_step = options.at.map(time => plan.step_at(time, "--at"))
+  outage_starts = options.outage_at.map(time => plan.step_at(time, "--outage-at"))
 
   trials = comparison.fly_all(plan)
   cheapest = comparison.cheapest_passing(trials, plan.limit.max)
@@ -36,6 +41,7 @@ fn analyze(plan: Study, options: Options) -> Outcome {
   variances = budget.variances(trial.filter, plan.schedule, plan.outages, step)
   sections = [
     report.verdicts(plan, trials, cheapest),
+    report.margins(plan, trial, tolerance.margins(plan, trial.filter, outage_starts)),
     report.history(plan, trial),
     report.budget(plan, trial, step, variances),
   ]

@@ -23,6 +23,10 @@ test "the report picks the cheapest set that passes" with scenarios {
 
       Cheapest set that meets the limit: radar
 
+      Longest outage that radar tolerates
+      from (s)  listed (s)  with the others (s)  alone (s)
+            40          30                   48         48
+
       Accuracy of radar over time
       up to (s)  best (m)  worst (m)
               0       2.4          3  ##########
@@ -39,7 +43,7 @@ test "if no set passes, it exits with 1 and shows the closest" with scenarios {
   with_tool(() => {
     result = run_command("-", input: small.replace(`"max": 9`, `"max": 7.26`))
     expect result.exit_code == 1
-    expect result.stdout.contains("No listed set meets the limit.\n\nAccuracy of radar")
+    expect result.stdout.contains("No listed set meets the limit.\n\nLongest outage that radar")
     expect result.stdout.count("over the limit") == 1
   })
 }
@@ -55,6 +59,22 @@ test "the budget is for the worst step, or the one that's asked for" with scenar
       receiver: range           1.44  28.3%  ########
       doppler: speckle          1.25  21.3%  ######
       """)
+  })
+}
+
+test "each outage gets its longest length" with scenarios {
+  with_tool(() => {
+    // (9² - 5.842) / 1.5625 is 48.1. An outage from 10 s can't run into the listed one.
+    expect run_command("small.json --outage-at 90 --outage-at 10").stdout.contains("""
+      Longest outage that radar tolerates
+      from (s)  listed (s)  with the others (s)       alone (s)
+            10           -                   29              48
+            40          30                   48              48
+            90           -       rest of flight  rest of flight
+      """)
+
+    no_outages = run_command("- --set radar", input: small.replace(`{"start": 40, "end": 70}`, ""))
+    expect no_outages.stdout.contains("\n      50           -                   48         48\n")
   })
 }
 

@@ -4,6 +4,7 @@ import printf
 import unicode { format_table }
 import ./comparison { Trial }
 import ./study { Study }
+import ./tolerance { Margin, Tolerance }
 
 const history_rows = 20
 const bar_width = 30
@@ -116,4 +117,27 @@ fn share_table(heading: Str, shares: [Share], total: F64, unit: Str) -> Text {
   }
 
   format_table(rows, [:left, :right, :right])
+}
+
+pub fn margins(study: Study, trial: Trial, found: [Margin]) -> Text {
+  var rows: List<List<Text>> = [["from (s)", "listed (s)", "with the others (s)", "alone (s)"]]
+  for margin in found.sorted_by(each => each.start) {
+    rows.push([
+      study.seconds(margin.start),
+      margin.listed_length.map(length => study.seconds(length)) else "-",
+      tolerance_text(study, margin.with_others),
+      tolerance_text(study, margin.alone),
+    ])
+  }
+
+  "Longest outage that {trial.name} tolerates\n"
+    + format_table(rows, [:right, :right, :right, :right])
+}
+
+fn tolerance_text(study: Study, tolerance: Tolerance) -> Text {
+  match tolerance {
+    :fails_anyway => "fails anyway"
+    :steps(length) => study.seconds(length)
+    :rest_of_flight => "rest of flight"
+  }
 }
