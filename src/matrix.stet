@@ -11,6 +11,9 @@ const lanes = 16
 
 type Lanes = [F64; lanes]
 
+// An entry that's smaller than this counts as zero, since its square would be close to underflow.
+const negligible = 1e-140
+
 // The last strip is padded with zeros.
 pub type Matrix { pub readonly height: Size, pub readonly width: Size, strips: List<List<Lanes>> }
 
@@ -121,8 +124,19 @@ pub simd fn Multiplier.apply(self, left: Matrix, shape: Shape, edit product: Mat
         }
       }
 
-      out[top] = top_sum
-      out[bottom] = bottom_sum
+      out[top] = without_negligible(top_sum)
+      out[bottom] = without_negligible(bottom_sum)
     }
   }
+}
+
+// Correlations decay all through an outage. If they were left to become subnormal numbers, the
+// processor would take some 25 times as long over each step.
+inline fn without_negligible(values: Lanes) -> Lanes {
+  var kept = [0.0; lanes]
+  for k in 0..lanes {
+    kept[k] = if values[k].abs() < negligible { 0.0 } else { values[k] }
+  }
+
+  kept
 }

@@ -17,6 +17,13 @@ test "a triangular product overwrites what was there" (seed: u64, size: Side) {
   expect_near(product, plain_matrix.product(left, right), 1e-13)
 }
 
+test "a product drops what's nearly subnormal, and nothing else" {
+  one = Matrix.identity(1)
+  expect one.times(one.scaled(1e-150)).at(0, 0) == 0.0
+  expect one.times(one.scaled(-1e-130)).at(0, 0) == -1e-130
+  expect one.times(one.scaled(F64.nan())).at(0, 0).is_nan()
+}
+
 fn random_root(edit rng: random.Rng, size: Size) -> Root {
   Root { upper: upper_triangle(random_matrix(edit rng, size, size)) }
 }

@@ -7,7 +7,7 @@ pub type Root { pub readonly upper: Matrix }
 
 // Near underflow, a sum of squares loses its digits, and a reflection that was built from it would
 // distort the other columns. So a variance below this is treated as zero.
-const negligible_variance = 1e-280
+const negligible_variance = negligible * negligible
 
 pub fn Root.zeros(size: Size) -> Root { Root { upper: Matrix.zeros(size, size) } }
 
