@@ -1,5 +1,7 @@
 import math
 import random
+import ./matrix { Term }
+import ./model { Input, Measurement }
 import ./plain_filter { Case, random_case, random_walk, step_seconds }
 import ./timeline { Fixes }
 
@@ -57,4 +59,25 @@ test "an uncertainty that has overflowed stays infinite, even after a fix" {
   for step in Filter(model, 1.0).fly(schedule, [])[4..] {
     expect step == Accuracy { before: F64.infinity(), after: F64.infinity() }
   }
+}
+
+test "repeating a nearly perfect fix doesn't separate a position from the fix's bias" {
+  position = Term { index: 1, weight: 1.0 }
+  bias = Term { index: 0, weight: 0.7 }
+  sigma = each(1e-8, 1e-9, 1e-12, 1e-15, 1e-30)
+  model = Model {
+    ..random_walk(1.0),
+    rates: Matrix.zeros(2, 2),
+    initial: [
+      Input { source: 0, terms: [Term { ..bias, weight: 3.0 }] },
+      Input { source: 0, terms: [Term { ..position, weight: 10.0 }] },
+    ],
+    noises: [],
+    measurements: [Measurement { source: 1, signal: 0, terms: [bias, position], sigma }],
+    outputs: [position],
+  }
+
+  schedule = Schedule(1000, 1, [Fixes { signal: 0, first: 0, period: 1, last: 999 }])
+  last = Filter(model, 1.0).fly(schedule, [])[999]
+  expect last.after.is_near(10.0 * 2.1 / F64(10).hypot(2.1), 1e-9)
 }

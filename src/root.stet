@@ -88,6 +88,10 @@ inline fn reflect(
   }
 }
 
+// An innovation has to be this large, beside the terms that it's summed from, to stand clear of the
+// rounding that a long flight gathers.
+const resolution = 1e-10
+
 type Rotation { row: Size, cos: F64, sin: F64 }
 
 // Conditions the covariance on a measurement of a weighted sum of the errors, whose own noise has
@@ -100,8 +104,15 @@ pub simd fn Root.observe(edit self, terms: [Term], sigma: F64) -> List<F64> {
 
   var rotations = List<Rotation>(), innovation_variance = sigma * sigma, spread = sigma
   rotations.reserve(@upper.height)
+  var terms_variance = 0.0
   for row in reverse 0..@upper.height {
-    seen = @upper.row_dot(row, terms)
+    var seen = 0.0
+    for term in terms {
+      part = term.weight * @upper.at(row, term.index)
+      seen += part
+      terms_variance += part * part
+    }
+
     if seen == 0.0 { continue }
     innovation_variance += seen * seen
 
@@ -110,6 +121,10 @@ pub simd fn Root.observe(edit self, terms: [Term], sigma: F64) -> List<F64> {
     rotations.push(Rotation { row, cos: spread / next, sin: seen / next })
     spread = next
   }
+
+  // If the sum is already known to within rounding, there's nothing to learn. Taking the rounding
+  // for a signal would shrink errors that the sensor can't see.
+  if innovation_variance < resolution * resolution * terms_variance { rotations.clear() }
 
   var gain = List<F64>()
   gain.reserve(@upper.strips.size * lanes)
