@@ -16,7 +16,7 @@ data Options {
   at: Time?,              // split the error among its sources at this time, in place of the worst
   outage_at: List<Time>,  // also find the longest outage that could start then
   csv: Bool,              // print only that set's accuracy at every step, as CSV
-}
+} where not csv or (at is none and outage_at.is_empty()), "--csv can't go with --at or --outage-at"
 
 Options is cli.Cli {
   file as "STUDY", set as "--set NAME", at as "--at SECONDS", outage_at as "--outage-at SECONDS"
@@ -37,16 +37,23 @@ fn analyze(plan: Study, options: Options) -> Outcome {
     return Outcome { text: report.history_csv(plan, trial), has_passing_set }
   }
 
+  verdicts = report.verdicts(plan, trials, cheapest)
+  Outcome {
+    text: "{verdicts}\n{details(plan, trial, budget_step, outage_starts)}",
+    has_passing_set,
+  }
+}
+
+fn details(plan: Study, trial: Trial, budget_step: Size?, outage_starts: [Size]) -> Text {
   step = budget_step else trial.worst_step()
   variances = budget.variances(trial.filter, plan.schedule, plan.outages, step)
   sections = [
-    report.verdicts(plan, trials, cheapest),
     report.margins(plan, trial, tolerance.margins(plan, trial.filter, outage_starts)),
     report.history(plan, trial),
     report.budget(plan, trial, step, variances),
   ]
 
-  Outcome { text: sections.join("\n"), has_passing_set }
+  sections.join("\n")
 }
 
 fn find_set(plan: Study, name: Str) -> Size {

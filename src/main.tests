@@ -114,8 +114,27 @@ fn refused(message: Str) -> CommandResult {
 test "a mistake exits with 2" with scenarios {
   with_tool(() => {
     expect run_command("small.json --at 101") == refused("--at: the flight ends at 100 s")
+    expect run_command("small.json --csv --at 1")
+      == refused("--csv can't go with --at or --outage-at (see --help)")
     expect run_command("missing") == refused(`"missing": no such file or folder`)
     expect run_command("-", input: "") == refused("must be JSON, but is empty")
     expect run_command("small.json --set lidar") == refused(`--set: there's no set "lidar"`)
   })
+}
+
+// Each is valid JSON, and odd in some field.
+const odd_values: List<Text> = ["0", "-1", "0.5", "7", "1e-50", "1e50", "-1e50", "1e999", "null"]
+
+test "an odd number anywhere in a study is refused or reported on, without a panic" {
+  parts = small.split_text(": ").map(part => "{part}")
+  var edited = copy parts
+  index = each(1..parts.size)
+  if not parts[index][0].is_digit() { return }
+  end = parts[index].skip(0, ascii_set("0123456789."))
+  edited[index] = odd_values[each(0..odd_values.size)] + parts[index][end..]
+
+  plan = study.read(edited.join(": ")) catch _ { return }
+  for trial in comparison.fly_all(plan) {
+    expect details(plan, trial, none, []).contains("Error budget")
+  }
 }
