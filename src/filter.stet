@@ -101,9 +101,17 @@ pub fn Filter.fly(self, schedule: Schedule, outages: [Outage]) -> List<Accuracy>
     flight.step == Flight.advance.calls.size and blocking == outages
   }
 
+  // The history is what those steps gave. Here each flight has already moved on by one.
+  claim every Flight.advance(flight, _, _, _) returned flown {
+    1 <= flight.step <= result.size and identical(result[flight.step - 1], flown.accuracy)
+  }
+
   var flight = Flight(self), history = List<Accuracy>()
   for step in 0..schedule.steps {
     invariant flight.step == step and history.size == step and Flight.advance.calls.size == step
+    invariant every Flight.advance(earlier, _, _, _) returned flown {
+      1 <= earlier.step <= step and identical(history[earlier.step - 1], flown.accuracy)
+    }
 
     history.push(flight.advance(self, schedule, outages).accuracy)
   }
