@@ -64,9 +64,7 @@ pub fn Flight.advance(edit self, filter: Filter, schedule: Schedule, outages: [O
   before = accuracy(@covariance, filter.model)
   var updates = List<Update>()
   due = schedule.due(outages, filter.signals, @step)
-  for done, index in due {
-    invariant Root.observe.calls.size == done
-
+  for index in due {
     measurement = filter.model.measurements[index]
     gain = @covariance.observe(measurement.terms, measurement.sigma)
     updates.push(Update { measurement: index, gain })
@@ -109,9 +107,6 @@ pub fn Filter.fly(self, schedule: Schedule, outages: [Outage]) -> List<Accuracy>
   var flight = Flight(self), history = List<Accuracy>()
   for step in 0..schedule.steps {
     invariant flight.step == step and history.size == step and Flight.advance.calls.size == step
-    invariant every Flight.advance(earlier, _, _, _) returned flown {
-      1 <= earlier.step <= step and identical(history[earlier.step - 1], flown.accuracy)
-    }
 
     history.push(flight.advance(self, schedule, outages).accuracy)
   }

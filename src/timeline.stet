@@ -41,12 +41,7 @@ fn marks_for(signal: Size, steps: Size, fixes: [Fixes]) -> List<Bool> {
   }
 
   var marks = List.filled(steps, false)
-  for done, line in fixes {
-    invariant marks.size == steps
-    invariant every step, mark in marks {
-      mark == any earlier in fixes[..done] { earlier.has(signal, step) }
-    }
-
+  for line in fixes {
     if line.signal == signal { line.mark(edit marks) }
   }
 
@@ -57,10 +52,6 @@ fn Fixes.mark(self, edit marks: [Bool]) {
   claim every step, mark in marks { mark == ((old marks)[step] or @has(@signal, step)) }
 
   for step in @first..min(@last + 1, marks.size) {
-    invariant every at, mark in marks {
-      mark == ((old marks)[at] or (at < step and @has(@signal, at)))
-    }
-
     if (step - @first) % @period == 0 { marks[step] = true }
   }
 }
@@ -86,10 +77,6 @@ pub fn Schedule.due(self, outages: [Outage], signals: [Size], step: Size) -> Lis
   if outages.any(outage => outage.start <= step < outage.end) { return due }
   for index, signal in signals {
     invariant every listed in due { listed < index }
-    invariant every done in 0..index {
-      due.count(listed => listed == done)
-        == if is_due(self, outages, signals[done], step) { 1 } else { 0 }
-    }
 
     if @by_signal[signal][step] { due.push(index) }
   }

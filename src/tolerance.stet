@@ -98,6 +98,8 @@ fn Search.longest(self) -> Tolerance {
   while failing - passing > 1 {
     invariant -1 <= passing < failing <= rest and stride >= 1
     invariant if failing - passing > 1 { passing < length < failing }
+
+    // The answer is between a length that has passed, or -1 if none has, and one that has failed.
     invariant passing == -1 or @breach(passing) is none
     invariant @breach(failing) is not none
     decreases failing - passing
