@@ -16,3 +16,21 @@
 4. The set that I'm told to buy passes, and no cheaper listed set does.
 5. The sources' contributions add up to the whole error, and each is charged to the right source.
 6. If I'm told that an outage can be tolerated, the set passes with that outage.
+
+## Other rules
+- Of sets that pass at the same cost, the first listed is chosen. If none passes, the details are for
+  the one whose worst error is smallest. `--set` doesn't change the exit code.
+- An outage is tolerated only if the whole flight passes, including the wait for the next fix.
+  "With the others" keeps the other listed outages, and "alone" drops them. "Fails anyway" means that
+  the set fails even without this outage.
+- If no outage is listed within the flight or asked for, one is tried halfway through.
+- Fixes and outages after the flight's end are ignored.
+- An unknown field or name, a repeated name, a signal that no sensor measures and a measurement whose
+  signal is never listed are all refused, since they're probably typing mistakes.
+- Times have up to 6 decimal places, and costs 2. Any other number is 0 or from 1e-50 to 1e50 in size.
+  A measurement's sigma can't be 0.
+- A set whose uncertainty overflows fails, and shows as "overflow". A standard deviation below 1e-140
+  counts as 0.
+- A nearly perfect measurement of a sum that's already known to 1e-10 of its terms has a gain of 0,
+  since all that's left to see is rounding.
+- A flight with more steps than fit in memory ends with exit code 102.
