@@ -5,7 +5,7 @@
 // where carrying a covariance forward would cost O(n³) a step for each source.
 import ./dynamics
 import ./filter { Filter, Flight, Update }
-import ./matrix { Matrix, Multiplier, Root }
+import ./matrix { Matrix, Root }
 import ./timeline { Outage, Schedule }
 
 // Returns the variance that each source adds to the accuracy just before `step`'s fixes.
@@ -38,8 +38,7 @@ pub fn variances(filter: Filter, schedule: Schedule, outages: [Outage], step: Si
 type Tracer {
   // How each output depends on the states, at the time that it's gone back to.
   sensitivity: Matrix,
-  backward: Multiplier,
-  scratch: Matrix,
+  backward: Matrix,
   exposure: Root,  // The sum of sensitivityᵀ·sensitivity over the ends of the steps so far.
   from_measurements: List<F64>,
 }
@@ -47,21 +46,19 @@ type Tracer {
 fn Tracer.new(filter: Filter) -> Tracer {
   model = filter.model
   var sensitivity = Matrix.zeros(model.outputs.size, model.size())
-  for row, output in model.outputs { sensitivity.set(row, output.index, output.weight) }
+  for row, output in model.outputs { sensitivity.add(row, output.index, output.weight) }
 
   Tracer {
     sensitivity,
-    backward: Multiplier(dynamics.transition(model.rates, filter.step_seconds).transposed()),
-    scratch: Matrix.zeros(model.outputs.size, model.size()),
+    backward: dynamics.transition(model.rates, filter.step_seconds).transposed(),
     exposure: Root.zeros(model.size()),
     from_measurements: List.filled(model.sources.size, 0.0),
   }
 }
 
 fn Tracer.undo_drift(edit self) {
-  swap(edit @sensitivity, edit @scratch)
-  @backward.apply(@scratch, :dense, edit @sensitivity)
-  @exposure.absorb(edit @scratch)
+  @exposure.absorb(@sensitivity)
+  @sensitivity = @sensitivity.times(@backward)
 }
 
 // An update subtracted gain·(what the sensor saw + its noise) from the errors.

@@ -36,15 +36,13 @@ pub fn accumulated_noise(rates: Matrix, inputs: Matrix, seconds: F64) -> Root {
   for node in nodes {
     for offset in [-node.offset, node.offset] {
       carried = inputs.times(transition(rates, short * (1.0 + offset) / 2.0))
-      var rows = carried.scaled((node.weight * short / 2.0).sqrt())
-      noise.absorb(edit rows)
+      noise.absorb(carried.scaled((node.weight * short / 2.0).sqrt()))
     }
   }
 
   var change = short_change(rates, short)
   for _ in 0..doublings {
-    var first_half = noise.upper.times(plus_identity(change))
-    noise.absorb(edit first_half)
+    noise.absorb(noise.upper.times(plus_identity(change)))
     change = doubled(change)
   }
 
@@ -78,4 +76,4 @@ fn short_change(rates: Matrix, seconds: F64) -> Matrix {
 // (I + C)² - I
 fn doubled(change: Matrix) -> Matrix { change.scaled(2.0).plus(change.times(change)) }
 
-fn plus_identity(change: Matrix) -> Matrix { change.plus(Matrix.identity(change.width)) }
+fn plus_identity(take change: Matrix) -> Matrix { change.plus(Matrix.identity(change.width)) }

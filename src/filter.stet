@@ -1,6 +1,6 @@
 // The uncertainty half of a Kalman filter, in square-root form.
 import ./dynamics
-import ./matrix { Matrix, Multiplier, Root }
+import ./matrix { Matrix, Root }
 import ./model { Model }
 import ./timeline { Outage, Schedule }
 
@@ -9,14 +9,14 @@ pub type Filter {
   pub readonly model: Model,
   pub readonly step_seconds: F64,
   pub readonly signals: List<Size>,  // The signal that each measurement needs.
-  transition: Multiplier,
+  transition: Matrix,
   step_noise: Root,
 }
   claim @signals == @model.measurements.map(measurement => measurement.signal)
 
 pub fn Filter.new(take model: Model, step_seconds: F64) -> Filter {
   signals = model.measurements.map(measurement => measurement.signal)
-  transition = Multiplier(dynamics.transition(model.rates, step_seconds))
+  transition = dynamics.transition(model.rates, step_seconds)
   step_noise = dynamics.accumulated_noise(model.rates, model.rows(model.noises), step_seconds)
   Filter { model, step_seconds, signals, transition, step_noise }
 }
@@ -32,15 +32,14 @@ pub data Update { measurement: Size, gain: List<F64> }
 pub data Step { accuracy: Accuracy, updates: List<Update> }
 
 // A flight in progress, which has reached `step` but not yet taken its fixes.
-pub type Flight { pub readonly step: Size, covariance: Root, scratch: Matrix }
+pub type Flight { pub readonly step: Size, covariance: Root }
 
 pub fn Flight.new(filter: Filter) -> Flight {
   claim result.step == 0
 
-  size = filter.model.size()
-  var covariance = Root.zeros(size), initial = filter.model.rows(filter.model.initial)
-  covariance.absorb(edit initial)
-  Flight { step: 0, covariance, scratch: Matrix.zeros(size, size) }
+  var covariance = Root.zeros(filter.model.size())
+  covariance.absorb(filter.model.rows(filter.model.initial))
+  Flight { step: 0, covariance }
 }
 
 // Takes this step's fixes, and drifts on to the next step.
@@ -71,16 +70,16 @@ pub fn Flight.advance(edit self, filter: Filter, schedule: Schedule, outages: [O
   }
 
   after = if due.is_empty() { before } else { accuracy(@covariance, filter.model) }
-  drift(edit @covariance, edit @scratch, filter)
+  drift(edit @covariance, filter)
   @step += 1
   Step { accuracy: Accuracy { before, after }, updates }
 }
 
 // P becomes ΦᵀPΦ + Q: the factor is multiplied by Φ, and factored again together with Q's.
-fn drift(edit covariance: Root, edit scratch: Matrix, filter: Filter) {
-  filter.transition.apply(covariance.upper, :upper_triangular, edit scratch)
-  covariance.copy_from(filter.step_noise)
-  covariance.absorb(edit scratch)
+fn drift(edit covariance: Root, filter: Filter) {
+  carried = covariance.upper.times(filter.transition)
+  covariance = filter.step_noise
+  covariance.absorb(carried)
 }
 
 fn accuracy(covariance: Root, model: Model) -> F64 {

@@ -1,48 +1,72 @@
 // Matrices, laid out for vector instructions.
 //
-// A matrix is cut into strips of 16 columns, and each strip is stored row by row. A kernel runs
-// down one strip through consecutive memory, and keeps its running totals in registers.
-part root
+// A matrix is cut into square tiles, and each column of tiles is a strip. Most errors drive only a
+// few others, and a factor is triangular, so a strip leaves out the zero tiles at its two ends.
+part tile, root
 
-import math
+import cpu/simd512
 
-// Four AVX2 vectors, so that a running total has four independent chains of additions.
-const lanes = 16
+// The last row and column of tiles are padded with zeros.
+pub type Matrix { pub readonly height: Size, pub readonly width: Size, strips: List<Strip> }
 
-type Lanes = [F64; lanes]
+// A row of tiles is a band. This strip's tiles begin in the band `first`.
+type Strip { first: Size = 0, tiles: List<Tile> = [] }
 
-// An entry that's smaller than this counts as zero, since its square would be close to underflow.
-const negligible = 1e-140
+inline fn Strip.end(self) -> Int { @first + @tiles.size }
 
-// The last strip is padded with zeros.
-pub type Matrix { pub readonly height: Size, pub readonly width: Size, strips: List<List<Lanes>> }
+inline fn Strip.has(self, band: Int) -> Bool { @first <= band < @end() }
+
+// Makes sure that the strip stores the bands from `first` up to `end`.
+inline fn Strip.cover(edit self, first: Size, end: Size) {
+  if first < end and (first < @first or end > @end()) { @grow(first, end) }
+}
+
+simd fn Strip.grow(edit self, first: Size, end: Size) {
+  simd512.enable()
+  if @tiles.is_empty() { @first = first }
+  var grown = Strip { first: min(first, @first) }
+  grown.tiles.reserve(max(end, @end()) - grown.first)
+  for _ in first..@first { grown.tiles.push(zero_tile()) }
+  grown.tiles.extend(@tiles)
+  for _ in @end()..end { grown.tiles.push(zero_tile()) }
+  self = grown
+}
 
 pub fn Matrix.zeros(height: Size, width: Size) -> Matrix {
-  strip = List.filled(height, [0.0; lanes])
-  Matrix { height, width, strips: List.filled(width.ceil_div(lanes), strip) }
+  Matrix { height, width, strips: List.filled_by(width.ceil_div(lanes), _ => Strip {}) }
 }
 
 pub fn Matrix.filled_by(height: Size, width: Size, entry: fn(Size, Size) -> F64) -> Matrix {
   var matrix = Matrix.zeros(height, width)
   for row in 0..height {
-    for column in 0..width { matrix.set(row, column, entry(row, column)) }
+    for column in 0..width { matrix.add(row, column, entry(row, column)) }
   }
 
   matrix
 }
 
-pub fn Matrix.identity(size: Size) -> Matrix {
-  Matrix.filled_by(size, size, (row, column) => if row == column { 1.0 } else { 0.0 })
+pub fn Matrix.diagonal(entries: [F64]) -> Matrix {
+  var matrix = Matrix.zeros(entries.size, entries.size)
+  for index, entry in entries { matrix.add(index, index, entry) }
+  matrix
 }
+
+pub fn Matrix.identity(size: Size) -> Matrix { Matrix.diagonal(List.filled(size, 1.0)) }
 
 pub inline fn Matrix.at(self, row: Size, column: Size) -> F64 {
-  @strips[column / lanes][row][column % lanes]
+  strip = @strips[column / lanes]
+  band = row / lanes
+  if strip.has(band) { strip.tiles[band - strip.first][row % lanes][column % lanes] } else { 0.0 }
 }
 
-pub inline fn Matrix.set(edit self, row: Size, column: Size, value: F64) {
-  require column < @width
+pub fn Matrix.add(edit self, row: Size, column: Size, amount: F64) {
+  require row < @height, column < @width
 
-  @strips[column / lanes][row][column % lanes] = value
+  if amount == 0.0 { return }
+  edit strip = @strips[column / lanes]
+  band = row / lanes
+  strip.cover(band, band + 1)
+  strip.tiles[band - strip.first][row % lanes][column % lanes] += amount
 }
 
 // One entry of a sparse vector.
@@ -55,88 +79,87 @@ pub inline fn Matrix.row_dot(self, row: Size, terms: [Term]) -> F64 {
 }
 
 pub fn Matrix.add_to_row(edit self, row: Size, terms: [Term], factor: F64) {
-  for term in terms {
-    @set(row, term.index, @at(row, term.index) + factor * term.weight)
-  }
+  for term in terms { @add(row, term.index, factor * term.weight) }
 }
 
-pub fn Matrix.transposed(self) -> Matrix {
-  Matrix.filled_by(@width, @height, (row, column) => @at(column, row))
+pub simd fn Matrix.transposed(self) -> Matrix {
+  simd512.enable()
+  var turned = Matrix.zeros(@width, @height)
+  for band, edit out in turned.strips {
+    out.first = @strips.find_where(strip => strip.has(band)) else continue
+    last = @strips.find_last_where(strip => strip.has(band)) else panic("it has a first")
+    out.tiles.reserve(last + 1 - out.first)
+    for strip in @strips[out.first..last + 1] {
+      if strip.has(band) {
+        out.tiles.push(transposed(strip.tiles[band - strip.first]))
+      } else {
+        out.tiles.push(zero_tile())
+      }
+    }
+  }
+
+  turned
+}
+
+pub simd fn Matrix.add_scaled(edit self, other: Matrix, factor: F64) {
+  require other.height == @height, other.width == @width
+
+  simd512.enable()
+  for index, strip in other.strips {
+    edit out = @strips[index]
+    out.cover(strip.first, strip.end())
+    for offset, tile in strip.tiles {
+      edit sum = out.tiles[strip.first - out.first + offset]
+      for row in 0..lanes { add_multiple(edit sum[row], factor, tile[row]) }
+    }
+  }
 }
 
 pub fn Matrix.scaled(self, factor: F64) -> Matrix {
-  Matrix.filled_by(@height, @width, (row, column) => factor * @at(row, column))
-}
-
-pub fn Matrix.plus(self, other: Matrix) -> Matrix {
-  require other.height == @height, other.width == @width
-
-  Matrix.filled_by(@height, @width, (row, column) => @at(row, column) + other.at(row, column))
-}
-
-pub fn Matrix.times(self, right: Matrix) -> Matrix {
-  var product = Matrix.zeros(@height, right.width)
-  Multiplier(right).apply(self, :dense, edit product)
+  var product = Matrix.zeros(@height, @width)
+  product.add_scaled(self, factor)
   product
 }
 
-// The right side of a product, prepared for repeated use. Most errors drive only a few others, so
-// each strip keeps just its rows that aren't all zeros.
-pub type Multiplier { height: Size, width: Size, strips: List<List<StripRow>> }
-
-type StripRow { row: Size, values: Lanes }
-
-// An upper triangular matrix has only zeros below its diagonal, which a product can skip.
-pub type Shape = dense | upper_triangular
-
-pub fn Multiplier.new(matrix: Matrix) -> Multiplier {
-  strips = matrix.strips.map(strip => {
-    var kept = List<StripRow>()
-    for row, values in strip {
-      if values.any(value => value != 0.0) { kept.push(StripRow { row, values }) }
-    }
-
-    kept
-  })
-
-  Multiplier { height: matrix.height, width: matrix.width, strips }
+pub fn Matrix.plus(take self, other: Matrix) -> Matrix {
+  @add_scaled(other, 1.0)
+  self
 }
 
-// Sets `product` to `left` times this matrix.
-pub simd fn Multiplier.apply(self, left: Matrix, shape: Shape, edit product: Matrix) {
-  require left.width == @height, product.height == left.height, product.width == @width
+pub simd fn Matrix.times(self, right: Matrix) -> Matrix {
+  require right.height == @width
 
-  for index, strip in @strips {
+  simd512.enable()
+  var product = Matrix.zeros(@height, right.width)
+  for index, strip in right.strips {
+    lefts = @strips[strip.first..strip.end()]
+    (first, end) = bands_of(lefts)
     edit out = product.strips[index]
-
-    // Two rows at a time share each load. An odd last row is paired with itself.
-    for top in 0..left.height by 2 {
-      bottom = min(top + 1, left.height - 1)
-      first_column = if shape is :upper_triangular { top } else { 0 }
-      var top_sum = [0.0; lanes], bottom_sum = [0.0; lanes]
-      for entry in reverse strip {
-        if entry.row < first_column { break }
-        above = left.at(top, entry.row)
-        below = left.at(bottom, entry.row)
-        for k in 0..lanes { top_sum[k] = above.mul_add(entry.values[k], top_sum[k]) }
-        for k in 0..lanes {
-          bottom_sum[k] = below.mul_add(entry.values[k], bottom_sum[k])
+    out.first = first
+    out.tiles.reserve(end - first)
+    for band in first..end {
+      var sum = zero_tile()
+      for offset, left in lefts {
+        if left.has(band) {
+          add_product(edit sum, left.tiles[band - left.first], strip.tiles[offset])
         }
       }
 
-      out[top] = without_negligible(top_sum)
-      out[bottom] = without_negligible(bottom_sum)
+      out.tiles.push(without_negligible(sum))
     }
   }
+
+  product
 }
 
-// Correlations decay all through an outage. If they were left to become subnormal numbers, the
-// processor would take some 25 times as long over each step.
-inline fn without_negligible(values: Lanes) -> Lanes {
-  var kept = [0.0; lanes]
-  for k in 0..lanes {
-    kept[k] = if values[k].abs() < negligible { 0.0 } else { values[k] }
+// Returns the shortest run of bands that has all of these strips' tiles.
+inline fn bands_of(strips: [Strip]) -> (Size, Size) {
+  var first: Size = 0, end: Size = 0
+  for strip in strips {
+    if strip.tiles.is_empty() { continue }
+    first = if end == 0 { strip.first } else { min(first, strip.first) }
+    end = max(end, strip.end())
   }
 
-  kept
+  (first, end)
 }

@@ -1,3 +1,4 @@
+import math
 import random
 import ./plain_matrix { Side, expect_near, random_matrix, random_terms, squared, upper_triangle }
 
@@ -8,13 +9,21 @@ test "a product matches the plain one" (seed: u64, height: Side, inner: Side, wi
   expect_near(left.times(right), plain_matrix.product(left, right), 1e-13)
 }
 
-test "a triangular product overwrites what was there" (seed: u64, size: Side) {
+test "so does a product that skips a triangle of zeros" (seed: u64, size: Side) {
   var rng = random.new(seed)
   left = upper_triangle(random_matrix(edit rng, size, size))
   right = random_matrix(edit rng, size, size)
-  var product = random_matrix(edit rng, size, size)
-  Multiplier(right).apply(left, :upper_triangular, edit product)
-  expect_near(product, plain_matrix.product(left, right), 1e-13)
+  expect_near(left.times(right), plain_matrix.product(left, right), 1e-13)
+  lower = left.transposed()
+  expect_near(lower.times(lower), plain_matrix.product(lower, lower), 1e-13)
+}
+
+test "a transpose and a sum match the plain ones" (seed: u64, height: Side, width: Side) {
+  var rng = random.new(seed)
+  a = random_matrix(edit rng, height, width)
+  b = random_matrix(edit rng, width, height)
+  expected = Matrix.filled_by(height, width, (row, k) => a.at(row, k) + 3.0 * b.at(k, row))
+  expect_near(a.plus(b.transposed().scaled(3.0)), expected, 0.0)
 }
 
 test "a product drops what's nearly subnormal, and nothing else" {
@@ -30,9 +39,10 @@ fn random_root(edit rng: random.Rng, size: Size) -> Root {
 
 test "absorbing rows adds their covariance" (seed: u64, size: Side, height: Side) {
   var rng = random.new(seed)
-  var root = random_root(edit rng, size), rows = random_matrix(edit rng, height, size)
+  var root = random_root(edit rng, size)
+  rows = random_matrix(edit rng, height, size)
   expected = squared(root.upper).plus(squared(rows))
-  root.absorb(edit rows)
+  root.absorb(rows)
   expect_near(squared(root.upper), expected, 1e-12)
   expect_near(root.upper, upper_triangle(root.upper), 0.0)
 }
@@ -40,8 +50,8 @@ test "absorbing rows adds their covariance" (seed: u64, size: Side, height: Side
 test "a column that's near underflow doesn't distort the others" {
   tiny = F64.from_decimal(3, -each(130..170))
   var root = Root.zeros(2)
-  var rows = Matrix.filled_by(2, 2, (row, column) => if column == 0 { tiny } else { F64(row + 3) })
-  root.absorb(edit rows)
+  rows = Matrix.filled_by(2, 2, (row, column) => if column == 0 { tiny } else { F64(row + 3) })
+  root.absorb(rows)
   expect root.variance([Term { index: 1, weight: 1.0 }]).is_near(25.0, 1e-13)
 }
 

@@ -2,7 +2,7 @@
 import random
 import ./matrix { Matrix, Term }
 
-// Sizes on both sides of one strip and of two.
+// Sizes from a part of one tile to more than four.
 pub type Side = Int where 1 <= it <= 35
 
 pub fn product(left: Matrix, right: Matrix) -> Matrix {
@@ -41,7 +41,7 @@ pub fn squared(rows: Matrix) -> Matrix { product(rows.transposed(), rows) }
 
 pub fn row_of(terms: [Term], width: Size) -> Matrix {
   var row = Matrix.zeros(1, width)
-  for term in terms { row.set(0, term.index, row.at(0, term.index) + term.weight) }
+  for term in terms { row.add(0, term.index, term.weight) }
   row
 }
 

@@ -11,11 +11,9 @@ const negligible_variance = negligible * negligible
 
 pub fn Root.zeros(size: Size) -> Root { Root { upper: Matrix.zeros(size, size) } }
 
-// Unlike an assignment, this reuses the memory.
-pub fn Root.copy_from(edit self, other: Root) {
-  require other.upper.width == @upper.width
-
-  for index, edit strip in @upper.strips { strip.copy_from(other.upper.strips[index]) }
+// If any variance overflows, they all become NaN.
+fn Root.overflow(edit self) {
+  @upper = Matrix.diagonal(List.filled(@upper.width, F64.nan()))
 }
 
 // The variance of a weighted sum of the errors.
@@ -29,70 +27,114 @@ pub fn Root.variance(self, terms: [Term]) -> F64 {
   sum
 }
 
-// Adds rowsᵀ·rows to the covariance, by a Householder QR factoring of U stacked on `rows`. It uses
-// `rows` as scratch space.
-pub simd fn Root.absorb(edit self, edit rows: Matrix) {
+// Adds rowsᵀ·rows to the covariance, by a Householder QR factoring of U stacked on `rows`.
+pub fn Root.absorb(edit self, take rows: Matrix) {
   require rows.width == @upper.width
 
-  // The rows from `live` on have had only zeros so far, so no reflection has to touch them.
-  var live: Size = 0, column = List.filled(rows.height, 0.0)
-  for pivot in 0..@upper.width {
-    var end = rows.height
-    while end > live and rows.at(end - 1, pivot) == 0.0 { end -= 1 }
-    live = end
+  for band in 0..rows.strips.size {
+    var tails = replace(edit rows.strips[band], Strip {})
+    if tails.tiles.is_empty() { continue }
+    panel = factor_panel(edit @upper.strips[band], band, edit tails.tiles)
+    if not total(panel.heads).is_finite() { return @overflow() }
 
-    edit tail = column[..live]
-    for row, values in rows.strips[pivot / lanes][..live] { tail[row] = values[pivot % lanes] }
-    added = math.dot(tail, tail)
-    if added < negligible_variance { continue }
-
-    // The reflection is along (head, tail). The sign is chosen so that `head` can't cancel.
-    diagonal = @upper.at(pivot, pivot)
-    new_diagonal = -(diagonal * diagonal + added).sqrt().copysign(diagonal)
-    head = diagonal - new_diagonal
-    scale = 1.0 / new_diagonal / head
-    for index in pivot / lanes..rows.strips.size {
-      edit top = @upper.strips[index][pivot]
-      reflect(edit top, edit rows.strips[index][..live], head, tail, scale, pivot - index * lanes)
+    for index in band + 1..rows.strips.size {
+      edit top = @upper.strips[index]
+      edit rest = rows.strips[index]
+      if top.has(band) or max(rest.first, tails.first) < min(rest.end(), tails.end()) {
+        top.cover(band, band + 1)
+        rest.cover(tails.first, tails.end())
+        edit below = rest.tiles[tails.first - rest.first..tails.end() - rest.first]
+        panel.reflect(tails.tiles, edit top.tiles[band - top.first], edit below)
+      }
     }
-
-    @upper.set(pivot, pivot, new_diagonal)
   }
 }
 
-// Adds scale·vvᵀx to each column x of `top` over `rest` that's past `pivot_lane`, where v is `head`
-// over `tail`.
-inline fn reflect(
-  edit top: Lanes,
-  edit rest: [Lanes],
-  head: F64,
-  tail: [F64],
-  scale: F64,
-  pivot_lane: Int,
-) {
-  require rest.size == tail.size
+// The reflections that clear one strip. Each adds scale·vvᵀx to a column x, where v is its head, in
+// a row of U, over its tail. `overlaps` has the dot product of each tail with the earlier ones.
+type Panel { heads: Lanes, scales: Lanes, overlaps: Tile }
 
+// Folds `tails` into the strip's tile on the diagonal, and leaves the reflections' tails in them.
+simd fn factor_panel(edit strip: Strip, band: Size, edit tails: [Tile]) -> Panel {
+  simd512.enable()
+  strip.cover(band, band + 1)
+  edit top = strip.tiles[band - strip.first]
+  var panel = Panel { heads: [0.0; lanes], scales: [0.0; lanes], overlaps: zero_tile() }
   var along = [0.0; lanes]
-  for k in 0..lanes { along[k] = head * top[k] }
-  for row, weight in tail {
-    for k in 0..lanes { along[k] = weight.mul_add(rest[row][k], along[k]) }
+  for pivot in 0..lanes {
+    // One pass finishes the last reflection, and takes this column's dot product with each column.
+    last = max(pivot - 1, 0)
+    shift = along[pivot]
+    var sums = [[0.0; lanes]; 4]
+    for edit tile in tails {
+      for row in 0..lanes {
+        weight = tile[row][last]
+        entry = weight.mul_add(shift, tile[row][pivot])
+        var values = [0.0; lanes]
+        for k in 0..lanes { values[k] = weight.mul_add(along[k], tile[row][k]) }
+        for k in 0..lanes { tile[row][k] = values[k] }
+        add_multiple(edit sums[row % 4], entry, values)
+      }
+    }
+
+    edit dots = panel.overlaps[pivot]
+    for k in 0..lanes {
+      dots[k] = (sums[0][k] + sums[1][k]) + (sums[2][k] + sums[3][k])
+    }
+
+    if dots[pivot] < negligible_variance {
+      along = [0.0; lanes]
+      continue
+    }
+
+    // The sign is chosen so that `head` can't cancel.
+    diagonal = top[pivot][pivot]
+    new_diagonal = -diagonal.mul_add(diagonal, dots[pivot]).sqrt().copysign(diagonal)
+    head = diagonal - new_diagonal
+    scale = 1.0 / (new_diagonal * head)
+    for k in 0..lanes {
+      along[k] = scale * if k > pivot { head.mul_add(top[pivot][k], dots[k]) } else { 0.0 }
+    }
+
+    add_multiple(edit top[pivot], head, along)
+    top[pivot][pivot] = new_diagonal
+    panel.heads[pivot] = head
+    panel.scales[pivot] = scale
   }
 
-  for k in 0..lanes {
-    along[k] *= if k > pivot_lane { scale } else { 0.0 }
+  panel
+}
+
+// Applies all the reflections at once to the columns of `top` over `rest`.
+simd fn Panel.reflect(self, tails: [Tile], edit top: Tile, edit rest: [Tile]) {
+  require rest.size == tails.size
+
+  simd512.enable()
+  var along = zero_tile()
+  for band, tile in tails { add_transposed_product(edit along, tile, rest[band]) }
+  for row in 0..lanes {
+    var sum = copy along[row]
+    add_multiple(edit sum, @heads[row], top[row])
+    for earlier in 0..lanes {
+      if earlier < row {
+        add_multiple(edit sum, @overlaps[row][earlier], along[earlier])
+      }
+    }
+
+    for k in 0..lanes { along[row][k] = sum[k] * @scales[row] }
+    add_multiple(edit top[row], @heads[row], along[row])
   }
 
-  for k in 0..lanes { top[k] = head.mul_add(along[k], top[k]) }
-  for row, weight in tail {
-    for k in 0..lanes { rest[row][k] = weight.mul_add(along[k], rest[row][k]) }
+  for band, tile in tails {
+    var sum = loaded(rest[band])
+    add_product(edit sum, tile, along)
+    rest[band] = loaded(sum)
   }
 }
 
 // An innovation has to be this large, beside the terms that it's summed from, to stand clear of the
 // rounding that a long flight gathers.
 const resolution = 1e-10
-
-type Rotation { row: Size, cos: F64, sin: F64 }
 
 // Conditions the covariance on a measurement of a weighted sum of the errors, whose own noise has
 // the standard deviation `sigma`. Returns the Kalman gain.
@@ -102,51 +144,78 @@ type Rotation { row: Size, cos: F64, sin: F64 }
 pub simd fn Root.observe(edit self, terms: [Term], sigma: F64) -> List<F64> {
   require sigma * sigma >= negligible_variance
 
-  var rotations = List<Rotation>(), innovation_variance = sigma * sigma, spread = sigma
-  rotations.reserve(@upper.height)
-  var terms_variance = 0.0
-  for row in reverse 0..@upper.height {
-    var seen = 0.0
-    for term in terms {
-      part = term.weight * @upper.at(row, term.index)
-      seen += part
-      terms_variance += part * part
+  simd512.enable()
+  var seen = List.filled(@upper.strips.size, [0.0; lanes]), term_squares = [0.0; lanes]
+  for term in terms {
+    strip = @upper.strips[term.index / lanes]
+    for offset, tile in strip.tiles {
+      var part = [0.0; lanes]
+      for k in 0..lanes { part[k] = term.weight * tile[k][term.index % lanes] }
+      for k in 0..lanes { term_squares[k] = part[k].mul_add(part[k], term_squares[k]) }
+      add_multiple(edit seen[strip.first + offset], 1.0, part)
     }
+  }
 
-    if seen == 0.0 { continue }
-    innovation_variance += seen * seen
-
-    // Dividing by an infinity would zero the row, and pass an overflow off as perfect knowledge.
-    next = if innovation_variance.is_finite() { innovation_variance.sqrt() } else { F64.nan() }
-    rotations.push(Rotation { row, cos: spread / next, sin: seen / next })
-    spread = next
+  var squares = [0.0; lanes]
+  for values in seen {
+    for k in 0..lanes { squares[k] = values[k].mul_add(values[k], squares[k]) }
   }
 
   // If the sum is already known to within rounding, there's nothing to learn. Taking the rounding
   // for a signal would shrink errors that the sensor can't see.
-  if innovation_variance < resolution * resolution * terms_variance { rotations.clear() }
+  variance = sigma * sigma + total(squares)
+  if variance < resolution * resolution * total(term_squares) {
+    return List.filled(@upper.width, 0.0)
+  }
 
-  var gain = List<F64>()
-  gain.reserve(@upper.strips.size * lanes)
-  for index, edit strip in @upper.strips {
-    var top = [0.0; lanes]
-    for turn in rotations {
-      // This part of the row is below the diagonal.
-      if turn.row >= (index + 1) * lanes { continue }
-      var turned = [0.0; lanes]
-      for k in 0..lanes {
-        turned[k] = (-turn.sin).mul_add(top[k], turn.cos * strip[turn.row][k])
-      }
+  // Dividing by an infinity would zero a row, and pass an overflow off as perfect knowledge.
+  if not variance.is_finite() {
+    @overflow()
+    return List.filled(@upper.width, F64.nan())
+  }
 
-      for k in 0..lanes {
-        top[k] = turn.cos.mul_add(top[k], turn.sin * strip[turn.row][k])
-      }
-
-      strip[turn.row] = turned
+  // This is the top row, times the spread so far.
+  var cross = List.filled(seen.size, [0.0; lanes]), so_far = sigma * sigma
+  for band, values in reverse seen {
+    if values.all(value => value == 0.0) { continue }
+    var earlier = [0.0; lanes]
+    for k in reverse 0..lanes {
+      earlier[k] = so_far
+      so_far += values[k] * values[k]
     }
 
-    for k in 0..lanes { top[k] /= spread }
-    gain.extend(top)
+    var cos = [0.0; lanes], lean = [0.0; lanes]
+    for k in 0..lanes {
+      spread = earlier[k].sqrt()
+      next = (earlier[k] + values[k] * values[k]).sqrt()
+      cos[k] = spread / next
+      lean[k] = -values[k] / (spread * next)
+    }
+
+    for index in band..seen.size {
+      edit strip = @upper.strips[index]
+      strip.cover(band, band + 1)
+      edit tile = strip.tiles[band - strip.first]
+      var top = cross[index]
+      for row in reverse 0..lanes {
+        var turned = [0.0; lanes]
+        for k in 0..lanes {
+          turned[k] = lean[row].mul_add(top[k], cos[row] * tile[row][k])
+        }
+
+        add_multiple(edit top, values[row], tile[row])
+        tile[row] = turned
+      }
+
+      cross[index] = top
+    }
+  }
+
+  var gain = List<F64>()
+  gain.reserve(cross.size * lanes)
+  for edit values in cross {
+    for k in 0..lanes { values[k] /= so_far }
+    gain.extend(values)
   }
 
   gain.truncate(@upper.width)
