@@ -1,12 +1,15 @@
 import math
 import random
-import ./plain_filter { Case, random_case, random_walk, step_seconds }
-import ./timeline { Fixes }
+import ./plain_filter { Case, long_case, random_case, random_walk }
+import ./stepwise
+import ./timeline { Fixes, Schedule }
 
 type Few = Int where 1 <= it <= 5
 
 fn budget_at(case: Case, step: Size) -> List<F64> {
-  variances(Filter(case.model, step_seconds), case.schedule(), case.outages, step)
+  filter = case.filter()
+  schedule = case.schedule()
+  variances(Route { filter, schedule, outages: case.outages }, step)
 }
 
 test "each source gets what its own covariance would give it" (seed: u64, size: Few) {
@@ -25,13 +28,24 @@ test "the sources add up to the filter's own variance" (seed: u64) {
   size = 1 + rng.below(18)
   case = random_case(edit rng, size, 40)
   step = rng.below(40)
-  whole = Filter(case.model, step_seconds).fly(case.schedule(), case.outages)[step].before.powi(2)
+  whole = case.filter().fly(case.schedule(), case.outages)[step].before.powi(2)
   expect math.sum(budget_at(case, step)).is_near(whole, 1e-11 * whole)
+}
+
+test "a long flight's budget is what single steps give" (seed: u64, size: Few) {
+  var rng = random.new(seed)
+  case = long_case(edit rng, size, 400)
+  step = rng.below(400)
+  expected = stepwise.budget(case, step)
+  for source, variance in budget_at(case, step) {
+    expect variance.is_near(expected[source], 1e-10 * math.sum(expected))
+  }
 }
 
 test "a walk and a fix share the error as worked out by hand" {
   // The fix at 1 s has a gain of a half, so a quarter of each variance gets through it.
   schedule = Schedule(3, 1, [Fixes { signal: 0, first: 1, period: 1, last: 2 }])
-  shares = variances(Filter(random_walk(1.0), 1.0), schedule, [], 2)
+  filter = Filter(random_walk(1.0), 1.0, schedule)
+  shares = variances(Route { filter, schedule, outages: [] }, 2)
   expect shares[0].is_near(1.25, 1e-14) and shares[1].is_near(0.25, 1e-14)
 }

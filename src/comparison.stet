@@ -26,7 +26,7 @@ fn fly(study: Study, candidate: Candidate) -> Trial {
   claim result.name == candidate.name and result.cost == candidate.cost
   claim result.history.size == study.schedule.steps
 
-  filter = Filter(candidate.model, study.step_seconds())
+  filter = Filter(candidate.model, study.step_seconds(), study.schedule)
   history = filter.fly(study.schedule, study.outages)
   Trial { name: candidate.name, cost: candidate.cost, filter, history }
 }

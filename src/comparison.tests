@@ -1,8 +1,9 @@
 import ./plain_filter { random_walk }
+import ./timeline { Schedule }
 
 fn trial(cost: Cost, errors: [F64]) -> Trial {
   history = errors.map(error => Accuracy { before: error, after: 0.0 })
-  Trial { name: "set", cost, filter: Filter(random_walk(1.0), 1.0), history }
+  Trial { name: "set", cost, filter: Filter(random_walk(1.0), 1.0, Schedule(1, 1, [])), history }
 }
 
 test "one step outside the limit fails a set, even if its fix mends it at once" {

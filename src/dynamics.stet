@@ -32,22 +32,44 @@ pub fn transition(rates: Matrix, seconds: F64) -> Matrix {
 pub fn accumulated_noise(rates: Matrix, inputs: Matrix, seconds: F64) -> Root {
   doublings = doublings_for(rates, seconds)
   short = seconds.ldexp(-doublings)
-  var noise = Root.zeros(rates.width)
-  for node in nodes {
-    for offset in [-node.offset, node.offset] {
-      carried = inputs.times(transition(rates, short * (1.0 + offset) / 2.0))
-      noise.absorb(carried.scaled((node.weight * short / 2.0).sqrt()))
-    }
-  }
+  var noise = short_noise(rates, inputs, short)
+  if doublings == 0 { return noise }
 
   var change = short_change(rates, short)
   for _ in 0..doublings {
-    noise.absorb(noise.upper.times(plus_identity(change)))
+    noise.absorb(noise.upper.times(plus_identity(copy change)))
     change = doubled(change)
   }
 
   noise
 }
+
+// The integral's nodes all use the same terms of the series for M, each with its own weights.
+fn short_noise(rates: Matrix, inputs: Matrix, seconds: F64) -> Root {
+  var samples = List<Sample>(), term = Root.of(inputs).upper
+  for node in nodes {
+    factor = (node.weight * seconds / 2.0).sqrt()
+    for offset in [-node.offset, node.offset] {
+      samples.push(Sample { share: (1.0 + offset) / 2.0, factor, rows: term.scaled(factor) })
+    }
+  }
+
+  short_rates = rates.scaled(seconds)
+  for power in 1..=series_terms {
+    term = term.times(short_rates)
+    for edit sample in samples {
+      sample.factor *= sample.share / F64(power)
+      sample.rows.add_scaled(term, sample.factor)
+    }
+  }
+
+  var noise = Root.zeros(rates.width)
+  for sample in take samples { noise.absorb(sample.rows) }
+  noise
+}
+
+// M at a share of the interval, as far as it's been summed. `factor` weighs the latest term.
+type Sample { share: F64, factor: F64, rows: Matrix }
 
 fn doublings_for(rates: Matrix, seconds: F64) -> Int {
   var norm = 0.0

@@ -1,25 +1,33 @@
 // The uncertainty half of a Kalman filter, in square-root form.
-import ./dynamics
-import ./matrix { Matrix, Root }
+import ./coast { Coast }
+import ./matrix { Root }
 import ./model { Model }
 import ./timeline { Outage, Schedule }
 
-// A model, with what's the same at every step worked out once.
+// A model, with what's the same all through a flight worked out once.
 pub type Filter {
   pub readonly model: Model,
   pub readonly step_seconds: F64,
   pub readonly signals: List<Size>,  // The signal that each measurement needs.
-  transition: Matrix,
-  step_noise: Root,
+  pub readonly coasts: List<Coast>,
 }
   claim @signals == @model.measurements.map(measurement => measurement.signal)
 
-pub fn Filter.new(take model: Model, step_seconds: F64) -> Filter {
+// A longer outage than this share of the flight takes several coasts.
+const coasts_per_flight = 32
+
+// The schedule only decides which coasts are worth having.
+pub fn Filter.new(take model: Model, step_seconds: F64, schedule: Schedule) -> Filter {
   signals = model.measurements.map(measurement => measurement.signal)
-  transition = dynamics.transition(model.rates, step_seconds)
-  step_noise = dynamics.accumulated_noise(model.rates, model.rows(model.noises), step_seconds)
-  Filter { model, step_seconds, signals, transition, step_noise }
+  longest = max(schedule.steps / coasts_per_flight, schedule.steps.isqrt())
+  coasts = coast.ladder(model, step_seconds, schedule.usual_period(signals), longest)
+  Filter { model, step_seconds, signals, coasts }
 }
+
+// What a flight goes through.
+pub data Route { filter: read Filter, schedule: read Schedule, outages: [Outage] }
+
+fn Route.due(self, step: Size) -> List<Size> { @schedule.due(@outages, @filter.signals, step) }
 
 // The accuracy just before a step's fixes, and just after them. An overflow makes it infinite.
 pub data Accuracy { before: F64, after: F64 }
@@ -29,7 +37,8 @@ pub fn Accuracy.is_within(self, limit: F64) -> Bool { @before <= limit and @afte
 // A measurement that was applied, and its Kalman gain.
 pub data Update { measurement: Size, gain: List<F64> }
 
-pub data Step { accuracy: Accuracy, updates: List<Update> }
+// One step's fixes, and then one of the filter's coasts.
+pub data Hop { updates: List<Update>, coast: Size }
 
 // A flight in progress, which has reached `step` but not yet taken its fixes.
 pub type Flight { pub readonly step: Size, covariance: Root }
@@ -37,77 +46,107 @@ pub type Flight { pub readonly step: Size, covariance: Root }
 pub fn Flight.new(filter: Filter) -> Flight {
   claim result.step == 0
 
-  var covariance = Root.zeros(filter.model.size())
-  covariance.absorb(filter.model.rows(filter.model.initial))
-  Flight { step: 0, covariance }
+  Flight { step: 0, covariance: Root.of(filter.model.rows(filter.model.initial)) }
 }
 
-// Takes this step's fixes, and drifts on to the next step.
-pub fn Flight.advance(edit self, filter: Filter, schedule: Schedule, outages: [Outage]) -> Step {
-  claim @step == old @step + 1
+pub fn Flight.accuracy(self, filter: Filter) -> F64 {
+  variances = @covariance.variances()
+  deviation(filter.model.outputs.sum(output => output.weight.powi(2) * variances[output.index]))
+}
+
+fn deviation(variance: F64) -> F64 {
+  if variance.is_nan() { F64.infinity() } else { variance.sqrt() }
+}
+
+fn Flight.take_fixes(edit self, route: Route) -> List<Update> {
+  claim @step == old @step
 
   // The measurements that are applied are exactly those that are due, each of them once.
-  claim Root.observe.calls.size == schedule.due(outages, filter.signals, old @step).size
+  claim Root.observe.calls.size == route.due(old @step).size
   claim before Root.observe(_, terms, sigma) {
-    schedule.due(outages, filter.signals, old @step).get(Root.observe.calls.size) is some(index)
-      and filter.model.measurements.get(index) is some(measurement)
+    route.due(old @step).get(Root.observe.calls.size) is some(index)
+      and route.filter.model.measurements.get(index) is some(measurement)
       and identical(terms, measurement.terms)
       and identical(sigma, measurement.sigma)
   }
 
   // The filter learns nothing during an outage.
-  claim if outages.any(outage => outage.start <= old @step < outage.end) {
+  claim if route.outages.any(outage => outage.start <= old @step < outage.end) {
     Root.observe never called
   }
 
-  before = accuracy(@covariance, filter.model)
   var updates = List<Update>()
-  due = schedule.due(outages, filter.signals, @step)
-  for index in due {
-    measurement = filter.model.measurements[index]
+  for index in route.due(@step) {
+    measurement = route.filter.model.measurements[index]
     gain = @covariance.observe(measurement.terms, measurement.sigma)
     updates.push(Update { measurement: index, gain })
   }
 
-  after = if due.is_empty() { before } else { accuracy(@covariance, filter.model) }
-  drift(edit @covariance, filter)
-  @step += 1
-  Step { accuracy: Accuracy { before, after }, updates }
+  updates
 }
 
-// P becomes ΦᵀPΦ + Q: the factor is multiplied by Φ, and factored again together with Q's.
-fn drift(edit covariance: Root, filter: Filter) {
-  carried = covariance.upper.times(filter.transition)
-  covariance = filter.step_noise
-  covariance.absorb(carried)
+// Returns the longest of the filter's coasts that passes neither a fix nor `end`.
+fn Flight.next_coast(self, route: Route, end: Size) -> Size {
+  require @step < end
+
+  if @covariance.variances().any(variance => variance > coast.max_variance) { return 0 }
+  reach = min(end, @step + route.filter.coasts[route.filter.coasts.size - 1].steps)
+  room = route.schedule.next_fix(route.outages, route.filter.signals, @step + 1, reach) - @step
+  route.filter.coasts.find_last_where(each => each.steps <= room) else panic("one is a single step")
 }
 
-fn accuracy(covariance: Root, model: Model) -> F64 {
-  var variance = 0.0
-  for output in model.outputs { variance += covariance.variance([output]) }
-  if variance.is_nan() { F64.infinity() } else { variance.sqrt() }
+fn Flight.drift(edit self, through: Coast) {
+  @covariance = through.carry(@covariance)
+  @step += through.steps
+}
+
+// Takes this step's fixes, and drifts on toward the next fix or `end`.
+pub fn Flight.hop(edit self, route: Route, end: Size) -> Hop {
+  updates = @take_fixes(route)
+  index = @next_coast(route, end)
+  @drift(route.filter.coasts[index])
+  Hop { updates, coast: index }
+}
+
+// Makes a short hop, and returns the accuracy at each step that it leaves behind.
+pub fn Flight.advance(edit self, route: Route, end: Size) -> List<Accuracy> {
+  tested claim @step == old @step + result.size
+
+  before = @accuracy(route.filter)
+  _ = @take_fixes(route)
+  var history: List<Accuracy> = [Accuracy { before, after: @accuracy(route.filter) }]
+  watched_end = min(end, @step + coast.max_watched_steps)
+  through = route.filter.coasts[@next_coast(route, watched_end)]
+  if through.steps > 1 {
+    view = through.each_step else panic("a short coast has a view of each step")
+    variances = view.variances(@covariance)
+    outputs = route.filter.model.outputs.size
+    for step in 1..through.steps {
+      accuracy = deviation(variances[step * outputs..(step + 1) * outputs].sum())
+      history.push(Accuracy { before: accuracy, after: accuracy })
+    }
+  }
+
+  @drift(through)
+  history
 }
 
 // Returns the accuracy at every step of a whole flight.
 pub fn Filter.fly(self, schedule: Schedule, outages: [Outage]) -> List<Accuracy> {
-  claim result.size == schedule.steps
+  tested claim result.size == schedule.steps
 
-  // Each step is flown once, in order, and with these outages.
-  claim Flight.advance.calls.size == schedule.steps
-  claim before Flight.advance(flight, _, _, blocking) {
-    flight.step == Flight.advance.calls.size and blocking == outages
-  }
+  // Each step is flown with these outages.
+  tested claim before Flight.advance(_, route, _) { route.outages == outages }
 
-  // The history is what those steps gave. Here each flight has already moved on by one.
-  claim every Flight.advance(flight, _, _, _) returned flown {
-    1 <= flight.step <= result.size and identical(result[flight.step - 1], flown.accuracy)
+  // The history is what those steps gave. Here each flight has already moved on.
+  tested claim every Flight.advance(flight, _, _) returned flown {
+    flown.size <= flight.step <= result.size
+      and identical(result[flight.step - flown.size..flight.step], flown[..])
   }
 
   var flight = Flight(self), history = List<Accuracy>()
-  for step in 0..schedule.steps {
-    invariant flight.step == step and history.size == step and Flight.advance.calls.size == step
-
-    history.push(flight.advance(self, schedule, outages).accuracy)
+  while flight.step < schedule.steps {
+    history.append(flight.advance(Route { filter: self, schedule, outages }, schedule.steps))
   }
 
   history

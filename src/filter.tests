@@ -1,15 +1,14 @@
 import math
 import random
-import ./matrix { Term }
+import ./matrix { Matrix, Term }
 import ./model { Input, Measurement }
-import ./plain_filter { Case, random_case, random_walk, step_seconds }
+import ./plain_filter { Case, long_case, random_case, random_walk }
+import ./stepwise { is_close }
 import ./timeline { Fixes }
 
 type Few = Int where 1 <= it <= 5
 
-fn flown(case: Case) -> List<Accuracy> {
-  Filter(case.model, step_seconds).fly(case.schedule(), case.outages)
-}
+fn flown(case: Case) -> List<Accuracy> { case.filter().fly(case.schedule(), case.outages) }
 
 // The tolerance is for the plain filter's Runge-Kutta steps.
 fn expect_plain_history(case: Case) {
@@ -32,6 +31,25 @@ test "so does one with several strips of states" {
   expect_plain_history(random_case(edit rng, size, 4))
 }
 
+test "coasting between fixes gives what single steps do" (seed: u64, size: Few) {
+  var rng = random.new(seed)
+  var case = long_case(edit rng, 2 * size, 100)
+  for edit line in case.fixes { line.period *= 1 + rng.below(9) }
+  history = flown(case)
+  for step, expected in stepwise.history(case) {
+    expect is_close(history[step].before, expected.before)
+    expect is_close(history[step].after, expected.after)
+  }
+}
+
+test "an error overflows at the same step as it does in single steps" {
+  model = Model { ..random_walk(1.0), rates: Matrix.identity(1).scaled(each(9.0, 77.0, 3000.0)) }
+  case = Case { model, steps: 1000, fixes: [], outages: [] }
+  overflow = flown(case).find_where(step => not step.before.is_finite())
+  expect overflow is not none
+  expect overflow == stepwise.history(case).find_where(step => not step.before.is_finite())
+}
+
 test "another measurement never makes any step worse" (seed: u64, size: Few) {
   var rng = random.new(seed)
   var case = random_case(edit rng, size, 20)
@@ -47,7 +65,7 @@ test "another measurement never makes any step worse" (seed: u64, size: Few) {
 
 test "a random walk with a fix at each step settles at the golden ratio" {
   schedule = Schedule(50, 1, [Fixes { signal: 0, first: 0, period: 1, last: 49 }])
-  settled = Filter(random_walk(1.0), 1.0).fly(schedule, [])[49]
+  settled = Filter(random_walk(1.0), 1.0, schedule).fly(schedule, [])[49]
   golden = (1.0 + F64(5).sqrt()) / 2.0
   expect settled.before.powi(2).is_near(golden, 1e-14)
   expect settled.after.powi(2).is_near(golden - 1.0, 1e-14)
@@ -56,7 +74,7 @@ test "a random walk with a fix at each step settles at the golden ratio" {
 test "an uncertainty that has overflowed stays infinite, even after a fix" {
   model = Model { ..random_walk(1.0), rates: Matrix.identity(1).scaled(each(100.0, 1e6)) }
   schedule = Schedule(12, 1, [Fixes { signal: 0, first: 4, period: 1, last: 11 }])
-  for step in Filter(model, 1.0).fly(schedule, [])[4..] {
+  for step in Filter(model, 1.0, schedule).fly(schedule, [])[4..] {
     expect step == Accuracy { before: F64.infinity(), after: F64.infinity() }
   }
 }
@@ -78,6 +96,6 @@ test "repeating a nearly perfect fix doesn't separate a position from the fix's 
   }
 
   schedule = Schedule(1000, 1, [Fixes { signal: 0, first: 0, period: 1, last: 999 }])
-  last = Filter(model, 1.0).fly(schedule, [])[999]
+  last = Filter(model, 1.0, schedule).fly(schedule, [])[999]
   expect last.after.is_near(10.0 * 2.1 / F64(10).hypot(2.1), 1e-9)
 }

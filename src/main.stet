@@ -3,6 +3,7 @@ import io
 import system
 import ./budget
 import ./comparison { Trial }
+import ./filter { Route }
 import ./report
 import ./study { Invalid, Study }
 import ./study_file { Time }
@@ -46,7 +47,8 @@ fn analyze(plan: Study, options: Options) -> Outcome {
 
 fn details(plan: Study, trial: Trial, budget_step: Size?, outage_starts: [Size]) -> Text {
   step = budget_step else trial.worst_step()
-  variances = budget.variances(trial.filter, plan.schedule, plan.outages, step)
+  route = Route { filter: trial.filter, schedule: plan.schedule, outages: plan.outages }
+  variances = budget.variances(route, step)
   sections = [
     report.margins(plan, trial, tolerance.margins(plan, trial.filter, outage_starts)),
     report.history(plan, trial),

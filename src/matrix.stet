@@ -163,3 +163,83 @@ inline fn bands_of(strips: [Strip]) -> (Size, Size) {
 
   (first, end)
 }
+
+// Returns this matrix's columns, followed by those of `right`.
+pub fn Matrix.beside(take self, right: Matrix) -> Matrix {
+  require right.height == @height
+
+  offset = @width
+  @width += right.width
+  @strips.grow_to(@width.ceil_div(lanes), Strip {})
+  for column in 0..right.width {
+    from = right.strips[column / lanes]
+    edit to = @strips[(offset + column) / lanes]
+    to.cover(from.first, from.end())
+    for index, tile in from.tiles {
+      edit out = to.tiles[from.first - to.first + index]
+      for row in 0..lanes {
+        out[row][(offset + column) % lanes] = tile[row][column % lanes]
+      }
+    }
+  }
+
+  self
+}
+
+// Returns each column's sum of squares.
+pub simd fn Matrix.column_squares(self) -> List<F64> {
+  simd512.enable()
+  var squares = List.filled(@strips.size, [0.0; lanes])
+  for index, strip in @strips {
+    var sums = zero_tile()
+    for tile in strip.tiles {
+      for row in 0..lanes {
+        for k in 0..lanes {
+          sums[row][k] = tile[row][k].mul_add(tile[row][k], sums[row][k])
+        }
+      }
+    }
+
+    squares[index] = sum_of_rows(sums)
+  }
+
+  unpacked(squares, @width)
+}
+
+// Returns the sum of the rows, each times its weight.
+pub simd fn Matrix.combine_rows(self, weights: [F64]) -> List<F64> {
+  require weights.size == @height
+
+  simd512.enable()
+  by_band = packed(weights)
+  var combined = List.filled(@strips.size, [0.0; lanes])
+  for index, strip in @strips {
+    var sums = zero_tile()
+    for offset, tile in strip.tiles {
+      factors = by_band[strip.first + offset]
+      for row in 0..lanes { add_multiple(edit sums[row], factors[row], tile[row]) }
+    }
+
+    combined[index] = sum_of_rows(sums)
+  }
+
+  unpacked(combined, @width)
+}
+
+// Subtracts `values` from each row, times that row's weight.
+pub simd fn Matrix.subtract_from_rows(edit self, weights: [F64], values: [F64]) {
+  require weights.size == @height, values.size == @width
+
+  simd512.enable()
+  by_band = packed(weights)
+  for index, part in packed(values) {
+    edit strip = @strips[index]
+    strip.cover(0, by_band.size)
+    var negated = [0.0; lanes]
+    for k in 0..lanes { negated[k] = -part[k] }
+    for band, edit tile in strip.tiles {
+      factors = by_band[band]
+      for row in 0..lanes { add_multiple(edit tile[row], factors[row], negated) }
+    }
+  }
+}

@@ -27,3 +27,17 @@ pub fn Model.rows(self, inputs: [Input]) -> Matrix {
   for row, input in inputs { rows.add_to_row(row, input.terms, 1.0) }
   rows
 }
+
+// Returns a matrix with a column for each output.
+pub fn Model.output_columns(self) -> Matrix {
+  var columns = Matrix.zeros(@size(), @outputs.size)
+  for column, output in @outputs { columns.add(output.index, column, output.weight) }
+  columns
+}
+
+// Returns the weight that a measurement gives to each state.
+pub fn Model.weights(self, measurement: Measurement) -> List<F64> {
+  var weights = List.filled(@size(), 0.0)
+  for term in measurement.terms { weights[term.index] += term.weight }
+  weights
+}

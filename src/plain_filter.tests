@@ -1,6 +1,7 @@
 // A textbook filter to test against, and random flights to try it on. It keeps a whole covariance
 // for each source, integrates by Runge-Kutta, and uses none of the kernels or the schedule's table.
 import random
+import ./filter { Filter }
 import ./matrix { Matrix, Term }
 import ./model { Input, Measurement, Model, Source }
 import ./plain_matrix { product, random_terms, row_of, squared }
@@ -11,6 +12,8 @@ pub const step_seconds = 0.05
 pub data Case { model: Model, steps: Size, fixes: List<Fixes>, outages: List<Outage> }
 
 pub fn Case.schedule(self) -> Schedule { Schedule(@steps, 2, @fixes) }
+
+pub fn Case.filter(self) -> Filter { Filter(@model, step_seconds, @schedule()) }
 
 pub fn random_case(edit rng: random.Rng, size: Size, steps: Size) -> Case {
   model = Model {
@@ -35,6 +38,34 @@ pub fn random_case(edit rng: random.Rng, size: Size, steps: Size) -> Case {
   })
 
   Case { model, steps, fixes, outages }
+}
+
+// A flight that's long enough for every shortcut, with slow dynamics, sparse fixes and long
+// outages. Some of its states are drifts that nothing drives.
+pub fn long_case(edit rng: random.Rng, size: Size, steps: Size) -> Case {
+  var case = random_case(edit rng, size, steps)
+  drifts = rng.below(size)
+  rates = case.model.rates
+  case.model.rates = Matrix.filled_by(size, size, (from, to) => {
+    rate = rates.at(from, to) * 2.0 / (F64(steps) * step_seconds)
+    if to >= drifts { rate } else if from == to { -5.0 * rate.abs() } else { 0.0 }
+  })
+
+  case.model.measurements.push(random_measurement(edit rng, size))
+  for output in case.model.outputs {
+    if rng.chance(0.3) { continue }
+    case.model.measurements.push(Measurement {
+      ..random_measurement(edit rng, size),
+      terms: [output],
+    })
+  }
+
+  spacing = 1 + rng.below(3)
+  for edit line in case.fixes { line.period *= spacing }
+  case.fixes.truncate(rng.below(3))
+  case.fixes.push(Fixes { signal: 0, first: rng.below(4), period: spacing, last: steps })
+  for edit outage in case.outages { outage.end += rng.below(steps / 3) }
+  case
 }
 
 fn random_inputs(edit rng: random.Rng, size: Size) -> List<Input> {
@@ -82,7 +113,7 @@ pub fn fly(case: Case) -> List<Variances> {
   history
 }
 
-fn has_fix(case: Case, signal: Size, step: Size) -> Bool {
+pub fn has_fix(case: Case, signal: Size, step: Size) -> Bool {
   for outage in case.outages {
     for blocked in outage.start..outage.end {
       if blocked == step { return false }

@@ -11,6 +11,17 @@ const negligible_variance = negligible * negligible
 
 pub fn Root.zeros(size: Size) -> Root { Root { upper: Matrix.zeros(size, size) } }
 
+// Stands for rowsᵀ·rows.
+pub fn Root.of(take rows: Matrix) -> Root { Root.zeros(rows.width).plus(rows) }
+
+pub fn Root.plus(take self, take rows: Matrix) -> Root {
+  @absorb(rows)
+  self
+}
+
+// The variance of each error.
+pub fn Root.variances(self) -> List<F64> { @upper.column_squares() }
+
 // If any variance overflows, they all become NaN.
 fn Root.overflow(edit self) {
   @upper = Matrix.diagonal(List.filled(@upper.width, F64.nan()))
@@ -211,13 +222,9 @@ pub simd fn Root.observe(edit self, terms: [Term], sigma: F64) -> List<F64> {
     }
   }
 
-  var gain = List<F64>()
-  gain.reserve(cross.size * lanes)
   for edit values in cross {
     for k in 0..lanes { values[k] /= so_far }
-    gain.extend(values)
   }
 
-  gain.truncate(@upper.width)
-  gain
+  unpacked(cross, @upper.width)
 }

@@ -31,7 +31,8 @@ test "a line may be one fix, or have an end" {
 
 // The variance of the basic set's position after 10 s with no fixes.
 fn unaided_variance(study: Study) -> F64 {
-  Filter(study.candidates[0].model, 1.0).fly(Schedule(11, 1, []), [])[10].before.powi(2)
+  schedule = Schedule(11, 1, [])
+  Filter(study.candidates[0].model, 1.0, schedule).fly(schedule, [])[10].before.powi(2)
 }
 
 test "each kind of error grows as the textbook says" {

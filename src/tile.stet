@@ -71,3 +71,32 @@ inline fn total(values: Lanes) -> F64 {
   ((values[0] + values[1]) + (values[2] + values[3]))
     + ((values[4] + values[5]) + (values[6] + values[7]))
 }
+
+// Returns the first `size` numbers, without the padding.
+inline fn unpacked(vectors: [Lanes], size: Size) -> List<F64> {
+  var numbers = List<F64>()
+  numbers.reserve(vectors.size * lanes)
+  for values in vectors { numbers.extend(values) }
+  numbers.truncate(size)
+  numbers
+}
+
+inline fn packed(numbers: [F64]) -> List<Lanes> {
+  var vectors = List.filled(numbers.size.ceil_div(lanes), [0.0; lanes])
+  whole = numbers.size / lanes
+  for index in 0..whole {
+    vectors[index].copy_from(numbers[index * lanes..index * lanes + lanes])
+  }
+
+  for k, number in numbers[whole * lanes..] { vectors[whole][k] = number }
+  vectors
+}
+
+inline fn sum_of_rows(tile: Tile) -> Lanes {
+  var sum = [0.0; lanes]
+  for row in 0..lanes {
+    for k in 0..lanes { sum[k] += tile[row][k] }
+  }
+
+  sum
+}

@@ -83,3 +83,24 @@ pub fn Schedule.due(self, outages: [Outage], signals: [Size], step: Size) -> Lis
 
   due
 }
+
+// Returns the first step from `start` on at which one of these signals is due, or else `end`.
+pub fn Schedule.next_fix(self, outages: [Outage], signals: [Size], start: Size, end: Size) -> Size {
+  var step = start
+  while step < end {
+    if not signals.any(signal => @by_signal[signal][step]) {
+      step += 1
+    } else {
+      blocking = outages.first_where(outage => outage.start <= step < outage.end) else return step
+      step = blocking.end
+    }
+  }
+
+  end
+}
+
+// Returns the period of the line that gives these signals the most fixes.
+pub fn Schedule.usual_period(self, signals: [Size]) -> Period {
+  lines = @fixes.filter(line => signals.has(line.signal))
+  lines.max_by(line => (min(line.last, @steps) - line.first) / line.period)?.period else 1
+}

@@ -33,3 +33,10 @@ test "outages may be unsorted, overlap, be empty or outlast the flight" {
   outages = [Outage { start: 8, end: 99 }, Outage { start: 2, end: 2 }, Outage { start: 5, end: 9 }]
   expect fix_steps([every_other], outages) == [0, 2, 4]
 }
+
+test "the next fix is the first that's due" {
+  schedule = Schedule(11, 2, [every_other, Fixes { signal: 1, first: 0, period: 1, last: 10 }])
+  outages = [Outage { start: 5, end: 7 }, Outage { start: 2, end: 5 }, Outage { start: 9, end: 99 }]
+  expect List.filled_by(12, start => schedule.next_fix(outages, [0], start, 11))
+    == [0, 8, 8, 8, 8, 8, 8, 8, 8, 11, 11, 11]
+}

@@ -3,7 +3,7 @@
 // Coasting until the limit is reached isn't enough, since the error goes on growing after the
 // outage until the next useful fix. So each length is judged by flying the rest of the flight.
 import parallel
-import ./filter { Filter, Flight }
+import ./filter { Filter, Flight, Route }
 import ./study { Study }
 import ./timeline { Outage, Schedule }
 
@@ -49,11 +49,10 @@ fn longest_outage(
 ) -> Tolerance {
   require start < schedule.steps
 
+  route = Route { filter, schedule, outages: others }
   var flight = Flight(filter)
-  for _ in 0..start {
-    if not flight.advance(filter, schedule, others).accuracy.is_within(limit) {
-      return :fails_anyway
-    }
+  while flight.step < start {
+    if not flight.advance(route, start).all(step => step.is_within(limit)) { return :fails_anyway }
   }
 
   Search { filter, schedule, others, limit, at_start: flight }.longest()
@@ -69,13 +68,18 @@ type Search {
 
 // Returns the first step that's outside the limit, if the outage lasts this many steps.
 fn Search.breach(self, length: Size) -> Size? {
-  claim if result is some(step) { @at_start.step <= step < @schedule.steps }
+  tested claim if result is some(step) { @at_start.step <= step < @schedule.steps }
 
   start = @at_start.step
   outages = @others + [Outage { start, end: start + length }]
+  route = Route { filter: @filter, schedule: @schedule, outages }
   var flight = copy @at_start
-  for step in start..@schedule.steps {
-    if not flight.advance(@filter, @schedule, outages).accuracy.is_within(@limit) { return step }
+  while flight.step < @schedule.steps {
+    first = flight.step
+    flown = flight.advance(route, @schedule.steps)
+    if flown.find_where(step => not step.is_within(@limit)) is some(offset) {
+      return first + offset
+    }
   }
 
   none

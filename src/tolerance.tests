@@ -1,11 +1,17 @@
 import random
-import ./plain_filter { random_case, random_walk, step_seconds }
+import ./plain_filter { random_case, random_walk }
 import ./timeline { Fixes }
 
 // With perfect fixes every 10 s, the variance is the time since the last one.
 fn walk_tolerance(max_variance: F64, start: Size, others: [Outage] = []) -> Tolerance {
   schedule = Schedule(101, 1, [Fixes { signal: 0, first: 0, period: 10, last: 100 }])
-  longest_outage(Filter(random_walk(1e-9), 1.0), schedule, others, max_variance.sqrt(), start)
+  longest_outage(
+    Filter(random_walk(1e-9), 1.0, schedule),
+    schedule,
+    others,
+    max_variance.sqrt(),
+    start,
+  )
 }
 
 test "an outage has to end in time for a fix" {
@@ -27,7 +33,7 @@ test "other outages count, whether they're earlier or later" {
 test "the search agrees with flying the whole flight for every length" (seed: u64) {
   var rng = random.new(seed)
   case = random_case(edit rng, 2, 24)
-  filter = Filter(case.model, step_seconds)
+  filter = case.filter()
   schedule = case.schedule()
   start = rng.below(24)
   peaks = List.filled_by(24 - start + 1, length => {

@@ -1,0 +1,75 @@
+// The square-root filter and its budget, one step at a time. This is how the program worked before
+// it took shortcuts, and they're all tested against it.
+import ./dynamics
+import ./filter { Accuracy }
+import ./matrix { Matrix, Root }
+import ./model { Measurement, Model }
+import ./plain_filter { Case, has_fix, step_seconds }
+
+type Update { measurement: Measurement, gain: List<F64> }
+type Step { accuracy: Accuracy, updates: List<Update> }
+
+fn steps_of(case: Case) -> List<Step> {
+  model = case.model
+  transition = dynamics.transition(model.rates, step_seconds)
+  noise = dynamics.accumulated_noise(model.rates, model.rows(model.noises), step_seconds)
+  var covariance = Root.of(model.rows(model.initial)), steps = List<Step>()
+  for step in 0..case.steps {
+    before = accuracy(covariance, model)
+    var updates = List<Update>()
+    for measurement in model.measurements {
+      if not has_fix(case, measurement.signal, step) { continue }
+      gain = covariance.observe(measurement.terms, measurement.sigma)
+      updates.push(Update { measurement, gain })
+    }
+
+    steps.push(Step { accuracy: Accuracy { before, after: accuracy(covariance, model) }, updates })
+    covariance = noise.plus(covariance.upper.times(transition))
+  }
+
+  steps
+}
+
+fn accuracy(covariance: Root, model: Model) -> F64 {
+  variance = model.outputs.sum(output => covariance.variance([output]))
+  if variance.is_nan() { F64.infinity() } else { variance.sqrt() }
+}
+
+pub fn history(case: Case) -> List<Accuracy> { steps_of(case).map(step => step.accuracy) }
+
+// Returns the variance that each source adds to the accuracy just before `step`'s fixes.
+pub fn budget(case: Case, step: Size) -> List<F64> {
+  model = case.model
+  backward = dynamics.transition(model.rates, step_seconds).transposed()
+  var totals = List.filled(model.sources.size, 0.0), exposure = Root.zeros(model.size())
+  var sensitivity = Matrix.zeros(model.outputs.size, model.size())
+  for row, output in model.outputs { sensitivity.add(row, output.index, output.weight) }
+
+  for flown in reverse steps_of(Case { ..case, steps: step }) {
+    exposure.absorb(sensitivity)
+    sensitivity = sensitivity.times(backward)
+    for update in reverse flown.updates {
+      for row in 0..sensitivity.height {
+        var weight = 0.0
+        for column, gain in update.gain { weight += sensitivity.at(row, column) * gain }
+        totals[update.measurement.source] += (weight * update.measurement.sigma).powi(2)
+        sensitivity.add_to_row(row, update.measurement.terms, -weight)
+      }
+    }
+  }
+
+  for input in model.initial {
+    for row in 0..sensitivity.height {
+      totals[input.source] += sensitivity.row_dot(row, input.terms).powi(2)
+    }
+  }
+
+  through_step = dynamics.accumulated_noise(model.rates.transposed(), exposure.upper, step_seconds)
+  for input in model.noises { totals[input.source] += through_step.variance(input.terms) }
+  totals
+}
+
+// Whether two results differ by no more than rounding.
+pub fn is_close(actual: F64, expected: F64) -> Bool {
+  actual == expected or (expected.is_finite() and actual.is_near(expected, 1e-10 * expected))
+}
