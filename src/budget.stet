@@ -8,8 +8,10 @@ import ./dynamics
 import ./filter { Filter, Flight, Hop, Route, Update }
 import ./matrix { Matrix, Root }
 
-// Returns the variance that each source adds to the accuracy just before `step`'s fixes.
-pub fn variances(route: Route, step: Size) -> List<F64> {
+// The accuracy just before a step's fixes, and the variance that each source adds to it.
+pub data Budget { step: Size, whole: F64, variances: List<F64> }
+
+pub fn Budget.new(route: Route, step: Size) -> Budget {
   require step < route.schedule.steps
 
   filter = route.filter
@@ -29,7 +31,7 @@ pub fn variances(route: Route, step: Size) -> List<F64> {
     for hop in reverse hops { tracer.undo_hop(filter, hop) }
   }
 
-  tracer.variances(filter)
+  Budget { step, whole: flight.accuracy(filter), variances: tracer.variances(filter) }
 }
 
 fn fly_stretch(edit flight: Flight, route: Route, end: Size) -> List<Hop> {

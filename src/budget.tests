@@ -9,7 +9,7 @@ type Few = Int where 1 <= it <= 5
 fn budget_at(case: Case, step: Size) -> List<F64> {
   filter = case.filter()
   schedule = case.schedule()
-  variances(Route { filter, schedule, outages: case.outages }, step)
+  Budget(Route { filter, schedule, outages: case.outages }, step).variances
 }
 
 test "each source gets what its own covariance would give it" (seed: u64, size: Few) {
@@ -46,6 +46,6 @@ test "a walk and a fix share the error as worked out by hand" {
   // The fix at 1 s has a gain of a half, so a quarter of each variance gets through it.
   schedule = Schedule(3, 1, [Fixes { signal: 0, first: 1, period: 1, last: 2 }])
   filter = Filter(random_walk(1.0), 1.0, schedule)
-  shares = variances(Route { filter, schedule, outages: [] }, 2)
+  shares = Budget(Route { filter, schedule, outages: [] }, 2).variances
   expect shares[0].is_near(1.25, 1e-14) and shares[1].is_near(0.25, 1e-14)
 }

@@ -1,4 +1,5 @@
 // What a run of steps with no fixes does to the errors, worked out once for a few lengths.
+import math
 import ./dynamics
 import ./matrix { Matrix, Root }
 import ./model { Model }
@@ -9,6 +10,11 @@ pub data Coast {
   transition: Matrix,
   noise: Root,
   each_step: View?,  // The outputs after 0, 1, 2 and so on of its steps, if it's short.
+  at_end: View,
+
+  // At each step, the outputs' weights are near some blend of those at the coast's two ends. This
+  // has the furthest that each state's can be from it.
+  bend: List<F64>,
 }
 
 // A longer coast has no view of each step.
@@ -24,12 +30,23 @@ pub fn View.variances(self, covariance: Root) -> List<F64> {
   variances
 }
 
+// Turns a view from a coast's end into one from its start.
+fn View.seen_through(self, transition: Matrix, noise: Root) -> View {
+  View { weights: transition.times(@weights), noise: @variances(noise) }
+}
+
 fn Coast.one_step(model: Model, seconds: F64) -> Coast {
+  transition = dynamics.transition(model.rates, seconds)
+  noise = dynamics.accumulated_noise(model.rates, model.rows(model.noises), seconds)
+  now = View { weights: model.output_columns(), noise: model.outputs.map(_ => 0.0) }
+  at_end = now.seen_through(transition, noise)
   Coast {
     steps: 1,
-    transition: dynamics.transition(model.rates, seconds),
-    noise: dynamics.accumulated_noise(model.rates, model.rows(model.noises), seconds),
-    each_step: View { weights: model.output_columns(), noise: model.outputs.map(_ => 0.0) },
+    transition,
+    noise,
+    each_step: now,
+    at_end,
+    bend: List.filled(model.size(), 0.0),
   }
 }
 
@@ -38,27 +55,40 @@ pub fn Coast.carry(self, covariance: Root) -> Root {
   @noise.plus(covariance.upper.times(@transition))
 }
 
-// Turns a view from this coast's end into one from its start.
-fn Coast.look_through(self, view: View) -> View {
-  View { weights: @transition.times(view.weights), noise: view.variances(@noise) }
+// Returns an accuracy that no step of the coast exceeds, given the one at its start. A blend of two
+// errors is no larger than the larger of them, and the noise that's gathered only grows.
+pub fn Coast.ceiling(self, covariance: Root, at_start: F64) -> F64 {
+  carried = covariance.upper.times(@at_end.weights).column_squares().sum().sqrt()
+  off_line = math.dot(covariance.deviations(), @bend)
+  (max(at_start, carried) + off_line).hypot(@at_end.noise.sum().sqrt())
 }
 
-fn Coast.then(self, next: Coast) -> Coast {
+fn Coast.then(self, next: Coast, outputs: Matrix) -> Coast {
   steps = @steps + next.steps
   var each_step: View? = none
   if steps <= max_watched_steps and @each_step is some(first) and next.each_step is some(view) {
-    second = @look_through(view)
+    second = view.seen_through(@transition, @noise)
     each_step = View {
       weights: first.weights.beside(second.weights),
       noise: first.noise + second.noise,
     }
   }
 
+  // Each part strays from its own straight line, and the point where they meet from the whole's.
+  at_end = next.at_end.seen_through(@transition, @noise)
+  share = F64(@steps) / F64(steps)
+  kink = outputs.scaled(share - 1.0).plus(at_end.weights.scaled(-share)).plus(@at_end.weights)
+  next_bend = @transition.transposed().magnitudes().combine_rows(next.bend)
+  var bend = kink.transposed().column_norms()
+  for state, edit distance in bend { distance += max(@bend[state], next_bend[state]) }
+
   Coast {
     steps,
     transition: @transition.times(next.transition),
     noise: next.carry(@noise),
     each_step,
+    at_end,
+    bend,
   }
 }
 
@@ -70,6 +100,7 @@ pub const max_variance = 1e200
 // Returns ever longer coasts, from one step to at least `longest`, with one of `usual` steps among
 // them. Each is the one before it, followed by that one again or by a single step.
 pub fn ladder(model: Model, step_seconds: F64, usual: Period, longest: Size) -> List<Coast> {
+  outputs = model.output_columns()
   var coasts: List<Coast> = [Coast.one_step(model, step_seconds)]
   loop {
     last = coasts[coasts.size - 1]
@@ -77,7 +108,7 @@ pub fn ladder(model: Model, step_seconds: F64, usual: Period, longest: Size) -> 
 
     var leading_bits: Int = usual
     while leading_bits > last.steps + 1 { leading_bits /= 2 }
-    next = if leading_bits == last.steps + 1 { last.then(coasts[0]) } else { last.then(last) }
+    next = last.then(if leading_bits == last.steps + 1 { coasts[0] } else { last }, outputs)
     growth = next.transition.column_squares() + next.noise.variances()
     if not growth.all(factor => factor <= max_growth) { return coasts }
     coasts.push(next)

@@ -16,10 +16,13 @@ pub type Filter {
 // A longer outage than this share of the flight takes several coasts.
 const coasts_per_flight = 32
 
+// It's no quicker to skip a coast that's short enough to watch.
+const min_skipped_steps = coast.max_watched_steps + 1
+
 // The schedule only decides which coasts are worth having.
 pub fn Filter.new(take model: Model, step_seconds: F64, schedule: Schedule) -> Filter {
   signals = model.measurements.map(measurement => measurement.signal)
-  longest = max(schedule.steps / coasts_per_flight, schedule.steps.isqrt())
+  longest = max(schedule.steps / coasts_per_flight, min(schedule.steps, min_skipped_steps))
   coasts = coast.ladder(model, step_seconds, schedule.usual_period(signals), longest)
   Filter { model, step_seconds, signals, coasts }
 }
@@ -28,6 +31,10 @@ pub fn Filter.new(take model: Model, step_seconds: F64, schedule: Schedule) -> F
 pub data Route { filter: read Filter, schedule: read Schedule, outages: [Outage] }
 
 fn Route.due(self, step: Size) -> List<Size> { @schedule.due(@outages, @filter.signals, step) }
+
+fn Route.next_fix(self, start: Size, end: Size) -> Size {
+  @schedule.next_fix(@outages, @filter.signals, start, end)
+}
 
 // The accuracy just before a step's fixes, and just after them. An overflow makes it infinite.
 pub data Accuracy { before: F64, after: F64 }
@@ -85,13 +92,17 @@ fn Flight.take_fixes(edit self, route: Route) -> List<Update> {
   updates
 }
 
+fn Flight.is_near_overflow(self) -> Bool {
+  @covariance.variances().any(variance => variance > coast.max_variance)
+}
+
 // Returns the longest of the filter's coasts that passes neither a fix nor `end`.
 fn Flight.next_coast(self, route: Route, end: Size) -> Size {
   require @step < end
 
-  if @covariance.variances().any(variance => variance > coast.max_variance) { return 0 }
+  if @is_near_overflow() { return 0 }
   reach = min(end, @step + route.filter.coasts[route.filter.coasts.size - 1].steps)
-  room = route.schedule.next_fix(route.outages, route.filter.signals, @step + 1, reach) - @step
+  room = route.next_fix(@step + 1, reach) - @step
   route.filter.coasts.find_last_where(each => each.steps <= room) else panic("one is a single step")
 }
 
@@ -106,6 +117,33 @@ pub fn Flight.hop(edit self, route: Route, end: Size) -> Hop {
   index = @next_coast(route, end)
   @drift(route.filter.coasts[index])
   Hop { updates, coast: index }
+}
+
+// Goes on to `end`, without looking at the accuracy on the way.
+pub fn Flight.fly_to(edit self, route: Route, end: Size) {
+  while @step < end { _ = @hop(route, end) }
+}
+
+// The steps before `end` have an accuracy of at most `ceiling`.
+pub data Calm { end: Size, ceiling: F64 }
+
+// A ceiling is raised by this share, so that rounding can't put a step above it.
+const ceiling_margin = 1e-9
+
+// Returns a long coast from here, if there's one that's sure to stay within the limit.
+pub fn Flight.calm_ahead(self, route: Route, end: Size, limit: F64) -> Calm? {
+  var calm: Calm? = none
+  for through in route.filter.coasts {
+    if through.steps < min_skipped_steps { continue }
+    reach = @step + through.steps
+    if reach > end or route.next_fix(@step, reach) < reach or @is_near_overflow() { break }
+    highest = through.ceiling(@covariance, @accuracy(route.filter))
+    ceiling = if highest.is_nan() { F64.infinity() } else { highest * (1.0 + ceiling_margin) }
+    if ceiling > limit { break }
+    calm = Calm { end: reach, ceiling }
+  }
+
+  calm
 }
 
 // Makes a short hop, and returns the accuracy at each step that it leaves behind.

@@ -1,9 +1,10 @@
 import cli
 import io
 import system
-import ./budget
+import ./budget { Budget }
 import ./comparison { Trial }
-import ./filter { Route }
+import ./filter { Filter, Route }
+import ./history
 import ./report
 import ./study { Invalid, Study }
 import ./study_file { Time }
@@ -31,28 +32,35 @@ fn analyze(plan: Study, options: Options) -> Outcome {
   outage_starts = options.outage_at.map(time => plan.step_at(time, "--outage-at"))
 
   trials = comparison.fly_all(plan)
-  cheapest = comparison.cheapest_passing(trials, plan.limit.max)
+  cheapest = comparison.cheapest_passing(trials)
   has_passing_set = cheapest is not none
-  trial = trials[named else cheapest else most_accurate(trials)]
+  shown = named else cheapest else most_accurate(trials)
+  filter = Filter(plan.candidates[shown].model, plan.step_seconds(), plan.schedule)
   if options.csv {
-    return Outcome { text: report.history_csv(plan, trial), has_passing_set }
+    steps = filter.fly(plan.schedule, plan.outages)
+    return Outcome { text: report.history_csv(plan, steps), has_passing_set }
   }
 
   verdicts = report.verdicts(plan, trials, cheapest)
   Outcome {
-    text: "{verdicts}\n{details(plan, trial, budget_step, outage_starts)}",
+    text: "{verdicts}\n{details(plan, trials[shown], filter, budget_step, outage_starts)}",
     has_passing_set,
   }
 }
 
-fn details(plan: Study, trial: Trial, budget_step: Size?, outage_starts: [Size]) -> Text {
-  step = budget_step else trial.worst_step()
-  route = Route { filter: trial.filter, schedule: plan.schedule, outages: plan.outages }
-  variances = budget.variances(route, step)
+fn details(
+  plan: Study,
+  trial: Trial,
+  filter: Filter,
+  budget_step: Size?,
+  outage_starts: [Size],
+) -> Text {
+  step = budget_step else trial.worst.step
+  route = Route { filter, schedule: plan.schedule, outages: plan.outages }
   sections = [
-    report.margins(plan, trial, tolerance.margins(plan, trial.filter, outage_starts)),
-    report.history(plan, trial),
-    report.budget(plan, trial, step, variances),
+    report.margins(plan, trial, tolerance.margins(plan, filter, outage_starts)),
+    report.over_time(plan, trial, history.extremes(route)),
+    report.shares(plan, trial, filter.model.sources, Budget(route, step)),
   ]
 
   sections.join("\n")
@@ -64,8 +72,7 @@ fn find_set(plan: Study, name: Str) -> Size {
 }
 
 fn most_accurate(trials: [Trial]) -> Size {
-  trials.find_min_by(trial => trial.history[trial.worst_step()].before)
-    else panic("a study has at least one set")
+  trials.find_min_by(trial => trial.worst.error) else panic("a study has at least one set")
 }
 
 fn run(options: Options) -> Outcome {

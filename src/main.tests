@@ -134,7 +134,8 @@ test "an odd number anywhere in a study is refused or reported on, without a pan
   edited[index] = odd_values[each(0..odd_values.size)] + parts[index][end..]
 
   plan = study.read(edited.join(": ")) catch _ { return }
-  for trial in comparison.fly_all(plan) {
-    expect details(plan, trial, none, []).contains("Error budget")
+  for set, trial in comparison.fly_all(plan) {
+    filter = Filter(plan.candidates[set].model, plan.step_seconds(), plan.schedule)
+    expect details(plan, trial, filter, none, []).contains("Error budget")
   }
 }

@@ -243,3 +243,23 @@ pub simd fn Matrix.subtract_from_rows(edit self, weights: [F64], values: [F64]) 
     }
   }
 }
+
+pub simd fn Matrix.magnitudes(take self) -> Matrix {
+  simd512.enable()
+  for edit strip in @strips {
+    for edit tile in strip.tiles {
+      for row in 0..lanes {
+        for k in 0..lanes { tile[row][k] = tile[row][k].abs() }
+      }
+    }
+  }
+
+  self
+}
+
+pub fn Matrix.column_norms(self) -> List<F64> { square_roots(@column_squares()) }
+
+simd fn square_roots(take numbers: List<F64>) -> List<F64> {
+  for edit number in numbers { number = number.sqrt() }
+  numbers
+}

@@ -2,11 +2,14 @@
 import math
 import printf
 import unicode { format_table }
+import ./budget { Budget }
 import ./comparison { Trial }
+import ./filter { Accuracy }
+import ./history { Extremes }
+import ./model { Source }
 import ./study { Study }
 import ./tolerance { Margin, Tolerance }
 
-const history_rows = 20
 const bar_width = 30
 
 fn number(value: F64) -> Text {
@@ -22,8 +25,7 @@ pub fn verdicts(study: Study, trials: [Trial], cheapest: Size?) -> Text {
   limit = study.limit
   var rows: List<List<Text>> = [["set", "cost", "worst ({limit.unit})", "at (s)", "verdict"]]
   for trial in trials {
-    worst = trial.worst_step()
-    verdict = match trial.first_breach(limit.max) {
+    verdict = match trial.breach {
       some(step) => "fails at {study.seconds(step)} s"
       none => "passes"
     }
@@ -31,8 +33,8 @@ pub fn verdicts(study: Study, trials: [Trial], cheapest: Size?) -> Text {
     rows.push([
       trial.name,
       trial.cost.text(),
-      number(trial.history[worst].before),
-      study.seconds(worst),
+      number(trial.worst.error),
+      study.seconds(trial.worst.step),
       verdict,
     ])
   }
@@ -47,32 +49,22 @@ pub fn verdicts(study: Study, trials: [Trial], cheapest: Size?) -> Text {
     + "\n{choice}\n"
 }
 
-// Each row gives the extremes of a stretch of the flight, so that no peak falls between two rows.
-pub fn history(study: Study, trial: Trial) -> Text {
+pub fn over_time(study: Study, trial: Trial, stretches: [Extremes]) -> Text {
   limit = study.limit
-  steps = trial.history.size
-  stride = max((steps - 1).ceil_div(history_rows), 1)
-  full = max(trial.history[trial.worst_step()].before, limit.max)
+  full = max(trial.worst.error, limit.max)
   var rows: List<List<Text>> = [["up to (s)", "best ({limit.unit})", "worst ({limit.unit})"]]
-  for row in 0..=(steps - 1).ceil_div(stride) {
-    start = max((row - 1) * stride + 1, 0)
-    end = min(row * stride + 1, steps)
-    var best = F64.infinity(), worst = 0.0
-    for accuracy in trial.history[start..end] {
-      best = min(best, accuracy.after)
-      worst = max(worst, accuracy.before)
-    }
-
+  for stretch in stretches {
+    Extremes { last_step, best, worst } = stretch
     warning = if worst > limit.max { " over the limit" } else { "" }
-    rows.push([study.seconds(end - 1), number(best), number(worst), bar(worst, full) + warning])
+    rows.push([study.seconds(last_step), number(best), number(worst), bar(worst, full) + warning])
   }
 
   "Accuracy of {trial.name} over time\n" + format_table(rows, [:right, :right, :right])
 }
 
-pub fn history_csv(study: Study, trial: Trial) -> Text {
+pub fn history_csv(study: Study, steps: [Accuracy]) -> Text {
   var csv = "seconds,before_fixes,after_fixes\n"
-  for step, accuracy in trial.history {
+  for step, accuracy in steps {
     csv.add("{study.seconds(step)},{accuracy.before},{accuracy.after}\n")
   }
 
@@ -80,16 +72,16 @@ pub fn history_csv(study: Study, trial: Trial) -> Text {
 }
 
 // Lists the sensors, and then the single sources, with the largest share of the variance first.
-pub fn budget(study: Study, trial: Trial, step: Size, variances: [F64]) -> Text {
+pub fn shares(study: Study, trial: Trial, sources: [Source], split: Budget) -> Text {
+  Budget { step, whole, variances } = split
   unit = study.limit.unit
-  whole = trial.history[step].before
   title = "Error budget of {trial.name} at {study.seconds(step)} s, before any fix"
   total = math.sum(variances)
   if not (whole.is_finite() and total.is_finite()) { return "{title}: overflow\n" }
   if total == 0.0 { return "{title}: no error\n" }
 
   var by_sensor = Map<Text, F64>(), by_source = List<Share>()
-  for index, source in trial.filter.model.sources {
+  for index, source in sources {
     sensor = source.sensor else "(vehicle)"
     by_sensor.get_or_insert(sensor, 0.0) += variances[index]
     by_source.push(Share { label: "{sensor}: {source.name}", variance: variances[index] })
@@ -104,9 +96,9 @@ pub fn budget(study: Study, trial: Trial, step: Size, variances: [F64]) -> Text 
 
 type Share { label: Text, variance: F64 }
 
-fn share_table(heading: Str, shares: [Share], total: F64, unit: Str) -> Text {
+fn share_table(heading: Str, parts: [Share], total: F64, unit: Str) -> Text {
   var rows: List<List<Text>> = [[heading, "error ({unit})", "share"]]
-  for share in shares.sorted_by(each => -each.variance) {
+  for share in parts.sorted_by(each => -each.variance) {
     percent = (share.variance / total * 100.0).to_fixed(1)
     rows.push([
       share.label,

@@ -22,6 +22,8 @@ pub fn Root.plus(take self, take rows: Matrix) -> Root {
 // The variance of each error.
 pub fn Root.variances(self) -> List<F64> { @upper.column_squares() }
 
+pub fn Root.deviations(self) -> List<F64> { @upper.column_norms() }
+
 // If any variance overflows, they all become NaN.
 fn Root.overflow(edit self) {
   @upper = Matrix.diagonal(List.filled(@upper.width, F64.nan()))

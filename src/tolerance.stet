@@ -5,6 +5,7 @@
 import parallel
 import ./filter { Filter, Flight, Route }
 import ./study { Study }
+import ./survey { Survey }
 import ./timeline { Outage, Schedule }
 
 pub type Tolerance = fails_anyway | steps(Size) | rest_of_flight
@@ -50,12 +51,10 @@ fn longest_outage(
   require start < schedule.steps
 
   route = Route { filter, schedule, outages: others }
-  var flight = Flight(filter)
-  while flight.step < start {
-    if not flight.advance(route, start).all(step => step.is_within(limit)) { return :fails_anyway }
-  }
+  var survey = Survey(Flight(filter))
+  if survey.next_breach(route, start, limit) is not none { return :fails_anyway }
 
-  Search { filter, schedule, others, limit, at_start: flight }.longest()
+  Search { filter, schedule, others, limit, at_start: survey.into_flight(route) }.longest()
 }
 
 type Search {
@@ -73,16 +72,8 @@ fn Search.breach(self, length: Size) -> Size? {
   start = @at_start.step
   outages = @others + [Outage { start, end: start + length }]
   route = Route { filter: @filter, schedule: @schedule, outages }
-  var flight = copy @at_start
-  while flight.step < @schedule.steps {
-    first = flight.step
-    flown = flight.advance(route, @schedule.steps)
-    if flown.find_where(step => not step.is_within(@limit)) is some(offset) {
-      return first + offset
-    }
-  }
-
-  none
+  var survey = Survey(@at_start)
+  survey.next_breach(route, @schedule.steps, @limit)
 }
 
 fn Search.longest(self) -> Tolerance {

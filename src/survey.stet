@@ -1,0 +1,97 @@
+// Finds a flight's first breach of a limit, and its worst step. It looks at every step, apart from
+// the stretches whose ceiling shows that they can't matter.
+import ./filter { Flight, Route }
+
+// The error just before a step's fixes.
+pub data Peak { step: Size, error: F64 }
+
+// Errors that are this close differ only by rounding, so the first of them counts as the worst.
+const tie = 1e-13
+
+pub fn Peak.beats(self, other: Peak) -> Bool {
+  if @step < other.step {
+    @error >= other.error * (1.0 - tie)
+  } else {
+    @error > other.error * (1.0 + tie)
+  }
+}
+
+pub type Survey {
+  flight: Flight,
+  pub readonly step: Size,  // It has surveyed the steps before this. The flight may be behind.
+  worst: Peak,
+  skipped: List<Skipped> = [],
+}
+
+// A stretch that was within the limit, but may yet turn out to have the worst step.
+type Skipped { flight: Flight, end: Size, ceiling: F64 }
+
+fn Skipped.could_beat(self, worst: Peak) -> Bool {
+  Peak { step: @flight.step, error: @ceiling }.beats(worst)
+}
+
+pub fn Survey.new(take flight: Flight) -> Survey {
+  step = flight.step
+  Survey { flight, step, worst: Peak { step, error: 0.0 } }
+}
+
+fn Survey.note(edit self, peak: Peak) {
+  if peak.beats(@worst) { @worst = peak }
+}
+
+// Surveys on to `end`, or until it finds a step that's outside the limit, which it returns.
+pub fn Survey.next_breach(edit self, route: Route, end: Size, limit: F64) -> Size? {
+  while @step < end {
+    @flight.fly_to(route, @step)
+    if @flight.calm_ahead(route, end, limit) is some(calm) {
+      @skip(route, calm.end, calm.ceiling)
+    } else if @watch(route, end, limit) is some(breach) {
+      return breach
+    }
+  }
+
+  none
+}
+
+fn Survey.watch(edit self, route: Route, end: Size, limit: F64) -> Size? {
+  start = @flight.step
+  history = @flight.advance(route, end)
+  @step = @flight.step
+  for offset, accuracy in history { @note(Peak { step: start + offset, error: accuracy.before }) }
+  history.find_where(accuracy => not accuracy.is_within(limit)).map(offset => start + offset)
+}
+
+fn Survey.skip(edit self, route: Route, end: Size, ceiling: F64) {
+  @note(Peak { step: @flight.step, error: @flight.accuracy(route.filter) })
+  worst = @worst
+  @skipped.retain(stretch => stretch.could_beat(worst))
+  @skipped.push(Skipped { flight: @flight, end, ceiling })
+  @step = end
+}
+
+// Returns the flight, at the first step that hasn't been surveyed.
+pub fn Survey.into_flight(take self, route: Route) -> Flight {
+  @flight.fly_to(route, @step)
+  @flight
+}
+
+// Surveys the rest of the flight, and returns the first step with the largest error.
+pub fn Survey.finish(take self, route: Route) -> Peak {
+  _ = @next_breach(route, route.schedule.steps, F64.infinity())
+
+  // Now that the worst is roughly known, few of the skipped stretches need a closer look.
+  var worst = @worst
+  for stretch in take @skipped {
+    if not stretch.could_beat(worst) { continue }
+    Skipped { flight, end, .. } = take stretch
+    var closer = Survey { ..Survey(flight), worst }
+    while closer.step < end {
+      harmless = min(closer.worst.error * (1.0 - 4.0 * tie), F64.max_value())
+      _ = closer.next_breach(route, end, harmless)
+    }
+
+    worst = closer.worst
+  }
+
+  worst
+}

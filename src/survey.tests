@@ -1,0 +1,74 @@
+import math
+import random
+import ./matrix { Matrix, Term }
+import ./model { Input, Model }
+import ./plain_filter { Case, long_case, random_walk }
+import ./stepwise { is_close }
+import ./timeline { Fixes, Outage }
+
+type Few = Int where 1 <= it <= 5
+
+fn surveyed(case: Case, limit: F64) -> (Size?, Peak) {
+  filter = case.filter()
+  schedule = case.schedule()
+  route = Route { filter, schedule, outages: case.outages }
+  var survey = Survey(Flight(filter))
+  breach = survey.next_breach(route, case.steps, limit)
+  (breach, survey.finish(route))
+}
+
+test "a survey finds what looking at every step does" (seed: u64, size: Few) {
+  var rng = random.new(seed)
+  case = long_case(edit rng, size, 400)
+  history = stepwise.history(case)
+  largest = history.map(step => step.before).max() else panic("it has steps")
+  for near in [largest, history[rng.below(400)].before, 3.0 * largest] {
+    limit = near * if rng.chance(0.5) { 1.000001 } else { 0.999999 }
+    (breach, worst) = surveyed(case, limit)
+    expect breach == history.find_where(step => step.before > limit or step.after > limit)
+    expect is_close(worst.error, largest) and is_close(history[worst.step].before, largest)
+  }
+}
+
+// A random walk, with a fix at every step.
+fn aided_walk(outages: [Outage]) -> Case {
+  fixes = Fixes { signal: 0, first: 0, period: 1, last: 999 }
+  Case { model: random_walk(0.1), steps: 1000, fixes: [fixes], outages }
+}
+
+test "one step outside the limit fails a set, even if its fix mends it at once" {
+  step = each(2, 500, 503, 999)
+  expect surveyed(aided_walk([]), 0.3).0 is none
+  expect surveyed(aided_walk([Outage { start: step - 1, end: step }]), 0.3).0 == step
+}
+
+test "so does an overflow" {
+  model = Model { ..random_walk(1.0), rates: Matrix.identity(1).scaled(each(9.0, 77.0, 1e6)) }
+  case = Case { model, steps: 1000, fixes: [], outages: [] }
+  step =
+    stepwise.history(case).find_where(each => not each.before.is_finite()) else panic("it grows")
+  expect surveyed(case, F64.max_value()) == (step, Peak { step, error: F64.infinity() })
+}
+
+test "a set that just reaches the limit passes" {
+  walk = random_walk(1.0)
+  model = Model { ..walk, initial: walk.noises, noises: [] }
+  case = Case { model, steps: 1000, fixes: [], outages: [] }
+  expect surveyed(case, 1.0) == (none, Peak { step: 0, error: 1.0 })
+}
+
+test "the worst step is the first of equals" {
+  second = each(500..520)
+  outages = [Outage { start: 100, end: 200 }, Outage { start: second, end: second + 100 }]
+  expect surveyed(aided_walk(outages), 9.0).1.step == 200
+}
+
+test "a peak in the middle of a coast isn't missed" {
+  // An error in speed makes the position swing out and back in each 64 steps.
+  turn = math.pi / 64.0 / plain_filter.step_seconds
+  rates = Matrix.filled_by(2, 2, (from, to) => F64(from - to) * turn)
+  speed = Input { source: 0, terms: [Term { index: 1, weight: 1.0 }] }
+  model = Model { ..random_walk(1.0), rates, initial: [speed], noises: [] }
+  (breach, worst) = surveyed(Case { model, steps: 129, fixes: [], outages: [] }, 0.9999)
+  expect breach == 32 and worst.step == 32
+}
