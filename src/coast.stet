@@ -78,7 +78,7 @@ fn Coast.then(self, next: Coast, outputs: Matrix) -> Coast {
   at_end = next.at_end.seen_through(@transition, @noise)
   share = F64(@steps) / F64(steps)
   kink = outputs.scaled(share - 1.0).plus(at_end.weights.scaled(-share)).plus(@at_end.weights)
-  next_bend = @transition.transposed().magnitudes().combine_rows(next.bend)
+  next_bend = @transition.transposed().combine_magnitudes(next.bend)
   var bend = kink.transposed().column_norms()
   for state, edit distance in bend { distance += max(@bend[state], next_bend[state]) }
 
@@ -94,7 +94,7 @@ fn Coast.then(self, next: Coast, outputs: Matrix) -> Coast {
 
 // Together, these keep a coast of several steps clear of overflow. So an error that overflows does
 // it in a single step, and at the right time.
-const max_growth = 1e80
+pub const max_growth = 1e80
 pub const max_variance = 1e200
 
 // Returns ever longer coasts, from one step to at least `longest`, with one of `usual` steps among

@@ -2,7 +2,7 @@
 //
 // A matrix is cut into square tiles, and each column of tiles is a strip. Most errors drive only a
 // few others, and a factor is triangular, so a strip leaves out the zero tiles at its two ends.
-part tile, root
+part tile, root, evidence
 
 import cpu/simd512
 
@@ -47,7 +47,11 @@ pub fn Matrix.filled_by(height: Size, width: Size, entry: fn(Size, Size) -> F64)
 
 pub fn Matrix.diagonal(entries: [F64]) -> Matrix {
   var matrix = Matrix.zeros(entries.size, entries.size)
-  for index, entry in entries { matrix.add(index, index, entry) }
+  for band, edit strip in matrix.strips {
+    strip.cover(band, band + 1)
+    for k, entry in entries[band * lanes..].first_items(lanes) { strip.tiles[0][k][k] = entry }
+  }
+
   matrix
 }
 
@@ -86,10 +90,10 @@ pub simd fn Matrix.transposed(self) -> Matrix {
   simd512.enable()
   var turned = Matrix.zeros(@width, @height)
   for band, edit out in turned.strips {
-    out.first = @strips.find_where(strip => strip.has(band)) else continue
-    last = @strips.find_last_where(strip => strip.has(band)) else panic("it has a first")
-    out.tiles.reserve(last + 1 - out.first)
-    for strip in @strips[out.first..last + 1] {
+    (first, end) = @strips_with(band)
+    out.first = first
+    out.tiles.reserve(end - first)
+    for strip in @strips[first..end] {
       if strip.has(band) {
         out.tiles.push(transposed(strip.tiles[band - strip.first]))
       } else {
@@ -99,6 +103,13 @@ pub simd fn Matrix.transposed(self) -> Matrix {
   }
 
   turned
+}
+
+// Returns the shortest run of strips that has all of this band's tiles.
+inline fn Matrix.strips_with(self, band: Size) -> (Size, Size) {
+  first = @strips.find_where(strip => strip.has(band)) else return (0, 0)
+  last = @strips.find_last_where(strip => strip.has(band)) else first
+  (first, last + 1)
 }
 
 pub simd fn Matrix.add_scaled(edit self, other: Matrix, factor: F64) {
@@ -208,16 +219,30 @@ pub simd fn Matrix.column_squares(self) -> List<F64> {
 
 // Returns the sum of the rows, each times its weight.
 pub simd fn Matrix.combine_rows(self, weights: [F64]) -> List<F64> {
+  simd512.enable()
+  @combine(weights, entry => entry)
+}
+
+// The same, as if no entry were negative.
+pub simd fn Matrix.combine_magnitudes(self, weights: [F64]) -> List<F64> {
+  simd512.enable()
+  @combine(weights, entry => entry.abs())
+}
+
+inline fn Matrix.combine(self, weights: [F64], value: fn(F64) -> F64) -> List<F64> {
   require weights.size == @height
 
-  simd512.enable()
   by_band = packed(weights)
   var combined = List.filled(@strips.size, [0.0; lanes])
   for index, strip in @strips {
     var sums = zero_tile()
     for offset, tile in strip.tiles {
       factors = by_band[strip.first + offset]
-      for row in 0..lanes { add_multiple(edit sums[row], factors[row], tile[row]) }
+      for row in 0..lanes {
+        for k in 0..lanes {
+          sums[row][k] = factors[row].mul_add(value(tile[row][k]), sums[row][k])
+        }
+      }
     }
 
     combined[index] = sum_of_rows(sums)
@@ -242,19 +267,6 @@ pub simd fn Matrix.subtract_from_rows(edit self, weights: [F64], values: [F64]) 
       for row in 0..lanes { add_multiple(edit tile[row], factors[row], negated) }
     }
   }
-}
-
-pub simd fn Matrix.magnitudes(take self) -> Matrix {
-  simd512.enable()
-  for edit strip in @strips {
-    for edit tile in strip.tiles {
-      for row in 0..lanes {
-        for k in 0..lanes { tile[row][k] = tile[row][k].abs() }
-      }
-    }
-  }
-
-  self
 }
 
 pub fn Matrix.column_norms(self) -> List<F64> { square_roots(@column_squares()) }

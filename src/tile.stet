@@ -8,7 +8,7 @@ type Lanes = [F64; lanes]
 type Tile = [Lanes; lanes]
 
 // An entry that's smaller than this counts as zero, since its square would be close to underflow.
-const negligible = 1e-140
+pub const negligible = 1e-140
 
 inline fn zero_tile() -> Tile { [[0.0; lanes]; lanes] }
 
@@ -39,6 +39,15 @@ inline fn shuffled(tile: Tile) -> Tile {
       from = row % 2 * 4 + k / 2
       out[row][k] = if k % 2 == 0 { tile[row / 2][from] } else { tile[row / 2 + 4][from] }
     }
+  }
+
+  out
+}
+
+inline fn upside_down(tile: Tile) -> Tile {
+  var out = zero_tile()
+  for row in 0..lanes {
+    for k in 0..lanes { out[row][k] = tile[lanes - 1 - row][k] }
   }
 
   out

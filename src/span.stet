@@ -1,0 +1,70 @@
+// What a run of steps and fixes does to any covariance, in the form of one fix and one coast.
+//
+// Take a filter that starts with no uncertainty. Its innovations are all that the fixes tell about
+// the errors at the start, and its own error at the end is independent of them. So a real filter
+// ends with the covariance Aᵀ(P⁻¹ + J)⁻¹A + C, where J is that evidence, A is how the first errors
+// get through to the end, and C is that filter's covariance. Two such spans make a third, so a long
+// run of repeating fixes takes only a few doublings.
+import math
+import ./coast { max_growth, max_variance }
+import ./matrix { Evidence, Matrix, Root }
+
+pub type Span {
+  evidence: Evidence,
+  transition: Matrix,
+  noise: Root,
+  sharpness: List<F64>,  // One over the least error in each state that the fixes could see.
+}
+
+// `sharpness` is that of the span's measurements, taken one at a time.
+pub fn Span.new(
+  take evidence: Evidence,
+  take transition: Matrix,
+  take noise: Root,
+  sharpness: [F64],
+) -> Span {
+  var sharpest = evidence.upper.transposed().column_norms()
+  for state, edit each in sharpest { each = max(each, sharpness[state]) }
+  Span { evidence, transition, noise, sharpness: sharpest }
+}
+
+// How many times larger these errors are than the least that the fixes could see. Rounding grows
+// with this, and in a budget with its square.
+pub fn Span.contrast(self, deviations: [F64]) -> F64 { math.dot(deviations, @sharpness) }
+
+const max_contrast = 1e5
+
+pub fn Span.can_take(self, deviations: [F64]) -> Bool {
+  @contrast(deviations) <= max_contrast and math.dot(deviations, deviations) <= max_variance
+}
+
+// Returns the covariance at the span's end, or none if that would lose too many digits, or come
+// near to overflow.
+pub fn Span.carry(self, covariance: Root) -> Root? {
+  before = covariance.deviations()
+  if not @can_take(before) { return none }
+
+  carried = @noise.plus(covariance.given(@evidence).upper.times(@transition))
+  after = carried.deviations()
+  for state, uncanceled in @transition.combine_magnitudes(before) {
+    if not (uncanceled <= max_contrast * max(after[state], matrix.negligible)) { return none }
+  }
+
+  if @can_take(after) { carried } else { none }
+}
+
+// Returns this span twice over, or none if that would lose too many digits.
+pub fn Span.doubled(self) -> Span? {
+  noise = try @carry(@noise)
+
+  // The second half's fixes see the first errors through the first half, and behind its noise.
+  blurred = @evidence.behind(@noise).upper
+  seen = @transition.times(blurred)
+  gains = @noise.upper.times(blurred).transposed().times(@noise.upper)
+  var uncorrected = copy @transition
+  uncorrected.add_scaled(seen.times(gains), -1.0)
+  transition = uncorrected.times(@transition)
+  if not transition.column_squares().all(growth => growth <= max_growth) { return none }
+
+  Span(@evidence.plus(seen), transition, noise, @sharpness)
+}
