@@ -1,0 +1,44 @@
+import random
+
+test "a single fix splits a repeat in two, and other signals don't" {
+  schedule = Schedule(1000, 3, [
+    Fixes { signal: 0, first: 1, period: 2, last: 9999 },
+    Fixes { signal: 1, first: 500, period: 1, last: 500 },
+    Fixes { signal: 2, first: 7, period: 7, last: 800 },
+  ])
+
+  stretches: List<Stretch> = [Stretch { start: 1, end: 500 }, Stretch { start: 501, end: 1000 }]
+  expect find(schedule, [0, 1]) == [Repeat { steps: 16, stretches }]
+}
+
+test "periods that never come around together don't repeat" {
+  periods: List<Period> = [1, (1 << 47) - 1, (1 << 47) + 1]
+  fixes = periods.map(period => Fixes { signal: 0, first: 0, period, last: 999 })
+  expect find(Schedule(1000, 1, fixes), [0]).is_empty()
+}
+
+test "every round that's promised has the same fixes due as the first" (seed: u64) {
+  var rng = random.new(seed)
+  fixes = List.filled_by(rng.below(5), _ => {
+    first = rng.below(300) * rng.below(2)
+    last = first + if rng.chance(0.2) { 0 } else { rng.below(900) }
+    Fixes { signal: rng.below(2), first, period: 1 + rng.below(4), last }
+  })
+
+  outages = List.filled_by(rng.below(4), _ => {
+    start = rng.below(400)
+    Outage { start, end: start + rng.below(30) }
+  })
+
+  schedule = Schedule(400, 2, fixes)
+  due = List.filled_by(400, step => schedule.due(outages, [0, 1], step))
+  for repeat in find(schedule, [0, 1]) {
+    first = repeat.stretches[0].start
+    round = List.filled_by(repeat.steps, offset => schedule.due([], [0, 1], first + offset))
+    for step in 0..400 {
+      for offset in 0..repeat.steps_ahead(step, outages) {
+        expect due[step + offset] == round[offset % repeat.steps]
+      }
+    }
+  }
+}
