@@ -1,7 +1,9 @@
 // The uncertainty half of a Kalman filter, in square-root form.
 import ./coast { Coast }
-import ./matrix { Root }
+import ./cycle { Cycle }
+import ./matrix { Observation, Root }
 import ./model { Model }
+import ./repeat
 import ./timeline { Outage, Schedule }
 
 // A model, with what's the same all through a flight worked out once.
@@ -9,7 +11,8 @@ pub type Filter {
   pub readonly model: Model,
   pub readonly step_seconds: F64,
   pub readonly signals: List<Size>,  // The signal that each measurement needs.
-  pub readonly coasts: List<Coast>,
+  pub readonly coasts: List<Coast> where not it.is_empty(),
+  pub readonly cycles: List<Cycle> = [],
 }
   claim @signals == @model.measurements.map(measurement => measurement.signal)
 
@@ -19,12 +22,15 @@ const coasts_per_flight = 32
 // It's no quicker to skip a coast that's short enough to watch.
 const min_skipped_steps = coast.max_watched_steps + 1
 
-// The schedule only decides which coasts are worth having.
+// The filter is only for flights on this schedule, with any outages.
 pub fn Filter.new(take model: Model, step_seconds: F64, schedule: Schedule) -> Filter {
   signals = model.measurements.map(measurement => measurement.signal)
   longest = max(schedule.steps / coasts_per_flight, min(schedule.steps, min_skipped_steps))
   coasts = coast.ladder(model, step_seconds, schedule.usual_period(signals), longest)
-  Filter { model, step_seconds, signals, coasts }
+  var filter = Filter { model, step_seconds, signals, coasts }
+  filter.cycles =
+    repeat.find(schedule, filter.signals).filter_map(each => Cycle.of(filter, schedule, each))
+  filter
 }
 
 // What a flight goes through.
@@ -41,20 +47,22 @@ pub data Accuracy { before: F64, after: F64 }
 
 pub fn Accuracy.is_within(self, limit: F64) -> Bool { @before <= limit and @after <= limit }
 
-// A measurement that was applied, and its Kalman gain.
-pub data Update { measurement: Size, gain: List<F64> }
+// A measurement that was applied, its Kalman gain, and the standard deviation of its innovation.
+pub data Update { measurement: Size, gain: List<F64>, spread: F64 }
 
 // One step's fixes, and then one of the filter's coasts.
 pub data Hop { updates: List<Update>, coast: Size }
 
 // A flight in progress, which has reached `step` but not yet taken its fixes.
-pub type Flight { pub readonly step: Size, covariance: Root }
+pub type Flight { pub readonly step: Size, pub readonly covariance: Root }
 
 pub fn Flight.new(filter: Filter) -> Flight {
   claim result.step == 0
 
   Flight { step: 0, covariance: Root.of(filter.model.rows(filter.model.initial)) }
 }
+
+pub fn Flight.assuming(step: Size, take covariance: Root) -> Flight { Flight { step, covariance } }
 
 pub fn Flight.accuracy(self, filter: Filter) -> F64 {
   variances = @covariance.variances()
@@ -85,8 +93,8 @@ fn Flight.take_fixes(edit self, route: Route) -> List<Update> {
   var updates = List<Update>()
   for index in route.due(@step) {
     measurement = route.filter.model.measurements[index]
-    gain = @covariance.observe(measurement.terms, measurement.sigma)
-    updates.push(Update { measurement: index, gain })
+    Observation { gain, spread } = @covariance.observe(measurement.terms, measurement.sigma)
+    updates.push(Update { measurement: index, gain, spread })
   }
 
   updates
@@ -119,9 +127,29 @@ pub fn Flight.hop(edit self, route: Route, end: Size) -> Hop {
   Hop { updates, coast: index }
 }
 
+// One of a cycle's spans, and the covariance at its start.
+pub data Leap { cycle: Size, span: Size, before: Root }
+
+pub type Move = hop(Hop) | leap(Leap)
+
+// Goes as far toward `end` as it can at once.
+pub fn Flight.move(edit self, route: Route, end: Size) -> Move {
+  for index, cycle in route.filter.cycles {
+    room = min(cycle.repeat.steps_ahead(@step, route.outages), end - @step)
+    for level, span in reverse cycle.spans {
+      if span.steps > room { continue }
+      carried = span.carry(@covariance) else continue
+      @step += span.steps
+      return :leap(Leap { cycle: index, span: level, before: replace(edit @covariance, carried) })
+    }
+  }
+
+  :hop(@hop(route, end))
+}
+
 // Goes on to `end`, without looking at the accuracy on the way.
 pub fn Flight.fly_to(edit self, route: Route, end: Size) {
-  while @step < end { _ = @hop(route, end) }
+  while @step < end { _ = @move(route, end) }
 }
 
 // The steps before `end` have an accuracy of at most `ceiling`.

@@ -42,6 +42,34 @@ test "coasting between fixes gives what single steps do" (seed: u64, size: Few) 
   }
 }
 
+test "leaping over rounds of fixes gives what single steps do" (seed: u64, size: Few) {
+  var rng = random.new(seed)
+  case = long_case(edit rng, size, 400)
+  expected = stepwise.history(case)
+  filter = case.filter()
+  schedule = case.schedule()
+  var flight = Flight(filter)
+  for step in [rng.below(399), 399] {
+    flight.fly_to(Route { filter, schedule, outages: case.outages }, step)
+    expect flight.step == step and is_close(flight.accuracy(filter), expected[step].before)
+  }
+}
+
+test "leaps count each fix once, and none in an outage" {
+  // A constant that starts with a variance of 1 has 1 / (n + 1) after n fixes.
+  walk = random_walk(1.0)
+  schedule = Schedule(9000, 1, [
+    Fixes { signal: 0, first: 0, period: 2, last: 9000 },
+    Fixes { signal: 0, first: 0, period: 3, last: 5999 },
+  ])
+
+  filter = Filter(Model { ..walk, initial: walk.noises, noises: [] }, 1.0, schedule)
+  expect filter.cycles.size == 2
+  var flight = Flight(filter)
+  flight.fly_to(Route { filter, schedule, outages: [Outage { start: 601, end: 661 }] }, 8000)
+  expect flight.accuracy(filter).powi(-2).is_near(1.0 + 4000.0 - 40.0 + 1000.0, 1e-8)
+}
+
 test "an error overflows at the same step as it does in single steps" {
   model = Model { ..random_walk(1.0), rates: Matrix.identity(1).scaled(each(9.0, 77.0, 3000.0)) }
   case = Case { model, steps: 1000, fixes: [], outages: [] }

@@ -45,6 +45,18 @@ pub fn Matrix.filled_by(height: Size, width: Size, entry: fn(Size, Size) -> F64)
   matrix
 }
 
+pub simd fn Matrix.of_rows(rows: [List<F64>], width: Size) -> Matrix {
+  var matrix = Matrix.zeros(rows.size, width)
+  for edit strip in matrix.strips { strip.cover(0, rows.size.ceil_div(lanes)) }
+  for row, numbers in rows {
+    for index, values in packed(numbers) {
+      matrix.strips[index].tiles[row / lanes][row % lanes] = values
+    }
+  }
+
+  matrix
+}
+
 pub fn Matrix.diagonal(entries: [F64]) -> Matrix {
   var matrix = Matrix.zeros(entries.size, entries.size)
   for band, edit strip in matrix.strips {

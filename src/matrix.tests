@@ -65,7 +65,7 @@ test "a measurement matches the textbook's update" (seed: u64, size: Side) {
   expected_gain = plain_matrix.kalman_gain(before, seen, sigma)
   learned = plain_matrix.product(expected_gain, plain_matrix.product(seen, before))
 
-  gain = root.observe(terms, sigma)
+  gain = root.observe(terms, sigma).gain
   expect_near(Matrix.filled_by(gain.size, 1, (row, _) => gain[row]), expected_gain, 1e-11)
   expect_near(squared(root.upper).plus(learned), before, 1e-11)
   expect_near(root.upper, upper_triangle(root.upper), 0.0)

@@ -149,12 +149,15 @@ simd fn Panel.reflect(self, tails: [Tile], edit top: Tile, edit rest: [Tile]) {
 // rounding that a long flight gathers.
 const resolution = 1e-10
 
+// A measurement's Kalman gain, and the standard deviation of its innovation.
+pub data Observation { gain: List<F64>, spread: F64 }
+
 // Conditions the covariance on a measurement of a weighted sum of the errors, whose own noise has
-// the standard deviation `sigma`. Returns the Kalman gain.
+// the standard deviation `sigma`.
 //
 // Rotations turn [σ 0; Uh U] into [s s·gainᵀ; 0 U'], where s² is the variance of the innovation.
 // They go from the last row up, which keeps U' triangular.
-pub simd fn Root.observe(edit self, terms: [Term], sigma: F64) -> List<F64> {
+pub simd fn Root.observe(edit self, terms: [Term], sigma: F64) -> Observation {
   require sigma * sigma >= negligible_variance
 
   simd512.enable()
@@ -178,13 +181,13 @@ pub simd fn Root.observe(edit self, terms: [Term], sigma: F64) -> List<F64> {
   // for a signal would shrink errors that the sensor can't see.
   variance = sigma * sigma + total(squares)
   if variance < resolution * resolution * total(term_squares) {
-    return List.filled(@upper.width, 0.0)
+    return Observation { gain: List.filled(@upper.width, 0.0), spread: variance.sqrt() }
   }
 
   // Dividing by an infinity would zero a row, and pass an overflow off as perfect knowledge.
   if not variance.is_finite() {
     @overflow()
-    return List.filled(@upper.width, F64.nan())
+    return Observation { gain: List.filled(@upper.width, F64.nan()), spread: F64.nan() }
   }
 
   // This is the top row, times the spread so far.
@@ -228,5 +231,5 @@ pub simd fn Root.observe(edit self, terms: [Term], sigma: F64) -> List<F64> {
     for k in 0..lanes { values[k] /= so_far }
   }
 
-  unpacked(cross, @upper.width)
+  Observation { gain: unpacked(cross, @upper.width), spread: so_far.sqrt() }
 }

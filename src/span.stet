@@ -8,24 +8,34 @@
 import math
 import ./coast { max_growth, max_variance }
 import ./matrix { Evidence, Matrix, Root }
+import ./timeline { Period }
 
 pub type Span {
+  pub readonly steps: Period,
   evidence: Evidence,
   transition: Matrix,
   noise: Root,
   sharpness: List<F64>,  // One over the least error in each state that the fixes could see.
 }
 
-// `sharpness` is that of the span's measurements, taken one at a time.
-pub fn Span.new(
+// `sharpness` is that of the span's measurements, taken one at a time. Returns none if the span
+// would lose too many digits, or come near to overflow.
+pub fn Span.of(
+  steps: Period,
   take evidence: Evidence,
   take transition: Matrix,
   take noise: Root,
   sharpness: [F64],
-) -> Span {
+) -> Span? {
+  if not transition.column_squares().all(growth => growth <= max_growth) { return none }
+
   var sharpest = evidence.upper.transposed().column_norms()
-  for state, edit each in sharpest { each = max(each, sharpness[state]) }
-  Span { evidence, transition, noise, sharpness: sharpest }
+  for state, edit each in sharpest {
+    if each < sharpness[state] { each = sharpness[state] }
+  }
+
+  span = Span { steps, evidence, transition, noise, sharpness: sharpest }
+  if span.can_take(span.noise.deviations()) { span } else { none }
 }
 
 // How many times larger these errors are than the least that the fixes could see. Rounding grows
@@ -63,8 +73,5 @@ pub fn Span.doubled(self) -> Span? {
   gains = @noise.upper.times(blurred).transposed().times(@noise.upper)
   var uncorrected = copy @transition
   uncorrected.add_scaled(seen.times(gains), -1.0)
-  transition = uncorrected.times(@transition)
-  if not transition.column_squares().all(growth => growth <= max_growth) { return none }
-
-  Span(@evidence.plus(seen), transition, noise, @sharpness)
+  Span.of(2 * @steps, @evidence.plus(seen), uncorrected.times(@transition), noise, @sharpness)
 }

@@ -17,7 +17,8 @@ fn random_round(edit rng: random.Rng, size: Size) -> Round {
 
 fn Round.span(self) -> Span {
   size = @seen.height
-  Span(Evidence.zeros(size).plus(@seen), @transition, @noise, List.filled(size, 0.0))
+  Span.of(1, Evidence.zeros(size).plus(@seen), @transition, @noise, List.filled(size, 0.0))
+    else panic("it's well scaled")
 }
 
 fn Round.fly(self, take covariance: Root) -> Root {

@@ -19,7 +19,7 @@ fn steps_of(case: Case) -> List<Step> {
     var updates = List<Update>()
     for measurement in model.measurements {
       if not has_fix(case, measurement.signal, step) { continue }
-      gain = covariance.observe(measurement.terms, measurement.sigma)
+      gain = covariance.observe(measurement.terms, measurement.sigma).gain
       updates.push(Update { measurement, gain })
     }
 

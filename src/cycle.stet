@@ -1,0 +1,78 @@
+// A repeat in the schedule, and what its rounds do to one set's errors.
+import ./filter { Filter, Flight, Hop, Route }
+import ./matrix { Evidence, Matrix, Root }
+import ./model { Model }
+import ./repeat { Repeat }
+import ./span { Span }
+import ./timeline { Schedule }
+
+// The spans are of one round, two, four and so on.
+pub data Cycle { repeat: Repeat, spans: List<Span> }
+
+// Doubling a span costs as much as a few leaps, so the longest has to fit this many times.
+const min_leaps = 6
+
+// Returns none if the fixes are too nearly perfect for a span, or the errors grow too fast.
+pub fn Cycle.of(filter: Filter, schedule: Schedule, repeat: Repeat) -> Cycle? {
+  size = filter.model.size()
+  round = Round(filter, schedule, repeat)
+  var carried = Matrix.identity(size)
+  seen = Matrix.of_rows(round.follow(filter, edit carried), size)
+  evidence = Evidence.zeros(size).plus(seen.transposed())
+
+  var spans: List<Span> = [
+    try Span.of(repeat.steps, evidence, carried.transposed(), round.noise, sharpness(filter.model)),
+  ]
+
+  var leaps = repeat.rounds()
+  while leaps / 2 >= min_leaps {
+    doubled = spans[spans.size - 1].doubled() else break
+    spans.push(doubled)
+    leaps = repeat.stretches.sum(each => (each.end - each.start) / spans[spans.size - 1].steps)
+  }
+
+  Cycle { repeat, spans }
+}
+
+fn sharpness(model: Model) -> List<F64> {
+  var sharpest = List.filled(model.size(), 0.0)
+  for measurement in model.measurements {
+    for term in measurement.terms {
+      sharpest[term.index] = max(sharpest[term.index], term.weight.abs() / measurement.sigma)
+    }
+  }
+
+  sharpest
+}
+
+// One round, as it's flown by a filter that starts with no uncertainty and ends with `noise`.
+pub data Round { hops: List<Hop>, noise: Root }
+
+pub fn Round.new(filter: Filter, schedule: Schedule, repeat: Repeat) -> Round {
+  start = repeat.stretches[0].start
+  end = start + repeat.steps
+  var flight = Flight.assuming(start, Root.zeros(filter.model.size())), hops = List<Hop>()
+  while flight.step < end {
+    hops.push(flight.hop(Route { filter, schedule, outages: [] }, end))
+  }
+
+  Round { hops, noise: flight.covariance }
+}
+
+// Carries each column of errors through the round. Returns what each update saw of them, in units
+// of its innovation's spread.
+pub fn Round.follow(self, filter: Filter, edit errors: Matrix) -> List<List<F64>> {
+  var innovations = List<List<F64>>()
+  for hop in @hops {
+    for update in hop.updates {
+      seen =
+        errors.combine_rows(filter.model.weights(filter.model.measurements[update.measurement]))
+      errors.subtract_from_rows(update.gain, seen)
+      innovations.push(seen.map(each => each / update.spread))
+    }
+
+    errors = filter.coasts[hop.coast].transition.transposed().times(errors)
+  }
+
+  innovations
+}
