@@ -209,6 +209,24 @@ pub fn Matrix.beside(take self, right: Matrix) -> Matrix {
   self
 }
 
+// Puts two matrices of one size side by side, with padding after each so that no tile is cut.
+pub fn Matrix.paired(take left: Matrix, take right: Matrix) -> Matrix {
+  require left.height == right.height, left.width == right.width
+
+  left.strips.append(right.strips)
+  left.width = left.strips.size * lanes
+  left
+}
+
+// Undoes `paired`, given the width of each half.
+pub fn Matrix.unpaired(take self, width: Size) -> (Matrix, Matrix) {
+  require @strips.size == 2 * width.ceil_div(lanes)
+
+  right = Matrix { height: @height, width, strips: @strips.split_off(@strips.size / 2) }
+  @width = width
+  (self, right)
+}
+
 // Returns each column's sum of squares.
 pub simd fn Matrix.column_squares(self) -> List<F64> {
   simd512.enable()

@@ -75,3 +75,28 @@ pub fn Span.doubled(self) -> Span? {
   uncorrected.add_scaled(seen.times(gains), -1.0)
   Span.of(2 * @steps, @evidence.plus(seen), uncorrected.times(@transition), noise, @sharpness)
 }
+
+// How some later errors, one in each row, are tied to the errors at one time: their covariance with
+// those, and their sensitivity to them.
+pub data Ties { covariance: Matrix, sensitivity: Matrix }
+
+// Returns the ties at the span's start, given the covariance there and the sensitivity at its end.
+pub fn Span.ties_at_start(self, before: Root, at_end: Matrix) -> Ties {
+  @ties_behind(before, Matrix.zeros(at_end.height, at_end.width), at_end)
+}
+
+// For this span twice over, returns the ties in the middle, given the covariance that's tied to
+// the start and the sensitivity at the end.
+pub fn Span.ties_in_middle(self, at_start: Matrix, at_end: Matrix) -> Ties {
+  @ties_behind(@noise, at_start.times(@transition), at_end)
+}
+
+// Solves covariance = carried + sensitivity·P and sensitivity = at_end·Aᵀ - covariance·J.
+fn Span.ties_behind(self, noise: Root, carried: Matrix, at_end: Matrix) -> Ties {
+  lower = noise.upper.transposed()
+  blurred = @evidence.behind(noise).upper
+  var sensitivity = at_end.times(@transition.transposed())
+  unaided = sensitivity.times(lower).times(noise.upper).plus(carried)
+  sensitivity.add_scaled(unaided.times(blurred).times(blurred.transposed()), -1.0)
+  Ties { covariance: sensitivity.times(lower).times(noise.upper).plus(carried), sensitivity }
+}
