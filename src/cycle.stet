@@ -1,4 +1,5 @@
 // A repeat in the schedule, and what its rounds do to one set's errors.
+import ./ceiling { Ceiling }
 import ./filter { Filter, Flight, Hop, Route }
 import ./matrix { Evidence, Matrix, Root }
 import ./model { Model }
@@ -7,7 +8,7 @@ import ./span { Span }
 import ./timeline { Schedule }
 
 // The spans are of one round, two, four and so on.
-pub data Cycle { repeat: Repeat, spans: List<Span> }
+pub data Cycle { repeat: Repeat, spans: List<Span>, usual_ceiling: Ceiling? = none }
 
 // Doubling a span costs as much as a few leaps, so the longest has to fit this many times.
 const min_leaps = 6
@@ -31,7 +32,9 @@ pub fn Cycle.of(filter: Filter, schedule: Schedule, repeat: Repeat) -> Cycle? {
     leaps = repeat.stretches.sum(each => (each.end - each.start) / spans[spans.size - 1].steps)
   }
 
-  Cycle { repeat, spans }
+  var cycle = Cycle { repeat, spans }
+  cycle.usual_ceiling = ceiling.usual(Route { filter, schedule, outages: [] }, cycle)
+  cycle
 }
 
 fn sharpness(model: Model) -> List<F64> {

@@ -1,4 +1,5 @@
 // The uncertainty half of a Kalman filter, in square-root form.
+import ./ceiling
 import ./coast { Coast }
 import ./cycle { Cycle }
 import ./matrix { Observation, Root }
@@ -12,6 +13,7 @@ pub type Filter {
   pub readonly step_seconds: F64,
   pub readonly signals: List<Size>,  // The signal that each measurement needs.
   pub readonly coasts: List<Coast> where not it.is_empty(),
+  pub readonly drift_bounds: List<F64?>,
   pub readonly cycles: List<Cycle> = [],
 }
   claim @signals == @model.measurements.map(measurement => measurement.signal)
@@ -19,15 +21,17 @@ pub type Filter {
 // A longer outage than this share of the flight takes several coasts.
 const coasts_per_flight = 32
 
-// It's no quicker to skip a coast that's short enough to watch.
+// Anything shorter is as quick to watch as to skip.
 const min_skipped_steps = coast.max_watched_steps + 1
+const min_skipped_rounds = 4
 
 // The filter is only for flights on this schedule, with any outages.
 pub fn Filter.new(take model: Model, step_seconds: F64, schedule: Schedule) -> Filter {
   signals = model.measurements.map(measurement => measurement.signal)
   longest = max(schedule.steps / coasts_per_flight, min(schedule.steps, min_skipped_steps))
   coasts = coast.ladder(model, step_seconds, schedule.usual_period(signals), longest)
-  var filter = Filter { model, step_seconds, signals, coasts }
+  drift_bounds = ceiling.drift_bounds(model, F64(schedule.steps) * step_seconds)
+  var filter = Filter { model, step_seconds, signals, coasts, drift_bounds }
   filter.cycles =
     repeat.find(schedule, filter.signals).filter_map(each => Cycle.of(filter, schedule, each))
   filter
@@ -152,26 +156,45 @@ pub fn Flight.fly_to(edit self, route: Route, end: Size) {
   while @step < end { _ = @move(route, end) }
 }
 
-// The steps before `end` have an accuracy of at most `ceiling`.
-pub data Calm { end: Size, ceiling: F64 }
+// The steps from `start` up to `end` have an accuracy of at most `ceiling`.
+pub data Calm { start: Size, end: Size, ceiling: F64 }
 
 // A ceiling is raised by this share, so that rounding can't put a step above it.
 const ceiling_margin = 1e-9
 
 // Returns a long coast from here, if there's one that's sure to stay within the limit.
-pub fn Flight.calm_ahead(self, route: Route, end: Size, limit: F64) -> Calm? {
+pub fn Flight.calm_coast(self, route: Route, end: Size, limit: F64) -> Calm? {
   var calm: Calm? = none
   for through in route.filter.coasts {
     if through.steps < min_skipped_steps { continue }
     reach = @step + through.steps
     if reach > end or route.next_fix(@step, reach) < reach or @is_near_overflow() { break }
     highest = through.ceiling(@covariance, @accuracy(route.filter))
-    ceiling = if highest.is_nan() { F64.infinity() } else { highest * (1.0 + ceiling_margin) }
-    if ceiling > limit { break }
-    calm = Calm { end: reach, ceiling }
+    raised = if highest.is_nan() { F64.infinity() } else { highest * (1.0 + ceiling_margin) }
+    if raised > limit { break }
+    calm = Calm { start: @step, end: reach, ceiling: raised }
   }
 
   calm
+}
+
+// If a run of rounds begins here, returns all of it but the first round.
+pub fn Flight.calm_rounds(self, route: Route) -> Calm? {
+  for cycle in route.filter.cycles {
+    steps = cycle.repeat.steps_ahead(@step, route.outages)
+    if steps < min_skipped_rounds * cycle.repeat.steps { continue }
+
+    // A run that can't be leapt over might as well be watched.
+    deviations = @covariance.deviations()
+    if not cycle.spans[0].can_take(deviations) { continue }
+    return Calm {
+      start: @step + cycle.repeat.steps,
+      end: @step + steps,
+      ceiling: ceiling.of_run(route, cycle, deviations, steps),
+    }
+  }
+
+  none
 }
 
 // Makes a short hop, and returns the accuracy at each step that it leaves behind.

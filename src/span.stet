@@ -38,14 +38,22 @@ pub fn Span.of(
   if span.can_take(span.noise.deviations()) { span } else { none }
 }
 
-// How many times larger these errors are than the least that the fixes could see. Rounding grows
-// with this, and in a budget with its square.
-pub fn Span.contrast(self, deviations: [F64]) -> F64 { math.dot(deviations, @sharpness) }
-
+// The contrast is how many times larger the errors are than the least that the fixes could see.
+// Rounding grows with it, and in a budget with its square.
 const max_contrast = 1e5
 
-pub fn Span.can_take(self, deviations: [F64]) -> Bool {
-  @contrast(deviations) <= max_contrast and math.dot(deviations, deviations) <= max_variance
+pub fn Span.can_take(self, deviations: [F64], contrast: F64 = max_contrast) -> Bool {
+  math.dot(deviations, @sharpness) <= contrast and math.dot(deviations, deviations) <= max_variance
+}
+
+// Given a bound on each standard deviation at the span's start, returns one for its end.
+pub fn Span.largest_after(self, deviations: [F64]) -> List<F64> {
+  var largest = @transition.combine_magnitudes(deviations)
+  for state, variance in @noise.variances() {
+    largest[state] = (largest[state].powi(2) + variance).sqrt()
+  }
+
+  largest
 }
 
 // Returns the covariance at the span's end, or none if that would lose too many digits, or come

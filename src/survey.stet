@@ -1,6 +1,6 @@
 // Finds a flight's first breach of a limit, and its worst step. It looks at every step, apart from
 // the stretches whose ceiling shows that they can't matter.
-import ./filter { Flight, Route }
+import ./filter { Calm, Flight, Route }
 
 // The error just before a step's fixes.
 pub data Peak { step: Size, error: F64 }
@@ -21,6 +21,7 @@ pub type Survey {
   pub readonly step: Size,  // It has surveyed the steps before this. The flight may be behind.
   worst: Peak,
   skipped: List<Skipped> = [],
+  rounds: Calm? = none,  // The latest run of rounds that it has come to.
 }
 
 // A stretch that was within the limit, but may yet turn out to have the worst step.
@@ -43,14 +44,21 @@ fn Survey.note(edit self, peak: Peak) {
 pub fn Survey.next_breach(edit self, route: Route, end: Size, limit: F64) -> Size? {
   while @step < end {
     @flight.fly_to(route, @step)
-    if @flight.calm_ahead(route, end, limit) is some(calm) {
-      @skip(route, calm.end, calm.ceiling)
+    if @calm_here(route, end, limit) is some(calm) {
+      @skip(route, min(calm.end, end), calm.ceiling)
     } else if @watch(route, end, limit) is some(breach) {
       return breach
     }
   }
 
   none
+}
+
+// Returns a stretch that has this step in it, and is sure to stay within the limit.
+fn Survey.calm_here(edit self, route: Route, end: Size, limit: F64) -> Calm? {
+  if (@rounds?.end else 0) <= @step { @rounds = @flight.calm_rounds(route) }
+  if @rounds is some(calm) and calm.start <= @step and calm.ceiling <= limit { return calm }
+  @flight.calm_coast(route, end, limit)
 }
 
 fn Survey.watch(edit self, route: Route, end: Size, limit: F64) -> Size? {
