@@ -2,7 +2,7 @@
 //
 // A matrix is cut into square tiles, and each column of tiles is a strip. Most errors drive only a
 // few others, and a factor is triangular, so a strip leaves out the zero tiles at its two ends.
-part tile, root, evidence
+part tile, root, evidence, table, table_drift
 
 import cpu/simd512
 

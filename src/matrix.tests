@@ -102,3 +102,40 @@ test "an overflow doesn't look like perfect knowledge" {
   _ = root.observe([Term { index: 0, weight: 1e10 }], 1.0)
   expect root.variance([Term { index: 0, weight: 1.0 }]).is_nan()
 }
+
+test "a table measures and drifts as a factor does" (seed: u64, size: Side) {
+  var rng = random.new(seed)
+  share = rng.float()
+  is_driven = List.filled_by(size, _ => rng.chance(share))
+  drives = List.filled_by(size, _ => rng.chance(0.7))
+  transition = Matrix.filled_by(size, size, (from, to) => {
+    if from == to or (drives[from] and is_driven[to]) { rng.float() - 0.5 } else { 0.0 }
+  })
+
+  layout = Layout(transition)
+  noise = random_root(edit rng, size)
+  var root = random_root(edit rng, size), full = Table(layout, root)
+  for _ in 0..rng.below(4) {
+    terms = random_terms(edit rng, size)
+    _ = root.observe(terms, 0.5)
+    full.observe(layout.terms(terms), 0.5)
+  }
+
+  full.settle()
+  full.drift(Drift(layout, transition, noise))
+  root = noise.plus(root.upper.times(transition))
+  written = Matrix.filled_by(size, size, (row, column) => {
+    full.strips[layout.places[column] / lanes][layout.places[row]][layout.places[column] % lanes]
+  })
+
+  expected = squared(root.upper)
+  expect_near(written, expected, 1e-11)
+
+  sum = List.filled_by(size, index => Term { index, weight: rng.float() })
+  vector = layout.vector(state => sum[state].weight)
+  expect full.variance(vector).is_near(root.variance(sum), 1e-10)
+  expect full.sum_of_covariances(layout.terms(sum[..1]), [vector])
+    .is_near(sum[0].weight * expected.row_dot(0, sum), 1e-10)
+  expect full.sum_of_deviations(vector)
+    .is_near(sum.sum(term => root.variance([term]).sqrt()), 1e-10)
+}
