@@ -12,8 +12,8 @@ pub data Coast {
   each_step: View?,  // The outputs after 0, 1, 2 and so on of its steps, if it's short.
   at_end: View,
 
-  // At each step, the outputs' weights are near some blend of those at the coast's two ends. This
-  // has the furthest that each state's can be from it.
+  // The outputs' weights move at a nearly steady rate from one end of the coast to the other. This
+  // has the furthest that each state's can be from that straight line, at any step.
   bend: List<F64>,
 }
 

@@ -40,9 +40,9 @@ pub fn Filter.new(take model: Model, step_seconds: F64, schedule: Schedule) -> F
 // What a flight goes through.
 pub data Route { filter: read Filter, schedule: read Schedule, outages: [Outage] }
 
-fn Route.due(self, step: Size) -> List<Size> { @schedule.due(@outages, @filter.signals, step) }
+pub fn Route.due(self, step: Size) -> List<Size> { @schedule.due(@outages, @filter.signals, step) }
 
-fn Route.next_fix(self, start: Size, end: Size) -> Size {
+pub fn Route.next_fix(self, start: Size, end: Size) -> Size {
   @schedule.next_fix(@outages, @filter.signals, start, end)
 }
 

@@ -1,26 +1,52 @@
 // The accuracy over time, as the extremes of each stretch of a flight, so that no peak falls
 // between two rows of the report.
+import parallel
 import ./filter { Flight, Route }
+import ./sprint
 
 const rows = 20
 
 // The least and greatest error after the row before, up to and including `last_step`.
 pub data Extremes { last_step: Size, best: F64 = F64.infinity(), worst: F64 = 0.0 }
 
+// In a shorter row, a sprint wouldn't make up for the cost of starting it.
+const min_sprint_steps = 20
+
 // The first row has only the first step.
 pub fn extremes(route: Route) -> List<Extremes> {
   last_step = route.schedule.steps - 1
   stride = max(last_step.ceil_div(rows), 1)
+  ends = List<Size>.filled_by(last_step.ceil_div(stride) + 1, row => min(row * stride, last_step))
   var flight = Flight(route.filter)
-  List.filled_by(last_step.ceil_div(stride) + 1, row => {
-    var found = Extremes { last_step: min(row * stride, last_step) }
-    while flight.step <= found.last_step {
-      for accuracy in flight.advance(route, found.last_step + 1) {
-        found.best = min(found.best, accuracy.after)
-        found.worst = max(found.worst, accuracy.before)
-      }
-    }
+  if stride < min_sprint_steps or route.filter.cycles.is_empty() {
+    return ends.map(end => watch(route, edit flight, end))
+  }
 
-    found
+  // Leaps find where each row starts, so that the rows can be flown side by side.
+  checkpoints = ends.map(end => {
+    flight.fly_to(route, end)
+    flight
   })
+
+  course = sprint.Course(route.filter)
+  parallel.filled_by(ends.size, row => {
+    start = checkpoints[max(row - 1, 0)]
+    if course.run(route, start, checkpoints[row]) is some(found) { return found }
+
+    var slow = copy start
+    slow.fly_to(route, min(start.step + 1, ends[row]))
+    watch(route, edit slow, ends[row])
+  })
+}
+
+fn watch(route: Route, edit flight: Flight, last_step: Size) -> Extremes {
+  var found = Extremes { last_step }
+  while flight.step <= last_step {
+    for accuracy in flight.advance(route, last_step + 1) {
+      found.best = min(found.best, accuracy.after)
+      found.worst = max(found.worst, accuracy.before)
+    }
+  }
+
+  found
 }

@@ -1,6 +1,9 @@
 import random
-import ./plain_filter { Case, long_case }
+import ./matrix { Term }
+import ./model { Input, Model }
+import ./plain_filter { Case, long_case, random_walk }
 import ./stepwise { is_close }
+import ./timeline { Fixes }
 
 type Few = Int where 1 <= it <= 5
 
@@ -23,4 +26,11 @@ test "each row has the extremes of its steps" (seed: u64, size: Few) {
   var rng = random.new(seed)
   steps = 3 + rng.below(500)
   expect_stepwise_extremes(long_case(edit rng, size, steps))
+}
+
+test "so does a row that's too sharp for a sprint" {
+  vague = Input { source: 0, terms: [Term { index: 0, weight: 1e9 }] }
+  fixes = Fixes { signal: 0, first: each(0, 7), period: 2, last: 999 }
+  model = Model { ..random_walk(1.0), initial: [vague] }
+  expect_stepwise_extremes(Case { model, steps: 1000, fixes: [fixes], outages: [] })
 }
