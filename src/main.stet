@@ -1,5 +1,6 @@
 import cli
 import io
+import parallel
 import system
 import ./budget { Budget }
 import ./comparison { Trial }
@@ -57,10 +58,18 @@ fn details(
 ) -> Text {
   step = budget_step else trial.worst.step
   route = Route { filter, schedule: plan.schedule, outages: plan.outages }
+  (over_time, (margins, split)) = parallel.both_complete(
+    () => history.extremes(route),
+    () => parallel.both_complete(
+      () => tolerance.margins(route, plan.limit.max, outage_starts),
+      () => Budget(route, step),
+    ),
+  )
+
   sections = [
-    report.margins(plan, trial, tolerance.margins(plan, filter, outage_starts)),
-    report.over_time(plan, trial, history.extremes(route)),
-    report.shares(plan, trial, filter.model.sources, Budget(route, step)),
+    report.margins(plan, trial, margins),
+    report.over_time(plan, trial, over_time),
+    report.shares(plan, trial, filter.model.sources, split),
   ]
 
   sections.join("\n")

@@ -113,7 +113,7 @@ fn share_table(heading: Str, parts: [Share], total: F64, unit: Str) -> Text {
 
 pub fn margins(study: Study, trial: Trial, found: [Margin]) -> Text {
   var rows: List<List<Text>> = [["from (s)", "listed (s)", "with the others (s)", "alone (s)"]]
-  for margin in found.sorted_by(each => each.start) {
+  for margin in found {
     rows.push([
       study.seconds(margin.start),
       margin.listed_length.map(length => study.seconds(length)) else "-",

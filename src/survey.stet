@@ -78,7 +78,7 @@ fn Survey.skip(edit self, route: Route, end: Size, ceiling: F64) {
 }
 
 // Returns the flight, at the first step that hasn't been surveyed.
-pub fn Survey.into_flight(take self, route: Route) -> Flight {
+pub fn Survey.catch_up(edit self, route: Route) -> Flight {
   @flight.fly_to(route, @step)
   @flight
 }

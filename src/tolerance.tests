@@ -1,17 +1,17 @@
 import random
-import ./plain_filter { random_case, random_walk }
-import ./timeline { Fixes }
+import ./plain_filter { Case, long_case, random_case, random_walk }
+import ./stepwise
+import ./timeline { Fixes, Schedule }
 
 // With perfect fixes every 10 s, the variance is the time since the last one.
 fn walk_tolerance(max_variance: F64, start: Size, others: [Outage] = []) -> Tolerance {
   schedule = Schedule(101, 1, [Fixes { signal: 0, first: 0, period: 10, last: 100 }])
-  longest_outage(
-    Filter(random_walk(1e-9), 1.0, schedule),
-    schedule,
-    others,
-    max_variance.sqrt(),
-    start,
-  )
+  filter = filter.Filter(random_walk(1e-9), 1.0, schedule)
+  longest_outage(Route { filter, schedule, outages: others }, max_variance.sqrt(), start)
+}
+
+fn longest_outage(route: Route, limit: F64, start: Size) -> Tolerance {
+  longest_outages(route, limit, [Question { start }])[0]
 }
 
 test "an outage has to end in time for a fix" {
@@ -49,5 +49,41 @@ test "the search agrees with flying the whole flight for every length" (seed: u6
     some(length) => :steps(length - 1)
   }
 
-  expect longest_outage(filter, schedule, case.outages, limit, start) == expected
+  expect longest_outage(Route { filter, schedule, outages: case.outages }, limit, start) == expected
+}
+
+fn stepwise_peak(case: Case, outages: [Outage]) -> F64 {
+  stepwise.history(Case { ..case, outages }).map(step => step.before).max()
+    else panic("it has steps")
+}
+
+fn expect_longest(case: Case, limit: F64, others: [Outage], start: Size, found: Tolerance) {
+  trials: List<(Size, Bool)> = match found {
+    :fails_anyway => [(0, false)]
+    :steps(length) => [(length, true), (length + 1, false)]
+    :rest_of_flight => [(case.steps, true)]
+  }
+
+  for (length, passes) in trials {
+    expect (stepwise_peak(case, others + [Outage { start, end: start + length }]) <= limit)
+      == passes
+  }
+}
+
+test "in a long flight, each margin passes in single steps, and one step more fails" (seed: u64) {
+  var rng = random.new(seed)
+  case = long_case(edit rng, 2, 200)
+  limit = stepwise_peak(case, case.outages) * (0.9 + 0.3 * rng.float())
+  filter = case.filter()
+  schedule = case.schedule()
+  for margin in margins(Route { filter, schedule, outages: case.outages }, limit, []) {
+    var others = copy case.outages
+    if margin.listed_length is some(length) {
+      own = Outage { start: margin.start, end: margin.start + length }
+      _ = others.remove(case.outages.find(own) else panic("it's listed"))
+    }
+
+    expect_longest(case, limit, others, margin.start, margin.with_others)
+    expect_longest(case, limit, [], margin.start, margin.alone)
+  }
 }
