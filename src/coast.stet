@@ -55,11 +55,12 @@ pub fn Coast.carry(self, covariance: Root) -> Root {
   @noise.plus(covariance.upper.times(@transition))
 }
 
-// Returns an accuracy that no step of the coast exceeds, given the one at its start. A blend of two
+// Returns an accuracy that no step of the coast exceeds, given the accuracy and the standard
+// deviations at its start. A blend of two
 // errors is no larger than the larger of them, and the noise that's gathered only grows.
-pub fn Coast.ceiling(self, covariance: Root, at_start: F64) -> F64 {
+pub fn Coast.ceiling(self, covariance: Root, at_start: F64, deviations: [F64]) -> F64 {
   carried = covariance.upper.times(@at_end.weights).column_squares().sum().sqrt()
-  off_line = math.dot(covariance.deviations(), @bend)
+  off_line = math.dot(deviations, @bend)
   (max(at_start, carried) + off_line).hypot(@at_end.noise.sum().sqrt())
 }
 

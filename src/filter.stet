@@ -21,9 +21,8 @@ pub type Filter {
 // A longer outage than this share of the flight takes several coasts.
 const coasts_per_flight = 32
 
-// Anything shorter is as quick to watch as to skip.
-const min_skipped_steps = coast.max_watched_steps + 1
-const min_skipped_rounds = 4
+// A shorter coast is as quick to watch as to skip.
+pub const min_skipped_steps = coast.max_watched_steps + 1
 
 // The filter is only for flights on this schedule, with any outages.
 pub fn Filter.new(take model: Model, step_seconds: F64, schedule: Schedule) -> Filter {
@@ -104,7 +103,7 @@ fn Flight.take_fixes(edit self, route: Route) -> List<Update> {
   updates
 }
 
-fn Flight.is_near_overflow(self) -> Bool {
+pub fn Flight.is_near_overflow(self) -> Bool {
   @covariance.variances().any(variance => variance > coast.max_variance)
 }
 
@@ -156,54 +155,13 @@ pub fn Flight.fly_to(edit self, route: Route, end: Size) {
   while @step < end { _ = @move(route, end) }
 }
 
-// The steps from `start` up to `end` have an accuracy of at most `ceiling`.
-pub data Calm { start: Size, end: Size, ceiling: F64 }
-
-// A ceiling is raised by this share, so that rounding can't put a step above it.
-const ceiling_margin = 1e-9
-
-// Returns a long coast from here, if there's one that's sure to stay within the limit.
-pub fn Flight.calm_coast(self, route: Route, end: Size, limit: F64) -> Calm? {
-  var calm: Calm? = none
-  for through in route.filter.coasts {
-    if through.steps < min_skipped_steps { continue }
-    reach = @step + through.steps
-    if reach > end or route.next_fix(@step, reach) < reach or @is_near_overflow() { break }
-    highest = through.ceiling(@covariance, @accuracy(route.filter))
-    raised = if highest.is_nan() { F64.infinity() } else { highest * (1.0 + ceiling_margin) }
-    if raised > limit { break }
-    calm = Calm { start: @step, end: reach, ceiling: raised }
-  }
-
-  calm
-}
-
-// If a run of rounds begins here, returns all of it but the first round.
-pub fn Flight.calm_rounds(self, route: Route) -> Calm? {
-  for cycle in route.filter.cycles {
-    steps = cycle.repeat.steps_ahead(@step, route.outages)
-    if steps < min_skipped_rounds * cycle.repeat.steps { continue }
-
-    // A run that can't be leapt over might as well be watched.
-    deviations = @covariance.deviations()
-    if not cycle.spans[0].can_take(deviations) { continue }
-    return Calm {
-      start: @step + cycle.repeat.steps,
-      end: @step + steps,
-      ceiling: ceiling.of_run(route, cycle, deviations, steps),
-    }
-  }
-
-  none
-}
-
 // Makes a short hop, and returns the accuracy at each step that it leaves behind.
 pub fn Flight.advance(edit self, route: Route, end: Size) -> List<Accuracy> {
   tested claim @step == old @step + result.size
 
   before = @accuracy(route.filter)
-  _ = @take_fixes(route)
-  var history: List<Accuracy> = [Accuracy { before, after: @accuracy(route.filter) }]
+  after = if @take_fixes(route).is_empty() { before } else { @accuracy(route.filter) }
+  var history: List<Accuracy> = [Accuracy { before, after }]
   watched_end = min(end, @step + coast.max_watched_steps)
   through = route.filter.coasts[@next_coast(route, watched_end)]
   if through.steps > 1 {

@@ -1,6 +1,7 @@
 // Finds a flight's first breach of a limit, and its worst step. It looks at every step, apart from
 // the stretches whose ceiling shows that they can't matter.
-import ./filter { Calm, Flight, Route }
+import ./calm { Calm }
+import ./filter { Flight, Route }
 
 // The error just before a step's fixes.
 pub data Peak { step: Size, error: F64 }
@@ -56,9 +57,9 @@ pub fn Survey.next_breach(edit self, route: Route, end: Size, limit: F64) -> Siz
 
 // Returns a stretch that has this step in it, and is sure to stay within the limit.
 fn Survey.calm_here(edit self, route: Route, end: Size, limit: F64) -> Calm? {
-  if (@rounds?.end else 0) <= @step { @rounds = @flight.calm_rounds(route) }
+  if (@rounds?.end else 0) <= @step { @rounds = Calm.of_rounds(route, @flight, limit) }
   if @rounds is some(calm) and calm.start <= @step and calm.ceiling <= limit { return calm }
-  @flight.calm_coast(route, end, limit)
+  Calm.of_coast(route, @flight, end, limit)
 }
 
 fn Survey.watch(edit self, route: Route, end: Size, limit: F64) -> Size? {

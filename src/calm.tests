@@ -19,7 +19,9 @@ test "no step is above a ceiling" (seed: u64, size: Few) {
   route = Route { filter, schedule, outages: case.outages }
   var flight = Flight(filter)
   while flight.step < case.steps {
-    for found in [flight.calm_rounds(route), flight.calm_coast(route, case.steps, F64.infinity())] {
+    limit = if rng.chance(0.5) { 0.0 } else { F64.infinity() }
+    rounds = Calm.of_rounds(route, flight, limit)
+    for found in [rounds, Calm.of_coast(route, flight, case.steps, F64.infinity())] {
       calm = found else continue
       expect history[calm.start..calm.end].all(step => step.is_within(calm.ceiling))
     }
@@ -33,8 +35,8 @@ test "the ceiling over a walk with steady fixes is close to its accuracy" {
   case = Case { model: random_walk(0.3), steps: 1000, fixes: [fixes], outages: [] }
   filter = case.filter()
   schedule = case.schedule()
-  calm =
-    Flight(filter).calm_rounds(Route { filter, schedule, outages: [] }) else panic("it repeats")
+  calm = Calm.of_rounds(Route { filter, schedule, outages: [] }, Flight(filter), 0.5)
+    else panic("it repeats")
   settled = stepwise.history(case)[998].before
   expect (calm.start, calm.end) == (16, 1000) and settled < calm.ceiling < 1.01 * settled
 }
