@@ -46,14 +46,11 @@ simd fn Matrix.flipped(self) -> Matrix {
   for band in 0..bands {
     (first, end) = @strips_with(band)
     edit out = turned.strips[bands - 1 - band]
-    out.first = @strips.size - end
-    out.tiles.reserve(end - first)
-    for strip in reverse @strips[first..end] {
-      if strip.has(band) {
-        out.tiles.push(upside_down(transposed(upside_down(strip.tiles[band - strip.first]))))
-      } else {
-        out.tiles.push(zero_tile())
-      }
+    out = Strip.zeros(@strips.size - end, @strips.size - first)
+    for offset, edit tile in out.tiles {
+      strip = @strips[end - 1 - offset]
+      if not strip.has(band) { continue }
+      store(edit tile, upside_down(transposed(upside_down(strip.tiles[band - strip.first]))))
     }
   }
 
@@ -95,7 +92,7 @@ simd fn Matrix.solve(self, take right: Matrix) -> Matrix {
         }
       }
 
-      out.tiles[band] = without_negligible(solved)
+      store(edit out.tiles[band], without_negligible(solved))
     }
   }
 

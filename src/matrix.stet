@@ -4,6 +4,7 @@
 // few others, and a factor is triangular, so a strip leaves out the zero tiles at its two ends.
 part tile, root, evidence, table, table_drift
 
+import hint
 import cpu/simd512
 
 // The last row and column of tiles are padded with zeros.
@@ -11,6 +12,10 @@ pub type Matrix { pub readonly height: Size, pub readonly width: Size, strips: L
 
 // A row of tiles is a band. This strip's tiles begin in the band `first`.
 type Strip { first: Size = 0, tiles: List<Tile> = [] }
+
+inline fn Strip.zeros(first: Size, end: Size) -> Strip {
+  Strip { first, tiles: List.filled(end - first, zero_tile()) }
+}
 
 inline fn Strip.end(self) -> Int { @first + @tiles.size }
 
@@ -21,14 +26,11 @@ inline fn Strip.cover(edit self, first: Size, end: Size) {
   if first < end and (first < @first or end > @end()) { @grow(first, end) }
 }
 
-simd fn Strip.grow(edit self, first: Size, end: Size) {
-  simd512.enable()
+fn Strip.grow(edit self, first: Size, end: Size) {
+  hint.no_inline()
   if @tiles.is_empty() { @first = first }
-  var grown = Strip { first: min(first, @first) }
-  grown.tiles.reserve(max(end, @end()) - grown.first)
-  for _ in first..@first { grown.tiles.push(zero_tile()) }
-  grown.tiles.extend(@tiles)
-  for _ in @end()..end { grown.tiles.push(zero_tile()) }
+  var grown = Strip.zeros(min(first, @first), max(end, @end()))
+  grown.tiles[@first - grown.first..@end() - grown.first].copy_from(@tiles)
   self = grown
 }
 
@@ -103,13 +105,10 @@ pub simd fn Matrix.transposed(self) -> Matrix {
   var turned = Matrix.zeros(@width, @height)
   for band, edit out in turned.strips {
     (first, end) = @strips_with(band)
-    out.first = first
-    out.tiles.reserve(end - first)
-    for strip in @strips[first..end] {
+    out = Strip.zeros(first, end)
+    for offset, strip in @strips[first..end] {
       if strip.has(band) {
-        out.tiles.push(transposed(strip.tiles[band - strip.first]))
-      } else {
-        out.tiles.push(zero_tile())
+        store(edit out.tiles[offset], transposed(strip.tiles[band - strip.first]))
       }
     }
   }
@@ -158,8 +157,7 @@ pub simd fn Matrix.times(self, right: Matrix) -> Matrix {
     lefts = @strips[strip.first..strip.end()]
     (first, end) = bands_of(lefts)
     edit out = product.strips[index]
-    out.first = first
-    out.tiles.reserve(end - first)
+    out = Strip.zeros(first, end)
     for band in first..end {
       var sum = zero_tile()
       for offset, left in lefts {
@@ -168,7 +166,7 @@ pub simd fn Matrix.times(self, right: Matrix) -> Matrix {
         }
       }
 
-      out.tiles.push(without_negligible(sum))
+      store(edit out.tiles[band - first], without_negligible(sum))
     }
   }
 

@@ -77,16 +77,18 @@ simd fn factor_panel(edit strip: Strip, band: Size, edit tails: [Tile]) -> Panel
   for pivot in 0..lanes {
     // One pass finishes the last reflection, and takes this column's dot product with each column.
     last = max(pivot - 1, 0)
-    shift = along[pivot]
     var sums = [[0.0; lanes]; 4]
     for edit tile in tails {
       for row in 0..lanes {
-        weight = tile[row][last]
-        entry = weight.mul_add(shift, tile[row][pivot])
         var values = [0.0; lanes]
-        for k in 0..lanes { values[k] = weight.mul_add(along[k], tile[row][k]) }
+        for k in 0..lanes { values[k] = tile[row][k] }
+        weights = spread_lane(values, last)
+        for k in 0..lanes { values[k] = weights[k].mul_add(along[k], values[k]) }
         for k in 0..lanes { tile[row][k] = values[k] }
-        add_multiple(edit sums[row % 4], entry, values)
+        entries = spread_lane(values, pivot)
+        for k in 0..lanes {
+          sums[row % 4][k] = entries[k].mul_add(values[k], sums[row % 4][k])
+        }
       }
     }
 
@@ -141,7 +143,7 @@ simd fn Panel.reflect(self, tails: [Tile], edit top: Tile, edit rest: [Tile]) {
   for band, tile in tails {
     var sum = loaded(rest[band])
     add_product(edit sum, tile, along)
-    rest[band] = loaded(sum)
+    store(edit rest[band], sum)
   }
 }
 

@@ -63,6 +63,12 @@ inline fn loaded(tile: Tile) -> Tile {
   out
 }
 
+inline fn store(edit place: Tile, tile: Tile) {
+  for row in 0..lanes {
+    for k in 0..lanes { place[row][k] = tile[row][k] }
+  }
+}
+
 // Correlations decay all through an outage. If they were left to become subnormal numbers, the
 // processor would take some 25 times as long over each step.
 inline fn without_negligible(tile: Tile) -> Tile {
@@ -108,4 +114,10 @@ inline fn sum_of_rows(tile: Tile) -> Lanes {
   }
 
   sum
+}
+
+inline fn spread_lane(values: Lanes, lane: Int) -> Lanes {
+  var spread = [0.0; lanes]
+  for k in 0..lanes { spread[k] = values[lane + k / lanes] }
+  spread
 }
