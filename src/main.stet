@@ -3,7 +3,7 @@ import io
 import parallel
 import system
 import ./budget { Budget }
-import ./comparison { Trial }
+import ./comparison { Comparison, Trial }
 import ./filter { Filter, Route }
 import ./history
 import ./report
@@ -32,11 +32,9 @@ fn analyze(plan: Study, options: Options) -> Outcome {
   budget_step = options.at.map(time => plan.step_at(time, "--at"))
   outage_starts = options.outage_at.map(time => plan.step_at(time, "--outage-at"))
 
-  trials = comparison.fly_all(plan)
+  Comparison { trials, shown, filter } = Comparison(plan, named)
   cheapest = comparison.cheapest_passing(trials)
   has_passing_set = cheapest is not none
-  shown = named else cheapest else most_accurate(trials)
-  filter = Filter(plan.candidates[shown].model, plan.step_seconds(), plan.schedule)
   if options.csv {
     steps = filter.fly(plan.schedule, plan.outages)
     return Outcome { text: report.history_csv(plan, steps), has_passing_set }
@@ -78,10 +76,6 @@ fn details(
 fn find_set(plan: Study, name: Str) -> Size {
   plan.candidates.find_where(candidate => candidate.name == name)
     else fail Invalid { message: "--set: there's no set \"{name}\"" }
-}
-
-fn most_accurate(trials: [Trial]) -> Size {
-  trials.find_min_by(trial => trial.worst.error) else panic("a study has at least one set")
 }
 
 fn run(options: Options) -> Outcome {

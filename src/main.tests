@@ -134,8 +134,14 @@ test "an odd number anywhere in a study is refused or reported on, without a pan
   edited[index] = odd_values[each(0..odd_values.size)] + parts[index][end..]
 
   plan = study.read(edited.join(": ")) catch _ { return }
-  for set, trial in comparison.fly_all(plan) {
-    filter = Filter(plan.candidates[set].model, plan.step_seconds(), plan.schedule)
-    expect details(plan, trial, filter, none, []).contains("Error budget")
+  for set in 0..plan.candidates.size {
+    Comparison { trials, shown, filter } = Comparison(plan, set)
+    expect shown == set and details(plan, trials[set], filter, none, []).contains("Error budget")
   }
+}
+
+test "of equal sets, the first is shown, whether or not they pass" {
+  twins = small.replace(`["air data", "receiver"]`, `["doppler", "receiver"]`)
+  plan = study.read(twins.replace(`"max": 9`, each(`"max": 9`, `"max": 1`)))
+  expect Comparison(plan, none).shown == 0
 }
