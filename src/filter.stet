@@ -12,6 +12,7 @@ pub type Filter {
   pub readonly model: Model,
   pub readonly step_seconds: F64,
   pub readonly signals: List<Size>,  // The signal that each measurement needs.
+  distinct_signals: List<Size>,
   pub readonly coasts: List<Coast> where not it.is_empty(),
   pub readonly drift_bounds: List<F64?>,
   pub readonly cycles: List<Cycle> = [],
@@ -27,12 +28,13 @@ pub const min_skipped_steps = coast.max_watched_steps + 1
 // The filter is only for flights on this schedule, with any outages.
 pub fn Filter.new(take model: Model, step_seconds: F64, schedule: Schedule) -> Filter {
   signals = model.measurements.map(measurement => measurement.signal)
+  distinct_signals = Set.of(signals).keys()
   longest = max(schedule.steps / coasts_per_flight, min(schedule.steps, min_skipped_steps))
-  coasts = coast.ladder(model, step_seconds, schedule.usual_period(signals), longest)
+  coasts = coast.ladder(model, step_seconds, schedule.usual_period(distinct_signals), longest)
   drift_bounds = ceiling.drift_bounds(model, F64(schedule.steps) * step_seconds)
-  var filter = Filter { model, step_seconds, signals, coasts, drift_bounds }
-  filter.cycles =
-    repeat.find(schedule, filter.signals).filter_map(each => Cycle.of(filter, schedule, each))
+  var filter = Filter { model, step_seconds, signals, distinct_signals, coasts, drift_bounds }
+  filter.cycles = repeat.find(schedule, filter.distinct_signals)
+    .filter_map(each => Cycle.of(filter, schedule, each))
   filter
 }
 
@@ -42,7 +44,7 @@ pub data Route { filter: read Filter, schedule: read Schedule, outages: [Outage]
 pub fn Route.due(self, step: Size) -> List<Size> { @schedule.due(@outages, @filter.signals, step) }
 
 pub fn Route.next_fix(self, start: Size, end: Size) -> Size {
-  @schedule.next_fix(@outages, @filter.signals, start, end)
+  @schedule.next_fix(@outages, @filter.distinct_signals, start, end)
 }
 
 // The accuracy just before a step's fixes, and just after them. An overflow makes it infinite.

@@ -1,4 +1,5 @@
 // When each signal gives a fix, and when outages block them. Times here are counted in steps.
+import bitset { BitSet }
 
 // A line of the schedule: a fix at `first`, and every `period` steps after it, as far as `last`.
 pub data Fixes { signal: Size, first: Size, period: Period, last: Size }
@@ -16,11 +17,11 @@ pub spec fn Fixes.has(self, signal: Int, step: Int) -> Bool {
 pub type Schedule {
   pub readonly steps: Size,
   pub readonly fixes: List<Fixes>,
-  by_signal: List<List<Bool>>,
+  by_signal: List<BitSet>,
 }
   claim every signal, marks in @by_signal {
-    marks.size == @steps and every step, mark in marks {
-      mark == any line in @fixes { line.has(signal, step) }
+    every step in 0..@steps {
+      marks.has(step) == any line in @fixes { line.has(signal, step) }
     }
   }
 
@@ -34,26 +35,27 @@ pub fn Schedule.new(steps: Size, signals: Size, fixes: [Fixes]) -> Schedule {
   }
 }
 
-fn marks_for(signal: Size, steps: Size, fixes: [Fixes]) -> List<Bool> {
-  claim result.size == steps
-  claim every step, mark in result {
-    mark == any line in fixes { line.has(signal, step) }
+fn marks_for(signal: Size, steps: Size, fixes: [Fixes]) -> BitSet {
+  claim every step in 0..steps {
+    result.has(step) == any line in fixes { line.has(signal, step) }
   }
 
-  var marks = List.filled(steps, false)
+  var marks = BitSet()
   for line in fixes {
-    if line.signal == signal { line.mark(edit marks) }
+    if line.signal == signal { line.mark(edit marks, steps) }
   }
 
   marks
 }
 
-fn Fixes.mark(self, edit marks: [Bool]) {
-  claim every step, mark in marks { mark == ((old marks)[step] or @has(@signal, step)) }
-
-  for step in @first..min(@last + 1, marks.size) {
-    if (step - @first) % @period == 0 { marks[step] = true }
+fn Fixes.mark(self, edit marks: BitSet, steps: Size) {
+  claim every step in 0..steps {
+    marks.has(step) == ((old marks).has(step) or @has(@signal, step))
   }
+
+  // The last comes first, so that the set only grows once.
+  count = max(min(@last + 1, steps) - @first, 0).ceil_div(@period)
+  for index in reverse 0..count { marks.add(@first + index * @period) }
 }
 
 // A fix is due if some line schedules it, and no outage covers it.
@@ -78,7 +80,7 @@ pub fn Schedule.due(self, outages: [Outage], signals: [Size], step: Size) -> Lis
   for index, signal in signals {
     invariant every listed in due { listed < index }
 
-    if @by_signal[signal][step] { due.push(index) }
+    if @by_signal[signal].has(step) { due.push(index) }
   }
 
   due
@@ -88,7 +90,7 @@ pub fn Schedule.due(self, outages: [Outage], signals: [Size], step: Size) -> Lis
 pub fn Schedule.next_fix(self, outages: [Outage], signals: [Size], start: Size, end: Size) -> Size {
   var step = start
   while step < end {
-    if not signals.any(signal => @by_signal[signal][step]) {
+    if not signals.any(signal => @by_signal[signal].has(step)) {
       step += 1
     } else {
       blocking = outages.first_where(outage => outage.start <= step < outage.end) else return step
