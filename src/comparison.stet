@@ -51,14 +51,17 @@ fn fly(study: Study, set: Size) -> Flown {
 
 // The set with the least rank is shown. No two are equal, so the order of the flights doesn't
 // matter.
-fn Flown.rank(self, study: Study, named: Size?) -> (Bool, Bool, Cost, F64, Size) {
+fn Flown.rank(self, study: Study, named: Size?) -> (Bool, Bool, Cost, u64, Size) {
   is_named = named == @set
   if @verdict.breach is none {
-    (not is_named, false, study.candidates[@set].cost, 0.0, @set)
+    (not is_named, false, study.candidates[@set].cost, 0, @set)
   } else {
-    (not is_named, true, 0, @verdict.worst.error, @set)
+    (not is_named, true, 0, rounded(@verdict.worst.error), @set)
   }
 }
+
+// Orders errors by about their first 13 digits, so that rounding seldom chooses between equals.
+fn rounded(error: F64) -> u64 { (error.bits() + (1 << 9)) >> 10 }
 
 type Agenda { verdicts: List<Verdict?>, started: Size = 0, best: Flown? = none }
 

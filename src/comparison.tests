@@ -12,3 +12,8 @@ fn trials_within(limit: F64) -> List<Trial> {
     Trial { name: "set", cost, breach, worst: Peak { step: 0, error } }
   })
 }
+
+test "errors that differ only by rounding rank as equals" {
+  expect rounded(3.0 - 1e-15) == rounded(3.0 + 1e-15)
+  expect rounded(0.0) < rounded(3.0) < rounded(3.0 + 1e-11) < rounded(F64.infinity())
+}

@@ -7,7 +7,7 @@ import ./filter { Flight, Route }
 pub data Peak { step: Size, error: F64 }
 
 // Errors that are this close differ only by rounding, so the first of them counts as the worst.
-const tie = 1e-13
+const tie = 2e-14
 
 pub fn Peak.beats(self, other: Peak) -> Bool {
   if @step < other.step {
