@@ -26,7 +26,7 @@ pub fn Repeat.steps_ahead(self, step: Size, outages: [Outage]) -> Size {
 // These only affect speed and memory. Leaping over a round costs as much as flying through a few
 // fixes, and getting ready to costs as much as several rounds.
 const min_fixes_in_round = 8
-const max_fixes_in_round = 1000
+const max_fixes_in_round = 300
 const min_rounds = 6
 const max_repeats = 8
 
