@@ -113,9 +113,10 @@ pub fn Flight.is_near_overflow(self) -> Bool {
 fn Flight.next_coast(self, route: Route, end: Size) -> Size {
   require @step < end
 
-  if @is_near_overflow() { return 0 }
+  claim result < route.filter.coasts.size and @step + route.filter.coasts[result].steps <= end
+
   reach = min(end, @step + route.filter.coasts[route.filter.coasts.size - 1].steps)
-  room = route.next_fix(@step + 1, reach) - @step
+  room = if @is_near_overflow() { 1 } else { route.next_fix(@step + 1, reach) - @step }
   route.filter.coasts.find_last_where(each => each.steps <= room) else panic("one is a single step")
 }
 
@@ -159,7 +160,7 @@ pub fn Flight.fly_to(edit self, route: Route, end: Size) {
 
 // Makes a short hop, and returns the accuracy at each step that it leaves behind.
 pub fn Flight.advance(edit self, route: Route, end: Size) -> List<Accuracy> {
-  tested claim @step == old @step + result.size
+  claim @step == old @step + result.size and @step <= end
 
   before = @accuracy(route.filter)
   after = if @take_fixes(route).is_empty() { before } else { @accuracy(route.filter) }
@@ -182,19 +183,21 @@ pub fn Flight.advance(edit self, route: Route, end: Size) -> List<Accuracy> {
 
 // Returns the accuracy at every step of a whole flight.
 pub fn Filter.fly(self, schedule: Schedule, outages: [Outage]) -> List<Accuracy> {
-  tested claim result.size == schedule.steps
+  claim result.size == schedule.steps
 
   // Each step is flown with these outages.
-  tested claim before Flight.advance(_, route, _) { route.outages == outages }
+  claim before Flight.advance(_, route, _) { route.outages == outages }
 
   // The history is what those steps gave. Here each flight has already moved on.
-  tested claim every Flight.advance(flight, _, _) returned flown {
+  claim every Flight.advance(flight, _, _) returned flown {
     flown.size <= flight.step <= result.size
       and identical(result[flight.step - flown.size..flight.step], flown[..])
   }
 
   var flight = Flight(self), history = List<Accuracy>()
   while flight.step < schedule.steps {
+    invariant history.size == flight.step <= schedule.steps
+
     history.append(flight.advance(Route { filter: self, schedule, outages }, schedule.steps))
   }
 

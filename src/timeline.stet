@@ -54,8 +54,18 @@ fn Fixes.mark(self, edit marks: BitSet, steps: Size) {
   }
 
   // The last comes first, so that the set only grows once.
-  count = max(min(@last + 1, steps) - @first, 0).ceil_div(@period)
-  for index in reverse 0..count { marks.add(@first + index * @period) }
+  end = min(@last + 1, steps)
+  if end <= @first { return }
+  var fix = end - 1 - (end - 1 - @first) % @period
+  while fix >= @first {
+    invariant fix < end and (fix - @first) % @period == 0
+    invariant every step in 0..steps {
+      marks.has(step) == ((old marks).has(step) or (step > fix and @has(@signal, step)))
+    }
+
+    marks.add(fix)
+    fix -= @period
+  }
 }
 
 // A fix is due if some line schedules it, and no outage covers it.
@@ -66,6 +76,8 @@ pub spec fn is_due(schedule: Schedule, outages: [Outage], signal: Int, step: Int
 
 // Given the signal that each measurement needs, returns the measurements to apply at this step.
 pub fn Schedule.due(self, outages: [Outage], signals: [Size], step: Size) -> List<Size> {
+  require step < @steps
+
   claim every index, signal in signals {
     result.count(listed => listed == index)
       == if is_due(self, outages, signal, step) { 1 } else { 0 }
@@ -88,6 +100,8 @@ pub fn Schedule.due(self, outages: [Outage], signals: [Size], step: Size) -> Lis
 
 // Returns the first step from `start` on at which one of these signals is due, or else `end`.
 pub fn Schedule.next_fix(self, outages: [Outage], signals: [Size], start: Size, end: Size) -> Size {
+  require end <= @steps
+
   var step = start
   while step < end {
     if not signals.any(signal => @by_signal[signal].has(step)) {
