@@ -4,7 +4,6 @@
 // few others, and a factor is triangular, so a strip leaves out the zero tiles at its two ends.
 part tile, root, evidence, table, table_drift
 
-import hint
 import cpu/simd512
 
 // The last row and column of tiles are padded with zeros.
@@ -27,7 +26,6 @@ inline fn Strip.cover(edit self, first: Size, end: Size) {
 }
 
 fn Strip.grow(edit self, first: Size, end: Size) {
-  hint.no_inline()
   if @tiles.is_empty() { @first = first }
   var grown = Strip.zeros(min(first, @first), max(end, @end()))
   grown.tiles[@first - grown.first..@end() - grown.first].copy_from(@tiles)

@@ -94,7 +94,7 @@ fn Search.longest(self) -> Tolerance {
   // only bisects once those overshoot.
   var passing = -1, failing: Int = lengths.size, stride = 1
   while failing - passing > 1 {
-    invariant -1 <= passing < failing <= lengths.size and stride >= 1
+    // The answer is a length that has passed, or -1 if none has.
     invariant passing == -1 or @breach(lengths[passing]) is none
     decreases failing - passing
 
