@@ -33,4 +33,8 @@
   counts as 0.
 - A nearly perfect measurement of a sum that's already known to 1e-10 of its terms has a gain of 0,
   since all that's left to see is rounding.
-- A flight with more steps than fit in memory ends with exit code 102.
+- The worst step is the first of those whose errors agree to about 14 digits. So if the error levels
+  off, rounding decides which step that is. Failing sets are compared by about 13 digits, and the
+  first of equals is shown.
+- A schedule takes a bit for each step and signal. If that or the CSV doesn't fit in memory, the
+  program ends with exit code 102.
