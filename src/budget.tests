@@ -1,5 +1,7 @@
 import math
 import random
+import ./matrix { Term }
+import ./model { Input, Model }
 import ./plain_filter { Case, long_case, random_case, random_walk }
 import ./stepwise
 import ./timeline { Fixes, Schedule }
@@ -48,4 +50,13 @@ test "a walk and a fix share the error as worked out by hand" {
   filter = Filter(random_walk(1.0), 1.0, schedule)
   shares = Budget(Route { filter, schedule, outages: [] }, 2).variances
   expect shares[0].is_near(1.25, 1e-14) and shares[1].is_near(0.25, 1e-14)
+}
+
+test "a leap from a vague start doesn't blur what the fixes add" {
+  vague = Input { source: 0, terms: [Term { index: 0, weight: each(700.0, 1111.0, 1500.0) }] }
+  model = Model { ..random_walk(1.0), initial: [vague], noises: [] }
+  fixes = Fixes { signal: 0, first: 0, period: 1, last: 99 }
+  case = Case { model, steps: 100, fixes: [fixes], outages: [] }
+  expected = stepwise.budget(case, 96)[1]
+  expect budget_at(case, 96)[1].is_near(expected, 1e-12 * expected)
 }

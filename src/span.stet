@@ -39,7 +39,7 @@ pub fn Span.of(
 }
 
 // The contrast is how many times larger the errors are than the least that the fixes could see.
-// Rounding grows with it, and in a budget with its square.
+// Rounding grows with it, and in a budget it can grow with its square.
 const max_contrast = 1e5
 
 pub fn Span.can_take(self, deviations: [F64], contrast: F64 = max_contrast) -> Bool {
@@ -101,10 +101,16 @@ pub fn Span.ties_in_middle(self, at_start: Matrix, at_end: Matrix) -> Ties {
 
 // Solves covariance = carried + sensitivity·P and sensitivity = at_end·Aᵀ - covariance·J.
 fn Span.ties_behind(self, noise: Root, carried: Matrix, at_end: Matrix) -> Ties {
-  lower = noise.upper.transposed()
-  blurred = @evidence.behind(noise).upper
-  var sensitivity = at_end.times(@transition.transposed())
-  unaided = sensitivity.times(lower).times(noise.upper).plus(carried)
-  sensitivity.add_scaled(unaided.times(blurred).times(blurred.transposed()), -1.0)
-  Ties { covariance: sensitivity.times(lower).times(noise.upper).plus(carried), sensitivity }
+  blurred = @evidence.behind(noise).upper.transposed()
+  direct = at_end.times(@transition.transposed())
+  var sensitivity = copy direct
+  sensitivity.add_scaled(through(through(direct, noise.upper).plus(carried), blurred), -1.0)
+
+  // Starting from the covariance after the fixes avoids a difference of two large terms.
+  var covariance = through(direct, noise.given(@evidence).upper).plus(carried)
+  covariance.add_scaled(through(through(carried, blurred), noise.upper), -1.0)
+  Ties { covariance, sensitivity }
 }
+
+// Returns rows·FᵀF.
+fn through(rows: Matrix, factor: Matrix) -> Matrix { rows.times(factor.transposed()).times(factor) }
