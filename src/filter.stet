@@ -5,7 +5,7 @@ import ./cycle { Cycle }
 import ./matrix { Observation, Root }
 import ./model { Model }
 import ./repeat
-import ./timeline { Outage, Schedule }
+import ./timeline { Outage, Schedule, is_due }
 
 // A model, with what's the same all through a flight worked out once.
 pub type Filter {
@@ -18,6 +18,7 @@ pub type Filter {
   pub readonly cycles: List<Cycle> = [],
 }
   claim @signals == @model.measurements.map(measurement => measurement.signal)
+  claim every signal in @signals { @distinct_signals.has(signal) }
 
 // A longer outage than this share of the flight takes several coasts.
 const coasts_per_flight = 32
@@ -43,7 +44,16 @@ pub data Route { filter: read Filter, schedule: read Schedule, outages: [Outage]
 
 pub fn Route.due(self, step: Size) -> List<Size> { @schedule.due(@outages, @filter.signals, step) }
 
+// No measurement is due from `start` up to `end`.
+pub spec fn Route.is_quiet(self, start: Int, end: Int) -> Bool {
+  every step in start..end {
+    every signal in @filter.signals { not is_due(@schedule, @outages, signal, step) }
+  }
+}
+
 pub fn Route.next_fix(self, start: Size, end: Size) -> Size {
+  claim min(start, end) <= result <= end and @is_quiet(start, result)
+
   @schedule.next_fix(@outages, @filter.distinct_signals, start, end)
 }
 
@@ -114,6 +124,7 @@ fn Flight.next_coast(self, route: Route, end: Size) -> Size {
   require @step < end
 
   claim result < route.filter.coasts.size and @step + route.filter.coasts[result].steps <= end
+  claim route.is_quiet(@step + 1, @step + route.filter.coasts[result].steps)
 
   reach = min(end, @step + route.filter.coasts[route.filter.coasts.size - 1].steps)
   room = if @is_near_overflow() { 1 } else { route.next_fix(@step + 1, reach) - @step }

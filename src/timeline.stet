@@ -68,10 +68,17 @@ fn Fixes.mark(self, edit marks: BitSet, steps: Size) {
   }
 }
 
+pub spec fn Schedule.has(self, signal: Int, step: Int) -> Bool {
+  any line in @fixes { line.has(signal, step) }
+}
+
+pub spec fn is_blocked(outages: [Outage], step: Int) -> Bool {
+  any outage in outages { outage.start <= step < outage.end }
+}
+
 // A fix is due if some line schedules it, and no outage covers it.
 pub spec fn is_due(schedule: Schedule, outages: [Outage], signal: Int, step: Int) -> Bool {
-  (any line in schedule.fixes { line.has(signal, step) })
-    and not any outage in outages { outage.start <= step < outage.end }
+  schedule.has(signal, step) and not is_blocked(outages, step)
 }
 
 // Given the signal that each measurement needs, returns the measurements to apply at this step.
@@ -101,6 +108,15 @@ pub fn Schedule.due(self, outages: [Outage], signals: [Size], step: Size) -> Lis
 // Returns the first step from `start` on at which one of these signals is due, or else `end`.
 pub fn Schedule.next_fix(self, outages: [Outage], signals: [Size], start: Size, end: Size) -> Size {
   require end <= @steps
+
+  claim min(start, end) <= result <= end
+  claim if result < end {
+    any signal in signals { is_due(self, outages, signal, result) }
+  }
+
+  claim every step in start..result {
+    every signal in signals { not is_due(self, outages, signal, step) }
+  }
 
   var step = start
   while step < end {
