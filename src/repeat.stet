@@ -1,5 +1,7 @@
 // Finds where a schedule repeats itself.
-import ./timeline { Fixes, Outage, Period, Schedule }
+part proofs/repeat
+
+import ./timeline { Fixes, Outage, Period, Schedule, is_blocked }
 
 // A round of fixes that comes again and again. Each stretch begins with a fix that begins a round,
 // and has nothing but rounds, of which the last may be cut short. The stretches are in order.
@@ -7,11 +9,31 @@ pub data Repeat { steps: Period, stretches: List<Stretch> }
 
 pub data Stretch { start: Size, end: Size }
 
+pub spec fn Repeat.first_step(self) -> Int { @stretches.first()?.start else 0 }
+
+// From `start` up to `end`, these signals are scheduled as in the first round, again and again.
+pub spec fn Repeat.fills(self, schedule: Schedule, signals: [Size], start: Int, end: Int) -> Bool {
+  every step in start..end {
+    every signal in signals {
+      schedule.has(signal, step) == schedule.has(signal, @first_step() + (step - start) % @steps)
+    }
+  }
+}
+
+pub spec fn Repeat.is_in(self, schedule: Schedule, signals: [Size]) -> Bool {
+  every stretch in @stretches { @fills(schedule, signals, stretch.start, stretch.end) }
+}
+
 pub fn Repeat.rounds(self) -> Int { @stretches.sum(each => (each.end - each.start) / @steps) }
 
 // If a round begins at `step`, returns how many steps the rounds go on for with no outage.
 // Otherwise it returns 0.
 pub fn Repeat.steps_ahead(self, step: Size, outages: [Outage]) -> Size {
+  claim every ahead in step..step + result { not is_blocked(outages, ahead) }
+  claim result == 0 or any stretch in @stretches {
+    stretch.start <= step and step + result <= stretch.end and (step - stretch.start) % @steps == 0
+  }
+
   stretch = @stretches.get(@stretches.partition_point(each => each.end <= step)) else return 0
   if step < stretch.start or (step - stretch.start) % @steps != 0 { return 0 }
 
@@ -32,30 +54,32 @@ const max_repeats = 8
 
 // Returns the repeats in these signals' fixes that are most worth leaping over.
 pub fn find(schedule: Schedule, signals: [Size]) -> List<Repeat> {
-  lines = schedule.fixes.filter(line => signals.has(line.signal))
-  var edges = List<Size>()
-  for line in lines {
-    edges.push(min(line.first, schedule.steps))
-    edges.push(min(line.last + 1, schedule.steps))
-  }
+  claim every repeat in result { repeat.is_in(schedule, signals) }
 
-  edges.sort()
+  lines = schedule.fixes.filter(line => signals.has(line.signal))
+  edges = edges_of(lines, schedule.steps)
 
   // Between two edges, the same lines run all the way. A single fix has a step to itself.
   series = lines.filter(line => line.first < line.last)
   var found = Map<List<Beat>, Repeat>()
   for index in 1..edges.size {
+    invariant every beats, repeat in found { repeat.has_beats(beats, schedule, signals) }
+
     (start, end) = (edges[index - 1], edges[index])
     if end - start < min_fixes_in_round { continue }
     running = series.filter(line => line.first <= start and end <= line.last + 1)
     lead = running.min_by(line => line.period) else continue
     first = start + (lead.first - start).floor_mod(lead.period)
     steps = round_steps(running, lead.period, end - first) else continue
-    beats = running.map(
-      line => (line.signal, Int(line.period), (line.first - first).floor_mod(line.period))
-    )
+    beats = running.map(line => Beat(line, first))
+    proof only_running_lines_count(schedule, signals, edges, index, running)
+    proof lines_give_beats(schedule, signals, running, beats, Stretch { start: first, end })
     edit repeat = found.get_or_insert(beats, Repeat { steps, stretches: [] })
     repeat.stretches.push(Stretch { start: first, end })
+  }
+
+  prove every beats, repeat in found { repeat.is_in(schedule, signals) } by {
+    beats_repeat(repeat, beats, schedule, signals)
   }
 
   var repeats = found.values().filter(repeat => repeat.rounds() >= min_rounds)
@@ -64,17 +88,48 @@ pub fn find(schedule: Schedule, signals: [Size]) -> List<Repeat> {
   repeats
 }
 
-// A line's signal, its period, and the step of its first fix in a round.
-type Beat = (Size, Int, Int)
+// Returns the steps at which a line starts or has just ended, in order.
+fn edges_of(lines: [Fixes], steps: Size) -> List<Size> {
+  claim result.is_sorted() and every edge in result { edge <= steps }
+  claim every line in lines {
+    result.has(min(line.first, steps)) and result.has(min(line.last + 1, steps))
+  }
+
+  var edges = List<Size>()
+  for line in lines {
+    edges.push(min(line.first, steps))
+    edges.push(min(line.last + 1, steps))
+  }
+
+  edges.sort()
+  edges
+}
+
+// A line's part in a round. Its first fix is `phase` steps in.
+type Beat { signal: Size, period: Period, phase: Size }
+
+fn Beat.new(line: Fixes, round_start: Size) -> Beat {
+  phase = (line.first - round_start).floor_mod(line.period)
+  Beat { signal: line.signal, period: line.period, phase }
+}
 
 // Returns a length in which every line comes around, if there's one that fits in `room`.
 fn round_steps(lines: [Fixes], shortest: Period, room: Int) -> Period? {
+  claim if result is some(steps) {
+    steps <= room and every line in lines { steps % line.period == 0 }
+  }
+
   var steps = 1
-  for line in lines {
+  for index, line in lines {
+    invariant steps >= 1 and every done in lines[..index] { steps % done.period == 0 }
+
+    proof common_multiple(steps, line.period, lines[..index])
     steps = try (steps / steps.gcd(line.period)).checked_mul(line.period)
     if steps > room or steps / shortest > max_fixes_in_round { return none }
   }
 
-  steps *= min_fixes_in_round.ceil_div(steps / shortest)
+  times = min_fixes_in_round.ceil_div(steps / shortest)
+  proof multiples_come_around(steps, times, lines)
+  steps *= times
   if steps <= room { steps } else { none }
 }
