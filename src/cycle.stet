@@ -8,13 +8,26 @@ import ./span { Span }
 import ./timeline { Schedule }
 
 // The spans are of one round, two, four and so on.
-pub data Cycle { repeat: Repeat, spans: List<Span>, usual_ceiling: Ceiling? = none }
+pub type Cycle {
+  pub readonly repeat: Repeat,
+  pub readonly spans: List<Span>,
+  pub readonly usual_ceiling: Ceiling? = none,
+}
+  claim every span in @spans { span.steps % @repeat.steps == 0 }
 
 // Doubling a span costs as much as a few leaps, so the longest has to fit this many times.
 const min_leaps = 6
 
 // Returns none if the fixes are too nearly perfect for a span, or the errors grow too fast.
 pub fn Cycle.of(filter: Filter, schedule: Schedule, repeat: Repeat) -> Cycle? {
+  claim if result is some(cycle) {
+    cycle.repeat == repeat
+      and cycle.spans.first()?.steps == repeat.steps
+      and every level in 1..cycle.spans.size {
+        cycle.spans[level].steps == 2 * cycle.spans[level - 1].steps
+      }
+  }
+
   size = filter.model.size()
   round = Round(filter, schedule, repeat)
   var carried = Matrix.identity(size)
@@ -52,6 +65,12 @@ fn sharpness(model: Model) -> List<F64> {
 pub data Round { hops: List<Hop>, noise: Root }
 
 pub fn Round.new(filter: Filter, schedule: Schedule, repeat: Repeat) -> Round {
+  // It's the first round from end to end, with no outage.
+  claim Route { filter, schedule, outages: [] }.leads(
+    Flight.assuming(repeat.first_step(), Root.zeros(filter.model.size())),
+    Flight.assuming(repeat.first_step() + repeat.steps, result.noise),
+  )
+
   start = repeat.stretches[0].start
   end = start + repeat.steps
   var flight = Flight.assuming(start, Root.zeros(filter.model.size())), hops = List<Hop>()

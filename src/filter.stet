@@ -1,11 +1,13 @@
 // The uncertainty half of a Kalman filter, in square-root form.
+part path, proofs/filter
+
 import ./ceiling
 import ./coast { Coast }
 import ./cycle { Cycle }
 import ./matrix { Observation, Root }
-import ./model { Model }
-import ./repeat
-import ./timeline { Outage, Schedule, is_due }
+import ./model { Measurement, Model }
+import ./repeat { Repeat }
+import ./timeline { Outage, Schedule, is_blocked, is_due }
 
 // A model, with what's the same all through a flight worked out once.
 pub type Filter {
@@ -26,8 +28,15 @@ const coasts_per_flight = 32
 // A shorter coast is as quick to watch as to skip.
 pub const min_skipped_steps = coast.max_watched_steps + 1
 
+pub spec fn Filter.is_for(self, schedule: Schedule) -> Bool {
+  every cycle in @cycles { cycle.repeat.is_in(schedule, @signals) }
+}
+
 // The filter is only for flights on this schedule, with any outages.
 pub fn Filter.new(take model: Model, step_seconds: F64, schedule: Schedule) -> Filter {
+  claim identical(result.model, model) and identical(result.step_seconds, step_seconds)
+  claim result.is_for(schedule)
+
   signals = model.measurements.map(measurement => measurement.signal)
   distinct_signals = Set.of(signals).keys()
   longest = max(schedule.steps / coasts_per_flight, min(schedule.steps, min_skipped_steps))
@@ -42,7 +51,11 @@ pub fn Filter.new(take model: Model, step_seconds: F64, schedule: Schedule) -> F
 // What a flight goes through.
 pub data Route { filter: read Filter, schedule: read Schedule, outages: [Outage] }
 
-pub fn Route.due(self, step: Size) -> List<Size> { @schedule.due(@outages, @filter.signals, step) }
+pub fn Route.due(self, step: Size) -> List<Size> {
+  claim @lists_due(step, result)
+
+  @schedule.due(@outages, @filter.signals, step)
+}
 
 // No measurement is due from `start` up to `end`.
 pub spec fn Route.is_quiet(self, start: Int, end: Int) -> Bool {
@@ -90,6 +103,7 @@ fn deviation(variance: F64) -> F64 {
 
 fn Flight.take_fixes(edit self, route: Route) -> List<Update> {
   claim @step == old @step
+  claim identical(@covariance, route.after_fixes(old self))
 
   // The measurements that are applied are exactly those that are due, each of them once.
   claim Root.observe.calls.size == route.due(old @step).size
@@ -106,10 +120,20 @@ fn Flight.take_fixes(edit self, route: Route) -> List<Update> {
   }
 
   var updates = List<Update>()
-  for index in route.due(@step) {
+  due = route.due(@step)
+  proof none_between(route, self, due, 0)
+  for done, index in due {
+    invariant @step == old @step
+    invariant identical(
+      @covariance,
+      route.measured(old self, due.get(done) else route.filter.signals.size),
+    )
+
     measurement = route.filter.model.measurements[index]
     Observation { gain, spread } = @covariance.observe(measurement.terms, measurement.sigma)
     updates.push(Update { measurement: index, gain, spread })
+    prove identical(@covariance, route.measured(old self, index + 1))
+    proof none_between(route, old self, due, done + 1)
   }
 
   updates
@@ -138,6 +162,9 @@ fn Flight.drift(edit self, through: Coast) {
 
 // Takes this step's fixes, and drifts on toward the next fix or `end`.
 pub fn Flight.hop(edit self, route: Route, end: Size) -> Hop {
+  claim old @step < @step <= end and route.is_hop(old self, self)
+  claim route.continues(old self, self) by { one_more_move(route, old self, self) }
+
   updates = @take_fixes(route)
   index = @next_coast(route, end)
   @drift(route.filter.coasts[index])
@@ -151,13 +178,22 @@ pub type Move = hop(Hop) | leap(Leap)
 
 // Goes as far toward `end` as it can at once.
 pub fn Flight.move(edit self, route: Route, end: Size) -> Move {
+  claim old @step < @step <= end
+  claim if route.filter.is_for(route.schedule) { route.continues(old self, self) }
+
   for index, cycle in route.filter.cycles {
     room = min(cycle.repeat.steps_ahead(@step, route.outages), end - @step)
     for level, span in reverse cycle.spans {
       if span.steps > room { continue }
       carried = span.carry(@covariance) else continue
       @step += span.steps
-      return :leap(Leap { cycle: index, span: level, before: replace(edit @covariance, carried) })
+      before = replace(edit @covariance, carried)
+      proof if route.filter.is_for(route.schedule) {
+        rounds_are_ahead(route, cycle, old @step, @step)
+        one_more_move(route, old self, self)
+      }
+
+      return :leap(Leap { cycle: index, span: level, before })
     }
   }
 
@@ -166,12 +202,17 @@ pub fn Flight.move(edit self, route: Route, end: Size) -> Move {
 
 // Goes on to `end`, without looking at the accuracy on the way.
 pub fn Flight.fly_to(edit self, route: Route, end: Size) {
+  claim @step == max(old @step, end)
+  claim if route.filter.is_for(route.schedule) { route.continues(old self, self) }
+
   while @step < end { _ = @move(route, end) }
 }
 
 // Makes a short hop, and returns the accuracy at each step that it leaves behind.
 pub fn Flight.advance(edit self, route: Route, end: Size) -> List<Accuracy> {
   claim @step == old @step + result.size and @step <= end
+  claim old @step < @step and route.is_hop(old self, self)
+  claim route.continues(old self, self) by { one_more_move(route, old self, self) }
 
   before = @accuracy(route.filter)
   after = if @take_fixes(route).is_empty() { before } else { @accuracy(route.filter) }

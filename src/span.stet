@@ -73,6 +73,8 @@ pub fn Span.carry(self, covariance: Root) -> Root? {
 
 // Returns this span twice over, or none if that would lose too many digits.
 pub fn Span.doubled(self) -> Span? {
+  claim if result is some(twice) { twice.steps == 2 * @steps }
+
   noise = try @carry(@noise)
 
   // The second half's fixes see the first errors through the first half, and behind its noise.

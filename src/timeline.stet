@@ -90,6 +90,11 @@ pub fn Schedule.due(self, outages: [Outage], signals: [Size], step: Size) -> Lis
       == if is_due(self, outages, signal, step) { 1 } else { 0 }
   }
 
+  claim every index in result { index < signals.size }
+  claim every later in 0..result.size {
+    every earlier in 0..later { result[earlier] < result[later] }
+  }
+
   claim every outage in outages {
     if outage.start <= step < outage.end { result.is_empty() }
   }

@@ -1,0 +1,81 @@
+// What it means for a flight to have followed a route. That's rule 2, and the other rules are
+// stated about such flights.
+part of filter
+
+// A claim can't edit a covariance, so it measures a copy.
+fn observed(take covariance: Root, measurement: Measurement) -> Root {
+  _ = covariance.observe(measurement.terms, measurement.sigma)
+  covariance
+}
+
+// Of the first `count` measurements, each that's due at the flight's step is applied once.
+spec fn Route.measured(self, flight: Flight, count: Int) -> Root {
+  decreases count
+
+  measurement = @filter.model.measurements.get(count - 1) else return flight.covariance
+  earlier = @measured(flight, count - 1)
+  if is_due(@schedule, @outages, measurement.signal, flight.step) {
+    observed(earlier, measurement)
+  } else {
+    earlier
+  }
+}
+
+pub spec fn Route.after_fixes(self, flight: Flight) -> Root {
+  @measured(flight, @filter.model.measurements.size)
+}
+
+// A hop takes the fixes at its first step, and coasts over steps that have none.
+pub spec fn Route.is_hop(self, from: Flight, to: Flight) -> Bool {
+  @is_quiet(from.step + 1, to.step) and any through in @filter.coasts {
+    to.step == from.step + through.steps
+      and identical(to.covariance, through.carry(@after_fixes(from)))
+  }
+}
+
+// From `start` up to `end`, the fixes that are due are the repeat's first round, again and again.
+pub spec fn Route.has_rounds(self, rounds: Repeat, start: Int, end: Int) -> Bool {
+  rounds.fills(@schedule, @filter.signals, start, end)
+    and every step in start..end { not is_blocked(@outages, step) }
+}
+
+// A leap covers whole rounds, by a span of that cycle that's just as long.
+pub spec fn Route.is_leap(self, from: Flight, to: Flight) -> Bool {
+  any cycle in @filter.cycles {
+    @has_rounds(cycle.repeat, from.step, to.step) and any span in cycle.spans {
+      to.step == from.step + span.steps
+        and span.steps % cycle.repeat.steps == 0
+        and span.carry(from.covariance) is some(carried)
+        and identical(to.covariance, carried)
+    }
+  }
+}
+
+// Hops and leaps lead from one to the other, end to end. So each step between is in just one.
+pub spec fn Route.leads(self, from: Flight, to: Flight) -> Bool {
+  opaque
+
+  decreases to.step
+
+  identical(from, to) or any stop: Flight {
+    stop.step < to.step and @is_move(stop, to) and @leads(from, stop)
+  }
+}
+
+pub spec fn Route.is_move(self, from: Flight, to: Flight) -> Bool {
+  opaque
+
+  @is_hop(from, to) or @is_leap(from, to)
+}
+
+// The flight has followed this route all the way from the model's initial errors.
+pub spec fn Route.reaches(self, flight: Flight) -> Bool {
+  @filter.is_for(@schedule) and @leads(Flight(@filter), flight)
+}
+
+// Whatever led to `stop` leads on to `to`.
+pub spec fn Route.continues(self, stop: Flight, to: Flight) -> Bool {
+  every from: Flight {
+    if @leads(from, stop) { @leads(from, to) }
+  }
+}

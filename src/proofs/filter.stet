@@ -1,0 +1,71 @@
+part of filter
+
+// The list has the measurements that are due, in order.
+spec fn Route.lists_due(self, step: Int, due: [Size]) -> Bool {
+  (every index in due { index < @filter.signals.size })
+    and (every later in 0..due.size {
+      every earlier in 0..later { due[earlier] < due[later] }
+    })
+    and every index, signal in @filter.signals {
+      due.has(index) == is_due(@schedule, @outages, signal, step)
+    }
+}
+
+// Nothing is applied between one measurement that's due and the next.
+proof fn none_between(route: Route, flight: Flight, due: [Size], done: Int) {
+  require route.lists_due(flight.step, due), 0 <= done <= due.size
+
+  spec from = if done == 0 { 0 } else { due[done - 1] + 1 }
+  spec to = due.get(done) else route.filter.signals.size
+  claim identical(route.measured(flight, to), route.measured(flight, from))
+
+  prove every index in from..to { not due.has(index) }
+  none_due(route, flight, from, to)
+}
+
+proof fn none_due(route: Route, flight: Flight, from: Int, to: Int) {
+  require 0 <= from <= to <= route.filter.signals.size
+  require every index in from..to {
+    not is_due(route.schedule, route.outages, route.filter.signals[index], flight.step)
+  }
+
+  decreases to
+
+  claim identical(route.measured(flight, to), route.measured(flight, from))
+
+  if from < to { none_due(route, flight, from, to - 1) }
+}
+
+proof fn one_more_move(route: Route, stop: Flight, to: Flight) {
+  require stop.step < to.step, route.is_hop(stop, to) or route.is_leap(stop, to)
+
+  claim route.continues(stop, to)
+
+  prove route.is_move(stop, to) by { unfold route.is_move(stop, to) }
+  prove every from: Flight {
+    if route.leads(from, stop) { route.leads(from, to) }
+  } by {
+    unfold route.leads(from, to)
+  }
+}
+
+// The steps that a repeat says are ahead have nothing but its rounds.
+pub proof fn rounds_are_ahead(route: Route, cycle: Cycle, start: Size, end: Int) {
+  require cycle.repeat.is_in(route.schedule, route.filter.signals)
+  require end <= start + cycle.repeat.steps_ahead(start, route.outages)
+
+  claim route.has_rounds(cycle.repeat, start, end)
+
+  rounds = cycle.repeat
+  prove every stretch in rounds.stretches {
+    if stretch.start <= start
+        and end <= stretch.end
+        and (start - stretch.start) % rounds.steps == 0 {
+      rounds.fills(route.schedule, route.filter.signals, start, end)
+    }
+  } by {
+    prove every step in start..end {
+      (step - stretch.start) % rounds.steps == (step - start) % rounds.steps
+    }
+  }
+}
