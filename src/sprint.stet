@@ -22,6 +22,12 @@ type Stride { steps: Period, drift: Drift, changes: List<Change>, bend: Vector }
 type Change { weights: List<Vector>, noise: F64 }
 
 pub fn Course.new(filter: Filter) -> Course {
+  claim result.measurements.size == filter.model.measurements.size
+  claim every index, measurement in filter.model.measurements {
+    identical(result.measurements[index].terms, result.layout.terms(measurement.terms))
+      and identical(result.measurements[index].sigma, measurement.sigma)
+  }
+
   model = filter.model
   layout = Layout(model.rates)
   outputs = layout.terms(model.outputs)
@@ -67,10 +73,25 @@ fn Range.add(edit self, variance: F64) {
   @greatest = max(@greatest, variance)
 }
 
+spec fn has_taken_fixes(route: Route, start: Int, end: Int) -> Bool {
+  every step in start..end {
+    route.is_quiet(step, step + 1)
+      or any Course.take_fixes(step: stop) returned true { stop == step }
+  }
+}
+
 // Returns the extremes after `start`'s step, up to and including `finish`'s.
 pub fn Course.run(self, route: Route, start: Flight, finish: Flight) -> Extremes? {
+  // It stops at every step that has a fix due, in order, and never twice.
+  claim if result is not none { has_taken_fixes(route, start.step, finish.step + 1) }
+  claim before Course.take_fixes(_, _, flown, step) {
+    identical(flown, route) and every Course.take_fixes(step: earlier) returned _ { earlier < step }
+  }
+
   var full = Table(@layout, start.covariance), range = Range {}, step = start.step
   while step < finish.step {
+    invariant has_taken_fixes(route, start.step, step)
+
     if not @take_fixes(edit full, route, step) { return none }
     if step > start.step { range.add(full.sum_of_variances(@outputs)) }
 
@@ -96,6 +117,19 @@ pub fn Course.run(self, route: Route, start: Flight, finish: Flight) -> Extremes
 
 // Returns false if a measurement is too sharp for a table.
 fn Course.take_fixes(self, edit full: Table, route: Route, step: Size) -> Bool {
+  // The measurements that are applied are exactly those that are due, each of them once.
+  claim if result { Table.observe.calls.size == route.due(step).size }
+  claim before Table.observe(_, terms, sigma) {
+    route.due(step).get(Table.observe.calls.size) is some(index)
+      and @measurements.get(index) is some(measurement)
+      and identical(terms, measurement.terms)
+      and identical(sigma, measurement.sigma)
+  }
+
+  claim if result {
+    after Table.observe returned _ { Table.settle called }
+  }
+
   due = route.due(step)
   for index in due {
     Measurement { terms, sigma, .. } = @measurements[index]

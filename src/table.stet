@@ -169,6 +169,8 @@ inline fn weighted_sum(values: [Lanes], terms: [Term]) -> F64 {
 
 // Applies all the measurements that have been taken, in one pass over half of the table.
 pub simd fn Table.settle(edit self) {
+  claim @learned.is_empty()
+
   simd512.enable()
   bands = @strips.size
   for index in 0..bands {
