@@ -92,9 +92,16 @@ pub fn Flight.new(filter: Filter) -> Flight {
 
 pub fn Flight.assuming(step: Size, take covariance: Root) -> Flight { Flight { step, covariance } }
 
-pub fn Flight.accuracy(self, filter: Filter) -> F64 {
-  variances = @covariance.variances()
-  deviation(filter.model.outputs.sum(output => output.weight.powi(2) * variances[output.index]))
+pub fn Flight.accuracy(self, filter: Filter) -> F64 { filter.accuracy(@covariance) }
+
+fn Filter.accuracy(self, covariance: Root) -> F64 {
+  variances = covariance.variances()
+  deviation(@model.outputs.sum(output => output.weight.powi(2) * variances[output.index]))
+}
+
+// Returns the accuracy this many steps into a coast, given the variances in its view.
+fn Filter.accuracy_in(self, variances: [F64], steps: Size) -> F64 {
+  deviation(variances.chunk(steps, @model.outputs.size).sum())
 }
 
 fn deviation(variance: F64) -> F64 {
@@ -104,6 +111,7 @@ fn deviation(variance: F64) -> F64 {
 fn Flight.take_fixes(edit self, route: Route) -> List<Update> {
   claim @step == old @step
   claim identical(@covariance, route.after_fixes(old self))
+  claim if result.is_empty() { identical(@covariance, old @covariance) }
 
   // The measurements that are applied are exactly those that are due, each of them once.
   claim Root.observe.calls.size == route.due(old @step).size
@@ -213,6 +221,7 @@ pub fn Flight.advance(edit self, route: Route, end: Size) -> List<Accuracy> {
   claim @step == old @step + result.size and @step <= end
   claim old @step < @step and route.is_hop(old self, self)
   claim route.continues(old self, self) by { one_more_move(route, old self, self) }
+  claim every offset, seen in result { route.shows(old self, old @step + offset, seen) }
 
   before = @accuracy(route.filter)
   after = if @take_fixes(route).is_empty() { before } else { @accuracy(route.filter) }
@@ -222,9 +231,11 @@ pub fn Flight.advance(edit self, route: Route, end: Size) -> List<Accuracy> {
   if through.steps > 1 {
     view = through.each_step else panic("a short coast has a view of each step")
     variances = view.variances(@covariance)
-    outputs = route.filter.model.outputs.size
     for step in 1..through.steps {
-      accuracy = deviation(variances[step * outputs..(step + 1) * outputs].sum())
+      invariant history.size == step
+      invariant every offset, seen in history { route.shows(old self, @step + offset, seen) }
+
+      accuracy = route.filter.accuracy_in(variances, step)
       history.push(Accuracy { before: accuracy, after: accuracy })
     }
   }
@@ -236,6 +247,11 @@ pub fn Flight.advance(edit self, route: Route, end: Size) -> List<Accuracy> {
 // Returns the accuracy at every step of a whole flight.
 pub fn Filter.fly(self, schedule: Schedule, outages: [Outage]) -> List<Accuracy> {
   claim result.size == schedule.steps
+  claim if @is_for(schedule) {
+    every step, seen in result {
+      Route { filter: self, schedule, outages }.has_accuracy(step, seen)
+    }
+  }
 
   // Each step is flown with these outages.
   claim before Flight.advance(_, route, _) { route.outages == outages }
@@ -246,11 +262,15 @@ pub fn Filter.fly(self, schedule: Schedule, outages: [Outage]) -> List<Accuracy>
       and identical(result[flight.step - flown.size..flight.step], flown[..])
   }
 
+  whole = Route { filter: self, schedule, outages }
   var flight = Flight(self), history = List<Accuracy>()
   while flight.step < schedule.steps {
     invariant history.size == flight.step <= schedule.steps
+    invariant if @is_for(schedule) {
+      whole.reaches(flight) and every step, seen in history { whole.has_accuracy(step, seen) }
+    }
 
-    history.append(flight.advance(Route { filter: self, schedule, outages }, schedule.steps))
+    history.append(flight.advance(whole, schedule.steps))
   }
 
   history

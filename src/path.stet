@@ -79,3 +79,25 @@ pub spec fn Route.continues(self, stop: Flight, to: Flight) -> Bool {
     if @leads(from, stop) { @leads(from, to) }
   }
 }
+
+// This is the accuracy at `step`, as it's seen from a hop that begins at `stop`.
+pub spec fn Route.shows(self, stop: Flight, step: Int, accuracy: Accuracy) -> Bool {
+  fixed = @after_fixes(stop)
+  if step == stop.step {
+    return identical(accuracy.before, @filter.accuracy(stop.covariance))
+      and identical(accuracy.after, @filter.accuracy(fixed))
+  }
+
+  @is_quiet(stop.step + 1, step + 1)
+    and identical(accuracy.after, accuracy.before)
+    and any through in @filter.coasts {
+      stop.step < step < stop.step + through.steps
+        and through.each_step is some(view)
+        and identical(accuracy.before, @filter.accuracy_in(view.variances(fixed), step - stop.step))
+    }
+}
+
+// A flight that has followed the route sees this accuracy at `step`.
+pub spec fn Route.has_accuracy(self, step: Int, accuracy: Accuracy) -> Bool {
+  any stop: Flight { @reaches(stop) and @shows(stop, step, accuracy) }
+}
