@@ -1,10 +1,57 @@
 // Finds stretches ahead of a flight that can be skipped, since a ceiling holds at all their steps.
 import ./ceiling
 import ./coast { Coast }
-import ./filter { Flight, Route, min_skipped_steps }
+import ./cycle { Cycle }
+import ./filter { Flight, Route, min_skipped_steps, rounds_are_ahead }
 
 // The steps from `start` up to `end` have an accuracy of at most `ceiling`.
 pub data Calm { start: Size, end: Size, ceiling: F64 }
+
+// The step is in a coast from this flight, whose ceiling is within the limit.
+pub spec fn is_under_coast(route: Route, flight: Flight, step: Int, limit: F64) -> Bool {
+  any through in route.filter.coasts {
+    flight.step <= step < flight.step + through.steps
+      and coast_ceiling(
+        through,
+        flight,
+        flight.accuracy(route.filter),
+        flight.covariance.deviations(),
+      ) <= limit
+  }
+}
+
+// The step is in a run of rounds from this flight, after the first, whose ceiling is within the
+// limit.
+pub spec fn is_under_run(
+  route: Route,
+  flight: Flight,
+  cycle: Cycle,
+  step: Int,
+  limit: F64,
+) -> Bool {
+  route.has_rounds(cycle.repeat, flight.step, step + 1) and any steps: Size {
+    flight.step + cycle.repeat.steps <= step < flight.step + steps
+      and ceiling.of_run(route.filter, route.schedule, cycle, flight.covariance.deviations(), steps)
+        <= limit
+  }
+}
+
+// A flight that has followed the route has such a ceiling over the step.
+pub spec fn is_capped(route: Route, step: Int, limit: F64) -> Bool {
+  any flight: Flight {
+    route.reaches(flight)
+      and (is_under_coast(route, flight, step, limit)
+        or any cycle in route.filter.cycles { is_under_run(route, flight, cycle, step, limit) })
+  }
+}
+
+pub spec fn Calm.is_on(self, route: Route) -> Bool {
+  every limit: F64 {
+    if @ceiling <= limit {
+      every step in @start..@end { is_capped(route, step, limit) }
+    }
+  }
+}
 
 // A ceiling is raised by this share, so that rounding can't put a step above it.
 const rounding_margin = 1e-9
@@ -17,6 +64,12 @@ fn coast_ceiling(through: Coast, flight: Flight, accuracy: F64, deviations: [F64
 
 // Returns a long coast from here, if there's one that's sure to stay within the limit.
 pub fn Calm.of_coast(route: Route, flight: Flight, end: Size, limit: F64) -> Calm? {
+  claim if result is some(calm) {
+    calm.start == flight.step < calm.end and calm.ceiling <= limit
+  }
+
+  claim if result is some(calm) and route.reaches(flight) { calm.is_on(route) }
+
   start = flight.step
   if route.next_fix(start, min(start + min_skipped_steps, end)) < start + min_skipped_steps {
     return none
@@ -49,6 +102,9 @@ const min_skipped_rounds = 4
 // If a run of rounds begins here, returns it, whatever its ceiling. It leaves out the first round,
 // unless that would stay within the limit even with no fixes.
 pub fn Calm.of_rounds(route: Route, flight: Flight, limit: F64) -> Calm? {
+  claim if result is some(calm) { flight.step < calm.end }
+  claim if result is some(calm) and route.reaches(flight) { calm.is_on(route) }
+
   for cycle in route.filter.cycles {
     round = cycle.repeat.steps
     steps = cycle.repeat.steps_ahead(flight.step, route.outages)
@@ -59,7 +115,8 @@ pub fn Calm.of_rounds(route: Route, flight: Flight, limit: F64) -> Calm? {
     if not cycle.spans[0].can_take(deviations) { continue }
 
     end = flight.step + steps
-    later = ceiling.of_run(route, cycle, deviations, steps)
+    proof if route.reaches(flight) { rounds_are_ahead(route, cycle, flight.step, end) }
+    later = ceiling.of_run(route.filter, route.schedule, cycle, deviations, steps)
     if route.filter.coasts.first_where(each => each.steps >= round) is some(through) {
       first = coast_ceiling(through, flight, flight.accuracy(route.filter), deviations)
       if first <= limit and later <= limit {

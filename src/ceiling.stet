@@ -4,9 +4,10 @@
 // than the real one at the start of every round, and flies two rounds from it. It can be far too
 // large for any error that the fixes see, since the first round makes up for that.
 import ./cycle { Cycle }
-import ./filter { Flight, Route }
+import ./filter { Filter, Flight, Route }
 import ./matrix { Matrix, Root }
 import ./model { Input, Model }
+import ./timeline { Schedule }
 
 // It holds if each round starts with standard deviations of at most `deviations`.
 pub data Ceiling { deviations: List<F64>, accuracy: F64 }
@@ -15,18 +16,23 @@ pub data Ceiling { deviations: List<F64>, accuracy: F64 }
 const allowance = 30.0
 
 // Returns a ceiling that most of a flight's runs of this cycle can use.
-pub fn usual(route: Route, cycle: Cycle) -> Ceiling? {
-  coasts = route.filter.coasts
-  after_outage = coasts[coasts.size - 1].carry(Flight(route.filter).covariance)
-  expected = largest_deviations(route, cycle, after_outage.deviations(), route.schedule.steps)
-  Ceiling.of(route, cycle, expected.map(deviation => allowance * deviation))
+pub fn usual(filter: Filter, schedule: Schedule, cycle: Cycle) -> Ceiling? {
+  after_outage = filter.coasts[filter.coasts.size - 1].carry(Flight(filter).covariance)
+  expected = largest_deviations(filter, cycle, after_outage.deviations(), schedule.steps)
+  Ceiling.of(filter, schedule, cycle, expected.map(deviation => allowance * deviation))
 }
 
 // The run lasts this many steps, and starts with these standard deviations.
-pub fn of_run(route: Route, cycle: Cycle, take deviations: List<F64>, steps: Size) -> F64 {
-  largest = largest_deviations(route, cycle, deviations, steps)
+pub fn of_run(
+  filter: Filter,
+  schedule: Schedule,
+  cycle: Cycle,
+  take deviations: List<F64>,
+  steps: Size,
+) -> F64 {
+  largest = largest_deviations(filter, cycle, deviations, steps)
   if cycle.usual_ceiling is some(known) and known.covers(largest) { return known.accuracy }
-  Ceiling.of(route, cycle, largest)?.accuracy else F64.infinity()
+  Ceiling.of(filter, schedule, cycle, largest)?.accuracy else F64.infinity()
 }
 
 fn Ceiling.covers(self, deviations: [F64]) -> Bool {
@@ -39,7 +45,7 @@ fn Ceiling.covers(self, deviations: [F64]) -> Bool {
 
 // Returns a bound on each standard deviation at the start of every round in these steps.
 fn largest_deviations(
-  route: Route,
+  filter: Filter,
   cycle: Cycle,
   take largest: List<F64>,
   steps: Size,
@@ -48,7 +54,7 @@ fn largest_deviations(
   while covered < steps {
     span = cycle.spans.last_where(each => each.steps <= covered) else panic("one is a round")
     for state, deviation in span.largest_after(largest) {
-      bound = route.filter.drift_bounds[state] else deviation
+      bound = filter.drift_bounds[state] else deviation
       largest[state] = if bound.is_nan() { F64.infinity() } else { max(largest[state], bound) }
     }
 
@@ -66,9 +72,14 @@ const slack = 0.02
 const max_contrast = 1e12
 const rounding_margin = 1e-3
 
-fn Ceiling.of(route: Route, cycle: Cycle, take deviations: List<F64>) -> Ceiling? {
+fn Ceiling.of(
+  filter: Filter,
+  schedule: Schedule,
+  cycle: Cycle,
+  take deviations: List<F64>,
+) -> Ceiling? {
   // The drifts are independent. The others' covariance is at most their number times its diagonal.
-  drifts = route.filter.drift_bounds
+  drifts = filter.drift_bounds
   spread = ((1.0 + 1.0 / slack) * F64(drifts.count(bound => bound is none))).sqrt()
   larger = List.filled_by(deviations.size, state => {
     if drifts[state] is some(bound) {
@@ -82,7 +93,7 @@ fn Ceiling.of(route: Route, cycle: Cycle, take deviations: List<F64>) -> Ceiling
 
   start = cycle.repeat.stretches[0].start
   end = start + cycle.repeat.steps
-  unblocked = Route { ..route, outages: [] }
+  unblocked = Route { filter, schedule, outages: [] }
   var first = Flight.assuming(start, Root.of(Matrix.diagonal(larger)))
   first.fly_to(unblocked, end)
 

@@ -46,7 +46,7 @@ pub fn Cycle.of(filter: Filter, schedule: Schedule, repeat: Repeat) -> Cycle? {
   }
 
   var cycle = Cycle { repeat, spans }
-  cycle.usual_ceiling = ceiling.usual(Route { filter, schedule, outages: [] }, cycle)
+  cycle.usual_ceiling = ceiling.usual(filter, schedule, cycle)
   cycle
 }
 

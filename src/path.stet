@@ -70,7 +70,8 @@ pub spec fn Route.is_move(self, from: Flight, to: Flight) -> Bool {
 
 // The flight has followed this route all the way from the model's initial errors.
 pub spec fn Route.reaches(self, flight: Flight) -> Bool {
-  @filter.is_for(@schedule) and @leads(Flight(@filter), flight)
+  @filter.is_for(@schedule)
+    and any first: Flight { identical(first, Flight(@filter)) and @leads(first, flight) }
 }
 
 // Whatever led to `stop` leads on to `to`.

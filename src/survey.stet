@@ -2,6 +2,7 @@
 // the stretches whose ceiling shows that they can't matter.
 import ./calm { Calm }
 import ./filter { Flight, Route }
+import ./passing { is_breach, stays_within }
 
 // The error just before a step's fixes.
 pub data Peak { step: Size, error: F64 }
@@ -24,6 +25,12 @@ pub type Survey {
   skipped: List<Skipped> = [],
   rounds: Calm? = none,  // The latest run of rounds that it has come to.
 }
+  claim @flight.step <= @step
+
+// All that it has surveyed so far was on this route.
+pub spec fn Survey.is_on(self, route: Route) -> Bool {
+  route.reaches(@flight) and if @rounds is some(calm) { calm.is_on(route) }
+}
 
 // A stretch that was within the limit, but may yet turn out to have the worst step.
 type Skipped { flight: Flight, end: Size, ceiling: F64 }
@@ -37,13 +44,30 @@ pub fn Survey.new(take flight: Flight) -> Survey {
   Survey { flight, step, worst: Peak { step, error: 0.0 } }
 }
 
-fn Survey.note(edit self, peak: Peak) {
-  if peak.beats(@worst) { @worst = peak }
+fn Peak.raise_to(edit self, peak: Peak) {
+  if peak.beats(self) { self = peak }
 }
 
 // Surveys on to `end`, or until it finds a step that's outside the limit, which it returns.
 pub fn Survey.next_breach(edit self, route: Route, end: Size, limit: F64) -> Size? {
+  claim if result is some(step) {
+    old @step <= step < @step <= end
+  } else {
+    @step == max(old @step, end)
+  }
+
+  claim if (old self).is_on(route) {
+    @is_on(route)
+      and stays_within(route, old @step, result else end, limit)
+      and if result is some(step) { is_breach(route, step, limit) }
+  }
+
   while @step < end {
+    invariant old @step <= @step <= max(old @step, end)
+    invariant if (old self).is_on(route) {
+      @is_on(route) and stays_within(route, old @step, @step, limit)
+    }
+
     @flight.fly_to(route, @step)
     if @calm_here(route, end, limit) is some(calm) {
       @skip(route, min(calm.end, end), calm.ceiling)
@@ -57,21 +81,48 @@ pub fn Survey.next_breach(edit self, route: Route, end: Size, limit: F64) -> Siz
 
 // Returns a stretch that has this step in it, and is sure to stay within the limit.
 fn Survey.calm_here(edit self, route: Route, end: Size, limit: F64) -> Calm? {
+  require @flight.step == @step
+
+  claim if result is some(calm) { calm.start <= @step < calm.end and calm.ceiling <= limit }
+  claim if (old self).is_on(route) {
+    @is_on(route) and if result is some(calm) { calm.is_on(route) }
+  }
+
   if (@rounds?.end else 0) <= @step { @rounds = Calm.of_rounds(route, @flight, limit) }
   if @rounds is some(calm) and calm.start <= @step and calm.ceiling <= limit { return calm }
   Calm.of_coast(route, @flight, end, limit)
 }
 
 fn Survey.watch(edit self, route: Route, end: Size, limit: F64) -> Size? {
+  require @flight.step == @step
+
+  claim old @step < @step <= end and if result is some(step) { old @step <= step < @step }
+  claim if (old self).is_on(route) {
+    @is_on(route)
+      and stays_within(route, old @step, result else @step, limit)
+      and if result is some(step) { is_breach(route, step, limit) }
+  }
+
   start = @flight.step
   history = @flight.advance(route, end)
   @step = @flight.step
-  for offset, accuracy in history { @note(Peak { step: start + offset, error: accuracy.before }) }
+  prove if (old self).is_on(route) {
+    every offset, seen in history { route.has_accuracy(start + offset, seen) }
+  }
+
+  for offset, accuracy in history {
+    @worst.raise_to(Peak { step: start + offset, error: accuracy.before })
+  }
+
   history.find_where(accuracy => not accuracy.is_within(limit)).map(offset => start + offset)
 }
 
 fn Survey.skip(edit self, route: Route, end: Size, ceiling: F64) {
-  @note(Peak { step: @flight.step, error: @flight.accuracy(route.filter) })
+  require @step <= end
+
+  claim @step == end and identical(@flight, old @flight) and identical(@rounds, old @rounds)
+
+  @worst.raise_to(Peak { step: @flight.step, error: @flight.accuracy(route.filter) })
   worst = @worst
   @skipped.retain(stretch => stretch.could_beat(worst))
   @skipped.push(Skipped { flight: @flight, end, ceiling })
@@ -80,6 +131,9 @@ fn Survey.skip(edit self, route: Route, end: Size, ceiling: F64) {
 
 // Returns the flight, at the first step that hasn't been surveyed.
 pub fn Survey.catch_up(edit self, route: Route) -> Flight {
+  claim result.step == @step == old @step
+  claim if (old self).is_on(route) { @is_on(route) and route.reaches(result) }
+
   @flight.fly_to(route, @step)
   @flight
 }

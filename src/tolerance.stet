@@ -70,7 +70,7 @@ type Search { route: Route, limit: F64, at_start: read Flight }
 
 // Returns the first step that's outside the limit, if the outage lasts this many steps.
 fn Search.breach(self, length: Size) -> Size? {
-  tested claim if result is some(step) { @at_start.step <= step < @route.schedule.steps }
+  claim if result is some(step) { @at_start.step <= step < @route.schedule.steps }
 
   start = @at_start.step
   outages = @route.outages + [Outage { start, end: start + length }]

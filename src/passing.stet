@@ -1,0 +1,32 @@
+// What it means for a route to pass or fail. That's rule 3, in the words that the claims use.
+import ./calm { is_capped }
+import ./filter { Accuracy, Route }
+
+// The step was either watched, and is within the limit on both sides of its fixes, or is under a
+// ceiling that's within it.
+pub spec fn is_within(route: Route, step: Int, limit: F64) -> Bool {
+  is_capped(route, step, limit) or any seen: Accuracy {
+    route.has_accuracy(step, seen) and seen.before <= limit and seen.after <= limit
+  }
+}
+
+// The step was watched, and isn't within the limit.
+pub spec fn is_breach(route: Route, step: Int, limit: F64) -> Bool {
+  any seen: Accuracy {
+    route.has_accuracy(step, seen) and not (seen.before <= limit and seen.after <= limit)
+  }
+}
+
+pub spec fn stays_within(route: Route, start: Int, end: Int, limit: F64) -> Bool {
+  every step in start..end { is_within(route, step, limit) }
+}
+
+pub spec fn passes(route: Route, limit: F64) -> Bool {
+  stays_within(route, 0, route.schedule.steps, limit)
+}
+
+pub spec fn first_fails_at(route: Route, step: Int, limit: F64) -> Bool {
+  step < route.schedule.steps
+    and is_breach(route, step, limit)
+    and stays_within(route, 0, step, limit)
+}
