@@ -1,6 +1,7 @@
 // Flies every sensor set, judges each against the limit, and picks the cheapest that passes.
 import parallel
 import ./filter { Filter, Flight, Route }
+import ./passing { first_fails_at, passes }
 import ./study { Candidate, Study }
 import ./study_file { Cost }
 import ./survey { Peak, Survey }
@@ -8,74 +9,142 @@ import ./survey { Peak, Survey }
 // One set's flight. `breach` is the first step that's outside the limit, or none if the set passes.
 pub data Trial { name: Text, cost: Cost, breach: Size?, worst: Peak }
 
+// It's the filter for this set's model, with the study's step and schedule.
+pub spec fn is_filter_of(filter: Filter, study: Study, set: Int) -> Bool {
+  study.candidates.get(set) is some(candidate)
+    and identical(filter, Filter(candidate.model, study.step_seconds(), study.schedule))
+    and filter.is_for(study.schedule)
+}
+
+// The verdict is what this set's filter gives with the study's outages, against the study's limit.
+pub spec fn Trial.is_of(self, study: Study, set: Int) -> Bool {
+  candidate = study.candidates.get(set) else return false
+  @name == candidate.name and @cost == candidate.cost and any filter: Filter {
+    route = Route { filter, schedule: study.schedule, outages: study.outages }
+    is_filter_of(filter, study, set) and match @breach {
+      some(step) => first_fails_at(route, step, study.limit.max)
+      none => passes(route, study.limit.max)
+    }
+  }
+}
+
+pub spec fn are_trials_of(trials: [Trial], study: Study) -> Bool {
+  trials.size == study.candidates.size and every set, trial in trials { trial.is_of(study, set) }
+}
+
 // Every set's trial, and the one set that's shown in detail, with its filter.
 pub data Comparison { trials: List<Trial>, shown: Size, filter: Filter }
 
 // It shows the set that's `named`, or else the cheapest that passes, or else the most accurate.
 pub fn Comparison.new(study: Study, named: Size?) -> Comparison {
-  claim result.trials.size == study.candidates.size
-  claim every index, trial in result.trials {
-    trial.name == study.candidates[index].name and trial.cost == study.candidates[index].cost
+  claim are_trials_of(result.trials, study)
+  claim is_filter_of(result.filter, study, result.shown)
+  claim if named is some(set) and set < study.candidates.size { result.shown == set }
+  claim if named is none and cheapest_passing(result.trials) is some(set) { result.shown == set }
+
+  Flown { trials, best, filter, .. } = fly_sets(study, named, 0, study.candidates.size)
+  prove if named is some(set) and trials.get(set) is some(trial) {
+    trials[best].rank(best, named) <= trial.rank(set, named)
   }
 
-  // A filter is large and slow to make, so only the best so far is kept.
-  count = study.candidates.size
-  var agenda = parallel.work_through(
-    Agenda { verdicts: List.filled(count, none) },
-    at_once: count,
-    next: (edit sets) => sets.next(),
-    run: index => fly(study, index),
-    finish: (edit sets, take flown) => sets.finish(flown, study, named),
-  )
-
-  trials = List.filled_by(count, index => {
-    Verdict { breach, worst } = agenda.verdicts[index] else panic("every set was flown")
-    Trial { name: study.candidates[index].name, cost: study.candidates[index].cost, breach, worst }
-  })
-
-  best = agenda.best.take() else panic("a study has at least one set")
-  Comparison { trials, shown: best.set, filter: best.filter }
+  Comparison { trials, shown: best, filter }
 }
 
-type Verdict { breach: Size?, worst: Peak }
-type Flown { set: Size, verdict: Verdict, filter: Filter }
+// The trials of some sets in a row. A filter is large and slow to make, so only the best set's is
+// kept.
+type Flown { first: Size, trials: List<Trial>, best: Size, filter: Filter }
+  where first <= best < first + trials.size <= 1 << 56
+
+spec fn Flown.end(self) -> Int { @first + @trials.size }
+
+spec fn Flown.is_of(self, study: Study, named: Size?) -> Bool {
+  is_filter_of(@filter, study, @best) and every offset, trial in @trials {
+    trial.is_of(study, @first + offset) and @best_rank(named) <= trial.rank(@first + offset, named)
+  }
+}
+
+// With fewer, the cores are slower to start.
+const max_groups = 4
+
+// Flies the sets from `first` up to `end`, side by side. They're joined in the order of the list,
+// and not as they end, so that a proof can follow it.
+fn fly_sets(study: Study, named: Size?, first: Size, end: Size) -> Flown {
+  require first < end
+
+  claim result.first == first and result.end() == end and result.is_of(study, named)
+
+  if end - first == 1 { return fly(study, first) }
+
+  count = min(end - first, max_groups)
+  bounds = List<Size>.filled_by(count + 1, group => first + (end - first) * group / count)
+  var groups =
+    parallel.filled_by(count, group => fly_sets(study, named, bounds[group], bounds[group + 1]))
+  prove every index in 0..count { groups[index].first == bounds[index] }
+  prove every index in 0..count { groups[index].end() == bounds[index + 1] }
+  prove every index in 0..count { groups[index].is_of(study, named) }
+  var joined = groups.remove(count - 1)
+  while groups.pop() is some(earlier) {
+    invariant groups.size < count
+      and joined.first == bounds[groups.size]
+      and joined.end() == end
+      and joined.is_of(study, named)
+    invariant every index, group in groups {
+      group.first == bounds[index]
+        and group.end() == bounds[index + 1]
+        and group.is_of(study, named)
+    }
+
+    joined = earlier.join(joined, named)
+  }
+
+  joined
+}
+
+fn Flown.join(take self, take later: Flown, named: Size?) -> Flown {
+  require later.first == @first + @trials.size
+
+  claim result.first == @first and result.end() == later.end()
+  claim every study: Study {
+    if @is_of(study, named) and later.is_of(study, named) { result.is_of(study, named) }
+  }
+
+  trials = @trials + later.trials
+  if later.best_rank(named) < @best_rank(named) {
+    Flown { ..later, first: @first, trials }
+  } else {
+    Flown { ..self, trials }
+  }
+}
 
 fn fly(study: Study, set: Size) -> Flown {
-  filter = Filter(study.candidates[set].model, study.step_seconds(), study.schedule)
+  claim result.first == set and result.trials is [trial] and trial.is_of(study, set)
+  claim is_filter_of(result.filter, study, set)
+
+  Candidate { name, cost, model } = study.candidates[set]
+  filter = Filter(model, study.step_seconds(), study.schedule)
   route = Route { filter, schedule: study.schedule, outages: study.outages }
   var survey = Survey(Flight(filter))
   breach = survey.next_breach(route, study.schedule.steps, study.limit.max)
-  verdict = Verdict { breach, worst: survey.finish(route) }
-  Flown { set, verdict, filter }
+  trial = Trial { name, cost, breach, worst: survey.finish(route) }
+  Flown { first: set, trials: [trial], best: set, filter }
 }
 
-// The set with the least rank is shown. No two are equal, so the order of the flights doesn't
-// matter.
-fn Flown.rank(self, study: Study, named: Size?) -> (Bool, Bool, Cost, u64, Size) {
-  is_named = named == @set
-  if @verdict.breach is none {
-    (not is_named, false, study.candidates[@set].cost, 0, @set)
+// The set with the least rank is shown. No two are equal.
+type Rank = (Bool, Bool, Cost, u64, Size)
+
+fn Flown.best_rank(self, named: Size?) -> Rank { @trials[@best - @first].rank(@best, named) }
+
+fn Trial.rank(self, set: Size, named: Size?) -> Rank {
+  is_named = named == set
+  if @breach is none {
+    (not is_named, false, @cost, 0, set)
   } else {
-    (not is_named, true, 0, rounded(@verdict.worst.error), @set)
+    (not is_named, true, 0, rounded(@worst.error), set)
   }
 }
 
 // Orders errors by about their first 13 digits, so that rounding seldom chooses between equals.
 fn rounded(error: F64) -> u64 { (error.bits() + (1 << 9)) >> 10 }
-
-type Agenda { verdicts: List<Verdict?>, started: Size = 0, best: Flown? = none }
-
-fn Agenda.next(edit self) -> Size? {
-  if @started == @verdicts.size { return none }
-  @started += 1
-  @started - 1
-}
-
-fn Agenda.finish(edit self, take flown: Flown, study: Study, named: Size?) {
-  @verdicts[flown.set] = flown.verdict
-  if @best is some(best) and best.rank(study, named) < flown.rank(study, named) { return }
-  @best = flown
-}
 
 // Returns the index of the cheapest set that passes. Of equals, it's the first that's listed.
 pub fn cheapest_passing(trials: [Trial]) -> Size? {
@@ -84,6 +153,12 @@ pub fn cheapest_passing(trials: [Trial]) -> Size? {
   claim every trial in trials {
     if trial.breach is none {
       result is some(chosen) and chosen < trials.size and trials[chosen].cost <= trial.cost
+    }
+  }
+
+  claim if result is some(chosen) {
+    every trial in trials.first_items(chosen) {
+      trial.breach is not none or trials[chosen].cost < trial.cost
     }
   }
 
