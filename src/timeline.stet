@@ -81,6 +81,12 @@ pub spec fn is_due(schedule: Schedule, outages: [Outage], signal: Int, step: Int
   schedule.has(signal, step) and not is_blocked(outages, step)
 }
 
+pub spec fn is_rising(numbers: [Size]) -> Bool {
+  every later in 0..numbers.size {
+    every earlier in 0..later { numbers[earlier] < numbers[later] }
+  }
+}
+
 // Given the signal that each measurement needs, returns the measurements to apply at this step.
 pub fn Schedule.due(self, outages: [Outage], signals: [Size], step: Size) -> List<Size> {
   require step < @steps
@@ -90,11 +96,7 @@ pub fn Schedule.due(self, outages: [Outage], signals: [Size], step: Size) -> Lis
       == if is_due(self, outages, signal, step) { 1 } else { 0 }
   }
 
-  claim every index in result { index < signals.size }
-  claim every later in 0..result.size {
-    every earlier in 0..later { result[earlier] < result[later] }
-  }
-
+  claim is_rising(result) and every index in result { index < signals.size }
   claim every outage in outages {
     if outage.start <= step < outage.end { result.is_empty() }
   }

@@ -5,7 +5,7 @@
 import parallel
 import ./filter { Flight, Route }
 import ./survey { Survey }
-import ./timeline { Outage }
+import ./timeline { Outage, is_rising }
 
 pub type Tolerance = fails_anyway | steps(Size) | rest_of_flight
 
@@ -82,20 +82,47 @@ fn Search.longest(self) -> Tolerance {
   require @at_start.step < @route.schedule.steps
 
   claim if result is :steps(length) { @breach(length) is none }
-  tested claim if result is :steps(length) { @breach(length + 1) is not none }
+  claim if result is :steps(length) { @breach(length + 1) is not none }
   claim (result is :rest_of_flight) == (@breach(@route.schedule.steps - @at_start.step) is none)
-  tested claim if result is :fails_anyway { @breach(0) is not none }
+  claim if result is :fails_anyway { @breach(0) is not none }
 
-  coasted_to = @breach(@route.schedule.steps - @at_start.step) else return :rest_of_flight
-  lengths = @lengths_to_fixes(coasted_to)
+  rest = @route.schedule.steps - @at_start.step
+  coasted_to = @breach(rest) else return :rest_of_flight
+  var (passing, failing) = @bracket(@lengths_to_fixes(coasted_to), rest)
+
+  // The lengths between those block no other fix that could help, so the first of them nearly
+  // always fails. But its flight is rounded differently, which can matter if it just reaches the
+  // limit.
+  var tried = passing + 1
+  while failing - passing > 1 {
+    invariant -1 <= passing < failing <= rest
+      and (failing - passing == 1 or passing < tried < failing)
+    invariant (passing == -1 or @breach(passing) is none) and @breach(failing) is not none
+
+    if @breach(tried) is none { passing = tried } else { failing = tried }
+    tried = passing + (failing - passing) / 2
+  }
+
+  if passing < 0 { :fails_anyway } else { :steps(passing) }
+}
+
+// Returns one of the lengths that passes, or -1, and the next, which fails. After them comes
+// `rest`.
+fn Search.bracket(self, lengths: [Size], rest: Size) -> (Int, Int) {
+  proved require is_rising(lengths) and every length in lengths { length < rest }
+
+  claim -1 <= result.0 < result.1 <= rest
+  claim result.0 == -1 or @breach(result.0) is none
+  claim result.1 == rest or @breach(result.1) is not none
 
   // A longer outage is never better, so this can bisect. But the answer is usually the last of the
   // lengths, and a flight that fails ends early. So it backs off from there by growing strides, and
   // only bisects once those overshoot.
   var passing = -1, failing: Int = lengths.size, stride = 1
   while failing - passing > 1 {
-    // The answer is a length that has passed, or -1 if none has.
+    invariant -1 <= passing < failing <= lengths.size and stride >= 1
     invariant passing == -1 or @breach(lengths[passing]) is none
+    invariant failing == lengths.size or @breach(lengths[failing]) is not none
     decreases failing - passing
 
     tried = max(failing - stride, passing + (failing - passing) / 2)
@@ -103,14 +130,19 @@ fn Search.longest(self) -> Tolerance {
     stride = min(2 * stride, lengths.size)
   }
 
-  if passing < 0 { :fails_anyway } else { :steps(lengths[passing]) }
+  (if passing < 0 { -1 } else { lengths[passing] }, lengths.get(failing) else rest)
 }
 
 // One more step of outage only matters if it blocks a fix, so the longest ends just in time for
 // one. Returns those lengths, for the fixes before `end`.
 fn Search.lengths_to_fixes(self, end: Size) -> List<Size> {
+  claim is_rising(result) and every length in result { @at_start.step + length < end }
+
   var lengths = List<Size>(), fix = @route.next_fix(@at_start.step, end)
   while fix < end {
+    invariant is_rising(lengths)
+      and every length in lengths { @at_start.step + length < min(fix, end) }
+
     lengths.push(fix - @at_start.step)
     fix = @route.next_fix(fix + 1, end)
   }

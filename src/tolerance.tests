@@ -88,3 +88,27 @@ test "in a long flight, each margin passes in single steps, and one step more fa
     expect_longest(case, limit, [], margin.start, margin.alone)
   }
 }
+
+// The limit is exactly one flight's peak, so rounding decides which lengths pass.
+fn expect_longest_at_a_tie(seed: u64) {
+  var rng = random.new(seed)
+  case = long_case(edit rng, 2, 100)
+  start = rng.below(50)
+  tied = Outage { start, end: start + rng.below(40) }
+  filter = case.filter()
+  schedule = case.schedule()
+  limit = filter.fly(schedule, [tied]).map(step => step.before).max() else panic("it has steps")
+  route = Route { filter, schedule, outages: [] }
+  var at_start = Flight(filter)
+  at_start.fly_to(route, start)
+  search = Search { route, limit, at_start }
+  match search.longest() {
+    :fails_anyway => expect search.breach(0) is not none
+    :steps(length) => expect search.breach(length) is none and search.breach(length + 1) is not none
+    :rest_of_flight => expect search.breach(100 - start) is none
+  }
+}
+
+test "one step more fails, even if a flight just reaches the limit" {
+  expect_longest_at_a_tie(u64(each(1000..1100)))
+}

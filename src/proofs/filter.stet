@@ -3,9 +3,7 @@ part of filter
 // The list has the measurements that are due, in order.
 spec fn Route.lists_due(self, step: Int, due: [Size]) -> Bool {
   (every index in due { index < @filter.signals.size })
-    and (every later in 0..due.size {
-      every earlier in 0..later { due[earlier] < due[later] }
-    })
+    and is_rising(due)
     and every index, signal in @filter.signals {
       due.has(index) == is_due(@schedule, @outages, signal, step)
     }
