@@ -7,7 +7,7 @@ import ./cycle { Cycle }
 import ./matrix { Observation, Root }
 import ./model { Measurement, Model }
 import ./repeat { Repeat }
-import ./timeline { Outage, Schedule, is_blocked, is_due, is_rising }
+import ./timeline { Outage, Schedule, agree_before, is_blocked, is_due, is_rising }
 
 // A model, with what's the same all through a flight worked out once.
 pub type Filter {

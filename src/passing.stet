@@ -1,6 +1,9 @@
 // What it means for a route to pass or fail. That's rule 3, in the words that the claims use.
+part proofs/passing
+
 import ./calm { is_capped }
-import ./filter { Accuracy, Route }
+import ./filter { Accuracy, Flight, Route, accuracies_agree, flights_agree }
+import ./timeline { Outage, agree_before }
 
 // The step was either watched, and is within the limit on both sides of its fixes, or is under a
 // ceiling that's within it.
@@ -29,4 +32,8 @@ pub spec fn first_fails_at(route: Route, step: Int, limit: F64) -> Bool {
   step < route.schedule.steps
     and is_breach(route, step, limit)
     and stays_within(route, 0, step, limit)
+}
+
+pub spec fn has_breach(route: Route, limit: F64) -> Bool {
+  any step in 0..route.schedule.steps { is_breach(route, step, limit) }
 }

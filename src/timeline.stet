@@ -76,6 +76,10 @@ pub spec fn is_blocked(outages: [Outage], step: Int) -> Bool {
   any outage in outages { outage.start <= step < outage.end }
 }
 
+pub spec fn agree_before(outages: [Outage], others: [Outage], end: Int) -> Bool {
+  every step in 0..end { is_blocked(outages, step) == is_blocked(others, step) }
+}
+
 // A fix is due if some line schedules it, and no outage covers it.
 pub spec fn is_due(schedule: Schedule, outages: [Outage], signal: Int, step: Int) -> Bool {
   schedule.has(signal, step) and not is_blocked(outages, step)

@@ -2,33 +2,94 @@
 //
 // Coasting until the limit is reached isn't enough, since the error goes on growing after the
 // outage until the next useful fix. So each length is judged by surveying the rest of the flight.
+part proofs/tolerance
+
 import parallel
-import ./filter { Flight, Route }
+import ./filter { Flight, Route, flights_agree }
+import ./passing { has_breach, is_breach, passes, stays_within, verdicts_agree }
 import ./survey { Survey }
-import ./timeline { Outage, is_rising }
+import ./timeline { Outage, agree_before, is_blocked, is_rising }
 
 pub type Tolerance = fails_anyway | steps(Size) | rest_of_flight
 
 // How long an outage from `start` could last, with the study's other outages and without them.
 pub data Margin { start: Size, listed_length: Size?, with_others: Tolerance, alone: Tolerance }
 
+// These outages block what the others do, and `length` steps from `start`, and nothing else.
+pub spec fn adds_outage(outages: [Outage], others: [Outage], start: Int, length: Int) -> Bool {
+  every step: Size {
+    is_blocked(outages, step) == (is_blocked(others, step) or start <= step < start + length)
+  }
+}
+
+// The whole flight passes with the route's outages and this one, however they're listed.
+pub spec fn passes_with(route: Route, start: Int, length: Int, limit: F64) -> Bool {
+  every outages: List<Outage> {
+    if adds_outage(outages, route.outages, start, length) {
+      passes(Route { ..route, outages }, limit)
+    }
+  }
+}
+
+pub spec fn fails_with(route: Route, start: Int, length: Int, limit: F64) -> Bool {
+  every outages: List<Outage> {
+    if adds_outage(outages, route.outages, start, length) {
+      has_breach(Route { ..route, outages }, limit)
+    }
+  }
+}
+
+// That's rule 6. The route has the other outages.
+pub spec fn Tolerance.holds(self, route: Route, start: Int, limit: F64) -> Bool {
+  match self {
+    :fails_anyway => fails_with(route, start, 0, limit)
+    :steps(length) =>
+      passes_with(route, start, length, limit) and fails_with(route, start, length + 1, limit)
+    :rest_of_flight => passes_with(route, start, route.schedule.steps - start, limit)
+  }
+}
+
+// "With the others" leaves out just the outage that the margin is about, and "alone" them all.
+pub spec fn Margin.holds(self, route: Route, limit: F64) -> Bool {
+  @alone.holds(Route { ..route, outages: [] }, @start, limit) and match @listed_length {
+    none => @with_others.holds(route, @start, limit)
+    some(length) => any own, outage in route.outages {
+      outage.start == @start
+        and outage.end == @start + length
+        and @with_others.holds(
+          Route { ..route, outages: route.outages.without(own) },
+          @start,
+          limit,
+        )
+    }
+  }
+}
+
 // An outage to lengthen, which is either new or one of the route's.
 type Question { start: Size, listed: Size? = none }
+
+fn Question.others(self, outages: [Outage]) -> List<Outage> {
+  claim if @listed is some(own) {
+    own < outages.size and result == outages.without(own)
+  } else {
+    result == outages
+  }
+
+  var others = copy outages
+  if @listed is some(own) { _ = others.remove(own) }
+  others
+}
 
 // Returns a margin for each listed outage that starts during the flight, and for a new outage at
 // each of `new_starts`, in order of time. If that would be none, it tries one halfway through.
 pub fn margins(route: Route, limit: F64, new_starts: [Size]) -> List<Margin> {
-  var questions = List<Question>()
-  for index, outage in route.outages {
-    if outage.start < route.schedule.steps {
-      questions.push(Question { start: outage.start, listed: index })
-    }
+  require every start in new_starts { start < route.schedule.steps }
+
+  claim if route.filter.is_for(route.schedule) {
+    every margin in result { margin.holds(route, limit) }
   }
 
-  for start in new_starts { questions.push(Question { start }) }
-  if questions.is_empty() { questions.push(Question { start: route.schedule.steps / 2 }) }
-  questions.sort_by(question => question.start)
-
+  questions = questions_for(route, new_starts)
   unlisted = questions.map(question => Question { start: question.start })
   (with_others, alone) = parallel.both_complete(
     () => longest_outages(route, limit, questions),
@@ -49,20 +110,79 @@ pub fn margins(route: Route, limit: F64, new_starts: [Size]) -> List<Margin> {
   })
 }
 
-// The questions are in order of time, so one flight takes them all to their starts.
+fn questions_for(route: Route, new_starts: [Size]) -> List<Question> {
+  require every start in new_starts { start < route.schedule.steps }
+
+  claim are_about(result, route)
+
+  var questions = List<Question>()
+  for index, outage in route.outages {
+    if outage.start < route.schedule.steps {
+      questions.push(Question { start: outage.start, listed: index })
+    }
+  }
+
+  for start in new_starts { questions.push(Question { start }) }
+  if questions.is_empty() { questions.push(Question { start: route.schedule.steps / 2 }) }
+  questions.sort_by(question => question.start)
+  questions
+}
+
 fn longest_outages(route: Route, limit: F64, questions: [Question]) -> List<Tolerance> {
+  proved require are_about(questions, route)
+
+  claim result.size == questions.size
+  claim if route.filter.is_for(route.schedule) {
+    every index, question in questions { question.has_answer(result[index], route, limit) }
+  }
+
+  at_starts = flights_to(route, limit, questions)
+  parallel.filled_by(
+    questions.size,
+    index => questions[index].answer(route, limit, at_starts.get(index)),
+  )
+}
+
+// The questions are in order of time, so one flight takes them all to their starts. It stops at a
+// breach.
+fn flights_to(route: Route, limit: F64, questions: [Question]) -> List<Flight> {
+  proved require are_about(questions, route)
+
+  claim if route.filter.is_for(route.schedule) {
+    every index, question in questions {
+      is_arrival(result.get(index), route, question.start, limit)
+    }
+  }
+
   var survey = Survey(Flight(route.filter)), at_starts = List<Flight>()
-  for question in questions {
+  for done, question in questions {
+    invariant at_starts.size == done
+      and every later in questions[done..] { survey.step <= later.start }
+    invariant if route.filter.is_for(route.schedule) {
+      survey.is_on(route)
+        and stays_within(route, 0, survey.step, limit)
+        and every index, flight in at_starts {
+          is_arrival(flight, route, questions[index].start, limit)
+        }
+    }
+
     if survey.next_breach(route, question.start, limit) is not none { break }
     at_starts.push(survey.catch_up(route))
   }
 
-  parallel.filled_by(questions.size, index => {
-    at_start = at_starts.get(index) else return Tolerance.fails_anyway
-    var others = copy route.outages
-    if questions[index].listed is some(own) { _ = others.remove(own) }
-    Search { route: Route { ..route, outages: others }, limit, at_start }.longest()
-  })
+  at_starts
+}
+
+fn Question.answer(self, route: Route, limit: F64, arrival: read Flight?) -> Tolerance {
+  proved require @is_about(route)
+
+  claim if is_arrival(arrival, route, @start, limit) { @has_answer(result, route, limit) }
+
+  others = @others(route.outages)
+  proof arrivals_agree(arrival, route, others, @start, limit)
+  proof early_breach_stays(Route { ..route, outages: others }, @start, limit)
+  at_start = arrival else return :fails_anyway
+  Search { route: Route { ..route, outages: others }, limit, at_start }.longest()
 }
 
 // The route has the other outages.
@@ -71,11 +191,21 @@ type Search { route: Route, limit: F64, at_start: read Flight }
 // Returns the first step that's outside the limit, if the outage lasts this many steps.
 fn Search.breach(self, length: Size) -> Size? {
   claim if result is some(step) { @at_start.step <= step < @route.schedule.steps }
+  claim if @has_arrived() {
+    if result is none {
+      passes_with(@route, @at_start.step, length, @limit)
+    } else {
+      fails_with(@route, @at_start.step, length, @limit)
+    }
+  }
 
   start = @at_start.step
   outages = @route.outages + [Outage { start, end: start + length }]
+  route = Route { ..@route, outages }
+  proof arrivals_agree(@at_start, @route, outages, start, @limit)
+  proof one_listing_decides(@route, outages, start, length, @limit)
   var survey = Survey(@at_start)
-  survey.next_breach(Route { ..@route, outages }, @route.schedule.steps, @limit)
+  survey.next_breach(route, route.schedule.steps, @limit)
 }
 
 fn Search.longest(self) -> Tolerance {
@@ -85,6 +215,7 @@ fn Search.longest(self) -> Tolerance {
   claim if result is :steps(length) { @breach(length + 1) is not none }
   claim (result is :rest_of_flight) == (@breach(@route.schedule.steps - @at_start.step) is none)
   claim if result is :fails_anyway { @breach(0) is not none }
+  claim if @has_arrived() { result.holds(@route, @at_start.step, @limit) }
 
   rest = @route.schedule.steps - @at_start.step
   coasted_to = @breach(rest) else return :rest_of_flight
@@ -97,7 +228,7 @@ fn Search.longest(self) -> Tolerance {
   while failing - passing > 1 {
     invariant -1 <= passing < failing <= rest
       and (failing - passing == 1 or passing < tried < failing)
-    invariant (passing == -1 or @breach(passing) is none) and @breach(failing) is not none
+    invariant @has_passed(passing) and @has_failed(failing)
 
     if @breach(tried) is none { passing = tried } else { failing = tried }
     tried = passing + (failing - passing) / 2
@@ -112,8 +243,7 @@ fn Search.bracket(self, lengths: [Size], rest: Size) -> (Int, Int) {
   proved require is_rising(lengths) and every length in lengths { length < rest }
 
   claim -1 <= result.0 < result.1 <= rest
-  claim result.0 == -1 or @breach(result.0) is none
-  claim result.1 == rest or @breach(result.1) is not none
+  claim @has_passed(result.0) and (result.1 == rest or @has_failed(result.1))
 
   // A longer outage is never better, so this can bisect. But the answer is usually the last of the
   // lengths, and a flight that fails ends early. So it backs off from there by growing strides, and
@@ -121,8 +251,8 @@ fn Search.bracket(self, lengths: [Size], rest: Size) -> (Int, Int) {
   var passing = -1, failing: Int = lengths.size, stride = 1
   while failing - passing > 1 {
     invariant -1 <= passing < failing <= lengths.size and stride >= 1
-    invariant passing == -1 or @breach(lengths[passing]) is none
-    invariant failing == lengths.size or @breach(lengths[failing]) is not none
+    invariant passing == -1 or @has_passed(lengths[passing])
+    invariant failing == lengths.size or @has_failed(lengths[failing])
     decreases failing - passing
 
     tried = max(failing - stride, passing + (failing - passing) / 2)

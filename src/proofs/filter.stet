@@ -67,3 +67,76 @@ pub proof fn rounds_are_ahead(route: Route, cycle: Cycle, start: Size, end: Int)
     }
   }
 }
+
+// A flight doesn't depend on later outages, or on how the outages are listed.
+pub proof fn flights_agree(route: Route, outages: [Outage], flight: Flight) {
+  require route.reaches(flight), agree_before(route.outages, outages, flight.step)
+
+  spec other = Route { ..route, outages }
+  claim other.reaches(flight)
+
+  prove every first: Flight {
+    if route.leads(first, flight) { other.leads(first, flight) }
+  } by {
+    paths_agree(route, outages, first, flight)
+  }
+}
+
+pub proof fn accuracies_agree(route: Route, outages: [Outage], step: Int, seen: Accuracy) {
+  require route.has_accuracy(step, seen), agree_before(route.outages, outages, step + 1)
+
+  spec other = Route { ..route, outages }
+  claim other.has_accuracy(step, seen)
+
+  prove every stop: Flight {
+    if route.reaches(stop) and route.shows(stop, step, seen) {
+      other.reaches(stop) and other.shows(stop, step, seen)
+    }
+  } by {
+    flights_agree(route, outages, stop)
+    fixes_agree(route, outages, stop, route.filter.model.measurements.size)
+  }
+}
+
+proof fn paths_agree(route: Route, outages: [Outage], from: Flight, to: Flight) {
+  require route.leads(from, to), agree_before(route.outages, outages, to.step)
+  decreases to.step
+
+  spec other = Route { ..route, outages }
+  claim other.leads(from, to)
+
+  unfold route.leads(from, to)
+  unfold other.leads(from, to)
+  prove every stop: Flight {
+    if stop.step < to.step and route.is_move(stop, to) and route.leads(from, stop) {
+      other.is_move(stop, to) and other.leads(from, stop)
+    }
+  } by {
+    paths_agree(route, outages, from, stop)
+    moves_agree(route, outages, stop, to)
+  }
+}
+
+proof fn moves_agree(route: Route, outages: [Outage], from: Flight, to: Flight) {
+  require from.step < to.step,
+    route.is_move(from, to),
+    agree_before(route.outages, outages, to.step)
+
+  spec other = Route { ..route, outages }
+  claim other.is_move(from, to)
+
+  unfold route.is_move(from, to)
+  unfold other.is_move(from, to)
+  fixes_agree(route, outages, from, route.filter.model.measurements.size)
+  prove if route.is_hop(from, to) { other.is_hop(from, to) }
+  prove if route.is_leap(from, to) { other.is_leap(from, to) }
+}
+
+proof fn fixes_agree(route: Route, outages: [Outage], flight: Flight, count: Int) {
+  require is_blocked(route.outages, flight.step) == is_blocked(outages, flight.step)
+  decreases count
+
+  claim identical(route.measured(flight, count), Route { ..route, outages }.measured(flight, count))
+
+  if count > 0 { fixes_agree(route, outages, flight, count - 1) }
+}
