@@ -3,7 +3,7 @@ import io
 import parallel
 import system
 import ./budget { Budget }
-import ./comparison { Comparison, Trial }
+import ./comparison { Comparison, Trial, are_trials_of, cheapest_passing, is_filter_of }
 import ./filter { Filter, Route }
 import ./history
 import ./report
@@ -27,13 +27,53 @@ Options is cli.Cli {
 
 data Outcome { text: Text, has_passing_set: Bool }
 
+// It's the set that `--set` names, or else the cheapest that passes, if any does.
+spec fn is_shown(set: Int, trials: [Trial], options: Options) -> Bool {
+  trial = trials.get(set) else return false
+  if options.set is some(name) {
+    trial.name == name
+  } else {
+    (cheapest_passing(trials) else set) == set
+  }
+}
+
 fn analyze(plan: Study, options: Options) -> Outcome {
+  // The outcome and the top of the report come from this study's verdicts.
+  claim if succeeds {
+    any Comparison.new returned compared {
+      trials = compared.trials
+      are_trials_of(trials, plan)
+        and result.has_passing_set == trials.any(trial => trial.breach is none)
+        and (options.csv
+          or result.text.starts_with(report.verdicts(plan, trials, cheapest_passing(trials))))
+    }
+  }
+
+  // The details and the CSV have the name and the filter of the set that's to be shown.
+  claim before details(of, trial, filter) {
+    any Comparison.new returned compared {
+      is_shown(compared.shown, compared.trials, options)
+        and identical(of, plan)
+        and trial.is_of(plan, compared.shown)
+        and is_filter_of(filter, plan, compared.shown)
+    }
+  }
+
+  claim before Filter.fly(filter, schedule, outages) {
+    any Comparison.new returned compared {
+      is_shown(compared.shown, compared.trials, options)
+        and is_filter_of(filter, plan, compared.shown)
+        and identical(schedule, plan.schedule)
+        and outages == plan.outages
+    }
+  }
+
   named = options.set.map(name => find_set(plan, name))
   budget_step = options.at.map(time => plan.step_at(time, "--at"))
   outage_starts = options.outage_at.map(time => plan.step_at(time, "--outage-at"))
 
   Comparison { trials, shown, filter } = Comparison(plan, named)
-  cheapest = comparison.cheapest_passing(trials)
+  cheapest = cheapest_passing(trials)
   has_passing_set = cheapest is not none
   if options.csv {
     steps = filter.fly(plan.schedule, plan.outages)
@@ -54,6 +94,14 @@ fn details(
   budget_step: Size?,
   outage_starts: [Size],
 ) -> Text {
+  proved require filter.is_for(plan.schedule)
+
+  claim before report.margins(_, _, found) {
+    every margin in found {
+      margin.holds(Route { filter, schedule: plan.schedule, outages: plan.outages }, plan.limit.max)
+    }
+  }
+
   step = budget_step else trial.worst.step
   route = Route { filter, schedule: plan.schedule, outages: plan.outages }
   (over_time, (margins, split)) = parallel.both_complete(
@@ -88,6 +136,13 @@ fn run(options: Options) -> Outcome {
 }
 
 fn main() -> u8 {
+  // It only exits with 0 or 1 once the outcome is printed, and that says which.
+  claim if result <= 1 {
+    any analyze returned outcome {
+      (result == 0) == outcome.has_passing_set and io.printed() == outcome.text.bytes
+    }
+  }
+
   options = cli.read<Options>("navbudget") catch e { return cli.report(e) }
   outcome = run(options) catch e {
     return io.report(2, "navbudget: {system.unquoted_line(e.message)}")

@@ -22,6 +22,20 @@ fn bar(value: F64, full: F64) -> Text {
 }
 
 pub fn verdicts(study: Study, trials: [Trial], cheapest: Size?) -> Text {
+  claim match cheapest {
+    some(index) => trials.get(index) is some(chosen)
+      and result.ends_with("\nCheapest set that meets the limit: {chosen.name}\n")
+    none => result.ends_with("\nNo listed set meets the limit.\n")
+  }
+
+  // A set's row says that it passes exactly when it has no breach.
+  claim before format_table(rows) {
+    rows.size == trials.size + 1 and every index, trial in trials {
+      rows[index + 1].first() == trial.name
+        and (rows[index + 1].last() == "passes") == (trial.breach is none)
+    }
+  }
+
   limit = study.limit
   var rows: List<List<Text>> = [["set", "cost", "worst ({limit.unit})", "at (s)", "verdict"]]
   for trial in trials {
