@@ -3,7 +3,7 @@ import json
 import ./matrix { Matrix, Term }
 import ./model { Input, Measurement, Model, Source }
 import ./study_file {
-  Cost, Interval, Limit, Seconds, Sensor, SensorSet, State, StudyFile, Time, Weights,
+  Cost, FixLine, Interval, Limit, Seconds, Sensor, SensorSet, State, StudyFile, Time, Weights,
 }
 import ./timeline { Fixes, Outage, Schedule }
 
@@ -21,25 +21,88 @@ pub data Invalid { message: Text }
 
 pub fn read(text: Str) -> Study {
   file = json.decode_strict<StudyFile>(text) catch e { fail Invalid { message: "{e}" } }
+  build_study(file)
+}
+
+// These are the same fixes, in steps. A signal is known by its place in `signals`.
+spec fn is_line_of(fixes: Fixes, line: FixLine, file: StudyFile, signals: [Text]) -> Bool {
+  signals.get(fixes.signal) == line.signal
+    and is_time(fixes.first, line.start, file)
+    and match line.period {
+      some(period) => is_time(fixes.period, period, file)
+        and is_time(fixes.last, line.end else file.duration, file)
+      none => fixes.last == fixes.first
+    }
+}
+
+spec fn is_time(steps: Int, time: Seconds, file: StudyFile) -> Bool {
+  steps * file.step.units == time.units
+}
+
+spec fn is_schedule_of(schedule: Schedule, file: StudyFile, signals: [Text]) -> Bool {
+  is_time(schedule.steps - 1, file.duration, file)
+    and schedule.fixes.size == file.fixes.size
+    and every index, line in file.fixes { is_line_of(schedule.fixes[index], line, file, signals) }
+}
+
+// Its cost and its model come from just the sensors that the set names.
+spec fn Candidate.is_of(self, set: SensorSet, file: StudyFile, signals: [Text]) -> Bool {
+  @name == set.name and any sensors: List<Sensor> {
+    are_named(sensors, set.sensors, file)
+      and @cost.units == sensors.sum(sensor => sensor.cost.units)
+      and build_model(file, sensors, signals) returns model
+      and identical(@model, model)
+  }
+}
+
+spec fn are_named(sensors: [Sensor], names: [Text], file: StudyFile) -> Bool {
+  sensors.size == names.size and every index, sensor in sensors {
+    sensor.name == names[index] and any listed in file.sensors { identical(listed, sensor) }
+  }
+}
+
+fn signals_of(file: StudyFile) -> List<Text> { Set.of(file.fixes.map(line => line.signal)).keys() }
+
+fn build_study(file: StudyFile) -> Study {
+  // The limit, the fixes, the outages and the sets are the file's, with none lost or moved.
+  claim if succeeds {
+    identical(result.limit, file.limit)
+      and result.step == file.step
+      and is_schedule_of(result.schedule, file, signals_of(file))
+  }
+
+  claim if succeeds {
+    result.outages.size == file.outages.size and every index, line in file.outages {
+      is_time(result.outages[index].start, line.start, file)
+        and is_time(result.outages[index].end, line.end, file)
+    }
+  }
+
+  claim if succeeds {
+    result.candidates.size == file.sets.size and every index, set in file.sets {
+      result.candidates[index].is_of(set, file, signals_of(file))
+    }
+  }
+
   check_distinct(file.sensors.map(sensor => sensor.name), "sensors")
   check_distinct(file.sets.map(set => set.name), "sets")
   check_distinct(file.states.map(state => state.name), "states")
   check_distinct(file.limit.states, "limit")
-  signals = Set.of(file.fixes.map(line => line.signal)).keys()
+  signals = signals_of(file)
 
   // A mistake in a sensor is reported even if no set has it.
   for sensor in file.sensors { _ = build_model(file, [sensor], signals) }
 
-  Study {
-    step: file.step,
-    limit: file.limit,
-    schedule: build_schedule(file, signals),
-    outages: file.outages.map(line => Outage {
-      start: to_steps(line.start, file.step, "outages"),
-      end: to_steps(line.end, file.step, "outages"),
-    }),
-    candidates: file.sets.map(set => build_candidate(file, set, signals)),
+  schedule = build_schedule(file, signals)
+  var outages = List<Outage>(), candidates = List<Candidate>()
+  for line in file.outages {
+    start = to_steps(line.start, file.step, "outages")
+    outages.push(Outage { start, end: to_steps(line.end, file.step, "outages") })
   }
+
+  for set in file.sets { candidates.push(build_candidate(file, set, signals)) }
+
+  Study { step: file.step, limit: file.limit, schedule, outages, candidates }
 }
 
 pub fn Study.step_seconds(self) -> F64 { F64.from_decimal(@step.units, -Seconds.places) }
@@ -91,6 +154,8 @@ fn check_distinct(names: [Text], place: Str) {
 }
 
 fn build_schedule(file: StudyFile, signals: [Text]) -> Schedule {
+  claim if succeeds { is_schedule_of(result, file, signals) }
+
   for signal in signals {
     if not file.sensors.any(
       sensor => sensor.measurements.any(reading => reading.signal == signal)
@@ -112,10 +177,15 @@ fn build_schedule(file: StudyFile, signals: [Text]) -> Schedule {
 }
 
 fn build_candidate(file: StudyFile, set: SensorSet, signals: [Text]) -> Candidate {
+  claim if succeeds { result.is_of(set, file, signals) }
+
   place = "set \"{set.name}\""
   check_distinct(set.sensors, place)
   var sensors = List<Sensor>(), cost: Cost = 0
-  for name in set.sensors {
+  for done, name in set.sensors {
+    invariant are_named(sensors, set.sensors[..done], file)
+    invariant cost.units == sensors.sum(each => each.cost.units)
+
     sensor = file.sensors.first_where(listed => listed.name == name)
       else fail Invalid { message: "{place}: there's no sensor \"{name}\"" }
     cost = cost.checked_add(sensor.cost)
