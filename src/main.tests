@@ -2,7 +2,12 @@
 //
 // The radar set can be worked out by hand. Its variance grows by 1.25² each second, and a fix has a
 // variance of 16, so before each fix it settles at 5.842, the root of p² - 1.5625p - 25.
+import json
+import math
+import random
 import server/scenarios { CommandResult, run_command }
+import ./plain_study { case_of, random_file, seconds, sensors_of }
+import ./stepwise { is_close }
 
 const small_bytes: [u8] = embed "../examples/small.json"
 const small: Text = small_bytes.utf8_lossy()
@@ -144,4 +149,85 @@ test "of equal sets, the first is shown, whether or not they pass" {
   twins = small.replace(`["air data", "receiver"]`, `["doppler", "receiver"]`)
   plan = study.read(twins.replace(`"max": 9`, each(`"max": 9`, `"max": 1`)))
   expect Comparison(plan, none).shown == 0
+}
+
+fn number_in(text: Str) -> F64 { text.to_float() else panic("it's a number") }
+
+// Returns the cells that follow this label in its row of the report.
+fn cells(printed: Str, label: Str) -> List<Text> {
+  row = printed.lines().first_where(line => line.starts_with("{label} ")) else panic("it has a row")
+  row[label.size..].words().map(word => "{word}")
+}
+
+test "a drawn study's CSV is what a plain reading of it gives" (seed: u64) with scenarios {
+  var rng = random.new(seed)
+  steps = 1 + rng.below(60)
+  file = random_file(edit rng, steps)
+  set = file.sets[rng.below(3)]
+  with_tool(() => {
+    printed = run_command("- --csv --set {set.name}", input: json.encode(file)).stdout
+    lines = printed.lines()
+    expect lines.size == 1 + steps
+    for step, expected in stepwise.history(case_of(file, set)) {
+      row = lines[1 + step].split(',').map(cell => number_in(cell))
+      expect is_close(row[0], 0.05 * F64(step))
+      expect is_close(row[1], expected.before) and is_close(row[2], expected.after)
+    }
+  })
+}
+
+test "its budget charges each source and sensor by name" (seed: u64) with scenarios {
+  var rng = random.new(seed)
+  steps = 1 + rng.below(120)
+  file = random_file(edit rng, steps)
+  set = file.sets[rng.below(3)]
+  step = rng.below(steps)
+  case = case_of(file, set)
+  variances = stepwise.budget(case, step)
+  var expected = Map<Text, F64>()
+  for index, source in case.model.sources {
+    sensor = source.sensor else "(vehicle)"
+    expected.get_or_insert(sensor, 0.0) += variances[index]
+    expected["{sensor}: {source.name}"] = variances[index]
+  }
+
+  with_tool(() => {
+    printed =
+      run_command("- --set {set.name} --at {seconds(step)}", input: json.encode(file)).stdout
+    expect printed.count("%") == expected.size
+    for label, variance in expected {
+      // The report has five digits.
+      allowed = 1e-4 * variance.sqrt() + 1e-10 * math.sum(variances).sqrt()
+      expect number_in(cells(printed, label)[0]).is_near(variance.sqrt(), allowed)
+    }
+  })
+}
+
+test "its verdicts, its choice and its exit code are right" (seed: u64) with scenarios {
+  var rng = random.new(seed)
+  steps = 1 + rng.below(120)
+  var file = random_file(edit rng, steps)
+  histories = file.sets.map(set => stepwise.history(case_of(file, set)))
+  peak = histories[rng.below(3)].map(step => step.before).max() else panic("it has steps")
+  file.limit.max = peak * if rng.chance(0.5) { 1.000001 } else { 0.999999 }
+
+  with_tool(() => {
+    result = run_command("-", input: json.encode(file))
+    var passing = List<(Int, Text)>()
+    for index, set in file.sets {
+      verdict = cells(result.stdout, set.name)[3..]
+      if histories[index].find_where(step => step.before > file.limit.max) is some(breach) {
+        expect verdict == ["fails", "at", seconds(breach).text().without_trailing_zeros(), "s"]
+      } else {
+        expect verdict == ["passes"]
+        passing.push((sensors_of(file, set).sum(sensor => sensor.cost.units), set.name))
+      }
+    }
+
+    expect result.exit_code == if passing.is_empty() { 1 } else { 0 }
+    expect result.stdout.contains(match passing.min() {
+      some((_, name)) => "meets the limit: {name}\n\nLongest outage that {name} tolerates"
+      none => "No listed set meets the limit."
+    })
+  })
 }

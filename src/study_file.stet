@@ -18,7 +18,7 @@ type Weight = F64
 
 fn is_workable(number: F64) -> Bool { 1e-50 <= number <= 1e50 }
 
-type Name = Text where is_name(it), "can't be blank or have control characters"
+pub type Name = Text where is_name(it), "can't be blank or have control characters"
 
 fn is_name(text: Str) -> Bool {
   not text.is_blank() and not text.chars.any(c => c.is_unsafe_to_print())

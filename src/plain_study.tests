@@ -1,0 +1,195 @@
+// Random study files, and a plain reading of them to test against. It follows README.md, finds each
+// state by its owner and name, and shares nothing with study.stet.
+import random
+import ./matrix { Matrix, Term }
+import ./model { Input, Measurement, Model, Source }
+import ./plain_filter { Case }
+import ./study_file {
+  FixLine, Limit, Money, Name, Noise, OutageLine, Reading, Seconds, Sensor, SensorSet, State,
+  StudyFile, Weights,
+}
+import ./timeline { Fixes, Outage }
+
+const step: Seconds = 0.05  // It's that of the plain filters.
+const signals: List<Text> = ["gnss", "radio", "stars"]
+
+pub fn seconds(steps: Int) -> Seconds { step * steps }
+
+// Every sensor uses the same names for its own parts, and the lists are in no particular order.
+pub fn random_file(edit rng: random.Rng, steps: Size) -> StudyFile {
+  vehicle = List.filled_by(1 + rng.below(3), index => "state{index}")
+  var sensors = List.filled_by(3, index => random_sensor(edit rng, index, vehicle))
+  rng.shuffle(edit sensors)
+  names = sensors.map(sensor => "{sensor.name}")
+  var fixes = signals.map(signal => random_line(edit rng, signal, steps))
+  for signal in some_of(edit rng, signals, 0) { fixes.push(random_line(edit rng, signal, steps)) }
+  rng.shuffle(edit fixes)
+
+  StudyFile {
+    step,
+    duration: seconds(steps - 1),
+    limit: Limit { states: some_of(edit rng, vehicle, 1), sigmas: 1.0 + rng.float(), max: 1.0 },
+    states: vehicle.map(name => random_state(edit rng, name, vehicle)),
+    sensors,
+    sets: List.filled_by(3, index => SensorSet {
+      name: "set{index}",
+      sensors: some_of(edit rng, names, 0),
+    }),
+    fixes,
+    outages: List.filled_by(rng.below(3), _ => {
+      start = rng.below(steps + 2)
+      OutageLine { start: seconds(start), end: seconds(start + rng.below(1 + steps / 3)) }
+    }),
+  }
+}
+
+fn some_of(edit rng: random.Rng, names: [Text], fewest: Size) -> List<Name> {
+  count = rng.between(fewest, names.size)
+  rng.sample(names, count).map(name => name)
+}
+
+fn random_weights(edit rng: random.Rng, states: [Text], fewest: Size) -> Weights {
+  var weights: Weights = Map()
+  for name in some_of(edit rng, states, fewest) { weights[name] = 0.2 * rng.normal() }
+  weights
+}
+
+fn random_state(edit rng: random.Rng, name: Str, states: [Text]) -> State {
+  State {
+    name,
+    sigma: rng.float() + 0.1,
+    correlation_time: if rng.chance(0.5) { 0.5 + 9.0 * rng.float() } else { none },
+    random_walk: if rng.chance(0.5) { rng.float() } else { 0.0 },
+    drives: random_weights(edit rng, states, 0),
+  }
+}
+
+// Its first measurement has a signal of its own, so that every signal is measured.
+fn random_sensor(edit rng: random.Rng, number: Size, vehicle: [Text]) -> Sensor {
+  own = List.filled_by(rng.below(4), index => "error{index}")
+  states = vehicle + own
+  Sensor {
+    name: "sensor{number}",
+    cost: Money(rng.below(3)),
+    errors: own.map(name => random_state(edit rng, name, states)),
+    noises: List.filled_by(rng.below(3), index => Noise {
+      name: "noise{index}",
+      density: rng.float(),
+      drives: random_weights(edit rng, states, 1),
+    }),
+    measurements: List.filled_by(1 + rng.below(2), index => Reading {
+      name: "reading{index}",
+      signal: signals[if index == 0 { number } else { rng.below(3) }],
+      sigma: 0.1 + rng.float(),
+      sees: random_weights(edit rng, states, 1),
+    }),
+  }
+}
+
+fn random_line(edit rng: random.Rng, signal: Str, steps: Size) -> FixLine {
+  first = rng.below(if rng.chance(0.7) { 4 } else { steps + 2 })
+  single = FixLine { signal, start: seconds(first), period: none, end: none }
+  if rng.chance(0.2) { return single }
+
+  series = FixLine { ..single, period: seconds(1 + rng.below(3)) }
+  if rng.chance(0.7) {
+    series
+  } else {
+    FixLine { ..series, end: seconds(first + rng.below(steps)) }
+  }
+}
+
+fn steps_in(time: Seconds) -> Size { time.units / step.units }
+
+fn signal_number(name: Str) -> Size {
+  signals.find_where(signal => signal == name) else panic("it's one of ours")
+}
+
+pub fn sensors_of(file: StudyFile, set: SensorSet) -> List<Sensor> {
+  file.sensors.filter(sensor => set.sensors.has(sensor.name))
+}
+
+pub fn case_of(file: StudyFile, set: SensorSet) -> Case {
+  fixes = file.fixes.map(line => Fixes {
+    signal: signal_number(line.signal),
+    first: steps_in(line.start),
+    period: steps_in(line.period else step),
+    last: steps_in(if line.period is none { line.start } else { line.end else file.duration }),
+  })
+
+  Case {
+    model: model_of(file, sensors_of(file, set)),
+    steps: steps_in(file.duration) + 1,
+    fixes,
+    outages: file.outages.map(line => Outage {
+      start: steps_in(line.start),
+      end: steps_in(line.end),
+    }),
+  }
+}
+
+// The vehicle's states have no sensor.
+type Owned { sensor: Text?, state: State }
+
+fn term(states: [Owned], sensor: Text?, name: Str, weight: F64) -> Term {
+  index = states.find_where(
+    each => each.state.name == name and (each.sensor is none or each.sensor == sensor)
+  )
+  Term { index: index else panic("the file names only its own states"), weight }
+}
+
+fn model_of(file: StudyFile, sensors: [Sensor]) -> Model {
+  var states = file.states.map(state => Owned { sensor: none, state })
+  for sensor in sensors {
+    for state in sensor.errors { states.push(Owned { sensor: sensor.name, state }) }
+  }
+
+  var model = Model {
+    sources: states.map(each => Source { sensor: each.sensor, name: each.state.name }),
+    rates: Matrix.zeros(states.size, states.size),
+    initial: [],
+    noises: [],
+    measurements: [],
+    outputs: file.limit.states.map(name => term(states, none, name, file.limit.sigmas)),
+  }
+
+  for index, owned in states {
+    Owned { sensor, state } = owned
+    model.initial.push(own_input(index, state.sigma))
+    model.noises.push(own_input(index, state.random_walk))
+    for name, weight in state.drives {
+      model.rates.add(index, term(states, sensor, name, weight).index, weight)
+    }
+
+    if state.correlation_time is some(time) {
+      model.rates.add(index, index, -1.0 / time)
+      model.noises.push(own_input(index, (2.0 * state.sigma * state.sigma / time).sqrt()))
+    }
+  }
+
+  for sensor in sensors {
+    for noise in sensor.noises {
+      terms =
+        noise.drives.map((name, weight) => term(states, sensor.name, name, weight * noise.density))
+      model.noises.push(Input { source: model.sources.size, terms })
+      model.sources.push(Source { sensor: sensor.name, name: noise.name })
+    }
+
+    for reading in sensor.measurements {
+      model.measurements.push(Measurement {
+        source: model.sources.size,
+        signal: signal_number(reading.signal),
+        terms: reading.sees.map((name, weight) => term(states, sensor.name, name, weight)),
+        sigma: reading.sigma,
+      })
+
+      model.sources.push(Source { sensor: sensor.name, name: reading.name })
+    }
+  }
+
+  model
+}
+
+fn own_input(index: Size, weight: F64) -> Input {
+  Input { source: index, terms: [Term { index, weight }] }
+}
