@@ -4,7 +4,7 @@ part path, proofs/filter
 import ./ceiling
 import ./coast { Coast }
 import ./cycle { Cycle }
-import ./matrix { Observation, Root }
+import ./matrix { Observation, Root, has_grown }
 import ./model { Measurement, Model }
 import ./repeat { Repeat }
 import ./timeline { Outage, Schedule, agree_before, is_blocked, is_due, is_rising }
@@ -127,9 +127,14 @@ fn Flight.take_fixes(edit self, route: Route) -> List<Update> {
     Root.observe never called
   }
 
+  claim result.is_empty() or not has_grown((old @covariance).variances(), @covariance.variances())
+
   var updates = List<Update>()
   due = route.due(@step)
   proof none_between(route, self, due, 0)
+  if due.is_empty() { return updates }
+
+  before = @covariance.variances()
   for done, index in due {
     invariant @step == old @step
     invariant identical(
@@ -144,6 +149,8 @@ fn Flight.take_fixes(edit self, route: Route) -> List<Update> {
     proof none_between(route, old self, due, done + 1)
   }
 
+  // The ceilings rest on this, so no verdict could be trusted without it.
+  if has_grown(before, @covariance.variances()) { panic("a fix never increases a variance") }
   updates
 }
 

@@ -3,7 +3,7 @@ import ./matrix { Term }
 import ./model { Input, Model }
 import ./plain_filter { Case, long_case, random_walk }
 import ./stepwise { is_close }
-import ./timeline { Fixes }
+import ./timeline { Fixes, Outage }
 
 type Few = Int where 1 <= it <= 5
 
@@ -33,4 +33,39 @@ test "so does a row that's too sharp for a sprint" {
   fixes = Fixes { signal: 0, first: each(0, 7), period: 2, last: 999 }
   model = Model { ..random_walk(1.0), initial: [vague] }
   expect_stepwise_extremes(Case { model, steps: 1000, fixes: [fixes], outages: [] })
+}
+
+type Help = another_measurement | more_fixes | shorter_outage
+
+fn rows_of(case: Case) -> List<Extremes> {
+  filter = case.filter()
+  schedule = case.schedule()
+  extremes(Route { filter, schedule, outages: case.outages })
+}
+
+test "more measurements make no row worse, by leaps and sprints" (
+  seed: u64,
+  size: Few,
+  help: Help,
+) {
+  var rng = random.new(seed)
+  var case = long_case(edit rng, 2 * size, 420)
+  case.outages.insert(0, Outage { start: 200, end: 240 })
+  without = rows_of(case)
+  match help {
+    :another_measurement =>
+      case.model.measurements.push(plain_filter.random_measurement(edit rng, 2 * size))
+    :more_fixes => case.fixes.push(Fixes {
+      signal: rng.below(2),
+      first: rng.below(99),
+      period: 1 + rng.below(6),
+      last: 420,
+    })
+    :shorter_outage => case.outages[0].end -= 1 + rng.below(40)
+  }
+
+  for index, row in rows_of(case) {
+    expect row.best <= without[index].best * (1.0 + 1e-10)
+    expect row.worst <= without[index].worst * (1.0 + 1e-10)
+  }
 }

@@ -139,3 +139,62 @@ test "a table measures and drifts as a factor does" (seed: u64, size: Side) {
   expect full.sum_of_deviations(vector)
     .is_near(sum.sum(term => root.variance([term]).sqrt()), 1e-10)
 }
+
+test "a variance has grown if that's by more than rounding" {
+  expect has_grown([1.0, 1e-200], [0.5, 1.0001e-200]) and has_grown([0.0], [1e-200])
+  expect not has_grown([1.0, 0.0, 1.0], [1.0 + 1e-13, 1e-300, F64.nan()])
+}
+
+fn badly_scaled_root(edit rng: random.Rng, scales: [F64]) -> Root {
+  unscaled = random_root(edit rng, scales.size).upper
+  Root {
+    upper: Matrix.filled_by(scales.size, scales.size, (row, k) => unscaled.at(row, k) * scales[k]),
+  }
+}
+
+// Each state, and as many sums in which no state's scale outweighs the others.
+fn balanced_sums(edit rng: random.Rng, scales: [F64]) -> List<List<Term>> {
+  sums = List.filled_by(scales.size, _ => random_terms(edit rng, scales.size))
+    + List.filled_by(scales.size, index => List.filled(1, Term { index, weight: 1.0 }))
+  sums.map(terms => terms.map(term => Term { ..term, weight: term.weight / scales[term.index] }))
+}
+
+test "a leap's evidence increases no variance, however it's scaled" (seed: u64, size: Side) {
+  var rng = random.new(seed)
+  scales = List.filled_by(size, _ => F64.from_decimal(1, rng.between(-20, 20)))
+  before = badly_scaled_root(edit rng, scales)
+
+  // A leap is only taken up to a contrast of 1e5.
+  contrast = F64.from_decimal(1, rng.between(-20, 5))
+  unscaled = random_matrix(edit rng, size, 1 + rng.below(40))
+  seen =
+    Matrix.filled_by(size, unscaled.width, (row, k) => contrast * unscaled.at(row, k) / scales[row])
+  after = before.given(Evidence.zeros(size).plus(seen))
+  for terms in balanced_sums(edit rng, scales) {
+    rounding = 1e-10 * math.sum_of(terms, term => before.variance([term]).sqrt())
+    expect after.variance(terms).sqrt() <= before.variance(terms).sqrt() + rounding
+  }
+}
+
+test "nor do a sprint's measurements" (seed: u64, size: Side) {
+  var rng = random.new(seed)
+  scales = List.filled_by(size, _ => F64.from_decimal(1, rng.between(-20, 20)))
+  root = badly_scaled_root(edit rng, scales)
+  layout = Layout(random_matrix(edit rng, size, size))
+  sums = balanced_sums(edit rng, scales)
+  before = Table(layout, root)
+  var after = copy before
+
+  // A sprint gives up on a sharper one.
+  for _ in 0..5 {
+    after.observe(layout.terms(sums[rng.below(sums.size)]), F64.from_decimal(1, rng.between(-4, 9)))
+  }
+
+  after.settle()
+  for terms in sums {
+    row = plain_matrix.row_of(terms, size)
+    vector = layout.vector(state => row.at(0, state))
+    rounding = 1e-13 * math.sum_of(terms, term => root.variance([term]))
+    expect after.variance(vector) <= before.variance(vector) + rounding
+  }
+}

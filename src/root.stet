@@ -24,6 +24,19 @@ pub fn Root.variances(self) -> List<F64> { @upper.column_squares() }
 
 pub fn Root.deviations(self) -> List<F64> { @upper.column_norms() }
 
+// A measurement's rounding stays far below this share of a variance.
+const max_rounding = 1e-9
+
+// Whether measurements broke rule 1, given each variance before and after them. An overflow doesn't
+// count, since it makes a set fail.
+pub fn has_grown(before: [F64], after: [F64]) -> Bool {
+  require before.size == after.size
+
+  any state, variance in after {
+    variance > before[state] * (1.0 + max_rounding) + negligible_variance
+  }
+}
+
 // If any variance overflows, they all become NaN.
 fn Root.overflow(edit self) {
   @upper = Matrix.diagonal(List.filled(@upper.width, F64.nan()))

@@ -7,7 +7,7 @@
 // run of repeating fixes takes only a few doublings.
 import math
 import ./coast { max_growth, max_variance }
-import ./matrix { Evidence, Matrix, Root }
+import ./matrix { Evidence, Matrix, Root, has_grown }
 import ./timeline { Period }
 
 pub type Span {
@@ -59,10 +59,17 @@ pub fn Span.largest_after(self, deviations: [F64]) -> List<F64> {
 // Returns the covariance at the span's end, or none if that would lose too many digits, or come
 // near to overflow.
 pub fn Span.carry(self, covariance: Root) -> Root? {
+  // No leap is taken whose fixes would increase a variance.
+  claim result is none
+    or not has_grown(covariance.variances(), covariance.given(@evidence).variances())
+
   before = covariance.deviations()
   if not @can_take(before) { return none }
 
-  carried = @noise.plus(covariance.given(@evidence).upper.times(@transition))
+  measured = covariance.given(@evidence)
+  if has_grown(covariance.variances(), measured.variances()) { return none }
+
+  carried = @noise.plus(measured.upper.times(@transition))
   after = carried.deviations()
   for state, uncanceled in @transition.combine_magnitudes(before) {
     if not (uncanceled <= max_contrast * max(after[state], matrix.negligible)) { return none }

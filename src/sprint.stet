@@ -130,15 +130,23 @@ fn Course.take_fixes(self, edit full: Table, route: Route, step: Size) -> Bool {
     after Table.observe returned _ { Table.settle called }
   }
 
+  // It gives up if they'd make the accuracy worse.
+  claim if result {
+    not (full.sum_of_variances(@outputs) > (old full).sum_of_variances(@outputs))
+  }
+
   due = route.due(step)
+  if due.is_empty() { return true }
+
+  before = full.sum_of_variances(@outputs)
   for index in due {
     Measurement { terms, sigma, .. } = @measurements[index]
     if not (full.sum_of_variances(terms) <= max_shrinking * sigma * sigma) { return false }
     full.observe(terms, sigma)
   }
 
-  if not due.is_empty() { full.settle() }
-  true
+  full.settle()
+  full.sum_of_variances(@outputs) <= before
 }
 
 // Adds the outputs' variance after each step of the stride to the range.
