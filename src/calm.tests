@@ -1,33 +1,102 @@
 import random
 import ./plain_filter { Case, long_case, random_walk }
+import ./plain_study
 import ./stepwise
-import ./timeline { Fixes }
+import ./timeline { Fixes, Outage }
+import ./model { Input, Model }
+import ./matrix { Matrix, Term }
 
 type Few = Int where 1 <= it <= 5
 
-test "no step is above a ceiling" (seed: u64, size: Few) {
-  var rng = random.new(seed)
+fn drifting_case(edit rng: random.Rng, size: Size) -> Case {
   var case = long_case(edit rng, size, 300)
 
   // Inputs of their own make more of the states drifts.
   for edit input in case.model.initial { input.terms.truncate(1 + rng.below(9) / 8) }
   for edit input in case.model.noises { input.terms.truncate(1 + rng.below(9) / 8) }
+  case
+}
 
+// How many finite ceilings of each kind a flight had.
+type Found { runs: Int = 0, coasts: Int = 0 }
+
+fn expect_ceilings_hold(edit rng: random.Rng, case: Case) -> Found {
   history = stepwise.history(case)
   filter = case.filter()
   schedule = case.schedule()
   route = Route { filter, schedule, outages: case.outages }
-  var flight = Flight(filter)
+  var flight = Flight(filter), finite = Found {}
   while flight.step < case.steps {
     limit = if rng.chance(0.5) { 0.0 } else { F64.infinity() }
     rounds = Calm.of_rounds(route, flight, limit)
-    for found in [rounds, Calm.of_coast(route, flight, case.steps, F64.infinity())] {
+    coast = Calm.of_coast(route, flight, case.steps, F64.infinity())
+    for found in [rounds, coast] {
       calm = found else continue
       expect history[calm.start..calm.end].all(step => step.is_within(calm.ceiling))
     }
 
+    if rounds is some(calm) and calm.ceiling.is_finite() { finite.runs += 1 }
+    if coast is some(calm) and calm.ceiling.is_finite() { finite.coasts += 1 }
     _ = flight.move(route, case.steps)
   }
+
+  finite
+}
+
+test "no step is above a ceiling" (seed: u64, size: Few) {
+  var rng = random.new(seed)
+  case = drifting_case(edit rng, size)
+  _ = expect_ceilings_hold(edit rng, case)
+}
+
+test "nor with dozens of states" (seed: u64) {
+  var rng = random.new(seed)
+  size = rng.between(6, 52)
+  case = drifting_case(edit rng, size)
+  _ = expect_ceilings_hold(edit rng, case)
+}
+
+test "with a long outage, such flights have both kinds of ceiling" {
+  size = each(9, 17, 33, 52)
+  var rng = random.new(size)
+  found = List.filled_by(8, _ => {
+    var case = drifting_case(edit rng, size)
+    case.outages = [Outage { start: 220, end: 290 }]
+    expect_ceilings_hold(edit rng, case)
+  })
+
+  expect found.any(flight => flight.runs > 0) and found.any(flight => flight.coasts > 0)
+}
+
+test "no step of a drawn study is above a ceiling" (seed: u64) {
+  var rng = random.new(seed)
+  file = plain_study.random_file(edit rng, 300)
+  _ = expect_ceilings_hold(edit rng, plain_study.case_of(file, file.sets[0]))
+}
+
+// In the random flights a ceiling has room to spare. Here it has much less.
+test "a ceiling allows for dozens of unseen errors that all push one way" {
+  size = each(3, 20, 70)
+  together = Input { source: 0, terms: List.filled_by(size, index => Term { index, weight: 1.0 }) }
+
+  model = Model {
+    ..random_walk(1e9),
+    rates: Matrix.filled_by(size, size, (from, to) => {
+      if to > 0 { 0.0 } else if from == 0 { -20.0 } else { 20.0 }
+    }),
+    initial: [together],
+    noises: [],
+  }
+
+  fixes = Fixes { signal: 0, first: 0, period: 2, last: 299 }
+  case = Case { model, steps: 300, fixes: [fixes], outages: [] }
+  filter = case.filter()
+
+  // These errors are too large for the ceiling that's kept for reuse, which is far looser.
+  highest = ceiling.of_run(filter, case.schedule(), filter.cycles[0], List.filled(size, 100.0), 300)
+  var larger = copy case
+  for edit term in larger.model.initial[0].terms { term.weight = 100.0 }
+  expect stepwise.history(larger)[16..].all(step => step.is_within(highest))
 }
 
 test "the ceiling over a walk with steady fixes is close to its accuracy" {

@@ -11,7 +11,7 @@ pub const step_seconds = 0.05
 
 pub data Case { model: Model, steps: Size, fixes: List<Fixes>, outages: List<Outage> }
 
-pub fn Case.schedule(self) -> Schedule { Schedule(@steps, 2, @fixes) }
+pub fn Case.schedule(self) -> Schedule { Schedule(@steps, 3, @fixes) }
 
 pub fn Case.filter(self) -> Filter { Filter(@model, step_seconds, @schedule()) }
 
