@@ -20,8 +20,8 @@ pub fn Peak.beats(self, other: Peak) -> Bool {
 
 pub type Survey {
   flight: Flight,
-  pub readonly step: Size,  // It has surveyed the steps before this. The flight may be behind.
-  worst: Peak,
+  pub readonly step: Size,   // It has surveyed the steps before this. The flight may be behind.
+  pub readonly worst: Peak,  // Of the steps that it has looked at.
   skipped: List<Skipped> = [],
   rounds: Calm? = none,  // The latest run of rounds that it has come to.
 }

@@ -136,61 +136,68 @@ fn longest_outages(route: Route, limit: F64, questions: [Question]) -> List<Tole
     every index, question in questions { question.has_answer(result[index], route, limit) }
   }
 
-  at_starts = flights_to(route, limit, questions)
+  arrivals = flights_to(route, limit, questions)
   parallel.filled_by(
     questions.size,
-    index => questions[index].answer(route, limit, at_starts.get(index)),
+    index => questions[index].answer(route, limit, arrivals.get(index)),
   )
 }
 
+// A flight at an outage's start, and the worst error that was seen on the way.
+type Arrival { flight: Flight, worst: F64 }
+
 // The questions are in order of time, so one flight takes them all to their starts. It stops at a
 // breach.
-fn flights_to(route: Route, limit: F64, questions: [Question]) -> List<Flight> {
+fn flights_to(route: Route, limit: F64, questions: [Question]) -> List<Arrival> {
   proved require are_about(questions, route)
 
   claim if route.filter.is_for(route.schedule) {
     every index, question in questions {
-      is_arrival(result.get(index), route, question.start, limit)
+      is_arrival(result.get(index)?.flight, route, question.start, limit)
     }
   }
 
-  var survey = Survey(Flight(route.filter)), at_starts = List<Flight>()
+  var survey = Survey(Flight(route.filter)), arrivals = List<Arrival>()
   for done, question in questions {
-    invariant at_starts.size == done
+    invariant arrivals.size == done
       and every later in questions[done..] { survey.step <= later.start }
     invariant if route.filter.is_for(route.schedule) {
       survey.is_on(route)
         and stays_within(route, 0, survey.step, limit)
-        and every index, flight in at_starts {
-          is_arrival(flight, route, questions[index].start, limit)
+        and every index, arrival in arrivals {
+          is_arrival(arrival.flight, route, questions[index].start, limit)
         }
     }
 
     if survey.next_breach(route, question.start, limit) is not none { break }
-    at_starts.push(survey.catch_up(route))
+    arrivals.push(Arrival { flight: survey.catch_up(route), worst: survey.worst.error })
   }
 
-  at_starts
+  arrivals
 }
 
-fn Question.answer(self, route: Route, limit: F64, arrival: read Flight?) -> Tolerance {
+fn Question.answer(self, route: Route, limit: F64, arrival: read Arrival?) -> Tolerance {
   proved require @is_about(route)
 
-  claim if is_arrival(arrival, route, @start, limit) { @has_answer(result, route, limit) }
+  claim if is_arrival(arrival?.flight, route, @start, limit) { @has_answer(result, route, limit) }
 
   others = @others(route.outages)
-  proof arrivals_agree(arrival, route, others, @start, limit)
+  proof arrivals_agree(arrival?.flight, route, others, @start, limit)
   proof early_breach_stays(Route { ..route, outages: others }, @start, limit)
-  at_start = arrival else return :fails_anyway
-  Search { route: Route { ..route, outages: others }, limit, at_start }.longest()
+  start = arrival else return :fails_anyway
+  unlisted = Route { ..route, outages: others }
+  Search { route: unlisted, limit, at_start: start.flight, worst_before: start.worst }.longest()
 }
 
 // The route has the other outages.
-type Search { route: Route, limit: F64, at_start: read Flight }
+type Search { route: Route, limit: F64, at_start: read Flight, worst_before: F64 = 0.0 }
+
+// Within this share of the limit, rounding could decide whether a flight passes.
+const close_call = 1e-7
 
 // Returns the first step that's outside the limit, if the outage lasts this many steps.
 fn Search.breach(self, length: Size) -> Size? {
-  claim if result is some(step) { @at_start.step <= step < @route.schedule.steps }
+  claim if result is some(step) { step < @route.schedule.steps }
   claim if @has_arrived() {
     if result is none {
       passes_with(@route, @at_start.step, length, @limit)
@@ -204,8 +211,21 @@ fn Search.breach(self, length: Size) -> Size? {
   route = Route { ..@route, outages }
   proof arrivals_agree(@at_start, @route, outages, start, @limit)
   proof one_listing_decides(@route, outages, start, length, @limit)
+  (breach, worst) = @fly_on(route)
+  if (worst - @limit).abs() > close_call * @limit { return breach }
+
+  // This is how the set would be judged if the outage were listed, so it's rounded the same way.
+  var whole = Survey(Flight(route.filter))
+  whole.next_breach(route, route.schedule.steps, @limit)
+}
+
+// Returns the first breach from the outage's start on, and the worst error that was seen.
+fn Search.fly_on(self, route: Route) -> (Size?, F64) {
+  claim if result.0 is some(step) { @at_start.step <= step < route.schedule.steps }
+
   var survey = Survey(@at_start)
-  survey.next_breach(route, route.schedule.steps, @limit)
+  breach = survey.next_breach(route, route.schedule.steps, @limit)
+  (breach, max(@worst_before, survey.worst.error))
 }
 
 fn Search.longest(self) -> Tolerance {

@@ -1,7 +1,9 @@
 import random
+import ./comparison { Comparison }
 import ./filter { Filter }
 import ./plain_filter { Case, long_case, random_case, random_walk }
 import ./stepwise
+import ./study
 import ./timeline { Fixes, Schedule }
 
 // With perfect fixes every 10 s, the variance is the time since the last one.
@@ -111,4 +113,33 @@ fn expect_longest_at_a_tie(seed: u64) {
 
 test "one step more fails, even if a flight just reaches the limit" {
   expect_longest_at_a_tie(u64(each(1000..1100)))
+}
+
+test "a tolerated outage passes once it's listed, even if the error levels off at the limit" {
+  var plan = study.read("""
+    \{
+      "step": 1, "duration": 100, "limit": \{"states": ["x"], "max": 3},
+      "states": [\{"name": "x", "sigma": 3, "correlation_time": 2}],
+      "sensors": [\{
+        "name": "receiver", "cost": 1,
+        "measurements": [\{"name": "range", "signal": "beacon", "sigma": 2, "sees": \{"x": 1}}]
+      }],
+      "sets": [\{"name": "only", "sensors": ["receiver"]}],
+      "fixes": [\{"signal": "beacon", "start": 0, "period": 3}]
+    }
+    """)
+  start = each(0..50)
+  filter = Comparison(plan, none).filter
+  length = match longest_outage(
+    Route { filter, schedule: plan.schedule, outages: [] },
+    3.0,
+    start,
+  ) {
+    :fails_anyway => panic("it passes with no outage")
+    :steps(steps) => steps
+    :rest_of_flight => 100
+  }
+
+  plan.outages.push(Outage { start, end: start + length })
+  expect Comparison(plan, none).trials[0].breach is none
 }
