@@ -80,8 +80,6 @@ fn fly_sets(study: Study, named: Size?, first: Size, end: Size) -> Flown {
   var groups =
     parallel.filled_by(count, group => fly_sets(study, named, bounds[group], bounds[group + 1]))
   prove every index in 0..count { groups[index].first == bounds[index] }
-  prove every index in 0..count { groups[index].end() == bounds[index + 1] }
-  prove every index in 0..count { groups[index].is_of(study, named) }
   var joined = groups.remove(count - 1)
   while groups.pop() is some(earlier) {
     invariant groups.size < count

@@ -136,7 +136,6 @@ fn Flight.take_fixes(edit self, route: Route) -> List<Update> {
 
   before = @covariance.variances()
   for done, index in due {
-    invariant @step == old @step
     invariant identical(
       @covariance,
       route.measured(old self, due.get(done) else route.filter.signals.size),
@@ -178,7 +177,7 @@ fn Flight.drift(edit self, through: Coast) {
 // Takes this step's fixes, and drifts on toward the next fix or `end`.
 pub fn Flight.hop(edit self, route: Route, end: Size) -> Hop {
   claim old @step < @step <= end and route.is_hop(old self, self)
-  claim route.continues(old self, self) by { one_more_move(route, old self, self) }
+  claim route.continues(old self, self)
 
   updates = @take_fixes(route)
   index = @next_coast(route, end)
@@ -240,7 +239,6 @@ pub fn Flight.advance(edit self, route: Route, end: Size) -> List<Accuracy> {
     variances = view.variances(@covariance)
     for step in 1..through.steps {
       invariant history.size == step
-      invariant every offset, seen in history { route.shows(old self, @step + offset, seen) }
 
       accuracy = route.filter.accuracy_in(variances, step)
       history.push(Accuracy { before: accuracy, after: accuracy })

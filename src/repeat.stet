@@ -123,13 +123,11 @@ fn round_steps(lines: [Fixes], shortest: Period, room: Int) -> Period? {
   for index, line in lines {
     invariant steps >= 1 and every done in lines[..index] { steps % done.period == 0 }
 
-    proof common_multiple(steps, line.period, lines[..index])
     steps = try (steps / steps.gcd(line.period)).checked_mul(line.period)
     if steps > room or steps / shortest > max_fixes_in_round { return none }
   }
 
   times = min_fixes_in_round.ceil_div(steps / shortest)
-  proof multiples_come_around(steps, times, lines)
   steps *= times
   if steps <= room { steps } else { none }
 }

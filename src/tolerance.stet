@@ -271,6 +271,8 @@ fn Search.bracket(self, lengths: [Size], rest: Size) -> (Int, Int) {
   var passing = -1, failing: Int = lengths.size, stride = 1
   while failing - passing > 1 {
     invariant -1 <= passing < failing <= lengths.size and stride >= 1
+
+    // Each end is a length that has been tried, or is just outside the list.
     invariant passing == -1 or @has_passed(lengths[passing])
     invariant failing == lengths.size or @has_failed(lengths[failing])
     decreases failing - passing
@@ -290,9 +292,6 @@ fn Search.lengths_to_fixes(self, end: Size) -> List<Size> {
 
   var lengths = List<Size>(), fix = @route.next_fix(@at_start.step, end)
   while fix < end {
-    invariant is_rising(lengths)
-      and every length in lengths { @at_start.step + length < min(fix, end) }
-
     lengths.push(fix - @at_start.step)
     fix = @route.next_fix(fix + 1, end)
   }

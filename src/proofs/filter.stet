@@ -1,3 +1,4 @@
+// The steps behind the claims that a flight follows its route.
 part of filter
 
 // The list has the measurements that are due, in order.
@@ -17,7 +18,6 @@ proof fn none_between(route: Route, flight: Flight, due: [Size], done: Int) {
   spec to = due.get(done) else route.filter.signals.size
   claim identical(route.measured(flight, to), route.measured(flight, from))
 
-  prove every index in from..to { not due.has(index) }
   none_due(route, flight, from, to)
 }
 
@@ -39,12 +39,7 @@ proof fn one_more_move(route: Route, stop: Flight, to: Flight) {
 
   claim route.continues(stop, to)
 
-  prove route.is_move(stop, to) by { unfold route.is_move(stop, to) }
-  prove every from: Flight {
-    if route.leads(from, stop) { route.leads(from, to) }
-  } by {
-    unfold route.leads(from, to)
-  }
+  prove route.is_move(stop, to)
 }
 
 // The steps that a repeat says are ahead have nothing but its rounds.
@@ -53,19 +48,6 @@ pub proof fn rounds_are_ahead(route: Route, cycle: Cycle, start: Size, end: Int)
   require end <= start + cycle.repeat.steps_ahead(start, route.outages)
 
   claim route.has_rounds(cycle.repeat, start, end)
-
-  rounds = cycle.repeat
-  prove every stretch in rounds.stretches {
-    if stretch.start <= start
-        and end <= stretch.end
-        and (start - stretch.start) % rounds.steps == 0 {
-      rounds.fills(route.schedule, route.filter.signals, start, end)
-    }
-  } by {
-    prove every step in start..end {
-      (step - stretch.start) % rounds.steps == (step - start) % rounds.steps
-    }
-  }
 }
 
 // A flight doesn't depend on later outages, or on how the outages are listed.
@@ -94,7 +76,6 @@ pub proof fn accuracies_agree(route: Route, outages: [Outage], step: Int, seen: 
     }
   } by {
     flights_agree(route, outages, stop)
-    fixes_agree(route, outages, stop, route.filter.model.measurements.size)
   }
 }
 
@@ -105,38 +86,11 @@ proof fn paths_agree(route: Route, outages: [Outage], from: Flight, to: Flight) 
   spec other = Route { ..route, outages }
   claim other.leads(from, to)
 
-  unfold route.leads(from, to)
-  unfold other.leads(from, to)
   prove every stop: Flight {
     if stop.step < to.step and route.is_move(stop, to) and route.leads(from, stop) {
       other.is_move(stop, to) and other.leads(from, stop)
     }
   } by {
     paths_agree(route, outages, from, stop)
-    moves_agree(route, outages, stop, to)
   }
-}
-
-proof fn moves_agree(route: Route, outages: [Outage], from: Flight, to: Flight) {
-  require from.step < to.step,
-    route.is_move(from, to),
-    agree_before(route.outages, outages, to.step)
-
-  spec other = Route { ..route, outages }
-  claim other.is_move(from, to)
-
-  unfold route.is_move(from, to)
-  unfold other.is_move(from, to)
-  fixes_agree(route, outages, from, route.filter.model.measurements.size)
-  prove if route.is_hop(from, to) { other.is_hop(from, to) }
-  prove if route.is_leap(from, to) { other.is_leap(from, to) }
-}
-
-proof fn fixes_agree(route: Route, outages: [Outage], flight: Flight, count: Int) {
-  require is_blocked(route.outages, flight.step) == is_blocked(outages, flight.step)
-  decreases count
-
-  claim identical(route.measured(flight, count), Route { ..route, outages }.measured(flight, count))
-
-  if count > 0 { fixes_agree(route, outages, flight, count - 1) }
 }

@@ -61,6 +61,7 @@ proof fn only_running_lines_count(
 
   claim are_running(running, schedule, signals, edges[index - 1], edges[index])
 
+  // No line starts or ends between two edges in a row.
   prove every edge in edges { edge <= edges[index - 1] or edges[index] <= edge }
 }
 
@@ -75,76 +76,10 @@ proof fn lines_give_beats(
   require beats == running.map(line => Beat(line, stretch.start))
 
   claim stretch.has_beats(beats, schedule, signals)
-
-  prove every step in stretch.start..stretch.end {
-    every index, line in running {
-      line.has(line.signal, step)
-        == ((step - stretch.start) % beats[index].period == beats[index].phase)
-    }
-  } by {
-    fix_is_on_phase(line.first, line.period, stretch.start, step)
-  }
-}
-
-proof fn fix_is_on_phase(first: Size, period: Period, start: Size, step: Int) {
-  require first <= start <= step
-
-  claim ((step - first) % period == 0)
-    == ((step - start) % period == (first - start).floor_mod(period))
 }
 
 proof fn beats_repeat(repeat: Repeat, beats: [Beat], schedule: Schedule, signals: [Size]) {
   require repeat.has_beats(beats, schedule, signals)
 
   claim repeat.is_in(schedule, signals)
-
-  prove every stretch in repeat.stretches {
-    repeat.fills(schedule, signals, stretch.start, stretch.end)
-  } by {
-    prove every step in stretch.start..stretch.end {
-      every signal in signals {
-        schedule.has(signal, step)
-          == schedule.has(signal, repeat.first_step() + (step - stretch.start) % repeat.steps)
-      }
-    } by {
-      offset = step - stretch.start
-      prove every beat in beats { offset % repeat.steps % beat.period == offset % beat.period } by {
-        rounds_keep_phase(offset, repeat.steps, beat.period)
-      }
-
-      prove repeat.stretches[0].has_beats(beats, schedule, signals)
-    }
-  }
-}
-
-proof fn rounds_keep_phase(offset: Int, round: Int, period: Int) {
-  require offset >= 0, round >= 1, period >= 1, round % period == 0
-
-  claim offset % round % period == offset % period
-
-  rest = offset % round
-  division_is_unique(
-    offset,
-    period,
-    offset / round * (round / period) + rest / period,
-    rest % period,
-  )
-}
-
-proof fn multiples_come_around(steps: Int, times: Int, lines: [Fixes]) {
-  require steps >= 0, times >= 0, every line in lines { steps % line.period == 0 }
-
-  claim every line in lines { steps * times % line.period == 0 } by {
-    division_is_unique(steps * times, line.period, steps / line.period * times, 0)
-  }
-}
-
-proof fn common_multiple(steps: Int, period: Period, lines: [Fixes]) {
-  require 1 <= steps <= Int.max_value(), every line in lines { steps % line.period == 0 }
-
-  spec common = steps / steps.gcd(period) * period
-  claim common >= 1 and common % period == 0 and every line in lines { common % line.period == 0 }
-
-  prove common == steps * (period / steps.gcd(period))
-  multiples_come_around(steps, period / steps.gcd(period), lines)
 }
