@@ -4,12 +4,18 @@ import parallel
 import system
 import ./budget { Budget }
 import ./comparison { Comparison, Trial, are_trials_of, cheapest_passing, is_filter_of }
-import ./filter { Filter, Route }
+import ./filter { Filter, Flight, Route }
 import ./history
+import ./matrix { Root, Table }
 import ./report
+import ./sprint { Course }
 import ./study { Invalid, Study }
 import ./study_file { Time }
 import ./tolerance
+
+// No single measurement is applied by any way that the claims about fixes don't cover.
+claim never uses Root.observe except [Flight.take_fixes]
+claim never uses Table.observe except [Course.take_fixes]
 
 // Propagates a navigation filter's uncertainty through a flight, and finds the cheapest sensor set
 // that meets a limit. Exits with 0 if some set does, 1 if none does, and 2 for a mistake.
