@@ -23,6 +23,9 @@
 - An outage is tolerated only if the whole flight passes, including the wait for the next fix.
   "With the others" keeps the other listed outages, and "alone" drops them. "Fails anyway" means that
   the set fails even without this outage.
+- The limit has no allowance for rounding. So if the error levels off exactly at it, rounding decides
+  the verdict, and a shorter outage may fail where a longer one passes. The length that's reported
+  still passes once it's listed.
 - If no outage is listed within the flight or asked for, one is tried halfway through.
 - Fixes and outages after the flight's end are ignored.
 - An unknown field or name, a repeated name, a signal that no sensor measures and a measurement whose
