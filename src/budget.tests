@@ -14,7 +14,7 @@ fn budget_at(case: Case, step: Size) -> List<F64> {
   Budget(Route { filter, schedule, outages: case.outages }, step).variances
 }
 
-test "each source gets what its own covariance would give it" (seed: u64, size: Few) {
+fn expect_plain_budget(seed: u64, size: Few) {
   var rng = random.new(seed)
   case = random_case(edit rng, size, 12)
   step = rng.below(12)
@@ -23,6 +23,14 @@ test "each source gets what its own covariance would give it" (seed: u64, size: 
     // The tolerance is for the plain filter's Runge-Kutta steps.
     expect variance.is_near(expected[source], 1e-7 * (1.0 + math.sum(expected)))
   }
+}
+
+test "each source gets what its own covariance would give it" (seed: u64, size: Few) {
+  expect_plain_budget(seed, size)
+}
+
+test "so does one in a flight that needs short Runge-Kutta steps" {
+  expect_plain_budget(17179869189, 5)
 }
 
 test "the sources add up to the filter's own variance" (seed: u64) {

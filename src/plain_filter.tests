@@ -166,9 +166,9 @@ fn measure(edit parts: [Matrix], measurement: Measurement) {
 }
 
 fn drifted(take start: Matrix, rates: Matrix, noise: Matrix) -> Matrix {
-  h = step_seconds / 4.0
+  h = step_seconds / 8.0
   var covariance = start
-  for _ in 0..4 {
+  for _ in 0..8 {
     a = slope(covariance, rates, noise)
     b = slope(covariance.plus(a.scaled(h / 2.0)), rates, noise)
     c = slope(covariance.plus(b.scaled(h / 2.0)), rates, noise)
