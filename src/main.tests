@@ -231,3 +231,31 @@ test "its verdicts, its choice and its exit code are right" (seed: u64) with sce
     })
   })
 }
+
+// The receiver's range has two constant errors of this size, which no fix can tell apart.
+fn with_unknown_biases(sigma: Str) -> Text {
+  errors =
+    "[\{\"name\": \"clock\", \"sigma\": {sigma}}, \{\"name\": \"delay\", \"sigma\": {sigma}}]"
+  small
+    .replace(`"cost": 50,`, "\"cost\": 50, \"errors\": {errors},")
+    .replace(`"sees": {`, `"sees": {"clock": 1, "delay": 1, `)
+}
+
+fn warning(set: Str, time: Str) -> Text {
+  "navbudget: warning: the figures for \"{set}\" may be wrong from {time} s on, since "
+    + "\"receiver: range\" is over 1e10 times finer than the errors that it sees. "
+    + "Give it a larger sigma, or them smaller ones\n"
+}
+
+test "a fix that's lost beside huge errors gets a warning" with scenarios {
+  with_tool(() => {
+    modest = run_command("-", input: with_unknown_biases("1e6"))
+    expect cells(modest.stdout, "radar") == ["950.00", "8.1238", "70", "passes"]
+    expect modest.stderr == ""
+
+    for options in ["-", "- --csv"] {
+      huge = run_command(options, input: with_unknown_biases("1e12"))
+      expect huge.stderr == warning("basic", "0") + warning("radar", "0")
+    }
+  })
+}
