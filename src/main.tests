@@ -6,7 +6,7 @@ import json
 import math
 import random
 import server/scenarios { CommandResult, run_command }
-import ./plain_study { case_of, random_file, seconds, sensors_of }
+import ./plain_study { case_of, random_file, seconds, sensors_of, with_unknowns }
 import ./stepwise { is_close }
 
 const small_bytes: [u8] = embed "../examples/small.json"
@@ -256,6 +256,28 @@ test "a fix that's lost beside huge errors gets a warning" with scenarios {
     for options in ["-", "- --csv"] {
       huge = run_command(options, input: with_unknown_biases("1e12"))
       expect huge.stderr == warning("basic", "0") + warning("radar", "0")
+    }
+  })
+}
+
+// An unknown constant that's far larger than all else does the same harm, whatever its size.
+test "huge errors give the accuracy that large ones do, or a warning" (seed: u64) with scenarios {
+  var rng = random.new(seed)
+  steps = 1 + rng.below(60)
+  file = random_file(edit rng, steps)
+  set = file.sets[rng.below(3)]
+  exponent = rng.between(7, if rng.chance(0.7) { 13 } else { 50 })
+  huge = with_unknowns(file, F64.from_decimal(1, exponent), seed)
+  with_tool(() => {
+    result = run_command("- --csv --set {set.name}", input: json.encode(huge))
+    if exponent > 8 and result.stderr.contains("for \"{set.name}\" may be wrong") { return }
+
+    expect exponent > 8 or result.stderr == ""
+    lines = result.stdout.lines()
+    for step, expected in stepwise.history(case_of(with_unknowns(file, 1e6, seed), set)) {
+      row = lines[1 + step].split(',').map(cell => number_in(cell))
+      expect row[1].is_near(expected.before, 1e-5 * expected.before)
+      expect row[2].is_near(expected.after, 1e-5 * expected.after)
     }
   })
 }

@@ -99,6 +99,21 @@ fn random_line(edit rng: random.Rng, signal: Str, steps: Size) -> FixLine {
   }
 }
 
+// Gives each sensor some constant errors of this size, which only its measurements see.
+pub fn with_unknowns(take file: StudyFile, sigma: F64, seed: u64) -> StudyFile {
+  var rng = random.new(seed)
+  weights = [0.0, 1.0, -1.0, 0.7]
+  for edit sensor in file.sensors {
+    for index in 0..rng.below(4) {
+      name = "unknown{index}"
+      sensor.errors.push(State { name, sigma, correlation_time: none })
+      for edit reading in sensor.measurements { reading.sees[name] = weights[rng.below(4)] }
+    }
+  }
+
+  file
+}
+
 fn steps_in(time: Seconds) -> Size { time.units / step.units }
 
 fn signal_number(name: Str) -> Size {
