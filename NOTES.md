@@ -8,6 +8,9 @@
 - **Can the model change during the flight, as in a turn?** No. The brief speaks of one linear model.
 - **What about a fix between two steps?** The study is refused, since moving the fix could carry it
   into or out of an outage. A smaller step mends that.
+- **Should a set with a fix that's too fine for the arithmetic be refused?** It gets a warning, and
+  keeps its verdict and the exit code, since most such figures are right. A script has to read
+  standard error to know.
 
 ## Rules that must always hold
 1. Adding a valid measurement never increases the uncertainty beyond rounding.
@@ -34,8 +37,9 @@
   A measurement's sigma can't be 0.
 - A set whose uncertainty overflows fails, and shows as "overflow". A standard deviation below 1e-140
   counts as 0.
-- A nearly perfect measurement of a sum that's already known to 1e-10 of its terms has a gain of 0,
-  since all that's left to see is rounding.
+- A measurement of a sum that's already known to 1e-10 of its terms has a gain of 0, since it would
+  take rounding for information. That's an exception to rule 2, and a set that it happens to gets the
+  warning. Only a set's own flight is looked at for that, and not those that try other outages.
 - The worst step is the first of those whose errors agree to about 14 digits. So if the error levels
   off, rounding decides which step that is. Failing sets are compared by about 13 digits, and the
   first of equals is shown.

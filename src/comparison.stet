@@ -1,13 +1,13 @@
 // Flies every sensor set, judges each against the limit, and picks the cheapest that passes.
 import parallel
-import ./filter { Filter, Flight, Route }
+import ./filter { Doubt, Filter, Flight, Route }
 import ./passing { first_fails_at, passes }
 import ./study { Candidate, Study }
 import ./study_file { Cost }
 import ./survey { Peak, Survey }
 
 // One set's flight. `breach` is the first step that's outside the limit, or none if the set passes.
-pub data Trial { name: Text, cost: Cost, breach: Size?, worst: Peak }
+pub data Trial { name: Text, cost: Cost, breach: Size?, worst: Peak, doubt: Doubt? = none }
 
 // It's the filter for this set's model, with the study's step and schedule.
 pub spec fn is_filter_of(filter: Filter, study: Study, set: Int) -> Bool {
@@ -123,7 +123,8 @@ fn fly(study: Study, set: Size) -> Flown {
   route = Route { filter, schedule: study.schedule, outages: study.outages }
   var survey = Survey(Flight(filter))
   breach = survey.next_breach(route, study.schedule.steps, study.limit.max)
-  trial = Trial { name, cost, breach, worst: survey.finish(route) }
+  worst = survey.finish(route)
+  trial = Trial { name, cost, breach, worst, doubt: survey.catch_up(route).doubt }
   Flown { first: set, trials: [trial], best: set, filter }
 }
 

@@ -4,7 +4,7 @@ part path, proofs/filter
 import ./ceiling
 import ./coast { Coast }
 import ./cycle { Cycle }
-import ./matrix { Observation, Root, has_grown }
+import ./matrix { Observation, Root, has_grown, is_too_fine }
 import ./model { Measurement, Model }
 import ./repeat { Repeat }
 import ./timeline { Outage, Schedule, agree_before, is_blocked, is_due, is_rising }
@@ -81,8 +81,15 @@ pub data Update { measurement: Size, gain: List<F64>, spread: F64 }
 // One step's fixes, and then one of the filter's coasts.
 pub data Hop { updates: List<Update>, coast: Size }
 
+// The first measurement that was too fine for the arithmetic. What follows it may be wrong.
+pub data Doubt { step: Size, source: Size }
+
 // A flight in progress, which has reached `step` but not yet taken its fixes.
-pub type Flight { pub readonly step: Size, pub readonly covariance: Root }
+pub type Flight {
+  pub readonly step: Size,
+  pub readonly covariance: Root,
+  pub readonly doubt: Doubt? = none,
+}
 
 pub fn Flight.new(filter: Filter) -> Flight {
   claim result.step == 0
@@ -142,6 +149,10 @@ fn Flight.take_fixes(edit self, route: Route) -> List<Update> {
     )
 
     measurement = route.filter.model.measurements[index]
+    if @doubt is none and is_too_fine(measurement.terms, measurement.sigma, before) {
+      @doubt = Doubt { step: @step, source: measurement.source }
+    }
+
     Observation { gain, spread } = @covariance.observe(measurement.terms, measurement.sigma)
     updates.push(Update { measurement: index, gain, spread })
     prove identical(@covariance, route.measured(old self, index + 1))

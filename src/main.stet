@@ -31,7 +31,7 @@ Options is cli.Cli {
   file as "STUDY", set as "--set NAME", at as "--at SECONDS", outage_at as "--outage-at SECONDS"
 }
 
-data Outcome { text: Text, has_passing_set: Bool }
+data Outcome { text: Text, warnings: List<Text>, has_passing_set: Bool }
 
 // It's the set that `--set` names, or else the cheapest that passes, if any does.
 spec fn is_shown(set: Int, trials: [Trial], options: Options) -> Bool {
@@ -81,14 +81,16 @@ fn analyze(plan: Study, options: Options) -> Outcome {
   Comparison { trials, shown, filter } = Comparison(plan, named)
   cheapest = cheapest_passing(trials)
   has_passing_set = cheapest is not none
+  warnings = report.warnings(plan, trials)
   if options.csv {
     steps = filter.fly(plan.schedule, plan.outages)
-    return Outcome { text: report.history_csv(plan, steps), has_passing_set }
+    return Outcome { text: report.history_csv(plan, steps), warnings, has_passing_set }
   }
 
   verdicts = report.verdicts(plan, trials, cheapest)
   Outcome {
     text: "{verdicts}\n{details(plan, trials[shown], filter, budget_step, outage_starts)}",
+    warnings,
     has_passing_set,
   }
 }
@@ -156,6 +158,10 @@ fn main() -> u8 {
 
   io.with_stdout(add => add(outcome.text)) catch e {
     return io.report(3, "navbudget: output was lost: {e}")
+  }
+
+  for warning in outcome.warnings {
+    Log.line("navbudget: warning: {system.unquoted_line(warning)}")
   }
 
   if outcome.has_passing_set { 0 } else { 1 }

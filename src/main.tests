@@ -260,6 +260,14 @@ test "a fix that's lost beside huge errors gets a warning" with scenarios {
   })
 }
 
+test "so does one that only becomes too fine as the errors grow" with scenarios {
+  with_tool(() => {
+    // The wind grows about e-fold each second, so the outage multiplies it by 1e13.
+    unstable = small.replace(`60, "drives": {`, `60, "drives": {"wind": 1, `)
+    expect run_command("-", input: unstable).stderr == warning("basic", "70")
+  })
+}
+
 // An unknown constant that's far larger than all else does the same harm, whatever its size.
 test "huge errors give the accuracy that large ones do, or a warning" (seed: u64) with scenarios {
   var rng = random.new(seed)

@@ -13,6 +13,10 @@ pub data Model {
 // A line of the error budget. The vehicle's own states have no sensor.
 pub data Source { sensor: Text?, name: Text }
 
+pub fn Source.owner(self) -> Text { @sensor else "(vehicle)" }
+
+pub fn Source.label(self) -> Text { "{@owner()}: {@name}" }
+
 // How one independent random cause enters the states.
 pub data Input { source: Size, terms: List<Term> }
 

@@ -63,6 +63,22 @@ pub fn verdicts(study: Study, trials: [Trial], cheapest: Size?) -> Text {
     + "\n{choice}\n"
 }
 
+// Returns a line for each set whose figures can't be trusted.
+pub fn warnings(study: Study, trials: [Trial]) -> List<Text> {
+  var lines = List<Text>()
+  for set, trial in trials {
+    doubt = trial.doubt else continue
+    source = study.candidates[set].model.sources[doubt.source]
+    lines.push(
+      "the figures for \"{trial.name}\" may be wrong from {study.seconds(doubt.step)} s on, since "
+        + "\"{source.label()}\" is over 1e10 times finer than the errors that it sees. "
+        + "Give it a larger sigma, or them smaller ones"
+    )
+  }
+
+  lines
+}
+
 pub fn over_time(study: Study, trial: Trial, stretches: [Extremes]) -> Text {
   limit = study.limit
   full = max(trial.worst.error, limit.max)
@@ -96,9 +112,8 @@ pub fn shares(study: Study, trial: Trial, sources: [Source], split: Budget) -> T
 
   var by_sensor = Map<Text, F64>(), by_source = List<Share>()
   for index, source in sources {
-    sensor = source.sensor else "(vehicle)"
-    by_sensor.get_or_insert(sensor, 0.0) += variances[index]
-    by_source.push(Share { label: "{sensor}: {source.name}", variance: variances[index] })
+    by_sensor.get_or_insert(source.owner(), 0.0) += variances[index]
+    by_source.push(Share { label: source.label(), variance: variances[index] })
   }
 
   sensors = by_sensor.map((label, variance) => Share { label, variance })

@@ -164,6 +164,13 @@ simd fn Panel.reflect(self, tails: [Tile], edit top: Tile, edit rest: [Tile]) {
 // rounding that a long flight gathers.
 const resolution = 1e-10
 
+// Whether a measurement is so much finer than the errors that it sees that `observe` may ignore it,
+// or rounding may spoil what it leaves.
+pub fn is_too_fine(terms: [Term], sigma: F64, variances: [F64]) -> Bool {
+  seen = terms.sum(term => term.weight * term.weight * variances[term.index])
+  sigma * sigma < resolution * resolution * seen
+}
+
 // A measurement's Kalman gain, and the standard deviation of its innovation.
 pub data Observation { gain: List<F64>, spread: F64 }
 

@@ -139,12 +139,13 @@ pub fn Survey.catch_up(edit self, route: Route) -> Flight {
 }
 
 // Surveys the rest of the flight, and returns the first step with the largest error.
-pub fn Survey.finish(take self, route: Route) -> Peak {
+pub fn Survey.finish(edit self, route: Route) -> Peak {
   _ = @next_breach(route, route.schedule.steps, F64.infinity())
 
   // Now that the worst is roughly known, few of the skipped stretches need a closer look.
   var worst = @worst
-  for stretch in take @skipped {
+  skipped = replace(edit @skipped, [])
+  for stretch in take skipped {
     if not stretch.could_beat(worst) { continue }
     Skipped { flight, end, .. } = take stretch
     var closer = Survey { ..Survey(flight), worst }
