@@ -289,3 +289,15 @@ test "huge errors give the accuracy that large ones do, or a warning" (seed: u64
     }
   })
 }
+
+test "an error that rounding has blurred isn't split" with scenarios {
+  with_tool(() => {
+    // Two ranges find the clock's error at once, so it adds nothing to the position's.
+    study = small
+      .replace(`"cost": 50,`, `"cost": 50, "errors": [{"name": "clock", "sigma": 1e20}],`)
+      .replace(`"sees": {"position": 1}}`, `"sees": {"position": 1, "clock": 0.7}}, OTHER`)
+      .replace("OTHER", `{"name": "b", "signal": "beacon", "sigma": 1, "sees": {"clock": 1.6}}`)
+    expect run_command("- --at 9", input: study).stdout
+      .ends_with("at 9 s, before any fix: 2.4228 m, which rounding has blurred too much to split\n")
+  })
+}
