@@ -301,3 +301,21 @@ test "an error that rounding has blurred isn't split" with scenarios {
       .ends_with("at 9 s, before any fix: 2.4228 m, which rounding has blurred too much to split\n")
   })
 }
+
+test "a printed budget adds up, however large the errors start" (seed: u64) with scenarios {
+  var rng = random.new(seed)
+  steps = 1 + rng.below(120)
+  exponent = rng.between(0, 30)
+  file = with_unknowns(random_file(edit rng, steps), F64.from_decimal(1, exponent), seed)
+  options = "--set {file.sets[rng.below(3)].name} --at {seconds(rng.below(steps))}"
+  with_tool(() => {
+    printed = run_command("- {options}", input: json.encode(file)).stdout
+    if exponent > 8 and printed.ends_with("too much to split\n") { return }
+
+    budget = printed.cut_text("before any fix: ").1 else panic("it has a budget")
+    whole = number_in(budget.cut(' ').0)
+    by_source = budget.cut_text("\n\n").1 else panic("it has two tables")
+    parts = by_source.lines()[1..].map(row => number_in(row.words().list()[2]))
+    expect math.dot(parts, parts).sqrt().is_near(whole, 2e-4 * whole)
+  })
+}
