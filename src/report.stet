@@ -101,6 +101,9 @@ pub fn history_csv(study: Study, steps: [Accuracy]) -> Text {
   csv
 }
 
+// Contributions have to add up to within this share of the whole variance, or they aren't shown.
+const max_mismatch = 1e-4
+
 // Lists the sensors, and then the single sources, with the largest share of the variance first.
 pub fn shares(study: Study, trial: Trial, sources: [Source], split: Budget) -> Text {
   Budget { step, whole, variances } = split
@@ -109,6 +112,9 @@ pub fn shares(study: Study, trial: Trial, sources: [Source], split: Budget) -> T
   total = math.sum(variances)
   if not (whole.is_finite() and total.is_finite()) { return "{title}: overflow\n" }
   if total == 0.0 { return "{title}: no error\n" }
+  if not total.is_near(whole * whole, max_mismatch * whole * whole) {
+    return "{title}: {number(whole)} {unit}, which rounding has blurred too much to split\n"
+  }
 
   var by_sensor = Map<Text, F64>(), by_source = List<Share>()
   for index, source in sources {
