@@ -93,3 +93,7 @@ test "a misspelled field isn't ignored" {
   expect refusal(`"outages"`, `"outage"`)
     == "line 28: outage isn't allowed here. Did you mean outages?"
 }
+
+test "a sensor can't have the name that the budget gives the vehicle" {
+  expect refusal(`"doppler"`, `"(vehicle)"`) == `sensors: the name "(vehicle)" is the vehicle's`
+}
