@@ -319,3 +319,14 @@ test "a printed budget adds up, however large the errors start" (seed: u64) with
     expect math.dot(parts, parts).sqrt().is_near(whole, 2e-4 * whole)
   })
 }
+
+test "whatever a sensor is named, it has a row of its own or is refused" with scenarios {
+  with_tool(() => {
+    usual = run_command("small.json").stdout
+    for word in Set.of(usual.words().map(word => "{word}")) {
+      renamed = run_command("-", input: small.replace(`"doppler"`, "\"{word}\""))
+      if renamed.stderr.contains("sensors: the name \"{word}\"") { continue }
+      expect renamed.stdout.lines().size == usual.lines().size
+    }
+  })
+}
