@@ -32,7 +32,8 @@
 - If no outage is listed within the flight or asked for, one is tried halfway through.
 - Fixes and outages after the flight's end are ignored.
 - An unknown field or name, a repeated name, a signal that no sensor measures and a measurement whose
-  signal is never listed are all refused, since they're probably typing mistakes.
+  signal is never listed are all refused, since they're probably typing mistakes. So is a sensor
+  named "(vehicle)", which is the budget's name for the vehicle.
 - Times have up to 6 decimal places, and costs 2. Any other number is 0 or from 1e-50 to 1e50 in size.
   A measurement's sigma can't be 0.
 - A set whose uncertainty overflows fails, and shows as "overflow". A standard deviation below 1e-140

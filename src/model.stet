@@ -13,7 +13,9 @@ pub data Model {
 // A line of the error budget. The vehicle's own states have no sensor.
 pub data Source { sensor: Text?, name: Text }
 
-pub fn Source.owner(self) -> Text { @sensor else "(vehicle)" }
+pub const vehicle_name = "(vehicle)"
+
+pub fn Source.owner(self) -> Text { @sensor else vehicle_name }
 
 pub fn Source.label(self) -> Text { "{@owner()}: {@name}" }
 

@@ -1,7 +1,7 @@
 // Reads a study: checks its names, turns its times into steps, and builds each set's model.
 import json
 import ./matrix { Matrix, Term }
-import ./model { Input, Measurement, Model, Source }
+import ./model { Input, Measurement, Model, Source, vehicle_name }
 import ./study_file {
   Cost, FixLine, Interval, Limit, Seconds, Sensor, SensorSet, State, StudyFile, Time, Weights,
 }
@@ -88,6 +88,10 @@ fn build_study(file: StudyFile) -> Study {
   check_distinct(file.sets.map(set => set.name), "sets")
   check_distinct(file.states.map(state => state.name), "states")
   check_distinct(file.limit.states, "limit")
+  if file.sensors.any(sensor => sensor.name == vehicle_name) {
+    fail Invalid { message: "sensors: the name \"{vehicle_name}\" is the vehicle's" }
+  }
+
   signals = signals_of(file)
 
   // A mistake in a sensor is reported even if no set has it.
