@@ -11,6 +11,11 @@
 - **Should a set with a fix that's too fine for the arithmetic be refused?** It gets a warning, and
   keeps its verdict and the exit code, since most such figures are right. A script has to read
   standard error to know.
+- **Should a set that leaves out the inertial unit be refused?** It's flown with a perfect one, since
+  nothing in a study says which sensors are needed. So adding a set of just `gps` and `baro` to
+  aircraft.json makes that the one to buy. A study could list the kinds that each set must have.
+- **Should an error that just meets the limit pass?** There's no allowance for rounding, so it may
+  fail: 3 sigma of 0.1 m fails a limit of 0.3 m. An allowance would pass errors just over the limit.
 
 ## Rules that must always hold
 1. Adding a valid measurement never increases the uncertainty beyond rounding.
@@ -26,9 +31,8 @@
 - An outage is tolerated only if the whole flight passes, including the wait for the next fix.
   "With the others" keeps the other listed outages, and "alone" drops them. "Fails anyway" means that
   the set fails even without this outage.
-- The limit has no allowance for rounding. So if the error levels off exactly at it, rounding decides
-  the verdict, and a shorter outage may fail where a longer one passes. The length that's reported
-  still passes once it's listed.
+- If the error levels off exactly at the limit, rounding decides the verdict, and a shorter outage may
+  fail where a longer one passes. The length that's reported still passes once it's listed.
 - If no outage is listed within the flight or asked for, one is tried halfway through.
 - Fixes and outages after the flight's end are ignored.
 - An unknown field or name, a repeated name, a signal that no sensor measures and a measurement whose
@@ -36,8 +40,8 @@
   named "(vehicle)", which is the budget's name for the vehicle.
 - Times have up to 6 decimal places, and costs 2. Any other number is 0 or from 1e-50 to 1e50 in size.
   A measurement's sigma can't be 0.
-- A set whose uncertainty overflows fails, and shows as "overflow". A standard deviation below 1e-140
-  counts as 0.
+- A set whose uncertainty overflows fails, and shows as "overflow", or as "Infinity" in the CSV. A
+  standard deviation below 1e-140 counts as 0.
 - A measurement of a sum that's already known to 1e-10 of its terms has a gain of 0, since it would
   take rounding for information. That's an exception to rule 2, and a set that it happens to gets the
   warning. Only a set's own flight is looked at for that, and not those that try other outages.
