@@ -1,21 +1,12 @@
 # Notes
 
 ## Open questions
-- **Does the limit apply just before a step's fixes, or only after them?** Both, since the error
-  peaks just before a fix. So a flight that starts outside the limit fails, even with a fix at 0 s.
-- **If two lines of the timeline schedule the same signal at the same time, is that two fixes?**
-  It's one. Counting it twice would claim accuracy that the sensor doesn't have.
-- **Can the model change during the flight, as in a turn?** No. The brief speaks of one linear model.
-- **What about a fix between two steps?** The study is refused, since moving the fix could carry it
-  into or out of an outage. A smaller step mends that.
 - **Should a set with a fix that's too fine for the arithmetic be refused?** It gets a warning, and
   keeps its verdict and the exit code, since most such figures are right. A script has to read
   standard error to know.
 - **Should a set that leaves out the inertial unit be refused?** It's flown with a perfect one, since
   nothing in a study says which sensors are needed. So adding a set of just `gps` and `baro` to
   aircraft.json makes that the one to buy. A study could list the kinds that each set must have.
-- **Should an error that just meets the limit pass?** There's no allowance for rounding, so it may
-  fail: 3 sigma of 0.1 m fails a limit of 0.3 m. An allowance would pass errors just over the limit.
 
 ## Rules that must always hold
 1. Adding a valid measurement never increases the uncertainty beyond rounding.
@@ -26,6 +17,11 @@
 6. If I'm told that an outage can be tolerated, the set passes with that outage.
 
 ## Other rules
+- The limit applies both just before a step's fixes and after them. So a flight that starts outside
+  the limit fails, even with a fix at 0 s.
+- One signal that's scheduled twice at one time is one fix.
+- One model covers the whole flight.
+- A fix between two steps is refused, since moving it could carry it into or out of an outage.
 - Of sets that pass at the same cost, the first listed is chosen. If none passes, the details are for
   the one whose worst error is smallest. `--set` doesn't change the exit code.
 - An outage is tolerated only if the whole flight passes, including the wait for the next fix.
