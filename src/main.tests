@@ -247,24 +247,48 @@ fn warning(set: Str, time: Str) -> Text {
     + "Give it a larger sigma, or them smaller ones\n"
 }
 
-test "a fix that's lost beside huge errors gets a warning" with scenarios {
+fn too_fine(set: Str, measurement: Str, time: Str) -> CommandResult {
+  refused(
+    "set \"{set}\" can't be judged from {time} s on, since \"{measurement}\" is over 1e10 times "
+      + "finer than the errors that it sees. Give it a larger sigma, or them smaller ones"
+  )
+}
+
+test "a fix that's lost beside huge errors gets the study refused" with scenarios {
   with_tool(() => {
     modest = run_command("-", input: with_unknown_biases("1e6"))
     expect cells(modest.stdout, "radar") == ["950.00", "8.1238", "70", "passes"]
     expect modest.stderr == ""
 
-    for options in ["-", "- --csv"] {
-      huge = run_command(options, input: with_unknown_biases("1e12"))
-      expect huge.stderr == warning("basic", "0") + warning("radar", "0")
+    for options in ["-", "- --csv", "- --set radar --at 5 --outage-at 9"] {
+      expect run_command(options, input: with_unknown_biases("1e12"))
+        == too_fine("basic", "receiver: range", "0")
     }
   })
 }
 
-test "so does one that only becomes too fine as the errors grow" with scenarios {
+test "a set keeps its verdict only if it broke the limit by that step"
+    with scenarios {
+  with_tool(() => {
+    // The position starts at 3 m.
+    at_once = run_command("-", input: with_unknown_biases("1e12").replace(`"max": 9`, `"max": 2.9`))
+    expect at_once.exit_code == 1 and at_once.stdout.count("fails at 0 s") == 2
+    expect at_once.stderr == warning("basic", "0") + warning("radar", "0")
+
+    expect run_command("-", input: with_unknown_biases("1e12").replace(`"max": 9`, `"max": 3.1`))
+      == too_fine("basic", "receiver: range", "0")
+  })
+}
+
+test "a failing set's runaway errors only get a warning" with scenarios {
   with_tool(() => {
     // The wind grows about e-fold each second, so the outage multiplies it by 1e13.
-    unstable = small.replace(`60, "drives": {`, `60, "drives": {"wind": 1, `)
-    expect run_command("-", input: unstable).stderr == warning("basic", "70")
+    unstable =
+      run_command("-", input: small.replace(`60, "drives": {`, `60, "drives": {"wind": 1, `))
+    expect unstable.exit_code == 0 and unstable.stderr == warning("basic", "70")
+    expect cells(unstable.stdout, "basic")
+      == ["150.00", "8.2488e+13", "70", "fails", "at", "4", "s"]
+    expect cells(unstable.stdout, "radar") == ["950.00", "7.2606", "70", "passes"]
   })
 }
 
