@@ -8,6 +8,7 @@ import random
 import server/scenarios { CommandResult, run_command }
 import ./plain_study { case_of, random_file, seconds, sensors_of, with_unknowns }
 import ./stepwise { is_close }
+import ./study_file { StudyFile }
 
 const small_bytes: [u8] = embed "../examples/small.json"
 const small: Text = small_bytes.utf8_lossy()
@@ -267,8 +268,7 @@ test "a fix that's lost beside huge errors gets the study refused" with scenario
   })
 }
 
-test "a set keeps its verdict only if it broke the limit by that step"
-    with scenarios {
+test "a set keeps its verdict only if it broke the limit by that step" with scenarios {
   with_tool(() => {
     // The position starts at 3 m.
     at_once = run_command("-", input: with_unknown_biases("1e12").replace(`"max": 9`, `"max": 2.9`))
@@ -311,6 +311,44 @@ test "huge errors give the accuracy that large ones do, or a warning" (seed: u64
       expect row[1].is_near(expected.before, 1e-5 * expected.before)
       expect row[2].is_near(expected.after, 1e-5 * expected.after)
     }
+  })
+}
+
+// Returns what flying each set in single steps says that the study has to be refused with.
+fn plain_refusal(file: StudyFile) -> CommandResult? {
+  for set in file.sets {
+    case = case_of(file, set)
+    doubt = stepwise.first_too_fine(case) else continue
+    if stepwise.history(case)[..doubt.step + 1].any(step => step.before > file.limit.max) {
+      continue
+    }
+
+    time = seconds(doubt.step).text().without_trailing_zeros()
+    return too_fine(set.name, case.model.sources[doubt.source].label(), time)
+  }
+
+  none
+}
+
+test "huge errors give the verdicts that large ones do, or a refusal" (seed: u64) with scenarios {
+  var rng = random.new(seed)
+  steps = 1 + rng.below(120)
+  var file = random_file(edit rng, steps)
+  histories = file.sets.map(set => stepwise.history(case_of(with_unknowns(file, 1e6, seed), set)))
+  file.limit.max = histories[rng.below(3)][rng.below(steps)].before
+    * if rng.chance(0.5) { 1.01 } else { 0.99 }
+  exponent = rng.between(7, if rng.chance(0.7) { 13 } else { 50 })
+  huge = with_unknowns(file, F64.from_decimal(1, exponent), seed)
+  with_tool(() => {
+    result = run_command("-", input: json.encode(huge))
+    if plain_refusal(huge) is some(refusal) {
+      expect result == refusal
+      return
+    }
+
+    passing = histories.map(history => history.all(step => step.before <= file.limit.max))
+    expect result.exit_code == if passing.has(true) { 0 } else { 1 }
+    expect file.sets.map(set => cells(result.stdout, set.name).last() == "passes") == passing
   })
 }
 

@@ -1,12 +1,13 @@
 // The square-root filter and its budget, one step at a time. This is how the program worked before
 // it took shortcuts, and they're all tested against it.
 import ./dynamics
-import ./filter { Accuracy }
+import ./filter { Accuracy, Doubt }
 import ./matrix { Matrix, Root }
 import ./model { Measurement, Model }
 import ./plain_filter { Case, has_fix, step_seconds }
 
-type Update { measurement: Measurement, gain: List<F64> }
+// `fineness` is how many times finer the measurement is than the errors that it sees.
+type Update { measurement: Measurement, gain: List<F64>, fineness: F64 }
 type Step { accuracy: Accuracy, updates: List<Update> }
 
 fn steps_of(case: Case) -> List<Step> {
@@ -16,11 +17,13 @@ fn steps_of(case: Case) -> List<Step> {
   var covariance = Root.of(model.rows(model.initial)), steps = List<Step>()
   for step in 0..case.steps {
     before = accuracy(covariance, model)
+    unfixed = covariance
     var updates = List<Update>()
     for measurement in model.measurements {
       if not has_fix(case, measurement.signal, step) { continue }
       gain = covariance.observe(measurement.terms, measurement.sigma).gain
-      updates.push(Update { measurement, gain })
+      seen = measurement.terms.sum(term => unfixed.variance([term])).sqrt()
+      updates.push(Update { measurement, gain, fineness: seen / measurement.sigma })
     }
 
     steps.push(Step { accuracy: Accuracy { before, after: accuracy(covariance, model) }, updates })
@@ -36,6 +39,15 @@ fn accuracy(covariance: Root, model: Model) -> F64 {
 }
 
 pub fn history(case: Case) -> List<Accuracy> { steps_of(case).map(step => step.accuracy) }
+
+pub fn first_too_fine(case: Case) -> Doubt? {
+  for step, flown in steps_of(case) {
+    update = flown.updates.first_where(each => each.fineness > 1e10) else continue
+    return Doubt { step, source: update.measurement.source }
+  }
+
+  none
+}
 
 // Returns the variance that each source adds to the accuracy just before `step`'s fixes.
 pub fn budget(case: Case, step: Size) -> List<F64> {
