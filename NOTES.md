@@ -1,9 +1,6 @@
 # Notes
 
 ## Open questions
-- **Should a set with a fix that's too fine for the arithmetic be refused?** It gets a warning, and
-  keeps its verdict and the exit code, since most such figures are right. A script has to read
-  standard error to know.
 - **Should a set that leaves out the inertial unit be refused?** It's flown with a perfect one, since
   nothing in a study says which sensors are needed. So adding a set of just `gps` and `baro` to
   aircraft.json makes that the one to buy. A study could list the kinds that each set must have.
@@ -15,6 +12,7 @@
 4. The set that I'm told to buy passes, and no cheaper listed set does.
 5. The sources' contributions add up to the whole error, and each is charged to the right source.
 6. If I'm told that an outage can be tolerated, the set passes with that outage.
+7. No set's verdict rests on a fix that the arithmetic may have lost.
 
 ## Other rules
 - The limit applies both just before a step's fixes and after them. So a flight that starts outside
@@ -39,8 +37,10 @@
 - A set whose uncertainty overflows fails, and shows as "overflow", or as "Infinity" in the CSV. A
   standard deviation below 1e-140 counts as 0.
 - A measurement of a sum that's already known to 1e-10 of its terms has a gain of 0, since it would
-  take rounding for information. That's an exception to rule 2, and a set that it happens to gets the
-  warning. Only a set's own flight is looked at for that, and not those that try other outages.
+  take rounding for information. That's an exception to rule 2, but only for a flight that has
+  already failed. Only a set's own flight is looked at for that, and not those that try other outages.
+- Of the too fine measurements at one step, the one that's named is the first in the order in which
+  the set lists its sensors.
 - The worst step is the first of those whose errors agree to about 14 digits. So if the error levels
   off, rounding decides which step that is. Failing sets are compared by about 13 digits, and the
   first of equals is shown.

@@ -84,6 +84,9 @@ pub data Hop { updates: List<Update>, coast: Size }
 // The first measurement that was too fine for the arithmetic. What follows it may be wrong.
 pub data Doubt { step: Size, source: Size }
 
+// Whether the flight's verdict rests on it. A breach at that step or earlier doesn't.
+pub fn Doubt.spoils(self, breach: Size?) -> Bool { breach is not some(step) or @step < step }
+
 // A flight in progress, which has reached `step` but not yet taken its fixes.
 pub type Flight {
   pub readonly step: Size,

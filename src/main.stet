@@ -79,6 +79,12 @@ fn analyze(plan: Study, options: Options) -> Outcome {
   outage_starts = options.outage_at.map(time => plan.step_at(time, "--outage-at"))
 
   Comparison { trials, shown, filter } = Comparison(plan, named)
+  for set, trial in trials {
+    if trial.doubt is some(doubt) and doubt.spoils(trial.breach) {
+      fail Invalid { message: report.refusal(plan, set, doubt) }
+    }
+  }
+
   cheapest = cheapest_passing(trials)
   has_passing_set = cheapest is not none
   warnings = report.warnings(plan, trials)

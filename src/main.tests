@@ -292,6 +292,12 @@ test "a failing set's runaway errors only get a warning" with scenarios {
   })
 }
 
+// Every set fails at 0 s, so the study is reported on however fine its fixes are.
+fn failing_at_once(take file: StudyFile) -> StudyFile {
+  file.limit.max = 1e-3
+  file
+}
+
 // An unknown constant that's far larger than all else does the same harm, whatever its size.
 test "huge errors give the accuracy that large ones do, or a warning" (seed: u64) with scenarios {
   var rng = random.new(seed)
@@ -299,7 +305,7 @@ test "huge errors give the accuracy that large ones do, or a warning" (seed: u64
   file = random_file(edit rng, steps)
   set = file.sets[rng.below(3)]
   exponent = rng.between(7, if rng.chance(0.7) { 13 } else { 50 })
-  huge = with_unknowns(file, F64.from_decimal(1, exponent), seed)
+  huge = failing_at_once(with_unknowns(file, F64.from_decimal(1, exponent), seed))
   with_tool(() => {
     result = run_command("- --csv --set {set.name}", input: json.encode(huge))
     if exponent > 8 and result.stderr.contains("for \"{set.name}\" may be wrong") { return }
@@ -317,7 +323,9 @@ test "huge errors give the accuracy that large ones do, or a warning" (seed: u64
 // Returns what flying each set in single steps says that the study has to be refused with.
 fn plain_refusal(file: StudyFile) -> CommandResult? {
   for set in file.sets {
-    case = case_of(file, set)
+    // One step's measurements are taken in the order of the set's sensors.
+    sensors = file.sensors.sorted_by(sensor => set.sensors.find(sensor.name) else 0)
+    case = case_of(StudyFile { ..file, sensors }, set)
     doubt = stepwise.first_too_fine(case) else continue
     if stepwise.history(case)[..doubt.step + 1].any(step => step.before > file.limit.max) {
       continue
@@ -354,8 +362,10 @@ test "huge errors give the verdicts that large ones do, or a refusal" (seed: u64
 
 test "an error that rounding has blurred isn't split" with scenarios {
   with_tool(() => {
-    // Two ranges find the clock's error at once, so it adds nothing to the position's.
+    // Two ranges find the clock's error at once, so it adds nothing to the position's. The sets
+    // fail at 0 s, or those ranges would get the study refused.
     study = small
+      .replace(`"max": 9`, `"max": 2`)
       .replace(`"cost": 50,`, `"cost": 50, "errors": [{"name": "clock", "sigma": 1e20}],`)
       .replace(`"sees": {"position": 1}}`, `"sees": {"position": 1, "clock": 0.7}}, OTHER`)
       .replace("OTHER", `{"name": "b", "signal": "beacon", "sigma": 1, "sees": {"clock": 1.6}}`)
@@ -371,7 +381,7 @@ test "a printed budget adds up, however large the errors start" (seed: u64) with
   file = with_unknowns(random_file(edit rng, steps), F64.from_decimal(1, exponent), seed)
   options = "--set {file.sets[rng.below(3)].name} --at {seconds(rng.below(steps))}"
   with_tool(() => {
-    printed = run_command("- {options}", input: json.encode(file)).stdout
+    printed = run_command("- {options}", input: json.encode(failing_at_once(file))).stdout
     if exponent > 8 and printed.ends_with("too much to split\n") { return }
 
     budget = printed.cut_text("before any fix: ").1 else panic("it has a budget")

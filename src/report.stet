@@ -4,7 +4,7 @@ import printf
 import unicode { format_table }
 import ./budget { Budget }
 import ./comparison { Trial }
-import ./filter { Accuracy }
+import ./filter { Accuracy, Doubt }
 import ./history { Extremes }
 import ./model { Source }
 import ./study { Study }
@@ -63,16 +63,26 @@ pub fn verdicts(study: Study, trials: [Trial], cheapest: Size?) -> Text {
     + "\n{choice}\n"
 }
 
+fn too_fine(sources: [Source], doubt: Doubt) -> Text {
+  "\"{sources[doubt.source].label()}\" is over 1e10 times finer than the errors that it sees. "
+    + "Give it a larger sigma, or them smaller ones"
+}
+
+// Says why the study is refused, if this set's verdict rests on that fix.
+pub fn refusal(study: Study, set: Size, doubt: Doubt) -> Text {
+  candidate = study.candidates[set]
+  "set \"{candidate.name}\" can't be judged from {study.seconds(doubt.step)} s on, since "
+    + too_fine(candidate.model.sources, doubt)
+}
+
 // Returns a line for each set whose figures can't be trusted.
 pub fn warnings(study: Study, trials: [Trial]) -> List<Text> {
   var lines = List<Text>()
   for set, trial in trials {
     doubt = trial.doubt else continue
-    source = study.candidates[set].model.sources[doubt.source]
     lines.push(
       "the figures for \"{trial.name}\" may be wrong from {study.seconds(doubt.step)} s on, since "
-        + "\"{source.label()}\" is over 1e10 times finer than the errors that it sees. "
-        + "Give it a larger sigma, or them smaller ones"
+        + too_fine(study.candidates[set].model.sources, doubt)
     )
   }
 
