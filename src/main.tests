@@ -234,12 +234,12 @@ test "its verdicts, its choice and its exit code are right" (seed: u64) with sce
 }
 
 // The receiver's range has two constant errors of this size, which no fix can tell apart.
-fn with_unknown_biases(sigma: Str) -> Text {
+fn with_unknown_biases(sigma: Str, weight: Str = "1") -> Text {
   errors =
     "[\{\"name\": \"clock\", \"sigma\": {sigma}}, \{\"name\": \"delay\", \"sigma\": {sigma}}]"
   small
     .replace(`"cost": 50,`, "\"cost\": 50, \"errors\": {errors},")
-    .replace(`"sees": {`, `"sees": {"clock": 1, "delay": 1, `)
+    .replace(`"sees": {`, "\"sees\": \{\"clock\": {weight}, \"delay\": {weight}, ")
 }
 
 fn warning(set: Str, time: Str) -> Text {
@@ -265,6 +265,23 @@ test "a fix that's lost beside huge errors gets the study refused" with scenario
       expect run_command(options, input: with_unknown_biases("1e12"))
         == too_fine("basic", "receiver: range", "0")
     }
+  })
+}
+
+test "a large weight makes a fix too fine for modest errors" with scenarios {
+  with_tool(() => {
+    expect run_command(
+      "- --csv --set radar",
+      input: with_unknown_biases("1000", each("3e8", "-3e8")),
+    ) == too_fine("basic", "receiver: range", "0")
+  })
+}
+
+test "a small weight keeps a fix from being too fine for huge errors" with scenarios {
+  with_tool(() => {
+    result = run_command("-", input: with_unknown_biases("1e12", each("1e-6", "-1e-6")))
+    expect result.exit_code == 0 and result.stderr == ""
+    expect cells(result.stdout, "radar") == ["950.00", "8.1238", "70", "passes"]
   })
 }
 
