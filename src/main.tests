@@ -377,6 +377,85 @@ test "huge errors give the verdicts that large ones do, or a refusal" (seed: u64
   })
 }
 
+fn unknown_outage(set: Str, start: Str, measurement: Str) -> Text {
+  "navbudget: warning: the longest outage that \"{set}\" tolerates from {start} s is unknown, "
+    + "since \"{measurement}\" is over 1e10 times finer than the errors that it sees. "
+    + "Give it a larger sigma, or them smaller ones\n"
+}
+
+// The receiver gets these errors, and one more measurement after its range.
+fn with_measurement(errors: Str, measurement: Str) -> Text {
+  small
+    .replace(`"cost": 50,`, "\"cost\": 50, \"errors\": [{errors}],")
+    .replace(`"sees": {"position": 1}}`, `"sees": {"position": 1}}, ` + measurement)
+}
+
+// The clock's variance is the seconds since its last tick.
+fn with_tick(sigma: Str) -> Text {
+  with_measurement(
+    `{"name": "clock", "sigma": 1, "random_walk": 1}`,
+    `{"name": "tick", "signal": "beacon", "sees": {"clock": 1}, "sigma": ` + sigma + "}",
+  )
+}
+
+test "an outage's length is unknown if a fix after it is too fine" with scenarios {
+  with_tool(() => {
+    result = run_command("- --outage-at 90", input: with_tick("6e-10"))
+    expect result.exit_code == 0
+      and result.stderr == unknown_outage("radar", "40", "receiver: tick")
+    expect result.stdout.contains("""
+      from (s)  listed (s)  with the others (s)       alone (s)
+            40          30              unknown         unknown
+            90           -       rest of flight  rest of flight
+      """)
+  })
+}
+
+test "it's known if only a flight that has already failed has such a fix" with scenarios {
+  with_tool(() => {
+    // The tick is too fine after 49 s of outage, just as the position breaks the limit.
+    result = run_command("-", input: with_tick("7.05e-10"))
+    expect result.stderr == ""
+    expect result.stdout.contains("\n      40          30                   48         48\n")
+  })
+}
+
+test "a lost fix doesn't cut an outage's length short" with scenarios {
+  with_tool(() => {
+    // The range's two errors cancel, and run away until a fix resets them. Radar really tolerates
+    // 50 s, but the fix that ends any outage of over 20 s is lost.
+    runaway = with_measurement(
+      `{"name": "u", "sigma": 1, "random_walk": 1, "drives": {"u": 0.5, "a": 1, "b": 1}}, `
+        + `{"name": "a", "sigma": 0, "drives": {"a": -1}}, `
+        + `{"name": "b", "sigma": 0, "drives": {"b": -1}}`,
+      `{"name": "reset", "signal": "beacon", "sigma": 1, "sees": {"u": 1}}`,
+    )
+      .replace(`"sees": {"position": 1}`, `"sees": {"position": 1, "a": 1, "b": -1}`)
+      .replace(`"period": 1`, `"period": 30`)
+      .replace(`"end": 70`, `"end": 50`)
+      .replace(`"max": 9`, `"max": 10.5`)
+    result = run_command("-", input: runaway)
+    expect result.stdout.contains("\n      40          10              unknown    unknown\n")
+    expect result.stderr == unknown_outage("radar", "40", "receiver: range")
+  })
+}
+
+test "nor does it make a set fail anyway" with scenarios {
+  with_tool(() => {
+    // Radar would pass without the outage, by the fixes that it blocks, but they'd be lost.
+    blocked = with_measurement(
+      `{"name": "a", "sigma": 1e12}, {"name": "b", "sigma": 1e12}`,
+      `{"name": "sight", "signal": "stars", "sigma": 1, "sees": {"position": 1, "a": 1, "b": 1}}`,
+    )
+      .replace(`"period": 1}`, `"period": 1, "end": 39}, STARS`)
+      .replace("STARS", `{"signal": "stars", "start": 40, "period": 1, "end": 69}`)
+    result = run_command("-", input: blocked)
+    expect result.stdout.contains("\n      40          30              unknown    unknown\n")
+    expect result.exit_code == 1
+      and result.stderr == unknown_outage("radar", "40", "receiver: sight")
+  })
+}
+
 test "an error that rounding has blurred isn't split" with scenarios {
   with_tool(() => {
     // Two ranges find the clock's error at once, so it adds nothing to the position's. The sets
