@@ -6,9 +6,11 @@ import json
 import math
 import random
 import server/scenarios { CommandResult, run_command }
-import ./plain_study { case_of, random_file, seconds, sensors_of, with_unknowns }
+import ./plain_filter { Case }
+import ./plain_study { case_of, random_file, seconds, sensors_of, with_clocks, with_unknowns }
 import ./stepwise { is_close }
 import ./study_file { StudyFile }
+import ./timeline { Outage }
 
 const small_bytes: [u8] = embed "../examples/small.json"
 const small: Text = small_bytes.utf8_lossy()
@@ -453,6 +455,58 @@ test "nor does it make a set fail anyway" with scenarios {
     expect result.stdout.contains("\n      40          30              unknown    unknown\n")
     expect result.exit_code == 1
       and result.stderr == unknown_outage("radar", "40", "receiver: sight")
+  })
+}
+
+// Returns a cell of the outage table, by flying ever longer outages in single steps until one
+// fails.
+fn plain_cell(case: Case, start: Size, limit: F64) -> Text {
+  var cell = "fails anyway"
+  for length in 0..=case.steps - start {
+    flown = Case { ..case, outages: case.outages + [Outage { start, end: start + length }] }
+    breach = stepwise.history(flown).find_where(step => step.before > limit) else case.steps
+    is_sound = (stepwise.first_too_fine(flown)?.step else breach) >= breach
+    if breach < case.steps {
+      return if is_sound { cell } else { "unknown" }
+    }
+
+    cell = if not is_sound {
+      "unknown"
+    } else if start + length == case.steps {
+      "rest of flight"
+    } else {
+      seconds(length).text().without_trailing_zeros()
+    }
+  }
+
+  cell
+}
+
+test "a drawn outage is unknown just if its length rests on a too fine fix" (seed: u64)
+    with scenarios {
+  var rng = random.new(seed)
+  steps = 10 + rng.below(20)
+  gap = 1 + rng.below(12)
+  var file = with_clocks(random_file(edit rng, steps), edit rng, gap)
+  file.sets.truncate(1)
+  case = case_of(file, file.sets[0])
+  start = rng.below(steps)
+  tried = Case { ..case, outages: [Outage { start, end: start + rng.below(15) }] }
+  peak = stepwise.history(tried).map(step => step.before).max() else panic("it has steps")
+  file.limit.max = peak * if rng.chance(0.8) { 1.000001 } else { 0.999999 }
+  with_tool(() => {
+    result = run_command("- --outage-at {seconds(start)}", input: json.encode(file))
+    if plain_refusal(file) is some(refusal) {
+      expect result == refusal
+      return
+    }
+
+    rows = result.stdout.lines().map(line => line.words().map(word => "{word}").join(" "))
+    time = seconds(start).text().without_trailing_zeros()
+    with_others = plain_cell(case, start, file.limit.max)
+    alone = plain_cell(Case { ..case, outages: [] }, start, file.limit.max)
+    expect rows.has("{time} - {with_others} {alone}")
+    expect result.stderr.count("is unknown") == rows.count(row => row.contains("unknown"))
   })
 }
 
