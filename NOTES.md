@@ -1,6 +1,9 @@
 # Notes
 
 ## Open questions
+- **Is an outage's length unknown if only the next longer outage has a too fine fix?** Yes, if that
+  fix comes before the longer flight's breach. The length would be safe, but a lost fix can turn 50 s
+  into 20 s, against rule 7. "Fails anyway" becomes `unknown` in the same way.
 - **Should a set that leaves out the inertial unit be refused?** It's flown with a perfect one, since
   nothing in a study says which sensors are needed. So adding a set of just `gps` and `baro` to
   aircraft.json makes that the one to buy. A study could list the kinds that each set must have.
@@ -12,7 +15,8 @@
 4. The set that I'm told to buy passes, and no cheaper listed set does.
 5. The sources' contributions add up to the whole error, and each is charged to the right source.
 6. If I'm told that an outage can be tolerated, the set passes with that outage.
-7. No set's verdict rests on a fix that the arithmetic may have lost.
+7. No set's verdict, and no outage length that I'm given, rests on a fix that the arithmetic may
+   have lost.
 
 ## Other rules
 - The limit applies both just before a step's fixes and after them. So a flight that starts outside
@@ -38,7 +42,7 @@
   standard deviation below 1e-140 counts as 0.
 - A measurement of a sum that's already known to 1e-10 of its terms has a gain of 0, since it would
   take rounding for information. That's an exception to rule 2, but only for a flight that has
-  already failed. Only a set's own flight is looked at for that, and not those that try other outages.
+  already failed.
 - Of the too fine measurements at one step, the one that's named is the first in the order in which
   the set lists its sensors.
 - The worst step is the first of those whose errors agree to about 14 digits. So if the error levels

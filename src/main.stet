@@ -94,12 +94,11 @@ fn analyze(plan: Study, options: Options) -> Outcome {
   }
 
   verdicts = report.verdicts(plan, trials, cheapest)
-  Outcome {
-    text: "{verdicts}\n{details(plan, trials[shown], filter, budget_step, outage_starts)}",
-    warnings,
-    has_passing_set,
-  }
+  rest = details(plan, trials[shown], filter, budget_step, outage_starts)
+  Outcome { text: "{verdicts}\n{rest.text}", warnings: warnings + rest.warnings, has_passing_set }
 }
+
+type Details { text: Text, warnings: List<Text> }
 
 fn details(
   plan: Study,
@@ -107,7 +106,7 @@ fn details(
   filter: Filter,
   budget_step: Size?,
   outage_starts: [Size],
-) -> Text {
+) -> Details {
   proved require filter.is_for(plan.schedule)
 
   claim before report.margins(_, _, found) {
@@ -132,7 +131,8 @@ fn details(
     report.shares(plan, trial, filter.model.sources, split),
   ]
 
-  sections.join("\n")
+  warnings = report.outage_warnings(plan, trial, filter.model.sources, margins)
+  Details { text: sections.join("\n"), warnings }
 }
 
 fn find_set(plan: Study, name: Str) -> Size {

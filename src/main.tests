@@ -144,7 +144,8 @@ test "an odd number anywhere in a study is refused or reported on, without a pan
   plan = study.read(edited.join(": ")) catch _ { return }
   for set in 0..plan.candidates.size {
     Comparison { trials, shown, filter } = Comparison(plan, set)
-    expect shown == set and details(plan, trials[set], filter, none, []).contains("Error budget")
+    expect shown == set
+      and details(plan, trials[set], filter, none, []).text.contains("Error budget")
   }
 }
 

@@ -114,12 +114,18 @@ pub fn with_unknowns(take file: StudyFile, sigma: F64, seed: u64) -> StudyFile {
   file
 }
 
-// Gives each sensor a clock that nothing else sees. Its tick is too fine if it's over this many steps
-// since the last one.
+// Gives each sensor a clock that nothing else sees. Its tick is too fine if it's over this many
+// steps since the last one.
 pub fn with_clocks(take file: StudyFile, edit rng: random.Rng, steps: Size) -> StudyFile {
   sigma = 1e-10 * (0.05 * (F64(steps) + 0.5)).sqrt()
   for edit sensor in file.sensors {
-    sensor.errors.push(State { name: "clock", sigma: 0.0, correlation_time: none, random_walk: 1.0 })
+    sensor.errors.push(State {
+      name: "clock",
+      sigma: 0.0,
+      correlation_time: none,
+      random_walk: 1.0,
+    })
+
     var sees: Weights = Map()
     sees["clock"] = 1.0
     sensor.measurements.push(Reading { name: "tick", signal: signals[rng.below(3)], sigma, sees })

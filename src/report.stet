@@ -176,5 +176,20 @@ fn tolerance_text(study: Study, tolerance: Tolerance) -> Text {
     :fails_anyway => "fails anyway"
     :steps(length) => study.seconds(length)
     :rest_of_flight => "rest of flight"
+    :unknown(_) => "unknown"
   }
+}
+
+// Returns a line for each row of the outage table that has an unknown length.
+pub fn outage_warnings(
+  study: Study,
+  trial: Trial,
+  sources: [Source],
+  found: [Margin],
+) -> List<Text> {
+  found.filter_map(margin => {
+    doubt = try (margin.with_others.doubt() else margin.alone.doubt())
+    "the longest outage that \"{trial.name}\" tolerates from {study.seconds(margin.start)} s is "
+      + "unknown, since {too_fine(sources, doubt)}"
+  })
 }

@@ -1,7 +1,7 @@
 // Finds a flight's first breach of a limit, and its worst step. It looks at every step, apart from
 // the stretches whose ceiling shows that they can't matter.
 import ./calm { Calm }
-import ./filter { Flight, Route }
+import ./filter { Doubt, Flight, Route }
 import ./passing { is_breach, stays_within }
 
 // The error just before a step's fixes.
@@ -136,6 +136,13 @@ pub fn Survey.catch_up(edit self, route: Route) -> Flight {
 
   @flight.fly_to(route, @step)
   @flight
+}
+
+// Given the first breach so far, returns any too fine fix that this verdict rests on. The stretches
+// that were skipped can have one too, so it flies them.
+pub fn Survey.doubt(take self, route: Route, breach: Size?) -> Doubt? {
+  doubt = try @catch_up(route).doubt
+  if doubt.spoils(breach) { doubt } else { none }
 }
 
 // Surveys the rest of the flight, and returns the first step with the largest error.

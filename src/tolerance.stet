@@ -5,12 +5,21 @@
 part proofs/tolerance
 
 import parallel
-import ./filter { Flight, Route, flights_agree }
+import ./filter { Doubt, Flight, Route, flights_agree }
 import ./passing { has_breach, is_breach, passes, stays_within, verdicts_agree }
 import ./survey { Survey }
 import ./timeline { Outage, agree_before, is_blocked, is_rising }
 
-pub type Tolerance = fails_anyway | steps(Size) | rest_of_flight
+// It's unknown if the answer would rest on a fix that's too fine.
+pub type Tolerance = fails_anyway | steps(Size) | rest_of_flight | unknown(Doubt)
+
+pub fn Tolerance.doubt(self) -> Doubt? {
+  if self is :unknown(doubt) { doubt } else { none }
+}
+
+fn unless_doubted(answer: Tolerance, doubt: Doubt?) -> Tolerance {
+  if doubt is some(found) { :unknown(found) } else { answer }
+}
 
 // How long an outage from `start` could last, with the study's other outages and without them.
 pub data Margin { start: Size, listed_length: Size?, with_others: Tolerance, alone: Tolerance }
@@ -46,6 +55,7 @@ pub spec fn Tolerance.holds(self, route: Route, start: Int, limit: F64) -> Bool 
     :steps(length) =>
       passes_with(route, start, length, limit) and fails_with(route, start, length + 1, limit)
     :rest_of_flight => passes_with(route, start, route.schedule.steps - start, limit)
+    :unknown(_) => true
   }
 }
 
@@ -136,10 +146,10 @@ fn longest_outages(route: Route, limit: F64, questions: [Question]) -> List<Tole
     every index, question in questions { question.has_answer(result[index], route, limit) }
   }
 
-  arrivals = flights_to(route, limit, questions)
+  (arrivals, doubt) = flights_to(route, limit, questions)
   parallel.filled_by(
     questions.size,
-    index => questions[index].answer(route, limit, arrivals.get(index)),
+    index => questions[index].answer(route, limit, arrivals.get(index), doubt),
   )
 }
 
@@ -147,13 +157,13 @@ fn longest_outages(route: Route, limit: F64, questions: [Question]) -> List<Tole
 type Arrival { flight: Flight, worst: F64 }
 
 // The questions are in order of time, so one flight takes them all to their starts. It stops at a
-// breach.
-fn flights_to(route: Route, limit: F64, questions: [Question]) -> List<Arrival> {
+// breach, and also returns any too fine fix that came before that.
+fn flights_to(route: Route, limit: F64, questions: [Question]) -> (List<Arrival>, Doubt?) {
   proved require are_about(questions, route)
 
   claim if route.filter.is_for(route.schedule) {
     every index, question in questions {
-      is_arrival(result.get(index)?.flight, route, question.start, limit)
+      is_arrival(result.0.get(index)?.flight, route, question.start, limit)
     }
   }
 
@@ -169,14 +179,22 @@ fn flights_to(route: Route, limit: F64, questions: [Question]) -> List<Arrival> 
         }
     }
 
-    if survey.next_breach(route, question.start, limit) is not none { break }
+    breach = survey.next_breach(route, question.start, limit)
+    if breach is not none { return (arrivals, survey.doubt(route, breach)) }
     arrivals.push(Arrival { flight: survey.catch_up(route), worst: survey.worst.error })
   }
 
-  arrivals
+  (arrivals, none)
 }
 
-fn Question.answer(self, route: Route, limit: F64, arrival: read Arrival?) -> Tolerance {
+// With no arrival, there's an earlier breach, which may rest on `doubt`.
+fn Question.answer(
+  self,
+  route: Route,
+  limit: F64,
+  arrival: read Arrival?,
+  doubt: Doubt?,
+) -> Tolerance {
   proved require @is_about(route)
 
   claim if is_arrival(arrival?.flight, route, @start, limit) { @has_answer(result, route, limit) }
@@ -184,7 +202,7 @@ fn Question.answer(self, route: Route, limit: F64, arrival: read Arrival?) -> To
   others = @others(route.outages)
   proof arrivals_agree(arrival?.flight, route, others, @start, limit)
   proof early_breach_stays(Route { ..route, outages: others }, @start, limit)
-  start = arrival else return :fails_anyway
+  start = arrival else return unless_doubted(:fails_anyway, doubt)
   unlisted = Route { ..route, outages: others }
   Search { route: unlisted, limit, at_start: start.flight, worst_before: start.worst }.longest()
 }
@@ -195,11 +213,18 @@ type Search { route: Route, limit: F64, at_start: read Flight, worst_before: F64
 // Within this share of the limit, rounding could decide whether a flight passes.
 const close_call = 1e-7
 
-// Returns the first step that's outside the limit, if the outage lasts this many steps.
-fn Search.breach(self, length: Size) -> Size? {
-  claim if result is some(step) { step < @route.schedule.steps }
+// A flight with an outage of this length. It has the first step that's outside the limit, and any
+// too fine fix that its verdict rests on.
+type Attempt { length: Int, breach: Size? = none, doubt: Doubt? = none }
+
+// It stands for the longest that passes, if even no outage fails.
+const no_attempt = Attempt { length: -1 }
+
+fn Search.attempt(self, length: Size) -> Attempt {
+  claim result.length == length
+  claim if result.breach is some(step) { step < @route.schedule.steps }
   claim if @has_arrived() {
-    if result is none {
+    if result.breach is none {
       passes_with(@route, @at_start.step, length, @limit)
     } else {
       fails_with(@route, @at_start.step, length, @limit)
@@ -211,78 +236,92 @@ fn Search.breach(self, length: Size) -> Size? {
   route = Route { ..@route, outages }
   proof arrivals_agree(@at_start, @route, outages, start, @limit)
   proof one_listing_decides(@route, outages, start, length, @limit)
-  (breach, worst) = @fly_on(route)
-  if (worst - @limit).abs() > close_call * @limit { return breach }
-
-  // This is how the set would be judged if the outage were listed, so it's rounded the same way.
-  var whole = Survey(Flight(route.filter))
-  whole.next_breach(route, route.schedule.steps, @limit)
-}
-
-// Returns the first breach from the outage's start on, and the worst error that was seen.
-fn Search.fly_on(self, route: Route) -> (Size?, F64) {
-  claim if result.0 is some(step) { @at_start.step <= step < route.schedule.steps }
-
   var survey = Survey(@at_start)
-  breach = survey.next_breach(route, route.schedule.steps, @limit)
-  (breach, max(@worst_before, survey.worst.error))
+  var breach = survey.next_breach(route, route.schedule.steps, @limit)
+  worst = max(@worst_before, survey.worst.error)
+  if not ((worst - @limit).abs() > close_call * @limit) {
+    // This is how the set would be judged if the outage were listed, so it's rounded the same way.
+    survey = Survey(Flight(route.filter))
+    breach = survey.next_breach(route, route.schedule.steps, @limit)
+  }
+
+  Attempt { length, breach, doubt: survey.doubt(route, breach) }
 }
 
 fn Search.longest(self) -> Tolerance {
   require @at_start.step < @route.schedule.steps
 
-  claim if result is :steps(length) { @breach(length) is none }
-  claim if result is :steps(length) { @breach(length + 1) is not none }
-  claim (result is :rest_of_flight) == (@breach(@route.schedule.steps - @at_start.step) is none)
-  claim if result is :fails_anyway { @breach(0) is not none }
+  claim if result is :steps(length) { @attempt(length).breach is none }
+  claim if result is :steps(length) { @attempt(length + 1).breach is not none }
+  claim (result is :rest_of_flight)
+    == (@attempt(@route.schedule.steps - @at_start.step)
+      is Attempt { breach: none, doubt: none, .. })
+  claim if result is :fails_anyway { @attempt(0).breach is not none }
+  claim if result is :unknown(doubt) {
+    any length: Size { @attempt(length).doubt == doubt }
+  }
+
   claim if @has_arrived() { result.holds(@route, @at_start.step, @limit) }
 
-  rest = @route.schedule.steps - @at_start.step
-  coasted_to = @breach(rest) else return :rest_of_flight
+  rest = @attempt(@route.schedule.steps - @at_start.step)
+  coasted_to = rest.breach else return unless_doubted(:rest_of_flight, rest.doubt)
   var (passing, failing) = @bracket(@lengths_to_fixes(coasted_to), rest)
 
   // The lengths between those block no other fix that could help, so the first of them nearly
   // always fails. But its flight is rounded differently, which can matter if it just reaches the
   // limit.
-  var tried = passing + 1
-  while failing - passing > 1 {
-    invariant -1 <= passing < failing <= rest
-      and (failing - passing == 1 or passing < tried < failing)
+  var length = passing.length + 1
+  while failing.length - passing.length > 1 {
+    invariant -1 <= passing.length < failing.length <= rest.length
+      and (failing.length - passing.length == 1 or passing.length < length < failing.length)
     invariant @has_passed(passing) and @has_failed(failing)
 
-    if @breach(tried) is none { passing = tried } else { failing = tried }
-    tried = passing + (failing - passing) / 2
+    tried = @attempt(length)
+    if tried.breach is none { passing = tried } else { failing = tried }
+    length = passing.length + (failing.length - passing.length) / 2
   }
 
-  if passing < 0 { :fails_anyway } else { :steps(passing) }
+  // The answer rests on just these two flights, since a longer outage is never better.
+  longest: Tolerance = if passing.length < 0 { :fails_anyway } else { :steps(passing.length) }
+  unless_doubted(longest, passing.doubt else failing.doubt)
 }
 
-// Returns one of the lengths that passes, or -1, and the next, which fails. After them comes
-// `rest`.
-fn Search.bracket(self, lengths: [Size], rest: Size) -> (Int, Int) {
-  proved require is_rising(lengths) and every length in lengths { length < rest }
+// Returns one of the lengths that passes, or no attempt, and the next, which fails. After them
+// comes `rest`.
+fn Search.bracket(self, lengths: [Size], rest: Attempt) -> (Attempt, Attempt) {
+  proved require is_rising(lengths) and every length in lengths { length < rest.length }
+  proved require @has_failed(rest)
 
-  claim -1 <= result.0 < result.1 <= rest
-  claim @has_passed(result.0) and (result.1 == rest or @has_failed(result.1))
+  claim -1 <= result.0.length < result.1.length <= rest.length
+  claim @has_passed(result.0) and @has_failed(result.1)
 
   // A longer outage is never better, so this can bisect. But the answer is usually the last of the
   // lengths, and a flight that fails ends early. So it backs off from there by growing strides, and
   // only bisects once those overshoot.
-  var passing = -1, failing: Int = lengths.size, stride = 1
-  while failing - passing > 1 {
-    invariant -1 <= passing < failing <= lengths.size and stride >= 1
+  var passing = no_attempt, failing = rest
+  var low = -1, high: Int = lengths.size, stride = 1
+  while high - low > 1 {
+    invariant -1 <= low < high <= lengths.size and stride >= 1
 
     // Each end is a length that has been tried, or is just outside the list.
-    invariant passing == -1 or @has_passed(lengths[passing])
-    invariant failing == lengths.size or @has_failed(lengths[failing])
-    decreases failing - passing
+    invariant @has_passed(passing) and passing.length == (lengths.get(low) else -1)
+    invariant @has_failed(failing) and failing.length == (lengths.get(high) else rest.length)
+    decreases high - low
 
-    tried = max(failing - stride, passing + (failing - passing) / 2)
-    if @breach(lengths[tried]) is none { passing = tried } else { failing = tried }
+    index = max(high - stride, low + (high - low) / 2)
+    tried = @attempt(lengths[index])
+    if tried.breach is none {
+      low = index
+      passing = tried
+    } else {
+      high = index
+      failing = tried
+    }
+
     stride = min(2 * stride, lengths.size)
   }
 
-  (if passing < 0 { -1 } else { lengths[passing] }, lengths.get(failing) else rest)
+  (passing, failing)
 }
 
 // One more step of outage only matters if it blocks a fix, so the longest ends just in time for

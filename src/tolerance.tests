@@ -65,6 +65,7 @@ fn expect_longest(case: Case, limit: F64, others: [Outage], start: Size, found: 
     :fails_anyway => [(0, false)]
     :steps(length) => [(length, true), (length + 1, false)]
     :rest_of_flight => [(case.steps, true)]
+    :unknown(_) => panic("it has no fix that's too fine")
   }
 
   for (length, passes) in trials {
@@ -105,9 +106,11 @@ fn expect_longest_at_a_tie(seed: u64) {
   at_start.fly_to(route, start)
   search = Search { route, limit, at_start }
   match search.longest() {
-    :fails_anyway => expect search.breach(0) is not none
-    :steps(length) => expect search.breach(length) is none and search.breach(length + 1) is not none
-    :rest_of_flight => expect search.breach(100 - start) is none
+    :fails_anyway => expect search.attempt(0).breach is not none
+    :steps(length) =>
+      expect search.attempt(length).breach is none and search.attempt(length + 1).breach is not none
+    :rest_of_flight => expect search.attempt(100 - start).breach is none
+    :unknown(_) => panic("it has no fix that's too fine")
   }
 }
 
@@ -138,6 +141,7 @@ test "a tolerated outage passes once it's listed, even if the error levels off a
     :fails_anyway => panic("it passes with no outage")
     :steps(steps) => steps
     :rest_of_flight => 100
+    :unknown(_) => panic("it has no fix that's too fine")
   }
 
   plan.outages.push(Outage { start, end: start + length })

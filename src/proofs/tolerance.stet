@@ -84,16 +84,18 @@ proof fn one_listing_decides(
 
 spec fn Search.has_arrived(self) -> Bool { is_arrival(@at_start, @route, @at_start.step, @limit) }
 
-// This length's trial passed, and so does its whole flight. -1 stands for no length.
-spec fn Search.has_passed(self, length: Int) -> Bool {
-  length == -1
-    or (Size.of(length) is some(steps)
-      and @breach(steps) is none
+// The attempt passed, and so does its whole flight.
+spec fn Search.has_passed(self, tried: Attempt) -> Bool {
+  tried == no_attempt
+    or (Size.of(tried.length) is some(length)
+      and tried == @attempt(length)
+      and tried.breach is none
       and if @has_arrived() { passes_with(@route, @at_start.step, length, @limit) })
 }
 
-spec fn Search.has_failed(self, length: Int) -> Bool {
-  Size.of(length) is some(steps)
-    and @breach(steps) is not none
+spec fn Search.has_failed(self, tried: Attempt) -> Bool {
+  Size.of(tried.length) is some(length)
+    and tried == @attempt(length)
+    and tried.breach is not none
     and if @has_arrived() { fails_with(@route, @at_start.step, length, @limit) }
 }
