@@ -401,6 +401,48 @@ fn with_tick(sigma: Str) -> Text {
   )
 }
 
+// The range sees two errors that cancel, since `u` drives both. That grows at this rate.
+fn with_common_error(size: Str, rate: Str, measurement: Str) -> Text {
+  with_measurement(
+    `{"name": "u", `
+      + size
+      + `, "drives": {"a": 1, "b": 1, "u": `
+      + rate
+      + "}}, "
+      + `{"name": "a", "sigma": 0, "drives": {"a": -1}}, `
+      + `{"name": "b", "sigma": 0, "drives": {"b": -1}}`,
+    measurement,
+  ).replace(`"sees": {"position": 1}`, `"sees": {"position": 1, "a": 1, "b": -1}`)
+}
+
+// It sees nothing.
+const idle = `{"name": "idle", "signal": "beacon", "sigma": 1, "sees": {}}`
+
+test "a leap doesn't hide a fix that's too fine while errors swell and die away" with scenarios {
+  with_tool(() => {
+    swelling = with_common_error(`"sigma": 3e11`, "-1", idle)
+      .replace(`"duration": 100`, `"duration": 1000`)
+      .replace(`{"start": 40, "end": 70}`, "")
+    expect run_command(each("-", "- --csv"), input: swelling)
+      == too_fine("basic", "receiver: range", "1")
+  })
+}
+
+test "nor one that's too fine in the middle of every round" with scenarios {
+  with_tool(() => {
+    reset = `{"name": "reset", "signal": "reset", "sigma": 1, "sees": {"u": 1}}`
+    fixes = `"ranging", "start": 0, "period": 30}, {"signal": "reset", "start": 1, "period": 30}, `
+      + `{"signal": "beacon", "start": 2`
+    runaway = with_common_error(`"sigma": 1, "random_walk": 1`, "1", "{reset}, {idle}")
+      .replace(`"range", "signal": "beacon"`, `"range", "signal": "ranging"`)
+      .replace(`"beacon", "start": 0`, fixes)
+      .replace(`"max": 9`, `"max": 1e5`)
+      .replace(`"duration": 100`, `"duration": 1000`)
+      .replace(`{"start": 40, "end": 70}`, "")
+    expect run_command("-", input: runaway) == too_fine("basic", "receiver: range", "30")
+  })
+}
+
 test "an outage's length is unknown if a fix after it is too fine" with scenarios {
   with_tool(() => {
     result = run_command("- --outage-at 90", input: with_tick("6e-10"))
@@ -425,15 +467,12 @@ test "it's known if only a flight that has already failed has such a fix" with s
 
 test "a lost fix doesn't cut an outage's length short" with scenarios {
   with_tool(() => {
-    // The range's two errors cancel, and run away until a fix resets them. Radar really tolerates
-    // 50 s, but the fix that ends any outage of over 20 s is lost.
-    runaway = with_measurement(
-      `{"name": "u", "sigma": 1, "random_walk": 1, "drives": {"u": 0.5, "a": 1, "b": 1}}, `
-        + `{"name": "a", "sigma": 0, "drives": {"a": -1}}, `
-        + `{"name": "b", "sigma": 0, "drives": {"b": -1}}`,
+    // Radar really tolerates 50 s, but the fix that ends any outage of over 20 s is lost.
+    runaway = with_common_error(
+      `"sigma": 1, "random_walk": 1`,
+      "0.5",
       `{"name": "reset", "signal": "beacon", "sigma": 1, "sees": {"u": 1}}`,
     )
-      .replace(`"sees": {"position": 1}`, `"sees": {"position": 1, "a": 1, "b": -1}`)
       .replace(`"period": 1`, `"period": 30`)
       .replace(`"end": 70`, `"end": 50`)
       .replace(`"max": 9`, `"max": 10.5`)
