@@ -127,3 +127,52 @@ test "repeating a nearly perfect fix doesn't separate a position from the fix's 
   last = Filter(model, 1.0, schedule).fly(schedule, [])[999]
   expect last.after.is_near(10.0 * 2.1 / F64(10).hypot(2.1), 1e-9)
 }
+
+// State 0 may start huge, and grows or decays. It drives two more, whose difference one measurement
+// sees, and another may reset it. A third fix comes at every step, and sees nothing.
+fn swelling_case(edit rng: random.Rng) -> Case {
+  period = 1 + rng.below(30)
+  decays = rng.chance(0.5)
+  growth = if decays { -0.05 - rng.float() } else { (15.0 + 15.0 * rng.float()) / F64(period + 1) }
+  var rates = Matrix.zeros(3, 3)
+  rates.add(0, 0, growth)
+  for driven in 1..3 {
+    rates.add(0, driven, 1.0)
+    rates.add(driven, driven, -1.0)
+  }
+
+  cause = Term { index: 0, weight: 1.0 }
+  sigma = F64.from_decimal(1, if decays { rng.between(8, 13) } else { 0 })
+  difference: List<Term> = [Term { index: 1, weight: 1.0 }, Term { index: 2, weight: -1.0 }]
+  model = Model {
+    ..random_walk(1.0),
+    rates: rates.scaled(1.0 / plain_filter.step_seconds),
+    initial: [Input { source: 0, terms: [Term { ..cause, weight: sigma }] }],
+    measurements: [
+      Measurement { source: 0, signal: 0, terms: difference, sigma: 0.1 + rng.float() },
+      Measurement { source: 1, signal: 1, terms: [cause], sigma: 0.1 + rng.float() },
+      Measurement { source: 1, signal: 2, terms: [], sigma: 1.0 },
+    ],
+  }
+
+  var fixes: List<Fixes> = [
+    Fixes { signal: 0, first: 0, period, last: 400 },
+    Fixes { signal: 2, first: if decays { 0 } else { rng.below(4) }, period: 1, last: 400 },
+  ]
+
+  if not decays {
+    fixes.push(Fixes { signal: 1, first: rng.below(3), period, last: 400 })
+  }
+
+  Case { model, steps: 400, fixes, outages: [] }
+}
+
+test "a flight that leaps finds the too fine fix that single steps do" (seed: u64) {
+  var rng = random.new(seed)
+  case = swelling_case(edit rng)
+  filter = case.filter()
+  schedule = case.schedule()
+  var flight = Flight(filter)
+  flight.fly_to(Route { filter, schedule, outages: [] }, case.steps)
+  expect flight.doubt == stepwise.first_too_fine(case)
+}
