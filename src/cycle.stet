@@ -1,10 +1,11 @@
 // A repeat in the schedule, and what its rounds do to one set's errors.
+import math
 import ./ceiling { Ceiling }
 import ./filter { Filter, Flight, Hop, Route }
 import ./matrix { Evidence, Matrix, Root }
 import ./model { Model }
 import ./repeat { Repeat }
-import ./span { Span }
+import ./span { Fineness, Span }
 import ./timeline { Schedule }
 
 // The spans are of one round, two, four and so on.
@@ -30,12 +31,20 @@ pub fn Cycle.of(filter: Filter, schedule: Schedule, repeat: Repeat) -> Cycle? {
 
   size = filter.model.size()
   round = Round(filter, schedule, repeat)
-  var carried = Matrix.identity(size)
-  seen = Matrix.of_rows(round.follow(filter, edit carried), size)
-  evidence = Evidence.zeros(size).plus(seen.transposed())
+  sharpest = sharpness(filter.model)
 
+  // A real filter does at least as well as it would with the round's gains, so the errors that
+  // those carry are a bound on its own.
+  var fineness = Fineness { own: math.dot(round.largest, sharpest), by_state: sharpest }
+  var carried = Matrix.identity(size), seen = List<List<F64>>()
+  for hop in round.hops {
+    fineness.raise_to(carried.combine_magnitudes(sharpest))
+    seen.append(follow_hop(filter, hop, edit carried))
+  }
+
+  evidence = Evidence.zeros(size).plus(Matrix.of_rows(seen, size).transposed())
   var spans: List<Span> = [
-    try Span.of(repeat.steps, evidence, carried.transposed(), round.noise, sharpness(filter.model)),
+    try Span.of(repeat.steps, evidence, carried.transposed(), round.noise, sharpest, fineness),
   ]
 
   var leaps = repeat.rounds()
@@ -62,7 +71,8 @@ fn sharpness(model: Model) -> List<F64> {
 }
 
 // One round, as it's flown by a filter that starts with no uncertainty and ends with `noise`.
-pub data Round { hops: List<Hop>, noise: Root }
+// `largest` has each state's largest standard deviation at the start of a hop.
+pub data Round { hops: List<Hop>, noise: Root, largest: List<F64> }
 
 pub fn Round.new(filter: Filter, schedule: Schedule, repeat: Repeat) -> Round {
   // It's the first round from end to end, with no outage.
@@ -74,27 +84,34 @@ pub fn Round.new(filter: Filter, schedule: Schedule, repeat: Repeat) -> Round {
   start = repeat.stretches[0].start
   end = start + repeat.steps
   var flight = Flight.assuming(start, Root.zeros(filter.model.size())), hops = List<Hop>()
+  var largest = List.filled(filter.model.size(), 0.0)
   while flight.step < end {
+    for state, deviation in flight.covariance.deviations() {
+      largest[state] = max(largest[state], deviation)
+    }
+
     hops.push(flight.hop(Route { filter, schedule, outages: [] }, end))
   }
 
-  Round { hops, noise: flight.covariance }
+  Round { hops, noise: flight.covariance, largest }
 }
 
 // Carries each column of errors through the round. Returns what each update saw of them, in units
 // of its innovation's spread.
 pub fn Round.follow(self, filter: Filter, edit errors: Matrix) -> List<List<F64>> {
   var innovations = List<List<F64>>()
-  for hop in @hops {
-    for update in hop.updates {
-      seen =
-        errors.combine_rows(filter.model.weights(filter.model.measurements[update.measurement]))
-      errors.subtract_from_rows(update.gain, seen)
-      innovations.push(seen.map(each => each / update.spread))
-    }
+  for hop in @hops { innovations.append(follow_hop(filter, hop, edit errors)) }
+  innovations
+}
 
-    errors = filter.coasts[hop.coast].transition.transposed().times(errors)
+fn follow_hop(filter: Filter, hop: Hop, edit errors: Matrix) -> List<List<F64>> {
+  var innovations = List<List<F64>>()
+  for update in hop.updates {
+    seen = errors.combine_rows(filter.model.weights(filter.model.measurements[update.measurement]))
+    errors.subtract_from_rows(update.gain, seen)
+    innovations.push(seen.map(each => each / update.spread))
   }
 
+  errors = filter.coasts[hop.coast].transition.transposed().times(errors)
   innovations
 }

@@ -162,7 +162,7 @@ simd fn Panel.reflect(self, tails: [Tile], edit top: Tile, edit rest: [Tile]) {
 
 // An innovation has to be this large, beside the terms that it's summed from, to stand clear of the
 // rounding that a long flight gathers.
-const resolution = 1e-10
+pub const resolution = 1e-10
 
 // Whether a measurement is so much finer than the errors that it sees that `observe` may ignore it,
 // or rounding may spoil what it leaves.

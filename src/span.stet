@@ -16,6 +16,17 @@ pub type Span {
   transition: Matrix,
   noise: Root,
   sharpness: List<F64>,  // One over the least error in each state that the fixes could see.
+  fineness: Fineness,
+}
+
+// A bound on how many times finer any of a span's measurements is than the errors that it sees. It
+// has a part from the span's own noise, and one for each standard deviation at its start.
+pub data Fineness { own: F64 = 0.0, by_state: List<F64> }
+
+fn Fineness.given(self, deviations: [F64]) -> F64 { @own + math.dot(deviations, @by_state) }
+
+pub fn Fineness.raise_to(edit self, by_state: [F64]) {
+  for state, edit each in @by_state { each = max(each, by_state[state]) }
 }
 
 // `sharpness` is that of the span's measurements, taken one at a time. Returns none if the span
@@ -26,6 +37,7 @@ pub fn Span.of(
   take transition: Matrix,
   take noise: Root,
   sharpness: [F64],
+  take fineness: Fineness,
 ) -> Span? {
   if not transition.column_squares().all(growth => growth <= max_growth) { return none }
 
@@ -34,13 +46,16 @@ pub fn Span.of(
     if each < sharpness[state] { each = sharpness[state] }
   }
 
-  span = Span { steps, evidence, transition, noise, sharpness: sharpest }
+  span = Span { steps, evidence, transition, noise, sharpness: sharpest, fineness }
   if span.can_take(span.noise.deviations()) { span } else { none }
 }
 
 // The contrast is how many times larger the errors are than the least that the fixes could see.
 // Rounding grows with it, and in a budget it can grow with its square.
 const max_contrast = 1e5
+
+// Only a hop notices a fix that's too fine, so a leap stays short of one, by more than rounding.
+const max_fineness = 0.999 / matrix.resolution
 
 pub fn Span.can_take(self, deviations: [F64], contrast: F64 = max_contrast) -> Bool {
   math.dot(deviations, @sharpness) <= contrast and math.dot(deviations, deviations) <= max_variance
@@ -64,7 +79,7 @@ pub fn Span.carry(self, covariance: Root) -> Root? {
     or not has_grown(covariance.variances(), covariance.given(@evidence).variances())
 
   before = covariance.deviations()
-  if not @can_take(before) { return none }
+  if not (@can_take(before) and @fineness.given(before) <= max_fineness) { return none }
 
   measured = covariance.given(@evidence)
   if has_grown(covariance.variances(), measured.variances()) { return none }
@@ -90,7 +105,16 @@ pub fn Span.doubled(self) -> Span? {
   gains = @noise.upper.times(blurred).transposed().times(@noise.upper)
   var uncorrected = copy @transition
   uncorrected.add_scaled(seen.times(gains), -1.0)
-  Span.of(2 * @steps, @evidence.plus(seen), uncorrected.times(@transition), noise, @sharpness)
+  var fineness = Fineness { ..@fineness, own: @fineness.given(@noise.deviations()) }
+  fineness.raise_to(@transition.transposed().combine_magnitudes(@fineness.by_state))
+  Span.of(
+    2 * @steps,
+    @evidence.plus(seen),
+    uncorrected.times(@transition),
+    noise,
+    @sharpness,
+    fineness,
+  )
 }
 
 // How some later errors, one in each row, are tied to the errors at one time: their covariance with

@@ -17,8 +17,10 @@ fn random_round(edit rng: random.Rng, size: Size) -> Round {
 
 fn Round.span(self) -> Span {
   size = @seen.height
-  Span.of(1, Evidence.zeros(size).plus(@seen), @transition, @noise, List.filled(size, 0.0))
-    else panic("it's well scaled")
+  zeros = List.filled(size, 0.0)
+  Span.of(1, Evidence.zeros(size).plus(@seen), @transition, @noise, zeros, Fineness {
+    by_state: zeros,
+  }) else panic("it's well scaled")
 }
 
 fn Round.fly(self, take covariance: Root) -> Root {
