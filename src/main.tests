@@ -592,3 +592,27 @@ test "whatever a sensor is named, it has a row of its own or is refused" with sc
     }
   })
 }
+
+const aircraft_bytes: [u8] = embed "../examples/aircraft.json"
+
+fn with_set(study: Str, name: Str, sensors: Str) -> Text {
+  study.replace(`"sets": [`, "\"sets\": [\{\"name\": \"{name}\", \"sensors\": [{sensors}]}, ")
+}
+
+test "the examples refuse a set that can't fly" with scenarios {
+  aircraft = aircraft_bytes.utf8_lossy()
+  units = `exactly one of "mems", "fiber", "laser"`
+  speeds = `exactly one of "air data", "doppler"`
+  with_tool(() => {
+    expect run_command("-", input: with_set(aircraft, "bare", `"gps", "baro"`))
+      == refused("set \"bare\": it must have {units}")
+    expect run_command("-", input: with_set(aircraft, "twin", `"mems", "laser", "gps"`))
+      == refused("set \"twin\": it must have {units}")
+    expect run_command("- --csv", input: with_set(small, "bare", `"receiver"`))
+      == refused("set \"bare\": it must have {speeds}")
+    expect run_command(
+      "- --set radar",
+      input: with_set(small, "twin", `"air data", "doppler", "receiver"`),
+    ) == refused("set \"twin\": it must have {speeds}")
+  })
+}
