@@ -84,6 +84,13 @@ fn build_study(file: StudyFile) -> Study {
     }
   }
 
+  // Every set has exactly one sensor from each `one_of` list.
+  claim if succeeds {
+    every set in file.sets {
+      every choices in file.one_of { set.sensors.count(name => choices.has(name)) == 1 }
+    }
+  }
+
   check_distinct(file.sensors.map(sensor => sensor.name), "sensors")
   check_distinct(file.sets.map(set => set.name), "sets")
   check_distinct(file.states.map(state => state.name), "states")

@@ -33,6 +33,7 @@ pub data StudyFile {
   limit: Limit,
   states: List<State>,
   sensors: List<Sensor>,
+  one_of: List<List<Name>> = [],  // Each set needs exactly one sensor from each list.
   sets: List<SensorSet>,
   fixes: List<FixLine> = [],
   outages: List<OutageLine> = [],
