@@ -4,9 +4,6 @@
 - **Is an outage's length unknown if only the next longer outage has a too fine fix?** Yes, if that
   fix comes before the longer flight's breach. The length would be safe, but a lost fix can turn 50 s
   into 20 s, against rule 7. "Fails anyway" becomes `unknown` in the same way.
-- **Should a set that leaves out the inertial unit be refused?** It's flown with a perfect one, since
-  nothing in a study says which sensors are needed. So adding a set of just `gps` and `baro` to
-  aircraft.json makes that the one to buy. A study could list the kinds that each set must have.
 
 ## Rules that must always hold
 1. Adding a valid measurement never increases the uncertainty beyond rounding.
@@ -17,6 +14,7 @@
 6. If I'm told that an outage can be tolerated, the set passes with that outage.
 7. No set's verdict, and no outage length that I'm given, rests on a fix that the arithmetic may
    have lost.
+8. Every set that's judged has exactly one sensor from each `one_of` list.
 
 ## Other rules
 - The limit applies both just before a step's fixes and after them. So a flight that starts outside
@@ -35,7 +33,7 @@
 - Fixes and outages after the flight's end are ignored.
 - An unknown field or name, a repeated name, a signal that no sensor measures and a measurement whose
   signal is never listed are all refused, since they're probably typing mistakes. So is a sensor
-  named "(vehicle)", which is the budget's name for the vehicle.
+  named "(vehicle)", which is the budget's name for the vehicle, and so is an empty list in `one_of`.
 - Times have up to 6 decimal places, and costs 2. Any other number is 0 or from 1e-50 to 1e50 in size.
   A measurement's sigma can't be 0.
 - A set whose uncertainty overflows fails, and shows as "overflow", or as "Infinity" in the CSV. A

@@ -128,6 +128,7 @@
       ]
     }
   ],
+  "one_of": [["mems", "fiber", "laser"]],
   "sets": [
     {"name": "mems+gps", "sensors": ["mems", "gps", "baro"]},
     {"name": "mems+sbas", "sensors": ["mems", "sbas", "baro"]},

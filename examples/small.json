@@ -20,6 +20,7 @@
       "measurements": [{"name": "range", "signal": "beacon", "sigma": 4, "sees": {"position": 1}}]
     }
   ],
+  "one_of": [["air data", "doppler"]],
   "sets": [
     {"name": "basic", "sensors": ["air data", "receiver"]},
     {"name": "radar", "sensors": ["doppler", "receiver"]}

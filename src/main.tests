@@ -616,3 +616,16 @@ test "the examples refuse a set that can't fly" with scenarios {
     ) == refused("set \"twin\": it must have {speeds}")
   })
 }
+
+test "one_of changes no report of a study that's accepted" with scenarios {
+  with_tool(() => {
+    listed = `"one_of": [["air data", "doppler"]],`
+    expect small.contains(listed)
+    without = run_command("-", input: small.replace(listed, ""))
+    expect without.exit_code == 0
+    several = `"one_of": [["air data", "doppler"], ["receiver"], ["doppler", "air data"]],`
+    for other in [listed, `"one_of": [],`, several] {
+      expect run_command("-", input: small.replace(listed, other)) == without
+    }
+  })
+}

@@ -112,6 +112,7 @@ fn build_study(file: StudyFile) -> Study {
   }
 
   for set in file.sets { candidates.push(build_candidate(file, set, signals)) }
+  check_one_of(file)
 
   Study { step: file.step, limit: file.limit, schedule, outages, candidates }
 }
@@ -161,6 +162,29 @@ fn check_distinct(names: [Text], place: Str) {
     }
 
     seen.add(name)
+  }
+}
+
+fn check_one_of(file: StudyFile) {
+  for choices in file.one_of {
+    if choices.is_empty() {
+      fail Invalid { message: "one_of: a list needs at least one sensor" }
+    }
+
+    check_distinct(choices, "one_of")
+    for name in choices {
+      if not file.sensors.any(sensor => sensor.name == name) {
+        fail Invalid { message: "one_of: there's no sensor \"{name}\"" }
+      }
+    }
+  }
+
+  for set in file.sets {
+    for choices in file.one_of {
+      if set.sensors.count(name => choices.has(name)) == 1 { continue }
+      names = choices.map(name => "\"{name}\"").join(", ")
+      fail Invalid { message: "set \"{set.name}\": it must have exactly one of {names}" }
+    }
   }
 }
 

@@ -91,9 +91,26 @@ test "a number that's out of range is refused" {
 
 test "a misspelled field isn't ignored" {
   expect refusal(`"outages"`, `"outage"`)
-    == "line 28: outage isn't allowed here. Did you mean outages?"
+    == "line 29: outage isn't allowed here. Did you mean outages?"
 }
 
 test "a sensor can't have the name that the budget gives the vehicle" {
   expect refusal(`"doppler"`, `"(vehicle)"`) == `sensors: the name "(vehicle)" is the vehicle's`
+}
+
+const speeds = `[["air data", "doppler"]]`
+
+test "a one_of list that's empty, or has a wrong or repeated name, is refused" {
+  expect refusal(speeds, `[["receiver"], []]`) == "one_of: a list needs at least one sensor"
+  expect refusal(speeds, `[["air data", "doppler", "sonar"]]`)
+    == `one_of: there's no sensor "sonar"`
+  expect refusal(speeds, `[["receiver", "receiver"]]`)
+    == `one_of: the name "receiver" is used twice`
+}
+
+test "the first set that breaks a one_of list is named, with the first list that it breaks" {
+  expect refusal(speeds, `[["receiver"], ["air data"], ["doppler"], ["receiver", "air data"]]`)
+    == `set "basic": it must have exactly one of "doppler"`
+  expect refusal(speeds, `[["receiver"], ["receiver", "doppler"], ["air data"]]`)
+    == `set "radar": it must have exactly one of "receiver", "doppler"`
 }
