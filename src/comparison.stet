@@ -16,15 +16,20 @@ pub spec fn is_filter_of(filter: Filter, study: Study, set: Int) -> Bool {
     and filter.is_for(study.schedule)
 }
 
+// The verdict rests on no fix that's too fine.
+pub spec fn Trial.is_sound(self) -> Bool { @doubt is not some(doubt) or not doubt.spoils(@breach) }
+
 // The verdict is what this set's filter gives with the study's outages, against the study's limit.
 pub spec fn Trial.is_of(self, study: Study, set: Int) -> Bool {
   candidate = study.candidates.get(set) else return false
   @name == candidate.name and @cost == candidate.cost and any filter: Filter {
     route = Route { filter, schedule: study.schedule, outages: study.outages }
-    is_filter_of(filter, study, set) and match @breach {
-      some(step) => first_fails_at(route, step, study.limit.max)
-      none => passes(route, study.limit.max)
-    }
+    is_filter_of(filter, study, set)
+      and (if @is_sound() { route.is_clear_before(@breach else study.schedule.steps) })
+      and match @breach {
+        some(step) => first_fails_at(route, step, study.limit.max)
+        none => passes(route, study.limit.max)
+      }
   }
 }
 

@@ -76,10 +76,12 @@ pub data Round { hops: List<Hop>, noise: Root, largest: List<F64> }
 
 pub fn Round.new(filter: Filter, schedule: Schedule, repeat: Repeat) -> Round {
   // It's the first round from end to end, with no outage.
-  claim Route { filter, schedule, outages: [] }.leads(
-    Flight.assuming(repeat.first_step(), Root.zeros(filter.model.size())),
-    Flight.assuming(repeat.first_step() + repeat.steps, result.noise),
-  )
+  claim any last: Flight {
+    first = Flight.assuming(repeat.first_step(), Root.zeros(filter.model.size()))
+    last.step == first.step + repeat.steps
+      and identical(last.covariance, result.noise)
+      and Route { filter, schedule, outages: [] }.leads(first, last)
+  }
 
   start = repeat.stretches[0].start
   end = start + repeat.steps

@@ -122,6 +122,7 @@ fn Flight.take_fixes(edit self, route: Route) -> List<Update> {
   claim @step == old @step
   claim identical(@covariance, route.after_fixes(old self))
   claim if result.is_empty() { identical(@covariance, old @covariance) }
+  claim @doubt?.step == route.doubt_after(old self)
 
   // The measurements that are applied are exactly those that are due, each of them once.
   claim Root.observe.calls.size == route.due(old @step).size
@@ -150,6 +151,8 @@ fn Flight.take_fixes(edit self, route: Route) -> List<Update> {
       @covariance,
       route.measured(old self, due.get(done) else route.filter.signals.size),
     )
+
+    invariant @doubt?.step == route.doubt_among(old self, due[..done])
 
     measurement = route.filter.model.measurements[index]
     if @doubt is none and is_too_fine(measurement.terms, measurement.sigma, before) {

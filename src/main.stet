@@ -49,6 +49,7 @@ fn analyze(plan: Study, options: Options) -> Outcome {
     any Comparison.new returned compared {
       trials = compared.trials
       are_trials_of(trials, plan)
+        and (every trial in trials { trial.is_sound() })
         and result.has_passing_set == trials.any(trial => trial.breach is none)
         and (options.csv
           or result.text.starts_with(report.verdicts(plan, trials, cheapest_passing(trials))))

@@ -25,12 +25,27 @@ pub spec fn Route.after_fixes(self, flight: Flight) -> Root {
   @measured(flight, @filter.model.measurements.size)
 }
 
+spec fn Route.is_too_fine_at(self, flight: Flight) -> Bool {
+  any measurement in @filter.model.measurements {
+    is_due(@schedule, @outages, measurement.signal, flight.step)
+      and is_too_fine(measurement.terms, measurement.sigma, flight.covariance.variances())
+  }
+}
+
+// Once it has taken this step's fixes, this is the first step at which one was too fine.
+spec fn Route.doubt_after(self, flight: Flight) -> Size? {
+  if flight.doubt is some(doubt) { return doubt.step }
+  if @is_too_fine_at(flight) { flight.step } else { none }
+}
+
 // A hop takes the fixes at its first step, and coasts over steps that have none.
 pub spec fn Route.is_hop(self, from: Flight, to: Flight) -> Bool {
-  @is_quiet(from.step + 1, to.step) and any through in @filter.coasts {
-    to.step == from.step + through.steps
-      and identical(to.covariance, through.carry(@after_fixes(from)))
-  }
+  @is_quiet(from.step + 1, to.step)
+    and to.doubt?.step == @doubt_after(from)
+    and any through in @filter.coasts {
+      to.step == from.step + through.steps
+        and identical(to.covariance, through.carry(@after_fixes(from)))
+    }
 }
 
 // From `start` up to `end`, the fixes that are due are the repeat's first round, again and again.
@@ -41,7 +56,7 @@ pub spec fn Route.has_rounds(self, rounds: Repeat, start: Int, end: Int) -> Bool
 
 // A leap covers whole rounds, by a span of that cycle that's just as long.
 pub spec fn Route.is_leap(self, from: Flight, to: Flight) -> Bool {
-  any cycle in @filter.cycles {
+  to.doubt == from.doubt and any cycle in @filter.cycles {
     @has_rounds(cycle.repeat, from.step, to.step) and any span in cycle.spans {
       to.step == from.step + span.steps
         and span.steps % cycle.repeat.steps == 0
@@ -72,6 +87,13 @@ pub spec fn Route.is_move(self, from: Flight, to: Flight) -> Bool {
 pub spec fn Route.reaches(self, flight: Flight) -> Bool {
   @filter.is_for(@schedule)
     and any first: Flight { identical(first, Flight(@filter)) and @leads(first, flight) }
+}
+
+// A flight has followed the route as far as `end`, and no hop before that had a too fine fix.
+pub spec fn Route.is_clear_before(self, end: Int) -> Bool {
+  any flight: Flight {
+    @reaches(flight) and end <= flight.step and end <= (flight.doubt?.step else end)
+  }
 }
 
 // Whatever led to `stop` leads on to `to`.

@@ -141,12 +141,18 @@ pub fn Survey.catch_up(edit self, route: Route) -> Flight {
 // Given the first breach so far, returns any too fine fix that this verdict rests on. The stretches
 // that were skipped can have one too, so it flies them.
 pub fn Survey.doubt(take self, route: Route, breach: Size?) -> Doubt? {
+  claim if @is_on(route) and result is none and (breach else 0) <= @step {
+    route.is_clear_before(breach else @step)
+  }
+
   doubt = try @catch_up(route).doubt
   if doubt.spoils(breach) { doubt } else { none }
 }
 
 // Surveys the rest of the flight, and returns the first step with the largest error.
 pub fn Survey.finish(edit self, route: Route) -> Peak {
+  claim if (old self).is_on(route) { @is_on(route) }
+
   _ = @next_breach(route, route.schedule.steps, F64.infinity())
 
   // Now that the worst is roughly known, few of the skipped stretches need a closer look.

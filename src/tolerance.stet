@@ -48,13 +48,23 @@ pub spec fn fails_with(route: Route, start: Int, length: Int, limit: F64) -> Boo
   }
 }
 
-// That's rule 6. The route has the other outages.
+// No hop of the whole flight with this outage has a fix that's too fine.
+pub spec fn is_clear_with(route: Route, start: Int, length: Int) -> Bool {
+  any outages: List<Outage> {
+    adds_outage(outages, route.outages, start, length)
+      and Route { ..route, outages }.is_clear_before(route.schedule.steps)
+  }
+}
+
+// That's rule 6, and the outages' part of rule 7. The route has the other outages.
 pub spec fn Tolerance.holds(self, route: Route, start: Int, limit: F64) -> Bool {
   match self {
     :fails_anyway => fails_with(route, start, 0, limit)
-    :steps(length) =>
-      passes_with(route, start, length, limit) and fails_with(route, start, length + 1, limit)
+    :steps(length) => passes_with(route, start, length, limit)
+      and is_clear_with(route, start, length)
+      and fails_with(route, start, length + 1, limit)
     :rest_of_flight => passes_with(route, start, route.schedule.steps - start, limit)
+      and is_clear_with(route, start, route.schedule.steps - start)
     :unknown(_) => true
   }
 }
@@ -229,6 +239,10 @@ fn Search.attempt(self, length: Size) -> Attempt {
     } else {
       fails_with(@route, @at_start.step, length, @limit)
     }
+  }
+
+  claim if @has_arrived() and result.breach is none and result.doubt is none {
+    is_clear_with(@route, @at_start.step, length)
   }
 
   start = @at_start.step

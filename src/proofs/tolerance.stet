@@ -90,7 +90,10 @@ spec fn Search.has_passed(self, tried: Attempt) -> Bool {
     or (Size.of(tried.length) is some(length)
       and tried == @attempt(length)
       and tried.breach is none
-      and if @has_arrived() { passes_with(@route, @at_start.step, length, @limit) })
+      and if @has_arrived() {
+        passes_with(@route, @at_start.step, length, @limit)
+          and if tried.doubt is none { is_clear_with(@route, @at_start.step, length) }
+      })
 }
 
 spec fn Search.has_failed(self, tried: Attempt) -> Bool {
