@@ -288,6 +288,20 @@ test "a small weight keeps a fix from being too fine for huge errors" with scena
   })
 }
 
+test "a weight of 0 on an error that's too large to square hides no fix" with scenarios {
+  with_tool(() => {
+    // After a step, x is about 1e159.
+    chain = `{"name": "u", "sigma": 1e50, "drives": {"v": 1e50}}, `
+      + `{"name": "v", "sigma": 0, "drives": {"w": 1e50}}, `
+      + `{"name": "w", "sigma": 0, "drives": {"x": 1e10}}, {"name": "x", "sigma": 0}, `
+    study = with_unknown_biases("1e12")
+      .replace(`{"name": "clock"`, chain + `{"name": "clock"`)
+      .replace(`"sees": {`, `"sees": {"x": 0, `)
+      .replace(`"start": 0`, `"start": 1`)
+    expect run_command("-", input: study) == too_fine("basic", "receiver: range", "1")
+  })
+}
+
 test "a set keeps its verdict only if it broke the limit by that step" with scenarios {
   with_tool(() => {
     // The position starts at 3 m.
