@@ -155,6 +155,13 @@ test "a fix is too fine at 1e10 times finer than what it sees, whatever the stat
   expect not is_too_fine(terms, 5.001e-10, variances)
 }
 
+test "seeing one more error never stops a fix from being too fine" {
+  weight = each(0.0, -0.0, 1e-50, -1.0, 1e50)
+  variance = each(0.0, 1e-300, 1.0, F64.max_value(), F64.infinity())
+  terms = [Term { index: 0, weight: 1.0 }, Term { index: 1, weight }]
+  expect is_too_fine(terms, 1e-11, [1.0, variance])
+}
+
 fn badly_scaled_root(edit rng: random.Rng, scales: [F64]) -> Root {
   unscaled = random_root(edit rng, scales.size).upper
   Root {
