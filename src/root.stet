@@ -167,7 +167,13 @@ pub const resolution = 1e-10
 // Whether a measurement is so much finer than the errors that it sees that `observe` may ignore it,
 // or rounding may spoil what it leaves.
 pub fn is_too_fine(terms: [Term], sigma: F64, variances: [F64]) -> Bool {
-  seen = terms.sum(term => term.weight * term.weight * variances[term.index])
+  // A variance may be infinite, and 0 times that would hide the other terms.
+  seen = terms.sum(term => if term.weight == 0.0 {
+    0.0
+  } else {
+    term.weight * term.weight * variances[term.index]
+  })
+
   sigma * sigma < resolution * resolution * seen
 }
 
