@@ -1,32 +1,43 @@
 # Notes
 
 ## Open questions
-- **Is an outage's length unknown if only the next longer outage has a too fine fix?** Yes, if that
-  fix comes before the longer flight's breach. The length would be safe, but a lost fix can turn 50 s
-  into 20 s, against rule 7. "Fails anyway" becomes `unknown` in the same way.
+None.
 
 ## Rules that must always hold
 1. Adding a valid measurement never increases the uncertainty beyond rounding.
 2. Every scheduled fix is applied exactly once, except during an outage, when none is.
-3. A sensor set passes only if it stays within the limit at every step.
+3. A sensor set passes only if every step stays within that step's limit.
 4. The set that I'm told to buy passes, and no cheaper listed set does.
 5. The sources' contributions add up to the whole error, and each is charged to the right source.
 6. If I'm told that an outage can be tolerated, the set passes with that outage.
 7. No set's verdict, and no outage length that I'm given, rests on a fix that the arithmetic may
    have lost.
 8. Every set that's judged has exactly one sensor from each `one_of` list.
+9. Every step drifts and is judged as its own phase says, in verdicts, outage lengths and budgets
+   alike.
+10. Cutting a phase into two that are alike changes no verdict, outage length or error beyond
+    rounding.
+11. A study whose `phases` is missing or empty gets the output that it did before there were phases,
+    about as fast.
 
 ## Other rules
 - The limit applies both just before a step's fixes and after them. So a flight that starts outside
   the limit fails, even with a fix at 0 s.
 - One signal that's scheduled twice at one time is one fix.
-- One model covers the whole flight.
+- From one step to the next, errors drift as the earlier step's phase says, and they carry over
+  unchanged into a new phase. So a phase's limit applies at its first step, but its motion first
+  shows at the step after that.
+- A phase that starts after the flight's end is checked, and so is a `during` that names it, but it's
+  never flown or shown.
+- A noise still needs `drives`. One that only acts in some phases has `"drives": {}`.
 - A fix between two steps is refused, since moving it could carry it into or out of an outage.
 - Of sets that pass at the same cost, the first listed is chosen. If none passes, the details are for
-  the one whose worst error is smallest. `--set` doesn't change the exit code.
+  the one whose largest share of a limit is smallest. `--set` doesn't change the exit code.
 - An outage is tolerated only if the whole flight passes, including the wait for the next fix.
   "With the others" keeps the other listed outages, and "alone" drops them. "Fails anyway" means that
   the set fails even without this outage.
+- An outage's length is `unknown` if the next longer outage meets a too fine fix before its breach,
+  since a lost fix can turn 50 s into 20 s. "Fails anyway" becomes `unknown` in the same way.
 - If the error levels off exactly at the limit, rounding decides the verdict, and a shorter outage may
   fail where a longer one passes. The length that's reported still passes once it's listed.
 - If no outage is listed within the flight or asked for, one is tried halfway through.
@@ -43,8 +54,10 @@
   already failed.
 - Of the too fine measurements at one step, the one that's named is the first in the order in which
   the set lists its sensors.
-- The worst step is the first of those whose errors agree to about 14 digits. So if the error levels
-  off, rounding decides which step that is. Failing sets are compared by about 13 digits, and the
-  first of equals is shown.
+- The worst step is the first of those whose shares of their limits agree to about 14 digits, and so
+  is a phase's. So if the error levels off, rounding decides which step that is. Failing sets are
+  compared by about 13 digits, and the first of equals is shown.
+- A warning that a failed set's figures may be wrong from some time on covers its rows in the table of
+  phases too, even one that says `passes`.
 - A schedule takes a bit for each step and signal. If that or the CSV doesn't fit in memory, the
   program ends with exit code 102.
