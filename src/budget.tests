@@ -2,9 +2,9 @@ import math
 import random
 import ./matrix { Term }
 import ./model { Input, Model }
-import ./plain_filter { Case, long_case, random_case, random_walk }
+import ./plain_filter { Case, long_case, random_case, random_walk, steady_schedule }
 import ./stepwise
-import ./timeline { Fixes, Schedule }
+import ./timeline { Fixes }
 
 type Few = Int where 1 <= it <= 5
 
@@ -54,7 +54,7 @@ test "a long flight's budget is what single steps give" (seed: u64, size: Few) {
 
 test "a walk and a fix share the error as worked out by hand" {
   // The fix at 1 s has a gain of a half, so a quarter of each variance gets through it.
-  schedule = Schedule(3, 1, [Fixes { signal: 0, first: 1, period: 1, last: 2 }])
+  schedule = steady_schedule(3, 1, [Fixes { signal: 0, first: 1, period: 1, last: 2 }])
   filter = Filter(random_walk(1.0), 1.0, schedule)
   shares = Budget(Route { filter, schedule, outages: [] }, 2).variances
   expect shares[0].is_near(1.25, 1e-14) and shares[1].is_near(0.25, 1e-14)

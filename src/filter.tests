@@ -2,7 +2,7 @@ import math
 import random
 import ./matrix { Matrix, Term }
 import ./model { Input, Measurement }
-import ./plain_filter { Case, long_case, random_case, random_walk }
+import ./plain_filter { Case, long_case, random_case, random_walk, steady_schedule }
 import ./stepwise { is_close }
 import ./timeline { Fixes }
 
@@ -58,7 +58,7 @@ test "leaping over rounds of fixes gives what single steps do" (seed: u64, size:
 test "leaps count each fix once, and none in an outage" {
   // A constant that starts with a variance of 1 has 1 / (n + 1) after n fixes.
   walk = random_walk(1.0)
-  schedule = Schedule(9000, 1, [
+  schedule = steady_schedule(9000, 1, [
     Fixes { signal: 0, first: 0, period: 2, last: 9000 },
     Fixes { signal: 0, first: 0, period: 3, last: 5999 },
   ])
@@ -92,7 +92,7 @@ test "another measurement never makes any step worse" (seed: u64, size: Few) {
 }
 
 test "a random walk with a fix at each step settles at the golden ratio" {
-  schedule = Schedule(50, 1, [Fixes { signal: 0, first: 0, period: 1, last: 49 }])
+  schedule = steady_schedule(50, 1, [Fixes { signal: 0, first: 0, period: 1, last: 49 }])
   settled = Filter(random_walk(1.0), 1.0, schedule).fly(schedule, [])[49]
   golden = (1.0 + F64(5).sqrt()) / 2.0
   expect settled.before.powi(2).is_near(golden, 1e-14)
@@ -101,7 +101,7 @@ test "a random walk with a fix at each step settles at the golden ratio" {
 
 test "an uncertainty that has overflowed stays infinite, even after a fix" {
   model = Model { ..random_walk(1.0), rates: Matrix.identity(1).scaled(each(100.0, 1e6)) }
-  schedule = Schedule(12, 1, [Fixes { signal: 0, first: 4, period: 1, last: 11 }])
+  schedule = steady_schedule(12, 1, [Fixes { signal: 0, first: 4, period: 1, last: 11 }])
   for step in Filter(model, 1.0, schedule).fly(schedule, [])[4..] {
     expect step == Accuracy { before: F64.infinity(), after: F64.infinity() }
   }
@@ -123,7 +123,7 @@ test "repeating a nearly perfect fix doesn't separate a position from the fix's 
     outputs: [position],
   }
 
-  schedule = Schedule(1000, 1, [Fixes { signal: 0, first: 0, period: 1, last: 999 }])
+  schedule = steady_schedule(1000, 1, [Fixes { signal: 0, first: 0, period: 1, last: 999 }])
   last = Filter(model, 1.0, schedule).fly(schedule, [])[999]
   expect last.after.is_near(10.0 * 2.1 / F64(10).hypot(2.1), 1e-9)
 }

@@ -643,3 +643,36 @@ test "one_of changes no report of a study that's accepted" with scenarios {
     }
   })
 }
+
+fn with_phases(study: Str, phases: Str) -> Text {
+  study.replace(`"sets"`, "\"phases\": [{phases}], \"sets\"")
+}
+
+test "an empty list of phases changes no output" with scenarios {
+  with_tool(() => {
+    options = each("-", "- --csv")
+    expect run_command(options, input: with_phases(small, "")) == run_command(options, input: small)
+  })
+}
+
+test "with phases, the CSV has each step's limit" with scenarios {
+  with_tool(() => {
+    study = `{"step": 1, "duration": 4, "limit": {"states": ["position"], "max": 9}, `
+      + `"states": [{"name": "position", "sigma": 3}], "sensors": [], `
+      + `"sets": [{"name": "none", "sensors": []}]}`
+    phases = `{"name": "align", "start": 0, "max": 100}, {"name": "cruise", "start": 1}, `
+      + `{"name": "approach", "start": 3, "max": 2.5}`
+    result = run_command("- --csv", input: with_phases(study, phases))
+    expect result.stdout
+      == "seconds,before_fixes,after_fixes,limit\n0,3,3,100\n1,3,3,9\n2,3,3,9\n3,3,3,2.5\n4,3,3,2.5\n"
+  })
+}
+
+test "two phases can't start together" with scenarios {
+  with_tool(() => {
+    phases = `{"name": "cruise", "start": 0}, {"name": "turn", "start": 50}, `
+      + `{"name": "approach", "start": 50, "max": 3}`
+    expect run_command("-", input: with_phases(small, phases))
+      == refused(`phase "approach": 50 s isn't later than the phase before it`)
+  })
+}

@@ -5,13 +5,18 @@ import ./filter { Filter }
 import ./matrix { Matrix, Term }
 import ./model { Input, Measurement, Model, Source }
 import ./plain_matrix { product, random_terms, row_of, squared }
-import ./timeline { Fixes, Outage, Schedule }
+import ./timeline { Fixes, Outage, Phase, Schedule }
 
 pub const step_seconds = 0.05
 
 pub data Case { model: Model, steps: Size, fixes: List<Fixes>, outages: List<Outage> }
 
-pub fn Case.schedule(self) -> Schedule { Schedule(@steps, 3, @fixes) }
+pub fn Case.schedule(self) -> Schedule { steady_schedule(@steps, 3, @fixes) }
+
+// It has only one phase.
+pub fn steady_schedule(steps: Size, signals: Size, fixes: [Fixes], limit: F64 = 1.0) -> Schedule {
+  Schedule(steps, signals, fixes, [Phase { start: 0, end: steps, limit }])
+}
 
 pub fn Case.filter(self) -> Filter { Filter(@model, step_seconds, @schedule()) }
 

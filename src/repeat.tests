@@ -1,7 +1,8 @@
 import random
+import ./plain_filter { steady_schedule }
 
 test "a single fix splits a repeat in two, and other signals don't" {
-  schedule = Schedule(1000, 3, [
+  schedule = steady_schedule(1000, 3, [
     Fixes { signal: 0, first: 1, period: 2, last: 9999 },
     Fixes { signal: 1, first: 500, period: 1, last: 500 },
     Fixes { signal: 2, first: 7, period: 7, last: 800 },
@@ -14,7 +15,7 @@ test "a single fix splits a repeat in two, and other signals don't" {
 test "periods that never come around together don't repeat" {
   periods: List<Period> = [1, (1 << 47) - 1, (1 << 47) + 1]
   fixes = periods.map(period => Fixes { signal: 0, first: 0, period, last: 999 })
-  expect find(Schedule(1000, 1, fixes), [0]).is_empty()
+  expect find(steady_schedule(1000, 1, fixes), [0]).is_empty()
 }
 
 test "every round that's promised has the same fixes due as the first" (seed: u64) {
@@ -30,7 +31,7 @@ test "every round that's promised has the same fixes due as the first" (seed: u6
     Outage { start, end: start + rng.below(30) }
   })
 
-  schedule = Schedule(400, 2, fixes)
+  schedule = steady_schedule(400, 2, fixes)
   due = List.filled_by(400, step => schedule.due(outages, [0, 1], step))
   for repeat in find(schedule, [0, 1]) {
     first = repeat.stretches[0].start

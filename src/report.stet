@@ -103,9 +103,12 @@ pub fn over_time(study: Study, trial: Trial, stretches: [Extremes]) -> Text {
 }
 
 pub fn history_csv(study: Study, steps: [Accuracy]) -> Text {
-  var csv = "seconds,before_fixes,after_fixes\n"
-  for step, accuracy in steps {
-    csv.add("{study.seconds(step)},{accuracy.before},{accuracy.after}\n")
+  var csv = "seconds,before_fixes,after_fixes{if study.has_phases() { ",limit" } else { "" }}\n"
+  for phase in study.schedule.phases {
+    limit = if study.has_phases() { ",{phase.limit}" } else { "" }
+    for step in phase.start..phase.end {
+      csv.add("{study.seconds(step)},{steps[step].before},{steps[step].after}{limit}\n")
+    }
   }
 
   csv

@@ -5,12 +5,13 @@ import ./model { Input, Measurement, Model, Source, vehicle_name }
 import ./study_file {
   Cost, FixLine, Interval, Limit, Seconds, Sensor, SensorSet, State, StudyFile, Time, Weights,
 }
-import ./timeline { Fixes, Outage, Schedule }
+import ./timeline { Fixes, Outage, Phase, Schedule }
 
 pub data Study {
   step: Interval,
   limit: Limit,
   schedule: Schedule,
+  phase_names: List<Text>,  // Of the schedule's phases, or empty if the file lists none.
   outages: List<Outage>,
   candidates: List<Candidate>,
 }
@@ -20,7 +21,10 @@ pub data Candidate { name: Text, cost: Cost, model: Model }
 pub data Invalid { message: Text }
 
 pub fn read(text: Str) -> Study {
-  file = json.decode_strict<StudyFile>(text) catch e { fail Invalid { message: "{e}" } }
+  file = json.decode_strict<StudyFile>(text) catch e {
+    fail Invalid { message: study_file.explain(e, text) }
+  }
+
   build_study(file)
 }
 
@@ -42,7 +46,23 @@ spec fn is_time(steps: Int, time: Seconds, file: StudyFile) -> Bool {
 spec fn is_schedule_of(schedule: Schedule, file: StudyFile, signals: [Text]) -> Bool {
   is_time(schedule.steps - 1, file.duration, file)
     and schedule.fixes.size == file.fixes.size
-    and every index, line in file.fixes { is_line_of(schedule.fixes[index], line, file, signals) }
+    and (every index, line in file.fixes { is_line_of(schedule.fixes[index], line, file, signals) })
+    and are_phases_of(schedule.phases, file)
+}
+
+// They're the listed phases that start during the flight, or else one with the study's limit.
+spec fn are_phases_of(phases: [Phase], file: StudyFile) -> Bool {
+  if file.phases.is_empty() {
+    return phases is [only] and identical(only.limit, file.limit.max)
+  }
+
+  phases.size <= file.phases.size and every index, line in file.phases {
+    match phases.get(index) {
+      some(phase) => is_time(phase.start, line.start, file)
+        and identical(phase.limit, line.max else file.limit.max)
+      none => line.start > file.duration
+    }
+  }
 }
 
 // Its cost and its model come from just the sensors that the set names.
@@ -64,7 +84,8 @@ spec fn are_named(sensors: [Sensor], names: [Text], file: StudyFile) -> Bool {
 fn signals_of(file: StudyFile) -> List<Text> { Set.of(file.fixes.map(line => line.signal)).keys() }
 
 fn build_study(file: StudyFile) -> Study {
-  // The limit, the fixes, the outages and the sets are the file's, with none lost or moved.
+  // The limit, the fixes, the phases, the outages and the sets are the file's, with none lost or
+  // moved.
   claim if succeeds {
     identical(result.limit, file.limit)
       and result.step == file.step
@@ -114,8 +135,11 @@ fn build_study(file: StudyFile) -> Study {
   for set in file.sets { candidates.push(build_candidate(file, set, signals)) }
   check_one_of(file)
 
-  Study { step: file.step, limit: file.limit, schedule, outages, candidates }
+  phase_names = file.phases.first_items(schedule.phases.size).map(line => "{line.name}")
+  Study { step: file.step, limit: file.limit, schedule, phase_names, outages, candidates }
 }
+
+pub fn Study.has_phases(self) -> Bool { not @phase_names.is_empty() }
 
 pub fn Study.step_seconds(self) -> F64 { F64.from_decimal(@step.units, -Seconds.places) }
 
@@ -208,7 +232,38 @@ fn build_schedule(file: StudyFile, signals: [Text]) -> Schedule {
     Fixes { signal, first, period: to_steps(period, file.step, "fixes"), last }
   })
 
-  Schedule(last_step + 1, signals.size, fixes)
+  Schedule(last_step + 1, signals.size, fixes, build_phases(file, last_step + 1))
+}
+
+fn build_phases(file: StudyFile, steps: Size) -> List<Phase> {
+  claim if succeeds and is_time(steps - 1, file.duration, file) { are_phases_of(result, file) }
+
+  if file.phases.is_empty() {
+    return [Phase { start: 0, end: steps, limit: file.limit.max }]
+  }
+
+  var starts = List<Size>()
+  for line in file.phases {
+    place = "phase \"{line.name}\""
+    start = to_steps(line.start, file.step, place)
+    if starts.is_empty() and start != 0 {
+      fail Invalid { message: "{place}: the first phase must start at 0 s" }
+    }
+
+    if starts.last() is some(previous) and start <= previous {
+      fail Invalid {
+        message: "{place}: {seconds_text(line.start)} s isn't later than the phase before it",
+      }
+    }
+
+    starts.push(start)
+  }
+
+  List.filled_by(starts.partition_point(start => start < steps), index => Phase {
+    start: starts[index],
+    end: min(starts.get(index + 1) else steps, steps),
+    limit: file.phases[index].max else file.limit.max,
+  })
 }
 
 fn build_candidate(file: StudyFile, set: SensorSet, signals: [Text]) -> Candidate {

@@ -1,4 +1,5 @@
 import ./filter { Filter }
+import ./plain_filter { steady_schedule }
 
 const small_bytes: [u8] = embed "../examples/small.json"
 
@@ -31,7 +32,7 @@ test "a line may be one fix, or have an end" {
 
 // The variance of the basic set's position after 10 s with no fixes.
 fn unaided_variance(study: Study) -> F64 {
-  schedule = Schedule(11, 1, [])
+  schedule = steady_schedule(11, 1, [])
   Filter(study.candidates[0].model, 1.0, schedule).fly(schedule, [])[10].before.powi(2)
 }
 
@@ -113,4 +114,46 @@ test "the first set that breaks a one_of list is named, with the first list that
     == `set "basic": it must have exactly one of "doppler"`
   expect refusal(speeds, `[["receiver"], ["receiver", "doppler"], ["air data"]]`)
     == `set "radar": it must have exactly one of "receiver", "doppler"`
+}
+
+fn with_phases(phases: Str) -> Text { "\"phases\": [{phases}], \"sets\"" }
+
+fn phase_refusal(phases: Str) -> Text { refusal(`"sets"`, with_phases(phases)) }
+
+const cruise = `{"name": "cruise", "start": 0}, `
+
+test "a phase lasts until the next, and has its own limit or else the study's" {
+  study = read_edited(
+    `"sets"`,
+    with_phases(
+      `{"name": "a", "start": 0, "max": 20}, {"name": "b", "start": 30}, `
+        + `{"name": "a", "start": 31}, {"name": "c", "start": 100, "max": 2}, `
+        + `{"name": "late", "start": 101, "max": 1}`
+    ),
+  )
+
+  expect study.phase_names == ["a", "b", "a", "c"]
+  expect study.schedule.phases.map(phase => (phase.start, phase.end, phase.limit))
+    == [(0, 30, 20.0), (30, 31, 9.0), (31, 100, 9.0), (100, 101, 2.0)]
+}
+
+test "a phase that's out of order or between steps is refused by name, even after the end" {
+  expect phase_refusal(`{"name": "cruise", "start": 1}`)
+    == `phase "cruise": the first phase must start at 0 s`
+  expect phase_refusal(cruise + `{"name": "turn", "start": 0}`)
+    == `phase "turn": 0 s isn't later than the phase before it`
+  expect phase_refusal(cruise + `{"name": "turn", "start": 200}, {"name": "taxi", "start": 150}`)
+    == `phase "taxi": 150 s isn't later than the phase before it`
+  expect phase_refusal(cruise + `{"name": "taxi", "start": 200.5}`)
+    == `phase "taxi": 200.5 s isn't a whole number of 1 s steps`
+}
+
+test "so is one with a number that's out of range" {
+  expect phase_refusal(cruise + `{"name": "turn", "start": -5}`)
+    == `phase "turn": "phases[1].start": can't be negative`
+  expect phase_refusal(cruise + `{"name": "turn", "start": 0.3333333}`)
+    == `phase "turn": "phases[1].start": must have at most 6 digits after the point`
+  expect phase_refusal(cruise + `{"name": "turn", "start": 5, "max": 0}`)
+    == `phase "turn": "phases[1].max": must be from 1e-50 to 1e50`
+  expect phase_refusal(cruise + `{"start": 5}`) == `"phases[1].name": is needed`
 }

@@ -37,6 +37,7 @@ pub data StudyFile {
   sets: List<SensorSet>,
   fixes: List<FixLine> = [],
   outages: List<OutageLine> = [],
+  phases: List<PhaseLine> = [],
 } where not sets.is_empty(), "needs at least one sensor set"
 
 pub StudyFile is Json
@@ -70,3 +71,22 @@ pub data FixLine { signal: Name, start: Time, period: Interval?, end: Time? }
     end is none or period is not none, "has an end, so it needs a period"
 
 pub data OutageLine { start: Time, end: Time } where end >= start, "ends before it starts"
+
+// It lasts until the next one starts. Its `max` replaces the limit's.
+pub data PhaseLine { name: Name, start: Time, max: Positive? }
+
+// Says what's wrong with a file. The reader only knows a phase by its position, so this names it.
+pub fn explain(error: json.Error, text: Str) -> Text {
+  for index, phase in json.try_decode<PhaseNames>(text)?.phases else [] {
+    if error.path.starts_with("phases[{index}].") and phase.name is some(name) {
+      return "phase \"{name}\": {error}"
+    }
+  }
+
+  "{error}"
+}
+
+data PhaseNames { phases: List<PhaseName> }
+data PhaseName { name: Name? }
+
+PhaseNames is Json

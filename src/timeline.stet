@@ -1,4 +1,5 @@
-// When each signal gives a fix, and when outages block them. Times here are counted in steps.
+// When each signal gives a fix, when outages block them, and which phase each step is in. Times
+// here are counted in steps.
 import bitset { BitSet }
 
 // A line of the schedule: a fix at `first`, and every `period` steps after it, as far as `last`.
@@ -9,6 +10,16 @@ pub type Period = Size where it >= 1
 // It blocks a fix at `start`, but not one at `end`.
 pub data Outage { start: Size, end: Size }
 
+// It has the steps from `start` up to `end`.
+pub data Phase { start: Size, end: Size, limit: F64 }
+
+// The phases lie end to end, so each step is in just one.
+pub fn fill_flight(phases: [Phase], steps: Size) -> Bool {
+  phases.first()?.start == 0 and every index, phase in phases {
+    phase.start < phase.end and phase.end == (phases.get(index + 1)?.start else steps)
+  }
+}
+
 pub spec fn Fixes.has(self, signal: Int, step: Int) -> Bool {
   @signal == signal and @first <= step <= @last and (step - @first) % @period == 0
 }
@@ -17,20 +28,25 @@ pub spec fn Fixes.has(self, signal: Int, step: Int) -> Bool {
 pub type Schedule {
   pub readonly steps: Size,
   pub readonly fixes: List<Fixes>,
+  pub readonly phases: List<Phase>,
   by_signal: List<BitSet>,
 }
+  claim fill_flight(@phases, @steps)
   claim every signal, marks in @by_signal {
     every step in 0..@steps {
       marks.has(step) == any line in @fixes { line.has(signal, step) }
     }
   }
 
-pub fn Schedule.new(steps: Size, signals: Size, fixes: [Fixes]) -> Schedule {
-  claim result.steps == steps and result.fixes == fixes
+pub fn Schedule.new(steps: Size, signals: Size, fixes: [Fixes], phases: [Phase]) -> Schedule {
+  require fill_flight(phases, steps)
+
+  claim result.steps == steps and result.fixes == fixes and identical(result.phases[..], phases)
 
   Schedule {
     steps,
     fixes,
+    phases,
     by_signal: List.filled_by(signals, signal => marks_for(signal, steps, fixes)),
   }
 }
@@ -67,6 +83,16 @@ fn Fixes.mark(self, edit marks: BitSet, steps: Size) {
     fix -= @period
   }
 }
+
+pub fn Schedule.phase_index(self, step: Size) -> Size {
+  require step < @steps
+
+  claim @phases.get(result) is some(phase) and phase.start <= step < phase.end
+
+  @phases.partition_point(phase => phase.end <= step)
+}
+
+pub fn Schedule.phase_at(self, step: Size) -> Phase { @phases[@phase_index(step)] }
 
 pub spec fn Schedule.has(self, signal: Int, step: Int) -> Bool {
   any line in @fixes { line.has(signal, step) }

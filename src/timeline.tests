@@ -1,5 +1,7 @@
+import ./plain_filter { steady_schedule }
+
 fn fix_steps(fixes: [Fixes], outages: [Outage]) -> List<Int> {
-  schedule = Schedule(11, 2, fixes)
+  schedule = steady_schedule(11, 2, fixes)
   var steps = List<Int>()
   for step in 0..11 {
     for _ in schedule.due(outages, [0], step) { steps.push(step) }
@@ -35,8 +37,15 @@ test "outages may be unsorted, overlap, be empty or outlast the flight" {
 }
 
 test "the next fix is the first that's due" {
-  schedule = Schedule(11, 2, [every_other, Fixes { signal: 1, first: 0, period: 1, last: 10 }])
+  schedule =
+    steady_schedule(11, 2, [every_other, Fixes { signal: 1, first: 0, period: 1, last: 10 }])
   outages = [Outage { start: 5, end: 7 }, Outage { start: 2, end: 5 }, Outage { start: 9, end: 99 }]
   expect List.filled_by(12, start => schedule.next_fix(outages, [0], start, 11))
     == [0, 8, 8, 8, 8, 8, 8, 8, 8, 11, 11, 11]
+}
+
+test "a phase has its first step, but not the next one's" {
+  phases = [(0, 3), (3, 4), (4, 6)].map(((start, end)) => Phase { start, end, limit: 1.0 })
+  schedule = Schedule(6, 0, [], phases)
+  expect List.filled_by(6, step => schedule.phase_index(step)) == [0, 0, 0, 1, 2, 2]
 }

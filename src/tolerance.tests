@@ -1,14 +1,14 @@
 import random
 import ./comparison { Comparison }
 import ./filter { Filter }
-import ./plain_filter { Case, long_case, random_case, random_walk }
+import ./plain_filter { Case, long_case, random_case, random_walk, steady_schedule }
 import ./stepwise
 import ./study
-import ./timeline { Fixes, Schedule }
+import ./timeline { Fixes }
 
 // With perfect fixes every 10 s, the variance is the time since the last one.
 fn walk_tolerance(max_variance: F64, start: Size, others: [Outage] = []) -> Tolerance {
-  schedule = Schedule(101, 1, [Fixes { signal: 0, first: 0, period: 10, last: 100 }])
+  schedule = steady_schedule(101, 1, [Fixes { signal: 0, first: 0, period: 10, last: 100 }])
   filter = Filter(random_walk(1e-9), 1.0, schedule)
   longest_outage(Route { filter, schedule, outages: others }, max_variance.sqrt(), start)
 }
