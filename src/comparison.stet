@@ -6,7 +6,7 @@ import ./study { Candidate, Study }
 import ./study_file { Cost }
 import ./survey { Peak, Survey }
 
-// One set's flight. `breach` is the first step that's outside the limit, or none if the set passes.
+// One set's flight. `breach` is the first step that's outside its limit, or none if the set passes.
 pub data Trial { name: Text, cost: Cost, breach: Size?, worst: Peak, doubt: Doubt? = none }
 
 // It's the filter for this set's model, with the study's step and schedule.
@@ -19,7 +19,7 @@ pub spec fn is_filter_of(filter: Filter, study: Study, set: Int) -> Bool {
 // The verdict rests on no fix that's too fine.
 pub spec fn Trial.is_sound(self) -> Bool { @doubt is not some(doubt) or not doubt.spoils(@breach) }
 
-// The verdict is what this set's filter gives with the study's outages, against the study's limit.
+// The verdict is what this set's filter gives with the study's outages, against each step's limit.
 pub spec fn Trial.is_of(self, study: Study, set: Int) -> Bool {
   candidate = study.candidates.get(set) else return false
   @name == candidate.name and @cost == candidate.cost and any filter: Filter {
@@ -27,8 +27,8 @@ pub spec fn Trial.is_of(self, study: Study, set: Int) -> Bool {
     is_filter_of(filter, study, set)
       and (if @is_sound() { route.is_clear_before(@breach else study.schedule.steps) })
       and match @breach {
-        some(step) => first_fails_at(route, step, study.limit.max)
-        none => passes(route, study.limit.max)
+        some(step) => first_fails_at(route, step)
+        none => passes(route)
       }
   }
 }
@@ -40,7 +40,8 @@ pub spec fn are_trials_of(trials: [Trial], study: Study) -> Bool {
 // Every set's trial, and the one set that's shown in detail, with its filter.
 pub data Comparison { trials: List<Trial>, shown: Size, filter: Filter }
 
-// It shows the set that's `named`, or else the cheapest that passes, or else the most accurate.
+// It shows the set that's `named`, or else the cheapest that passes, or else the nearest to
+// passing.
 pub fn Comparison.new(study: Study, named: Size?) -> Comparison {
   claim are_trials_of(result.trials, study)
   claim is_filter_of(result.filter, study, result.shown)
@@ -127,7 +128,7 @@ fn fly(study: Study, set: Size) -> Flown {
   filter = Filter(model, study.step_seconds(), study.schedule)
   route = Route { filter, schedule: study.schedule, outages: study.outages }
   var survey = Survey(Flight(filter))
-  breach = survey.next_breach(route, study.schedule.steps, study.limit.max)
+  breach = survey.next_breach(route, study.schedule.steps)
   worst = survey.finish(route)
   trial = Trial { name, cost, breach, worst, doubt: survey.catch_up(route).doubt }
   Flown { first: set, trials: [trial], best: set, filter }
@@ -143,7 +144,7 @@ fn Trial.rank(self, set: Size, named: Size?) -> Rank {
   if @breach is none {
     (not is_named, false, @cost, 0, set)
   } else {
-    (not is_named, true, 0, rounded(@worst.error), set)
+    (not is_named, true, 0, rounded(@worst.scaled()), set)
   }
 }
 

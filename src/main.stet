@@ -112,7 +112,7 @@ fn details(
 
   claim before report.margins(_, _, found) {
     every margin in found {
-      margin.holds(Route { filter, schedule: plan.schedule, outages: plan.outages }, plan.limit.max)
+      margin.holds(Route { filter, schedule: plan.schedule, outages: plan.outages })
     }
   }
 
@@ -121,7 +121,7 @@ fn details(
   (over_time, (margins, split)) = parallel.both_complete(
     () => history.extremes(route),
     () => parallel.both_complete(
-      () => tolerance.margins(route, plan.limit.max, outage_starts),
+      () => tolerance.margins(route, outage_starts),
       () => Budget(route, step),
     ),
   )

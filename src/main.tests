@@ -663,6 +663,7 @@ test "with phases, the CSV has each step's limit" with scenarios {
     phases = `{"name": "align", "start": 0, "max": 100}, {"name": "cruise", "start": 1}, `
       + `{"name": "approach", "start": 3, "max": 2.5}`
     result = run_command("- --csv", input: with_phases(study, phases))
+    expect result.exit_code == 1
     expect result.stdout
       == "seconds,before_fixes,after_fixes,limit\n0,3,3,100\n1,3,3,9\n2,3,3,9\n3,3,3,2.5\n4,3,3,2.5\n"
   })
@@ -674,5 +675,41 @@ test "two phases can't start together" with scenarios {
       + `{"name": "approach", "start": 50, "max": 3}`
     expect run_command("-", input: with_phases(small, phases))
       == refused(`phase "approach": 50 s isn't later than the phase before it`)
+  })
+}
+
+test "a too fine fix gets the study refused unless a step before it broke its own limit"
+    with scenarios {
+  with_tool(() => {
+    // The position starts at 3 m, and the first fix is at 2 s.
+    study = with_unknown_biases("1e12").replace(`"start": 0`, `"start": 2`)
+    tight = `{"name": "taxi", "start": 0}, {"name": "climb", "start": START, "max": 3}`
+    in_time = run_command("-", input: with_phases(study, tight.replace("START", "2")))
+    expect in_time.exit_code == 1 and in_time.stdout.count("fails at 2 s in climb\n") == 2
+    expect in_time.stderr == warning("basic", "2") + warning("radar", "2")
+
+    expect run_command("-", input: with_phases(study, tight.replace("START", "3")))
+      == too_fine("basic", "receiver: range", "2")
+
+    loose = `{"name": "taxi", "start": 0, "max": 9}, {"name": "climb", "start": 3}`
+    expect run_command("-", input: with_phases(study.replace(`"max": 9`, `"max": 1`), loose))
+      == too_fine("basic", "receiver: range", "2")
+  })
+}
+
+test "if no set passes, the one with the smallest share of a limit is shown" with scenarios {
+  with_tool(() => {
+    phases = `{"name": "cruise", "start": 0, "max": 12}, `
+      + `{"name": "approach", "start": 74, "max": 2.6}, {"name": "rollout", "start": 83, "max": 2.4}`
+    study = small.replace(`"duration": 100`, `"duration": 90`).replace("1.25", "1.5")
+    result = run_command("-", input: with_phases(study, phases))
+    expect result.exit_code == 1
+    expect result.stdout.starts_with("""
+      Limit: 9 m (1 sigma of position)
+      set      cost  worst (m)  limit (m)  at (s)  verdict
+      basic  150.00     12.599         12      70  fails at 69 s in cruise
+      radar  950.00     2.6889        2.4      83  fails at 74 s in approach
+      """)
+    expect result.stdout.contains("Error budget of basic at 70 s")
   })
 }

@@ -9,9 +9,35 @@ import ./timeline { Fixes, Outage, Phase, Schedule }
 
 pub const step_seconds = 0.05
 
-pub data Case { model: Model, steps: Size, fixes: List<Fixes>, outages: List<Outage> }
+pub data Case {
+  model: Model,
+  steps: Size,
+  fixes: List<Fixes>,
+  outages: List<Outage>,
+  phases: List<PlainPhase> = [PlainPhase { start: 0, limit: 1.0 }],
+}
 
-pub fn Case.schedule(self) -> Schedule { steady_schedule(@steps, 3, @fixes) }
+// It lasts until the next one starts.
+pub data PlainPhase { start: Size, limit: F64 }
+
+pub fn Case.phase_at(self, step: Size) -> PlainPhase {
+  @phases.last_where(phase => phase.start <= step) else panic("the first starts at 0")
+}
+
+// Multiplies every limit by this factor.
+pub fn Case.with_limits_times(take self, factor: F64) -> Case {
+  for edit phase in @phases { phase.limit *= factor }
+  self
+}
+
+pub fn Case.schedule(self) -> Schedule {
+  flown = @phases.filter(phase => phase.start < @steps)
+  Schedule(@steps, 3, @fixes, List.filled_by(flown.size, index => Phase {
+    start: flown[index].start,
+    end: flown.get(index + 1)?.start else @steps,
+    limit: flown[index].limit,
+  }))
+}
 
 // It has only one phase.
 pub fn steady_schedule(steps: Size, signals: Size, fixes: [Fixes], limit: F64 = 1.0) -> Schedule {
@@ -70,6 +96,28 @@ pub fn long_case(edit rng: random.Rng, size: Size, steps: Size) -> Case {
   case.fixes.truncate(rng.below(3))
   case.fixes.push(Fixes { signal: 0, first: rng.below(4), period: spacing, last: steps })
   for edit outage in case.outages { outage.end += rng.below(steps / 3) }
+  case
+}
+
+// Returns where a few phases start. Some last just one step, and some start after the flight's end.
+pub fn random_starts(edit rng: random.Rng, steps: Size) -> List<Size> {
+  var starts: List<Size> = [0]
+  for _ in 0..1 + rng.below(4) {
+    starts.push(
+      starts[starts.size - 1] + 1 + if rng.chance(0.2) { 0 } else { rng.below(1 + steps / 2) }
+    )
+  }
+
+  starts
+}
+
+// Cuts the flight into phases, with limits that differ by up to four times.
+pub fn with_phases(edit rng: random.Rng, take case: Case) -> Case {
+  case.phases = random_starts(edit rng, case.steps).map(start => PlainPhase {
+    start,
+    limit: if rng.chance(0.3) { 1.0 } else { 0.5 + 1.5 * rng.float() },
+  })
+
   case
 }
 

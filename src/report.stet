@@ -1,7 +1,7 @@
 // The sections of the report, as text.
 import math
 import printf
-import unicode { format_table }
+import unicode { Align, format_table }
 import ./budget { Budget }
 import ./comparison { Trial }
 import ./filter { Accuracy, Doubt }
@@ -37,21 +37,15 @@ pub fn verdicts(study: Study, trials: [Trial], cheapest: Size?) -> Text {
   }
 
   limit = study.limit
-  var rows: List<List<Text>> = [["set", "cost", "worst ({limit.unit})", "at (s)", "verdict"]]
-  for trial in trials {
-    verdict = match trial.breach {
-      some(step) => "fails at {study.seconds(step)} s"
-      none => "passes"
-    }
-
-    rows.push([
-      trial.name,
-      trial.cost.text(),
-      number(trial.worst.error),
-      study.seconds(trial.worst.step),
-      verdict,
-    ])
+  var headings: List<Text> = ["set", "cost", "worst ({limit.unit})", "at (s)", "verdict"]
+  var alignments: List<Align> = [:left, :right, :right, :right]
+  if study.has_phases() {
+    headings.insert(limit_column, "limit ({limit.unit})")
+    alignments.insert(limit_column, :right)
   }
+
+  var rows: List<List<Text>> = [headings]
+  for trial in trials { rows.push(verdict_row(study, trial)) }
 
   choice = match cheapest {
     some(index) => "Cheapest set that meets the limit: {trials[index].name}"
@@ -59,8 +53,29 @@ pub fn verdicts(study: Study, trials: [Trial], cheapest: Size?) -> Text {
   }
 
   "Limit: {limit.max} {limit.unit} ({limit.sigmas} sigma of {limit.states.join(", ")})\n"
-    + format_table(rows, [:left, :right, :right, :right])
+    + format_table(rows, alignments)
     + "\n{choice}\n"
+}
+
+// Only a study with phases has this column.
+const limit_column = 3
+
+fn verdict_row(study: Study, trial: Trial) -> List<Text> {
+  Trial { name, cost, breach, worst, .. } = trial
+  var row: List<Text> = [name, cost.text(), number(worst.error), study.seconds(worst.step)]
+  var verdict = verdict_text(study, breach)
+  if study.has_phases() {
+    row.insert(limit_column, number(study.schedule.phase_at(worst.step).limit))
+    if breach is some(step) {
+      verdict.add(" in {study.phase_names[study.schedule.phase_index(step)]}")
+    }
+  }
+
+  row + [verdict]
+}
+
+fn verdict_text(study: Study, breach: Size?) -> Text {
+  if breach is some(step) { "fails at {study.seconds(step)} s" } else { "passes" }
 }
 
 fn too_fine(sources: [Source], doubt: Doubt) -> Text {

@@ -40,6 +40,23 @@ fn accuracy(covariance: Root, model: Model) -> F64 {
 
 pub fn history(case: Case) -> List<Accuracy> { steps_of(case).map(step => step.accuracy) }
 
+// Returns the share of its own limit that each step's error is.
+pub fn shares(case: Case) -> List<F64> {
+  var found = List<F64>()
+  for step, seen in history(case) { found.push(seen.before / case.phase_at(step).limit) }
+  found
+}
+
+pub fn largest_share(case: Case) -> F64 { shares(case).max() else panic("it has steps") }
+
+pub fn first_breach(case: Case) -> Size? {
+  for step, seen in history(case) {
+    if max(seen.before, seen.after) > case.phase_at(step).limit { return step }
+  }
+
+  none
+}
+
 pub fn first_too_fine(case: Case) -> Doubt? {
   for step, flown in steps_of(case) {
     update = flown.updates.first_where(each => each.fineness > 1e10) else continue

@@ -1,20 +1,29 @@
-// Finds a flight's first breach of a limit, and its worst step. It looks at every step, apart from
-// the stretches whose ceiling shows that they can't matter.
+// Finds a flight's first breach of its limits, and its worst step. It looks at every step, apart
+// from the stretches whose ceiling shows that they can't matter.
 import ./calm { Calm }
 import ./filter { Doubt, Flight, Route }
-import ./passing { is_breach, stays_within }
+import ./passing { is_above, is_breach, stays_under, stays_within }
 
-// The error just before a step's fixes.
-pub data Peak { step: Size, error: F64 }
+// The error just before a step's fixes, and that step's scale.
+pub data Peak { step: Size, error: F64, scale: F64 = 1.0 }
+
+// Returns the error that's the same share of the first phase's limit. Peaks are compared by this,
+// and not by the shares themselves, so that a flight with one limit has nothing to round.
+pub fn Peak.scaled(self) -> F64 { @error * @scale }
+
+fn scale_at(route: Route, step: Size) -> F64 {
+  (first, own) = (route.schedule.phases[0].limit, route.schedule.phase_at(step).limit)
+  if own == first { 1.0 } else { first / own }
+}
 
 // Errors that are this close differ only by rounding, so the first of them counts as the worst.
 const tie = 2e-14
 
 pub fn Peak.beats(self, other: Peak) -> Bool {
   if @step < other.step {
-    @error >= other.error * (1.0 - tie)
+    @scaled() >= other.scaled() * (1.0 - tie)
   } else {
-    @error > other.error * (1.0 + tie)
+    @scaled() > other.scaled() * (1.0 + tie)
   }
 }
 
@@ -32,11 +41,11 @@ pub spec fn Survey.is_on(self, route: Route) -> Bool {
   route.reaches(@flight) and if @rounds is some(calm) { calm.is_on(route) }
 }
 
-// A stretch that was within the limit, but may yet turn out to have the worst step.
-type Skipped { flight: Flight, end: Size, ceiling: F64 }
+// A stretch of one phase that was within the limit, but may yet turn out to have the worst step.
+type Skipped { flight: Flight, end: Size, ceiling: F64, scale: F64 }
 
 fn Skipped.could_beat(self, worst: Peak) -> Bool {
-  Peak { step: @flight.step, error: @ceiling }.beats(worst)
+  Peak { step: @flight.step, error: @ceiling, scale: @scale }.beats(worst)
 }
 
 pub fn Survey.new(take flight: Flight) -> Survey {
@@ -48,8 +57,8 @@ fn Peak.raise_to(edit self, peak: Peak) {
   if peak.beats(self) { self = peak }
 }
 
-// Surveys on to `end`, or until it finds a step that's outside the limit, which it returns.
-pub fn Survey.next_breach(edit self, route: Route, end: Size, limit: F64) -> Size? {
+// Surveys on to `end`, or until it finds a step that's outside its limit, which it returns.
+pub fn Survey.next_breach(edit self, route: Route, end: Size) -> Size? {
   claim if result is some(step) {
     old @step <= step < @step <= end
   } else {
@@ -58,14 +67,39 @@ pub fn Survey.next_breach(edit self, route: Route, end: Size, limit: F64) -> Siz
 
   claim if (old self).is_on(route) {
     @is_on(route)
-      and stays_within(route, old @step, result else end, limit)
-      and if result is some(step) { is_breach(route, step, limit) }
+      and stays_within(route, old @step, result else end)
+      and if result is some(step) { is_breach(route, step) }
+  }
+
+  while @step < end {
+    invariant old @step <= @step <= max(old @step, end)
+    invariant if (old self).is_on(route) { @is_on(route) and stays_within(route, old @step, @step) }
+
+    phase = route.schedule.phase_at(@step)
+    if @next_above(route, min(phase.end, end), phase.limit) is some(breach) { return breach }
+  }
+
+  none
+}
+
+// The same for any one limit. It mustn't be asked to go past the end of the phase that it's in.
+fn Survey.next_above(edit self, route: Route, end: Size, limit: F64) -> Size? {
+  claim if result is some(step) {
+    old @step <= step < @step <= end
+  } else {
+    @step == max(old @step, end)
+  }
+
+  claim if (old self).is_on(route) {
+    @is_on(route)
+      and stays_under(route, old @step, result else end, limit)
+      and if result is some(step) { is_above(route, step, limit) }
   }
 
   while @step < end {
     invariant old @step <= @step <= max(old @step, end)
     invariant if (old self).is_on(route) {
-      @is_on(route) and stays_within(route, old @step, @step, limit)
+      @is_on(route) and stays_under(route, old @step, @step, limit)
     }
 
     @flight.fly_to(route, @step)
@@ -99,8 +133,8 @@ fn Survey.watch(edit self, route: Route, end: Size, limit: F64) -> Size? {
   claim old @step < @step <= end and if result is some(step) { old @step <= step < @step }
   claim if (old self).is_on(route) {
     @is_on(route)
-      and stays_within(route, old @step, result else @step, limit)
-      and if result is some(step) { is_breach(route, step, limit) }
+      and stays_under(route, old @step, result else @step, limit)
+      and if result is some(step) { is_above(route, step, limit) }
   }
 
   start = @flight.step
@@ -110,8 +144,9 @@ fn Survey.watch(edit self, route: Route, end: Size, limit: F64) -> Size? {
     every offset, seen in history { route.has_accuracy(start + offset, seen) }
   }
 
+  scale = scale_at(route, start)
   for offset, accuracy in history {
-    @worst.raise_to(Peak { step: start + offset, error: accuracy.before })
+    @worst.raise_to(Peak { step: start + offset, error: accuracy.before, scale })
   }
 
   history.find_where(accuracy => not accuracy.is_within(limit)).map(offset => start + offset)
@@ -122,10 +157,11 @@ fn Survey.skip(edit self, route: Route, end: Size, ceiling: F64) {
 
   claim @step == end and identical(@flight, old @flight) and identical(@rounds, old @rounds)
 
-  @worst.raise_to(Peak { step: @flight.step, error: @flight.accuracy(route.filter) })
+  scale = scale_at(route, @flight.step)
+  @worst.raise_to(Peak { step: @flight.step, error: @flight.accuracy(route.filter), scale })
   worst = @worst
   @skipped.retain(stretch => stretch.could_beat(worst))
-  @skipped.push(Skipped { flight: @flight, end, ceiling })
+  @skipped.push(Skipped { flight: @flight, end, ceiling, scale })
   @step = end
 }
 
@@ -149,22 +185,24 @@ pub fn Survey.doubt(take self, route: Route, breach: Size?) -> Doubt? {
   if doubt.spoils(breach) { doubt } else { none }
 }
 
-// Surveys the rest of the flight, and returns the first step with the largest error.
+// Surveys the rest of the flight, and returns the first step with the largest share of its limit.
 pub fn Survey.finish(edit self, route: Route) -> Peak {
   claim if (old self).is_on(route) { @is_on(route) }
 
-  _ = @next_breach(route, route.schedule.steps, F64.infinity())
+  while @step < route.schedule.steps {
+    _ = @next_above(route, route.schedule.phase_at(@step).end, F64.infinity())
+  }
 
   // Now that the worst is roughly known, few of the skipped stretches need a closer look.
   var worst = @worst
   skipped = replace(edit @skipped, [])
   for stretch in take skipped {
     if not stretch.could_beat(worst) { continue }
-    Skipped { flight, end, .. } = take stretch
+    Skipped { flight, end, scale, .. } = take stretch
     var closer = Survey { ..Survey(flight), worst }
     while closer.step < end {
-      harmless = min(closer.worst.error * (1.0 - 4.0 * tie), F64.max_value())
-      _ = closer.next_breach(route, end, harmless)
+      harmless = min(closer.worst.scaled() / scale * (1.0 - 4.0 * tie), F64.max_value())
+      _ = closer.next_above(route, end, harmless)
     }
 
     worst = closer.worst

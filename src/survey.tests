@@ -2,18 +2,19 @@ import math
 import random
 import ./matrix { Matrix, Term }
 import ./model { Input, Model }
-import ./plain_filter { Case, long_case, random_walk }
+import ./plain_filter { Case, PlainPhase, long_case, random_walk, with_phases }
 import ./stepwise { is_close }
 import ./timeline { Fixes, Outage }
 
 type Few = Int where 1 <= it <= 5
 
-fn surveyed(case: Case, limit: F64) -> (Size?, Peak) {
+// The case's limits are multiplied by `factor`.
+fn surveyed(case: Case, factor: F64) -> (Size?, Peak) {
   filter = case.filter()
-  schedule = case.schedule()
+  schedule = case.with_limits_times(factor).schedule()
   route = Route { filter, schedule, outages: case.outages }
   var survey = Survey(Flight(filter))
-  breach = survey.next_breach(route, case.steps, limit)
+  breach = survey.next_breach(route, case.steps)
   (breach, survey.finish(route))
 }
 
@@ -30,6 +31,21 @@ test "a survey finds what looking at every step does" (seed: u64, size: Few) {
   }
 }
 
+test "with phases, it judges each step by its own limit" (seed: u64, size: Few) {
+  var rng = random.new(seed)
+  steady = long_case(edit rng, size, 400)
+  case = with_phases(edit rng, steady)
+  shares = stepwise.shares(case)
+  largest = shares.max() else panic("it has steps")
+  for near in [largest, shares[rng.below(400)], 3.0 * largest] {
+    factor = max(near, 1e-50) * if rng.chance(0.5) { 1.000001 } else { 0.999999 }
+    (breach, worst) = surveyed(case, factor)
+    expect breach == shares.find_where(share => share > factor)
+    expect is_close(shares[worst.step], largest)
+    expect is_close(worst.error / case.phase_at(worst.step).limit, largest)
+  }
+}
+
 // A random walk, with a fix at every step.
 fn aided_walk(outages: [Outage]) -> Case {
   fixes = Fixes { signal: 0, first: 0, period: 1, last: 999 }
@@ -40,6 +56,16 @@ test "one step outside the limit fails a set, even if its fix mends it at once" 
   step = each(2, 500, 503, 999)
   expect surveyed(aided_walk([]), 0.3).0 is none
   expect surveyed(aided_walk([Outage { start: step - 1, end: step }]), 0.3).0 == step
+}
+
+test "so does a phase of one step whose limit is only met after its fix" {
+  // The error is 0.24 before each fix, and 0.09 after it.
+  start = each(2, 500, 503, 999)
+  var case = aided_walk([])
+  case.phases.push(PlainPhase { start, limit: 0.2 })
+  case.phases.push(PlainPhase { start: start + 1, limit: 1.0 })
+  (breach, worst) = surveyed(case, 1.0)
+  expect breach == start and worst.step == start
 }
 
 test "so does an overflow" {
@@ -61,6 +87,23 @@ test "the worst step is the first of equals" {
   second = each(500..520)
   outages = [Outage { start: 100, end: 200 }, Outage { start: second, end: second + 100 }]
   expect surveyed(aided_walk(outages), 9.0).1.step == 200
+}
+
+test "of equal shares in different phases, the first is the worst" {
+  // The error is a tenth of the square root of the step.
+  walk = random_walk(1.0)
+  noise = Input { source: 0, terms: [Term { index: 0, weight: F64(0.2).sqrt() }] }
+  limit = each(0.3, 0.7, 1.1, 3.0)
+  phases = [PlainPhase { start: 0, limit }, PlainPhase { start: 2, limit: 3.0 * limit }]
+  case = Case {
+    model: Model { ..walk, noises: [noise] },
+    steps: 10,
+    fixes: [],
+    outages: [],
+    phases,
+  }
+
+  expect surveyed(case, 1.0).1.step == 1
 }
 
 test "a peak in the middle of a coast isn't missed" {

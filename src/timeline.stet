@@ -13,6 +13,8 @@ pub data Outage { start: Size, end: Size }
 // It has the steps from `start` up to `end`.
 pub data Phase { start: Size, end: Size, limit: F64 }
 
+pub spec fn Phase.has(self, step: Int) -> Bool { @start <= step < @end }
+
 // The phases lie end to end, so each step is in just one.
 pub fn fill_flight(phases: [Phase], steps: Size) -> Bool {
   phases.first()?.start == 0 and every index, phase in phases {
@@ -87,7 +89,7 @@ fn Fixes.mark(self, edit marks: BitSet, steps: Size) {
 pub fn Schedule.phase_index(self, step: Size) -> Size {
   require step < @steps
 
-  claim @phases.get(result) is some(phase) and phase.start <= step < phase.end
+  claim @phases.get(result) is some(phase) and phase.has(step)
 
   @phases.partition_point(phase => phase.end <= step)
 }

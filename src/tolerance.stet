@@ -32,19 +32,15 @@ pub spec fn adds_outage(outages: [Outage], others: [Outage], start: Int, length:
 }
 
 // The whole flight passes with the route's outages and this one, however they're listed.
-pub spec fn passes_with(route: Route, start: Int, length: Int, limit: F64) -> Bool {
+pub spec fn passes_with(route: Route, start: Int, length: Int) -> Bool {
   every outages: List<Outage> {
-    if adds_outage(outages, route.outages, start, length) {
-      passes(Route { ..route, outages }, limit)
-    }
+    if adds_outage(outages, route.outages, start, length) { passes(Route { ..route, outages }) }
   }
 }
 
-pub spec fn fails_with(route: Route, start: Int, length: Int, limit: F64) -> Bool {
+pub spec fn fails_with(route: Route, start: Int, length: Int) -> Bool {
   every outages: List<Outage> {
-    if adds_outage(outages, route.outages, start, length) {
-      has_breach(Route { ..route, outages }, limit)
-    }
+    if adds_outage(outages, route.outages, start, length) { has_breach(Route { ..route, outages }) }
   }
 }
 
@@ -57,30 +53,26 @@ pub spec fn is_clear_with(route: Route, start: Int, length: Int) -> Bool {
 }
 
 // That's rule 6, and the outages' part of rule 7. The route has the other outages.
-pub spec fn Tolerance.holds(self, route: Route, start: Int, limit: F64) -> Bool {
+pub spec fn Tolerance.holds(self, route: Route, start: Int) -> Bool {
   match self {
-    :fails_anyway => fails_with(route, start, 0, limit)
-    :steps(length) => passes_with(route, start, length, limit)
+    :fails_anyway => fails_with(route, start, 0)
+    :steps(length) => passes_with(route, start, length)
       and is_clear_with(route, start, length)
-      and fails_with(route, start, length + 1, limit)
-    :rest_of_flight => passes_with(route, start, route.schedule.steps - start, limit)
+      and fails_with(route, start, length + 1)
+    :rest_of_flight => passes_with(route, start, route.schedule.steps - start)
       and is_clear_with(route, start, route.schedule.steps - start)
     :unknown(_) => true
   }
 }
 
 // "With the others" leaves out just the outage that the margin is about, and "alone" them all.
-pub spec fn Margin.holds(self, route: Route, limit: F64) -> Bool {
-  @alone.holds(Route { ..route, outages: [] }, @start, limit) and match @listed_length {
-    none => @with_others.holds(route, @start, limit)
+pub spec fn Margin.holds(self, route: Route) -> Bool {
+  @alone.holds(Route { ..route, outages: [] }, @start) and match @listed_length {
+    none => @with_others.holds(route, @start)
     some(length) => any own, outage in route.outages {
       outage.start == @start
         and outage.end == @start + length
-        and @with_others.holds(
-          Route { ..route, outages: route.outages.without(own) },
-          @start,
-          limit,
-        )
+        and @with_others.holds(Route { ..route, outages: route.outages.without(own) }, @start)
     }
   }
 }
@@ -102,21 +94,21 @@ fn Question.others(self, outages: [Outage]) -> List<Outage> {
 
 // Returns a margin for each listed outage that starts during the flight, and for a new outage at
 // each of `new_starts`, in order of time. If that would be none, it tries one halfway through.
-pub fn margins(route: Route, limit: F64, new_starts: [Size]) -> List<Margin> {
+pub fn margins(route: Route, new_starts: [Size]) -> List<Margin> {
   require every start in new_starts { start < route.schedule.steps }
 
   claim if route.filter.is_for(route.schedule) {
-    every margin in result { margin.holds(route, limit) }
+    every margin in result { margin.holds(route) }
   }
 
   questions = questions_for(route, new_starts)
   unlisted = questions.map(question => Question { start: question.start })
   (with_others, alone) = parallel.both_complete(
-    () => longest_outages(route, limit, questions),
+    () => longest_outages(route, questions),
     () => if route.outages.is_empty() {
       List<Tolerance>()
     } else {
-      longest_outages(Route { ..route, outages: [] }, limit, unlisted)
+      longest_outages(Route { ..route, outages: [] }, unlisted)
     },
   )
 
@@ -148,32 +140,32 @@ fn questions_for(route: Route, new_starts: [Size]) -> List<Question> {
   questions
 }
 
-fn longest_outages(route: Route, limit: F64, questions: [Question]) -> List<Tolerance> {
+fn longest_outages(route: Route, questions: [Question]) -> List<Tolerance> {
   proved require are_about(questions, route)
 
   claim result.size == questions.size
   claim if route.filter.is_for(route.schedule) {
-    every index, question in questions { question.has_answer(result[index], route, limit) }
+    every index, question in questions { question.has_answer(result[index], route) }
   }
 
-  (arrivals, doubt) = flights_to(route, limit, questions)
+  (arrivals, doubt) = flights_to(route, questions)
   parallel.filled_by(
     questions.size,
-    index => questions[index].answer(route, limit, arrivals.get(index), doubt),
+    index => questions[index].answer(route, arrivals.get(index), doubt),
   )
 }
 
-// A flight at an outage's start, and the worst error that was seen on the way.
+// A flight at an outage's start, and the worst scaled error that was seen on the way.
 type Arrival { flight: Flight, worst: F64 }
 
 // The questions are in order of time, so one flight takes them all to their starts. It stops at a
 // breach, and also returns any too fine fix that came before that.
-fn flights_to(route: Route, limit: F64, questions: [Question]) -> (List<Arrival>, Doubt?) {
+fn flights_to(route: Route, questions: [Question]) -> (List<Arrival>, Doubt?) {
   proved require are_about(questions, route)
 
   claim if route.filter.is_for(route.schedule) {
     every index, question in questions {
-      is_arrival(result.0.get(index)?.flight, route, question.start, limit)
+      is_arrival(result.0.get(index)?.flight, route, question.start)
     }
   }
 
@@ -183,42 +175,36 @@ fn flights_to(route: Route, limit: F64, questions: [Question]) -> (List<Arrival>
       and every later in questions[done..] { survey.step <= later.start }
     invariant if route.filter.is_for(route.schedule) {
       survey.is_on(route)
-        and stays_within(route, 0, survey.step, limit)
+        and stays_within(route, 0, survey.step)
         and every index, arrival in arrivals {
-          is_arrival(arrival.flight, route, questions[index].start, limit)
+          is_arrival(arrival.flight, route, questions[index].start)
         }
     }
 
-    breach = survey.next_breach(route, question.start, limit)
+    breach = survey.next_breach(route, question.start)
     if breach is not none { return (arrivals, survey.doubt(route, breach)) }
-    arrivals.push(Arrival { flight: survey.catch_up(route), worst: survey.worst.error })
+    arrivals.push(Arrival { flight: survey.catch_up(route), worst: survey.worst.scaled() })
   }
 
   (arrivals, none)
 }
 
 // With no arrival, there's an earlier breach, which may rest on `doubt`.
-fn Question.answer(
-  self,
-  route: Route,
-  limit: F64,
-  arrival: read Arrival?,
-  doubt: Doubt?,
-) -> Tolerance {
+fn Question.answer(self, route: Route, arrival: read Arrival?, doubt: Doubt?) -> Tolerance {
   proved require @is_about(route)
 
-  claim if is_arrival(arrival?.flight, route, @start, limit) { @has_answer(result, route, limit) }
+  claim if is_arrival(arrival?.flight, route, @start) { @has_answer(result, route) }
 
   others = @others(route.outages)
-  proof arrivals_agree(arrival?.flight, route, others, @start, limit)
-  proof early_breach_stays(Route { ..route, outages: others }, @start, limit)
+  proof arrivals_agree(arrival?.flight, route, others, @start)
+  proof early_breach_stays(Route { ..route, outages: others }, @start)
   start = arrival else return unless_doubted(:fails_anyway, doubt)
   unlisted = Route { ..route, outages: others }
-  Search { route: unlisted, limit, at_start: start.flight, worst_before: start.worst }.longest()
+  Search { route: unlisted, at_start: start.flight, worst_before: start.worst }.longest()
 }
 
 // The route has the other outages.
-type Search { route: Route, limit: F64, at_start: read Flight, worst_before: F64 = 0.0 }
+type Search { route: Route, at_start: read Flight, worst_before: F64 = 0.0 }
 
 // Within this share of the limit, rounding could decide whether a flight passes.
 const close_call = 1e-7
@@ -235,9 +221,9 @@ fn Search.attempt(self, length: Size) -> Attempt {
   claim if result.breach is some(step) { step < @route.schedule.steps }
   claim if @has_arrived() {
     if result.breach is none {
-      passes_with(@route, @at_start.step, length, @limit)
+      passes_with(@route, @at_start.step, length)
     } else {
-      fails_with(@route, @at_start.step, length, @limit)
+      fails_with(@route, @at_start.step, length)
     }
   }
 
@@ -248,15 +234,16 @@ fn Search.attempt(self, length: Size) -> Attempt {
   start = @at_start.step
   outages = @route.outages + [Outage { start, end: start + length }]
   route = Route { ..@route, outages }
-  proof arrivals_agree(@at_start, @route, outages, start, @limit)
-  proof one_listing_decides(@route, outages, start, length, @limit)
+  proof arrivals_agree(@at_start, @route, outages, start)
+  proof one_listing_decides(@route, outages, start, length)
   var survey = Survey(@at_start)
-  var breach = survey.next_breach(route, route.schedule.steps, @limit)
-  worst = max(@worst_before, survey.worst.error)
-  if not ((worst - @limit).abs() > close_call * @limit) {
+  var breach = survey.next_breach(route, route.schedule.steps)
+  worst = max(@worst_before, survey.worst.scaled())
+  limit = route.schedule.phases[0].limit
+  if not ((worst - limit).abs() > close_call * limit) {
     // This is how the set would be judged if the outage were listed, so it's rounded the same way.
     survey = Survey(Flight(route.filter))
-    breach = survey.next_breach(route, route.schedule.steps, @limit)
+    breach = survey.next_breach(route, route.schedule.steps)
   }
 
   Attempt { length, breach, doubt: survey.doubt(route, breach) }
@@ -275,7 +262,7 @@ fn Search.longest(self) -> Tolerance {
     any length: Size { @attempt(length).doubt == doubt }
   }
 
-  claim if @has_arrived() { result.holds(@route, @at_start.step, @limit) }
+  claim if @has_arrived() { result.holds(@route, @at_start.step) }
 
   rest = @attempt(@route.schedule.steps - @at_start.step)
   coasted_to = rest.breach else return unless_doubted(:rest_of_flight, rest.doubt)

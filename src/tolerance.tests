@@ -1,20 +1,27 @@
 import random
 import ./comparison { Comparison }
 import ./filter { Filter }
-import ./plain_filter { Case, long_case, random_case, random_walk, steady_schedule }
+import ./plain_filter {
+  Case, PlainPhase, long_case, random_case, random_walk, steady_schedule, with_phases,
+}
 import ./stepwise
 import ./study
-import ./timeline { Fixes }
+import ./timeline { Fixes, Phase, Schedule }
 
 // With perfect fixes every 10 s, the variance is the time since the last one.
 fn walk_tolerance(max_variance: F64, start: Size, others: [Outage] = []) -> Tolerance {
-  schedule = steady_schedule(101, 1, [Fixes { signal: 0, first: 0, period: 10, last: 100 }])
+  schedule = steady_schedule(
+    101,
+    1,
+    [Fixes { signal: 0, first: 0, period: 10, last: 100 }],
+    max_variance.sqrt(),
+  )
   filter = Filter(random_walk(1e-9), 1.0, schedule)
-  longest_outage(Route { filter, schedule, outages: others }, max_variance.sqrt(), start)
+  longest_outage(Route { filter, schedule, outages: others }, start)
 }
 
-fn longest_outage(route: Route, limit: F64, start: Size) -> Tolerance {
-  longest_outages(route, limit, [Question { start }])[0]
+fn longest_outage(route: Route, start: Size) -> Tolerance {
+  longest_outages(route, [Question { start }])[0]
 }
 
 test "an outage has to end in time for a fix" {
@@ -52,15 +59,12 @@ test "the search agrees with flying the whole flight for every length" (seed: u6
     some(length) => :steps(length - 1)
   }
 
-  expect longest_outage(Route { filter, schedule, outages: case.outages }, limit, start) == expected
+  limited = case.with_limits_times(limit).schedule()
+  expect longest_outage(Route { filter, schedule: limited, outages: case.outages }, start)
+    == expected
 }
 
-fn stepwise_peak(case: Case, outages: [Outage]) -> F64 {
-  stepwise.history(Case { ..case, outages }).map(step => step.before).max()
-    else panic("it has steps")
-}
-
-fn expect_longest(case: Case, limit: F64, others: [Outage], start: Size, found: Tolerance) {
+fn expect_longest(case: Case, others: [Outage], start: Size, found: Tolerance) {
   trials: List<(Size, Bool)> = match found {
     :fails_anyway => [(0, false)]
     :steps(length) => [(length, true), (length + 1, false)]
@@ -69,27 +73,48 @@ fn expect_longest(case: Case, limit: F64, others: [Outage], start: Size, found: 
   }
 
   for (length, passes) in trials {
-    expect (stepwise_peak(case, others + [Outage { start, end: start + length }]) <= limit)
-      == passes
+    outages = others + [Outage { start, end: start + length }]
+    expect (stepwise.first_breach(Case { ..case, outages }) is none) == passes
   }
 }
 
-test "in a long flight, each margin passes in single steps, and one step more fails" (seed: u64) {
-  var rng = random.new(seed)
-  case = long_case(edit rng, 2, 200)
-  limit = stepwise_peak(case, case.outages) * (0.9 + 0.3 * rng.float())
+fn expect_margins(edit rng: random.Rng, drawn: Case) {
+  case = drawn.with_limits_times(stepwise.largest_share(drawn) * (0.9 + 0.3 * rng.float()))
   filter = case.filter()
   schedule = case.schedule()
-  for margin in margins(Route { filter, schedule, outages: case.outages }, limit, []) {
+  for margin in margins(Route { filter, schedule, outages: case.outages }, []) {
     var others = copy case.outages
     if margin.listed_length is some(length) {
       own = Outage { start: margin.start, end: margin.start + length }
       _ = others.remove(case.outages.find(own) else panic("it's listed"))
     }
 
-    expect_longest(case, limit, others, margin.start, margin.with_others)
-    expect_longest(case, limit, [], margin.start, margin.alone)
+    expect_longest(case, others, margin.start, margin.with_others)
+    expect_longest(case, [], margin.start, margin.alone)
   }
+}
+
+test "in a long flight, each margin passes in single steps, and one step more fails" (seed: u64) {
+  var rng = random.new(seed)
+  case = long_case(edit rng, 2, 200)
+  expect_margins(edit rng, case)
+}
+
+test "so it does with phases" (seed: u64) {
+  var rng = random.new(seed)
+  steady = long_case(edit rng, 2, 200)
+  case = with_phases(edit rng, steady)
+  expect_margins(edit rng, case)
+}
+
+test "an outage is cut short by a later phase's limit" {
+  // The variance is 0.05 for each step since the last fix. The fix at 60 is too late for 55.
+  phases = [PlainPhase { start: 0, limit: 9.0 }, PlainPhase { start: 55, limit: 0.71 }]
+  fixes = Fixes { signal: 0, first: 0, period: 10, last: 100 }
+  case = Case { model: random_walk(1e-6), steps: 101, fixes: [fixes], outages: [], phases }
+  filter = case.filter()
+  schedule = case.schedule()
+  expect longest_outage(Route { filter, schedule, outages: [] }, 11) == :steps(39)
 }
 
 // The limit is exactly one flight's peak, so rounding decides which lengths pass.
@@ -99,12 +124,13 @@ fn expect_longest_at_a_tie(seed: u64) {
   start = rng.below(50)
   tied = Outage { start, end: start + rng.below(40) }
   filter = case.filter()
-  schedule = case.schedule()
-  limit = filter.fly(schedule, [tied]).map(step => step.before).max() else panic("it has steps")
+  limit =
+    filter.fly(case.schedule(), [tied]).map(step => step.before).max() else panic("it has steps")
+  schedule = case.with_limits_times(limit).schedule()
   route = Route { filter, schedule, outages: [] }
   var at_start = Flight(filter)
   at_start.fly_to(route, start)
-  search = Search { route, limit, at_start }
+  search = Search { route, at_start }
   match search.longest() {
     :fails_anyway => expect search.attempt(0).breach is not none
     :steps(length) =>
@@ -131,13 +157,16 @@ test "a tolerated outage passes once it's listed, even if the error levels off a
       "fixes": [\{"signal": "beacon", "start": 0, "period": 3}]
     }
     """)
+
+  // The same limit may come after a phase with another.
+  if each(false, true) {
+    phases = [Phase { start: 0, end: 1, limit: 70.0 }, Phase { start: 1, end: 101, limit: 3.0 }]
+    plan.schedule = Schedule(101, 1, plan.schedule.fixes, phases)
+  }
+
   start = each(0..50)
   filter = Comparison(plan, none).filter
-  length = match longest_outage(
-    Route { filter, schedule: plan.schedule, outages: [] },
-    3.0,
-    start,
-  ) {
+  length = match longest_outage(Route { filter, schedule: plan.schedule, outages: [] }, start) {
     :fails_anyway => panic("it passes with no outage")
     :steps(steps) => steps
     :rest_of_flight => 100

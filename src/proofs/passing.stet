@@ -1,13 +1,13 @@
 // Why a step's verdict doesn't depend on later outages, or on how the outages are listed.
 part of passing
 
-pub proof fn verdicts_agree(route: Route, outages: [Outage], end: Int, limit: F64) {
+pub proof fn verdicts_agree(route: Route, outages: [Outage], end: Int) {
   require agree_before(route.outages, outages, end)
 
   spec other = Route { ..route, outages }
   claim every step in 0..end {
-    (if is_within(route, step, limit) { is_within(other, step, limit) })
-      and if is_breach(route, step, limit) { is_breach(other, step, limit) }
+    (if is_within(route, step) { is_within(other, step) })
+      and if is_breach(route, step) { is_breach(other, step) }
   } by {
     prove every seen: Accuracy {
       if route.has_accuracy(step, seen) { other.has_accuracy(step, seen) }
@@ -15,7 +15,11 @@ pub proof fn verdicts_agree(route: Route, outages: [Outage], end: Int, limit: F6
       accuracies_agree(route, outages, step, seen)
     }
 
-    ceilings_agree(route, outages, step, limit)
+    prove every phase in route.schedule.phases {
+      if is_capped(route, step, phase.limit) { is_capped(other, step, phase.limit) }
+    } by {
+      ceilings_agree(route, outages, step, phase.limit)
+    }
   }
 }
 

@@ -13,76 +13,61 @@ spec fn are_about(questions: [Question], route: Route) -> Bool {
   }
 }
 
-spec fn Question.has_answer(self, answer: Tolerance, route: Route, limit: F64) -> Bool {
-  own = @listed else return answer.holds(route, @start, limit)
+spec fn Question.has_answer(self, answer: Tolerance, route: Route) -> Bool {
+  own = @listed else return answer.holds(route, @start)
   own < route.outages.size
-    and answer.holds(Route { ..route, outages: route.outages.without(own) }, @start, limit)
+    and answer.holds(Route { ..route, outages: route.outages.without(own) }, @start)
 }
 
 // It's a flight that has stayed within the limit up to `start`, or none if there's a breach first.
-spec fn is_arrival(arrival: Flight?, route: Route, start: Int, limit: F64) -> Bool {
+spec fn is_arrival(arrival: Flight?, route: Route, start: Int) -> Bool {
   match arrival {
-    some(flight) =>
-      flight.step == start and route.reaches(flight) and stays_within(route, 0, start, limit)
-    none => any step in 0..start { is_breach(route, step, limit) }
+    some(flight) => flight.step == start and route.reaches(flight) and stays_within(route, 0, start)
+    none => any step in 0..start { is_breach(route, step) }
   }
 }
 
-proof fn arrivals_agree(
-  arrival: Flight?,
-  route: Route,
-  outages: [Outage],
-  start: Size,
-  limit: F64,
-) {
+proof fn arrivals_agree(arrival: Flight?, route: Route, outages: [Outage], start: Size) {
   require agree_before(route.outages, outages, start)
 
-  claim if is_arrival(arrival, route, start, limit) {
-    is_arrival(arrival, Route { ..route, outages }, start, limit)
+  claim if is_arrival(arrival, route, start) {
+    is_arrival(arrival, Route { ..route, outages }, start)
   } by {
-    verdicts_agree(route, outages, start, limit)
+    verdicts_agree(route, outages, start)
     if arrival is some(flight) { flights_agree(route, outages, flight) }
   }
 }
 
-proof fn early_breach_stays(route: Route, start: Size, limit: F64) {
+proof fn early_breach_stays(route: Route, start: Size) {
   require start <= route.schedule.steps
 
-  claim if is_arrival(none, route, start, limit) { fails_with(route, start, 0, limit) } by {
+  claim if is_arrival(none, route, start) { fails_with(route, start, 0) } by {
     prove every outages: List<Outage> {
-      if adds_outage(outages, route.outages, start, 0) {
-        has_breach(Route { ..route, outages }, limit)
-      }
+      if adds_outage(outages, route.outages, start, 0) { has_breach(Route { ..route, outages }) }
     } by {
-      arrivals_agree(none, route, outages, start, limit)
+      arrivals_agree(none, route, outages, start)
     }
   }
 }
 
-proof fn one_listing_decides(
-  route: Route,
-  listing: [Outage],
-  start: Size,
-  length: Size,
-  limit: F64,
-) {
+proof fn one_listing_decides(route: Route, listing: [Outage], start: Size, length: Size) {
   require adds_outage(listing, route.outages, start, length)
 
   spec flown = Route { ..route, outages: listing }
-  claim if passes(flown, limit) { passes_with(route, start, length, limit) }
-  claim if has_breach(flown, limit) { fails_with(route, start, length, limit) }
+  claim if passes(flown) { passes_with(route, start, length) }
+  claim if has_breach(flown) { fails_with(route, start, length) }
 
   prove every outages: List<Outage> {
     if adds_outage(outages, route.outages, start, length) {
-      (if passes(flown, limit) { passes(Route { ..route, outages }, limit) })
-        and if has_breach(flown, limit) { has_breach(Route { ..route, outages }, limit) }
+      (if passes(flown) { passes(Route { ..route, outages }) })
+        and if has_breach(flown) { has_breach(Route { ..route, outages }) }
     }
   } by {
-    verdicts_agree(flown, outages, route.schedule.steps, limit)
+    verdicts_agree(flown, outages, route.schedule.steps)
   }
 }
 
-spec fn Search.has_arrived(self) -> Bool { is_arrival(@at_start, @route, @at_start.step, @limit) }
+spec fn Search.has_arrived(self) -> Bool { is_arrival(@at_start, @route, @at_start.step) }
 
 // The attempt passed, and so does its whole flight.
 spec fn Search.has_passed(self, tried: Attempt) -> Bool {
@@ -91,7 +76,7 @@ spec fn Search.has_passed(self, tried: Attempt) -> Bool {
       and tried == @attempt(length)
       and tried.breach is none
       and if @has_arrived() {
-        passes_with(@route, @at_start.step, length, @limit)
+        passes_with(@route, @at_start.step, length)
           and if tried.doubt is none { is_clear_with(@route, @at_start.step, length) }
       })
 }
@@ -100,5 +85,5 @@ spec fn Search.has_failed(self, tried: Attempt) -> Bool {
   Size.of(tried.length) is some(length)
     and tried == @attempt(length)
     and tried.breach is not none
-    and if @has_arrived() { fails_with(@route, @at_start.step, length, @limit) }
+    and if @has_arrived() { fails_with(@route, @at_start.step, length) }
 }
