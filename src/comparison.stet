@@ -129,7 +129,7 @@ fn fly(study: Study, set: Size) -> Flown {
   route = Route { filter, schedule: study.schedule, outages: study.outages }
   var survey = Survey(Flight(filter))
   breach = survey.next_breach(route, study.schedule.steps)
-  worst = survey.finish(route)
+  worst = survey.finish(route, study.schedule.steps)
   trial = Trial { name, cost, breach, worst, doubt: survey.catch_up(route).doubt }
   Flown { first: set, trials: [trial], best: set, filter }
 }

@@ -7,7 +7,12 @@ import ./sprint
 const rows = 20
 
 // The least and greatest error after the row before, up to and including `last_step`.
-pub data Extremes { last_step: Size, best: F64 = F64.infinity(), worst: F64 = 0.0 }
+pub data Extremes {
+  last_step: Size,
+  best: F64 = F64.infinity(),
+  worst: F64 = 0.0,
+  is_over: Bool = false,  // Whether one of those steps exceeds its own limit.
+}
 
 // In a shorter row, a sprint wouldn't make up for the cost of starting it.
 const min_sprint_steps = 20
@@ -22,7 +27,8 @@ pub fn extremes(route: Route) -> List<Extremes> {
     return ends.map(end => watch(route, edit flight, end))
   }
 
-  // Leaps find where each row starts, so that the rows can be flown side by side.
+  // Leaps find where each row starts, so that the rows can be flown side by side. A sprint has to
+  // stay in one phase.
   checkpoints = ends.map(end => {
     flight.fly_to(route, end)
     flight
@@ -31,7 +37,10 @@ pub fn extremes(route: Route) -> List<Extremes> {
   course = sprint.Course(route.filter)
   parallel.filled_by(ends.size, row => {
     start = checkpoints[max(row - 1, 0)]
-    if course.run(route, start, checkpoints[row]) is some(found) { return found }
+    phase = route.schedule.phase_at(start.step)
+    if ends[row] < phase.end and course.run(route, start, checkpoints[row]) is some(found) {
+      return Extremes { ..found, is_over: found.worst > phase.limit }
+    }
 
     var slow = copy start
     slow.fly_to(route, min(start.step + 1, ends[row]))
@@ -42,9 +51,11 @@ pub fn extremes(route: Route) -> List<Extremes> {
 fn watch(route: Route, edit flight: Flight, last_step: Size) -> Extremes {
   var found = Extremes { last_step }
   while flight.step <= last_step {
-    for accuracy in flight.advance(route, last_step + 1) {
+    phase = route.schedule.phase_at(flight.step)
+    for accuracy in flight.advance(route, min(last_step + 1, phase.end)) {
       found.best = min(found.best, accuracy.after)
       found.worst = max(found.worst, accuracy.before)
+      if accuracy.before > phase.limit { found.is_over = true }
     }
   }
 

@@ -1,7 +1,7 @@
 import random
 import ./matrix { Term }
 import ./model { Input, Model }
-import ./plain_filter { Case, long_case, random_walk }
+import ./plain_filter { Case, long_case, random_walk, with_phases }
 import ./stepwise { is_close }
 import ./timeline { Fixes, Outage }
 
@@ -11,11 +11,13 @@ fn expect_stepwise_extremes(case: Case) {
   filter = case.filter()
   schedule = case.schedule()
   expected = stepwise.history(case)
+  shares = stepwise.shares(case)
   var start = 0
   for row in extremes(Route { filter, schedule, outages: case.outages }) {
     steps = expected[start..row.last_step + 1]
     expect is_close(row.best, steps.map(step => step.after).min() else panic("a row has steps"))
     expect is_close(row.worst, steps.map(step => step.before).max() else panic("a row has steps"))
+    expect row.is_over == shares[start..row.last_step + 1].any(share => share > 1.0)
     start = row.last_step + 1
   }
 
@@ -33,6 +35,17 @@ test "so does a row that's too sharp for a sprint" {
   fixes = Fixes { signal: 0, first: each(0, 7), period: 2, last: 999 }
   model = Model { ..random_walk(1.0), initial: [vague] }
   expect_stepwise_extremes(Case { model, steps: 1000, fixes: [fixes], outages: [] })
+}
+
+test "a row is over the limit just if one of its steps is over its own" (seed: u64, size: Few) {
+  var rng = random.new(seed)
+  steps = 3 + rng.below(700)
+  steady = long_case(edit rng, size, steps)
+  case = with_phases(edit rng, steady)
+  near = max(stepwise.shares(case)[rng.below(steps)], 1e-50)
+  expect_stepwise_extremes(
+    case.with_limits_times(near * if rng.chance(0.5) { 1.000001 } else { 0.999999 })
+  )
 }
 
 type Help = another_measurement | more_fixes | shorter_outage

@@ -6,6 +6,7 @@ import ./budget { Budget }
 import ./comparison { Comparison, Trial, are_trials_of, cheapest_passing, is_filter_of }
 import ./filter { Filter, Flight, Route }
 import ./history
+import ./legs { Leg, are_legs_of }
 import ./matrix { Root, Table }
 import ./report
 import ./sprint { Course }
@@ -116,22 +117,31 @@ fn details(
     }
   }
 
+  claim before report.phases(_, _, found) {
+    are_legs_of(found, Route { filter, schedule: plan.schedule, outages: plan.outages })
+  }
+
   step = budget_step else trial.worst.step
   route = Route { filter, schedule: plan.schedule, outages: plan.outages }
-  (over_time, (margins, split)) = parallel.both_complete(
-    () => history.extremes(route),
+  ((over_time, by_phase), (margins, split)) = parallel.both_complete(
+    () => if plan.has_phases() {
+      parallel.both_complete(() => history.extremes(route), () => legs.of_route(route, trial.worst))
+    } else {
+      (history.extremes(route), [Leg { breach: trial.breach, worst: trial.worst }])
+    },
     () => parallel.both_complete(
       () => tolerance.margins(route, outage_starts),
       () => Budget(route, step),
     ),
   )
 
-  sections = [
+  var sections: List<Text> = [
     report.margins(plan, trial, margins),
-    report.over_time(plan, trial, over_time),
+    report.over_time(plan, trial, by_phase, over_time),
     report.shares(plan, trial, filter.model.sources, split),
   ]
 
+  if plan.has_phases() { sections.insert(0, report.phases(plan, trial, by_phase)) }
   warnings = report.outage_warnings(plan, trial, filter.model.sources, margins)
   Details { text: sections.join("\n"), warnings }
 }

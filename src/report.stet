@@ -6,6 +6,7 @@ import ./budget { Budget }
 import ./comparison { Trial }
 import ./filter { Accuracy, Doubt }
 import ./history { Extremes }
+import ./legs { Leg }
 import ./model { Source }
 import ./study { Study }
 import ./tolerance { Margin, Tolerance }
@@ -104,13 +105,35 @@ pub fn warnings(study: Study, trials: [Trial]) -> List<Text> {
   lines
 }
 
-pub fn over_time(study: Study, trial: Trial, stretches: [Extremes]) -> Text {
+pub fn phases(study: Study, trial: Trial, legs: [Leg]) -> Text {
+  unit = study.limit.unit
+  var rows: List<List<Text>> = [
+    ["phase", "from (s)", "limit ({unit})", "worst ({unit})", "at (s)", "verdict"],
+  ]
+
+  for index, phase in study.schedule.phases {
+    Leg { breach, worst } = legs[index]
+    rows.push([
+      study.phase_names[index],
+      study.seconds(phase.start),
+      number(phase.limit),
+      number(worst.error),
+      study.seconds(worst.step),
+      verdict_text(study, breach),
+    ])
+  }
+
+  "Phases of {trial.name}\n" + format_table(rows, [:left, :right, :right, :right, :right])
+}
+
+pub fn over_time(study: Study, trial: Trial, legs: [Leg], stretches: [Extremes]) -> Text {
   limit = study.limit
-  full = max(trial.worst.error, limit.max)
+  var full: F64 = limit.max
+  for leg in legs { full = max(full, leg.worst.error) }
   var rows: List<List<Text>> = [["up to (s)", "best ({limit.unit})", "worst ({limit.unit})"]]
   for stretch in stretches {
-    Extremes { last_step, best, worst } = stretch
-    warning = if worst > limit.max { " over the limit" } else { "" }
+    Extremes { last_step, best, worst, is_over } = stretch
+    warning = if is_over { " over the limit" } else { "" }
     rows.push([study.seconds(last_step), number(best), number(worst), bar(worst, full) + warning])
   }
 

@@ -185,12 +185,13 @@ pub fn Survey.doubt(take self, route: Route, breach: Size?) -> Doubt? {
   if doubt.spoils(breach) { doubt } else { none }
 }
 
-// Surveys the rest of the flight, and returns the first step with the largest share of its limit.
-pub fn Survey.finish(edit self, route: Route) -> Peak {
+// Surveys on to `end`, and returns the first step with the largest share of its limit.
+pub fn Survey.finish(edit self, route: Route, end: Size) -> Peak {
+  claim @step == max(old @step, end)
   claim if (old self).is_on(route) { @is_on(route) }
 
-  while @step < route.schedule.steps {
-    _ = @next_above(route, route.schedule.phase_at(@step).end, F64.infinity())
+  while @step < end {
+    _ = @next_above(route, min(route.schedule.phase_at(@step).end, end), F64.infinity())
   }
 
   // Now that the worst is roughly known, few of the skipped stretches need a closer look.
@@ -198,11 +199,11 @@ pub fn Survey.finish(edit self, route: Route) -> Peak {
   skipped = replace(edit @skipped, [])
   for stretch in take skipped {
     if not stretch.could_beat(worst) { continue }
-    Skipped { flight, end, scale, .. } = take stretch
+    Skipped { flight, end: stretch_end, scale, .. } = take stretch
     var closer = Survey { ..Survey(flight), worst }
-    while closer.step < end {
+    while closer.step < stretch_end {
       harmless = min(closer.worst.scaled() / scale * (1.0 - 4.0 * tie), F64.max_value())
-      _ = closer.next_above(route, end, harmless)
+      _ = closer.next_above(route, stretch_end, harmless)
     }
 
     worst = closer.worst

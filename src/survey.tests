@@ -15,7 +15,7 @@ fn surveyed(case: Case, factor: F64) -> (Size?, Peak) {
   route = Route { filter, schedule, outages: case.outages }
   var survey = Survey(Flight(filter))
   breach = survey.next_breach(route, case.steps)
-  (breach, survey.finish(route))
+  (breach, survey.finish(route, case.steps))
 }
 
 test "a survey finds what looking at every step does" (seed: u64, size: Few) {
