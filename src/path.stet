@@ -48,9 +48,11 @@ pub spec fn Route.is_hop(self, from: Flight, to: Flight) -> Bool {
     }
 }
 
-// From `start` up to `end`, the fixes that are due are the repeat's first round, again and again.
+// From `start` up to `end`, the fixes that are due are the repeat's first round, again and again,
+// and the errors drift as they do in that round.
 pub spec fn Route.has_rounds(self, rounds: Repeat, start: Int, end: Int) -> Bool {
   rounds.fills(@schedule, @filter.signals, start, end)
+    and rounds.moves_alike(@schedule, start, end)
     and every step in start..end { not is_blocked(@outages, step) }
 }
 

@@ -18,7 +18,7 @@ pub data Case {
 }
 
 // It lasts until the next one starts.
-pub data PlainPhase { start: Size, limit: F64 }
+pub data PlainPhase { start: Size, limit: F64, motion: Size = 0 }
 
 pub fn Case.phase_at(self, step: Size) -> PlainPhase {
   @phases.last_where(phase => phase.start <= step) else panic("the first starts at 0")
@@ -36,6 +36,7 @@ pub fn Case.schedule(self) -> Schedule {
     start: flown[index].start,
     end: flown.get(index + 1)?.start else @steps,
     limit: flown[index].limit,
+    motion: flown[index].motion,
   }))
 }
 

@@ -20,8 +20,22 @@ pub spec fn Repeat.fills(self, schedule: Schedule, signals: [Size], start: Int, 
   }
 }
 
-pub spec fn Repeat.is_in(self, schedule: Schedule, signals: [Size]) -> Bool {
+// The steps from `start` up to `end` are in one phase. So is the first round, with the same motion.
+pub spec fn Repeat.moves_alike(self, schedule: Schedule, start: Int, end: Int) -> Bool {
+  any phase in schedule.phases {
+    phase.covers(start, end) and any first in schedule.phases {
+      first.covers(@first_step(), @first_step() + @steps) and first.motion == phase.motion
+    }
+  }
+}
+
+spec fn Repeat.has_fixes_of(self, schedule: Schedule, signals: [Size]) -> Bool {
   every stretch in @stretches { @fills(schedule, signals, stretch.start, stretch.end) }
+}
+
+pub spec fn Repeat.is_in(self, schedule: Schedule, signals: [Size]) -> Bool {
+  @has_fixes_of(schedule, signals)
+    and every stretch in @stretches { @moves_alike(schedule, stretch.start, stretch.end) }
 }
 
 pub fn Repeat.rounds(self) -> Int { @stretches.sum(each => (each.end - each.start) / @steps) }
@@ -56,6 +70,32 @@ const max_repeats = 8
 pub fn find(schedule: Schedule, signals: [Size]) -> List<Repeat> {
   claim every repeat in result { repeat.is_in(schedule, signals) }
 
+  in_fixes(schedule, signals)
+    .flat_map(repeat => repeat.by_motion(schedule))
+    .filter(repeat => repeat.rounds() >= min_rounds)
+}
+
+// Cuts the stretches so that each is in one phase, and returns a repeat for each motion.
+fn Repeat.by_motion(self, schedule: Schedule) -> List<Repeat> {
+  var parts = Map<Size, Repeat>()
+  for stretch in @stretches {
+    for index in schedule.phase_index(stretch.start)..=schedule.phase_index(stretch.end - 1) {
+      phase = schedule.phases[index]
+      start = stretch.start + max(phase.start - stretch.start, 0).round_up(@steps)
+      end = min(stretch.end, phase.end)
+      if start + @steps > end { continue }
+      edit part = parts.get_or_insert(phase.motion, Repeat { steps: @steps, stretches: [] })
+      part.stretches.push(Stretch { start, end })
+    }
+  }
+
+  parts.values()
+}
+
+// These repeats take no notice of the phases.
+fn in_fixes(schedule: Schedule, signals: [Size]) -> List<Repeat> {
+  claim every repeat in result { repeat.has_fixes_of(schedule, signals) }
+
   lines = schedule.fixes.filter(line => signals.has(line.signal))
   edges = edges_of(lines, schedule.steps)
 
@@ -78,7 +118,7 @@ pub fn find(schedule: Schedule, signals: [Size]) -> List<Repeat> {
     repeat.stretches.push(Stretch { start: first, end })
   }
 
-  prove every beats, repeat in found { repeat.is_in(schedule, signals) } by {
+  prove every beats, repeat in found { repeat.has_fixes_of(schedule, signals) } by {
     beats_repeat(repeat, beats, schedule, signals)
   }
 

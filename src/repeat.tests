@@ -1,5 +1,6 @@
 import random
-import ./plain_filter { steady_schedule }
+import ./plain_filter { Case, PlainPhase, random_starts, random_walk, steady_schedule }
+import ./timeline { Phase }
 
 test "a single fix splits a repeat in two, and other signals don't" {
   schedule = steady_schedule(1000, 3, [
@@ -10,6 +11,15 @@ test "a single fix splits a repeat in two, and other signals don't" {
 
   stretches: List<Stretch> = [Stretch { start: 1, end: 500 }, Stretch { start: 501, end: 1000 }]
   expect find(schedule, [0, 1]) == [Repeat { steps: 16, stretches }]
+}
+
+test "phases cut a repeat, and those with the same motion share one" {
+  phases = [(0, 101, 0), (101, 300, 1), (300, 330, 2), (330, 1000, 0)].map(
+    ((start, end, motion)) => Phase { start, end, limit: 1.0, motion }
+  )
+  schedule = Schedule(1000, 1, [Fixes { signal: 0, first: 1, period: 2, last: 999 }], phases)
+  expect find(schedule, [0]).map(repeat => repeat.stretches.map(each => (each.start, each.end)))
+    == [[(1, 101), (337, 1000)], [(113, 300)]]
 }
 
 test "periods that never come around together don't repeat" {
@@ -31,7 +41,10 @@ test "every round that's promised has the same fixes due as the first" (seed: u6
     Outage { start, end: start + rng.below(30) }
   })
 
-  schedule = steady_schedule(400, 2, fixes)
+  starts = if rng.chance(0.5) { random_starts(edit rng, 400) } else { [0] }
+  phases = starts.map(start => PlainPhase { start, limit: 1.0, motion: rng.below(2) })
+  case = Case { model: random_walk(1.0), steps: 400, fixes, outages, phases }
+  schedule = case.schedule()
   due = List.filled_by(400, step => schedule.due(outages, [0, 1], step))
   for repeat in find(schedule, [0, 1]) {
     first = repeat.stretches[0].start
@@ -39,6 +52,8 @@ test "every round that's promised has the same fixes due as the first" (seed: u6
     for step in 0..400 {
       for offset in 0..repeat.steps_ahead(step, outages) {
         expect due[step + offset] == round[offset % repeat.steps]
+        expect case.phase_at(step + offset) == case.phase_at(step)
+        expect case.phase_at(step).motion == case.phase_at(first + offset % repeat.steps).motion
       }
     }
   }

@@ -10,10 +10,12 @@ pub type Period = Size where it >= 1
 // It blocks a fix at `start`, but not one at `end`.
 pub data Outage { start: Size, end: Size }
 
-// It has the steps from `start` up to `end`.
-pub data Phase { start: Size, end: Size, limit: F64 }
+// It has the steps from `start` up to `end`. Phases with the same `motion` drift alike.
+pub data Phase { start: Size, end: Size, limit: F64, motion: Size = 0 }
 
 pub spec fn Phase.has(self, step: Int) -> Bool { @start <= step < @end }
+
+pub spec fn Phase.covers(self, start: Int, end: Int) -> Bool { @start <= start and end <= @end }
 
 // The phases lie end to end, so each step is in just one.
 pub fn fill_flight(phases: [Phase], steps: Size) -> Bool {

@@ -81,5 +81,5 @@ proof fn lines_give_beats(
 proof fn beats_repeat(repeat: Repeat, beats: [Beat], schedule: Schedule, signals: [Size]) {
   require repeat.has_beats(beats, schedule, signals)
 
-  claim repeat.is_in(schedule, signals)
+  claim repeat.has_fixes_of(schedule, signals)
 }
