@@ -52,8 +52,8 @@ type Tracer {
   // How each output, in its column, depends on the states at the time that it's gone back to.
   sensitivity: Matrix,
 
-  // For each of the filter's coasts, the sum of sensitivity·sensitivityᵀ wherever one has ended.
-  exposures: List<Root>,
+  // For each coast of each motion, the sum of sensitivity·sensitivityᵀ wherever one has ended.
+  exposures: List<List<Root>>,
 
   // For each span of each cycle, the ties at the two ends of every leap over it. All that's inside
   // a leap is linear in those, so only their sum of squares has to be kept.
@@ -66,7 +66,7 @@ fn Tracer.new(filter: Filter) -> Tracer {
   no_rows = Matrix.zeros(0, model.size())
   Tracer {
     sensitivity: model.output_columns(),
-    exposures: filter.coasts.map(_ => Root.zeros(model.size())),
+    exposures: filter.coasts.map(coasts => coasts.map(_ => Root.zeros(model.size()))),
     leaps: filter.cycles.map(
       cycle => cycle.spans.map(_ => Root.of(Matrix.paired(no_rows, no_rows)))
     ),
@@ -75,13 +75,13 @@ fn Tracer.new(filter: Filter) -> Tracer {
 }
 
 fn Tracer.undo_hop(edit self, filter: Filter, hop: Hop) {
-  @undo_coast(filter, hop.coast)
+  @undo_coast(filter, hop)
   for update in reverse hop.updates { @undo_update(filter, update, []) }
 }
 
-fn Tracer.undo_coast(edit self, filter: Filter, index: Size) {
-  @exposures[index].absorb(@sensitivity.transposed())
-  @sensitivity = filter.coasts[index].transition.times(@sensitivity)
+fn Tracer.undo_coast(edit self, filter: Filter, hop: Hop) {
+  @exposures[hop.motion][hop.coast].absorb(@sensitivity.transposed())
+  @sensitivity = filter.coasts[hop.motion][hop.coast].transition.times(@sensitivity)
 }
 
 // An update subtracted gain·(what the sensor saw + its noise) from the errors. Inside a span, its
@@ -120,7 +120,7 @@ fn Tracer.undo_rounds(edit self, route: Route, cycle: Cycle, take leaps: List<Ro
   var innovations = round.follow(filter, edit errors)
   @sensitivity = at_end.transposed()
   for hop in reverse round.hops {
-    @undo_coast(filter, hop.coast)
+    @undo_coast(filter, hop)
     for update in reverse hop.updates {
       @undo_update(filter, update, innovations.remove(innovations.size - 1))
     }
@@ -154,10 +154,12 @@ fn Tracer.variances(take self, route: Route) -> List<F64> {
   }
 
   // Noise enters all through a step, so the exposure at the steps' ends is carried back over one.
-  at_ends = exposure_of_steps(@exposures, filter.coasts)
-  exposure =
-    dynamics.accumulated_noise(model.rates.transposed(), at_ends.upper, filter.step_seconds)
-  for input in model.noises { totals[input.source] += exposure.variance(input.terms) }
+  for index, motion in model.motions {
+    at_ends = exposure_of_steps(@exposures[index], filter.coasts[index])
+    exposure =
+      dynamics.accumulated_noise(motion.rates.transposed(), at_ends.upper, filter.step_seconds)
+    for input in motion.noises { totals[input.source] += exposure.variance(input.terms) }
+  }
 
   totals
 }

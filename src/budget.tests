@@ -1,8 +1,8 @@
 import math
 import random
-import ./matrix { Term }
-import ./model { Input, Model }
-import ./plain_filter { Case, long_case, random_case, random_walk, steady_schedule }
+import ./plain_filter {
+  Case, constant, long_case, random_case, random_walk, steady_schedule, with_phases,
+}
 import ./stepwise
 import ./timeline { Fixes }
 
@@ -52,6 +52,28 @@ test "a long flight's budget is what single steps give" (seed: u64, size: Few) {
   }
 }
 
+test "with phases, each source still gets what its own covariance would" (seed: u64, size: Few) {
+  var rng = random.new(seed)
+  steady = random_case(edit rng, size, 12)
+  case = with_phases(edit rng, steady)
+  step = rng.below(12)
+  expected = plain_filter.fly(case)[step].before
+  for source, variance in budget_at(case, step) {
+    expect variance.is_near(expected[source], 1e-7 * (1.0 + math.sum(expected)))
+  }
+}
+
+test "and in a long flight, what single steps give" (seed: u64, size: Few) {
+  var rng = random.new(seed)
+  steady = long_case(edit rng, size, 600)
+  case = with_phases(edit rng, steady)
+  step = rng.below(600)
+  expected = stepwise.budget(case, step)
+  for source, variance in budget_at(case, step) {
+    expect variance.is_near(expected[source], 1e-10 * math.sum(expected))
+  }
+}
+
 test "a walk and a fix share the error as worked out by hand" {
   // The fix at 1 s has a gain of a half, so a quarter of each variance gets through it.
   schedule = steady_schedule(3, 1, [Fixes { signal: 0, first: 1, period: 1, last: 2 }])
@@ -61,8 +83,7 @@ test "a walk and a fix share the error as worked out by hand" {
 }
 
 test "a leap from a vague start doesn't blur what the fixes add" {
-  vague = Input { source: 0, terms: [Term { index: 0, weight: each(700.0, 1111.0, 1500.0) }] }
-  model = Model { ..random_walk(1.0), initial: [vague], noises: [] }
+  model = constant(each(700.0, 1111.0, 1500.0))
   fixes = Fixes { signal: 0, first: 0, period: 1, last: 99 }
   case = Case { model, steps: 100, fixes: [fixes], outages: [] }
   expected = stepwise.budget(case, 96)[1]

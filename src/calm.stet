@@ -9,8 +9,9 @@ pub data Calm { start: Size, end: Size, ceiling: F64 }
 
 // The step is in a coast from this flight, whose ceiling is within the limit.
 pub spec fn is_under_coast(route: Route, flight: Flight, step: Int, limit: F64) -> Bool {
-  any through in route.filter.coasts {
+  any through: Coast {
     flight.step <= step < flight.step + through.steps
+      and route.may_coast(through, flight.step, step + 1)
       and coast_ceiling(
         through,
         flight,
@@ -71,7 +72,9 @@ pub fn Calm.of_coast(route: Route, flight: Flight, end: Size, limit: F64) -> Cal
   claim if result is some(calm) and route.reaches(flight) { calm.is_on(route) }
 
   start = flight.step
-  if route.next_fix(start, min(start + min_skipped_steps, end)) < start + min_skipped_steps {
+  phase = route.schedule.phase_at(start)
+  stop = min(end, phase.end)
+  if route.next_fix(start, min(start + min_skipped_steps, stop)) < start + min_skipped_steps {
     return none
   }
 
@@ -80,11 +83,11 @@ pub fn Calm.of_coast(route: Route, flight: Flight, end: Size, limit: F64) -> Cal
   // If even the shortest is too high, the rest aren't worth a look.
   accuracy = flight.accuracy(route.filter)
   deviations = flight.covariance.deviations()
-  coasts = route.filter.coasts
+  coasts = route.filter.coasts[phase.motion]
   shortest = try coasts.find_where(each => each.steps >= min_skipped_steps)
   if coast_ceiling(coasts[shortest], flight, accuracy, deviations) > limit { return none }
 
-  room = route.next_fix(start, min(start + coasts[coasts.size - 1].steps, end)) - start
+  room = route.next_fix(start, min(start + coasts[coasts.size - 1].steps, stop)) - start
   for through in reverse coasts[shortest..] {
     if through.steps > room { continue }
     highest = coast_ceiling(through, flight, accuracy, deviations)
@@ -117,7 +120,8 @@ pub fn Calm.of_rounds(route: Route, flight: Flight, limit: F64) -> Calm? {
     end = flight.step + steps
     proof if route.reaches(flight) { rounds_are_ahead(route, cycle, flight.step, end) }
     later = ceiling.of_run(route.filter, route.schedule, cycle, deviations, steps)
-    if route.filter.coasts.first_where(each => each.steps >= round) is some(through) {
+    coasts = route.filter.coasts[route.schedule.phase_at(flight.step).motion]
+    if coasts.first_where(each => each.steps >= round) is some(through) {
       first = coast_ceiling(through, flight, flight.accuracy(route.filter), deviations)
       if first <= limit and later <= limit {
         return Calm { start: flight.step, end, ceiling: max(first, later) }

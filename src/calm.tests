@@ -1,9 +1,9 @@
 import random
-import ./plain_filter { Case, long_case, random_walk }
+import ./plain_filter { Case, PlainPhase, long_case, random_walk, smooth, with_phases }
 import ./plain_study
 import ./stepwise
 import ./timeline { Fixes, Outage }
-import ./model { Input, Model }
+import ./model { Input, Model, Motion }
 import ./matrix { Matrix, Term }
 
 type Few = Int where 1 <= it <= 5
@@ -13,7 +13,7 @@ fn drifting_case(edit rng: random.Rng, size: Size) -> Case {
 
   // Inputs of their own make more of the states drifts.
   for edit input in case.model.initial { input.terms.truncate(1 + rng.below(9) / 8) }
-  for edit input in case.model.noises { input.terms.truncate(1 + rng.below(9) / 8) }
+  for edit input in case.model.motions[0].noises { input.terms.truncate(1 + rng.below(9) / 8) }
   case
 }
 
@@ -56,6 +56,38 @@ test "nor with dozens of states" (seed: u64) {
   _ = expect_ceilings_hold(edit rng, case)
 }
 
+test "nor with phases" (seed: u64, size: Few) {
+  var rng = random.new(seed)
+  steady = drifting_case(edit rng, size)
+  case = with_phases(edit rng, steady)
+  _ = expect_ceilings_hold(edit rng, case)
+}
+
+test "a ceiling allows for what an earlier phase did to an error that now only drifts" {
+  // The fixes can't see the output. A short phase makes it a hundred times as large, or more.
+  (output, other) = (Term { index: 0, weight: 1.0 }, Term { index: 1, weight: 1.0 })
+  var turn = Motion { rates: Matrix.zeros(2, 2), noises: [] }
+  match each(0..3) {
+    0 => turn.rates.add(1, 0, 200.0)
+    1 => turn.rates.add(0, 0, 10.0)
+    else => turn.noises.push(Input { source: 0, terms: [Term { ..output, weight: 200.0 }] })
+  }
+
+  var model = Model {
+    ..random_walk(1.0),
+    motions: smooth(Matrix.zeros(2, 2)) + [turn],
+    initial: [output, other].map(term => Input { source: 0, terms: [term] }),
+  }
+
+  model.measurements[0].terms = [other]
+  phases =
+    [(0, 0), (1, 1), (11, 0)].map(((start, motion)) => PlainPhase { start, limit: 1.0, motion })
+  fixes = Fixes { signal: 0, first: 0, period: 1, last: 299 }
+  var rng = random.new(0)
+  case = Case { model, steps: 300, fixes: [fixes], outages: [], phases }
+  expect expect_ceilings_hold(edit rng, case).runs > 0
+}
+
 test "with a long outage, such flights have both kinds of ceiling" {
   size = each(9, 17, 33, 52)
   var rng = random.new(size)
@@ -81,11 +113,10 @@ test "a ceiling allows for dozens of unseen errors that all push one way" {
 
   model = Model {
     ..random_walk(1e9),
-    rates: Matrix.filled_by(size, size, (from, to) => {
+    motions: smooth(Matrix.filled_by(size, size, (from, to) => {
       if to > 0 { 0.0 } else if from == 0 { -20.0 } else { 20.0 }
-    }),
+    })),
     initial: [together],
-    noises: [],
   }
 
   fixes = Fixes { signal: 0, first: 0, period: 2, last: 299 }

@@ -7,7 +7,7 @@ import ./cycle { Cycle }
 import ./filter { Filter, Flight, Route }
 import ./matrix { Matrix, Root }
 import ./model { Input, Model }
-import ./timeline { Schedule }
+import ./timeline { Phase, Schedule }
 
 // It holds if each round starts with standard deviations of at most `deviations`.
 pub data Ceiling { deviations: List<F64>, accuracy: F64 }
@@ -17,8 +17,11 @@ const allowance = 30.0
 
 // Returns a ceiling that most of a flight's runs of this cycle can use.
 pub fn usual(filter: Filter, schedule: Schedule, cycle: Cycle) -> Ceiling? {
-  after_outage = filter.coasts[filter.coasts.size - 1].carry(Flight(filter).covariance)
-  expected = largest_deviations(filter, cycle, after_outage.deviations(), schedule.steps)
+  motion = schedule.phase_at(cycle.repeat.stretches[0].start).motion
+  coasts = filter.coasts[motion]
+  after_outage = coasts[coasts.size - 1].carry(Flight(filter).covariance)
+  steps = schedule.longest_phase(motion)
+  expected = largest_deviations(filter, cycle, after_outage.deviations(), steps)
   Ceiling.of(filter, schedule, cycle, expected.map(deviation => allowance * deviation))
 }
 
@@ -105,22 +108,31 @@ fn Ceiling.of(
   Ceiling { deviations, accuracy: worst * (1.0 + rounding_margin) }
 }
 
-// A drift is a state that nothing else drives, and that shares no cause with another. Returns the
-// largest standard deviation that each drift could have in this time, even with no fixes.
-pub fn drift_bounds(model: Model, seconds: F64) -> List<F64?> {
+// A drift is a state that nothing else drives, and that shares no cause with another, in any phase.
+// Returns the largest standard deviation that each drift could have, even with no fixes.
+pub fn drift_bounds(model: Model, phases: [Phase], step_seconds: F64) -> List<F64?> {
   initial = own_variances(model, model.initial)
-  densities = own_variances(model, model.noises)
+  densities = model.motions.map(motion => own_variances(model, motion.noises))
   List.filled_by(model.size(), state => {
-    for other in 0..model.size() {
-      if other != state and model.rates.at(other, state) != 0.0 { return none }
+    for motion in model.motions {
+      for other in 0..model.size() {
+        if other != state and motion.rates.at(other, state) != 0.0 { return none }
+      }
     }
 
-    // Its variance only rises or only falls, so it's largest at one end.
-    growth = 2.0 * model.rates.at(state, state) * seconds
-    kept = if growth == 0.0 { 1.0 } else { growth.expm1() / growth }
-    first = try initial[state]
-    last = first * growth.exp() + (try densities[state]) * seconds * kept
-    if last.is_finite() { max(first, last).sqrt() } else { none }
+    // In a phase, its variance only rises or only falls, so it's largest at one end.
+    var variance = try initial[state]
+    var largest = variance
+    for phase in phases {
+      seconds = F64(phase.end - phase.start) * step_seconds
+      growth = 2.0 * model.motions[phase.motion].rates.at(state, state) * seconds
+      kept = if growth == 0.0 { 1.0 } else { growth.expm1() / growth }
+      variance = variance * growth.exp() + (try densities[phase.motion][state]) * seconds * kept
+      if not variance.is_finite() { return none }
+      largest = max(largest, variance)
+    }
+
+    largest.sqrt()
   })
 }
 

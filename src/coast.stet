@@ -2,7 +2,7 @@
 import math
 import ./dynamics
 import ./matrix { Matrix, Root }
-import ./model { Model }
+import ./model { Model, Motion }
 import ./timeline { Period }
 
 pub data Coast {
@@ -35,9 +35,9 @@ fn View.seen_through(self, transition: Matrix, noise: Root) -> View {
   View { weights: transition.times(@weights), noise: @variances(noise) }
 }
 
-fn Coast.one_step(model: Model, seconds: F64) -> Coast {
-  transition = dynamics.transition(model.rates, seconds)
-  noise = dynamics.accumulated_noise(model.rates, model.rows(model.noises), seconds)
+fn Coast.one_step(model: Model, motion: Motion, seconds: F64) -> Coast {
+  transition = dynamics.transition(motion.rates, seconds)
+  noise = dynamics.accumulated_noise(motion.rates, model.rows(motion.noises), seconds)
   now = View { weights: model.output_columns(), noise: model.outputs.map(_ => 0.0) }
   at_end = now.seen_through(transition, noise)
   Coast {
@@ -98,11 +98,19 @@ fn Coast.then(self, next: Coast, outputs: Matrix) -> Coast {
 pub const max_growth = 1e80
 pub const max_variance = 1e200
 
+pub type Ladder = List<Coast> where not it.is_empty()
+
 // Returns ever longer coasts, from one step to at least `longest`, with one of `usual` steps among
 // them. Each is the one before it, followed by that one again or by a single step.
-pub fn ladder(model: Model, step_seconds: F64, usual: Period, longest: Size) -> List<Coast> {
+pub fn ladder(
+  model: Model,
+  motion: Motion,
+  step_seconds: F64,
+  usual: Period,
+  longest: Int,
+) -> Ladder {
   outputs = model.output_columns()
-  var coasts: List<Coast> = [Coast.one_step(model, step_seconds)]
+  var coasts: List<Coast> = [Coast.one_step(model, motion, step_seconds)]
   loop {
     last = coasts[coasts.size - 1]
     if last.steps >= longest { return coasts }

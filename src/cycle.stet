@@ -114,6 +114,6 @@ fn follow_hop(filter: Filter, hop: Hop, edit errors: Matrix) -> List<List<F64>> 
     innovations.push(seen.map(each => each / update.spread))
   }
 
-  errors = filter.coasts[hop.coast].transition.transposed().times(errors)
+  errors = filter.coasts[hop.motion][hop.coast].transition.transposed().times(errors)
   innovations
 }

@@ -2,7 +2,7 @@
 part path, proofs/filter
 
 import ./ceiling
-import ./coast { Coast }
+import ./coast { Coast, Ladder }
 import ./cycle { Cycle }
 import ./matrix { Observation, Root, has_grown, is_too_fine }
 import ./model { Measurement, Model }
@@ -15,7 +15,7 @@ pub type Filter {
   pub readonly step_seconds: F64,
   pub readonly signals: List<Size>,  // The signal that each measurement needs.
   distinct_signals: List<Size>,
-  pub readonly coasts: List<Coast> where not it.is_empty(),
+  pub readonly coasts: List<Ladder>,  // For each of the model's motions.
   pub readonly drift_bounds: List<F64?>,
   pub readonly cycles: List<Cycle> = [],
 }
@@ -40,8 +40,13 @@ pub fn Filter.new(take model: Model, step_seconds: F64, schedule: Schedule) -> F
   signals = model.measurements.map(measurement => measurement.signal)
   distinct_signals = Set.of(signals).keys()
   longest = max(schedule.steps / coasts_per_flight, min(schedule.steps, min_skipped_steps))
-  coasts = coast.ladder(model, step_seconds, schedule.usual_period(distinct_signals), longest)
-  drift_bounds = ceiling.drift_bounds(model, F64(schedule.steps) * step_seconds)
+  usual = schedule.usual_period(distinct_signals)
+  coasts = List.filled_by(model.motions.size, motion => {
+    useful = min(longest, schedule.longest_phase(motion))
+    coast.ladder(model, model.motions[motion], step_seconds, usual, useful)
+  })
+
+  drift_bounds = ceiling.drift_bounds(model, schedule.phases, step_seconds)
   var filter = Filter { model, step_seconds, signals, distinct_signals, coasts, drift_bounds }
   filter.cycles = repeat.find(schedule, filter.distinct_signals)
     .filter_map(each => Cycle.of(filter, schedule, each))
@@ -78,8 +83,8 @@ pub fn Accuracy.is_within(self, limit: F64) -> Bool { @before <= limit and @afte
 // A measurement that was applied, its Kalman gain, and the standard deviation of its innovation.
 pub data Update { measurement: Size, gain: List<F64>, spread: F64 }
 
-// One step's fixes, and then one of the filter's coasts.
-pub data Hop { updates: List<Update>, coast: Size }
+// One step's fixes, and then one of the filter's coasts for a motion.
+pub data Hop { updates: List<Update>, motion: Size, coast: Size }
 
 // The first measurement that was too fine for the arithmetic. What follows it may be wrong.
 pub data Doubt { step: Size, source: Size }
@@ -174,16 +179,16 @@ pub fn Flight.is_near_overflow(self) -> Bool {
   @covariance.variances().any(variance => variance > coast.max_variance)
 }
 
-// Returns the longest of the filter's coasts that passes neither a fix nor `end`.
-fn Flight.next_coast(self, route: Route, end: Size) -> Size {
+// Returns the longest of these coasts that passes neither a fix nor `end`.
+fn Flight.next_coast(self, route: Route, coasts: [Coast], end: Size) -> Size {
   require @step < end
 
-  claim result < route.filter.coasts.size and @step + route.filter.coasts[result].steps <= end
-  claim route.is_quiet(@step + 1, @step + route.filter.coasts[result].steps)
+  claim result < coasts.size and @step + coasts[result].steps <= end
+  claim route.is_quiet(@step + 1, @step + coasts[result].steps)
 
-  reach = min(end, @step + route.filter.coasts[route.filter.coasts.size - 1].steps)
+  reach = min(end, @step + coasts[coasts.size - 1].steps)
   room = if @is_near_overflow() { 1 } else { route.next_fix(@step + 1, reach) - @step }
-  route.filter.coasts.find_last_where(each => each.steps <= room) else panic("one is a single step")
+  coasts.find_last_where(each => each.steps <= room) else panic("one is a single step")
 }
 
 fn Flight.drift(edit self, through: Coast) {
@@ -191,15 +196,17 @@ fn Flight.drift(edit self, through: Coast) {
   @step += through.steps
 }
 
-// Takes this step's fixes, and drifts on toward the next fix or `end`.
+// Takes this step's fixes, and drifts on toward the next fix, the next phase or `end`.
 pub fn Flight.hop(edit self, route: Route, end: Size) -> Hop {
   claim old @step < @step <= end and route.is_hop(old self, self)
   claim route.continues(old self, self)
 
   updates = @take_fixes(route)
-  index = @next_coast(route, end)
-  @drift(route.filter.coasts[index])
-  Hop { updates, coast: index }
+  phase = route.schedule.phase_at(@step)
+  coasts = route.filter.coasts[phase.motion]
+  index = @next_coast(route, coasts, min(end, phase.end))
+  @drift(coasts[index])
+  Hop { updates, motion: phase.motion, coast: index }
 }
 
 // One of a cycle's spans, and the covariance at its start.
@@ -249,8 +256,10 @@ pub fn Flight.advance(edit self, route: Route, end: Size) -> List<Accuracy> {
   before = @accuracy(route.filter)
   after = if @take_fixes(route).is_empty() { before } else { @accuracy(route.filter) }
   var history: List<Accuracy> = [Accuracy { before, after }]
-  watched_end = min(end, @step + coast.max_watched_steps)
-  through = route.filter.coasts[@next_coast(route, watched_end)]
+  phase = route.schedule.phase_at(@step)
+  coasts = route.filter.coasts[phase.motion]
+  watched_end = min(min(end, phase.end), @step + coast.max_watched_steps)
+  through = coasts[@next_coast(route, coasts, watched_end)]
   if through.steps > 1 {
     view = through.each_step else panic("a short coast has a view of each step")
     variances = view.variances(@covariance)

@@ -2,7 +2,10 @@ import math
 import random
 import ./matrix { Matrix, Term }
 import ./model { Input, Measurement }
-import ./plain_filter { Case, long_case, random_case, random_walk, steady_schedule }
+import ./plain_filter {
+  Case, constant, long_case, random_case, random_walk, smooth, steady_schedule, walk_with_rates,
+  with_phases,
+}
 import ./stepwise { is_close }
 import ./timeline { Fixes }
 
@@ -31,6 +34,12 @@ test "so does one with several strips of states" {
   expect_plain_history(random_case(edit rng, size, 4))
 }
 
+test "and one with phases" (seed: u64, size: Few) {
+  var rng = random.new(seed)
+  steady = random_case(edit rng, size, 8)
+  expect_plain_history(with_phases(edit rng, steady))
+}
+
 test "coasting between fixes gives what single steps do" (seed: u64, size: Few) {
   var rng = random.new(seed)
   var case = long_case(edit rng, 2 * size, 100)
@@ -55,15 +64,33 @@ test "leaping over rounds of fixes gives what single steps do" (seed: u64, size:
   }
 }
 
+test "coasts and leaps drift as each step's phase says" (seed: u64, size: Few) {
+  var rng = random.new(seed)
+  steady = long_case(edit rng, size, 600)
+  case = with_phases(edit rng, steady)
+  expected = stepwise.history(case)
+  for step, seen in flown(case) {
+    expect is_close(seen.before, expected[step].before)
+      and is_close(seen.after, expected[step].after)
+  }
+
+  filter = case.filter()
+  schedule = case.schedule()
+  var flight = Flight(filter)
+  while flight.step < 599 {
+    _ = flight.move(Route { filter, schedule, outages: case.outages }, 599)
+    expect is_close(flight.accuracy(filter), expected[flight.step].before)
+  }
+}
+
 test "leaps count each fix once, and none in an outage" {
   // A constant that starts with a variance of 1 has 1 / (n + 1) after n fixes.
-  walk = random_walk(1.0)
   schedule = steady_schedule(9000, 1, [
     Fixes { signal: 0, first: 0, period: 2, last: 9000 },
     Fixes { signal: 0, first: 0, period: 3, last: 5999 },
   ])
 
-  filter = Filter(Model { ..walk, initial: walk.noises, noises: [] }, 1.0, schedule)
+  filter = Filter(constant(1.0), 1.0, schedule)
   expect filter.cycles.size == 2
   var flight = Flight(filter)
   flight.fly_to(Route { filter, schedule, outages: [Outage { start: 601, end: 661 }] }, 8000)
@@ -71,7 +98,7 @@ test "leaps count each fix once, and none in an outage" {
 }
 
 test "an error overflows at the same step as it does in single steps" {
-  model = Model { ..random_walk(1.0), rates: Matrix.identity(1).scaled(each(9.0, 77.0, 3000.0)) }
+  model = walk_with_rates(Matrix.identity(1).scaled(each(9.0, 77.0, 3000.0)))
   case = Case { model, steps: 1000, fixes: [], outages: [] }
   overflow = flown(case).find_where(step => not step.before.is_finite())
   expect overflow is not none
@@ -100,7 +127,7 @@ test "a random walk with a fix at each step settles at the golden ratio" {
 }
 
 test "an uncertainty that has overflowed stays infinite, even after a fix" {
-  model = Model { ..random_walk(1.0), rates: Matrix.identity(1).scaled(each(100.0, 1e6)) }
+  model = walk_with_rates(Matrix.identity(1).scaled(each(100.0, 1e6)))
   schedule = steady_schedule(12, 1, [Fixes { signal: 0, first: 4, period: 1, last: 11 }])
   for step in Filter(model, 1.0, schedule).fly(schedule, [])[4..] {
     expect step == Accuracy { before: F64.infinity(), after: F64.infinity() }
@@ -113,12 +140,11 @@ test "repeating a nearly perfect fix doesn't separate a position from the fix's 
   sigma = each(1e-8, 1e-9, 1e-12, 1e-15, 1e-30)
   model = Model {
     ..random_walk(1.0),
-    rates: Matrix.zeros(2, 2),
+    motions: smooth(Matrix.zeros(2, 2)),
     initial: [
       Input { source: 0, terms: [Term { ..bias, weight: 3.0 }] },
       Input { source: 0, terms: [Term { ..position, weight: 10.0 }] },
     ],
-    noises: [],
     measurements: [Measurement { source: 1, signal: 0, terms: [bias, position], sigma }],
     outputs: [position],
   }
@@ -145,8 +171,7 @@ fn swelling_case(edit rng: random.Rng) -> Case {
   sigma = F64.from_decimal(1, if decays { rng.between(8, 13) } else { 0 })
   difference: List<Term> = [Term { index: 1, weight: 1.0 }, Term { index: 2, weight: -1.0 }]
   model = Model {
-    ..random_walk(1.0),
-    rates: rates.scaled(1.0 / plain_filter.step_seconds),
+    ..walk_with_rates(rates.scaled(1.0 / plain_filter.step_seconds)),
     initial: [Input { source: 0, terms: [Term { ..cause, weight: sigma }] }],
     measurements: [
       Measurement { source: 0, signal: 0, terms: difference, sigma: 0.1 + rng.float() },

@@ -34,10 +34,11 @@ pub fn extremes(route: Route) -> List<Extremes> {
     flight
   })
 
-  course = sprint.Course(route.filter)
+  courses = List.filled_by(route.filter.coasts.size, motion => sprint.Course(route.filter, motion))
   parallel.filled_by(ends.size, row => {
     start = checkpoints[max(row - 1, 0)]
     phase = route.schedule.phase_at(start.step)
+    course = courses[phase.motion]
     if ends[row] < phase.end and course.run(route, start, checkpoints[row]) is some(found) {
       return Extremes { ..found, is_over: found.worst > phase.limit }
     }
@@ -52,7 +53,7 @@ fn watch(route: Route, edit flight: Flight, last_step: Size) -> Extremes {
   var found = Extremes { last_step }
   while flight.step <= last_step {
     phase = route.schedule.phase_at(flight.step)
-    for accuracy in flight.advance(route, min(last_step + 1, phase.end)) {
+    for accuracy in flight.advance(route, last_step + 1) {
       found.best = min(found.best, accuracy.after)
       found.worst = max(found.worst, accuracy.before)
       if accuracy.before > phase.limit { found.is_over = true }

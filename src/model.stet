@@ -3,11 +3,16 @@ import ./matrix { Matrix, Term }
 
 pub data Model {
   sources: List<Source>,
-  rates: Matrix,         // `rates.at(from, to)` is how fast one state drives another, per second.
+  motions: List<Motion> where not it.is_empty(),
   initial: List<Input>,  // Each is scaled by a random constant with a variance of 1.
-  noises: List<Input>,   // Each is driven by white noise with a density of 1.
   measurements: List<Measurement>,
   outputs: List<Term>,  // The accuracy is the root sum square of these.
+}
+
+// How the errors drift in some of the flight's phases.
+pub data Motion {
+  rates: Matrix,        // `rates.at(from, to)` is how fast one state drives another, per second.
+  noises: List<Input>,  // Each is driven by white noise with a density of 1.
 }
 
 // A line of the error budget. The vehicle's own states have no sensor.
@@ -25,7 +30,7 @@ pub data Input { source: Size, terms: List<Term> }
 // One number that a sensor measures at each fix of its signal.
 pub data Measurement { source: Size, signal: Size, terms: List<Term>, sigma: F64 }
 
-pub fn Model.size(self) -> Size { @rates.width }
+pub fn Model.size(self) -> Size { @motions[0].rates.width }
 
 // Returns a matrix with a row for each input.
 pub fn Model.rows(self, inputs: [Input]) -> Matrix {

@@ -1,5 +1,5 @@
-// What it means for a flight to have followed a route. That's rule 2, and the other rules are
-// stated about such flights.
+// What it means for a flight to have followed a route. That's rule 2 and the drift in rule 9, and
+// the other rules are stated about such flights.
 part of filter
 
 // A claim can't edit a covariance, so it measures a copy.
@@ -38,12 +38,22 @@ spec fn Route.doubt_after(self, flight: Flight) -> Size? {
   if @is_too_fine_at(flight) { flight.step } else { none }
 }
 
+// The steps from `start` up to `end` are in one phase, and this is one of its motion's coasts.
+pub spec fn Route.may_coast(self, through: Coast, start: Int, end: Int) -> Bool {
+  any phase in @schedule.phases {
+    phase.covers(start, end)
+      and @filter.coasts.get(phase.motion) is some(coasts)
+      and any own in coasts { identical(own, through) }
+  }
+}
+
 // A hop takes the fixes at its first step, and coasts over steps that have none.
 pub spec fn Route.is_hop(self, from: Flight, to: Flight) -> Bool {
   @is_quiet(from.step + 1, to.step)
     and to.doubt?.step == @doubt_after(from)
-    and any through in @filter.coasts {
+    and any through: Coast {
       to.step == from.step + through.steps
+        and @may_coast(through, from.step, to.step)
         and identical(to.covariance, through.carry(@after_fixes(from)))
     }
 }
@@ -115,8 +125,9 @@ pub spec fn Route.shows(self, stop: Flight, step: Int, accuracy: Accuracy) -> Bo
 
   @is_quiet(stop.step + 1, step + 1)
     and identical(accuracy.after, accuracy.before)
-    and any through in @filter.coasts {
+    and any through: Coast {
       stop.step < step < stop.step + through.steps
+        and @may_coast(through, stop.step, step + 1)
         and through.each_step is some(view)
         and identical(accuracy.before, @filter.accuracy_in(view.variances(fixed), step - stop.step))
     }

@@ -3,7 +3,7 @@
 import random
 import ./filter { Filter }
 import ./matrix { Matrix, Term }
-import ./model { Input, Measurement, Model, Source }
+import ./model { Input, Measurement, Model, Motion, Source }
 import ./plain_matrix { product, random_terms, row_of, squared }
 import ./timeline { Fixes, Outage, Phase, Schedule }
 
@@ -48,11 +48,12 @@ pub fn steady_schedule(steps: Size, signals: Size, fixes: [Fixes], limit: F64 = 
 pub fn Case.filter(self) -> Filter { Filter(@model, step_seconds, @schedule()) }
 
 pub fn random_case(edit rng: random.Rng, size: Size, steps: Size) -> Case {
+  rates = plain_matrix.random_matrix(edit rng, size, size)
+  initial = random_inputs(edit rng, size)
   model = Model {
     sources: List.filled_by(3, index => Source { sensor: none, name: "source {index}" }),
-    rates: plain_matrix.random_matrix(edit rng, size, size),
-    initial: random_inputs(edit rng, size),
-    noises: random_inputs(edit rng, size),
+    motions: [Motion { rates, noises: random_inputs(edit rng, size) }],
+    initial,
     measurements: List.filled_by(rng.below(4), _ => random_measurement(edit rng, size)),
     outputs: random_terms(edit rng, size),
   }
@@ -77,8 +78,8 @@ pub fn random_case(edit rng: random.Rng, size: Size, steps: Size) -> Case {
 pub fn long_case(edit rng: random.Rng, size: Size, steps: Size) -> Case {
   var case = random_case(edit rng, size, steps)
   drifts = rng.below(size)
-  rates = case.model.rates
-  case.model.rates = Matrix.filled_by(size, size, (from, to) => {
+  rates = case.model.motions[0].rates
+  case.model.motions[0].rates = Matrix.filled_by(size, size, (from, to) => {
     rate = rates.at(from, to) * 2.0 / (F64(steps) * step_seconds)
     if to >= drifts { rate } else if from == to { -5.0 * rate.abs() } else { 0.0 }
   })
@@ -112,11 +113,41 @@ pub fn random_starts(edit rng: random.Rng, steps: Size) -> List<Size> {
   starts
 }
 
-// Cuts the flight into phases, with limits that differ by up to four times.
+// Changes some of the rates and noises, and may let one state drive another that it didn't.
+fn another_motion(edit rng: random.Rng, usual: Motion, steps: Size) -> Motion {
+  size = usual.rates.width
+  var rates = Matrix.filled_by(size, size, (from, to) => {
+    usual.rates.at(from, to) * if rng.chance(0.5) { 1.0 } else { 2.0 * rng.float() - 0.7 }
+  })
+
+  if rng.chance(0.5) {
+    rate = min(2.0 / (F64(steps) * step_seconds), 1.0) * (2.0 * rng.float() - 1.0)
+    rates.add(rng.below(size), rng.below(size), rate)
+  }
+
+  var noises = copy usual.noises
+  for edit input in noises {
+    for edit term in input.terms { term.weight *= [0.0, 1.0, 4.0][rng.below(3)] }
+  }
+
+  if rng.chance(0.3) {
+    noises.push(Input { source: rng.below(3), terms: random_terms(edit rng, size) })
+  }
+
+  Motion { rates, noises }
+}
+
+// Cuts the flight into phases, with up to three motions, and limits that differ by up to four
+// times.
 pub fn with_phases(edit rng: random.Rng, take case: Case) -> Case {
+  for _ in 0..rng.below(3) {
+    case.model.motions.push(another_motion(edit rng, case.model.motions[0], case.steps))
+  }
+
   case.phases = random_starts(edit rng, case.steps).map(start => PlainPhase {
     start,
     limit: if rng.chance(0.3) { 1.0 } else { 0.5 + 1.5 * rng.float() },
+    motion: rng.below(case.model.motions.size),
   })
 
   case
@@ -139,12 +170,27 @@ pub fn random_walk(sigma: F64) -> Model {
   terms: List<Term> = [Term { index: 0, weight: 1.0 }]
   Model {
     sources: [Source { sensor: none, name: "walk" }, Source { sensor: none, name: "fix" }],
-    rates: Matrix.zeros(1, 1),
+    motions: [Motion { rates: Matrix.zeros(1, 1), noises: [Input { source: 0, terms }] }],
     initial: [],
-    noises: [Input { source: 0, terms }],
     measurements: [Measurement { source: 1, signal: 0, terms, sigma }],
     outputs: terms,
   }
+}
+
+// The same noise drives the first state, at these rates.
+pub fn walk_with_rates(take rates: Matrix) -> Model {
+  var model = random_walk(1.0)
+  model.motions[0].rates = rates
+  model
+}
+
+// It has no noise.
+pub fn smooth(take rates: Matrix) -> List<Motion> { [Motion { rates, noises: [] }] }
+
+// One state that starts with this sigma and never changes, with a fix of 1.
+pub fn constant(sigma: F64) -> Model {
+  initial = Input { source: 0, terms: [Term { index: 0, weight: sigma }] }
+  Model { ..random_walk(1.0), motions: smooth(Matrix.zeros(1, 1)), initial: [initial] }
 }
 
 // Each source's part of the outputs' variance, before a step's fixes and after them.
@@ -152,7 +198,6 @@ pub data Variances { before: List<F64>, after: List<F64> }
 
 pub fn fly(case: Case) -> List<Variances> {
   model = case.model
-  noises = by_source(model, model.noises)
   var parts = by_source(model, model.initial), history = List<Variances>()
   for step in 0..case.steps {
     before = parts.map(part => output_variance(model, part))
@@ -161,7 +206,9 @@ pub fn fly(case: Case) -> List<Variances> {
     }
 
     history.push(Variances { before, after: parts.map(part => output_variance(model, part)) })
-    for source, edit part in parts { part = drifted(part, model.rates, noises[source]) }
+    motion = model.motions[case.phase_at(step).motion]
+    noises = by_source(model, motion.noises)
+    for source, edit part in parts { part = drifted(part, motion.rates, noises[source]) }
   }
 
   history
@@ -186,7 +233,7 @@ pub fn has_fix(case: Case, signal: Size, step: Size) -> Bool {
 }
 
 fn by_source(model: Model, inputs: [Input]) -> List<Matrix> {
-  size = model.rates.width
+  size = model.size()
   var parts = List.filled(model.sources.size, Matrix.zeros(size, size))
   for input in inputs {
     parts[input.source] = parts[input.source].plus(squared(row_of(input.terms, size)))

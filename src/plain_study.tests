@@ -2,7 +2,7 @@
 // state by its owner and name, and shares nothing with study.stet.
 import random
 import ./matrix { Matrix, Term }
-import ./model { Input, Measurement, Model, Source }
+import ./model { Input, Measurement, Model, Motion, Source }
 import ./plain_filter { Case }
 import ./study_file {
   FixLine, Limit, Money, Name, Noise, OutageLine, Reading, Seconds, Sensor, SensorSet, State,
@@ -181,9 +181,8 @@ fn model_of(file: StudyFile, sensors: [Sensor]) -> Model {
 
   var model = Model {
     sources: states.map(each => Source { sensor: each.sensor, name: each.state.name }),
-    rates: Matrix.zeros(states.size, states.size),
+    motions: [Motion { rates: Matrix.zeros(states.size, states.size), noises: [] }],
     initial: [],
-    noises: [],
     measurements: [],
     outputs: file.limit.states.map(name => term(states, none, name, file.limit.sigmas)),
   }
@@ -191,14 +190,16 @@ fn model_of(file: StudyFile, sensors: [Sensor]) -> Model {
   for index, owned in states {
     Owned { sensor, state } = owned
     model.initial.push(own_input(index, state.sigma))
-    model.noises.push(own_input(index, state.random_walk))
+    model.motions[0].noises.push(own_input(index, state.random_walk))
     for name, weight in state.drives {
-      model.rates.add(index, term(states, sensor, name, weight).index, weight)
+      model.motions[0].rates.add(index, term(states, sensor, name, weight).index, weight)
     }
 
     if state.correlation_time is some(time) {
-      model.rates.add(index, index, -1.0 / time)
-      model.noises.push(own_input(index, (2.0 * state.sigma * state.sigma / time).sqrt()))
+      model.motions[0].rates.add(index, index, -1.0 / time)
+      model.motions[0].noises.push(
+        own_input(index, (2.0 * state.sigma * state.sigma / time).sqrt())
+      )
     }
   }
 
@@ -206,7 +207,7 @@ fn model_of(file: StudyFile, sensors: [Sensor]) -> Model {
     for noise in sensor.noises {
       terms =
         noise.drives.map((name, weight) => term(states, sensor.name, name, weight * noise.density))
-      model.noises.push(Input { source: model.sources.size, terms })
+      model.motions[0].noises.push(Input { source: model.sources.size, terms })
       model.sources.push(Source { sensor: sensor.name, name: noise.name })
     }
 

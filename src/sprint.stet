@@ -7,7 +7,7 @@ import ./matrix { Drift, Layout, Table, Term, Vector }
 import ./model { Measurement }
 import ./timeline { Period }
 
-// A filter, in a table's layout.
+// A filter with one of its motions, in a table's layout.
 pub type Course {
   layout: Layout,
   outputs: List<Term>,
@@ -21,7 +21,7 @@ type Stride { steps: Period, drift: Drift, changes: List<Change>, bend: Vector }
 // How each output's change depends on the errors, and the variance that they all gather.
 type Change { weights: List<Vector>, noise: F64 }
 
-pub fn Course.new(filter: Filter) -> Course {
+pub fn Course.new(filter: Filter, motion: Size) -> Course {
   claim result.measurements.size == filter.model.measurements.size
   claim every index, measurement in filter.model.measurements {
     identical(result.measurements[index].terms, result.layout.terms(measurement.terms))
@@ -29,11 +29,11 @@ pub fn Course.new(filter: Filter) -> Course {
   }
 
   model = filter.model
-  layout = Layout(model.rates)
+  layout = Layout(model.motions[motion].rates)
   outputs = layout.terms(model.outputs)
   measurements =
     model.measurements.map(each => Measurement { ..each, terms: layout.terms(each.terms) })
-  strides = filter.coasts.filter_map(each => Stride.of(each, layout))
+  strides = filter.coasts[motion].filter_map(each => Stride.of(each, layout))
   Course { layout, outputs, measurements, strides }
 }
 
@@ -80,7 +80,8 @@ spec fn has_taken_fixes(route: Route, start: Int, end: Int) -> Bool {
   }
 }
 
-// Returns the extremes after `start`'s step, up to and including `finish`'s.
+// Returns the extremes after `start`'s step, up to and including `finish`'s. The steps between
+// them must have this course's motion.
 pub fn Course.run(self, route: Route, start: Flight, finish: Flight) -> Extremes? {
   // It stops at every step that has a fix due, in order, and never twice.
   claim if result is not none { has_taken_fixes(route, start.step, finish.step + 1) }

@@ -2,7 +2,7 @@ import math
 import random
 import ./matrix { Matrix }
 import ./model { Input, Model }
-import ./plain_filter { Case, long_case, random_walk }
+import ./plain_filter { Case, long_case, random_walk, smooth }
 import ./stepwise { is_close }
 import ./timeline { Fixes }
 
@@ -16,7 +16,7 @@ fn sprint_between(case: Case, first: Size, last: Size) -> Extremes? {
   finish.fly_to(route, first)
   start = finish
   finish.fly_to(route, last)
-  Course(filter).run(route, start, finish)
+  Course(filter, 0).run(route, start, finish)
 }
 
 test "a sprint through a well scaled flight finds the extremes" (seed: u64, size: Few) {
@@ -40,7 +40,7 @@ test "a dip and a peak inside one stride are both found" {
   rates = Matrix.filled_by(2, 2, (from, to) => F64(from - to) * turn)
   initial =
     List.filled_by(2, index => Input { source: 0, terms: [Term { index, weight: F64(index + 1) }] })
-  model = Model { ..random_walk(1.0), rates, initial, noises: [] }
+  model = Model { ..random_walk(1.0), motions: smooth(rates), initial }
   found = sprint_between(Case { model, steps: 99, fixes: [], outages: [] }, 2, 18)
     else panic("it's well scaled")
   expect is_close(found.best, 1.0) and is_close(found.worst, 2.0)

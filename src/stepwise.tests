@@ -12,8 +12,11 @@ type Step { accuracy: Accuracy, updates: List<Update> }
 
 fn steps_of(case: Case) -> List<Step> {
   model = case.model
-  transition = dynamics.transition(model.rates, step_seconds)
-  noise = dynamics.accumulated_noise(model.rates, model.rows(model.noises), step_seconds)
+  transitions = model.motions.map(motion => dynamics.transition(motion.rates, step_seconds))
+  noises = model.motions.map(
+    motion => dynamics.accumulated_noise(motion.rates, model.rows(motion.noises), step_seconds)
+  )
+
   var covariance = Root.of(model.rows(model.initial)), steps = List<Step>()
   for step in 0..case.steps {
     before = accuracy(covariance, model)
@@ -27,7 +30,8 @@ fn steps_of(case: Case) -> List<Step> {
     }
 
     steps.push(Step { accuracy: Accuracy { before, after: accuracy(covariance, model) }, updates })
-    covariance = noise.plus(covariance.upper.times(transition))
+    motion = case.phase_at(step).motion
+    covariance = noises[motion].plus(covariance.upper.times(transitions[motion]))
   }
 
   steps
@@ -69,14 +73,16 @@ pub fn first_too_fine(case: Case) -> Doubt? {
 // Returns the variance that each source adds to the accuracy just before `step`'s fixes.
 pub fn budget(case: Case, step: Size) -> List<F64> {
   model = case.model
-  backward = dynamics.transition(model.rates, step_seconds).transposed()
-  var totals = List.filled(model.sources.size, 0.0), exposure = Root.zeros(model.size())
+  backward = model.motions.map(each => dynamics.transition(each.rates, step_seconds).transposed())
+  var totals = List.filled(model.sources.size, 0.0)
+  var exposures = model.motions.map(_ => Root.zeros(model.size()))
   var sensitivity = Matrix.zeros(model.outputs.size, model.size())
   for row, output in model.outputs { sensitivity.add(row, output.index, output.weight) }
 
-  for flown in reverse steps_of(Case { ..case, steps: step }) {
-    exposure.absorb(sensitivity)
-    sensitivity = sensitivity.times(backward)
+  for earlier, flown in reverse steps_of(Case { ..case, steps: step }) {
+    motion = case.phase_at(earlier).motion
+    exposures[motion].absorb(sensitivity)
+    sensitivity = sensitivity.times(backward[motion])
     for update in reverse flown.updates {
       for row in 0..sensitivity.height {
         var weight = 0.0
@@ -93,8 +99,12 @@ pub fn budget(case: Case, step: Size) -> List<F64> {
     }
   }
 
-  through_step = dynamics.accumulated_noise(model.rates.transposed(), exposure.upper, step_seconds)
-  for input in model.noises { totals[input.source] += through_step.variance(input.terms) }
+  for index, motion in model.motions {
+    through_step =
+      dynamics.accumulated_noise(motion.rates.transposed(), exposures[index].upper, step_seconds)
+    for input in motion.noises { totals[input.source] += through_step.variance(input.terms) }
+  }
+
   totals
 }
 

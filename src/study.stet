@@ -1,7 +1,7 @@
 // Reads a study: checks its names, turns its times into steps, and builds each set's model.
 import json
 import ./matrix { Matrix, Term }
-import ./model { Input, Measurement, Model, Source, vehicle_name }
+import ./model { Input, Measurement, Model, Motion, Source, vehicle_name }
 import ./study_file {
   Cost, FixLine, Interval, Limit, Seconds, Sensor, SensorSet, State, StudyFile, Time, Weights,
 }
@@ -312,9 +312,8 @@ fn build_model(file: StudyFile, sensors: [Sensor], signals: [Text]) -> Model {
 
   var model = Model {
     sources: [],
-    rates: Matrix.zeros(size, size),
+    motions: [Motion { rates: Matrix.zeros(size, size), noises: [] }],
     initial: [],
-    noises: [],
     measurements: [],
     outputs: file.limit.states.map(name => vehicle.term(name, file.limit.sigmas)),
   }
@@ -343,7 +342,7 @@ fn add_sensor(edit model: Model, scope: Scope, sensor: Sensor, signals: [Text]) 
   for error in sensor.errors { add_state(edit model, scope, error) }
   for noise in sensor.noises {
     source = add_source(edit model, scope, noise.name)
-    model.noises.push(Input { source, terms: scope.terms(noise.drives, noise.density) })
+    model.motions[0].noises.push(Input { source, terms: scope.terms(noise.drives, noise.density) })
   }
 
   for reading in sensor.measurements {
@@ -359,17 +358,17 @@ fn add_state(edit model: Model, scope: Scope, state: State) {
   source = add_source(edit model, scope, state.name)
   initial = scope.term(state.name, state.sigma)
   model.initial.push(Input { source, terms: [initial] })
-  model.rates.add_to_row(initial.index, scope.terms(state.drives, 1.0), 1.0)
+  model.motions[0].rates.add_to_row(initial.index, scope.terms(state.drives, 1.0), 1.0)
 
   var density: F64 = state.random_walk
   if state.correlation_time is some(time) {
     // A Gauss-Markov error decays, and gets just enough noise to keep its sigma steady.
-    model.rates.add_to_row(initial.index, [Term { ..initial, weight: -1.0 / time }], 1.0)
+    model.motions[0].rates.add_to_row(initial.index, [Term { ..initial, weight: -1.0 / time }], 1.0)
     density = density.hypot(state.sigma * (2.0 / time).sqrt())
   }
 
   if density > 0.0 {
-    model.noises.push(Input { source, terms: [Term { ..initial, weight: density }] })
+    model.motions[0].noises.push(Input { source, terms: [Term { ..initial, weight: density }] })
   }
 }
 

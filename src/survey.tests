@@ -2,7 +2,9 @@ import math
 import random
 import ./matrix { Matrix, Term }
 import ./model { Input, Model }
-import ./plain_filter { Case, PlainPhase, long_case, random_walk, with_phases }
+import ./plain_filter {
+  Case, PlainPhase, constant, long_case, random_walk, smooth, walk_with_rates, with_phases,
+}
 import ./stepwise { is_close }
 import ./timeline { Fixes, Outage }
 
@@ -69,7 +71,7 @@ test "so does a phase of one step whose limit is only met after its fix" {
 }
 
 test "so does an overflow" {
-  model = Model { ..random_walk(1.0), rates: Matrix.identity(1).scaled(each(9.0, 77.0, 1e6)) }
+  model = walk_with_rates(Matrix.identity(1).scaled(each(9.0, 77.0, 1e6)))
   case = Case { model, steps: 1000, fixes: [], outages: [] }
   step =
     stepwise.history(case).find_where(each => not each.before.is_finite()) else panic("it grows")
@@ -77,9 +79,7 @@ test "so does an overflow" {
 }
 
 test "a set that just reaches the limit passes" {
-  walk = random_walk(1.0)
-  model = Model { ..walk, initial: walk.noises, noises: [] }
-  case = Case { model, steps: 1000, fixes: [], outages: [] }
+  case = Case { model: constant(1.0), steps: 1000, fixes: [], outages: [] }
   expect surveyed(case, 1.0) == (none, Peak { step: 0, error: 1.0 })
 }
 
@@ -90,19 +90,10 @@ test "the worst step is the first of equals" {
 }
 
 test "of equal shares in different phases, the first is the worst" {
-  // The error is a tenth of the square root of the step.
-  walk = random_walk(1.0)
-  noise = Input { source: 0, terms: [Term { index: 0, weight: F64(0.2).sqrt() }] }
+  // The error at step 9 is three times that at step 1.
   limit = each(0.3, 0.7, 1.1, 3.0)
   phases = [PlainPhase { start: 0, limit }, PlainPhase { start: 2, limit: 3.0 * limit }]
-  case = Case {
-    model: Model { ..walk, noises: [noise] },
-    steps: 10,
-    fixes: [],
-    outages: [],
-    phases,
-  }
-
+  case = Case { model: random_walk(1.0), steps: 10, fixes: [], outages: [], phases }
   expect surveyed(case, 1.0).1.step == 1
 }
 
@@ -111,7 +102,7 @@ test "a peak in the middle of a coast isn't missed" {
   turn = math.pi / 64.0 / plain_filter.step_seconds
   rates = Matrix.filled_by(2, 2, (from, to) => F64(from - to) * turn)
   speed = Input { source: 0, terms: [Term { index: 1, weight: 1.0 }] }
-  model = Model { ..random_walk(1.0), rates, initial: [speed], noises: [] }
+  model = Model { ..random_walk(1.0), motions: smooth(rates), initial: [speed] }
   (breach, worst) = surveyed(Case { model, steps: 129, fixes: [], outages: [] }, 0.9999)
   expect breach == 32 and worst.step == 32
 }

@@ -10,7 +10,8 @@ pub type Period = Size where it >= 1
 // It blocks a fix at `start`, but not one at `end`.
 pub data Outage { start: Size, end: Size }
 
-// It has the steps from `start` up to `end`. Phases with the same `motion` drift alike.
+// It has the steps from `start` up to `end`. From each to the next, the errors drift as the
+// model's motion with this index says.
 pub data Phase { start: Size, end: Size, limit: F64, motion: Size = 0 }
 
 pub spec fn Phase.has(self, step: Int) -> Bool { @start <= step < @end }
@@ -97,6 +98,11 @@ pub fn Schedule.phase_index(self, step: Size) -> Size {
 }
 
 pub fn Schedule.phase_at(self, step: Size) -> Phase { @phases[@phase_index(step)] }
+
+// Returns how many steps the longest phase with this motion has.
+pub fn Schedule.longest_phase(self, motion: Size) -> Int {
+  @phases.filter(phase => phase.motion == motion).map(phase => phase.end - phase.start).max() else 0
+}
 
 pub spec fn Schedule.has(self, signal: Int, step: Int) -> Bool {
   any line in @fixes { line.has(signal, step) }
