@@ -7,7 +7,10 @@ import math
 import random
 import server/scenarios { CommandResult, run_command }
 import ./plain_filter { Case }
-import ./plain_study { case_of, random_file, seconds, sensors_of, with_clocks, with_unknowns }
+import ./plain_study {
+  case_of, random_file, seconds, sensors_of, with_clocks, with_limits_times, with_random_phases,
+  with_unknowns,
+}
 import ./stepwise { is_close }
 import ./study_file { StudyFile }
 import ./timeline { Outage }
@@ -163,27 +166,36 @@ fn cells(printed: Str, label: Str) -> List<Text> {
   row[label.size..].words().map(word => "{word}")
 }
 
-test "a drawn study's CSV is what a plain reading of it gives" (seed: u64) with scenarios {
+fn drawn_file(edit rng: random.Rng, steps: Size, has_phases: Bool) -> StudyFile {
+  file = random_file(edit rng, steps)
+  if has_phases { with_random_phases(edit rng, file) } else { file }
+}
+
+test "a drawn study's CSV is what a plain reading of it gives" (seed: u64, has_phases: Bool)
+    with scenarios {
   var rng = random.new(seed)
   steps = 1 + rng.below(60)
-  file = random_file(edit rng, steps)
+  file = drawn_file(edit rng, steps, has_phases)
   set = file.sets[rng.below(3)]
+  case = case_of(file, set)
   with_tool(() => {
     printed = run_command("- --csv --set {set.name}", input: json.encode(file)).stdout
     lines = printed.lines()
     expect lines.size == 1 + steps
-    for step, expected in stepwise.history(case_of(file, set)) {
+    for step, expected in stepwise.history(case) {
       row = lines[1 + step].split(',').map(cell => number_in(cell))
+      expect row.get(3) == if has_phases { case.phase_at(step).limit } else { none }
       expect is_close(row[0], 0.05 * F64(step))
       expect is_close(row[1], expected.before) and is_close(row[2], expected.after)
     }
   })
 }
 
-test "its budget charges each source and sensor by name" (seed: u64) with scenarios {
+test "its budget charges each source and sensor by name" (seed: u64, has_phases: Bool)
+    with scenarios {
   var rng = random.new(seed)
   steps = 1 + rng.below(120)
-  file = random_file(edit rng, steps)
+  file = drawn_file(edit rng, steps, has_phases)
   set = file.sets[rng.below(3)]
   step = rng.below(steps)
   case = case_of(file, set)
@@ -820,6 +832,247 @@ test "an outage in cruise is cut short by the approach that follows" with scenar
       air data: gusts         1.4192  33.7%  ##########
       air data: wind          0.9234  14.3%  ####
       (vehicle): position  0.0011959   0.0%
+
+      """
+  })
+}
+
+test "a turn changes what a state, an error and a noise drive" with scenarios {
+  with_tool(() => {
+    heading = `{"name": "heading", "sigma": 0.01, "during": {"turn": {"position": 40}}}`
+    scale = `{"name": "scale", "sigma": 0.02, "drives": {"position": 2, "heading": 0.01}, `
+      + `"during": {"turn": {"position": -15}}}`
+    study = small
+      .replace(`"duration": 100`, `"duration": 80`)
+      .replace(`"max": 9`, `"max": 10`)
+      .replace(`"sigma": 3}`, `"sigma": 3}, ` + heading)
+      .replace(`"sigma": 0.5,`, `"sigma": 0.5, "during": {"turn": {"position": 0}},`)
+      .replace(`1.25,`, `1.25, "during": {"turn": {"position": 1.5}},`)
+      .replace(`"cost": 900,`, "\"cost\": 900, \"errors\": [{scale}],")
+    phases = `{"name": "cruise", "start": 0}, {"name": "turn", "start": 20}, `
+      + `{"name": "cruise", "start": 26}, {"name": "turn", "start": 50}, {"name": "cruise", "start": 58}`
+    result = run_command("-", input: with_phases(study, phases))
+    expect result.exit_code == 0
+    expect result.stdout == """
+      Limit: 10 m (1 sigma of position)
+      set      cost  worst (m)  limit (m)  at (s)  verdict
+      basic  150.00     10.518         10      70  fails at 69 s in cruise
+      radar  950.00     9.0325         10      70  passes
+
+      Cheapest set that meets the limit: radar
+
+      Phases of radar
+      phase   from (s)  limit (m)  worst (m)  at (s)  verdict
+      cruise         0         10          3       0  passes
+      turn          20         10     3.2201      25  passes
+      cruise        26         10     4.4891      49  passes
+      turn          50         10     7.4127      57  passes
+      cruise        58         10     9.0325      70  passes
+
+      Longest outage that radar tolerates
+      from (s)  listed (s)  with the others (s)       alone (s)
+            40          30       rest of flight  rest of flight
+
+      Accuracy of radar over time
+      up to (s)  best (m)  worst (m)
+              0       2.4          3  #########
+              4     2.096     2.7063  ########
+              8    2.0732      2.442  #######
+             12    2.0716     2.4228  #######
+             16    2.0715     2.4216  #######
+             20    2.0715     2.4215  #######
+             24    2.3051     3.1973  ##########
+             28     2.188     3.2284  ##########
+             32    2.0796     2.5199  ########
+             36    2.0718     2.4278  #######
+             40    2.0714     2.4215  #######
+             44    2.7273     3.4904  ##########
+             48    3.7108     4.3072  #############
+             52    4.4891      5.445  ################
+             56     5.836     7.0161  #####################
+             60    7.4127     8.0259  ########################
+             64    8.1313     8.4408  #########################
+             68    8.5418      8.839  ###########################
+             72    2.4263     9.0325  ###########################
+             76    2.0991     2.7318  ########
+             80    2.0736     2.4452  #######
+
+      Error budget of radar at 70 s, before any fix: 9.0325 m
+      sensor     error (m)  share
+      doppler       8.4324  87.2%  ##########################
+      (vehicle)     2.7485   9.3%  ###
+      receiver       1.711   3.6%  #
+
+      source               error (m)  share
+      doppler: speckle        8.1599  81.6%  ########################
+      (vehicle): heading       2.748   9.3%  ###
+      doppler: scale           2.126   5.5%  ##
+      receiver: range          1.711   3.6%  #
+      (vehicle): position    0.05301   0.0%
+
+      """
+
+    misspelled =
+      with_phases(study.replace(`"turn": {"position": 1.5`, `"tunr": {"position": 2`), phases)
+    expect run_command("-", input: misspelled) == refused(`during: there's no phase "tunr"`)
+  })
+}
+
+test "a phase at the last step is flown, and one after it isn't" with scenarios {
+  with_tool(() => {
+    study = `{"step": 0.5, "duration": 4, "limit": {"states": ["position"], "max": 6}, `
+      + `"states": [{"name": "position", "sigma": 8}, {"name": "speed", "sigma": 2, `
+      + `"during": {"climb": {"position": 1}, "taxi": {"position": 9}}}], `
+      + `"sensors": [{"name": "odometer", "cost": 10, "noises": [{"name": "slip", "density": 1, `
+      + `"drives": {"position": 1}, "during": {"align": {"position": 0.5}}}]}, `
+      + `{"name": "receiver", "cost": 50, "measurements": `
+      + `[{"name": "range", "signal": "beacon", "sigma": 3, "sees": {"position": 1}}]}], `
+      + `"sets": [{"name": "only", "sensors": ["odometer", "receiver"]}], `
+      + `"fixes": [{"signal": "beacon", "start": 1}, {"signal": "beacon", "start": 4}]}`
+    phases = `{"name": "align", "start": 0, "max": 100}, {"name": "climb", "start": 1.5}, `
+      + `{"name": "cruise", "start": 3}, {"name": "touchdown", "start": 4, "max": 4}, `
+      + `{"name": "taxi", "start": 4.5, "max": 0.1}`
+    result = run_command("- --at 2", input: with_phases(study, phases))
+    expect result.exit_code == 1
+    expect result.stdout == """
+      Limit: 6 m (1 sigma of position)
+      set    cost  worst (m)  limit (m)  at (s)  verdict
+      only  60.00     4.4181          4       4  fails at 4 s in touchdown
+
+      No listed set meets the limit.
+
+      Phases of only
+      phase      from (s)  limit (m)  worst (m)  at (s)  verdict
+      align             0        100     8.0156       1  passes
+      climb           1.5          6     3.6082     2.5  passes
+      cruise            3          6     4.3611     3.5  passes
+      touchdown         4          4     4.4181       4  fails at 4 s
+
+      Longest outage that only tolerates
+      from (s)  listed (s)  with the others (s)     alone (s)
+             2           -         fails anyway  fails anyway
+
+      Accuracy of only over time
+      up to (s)  best (m)  worst (m)
+              0         8          8  ##############################
+            0.5    8.0078     8.0078  ##############################
+              1    2.8097     8.0156  ##############################
+            1.5    2.8318     2.8318  ###########
+              2    3.0853     3.0853  ############
+            2.5    3.6082     3.6082  ##############
+              3    4.3034     4.3034  ################
+            3.5    4.3611     4.3611  ################
+              4    2.4819     4.4181  ################# over the limit
+
+      Error budget of only at 2 s, before any fix: 3.0853 m
+      sensor     error (m)  share
+      receiver      2.6314  72.7%  ######################
+      (vehicle)     1.4022  20.7%  ######
+      odometer     0.79295   6.6%  ##
+
+      source               error (m)  share
+      receiver: range         2.6314  72.7%  ######################
+      (vehicle): speed             1  10.5%  ###
+      (vehicle): position    0.98294  10.1%  ###
+      odometer: slip         0.79295   6.6%  ##
+
+      """
+  })
+}
+
+fn inertial_unit(name: Str, cost: Str, bias: Str, scale: Str) -> Text {
+  (
+    `{"name": "NAME", "cost": COST, "errors": [{"name": "bias", "sigma": BIAS, "drives": {"speed": 1}}, `
+      + `{"name": "scale", "sigma": SCALE, "during": {"turn": {"speed": 4}}}], `
+      + `"noises": [{"name": "noise", "density": 0.002, "drives": {"speed": 1}}]}, `
+  )
+    .replace("NAME", name)
+    .replace("COST", cost)
+    .replace("BIAS", bias)
+    .replace("SCALE", scale)
+}
+
+test "a turn in an outage of a long flight" with scenarios {
+  with_tool(() => {
+    study =
+      `{"step": 1, "duration": 2400, "limit": {"states": ["position"], "sigmas": 2, "max": 60}, `
+        + `"states": [{"name": "position", "sigma": 10}, `
+        + `{"name": "speed", "sigma": 0.1, "drives": {"position": 1}}, `
+        + `{"name": "heading", "sigma": 0.002, "during": {"turn": {"speed": 4}}}], "sensors": [`
+        + inertial_unit("coarse", "100", "0.003", "0.01")
+        + inertial_unit("fine", "900", "0.001", "0.0005")
+        + `{"name": "receiver", "cost": 50, "errors": [{"name": "offset", "sigma": 2}], `
+        + `"measurements": [{"name": "range", "signal": "beacon", "sigma": 4, `
+        + `"sees": {"position": 1, "offset": 1}}]}], "one_of": [["coarse", "fine"]], `
+        + `"sets": [{"name": "cheap", "sensors": ["coarse", "receiver"]}, `
+        + `{"name": "dear", "sensors": ["fine", "receiver"]}], `
+        + `"fixes": [{"signal": "beacon", "start": 0, "period": 2}], `
+        + `"outages": [{"start": 1200, "end": 1300}]}`
+    phases = `{"name": "cruise", "start": 0}, {"name": "turn", "start": 1211}, `
+      + `{"name": "cruise", "start": 1241}, {"name": "turn", "start": 1801}, `
+      + `{"name": "approach", "start": 1831, "max": 8}`
+    result = run_command("- --outage-at 1700", input: with_phases(study, phases))
+    expect result.exit_code == 0
+    expect result.stdout == """
+      Limit: 60 m (2 sigma of position)
+      set      cost  worst (m)  limit (m)  at (s)  verdict
+      cheap  150.00     181.25         60    1300  fails at 1251 s in cruise
+      dear   950.00     37.281         60    1300  passes
+
+      Cheapest set that meets the limit: dear
+
+      Phases of dear
+      phase     from (s)  limit (m)  worst (m)  at (s)  verdict
+      cruise           0         60         20       0  passes
+      turn          1211         60     8.5826    1240  passes
+      cruise        1241         60     37.281    1300  passes
+      turn          1801         60     4.3956    1830  passes
+      approach      1831          8     4.5242    1864  passes
+
+      Longest outage that dear tolerates
+      from (s)  listed (s)  with the others (s)  alone (s)
+          1200         100                  144        144
+          1700           -                  130        130
+
+      Accuracy of dear over time
+      up to (s)  best (m)  worst (m)
+              0     8.165         20  ##########
+            120    4.6876     8.1748  ####
+            240    4.4818     4.7649  ##
+            360    4.3883     4.5209  ##
+            480     4.363      4.416  ##
+            600    4.3531     4.3881  ##
+            720    4.3473     4.3771  ##
+            840    4.3434     4.3707  ##
+            960    4.3407     4.3664  ##
+           1080    4.3387     4.3634  ##
+           1200    4.3371     4.3611  ##
+           1320    4.3709     37.281  ###################
+           1440    4.3453     4.8057  ##
+           1560    4.3372      4.368  ##
+           1680     4.335     4.3594  ##
+           1800    4.3339      4.357  ##
+           1920    4.3326     4.5242  ##
+           2040    4.3318     4.4119  ##
+           2160    4.3328     4.3563  ##
+           2280    4.3322     4.3555  ##
+           2400    4.3317     4.3539  ##
+
+      Error budget of dear at 1300 s, before any fix: 37.281 m
+      sensor     error (m)  share
+      (vehicle)     35.529  90.8%  ###########################
+      fine          10.047   7.3%  ##
+      receiver      5.1576   1.9%  #
+
+      source               error (m)  share
+      (vehicle): heading       35.52  90.8%  ###########################
+      fine: scale               8.88   5.7%  ##
+      fine: noise             4.6973   1.6%
+      receiver: offset        3.8414   1.1%
+      receiver: range         3.4416   0.9%
+      (vehicle): position    0.79306   0.0%
+      fine: bias             0.11686   0.0%
+      (vehicle): speed      0.075747   0.0%
 
       """
   })

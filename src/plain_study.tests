@@ -3,10 +3,10 @@
 import random
 import ./matrix { Matrix, Term }
 import ./model { Input, Measurement, Model, Motion, Source }
-import ./plain_filter { Case }
+import ./plain_filter { Case, PlainPhase, random_starts }
 import ./study_file {
-  FixLine, Limit, Money, Name, Noise, OutageLine, Reading, Seconds, Sensor, SensorSet, State,
-  StudyFile, Weights,
+  During, FixLine, Limit, Money, Name, Noise, OutageLine, PhaseLine, Reading, Seconds, Sensor,
+  SensorSet, State, StudyFile, Weights,
 }
 import ./timeline { Fixes, Outage }
 
@@ -99,6 +99,44 @@ fn random_line(edit rng: random.Rng, signal: Str, steps: Size) -> FixLine {
   }
 }
 
+// Adds phases, whose limits are near the study's, and lets them change what anything drives.
+pub fn with_random_phases(edit rng: random.Rng, take file: StudyFile) -> StudyFile {
+  file.phases = random_starts(edit rng, steps_in(file.duration) + 1).map(start => PhaseLine {
+    name: "phase{rng.below(3)}",
+    start: seconds(start),
+    max: if rng.chance(0.5) { file.limit.max * (0.5 + 1.5 * rng.float()) } else { none },
+  })
+
+  names = Set.of(file.phases.map(line => "{line.name}")).keys()
+  vehicle = file.states.map(state => "{state.name}")
+  for edit state in file.states { state.during = random_during(edit rng, names, vehicle) }
+  for edit sensor in file.sensors {
+    states = vehicle + sensor.errors.map(error => "{error.name}")
+    for edit error in sensor.errors { error.during = random_during(edit rng, names, states) }
+    for edit noise in sensor.noises { noise.during = random_during(edit rng, names, states) }
+  }
+
+  file
+}
+
+fn random_during(edit rng: random.Rng, phases: [Text], states: [Text]) -> During {
+  var during: During = Map()
+  for phase in phases {
+    if rng.chance(0.2) { during[phase] = random_weights(edit rng, states, 0) }
+  }
+
+  during
+}
+
+pub fn with_limits_times(take file: StudyFile, factor: F64) -> StudyFile {
+  file.limit.max *= factor
+  for edit line in file.phases {
+    if line.max is some(max) { line.max = max * factor }
+  }
+
+  file
+}
+
 // Gives each sensor some constant errors of this size, which only its measurements see.
 pub fn with_unknowns(take file: StudyFile, sigma: F64, seed: u64) -> StudyFile {
   var rng = random.new(seed)
@@ -152,8 +190,20 @@ pub fn case_of(file: StudyFile, set: SensorSet) -> Case {
     last: steps_in(if line.period is none { line.start } else { line.end else file.duration }),
   })
 
+  // Each phase gets a motion to itself.
+  lines = if file.phases.is_empty() {
+    [PhaseLine { name: "all", start: 0, max: none }]
+  } else {
+    file.phases
+  }
+
   Case {
-    model: model_of(file, sensors_of(file, set)),
+    model: model_of(file, sensors_of(file, set), lines),
+    phases: List.filled_by(lines.size, index => PlainPhase {
+      start: steps_in(lines[index].start),
+      limit: lines[index].max else file.limit.max,
+      motion: index,
+    }),
     steps: steps_in(file.duration) + 1,
     fixes,
     outages: file.outages.map(line => Outage {
@@ -173,7 +223,25 @@ fn term(states: [Owned], sensor: Text?, name: Str, weight: F64) -> Term {
   Term { index: index else panic("the file names only its own states"), weight }
 }
 
-fn model_of(file: StudyFile, sensors: [Sensor]) -> Model {
+fn weight_in(phase: Str, name: Str, drives: Weights, during: During) -> F64? {
+  if during.get(phase) is some(changes) and changes.get(name) is some(weight) { return weight }
+  drives.get(name)
+}
+
+fn driven(
+  states: [Owned],
+  sensor: Text?,
+  phase: Str,
+  drives: Weights,
+  during: During,
+) -> List<Term> {
+  states.filter(each => each.sensor is none or each.sensor == sensor).filter_map(each => {
+    name = each.state.name
+    term(states, sensor, name, try weight_in(phase, name, drives, during))
+  })
+}
+
+fn model_of(file: StudyFile, sensors: [Sensor], phases: [PhaseLine]) -> Model {
   var states = file.states.map(state => Owned { sensor: none, state })
   for sensor in sensors {
     for state in sensor.errors { states.push(Owned { sensor: sensor.name, state }) }
@@ -181,7 +249,7 @@ fn model_of(file: StudyFile, sensors: [Sensor]) -> Model {
 
   var model = Model {
     sources: states.map(each => Source { sensor: each.sensor, name: each.state.name }),
-    motions: [Motion { rates: Matrix.zeros(states.size, states.size), noises: [] }],
+    motions: phases.map(_ => Motion { rates: Matrix.zeros(states.size, states.size), noises: [] }),
     initial: [],
     measurements: [],
     outputs: file.limit.states.map(name => term(states, none, name, file.limit.sigmas)),
@@ -190,24 +258,27 @@ fn model_of(file: StudyFile, sensors: [Sensor]) -> Model {
   for index, owned in states {
     Owned { sensor, state } = owned
     model.initial.push(own_input(index, state.sigma))
-    model.motions[0].noises.push(own_input(index, state.random_walk))
-    for name, weight in state.drives {
-      model.motions[0].rates.add(index, term(states, sensor, name, weight).index, weight)
-    }
+    for phase, edit motion in model.motions {
+      motion.noises.push(own_input(index, state.random_walk))
+      for each in driven(states, sensor, phases[phase].name, state.drives, state.during) {
+        motion.rates.add(index, each.index, each.weight)
+      }
 
-    if state.correlation_time is some(time) {
-      model.motions[0].rates.add(index, index, -1.0 / time)
-      model.motions[0].noises.push(
-        own_input(index, (2.0 * state.sigma * state.sigma / time).sqrt())
-      )
+      if state.correlation_time is some(time) {
+        motion.rates.add(index, index, -1.0 / time)
+        motion.noises.push(own_input(index, (2.0 * state.sigma * state.sigma / time).sqrt()))
+      }
     }
   }
 
   for sensor in sensors {
     for noise in sensor.noises {
-      terms =
-        noise.drives.map((name, weight) => term(states, sensor.name, name, weight * noise.density))
-      model.motions[0].noises.push(Input { source: model.sources.size, terms })
+      for phase, edit motion in model.motions {
+        terms = driven(states, sensor.name, phases[phase].name, noise.drives, noise.during)
+          .map(each => Term { ..each, weight: each.weight * noise.density })
+        motion.noises.push(Input { source: model.sources.size, terms })
+      }
+
       model.sources.push(Source { sensor: sensor.name, name: noise.name })
     }
 

@@ -3,7 +3,8 @@ import json
 import ./matrix { Matrix, Term }
 import ./model { Input, Measurement, Model, Motion, Source, vehicle_name }
 import ./study_file {
-  Cost, FixLine, Interval, Limit, Seconds, Sensor, SensorSet, State, StudyFile, Time, Weights,
+  Cost, During, FixLine, Interval, Limit, Seconds, Sensor, SensorSet, State, StudyFile, Time,
+  Weights,
 }
 import ./timeline { Fixes, Outage, Phase, Schedule }
 
@@ -60,6 +61,7 @@ spec fn are_phases_of(phases: [Phase], file: StudyFile) -> Bool {
     match phases.get(index) {
       some(phase) => is_time(phase.start, line.start, file)
         and identical(phase.limit, line.max else file.limit.max)
+        and phase.motion == motion_of(line.name, motions_of(file))
       none => line.start > file.duration
     }
   }
@@ -82,6 +84,24 @@ spec fn are_named(sensors: [Sensor], names: [Text], file: StudyFile) -> Bool {
 }
 
 fn signals_of(file: StudyFile) -> List<Text> { Set.of(file.fixes.map(line => line.signal)).keys() }
+
+// Each name that's in some `during` has a motion. The other phases share motion 0, which has none.
+fn motions_of(file: StudyFile) -> List<Text?> {
+  var names = Set<Text>()
+  for state in file.states { names.extend(state.during.keys()) }
+  for sensor in file.sensors {
+    for error in sensor.errors { names.extend(error.during.keys()) }
+    for noise in sensor.noises { names.extend(noise.during.keys()) }
+  }
+
+  var motions: List<Text?> = [none]
+  for name in names { motions.push(name) }
+  motions
+}
+
+fn motion_of(phase: Str, motions: [Text?]) -> Size {
+  motions.find_where(name => name == phase) else 0
+}
 
 fn build_study(file: StudyFile) -> Study {
   // The limit, the fixes, the phases, the outages and the sets are the file's, with none lost or
@@ -238,6 +258,13 @@ fn build_schedule(file: StudyFile, signals: [Text]) -> Schedule {
 fn build_phases(file: StudyFile, steps: Size) -> List<Phase> {
   claim if succeeds and is_time(steps - 1, file.duration, file) { are_phases_of(result, file) }
 
+  motions = motions_of(file)
+  for motion in motions {
+    if motion is some(name) and not file.phases.any(line => line.name == name) {
+      fail Invalid { message: "during: there's no phase \"{name}\"" }
+    }
+  }
+
   if file.phases.is_empty() {
     return [Phase { start: 0, end: steps, limit: file.limit.max }]
   }
@@ -263,6 +290,7 @@ fn build_phases(file: StudyFile, steps: Size) -> List<Phase> {
     start: starts[index],
     end: min(starts.get(index + 1) else steps, steps),
     limit: file.phases[index].max else file.limit.max,
+    motion: motion_of(file.phases[index].name, motions),
   })
 }
 
@@ -286,8 +314,9 @@ fn build_candidate(file: StudyFile, set: SensorSet, signals: [Text]) -> Candidat
   Candidate { name: set.name, cost, model: build_model(file, sensors, signals) }
 }
 
-// The states that the vehicle, or one sensor, may name, with their indexes in the model.
-type Scope { sensor: Text?, states: Map<Text, Size> }
+// The states that the vehicle, or one sensor, may name, with their indexes in the model, and the
+// name of each of the model's motions.
+type Scope { sensor: Text?, states: Map<Text, Size>, motions: List<Text?> }
 
 fn Scope.place(self) -> Text {
   if @sensor is some(name) { "sensor \"{name}\"" } else { "the vehicle" }
@@ -302,17 +331,27 @@ fn Scope.terms(self, weights: Weights, factor: F64) -> List<Term> {
   weights.map((name, weight) => @term(name, factor * weight))
 }
 
+// Returns what something drives in this motion.
+fn Scope.driven(self, motion: Size, drives: Weights, during: During, factor: F64) -> List<Term> {
+  var weights = copy drives
+  if @motions[motion] is some(phase) and during.get(phase) is some(changes) {
+    for name, weight in changes { weights[name] = weight }
+  }
+
+  @terms(weights, factor)
+}
+
 fn build_model(file: StudyFile, sensors: [Sensor], signals: [Text]) -> Model {
   // The sensors' errors come before the vehicle's states, which they drive. That makes the
   // transition nearly triangular, and the kernels skip its zeros.
   error_count = sensors.sum(sensor => sensor.errors.size)
   size = error_count + file.states.size
-  var vehicle = Scope { sensor: none, states: Map() }
+  var vehicle = Scope { sensor: none, states: Map(), motions: motions_of(file) }
   for offset, state in file.states { vehicle.states[state.name] = error_count + offset }
 
   var model = Model {
     sources: [],
-    motions: [Motion { rates: Matrix.zeros(size, size), noises: [] }],
+    motions: vehicle.motions.map(_ => Motion { rates: Matrix.zeros(size, size), noises: [] }),
     initial: [],
     measurements: [],
     outputs: file.limit.states.map(name => vehicle.term(name, file.limit.sigmas)),
@@ -321,7 +360,7 @@ fn build_model(file: StudyFile, sensors: [Sensor], signals: [Text]) -> Model {
   for state in file.states { add_state(edit model, vehicle, state) }
   var first_error = 0
   for sensor in sensors {
-    var scope = Scope { sensor: sensor.name, states: vehicle.states }
+    var scope = Scope { ..vehicle, sensor: sensor.name }
     check_distinct(
       vehicle.states.keys()
         + sensor.errors.map(error => error.name)
@@ -342,7 +381,10 @@ fn add_sensor(edit model: Model, scope: Scope, sensor: Sensor, signals: [Text]) 
   for error in sensor.errors { add_state(edit model, scope, error) }
   for noise in sensor.noises {
     source = add_source(edit model, scope, noise.name)
-    model.motions[0].noises.push(Input { source, terms: scope.terms(noise.drives, noise.density) })
+    for index, edit motion in model.motions {
+      terms = scope.driven(index, noise.drives, noise.during, noise.density)
+      motion.noises.push(Input { source, terms })
+    }
   }
 
   for reading in sensor.measurements {
@@ -358,17 +400,23 @@ fn add_state(edit model: Model, scope: Scope, state: State) {
   source = add_source(edit model, scope, state.name)
   initial = scope.term(state.name, state.sigma)
   model.initial.push(Input { source, terms: [initial] })
-  model.motions[0].rates.add_to_row(initial.index, scope.terms(state.drives, 1.0), 1.0)
+  for index, edit motion in model.motions {
+    motion.rates.add_to_row(
+      initial.index,
+      scope.driven(index, state.drives, state.during, 1.0),
+      1.0,
+    )
 
-  var density: F64 = state.random_walk
-  if state.correlation_time is some(time) {
-    // A Gauss-Markov error decays, and gets just enough noise to keep its sigma steady.
-    model.motions[0].rates.add_to_row(initial.index, [Term { ..initial, weight: -1.0 / time }], 1.0)
-    density = density.hypot(state.sigma * (2.0 / time).sqrt())
-  }
+    var density: F64 = state.random_walk
+    if state.correlation_time is some(time) {
+      // A Gauss-Markov error decays, and gets just enough noise to keep its sigma steady.
+      motion.rates.add_to_row(initial.index, [Term { ..initial, weight: -1.0 / time }], 1.0)
+      density = density.hypot(state.sigma * (2.0 / time).sqrt())
+    }
 
-  if density > 0.0 {
-    model.motions[0].noises.push(Input { source, terms: [Term { ..initial, weight: density }] })
+    if density > 0.0 {
+      motion.noises.push(Input { source, terms: [Term { ..initial, weight: density }] })
+    }
   }
 }
 

@@ -157,3 +157,27 @@ test "so is one with a number that's out of range" {
     == `phase "turn": "phases[1].max": must be from 1e-50 to 1e50`
   expect phase_refusal(cruise + `{"start": 5}`) == `"phases[1].name": is needed`
 }
+
+// Gives a state, an error and a noise this `during` in turn. The turn is after the flight's end.
+fn during_refusal(during: Str, phases: Str = `{"name": "turn", "start": 500}`) -> Text {
+  field = [`"sigma": 3`, `"sigma": 0.5`, `"density": 1.25`][each(0..3)]
+  text = small_bytes.utf8_lossy()
+    .replace(`"sets"`, with_phases(if phases.is_empty() { "" } else { cruise + phases }))
+    .replace(field, "{field}, \"during\": {during}")
+  _ = read(text) catch e { return e.message }
+  "accepted"
+}
+
+test "during may name any listed phase, even one that's never flown" {
+  expect during_refusal(`{"turn": {"position": 0}, "cruise": {}}`) == "accepted"
+}
+
+test "but no other" {
+  expect during_refusal(`{"tunr": {"position": 2}}`) == `during: there's no phase "tunr"`
+  expect during_refusal(`{"turn": {}}`, "") == `during: there's no phase "turn"`
+}
+
+test "it may name the states that drives may, with weights in the same range" {
+  expect during_refusal(`{"turn": {"range": 1}}`).ends_with(`has no state "range"`)
+  expect during_refusal(`{"turn": {"position": 1e51}}`).ends_with("1e50 in size")
+}

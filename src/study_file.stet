@@ -27,6 +27,9 @@ fn is_name(text: Str) -> Bool {
 // A weight for each of some states, by name.
 pub type Weights = Map<Text, Weight>
 
+// For the phases with each name, weights that replace those in `drives` or are added to them.
+pub type During = Map<Text, Weights>
+
 pub data StudyFile {
   step: Interval,
   duration: Time,
@@ -52,6 +55,7 @@ pub data State {
   correlation_time: Positive?,
   random_walk: Magnitude = 0.0,
   drives: Weights = Map(),
+  during: During = Map(),
 }
 
 pub data Sensor {
@@ -62,7 +66,7 @@ pub data Sensor {
   measurements: List<Reading> = [],
 }
 
-pub data Noise { name: Name, density: Magnitude, drives: Weights }
+pub data Noise { name: Name, density: Magnitude, drives: Weights, during: During = Map() }
 pub data Reading { name: Name, signal: Name, sigma: Positive, sees: Weights }
 pub data SensorSet { name: Name, sensors: List<Name> }
 
