@@ -12,7 +12,7 @@ import ./plain_study {
   with_unknowns,
 }
 import ./stepwise { is_close }
-import ./study_file { StudyFile }
+import ./study_file { PhaseLine, StudyFile }
 import ./timeline { Outage }
 
 const small_bytes: [u8] = embed "../examples/small.json"
@@ -373,9 +373,7 @@ fn plain_refusal(file: StudyFile) -> CommandResult? {
     sensors = file.sensors.sorted_by(sensor => set.sensors.find(sensor.name) else 0)
     case = case_of(StudyFile { ..file, sensors }, set)
     doubt = stepwise.first_too_fine(case) else continue
-    if stepwise.history(case)[..doubt.step + 1].any(step => step.before > file.limit.max) {
-      continue
-    }
+    if stepwise.first_breach(case) is some(breach) and breach <= doubt.step { continue }
 
     time = seconds(doubt.step).text().without_trailing_zeros()
     return too_fine(set.name, case.model.sources[doubt.source].label(), time)
@@ -526,11 +524,11 @@ test "nor does it make a set fail anyway" with scenarios {
 
 // Returns a cell of the outage table, by flying ever longer outages in single steps until one
 // fails.
-fn plain_cell(case: Case, start: Size, limit: F64) -> Text {
+fn plain_cell(case: Case, start: Size) -> Text {
   var cell = "fails anyway"
   for length in 0..=case.steps - start {
     flown = Case { ..case, outages: case.outages + [Outage { start, end: start + length }] }
-    breach = stepwise.history(flown).find_where(step => step.before > limit) else case.steps
+    breach = stepwise.first_breach(flown) else case.steps
     is_sound = (stepwise.first_too_fine(flown)?.step else breach) >= breach
     if breach < case.steps {
       return if is_sound { cell } else { "unknown" }
@@ -548,18 +546,20 @@ fn plain_cell(case: Case, start: Size, limit: F64) -> Text {
   cell
 }
 
-test "a drawn outage is unknown just if its length rests on a too fine fix" (seed: u64)
-    with scenarios {
+test "a drawn outage is unknown just if its length rests on a too fine fix" (
+  seed: u64,
+  has_phases: Bool,
+) with scenarios {
   var rng = random.new(seed)
   steps = 10 + rng.below(20)
   gap = 1 + rng.below(12)
-  var file = with_clocks(random_file(edit rng, steps), edit rng, gap)
+  var file = with_clocks(drawn_file(edit rng, steps, has_phases), edit rng, gap)
   file.sets.truncate(1)
-  case = case_of(file, file.sets[0])
   start = rng.below(steps)
-  tried = Case { ..case, outages: [Outage { start, end: start + rng.below(15) }] }
-  peak = stepwise.history(tried).map(step => step.before).max() else panic("it has steps")
-  file.limit.max = peak * if rng.chance(0.8) { 1.000001 } else { 0.999999 }
+  outage = Outage { start, end: start + rng.below(15) }
+  peak = stepwise.largest_share(Case { ..case_of(file, file.sets[0]), outages: [outage] })
+  file = with_limits_times(file, peak * if rng.chance(0.8) { 1.000001 } else { 0.999999 })
+  case = case_of(file, file.sets[0])
   with_tool(() => {
     result = run_command("- --outage-at {seconds(start)}", input: json.encode(file))
     if plain_refusal(file) is some(refusal) {
@@ -569,8 +569,8 @@ test "a drawn outage is unknown just if its length rests on a too fine fix" (see
 
     rows = result.stdout.lines().map(line => line.words().map(word => "{word}").join(" "))
     time = seconds(start).text().without_trailing_zeros()
-    with_others = plain_cell(case, start, file.limit.max)
-    alone = plain_cell(Case { ..case, outages: [] }, start, file.limit.max)
+    with_others = plain_cell(case, start)
+    alone = plain_cell(Case { ..case, outages: [] }, start)
     expect rows.has("{time} - {with_others} {alone}")
     expect result.stderr.count("is unknown") == rows.count(row => row.contains("unknown"))
   })
@@ -1075,5 +1075,100 @@ test "a turn in an outage of a long flight" with scenarios {
       (vehicle): speed      0.075747   0.0%
 
       """
+  })
+}
+
+fn time_text(step: Size) -> Text { seconds(step).text().without_trailing_zeros() }
+
+// Its limits are just above or below what some set needs.
+fn borderline_file(edit rng: random.Rng, steps: Size) -> StudyFile {
+  file = drawn_file(edit rng, steps, true)
+  peak = stepwise.largest_share(case_of(file, file.sets[rng.below(3)]))
+  with_limits_times(file, peak * if rng.chance(0.5) { 1.000001 } else { 0.999999 })
+}
+
+test "with phases, a drawn study's verdicts and the set that's shown are right" (seed: u64)
+    with scenarios {
+  var rng = random.new(seed)
+  steps = 1 + rng.below(300)
+  file = borderline_file(edit rng, steps)
+  with_tool(() => {
+    result = run_command("-", input: json.encode(file))
+    var passing = List<(Int, Text)>(), shares = List<F64>()
+    for set in file.sets {
+      case = case_of(file, set)
+      row = cells(result.stdout, set.name)
+      shares.push(stepwise.largest_share(case))
+      share = shares[shares.size - 1]
+      expect (number_in(row[1]) / number_in(row[2])).is_near(share, 2e-4 * share)
+      if stepwise.first_breach(case) is some(breach) {
+        phase =
+          file.phases.last_where(line => line.start <= seconds(breach)) else panic("one is at 0")
+        expect row[4..].join(" ") == "fails at {time_text(breach)} s in {phase.name}"
+      } else {
+        expect row[4..] == ["passes"]
+        passing.push((sensors_of(file, set).sum(sensor => sensor.cost.units), set.name))
+      }
+    }
+
+    expect result.exit_code == if passing.is_empty() { 1 } else { 0 }
+    shown = file.sets.find_where(set => result.stdout.contains("Phases of {set.name}\n"))
+      else panic("one is shown")
+    match passing.min() {
+      some((_, name)) => expect file.sets[shown].name == name
+      none => expect shares.all(share => shares[shown] <= share * (1.0 + 1e-10))
+    }
+  })
+}
+
+// Returns every set's trial, and the first set's outage lengths and its budget at this step.
+fn outcome_of(file: StudyFile, budget_step: Size) -> (List<Trial>, List<tolerance.Margin>, Budget) {
+  plan = study.read(json.encode(file))
+  Comparison { trials, filter, .. } = Comparison(plan, 0)
+  route = Route { filter, schedule: plan.schedule, outages: plan.outages }
+  (trials, tolerance.margins(route, [budget_step]), Budget(route, budget_step))
+}
+
+test "cutting a phase in two changes no verdict, outage length or error" (seed: u64) {
+  var rng = random.new(seed)
+  steps = 2 + rng.below(400)
+  whole = borderline_file(edit rng, steps)
+  start = seconds(rng.below(steps))
+  index = whole.phases.find_last_where(line => line.start <= start) else panic("one is at 0")
+  if whole.phases[index].start == start { return }
+  var cut = copy whole
+  cut.phases.insert(index + 1, PhaseLine { ..whole.phases[index], start })
+
+  step = rng.below(steps)
+  (trials, margins, split) = outcome_of(whole, step)
+  (cut_trials, cut_margins, cut_split) = outcome_of(cut, step)
+  for set, trial in trials {
+    expect cut_trials[set].breach == trial.breach
+    expect is_close(cut_trials[set].worst.scaled(), trial.worst.scaled())
+  }
+
+  expect cut_margins == margins and is_close(cut_split.whole, split.whole)
+  for source, variance in split.variances {
+    expect cut_split.variances[source].is_near(variance, 1e-10 * split.whole * split.whole)
+  }
+}
+
+test "a phase that overflows spoils nothing before it, and nothing at all if it's never flown"
+    with scenarios {
+  with_tool(() => {
+    runaway = small.replace(`"sigma": 3}`, `"sigma": 3, "during": {"spin": {"position": 1e50}}}`)
+    phases = `{"name": "cruise", "start": 0}, {"name": "spin", "start": START}`
+    unflown = with_phases(runaway, phases.replace("START", "101"))
+    steady = with_phases(small, `{"name": "cruise", "start": 0}`)
+    expect run_command("-", input: unflown) == run_command("-", input: steady)
+
+    late = run_command(
+      "- --set radar --at 70",
+      input: with_phases(runaway, phases.replace("START", "80")),
+    )
+    expect cells(late.stdout, "radar").join(" ") == "950.00 overflow 9 81 fails at 81 s in spin"
+    expect cells(late.stdout, "cruise") == ["0", "9", "7.2606", "70", "passes"]
+    expect late.stdout.cut_text("Error budget").1
+      == run_command("small.json").stdout.cut_text("Error budget").1
   })
 }
