@@ -1172,3 +1172,18 @@ test "a phase that overflows spoils nothing before it, and nothing at all if it'
       == run_command("small.json").stdout.cut_text("Error budget").1
   })
 }
+
+const approach_bytes: [u8] = embed "../examples/approach.json"
+
+test "the turn and the approach each rule out sets that can fly straight and level" with scenarios {
+  with_tool(() => {
+    level = run_command("-", input: aircraft_bytes.utf8_lossy()).stdout
+    expect level.contains("meets the limit: fiber+gps\n")
+      and cells(level, "laser+gps")[3] == "passes"
+
+    printed = run_command("-", input: approach_bytes.utf8_lossy()).stdout
+    expect cells(printed, "fiber+gps")[4..].join(" ") == "fails at 2512 s in cruise"
+    expect cells(printed, "laser+gps")[4..].join(" ") == "fails at 3300 s in approach"
+    expect printed.contains("meets the limit: laser+sbas\n")
+  })
+}

@@ -1,10 +1,12 @@
 """Prints the study that the program is tuned on: two hours at 10 Hz, and 12 sets of 49 or 52 states.
 
 No two drifts of a sensor have the same correlation time, so none of them could be merged.
+With --phases it has 20 phases, which all drift differently.
 """
 import itertools
 import json
 import pathlib
+import sys
 
 AXES = "ned"
 AIRCRAFT = json.loads((pathlib.Path(__file__).parent.parent / "examples/aircraft.json").read_text())
@@ -100,5 +102,21 @@ STUDY = {
     ],
 }
 
+# In a turn, an error in heading becomes one in velocity. Some phases start between fixes or in an
+# outage, and some have a limit that's close to what the satellite fixes give.
+TURNS = {f"leg{leg}": {"vel_n": 0.02 * leg * (-1) ** leg, "vel_e": 0.1} for leg in range(1, 20)}
+LIMITS = {2: 9, 12: 400, 14: 8.5, 19: 6}
+PHASED = {
+    **STUDY,
+    "states": [
+        {**state, "during": TURNS} if state["name"] == "tilt_d" else state
+        for state in STUDY["states"]
+    ],
+    "phases": [
+        {"name": f"leg{leg}", "start": 3613 * leg / 10, "max": LIMITS.get(leg, 185)}
+        for leg in range(20)
+    ],
+}
+
 if __name__ == "__main__":
-    print(json.dumps(STUDY, indent=1))
+    print(json.dumps(PHASED if "--phases" in sys.argv else STUDY, indent=1))
