@@ -120,8 +120,10 @@ pub fn Calm.of_rounds(route: Route, flight: Flight, limit: F64) -> Calm? {
     end = flight.step + steps
     proof if route.reaches(flight) { rounds_are_ahead(route, cycle, flight.step, end) }
     later = ceiling.of_run(route.filter, route.schedule, cycle, deviations, steps)
-    coasts = route.filter.coasts[route.schedule.phase_at(flight.step).motion]
-    if coasts.first_where(each => each.steps >= round) is some(through) {
+    phase = route.schedule.phase_at(flight.step)
+    prove if route.reaches(flight) { end <= phase.end }
+    if route.filter.coasts[phase.motion].first_where(each => each.steps >= round) is some(through) {
+      prove every step in flight.step..phase.end { route.may_coast(through, flight.step, step + 1) }
       first = coast_ceiling(through, flight, flight.accuracy(route.filter), deviations)
       if first <= limit and later <= limit {
         return Calm { start: flight.step, end, ceiling: max(first, later) }

@@ -11,6 +11,8 @@ pub data Trial { name: Text, cost: Cost, breach: Size?, worst: Peak, doubt: Doub
 
 // It's the filter for this set's model, with the study's step and schedule.
 pub spec fn is_filter_of(filter: Filter, study: Study, set: Int) -> Bool {
+  opaque
+
   study.candidates.get(set) is some(candidate)
     and identical(filter, Filter(candidate.model, study.step_seconds(), study.schedule))
     and filter.is_for(study.schedule)

@@ -24,7 +24,14 @@ pub fn of_route(route: Route, flight_worst: Peak) -> List<Leg> {
   claim if route.filter.is_for(route.schedule) { are_legs_of(result, route) }
 
   var flight = Flight(route.filter), legs = List<Leg>()
-  for phase in route.schedule.phases {
+  for done, phase in route.schedule.phases {
+    invariant legs.size == done
+      and flight.step == (route.schedule.phases.get(done)?.start else route.schedule.steps)
+    invariant if route.filter.is_for(route.schedule) {
+      route.reaches(flight)
+        and every index, leg in legs { leg.is_of(route, route.schedule.phases[index]) }
+    }
+
     var survey = Survey(flight)
     breach = survey.next_breach(route, phase.end)
     has_worst = phase.start <= flight_worst.step < phase.end

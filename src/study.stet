@@ -6,7 +6,7 @@ import ./study_file {
   Cost, During, FixLine, Interval, Limit, Seconds, Sensor, SensorSet, State, StudyFile, Time,
   Weights,
 }
-import ./timeline { Fixes, Outage, Phase, Schedule }
+import ./timeline { Fixes, Outage, Phase, Schedule, is_rising }
 
 pub data Study {
   step: Interval,
@@ -110,6 +110,11 @@ fn build_study(file: StudyFile) -> Study {
     identical(result.limit, file.limit)
       and result.step == file.step
       and is_schedule_of(result.schedule, file, signals_of(file))
+  }
+
+  claim if succeeds {
+    result.phase_names.size == min(file.phases.size, result.schedule.phases.size)
+      and every index, name in result.phase_names { name == file.phases[index].name }
   }
 
   claim if succeeds {
@@ -269,8 +274,28 @@ fn build_phases(file: StudyFile, steps: Size) -> List<Phase> {
     return [Phase { start: 0, end: steps, limit: file.limit.max }]
   }
 
+  starts = phase_starts(file)
+  List.filled_by(starts.partition_point(start => start < steps), index => Phase {
+    start: starts[index],
+    end: min(starts.get(index + 1) else steps, steps),
+    limit: file.phases[index].max else file.limit.max,
+    motion: motion_of(file.phases[index].name, motions),
+  })
+}
+
+// Returns the step at which each listed phase starts, even after the flight's end.
+fn phase_starts(file: StudyFile) -> List<Size> {
+  claim if succeeds {
+    result.size == file.phases.size
+      and is_rising(result)
+      and every index, start in result { is_time(start, file.phases[index].start, file) }
+  }
+
   var starts = List<Size>()
-  for line in file.phases {
+  for done, line in file.phases {
+    invariant starts.size == done and is_rising(starts)
+    invariant every index, each in starts { is_time(each, file.phases[index].start, file) }
+
     place = "phase \"{line.name}\""
     start = to_steps(line.start, file.step, place)
     if starts.is_empty() and start != 0 {
@@ -286,12 +311,7 @@ fn build_phases(file: StudyFile, steps: Size) -> List<Phase> {
     starts.push(start)
   }
 
-  List.filled_by(starts.partition_point(start => start < steps), index => Phase {
-    start: starts[index],
-    end: min(starts.get(index + 1) else steps, steps),
-    limit: file.phases[index].max else file.limit.max,
-    motion: motion_of(file.phases[index].name, motions),
-  })
+  starts
 }
 
 fn build_candidate(file: StudyFile, set: SensorSet, signals: [Text]) -> Candidate {

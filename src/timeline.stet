@@ -37,6 +37,12 @@ pub type Schedule {
   by_signal: List<BitSet>,
 }
   claim fill_flight(@phases, @steps)
+
+  // No step is in two phases.
+  claim every later, phase in @phases {
+    every earlier in 0..later { @phases[earlier].end <= phase.start }
+  }
+
   claim every signal, marks in @by_signal {
     every step in 0..@steps {
       marks.has(step) == any line in @fixes { line.has(signal, step) }
@@ -48,12 +54,27 @@ pub fn Schedule.new(steps: Size, signals: Size, fixes: [Fixes], phases: [Phase])
 
   claim result.steps == steps and result.fixes == fixes and identical(result.phases[..], phases)
 
+  prove every later, phase in phases {
+    every earlier in 0..later { phases[earlier].end <= phase.start }
+  } by {
+    phases_are_in_order(phases, steps, later)
+  }
+
   Schedule {
     steps,
     fixes,
     phases,
     by_signal: List.filled_by(signals, signal => marks_for(signal, steps, fixes)),
   }
+}
+
+proof fn phases_are_in_order(phases: [Phase], steps: Size, later: Int) {
+  require fill_flight(phases, steps), 0 <= later < phases.size
+  decreases later
+
+  claim every earlier in 0..later { phases[earlier].end <= phases[later].start }
+
+  if later > 0 { phases_are_in_order(phases, steps, later - 1) }
 }
 
 fn marks_for(signal: Size, steps: Size, fixes: [Fixes]) -> BitSet {
@@ -97,7 +118,14 @@ pub fn Schedule.phase_index(self, step: Size) -> Size {
   @phases.partition_point(phase => phase.end <= step)
 }
 
-pub fn Schedule.phase_at(self, step: Size) -> Phase { @phases[@phase_index(step)] }
+pub fn Schedule.phase_at(self, step: Size) -> Phase {
+  claim result.has(step) and any phase in @phases { identical(phase, result) }
+  claim every phase in @phases {
+    if phase.has(step) { identical(phase, result) }
+  }
+
+  @phases[@phase_index(step)]
+}
 
 // Returns how many steps the longest phase with this motion has.
 pub fn Schedule.longest_phase(self, motion: Size) -> Int {

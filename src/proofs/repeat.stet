@@ -1,4 +1,5 @@
-// Why stretches with the same beats have the same rounds.
+// Why stretches with the same beats have the same rounds, and why they still do once the phases
+// have cut them.
 part of repeat
 
 spec fn is_on_beat(beats: [Beat], signal: Int, offset: Int) -> Bool {
@@ -82,4 +83,58 @@ proof fn beats_repeat(repeat: Repeat, beats: [Beat], schedule: Schedule, signals
   require repeat.has_beats(beats, schedule, signals)
 
   claim repeat.has_fixes_of(schedule, signals)
+}
+
+// It begins with a whole round of one of the whole's stretches, and is in a phase with this motion.
+spec fn Stretch.is_cut_from(self, whole: Repeat, schedule: Schedule, motion: Int) -> Bool {
+  @start + whole.steps <= @end
+    and (any phase in schedule.phases { phase.covers(@start, @end) and phase.motion == motion })
+    and any outer in whole.stretches {
+      outer.start <= @start and @end <= outer.end and (@start - outer.start) % whole.steps == 0
+    }
+}
+
+spec fn Repeat.is_cut_from(self, whole: Repeat, schedule: Schedule, motion: Int) -> Bool {
+  @steps == whole.steps
+    and @stretches.size > 0
+    and every stretch in @stretches { stretch.is_cut_from(whole, schedule, motion) }
+}
+
+proof fn cut_has_rounds(
+  cut: Stretch,
+  whole: Repeat,
+  schedule: Schedule,
+  signals: [Size],
+  motion: Int,
+) {
+  require whole.has_fixes_of(schedule, signals), cut.is_cut_from(whole, schedule, motion)
+
+  claim whole.fills(schedule, signals, cut.start, cut.end)
+}
+
+proof fn parts_repeat(
+  part: Repeat,
+  whole: Repeat,
+  schedule: Schedule,
+  signals: [Size],
+  motion: Int,
+) {
+  require whole.has_fixes_of(schedule, signals), part.is_cut_from(whole, schedule, motion)
+
+  claim part.is_in(schedule, signals)
+
+  prove every stretch in part.stretches {
+    whole.fills(schedule, signals, stretch.start, stretch.end)
+  } by {
+    cut_has_rounds(stretch, whole, schedule, signals, motion)
+  }
+
+  prove every offset in 0..part.steps {
+    every signal in signals {
+      schedule.has(signal, part.first_step() + offset)
+        == schedule.has(signal, whole.first_step() + offset)
+    }
+  }
+
+  prove part.has_fixes_of(schedule, signals)
 }
