@@ -82,7 +82,7 @@ pub fn Survey.next_breach(edit self, route: Route, end: Size) -> Size? {
   none
 }
 
-// The same for any one limit. It mustn't be asked to go past the end of the phase that it's in.
+// The same for one limit, whatever the phases' are.
 fn Survey.next_above(edit self, route: Route, end: Size, limit: F64) -> Size? {
   claim if result is some(step) {
     old @step <= step < @step <= end
@@ -190,9 +190,7 @@ pub fn Survey.finish(edit self, route: Route, end: Size) -> Peak {
   claim @step == max(old @step, end)
   claim if (old self).is_on(route) { @is_on(route) }
 
-  while @step < end {
-    _ = @next_above(route, min(route.schedule.phase_at(@step).end, end), F64.infinity())
-  }
+  _ = @next_above(route, end, F64.infinity())
 
   // Now that the worst is roughly known, few of the skipped stretches need a closer look.
   var worst = @worst
