@@ -100,7 +100,9 @@ fn fly_sets(study: Study, named: Size?, first: Size, end: Size) -> Flown {
         and group.is_of(study, named)
     }
 
+    prove earlier.is_of(study, named)
     joined = earlier.join(joined, named)
+    prove joined.is_of(study, named)
   }
 
   joined

@@ -190,7 +190,7 @@ pub fn Survey.finish(edit self, route: Route, end: Size) -> Peak {
   claim @step == max(old @step, end)
   claim if (old self).is_on(route) { @is_on(route) }
 
-  _ = @next_above(route, end, F64.infinity())
+  while @step < end { _ = @next_above(route, end, F64.infinity()) }
 
   // Now that the worst is roughly known, few of the skipped stretches need a closer look.
   var worst = @worst

@@ -129,6 +129,8 @@ fn questions_for(route: Route, new_starts: [Size]) -> List<Question> {
 
   var questions = List<Question>()
   for index, outage in route.outages {
+    invariant every question in questions { question.is_about(route) }
+
     if outage.start < route.schedule.steps {
       questions.push(Question { start: outage.start, listed: index })
     }
@@ -136,6 +138,7 @@ fn questions_for(route: Route, new_starts: [Size]) -> List<Question> {
 
   for start in new_starts { questions.push(Question { start }) }
   if questions.is_empty() { questions.push(Question { start: route.schedule.steps / 2 }) }
+  prove every question in questions { question.is_about(route) }
   questions.sort_by(question => question.start)
   questions
 }
