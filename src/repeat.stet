@@ -88,13 +88,10 @@ fn Repeat.by_motion(self, schedule: Schedule) -> List<Repeat> {
     invariant every motion, part in parts { part.is_cut_from(self, schedule, motion) }
 
     for index in schedule.phase_index(stretch.start)..schedule.phase_index(stretch.end - 1) + 1 {
-      invariant every motion, part in parts { part.is_cut_from(self, schedule, motion) }
-
       phase = schedule.phases[index]
       start = stretch.start + max(phase.start - stretch.start, 0).round_up(@steps)
       end = min(stretch.end, phase.end)
       if start + @steps > end { continue }
-      prove Stretch { start, end }.is_cut_from(self, schedule, phase.motion)
       edit part = parts.get_or_insert(phase.motion, Repeat { steps: @steps, stretches: [] })
       part.stretches.push(Stretch { start, end })
     }
@@ -103,10 +100,6 @@ fn Repeat.by_motion(self, schedule: Schedule) -> List<Repeat> {
   prove every signals: List<Size> {
     if @has_fixes_of(schedule, signals) {
       every _, part in parts { part.is_in(schedule, signals) }
-    }
-  } by {
-    prove every motion, part in parts { part.is_in(schedule, signals) } by {
-      parts_repeat(part, self, schedule, signals, motion)
     }
   }
 

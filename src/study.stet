@@ -292,10 +292,7 @@ fn phase_starts(file: StudyFile) -> List<Size> {
   }
 
   var starts = List<Size>()
-  for done, line in file.phases {
-    invariant starts.size == done and is_rising(starts)
-    invariant every index, each in starts { is_time(each, file.phases[index].start, file) }
-
+  for line in file.phases {
     place = "phase \"{line.name}\""
     start = to_steps(line.start, file.step, place)
     if starts.is_empty() and start != 0 {

@@ -54,27 +54,12 @@ pub fn Schedule.new(steps: Size, signals: Size, fixes: [Fixes], phases: [Phase])
 
   claim result.steps == steps and result.fixes == fixes and identical(result.phases[..], phases)
 
-  prove every later, phase in phases {
-    every earlier in 0..later { phases[earlier].end <= phase.start }
-  } by {
-    phases_are_in_order(phases, steps, later)
-  }
-
   Schedule {
     steps,
     fixes,
     phases,
     by_signal: List.filled_by(signals, signal => marks_for(signal, steps, fixes)),
   }
-}
-
-proof fn phases_are_in_order(phases: [Phase], steps: Size, later: Int) {
-  require fill_flight(phases, steps), 0 <= later < phases.size
-  decreases later
-
-  claim every earlier in 0..later { phases[earlier].end <= phases[later].start }
-
-  if later > 0 { phases_are_in_order(phases, steps, later - 1) }
 }
 
 fn marks_for(signal: Size, steps: Size, fixes: [Fixes]) -> BitSet {

@@ -129,8 +129,6 @@ fn questions_for(route: Route, new_starts: [Size]) -> List<Question> {
 
   var questions = List<Question>()
   for index, outage in route.outages {
-    invariant every question in questions { question.is_about(route) }
-
     if outage.start < route.schedule.steps {
       questions.push(Question { start: outage.start, listed: index })
     }

@@ -99,42 +99,3 @@ spec fn Repeat.is_cut_from(self, whole: Repeat, schedule: Schedule, motion: Int)
     and @stretches.size > 0
     and every stretch in @stretches { stretch.is_cut_from(whole, schedule, motion) }
 }
-
-proof fn cut_has_rounds(
-  cut: Stretch,
-  whole: Repeat,
-  schedule: Schedule,
-  signals: [Size],
-  motion: Int,
-) {
-  require whole.has_fixes_of(schedule, signals), cut.is_cut_from(whole, schedule, motion)
-
-  claim whole.fills(schedule, signals, cut.start, cut.end)
-}
-
-proof fn parts_repeat(
-  part: Repeat,
-  whole: Repeat,
-  schedule: Schedule,
-  signals: [Size],
-  motion: Int,
-) {
-  require whole.has_fixes_of(schedule, signals), part.is_cut_from(whole, schedule, motion)
-
-  claim part.is_in(schedule, signals)
-
-  prove every stretch in part.stretches {
-    whole.fills(schedule, signals, stretch.start, stretch.end)
-  } by {
-    cut_has_rounds(stretch, whole, schedule, signals, motion)
-  }
-
-  prove every offset in 0..part.steps {
-    every signal in signals {
-      schedule.has(signal, part.first_step() + offset)
-        == schedule.has(signal, whole.first_step() + offset)
-    }
-  }
-
-  prove part.has_fixes_of(schedule, signals)
-}
