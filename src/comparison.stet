@@ -88,7 +88,9 @@ fn fly_sets(study: Study, named: Size?, first: Size, end: Size) -> Flown {
   var groups =
     parallel.filled_by(count, group => fly_sets(study, named, bounds[group], bounds[group + 1]))
   prove every index in 0..count { groups[index].first == bounds[index] }
+  prove every index in 0..count { groups[index].is_of(study, named) }
   var joined = groups.remove(count - 1)
+  prove joined.is_of(study, named)
   while groups.pop() is some(earlier) {
     invariant groups.size < count
       and joined.first == bounds[groups.size]
@@ -100,9 +102,7 @@ fn fly_sets(study: Study, named: Size?, first: Size, end: Size) -> Flown {
         and group.is_of(study, named)
     }
 
-    prove earlier.is_of(study, named)
     joined = earlier.join(joined, named)
-    prove joined.is_of(study, named)
   }
 
   joined
