@@ -45,6 +45,7 @@ None.
 - An unknown field or name, a repeated name, a signal that no sensor measures and a measurement whose
   signal is never listed are all refused, since they're probably typing mistakes. So is a sensor
   named "(vehicle)", which is the budget's name for the vehicle, and so is an empty list in `one_of`.
+  Only a phase's name may come again.
 - Times have up to 6 decimal places, and costs 2. Any other number is 0 or from 1e-50 to 1e50 in size.
   A measurement's sigma can't be 0.
 - A set whose uncertainty overflows fails, and shows as "overflow", or as "Infinity" in the CSV. A
