@@ -5,11 +5,12 @@ None.
 
 ## Rules that must always hold
 1. Adding a valid measurement never increases the uncertainty beyond rounding.
-2. Every scheduled fix is applied exactly once, except during an outage, when none is.
+2. Every scheduled fix is applied exactly once, except during an outage of its signal, when none is.
 3. A sensor set passes only if every step stays within that step's limit.
 4. The set that I'm told to buy passes, and no cheaper listed set does.
 5. The sources' contributions add up to the whole error, and each is charged to the right source.
-6. If I'm told that an outage can be tolerated, the set passes with that outage.
+6. If I'm told that an outage can be tolerated, the set passes with that outage, of the signals
+   that its row gives.
 7. No set's verdict, and no outage length that I'm given, rests on a fix that the arithmetic may
    have lost.
 8. Every set that's judged has exactly one sensor from each `one_of` list.
@@ -18,6 +19,9 @@ None.
 10. Cutting a phase into two that are alike changes no verdict, outage length or error beyond
     rounding.
 11. A study whose `phases` is missing or empty gets the output that it did before there were phases,
+    about as fast.
+12. An outage takes away no fix of a signal that it leaves out of its `signals`.
+13. A study in which no outage has `signals` gets the output that it did before outages had them,
     about as fast.
 
 ## Other rules
@@ -35,13 +39,18 @@ None.
   the one whose largest share of a limit is smallest. `--set` doesn't change the exit code.
 - An outage is tolerated only if the whole flight passes, including the wait for the next fix.
   "With the others" keeps the other listed outages, and "alone" drops them. "Fails anyway" means that
-  the set fails even without this outage.
+  the set fails even without this outage. Each of the others keeps its own signals.
+- Where outages overlap, a signal is lost if any of them takes it. So one outage can't give back a
+  signal that another takes.
+- An outage whose `signals` names every signal shows those names, and not `(all)`. `"signals": null`
+  is the same as leaving it out.
 - An outage's length is `unknown` if the next longer outage meets a too fine fix before its breach,
   since a lost fix can turn 50 s into 20 s. "Fails anyway" becomes `unknown` in the same way.
 - If the error levels off exactly at the limit, rounding decides the verdict, and a shorter outage may
   fail where a longer one passes. The length that's reported still passes once it's listed.
 - If no outage is listed within the flight or asked for, one is tried halfway through.
-- Fixes and outages after the flight's end are ignored.
+- Fixes and outages after the flight's end are checked, and then ignored. Such an outage has no row,
+  so its `signals` doesn't give the table of outages that column.
 - An unknown field or name, a repeated name, a signal that no sensor measures and a measurement whose
   signal is never listed are all refused, since they're probably typing mistakes. So is a sensor
   named "(vehicle)", which is the budget's name for the vehicle, and so is an empty list in `one_of`.
