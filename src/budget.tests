@@ -1,7 +1,7 @@
 import math
 import random
 import ./plain_filter {
-  Case, constant, long_case, random_case, random_walk, steady_schedule, with_phases,
+  Case, constant, jammed_case, long_case, random_case, random_walk, steady_schedule, with_phases,
 }
 import ./stepwise
 import ./timeline { Fixes }
@@ -68,6 +68,16 @@ test "and in a long flight, what single steps give" (seed: u64, size: Few) {
   steady = long_case(edit rng, size, 600)
   case = with_phases(edit rng, steady)
   step = rng.below(600)
+  expected = stepwise.budget(case, step)
+  for source, variance in budget_at(case, step) {
+    expect variance.is_near(expected[source], 1e-10 * math.sum(expected))
+  }
+}
+
+test "so it does with outages of some signals" (seed: u64, size: Few) {
+  var rng = random.new(seed)
+  case = jammed_case(edit rng, size, 400)
+  step = rng.below(400)
   expected = stepwise.budget(case, step)
   for source, variance in budget_at(case, step) {
     expect variance.is_near(expected[source], 1e-10 * math.sum(expected))

@@ -1,5 +1,7 @@
 import random
-import ./plain_filter { Case, PlainPhase, long_case, random_walk, smooth, with_phases }
+import ./plain_filter {
+  Case, PlainPhase, long_case, random_walk, smooth, with_partial_outages, with_phases,
+}
 import ./plain_study
 import ./stepwise
 import ./timeline { Fixes, Outage }
@@ -60,6 +62,13 @@ test "nor with phases" (seed: u64, size: Few) {
   var rng = random.new(seed)
   steady = drifting_case(edit rng, size)
   case = with_phases(edit rng, steady)
+  _ = expect_ceilings_hold(edit rng, case)
+}
+
+test "nor with outages of some signals" (seed: u64, size: Few) {
+  var rng = random.new(seed)
+  drawn = drifting_case(edit rng, size)
+  case = with_partial_outages(edit rng, drawn)
   _ = expect_ceilings_hold(edit rng, case)
 }
 

@@ -138,8 +138,10 @@ fn Flight.take_fixes(edit self, route: Route) -> List<Update> {
       and identical(sigma, measurement.sigma)
   }
 
-  // The filter learns nothing during an outage.
-  claim if route.outages.any(outage => outage.start <= old @step < outage.end) {
+  // The filter learns nothing during an outage of every signal.
+  claim if route.outages.any(
+    outage => outage.start <= old @step < outage.end and outage.signals is :all
+  ) {
     Root.observe never called
   }
 

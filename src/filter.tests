@@ -3,8 +3,8 @@ import random
 import ./matrix { Matrix, Term }
 import ./model { Input, Measurement }
 import ./plain_filter {
-  Case, constant, long_case, random_case, random_walk, smooth, steady_schedule, walk_with_rates,
-  with_phases,
+  Case, constant, jammed_case, long_case, random_case, random_walk, smooth, steady_schedule,
+  walk_with_rates, with_phases,
 }
 import ./stepwise { is_close }
 import ./timeline { Fixes }
@@ -64,10 +64,7 @@ test "leaping over rounds of fixes gives what single steps do" (seed: u64, size:
   }
 }
 
-test "coasts and leaps drift as each step's phase says" (seed: u64, size: Few) {
-  var rng = random.new(seed)
-  steady = long_case(edit rng, size, 600)
-  case = with_phases(edit rng, steady)
+fn expect_stepwise_moves(case: Case) {
   expected = stepwise.history(case)
   for step, seen in flown(case) {
     expect is_close(seen.before, expected[step].before)
@@ -77,10 +74,21 @@ test "coasts and leaps drift as each step's phase says" (seed: u64, size: Few) {
   filter = case.filter()
   schedule = case.schedule()
   var flight = Flight(filter)
-  while flight.step < 599 {
-    _ = flight.move(Route { filter, schedule, outages: case.outages }, 599)
+  while flight.step < case.steps - 1 {
+    _ = flight.move(Route { filter, schedule, outages: case.outages }, case.steps - 1)
     expect is_close(flight.accuracy(filter), expected[flight.step].before)
   }
+}
+
+test "coasts and leaps drift as each step's phase says" (seed: u64, size: Few) {
+  var rng = random.new(seed)
+  steady = long_case(edit rng, size, 600)
+  expect_stepwise_moves(with_phases(edit rng, steady))
+}
+
+test "they lose just the fixes of an outage's own signals" (seed: u64, size: Few) {
+  var rng = random.new(seed)
+  expect_stepwise_moves(jammed_case(edit rng, size, 400))
 }
 
 test "leaps count each fix once, and none in an outage" {

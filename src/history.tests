@@ -1,7 +1,7 @@
 import random
 import ./matrix { Term }
 import ./model { Input, Model }
-import ./plain_filter { Case, long_case, random_walk, with_phases }
+import ./plain_filter { Case, jammed_case, long_case, random_walk, with_phases }
 import ./stepwise { is_close }
 import ./timeline { Fixes, Outage }
 
@@ -35,6 +35,11 @@ test "so does a row that's too sharp for a sprint" {
   fixes = Fixes { signal: 0, first: each(0, 7), period: 2, last: 999 }
   model = Model { ..random_walk(1.0), initial: [vague] }
   expect_stepwise_extremes(Case { model, steps: 1000, fixes: [fixes], outages: [] })
+}
+
+test "and one with outages of some signals" (seed: u64, size: Few) {
+  var rng = random.new(seed)
+  expect_stepwise_extremes(jammed_case(edit rng, size, 500))
 }
 
 test "a row is over the limit just if one of its steps is over its own" (seed: u64, size: Few) {

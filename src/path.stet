@@ -63,7 +63,9 @@ pub spec fn Route.is_hop(self, from: Flight, to: Flight) -> Bool {
 pub spec fn Route.has_rounds(self, rounds: Repeat, start: Int, end: Int) -> Bool {
   rounds.fills(@schedule, @filter.signals, start, end)
     and rounds.moves_alike(@schedule, start, end)
-    and every step in start..end { not is_blocked(@outages, step) }
+    and every step in start..end {
+      every signal: Size { not is_blocked(@outages, signal, step) }
+    }
 }
 
 // A leap covers whole rounds, by a span of that cycle that's just as long.

@@ -5,7 +5,7 @@ import ./filter { Filter }
 import ./matrix { Matrix, Term }
 import ./model { Input, Measurement, Model, Motion, Source }
 import ./plain_matrix { product, random_terms, row_of, squared }
-import ./timeline { Fixes, Outage, Phase, Schedule }
+import ./timeline { Fixes, Outage, Phase, Schedule, Signals }
 
 pub const step_seconds = 0.05
 
@@ -153,6 +153,36 @@ pub fn with_phases(edit rng: random.Rng, take case: Case) -> Case {
   case
 }
 
+// No measurement has signal 2.
+pub fn random_signals(edit rng: random.Rng) -> Signals {
+  signals: List<Size> = [0, 1, 2]
+  count = rng.below(4)
+  if count == 0 { :all } else { :only(rng.sample(signals, 1 + count / 3)) }
+}
+
+// Lets most outages take just some signals, and adds one that may overlap them. Both signals get
+// fixes and a measurement, so that there's something to go on with.
+pub fn with_partial_outages(edit rng: random.Rng, take case: Case) -> Case {
+  for signal in 0..2 {
+    measurement = random_measurement(edit rng, case.model.size())
+    case.model.measurements.push(Measurement { ..measurement, signal })
+    period = if rng.chance(0.8) { 1 + rng.below(4) } else { 30 + rng.below(20) }
+    case.fixes.push(Fixes { signal, first: rng.below(4), period, last: case.steps })
+  }
+
+  start = rng.below(case.steps)
+  case.outages.push(Outage { start, end: start + rng.below(case.steps) })
+  for edit outage in case.outages { outage.signals = random_signals(edit rng) }
+  case
+}
+
+// A long flight with such outages, which may have phases too.
+pub fn jammed_case(edit rng: random.Rng, size: Size, steps: Size) -> Case {
+  var case = long_case(edit rng, size, steps)
+  if rng.chance(0.3) { case = with_phases(edit rng, case) }
+  with_partial_outages(edit rng, case)
+}
+
 fn random_inputs(edit rng: random.Rng, size: Size) -> List<Input> {
   List.filled_by(rng.below(size + 3), _ => Input {
     source: rng.below(3),
@@ -216,6 +246,7 @@ pub fn fly(case: Case) -> List<Variances> {
 
 pub fn has_fix(case: Case, signal: Size, step: Size) -> Bool {
   for outage in case.outages {
+    if outage.signals is :only(lost) and not lost.has(signal) { continue }
     for blocked in outage.start..outage.end {
       if blocked == step { return false }
     }

@@ -43,7 +43,10 @@ pub fn Repeat.rounds(self) -> Int { @stretches.sum(each => (each.end - each.star
 // If a round begins at `step`, returns how many steps the rounds go on for with no outage.
 // Otherwise it returns 0.
 pub fn Repeat.steps_ahead(self, step: Size, outages: [Outage]) -> Size {
-  claim every ahead in step..step + result { not is_blocked(outages, ahead) }
+  claim every ahead in step..step + result {
+    every signal: Size { not is_blocked(outages, signal, ahead) }
+  }
+
   claim result == 0 or any stretch in @stretches {
     stretch.start <= step and step + result <= stretch.end and (step - stretch.start) % @steps == 0
   }

@@ -3,7 +3,8 @@ import random
 import ./matrix { Matrix, Term }
 import ./model { Input, Model }
 import ./plain_filter {
-  Case, PlainPhase, constant, long_case, random_walk, smooth, walk_with_rates, with_phases,
+  Case, PlainPhase, constant, jammed_case, long_case, random_walk, smooth, walk_with_rates,
+  with_phases,
 }
 import ./stepwise { is_close }
 import ./timeline { Fixes, Outage }
@@ -33,19 +34,29 @@ test "a survey finds what looking at every step does" (seed: u64, size: Few) {
   }
 }
 
-test "with phases, it judges each step by its own limit" (seed: u64, size: Few) {
-  var rng = random.new(seed)
-  steady = long_case(edit rng, size, 400)
-  case = with_phases(edit rng, steady)
+fn expect_stepwise_survey(edit rng: random.Rng, case: Case) {
   shares = stepwise.shares(case)
   largest = shares.max() else panic("it has steps")
-  for near in [largest, shares[rng.below(400)], 3.0 * largest] {
+  for near in [largest, shares[rng.below(case.steps)], 3.0 * largest] {
     factor = max(near, 1e-50) * if rng.chance(0.5) { 1.000001 } else { 0.999999 }
     (breach, worst) = surveyed(case, factor)
     expect breach == shares.find_where(share => share > factor)
     expect is_close(shares[worst.step], largest)
     expect is_close(worst.error / case.phase_at(worst.step).limit, largest)
   }
+}
+
+test "with phases, it judges each step by its own limit" (seed: u64, size: Few) {
+  var rng = random.new(seed)
+  steady = long_case(edit rng, size, 400)
+  case = with_phases(edit rng, steady)
+  expect_stepwise_survey(edit rng, case)
+}
+
+test "so it does through outages of some signals" (seed: u64, size: Few) {
+  var rng = random.new(seed)
+  case = jammed_case(edit rng, size, 400)
+  expect_stepwise_survey(edit rng, case)
 }
 
 // A random walk, with a fix at every step.

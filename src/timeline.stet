@@ -7,8 +7,22 @@ pub data Fixes { signal: Size, first: Size, period: Period, last: Size }
 
 pub type Period = Size where it >= 1
 
-// It blocks a fix at `start`, but not one at `end`.
-pub data Outage { start: Size, end: Size }
+// It blocks its signals' fixes at `start`, but not those at `end`.
+pub data Outage { start: Size, end: Size, signals: Signals = :all }
+
+// The signals that are lost. A list is in the order that the study gave it.
+pub type Signals = all | only(List<Size>)
+
+pub fn Signals.has(self, signal: Int) -> Bool {
+  match self {
+    :all => true
+    :only(listed) => listed.any(each => each == signal)
+  }
+}
+
+pub fn Outage.covers(self, step: Int) -> Bool { @start <= step < @end }
+
+fn Outage.blocks(self, signal: Size, step: Size) -> Bool { @covers(step) and @signals.has(signal) }
 
 // It has the steps from `start` up to `end`. From each to the next, the errors drift as the
 // model's motion with this index says.
@@ -121,17 +135,23 @@ pub spec fn Schedule.has(self, signal: Int, step: Int) -> Bool {
   any line in @fixes { line.has(signal, step) }
 }
 
-pub spec fn is_blocked(outages: [Outage], step: Int) -> Bool {
-  any outage in outages { outage.start <= step < outage.end }
+pub spec fn is_blocked(outages: [Outage], signal: Int, step: Int) -> Bool {
+  any outage in outages {
+    outage.start <= step < outage.end and outage.signals.has(signal)
+  }
 }
 
 pub spec fn agree_before(outages: [Outage], others: [Outage], end: Int) -> Bool {
-  every step in 0..end { is_blocked(outages, step) == is_blocked(others, step) }
+  every step in 0..end {
+    every signal: Size {
+      is_blocked(outages, signal, step) == is_blocked(others, signal, step)
+    }
+  }
 }
 
-// A fix is due if some line schedules it, and no outage covers it.
+// A fix is due if some line schedules it, and no outage of its signal covers it.
 pub spec fn is_due(schedule: Schedule, outages: [Outage], signal: Int, step: Int) -> Bool {
-  schedule.has(signal, step) and not is_blocked(outages, step)
+  schedule.has(signal, step) and not is_blocked(outages, signal, step)
 }
 
 pub spec fn is_rising(numbers: [Size]) -> Bool {
@@ -150,19 +170,36 @@ pub fn Schedule.due(self, outages: [Outage], signals: [Size], step: Size) -> Lis
   }
 
   claim is_rising(result) and every index in result { index < signals.size }
+
+  // No fix of a lost signal gets through an outage.
   claim every outage in outages {
-    if outage.start <= step < outage.end { result.is_empty() }
+    if outage.start <= step < outage.end {
+      match outage.signals {
+        :all => result.is_empty()
+        :only(lost) => every index in result { not lost.has(signals[index]) }
+      }
+    }
+  }
+
+  // No outage takes away a fix of a signal that it leaves out. That's rule 12.
+  claim every index, signal in signals {
+    result.has(index) or not @has(signal, step) or any outage in outages {
+      outage.start <= step < outage.end and (outage.signals is not :only(lost) or lost.has(signal))
+    }
   }
 
   var due = List<Size>()
-  if outages.any(outage => outage.start <= step < outage.end) { return due }
   for index, signal in signals {
     invariant every listed in due { listed < index }
 
-    if @by_signal[signal].has(step) { due.push(index) }
+    if @has_due(outages, signal, step) { due.push(index) }
   }
 
   due
+}
+
+fn Schedule.has_due(self, outages: [Outage], signal: Size, step: Size) -> Bool {
+  @by_signal[signal].has(step) and not outages.any(outage => outage.blocks(signal, step))
 }
 
 // Returns the first step from `start` on at which one of these signals is due, or else `end`.
@@ -183,8 +220,14 @@ pub fn Schedule.next_fix(self, outages: [Outage], signals: [Size], start: Size, 
     if not signals.any(signal => @by_signal[signal].has(step)) {
       step += 1
     } else {
-      blocking = outages.first_where(outage => outage.start <= step < outage.end) else return step
-      step = blocking.end
+      outage = outages.first_where(each => each.covers(step)) else return step
+      if signals.all(signal => outage.signals.has(signal)) {
+        step = outage.end
+      } else if signals.any(signal => @has_due(outages, signal, step)) {
+        return step
+      } else {
+        step += 1
+      }
     }
   }
 

@@ -1,4 +1,5 @@
-import ./plain_filter { steady_schedule }
+import random
+import ./plain_filter { has_fix, random_case, steady_schedule, with_partial_outages }
 
 fn fix_steps(fixes: [Fixes], outages: [Outage]) -> List<Int> {
   schedule = steady_schedule(11, 2, fixes)
@@ -42,6 +43,41 @@ test "the next fix is the first that's due" {
   outages = [Outage { start: 5, end: 7 }, Outage { start: 2, end: 5 }, Outage { start: 9, end: 99 }]
   expect List.filled_by(12, start => schedule.next_fix(outages, [0], start, 11))
     == [0, 8, 8, 8, 8, 8, 8, 8, 8, 11, 11, 11]
+}
+
+test "an outage of some signals leaves the others alone" {
+  expect fix_steps([every_other], [Outage { start: 2, end: 6, signals: :only([1, 0]) }])
+    == [0, 6, 8, 10]
+  expect fix_steps([every_other], [Outage { start: 2, end: 6, signals: :only([1]) }])
+    == [0, 2, 4, 6, 8, 10]
+}
+
+test "where outages overlap, a signal is lost if any of them takes it" {
+  schedule = steady_schedule(11, 2, [every_other, Fixes { ..every_other, signal: 1 }])
+  var outages = [
+    Outage { start: 2, end: 7, signals: :only([0]) },
+    Outage { start: 4, end: 9, signals: :only([1]) },
+  ]
+
+  if each(false, true) { outages.reverse() }
+  expect List.filled_by(6, half => schedule.due(outages, [0, 1], 2 * half))
+    == [[0, 1], [1], [], [], [0], [0, 1]]
+  expect [1, 3].map(start => schedule.next_fix(outages, [0, 1], start, 11)) == [2, 8]
+}
+
+test "the fixes that are due, and the next one, are those of a plain reading" (seed: u64) {
+  var rng = random.new(seed)
+  drawn = random_case(edit rng, 1, 30)
+  case = with_partial_outages(edit rng, drawn)
+  schedule = case.schedule()
+  signals = List<Size>.filled_by(rng.below(4), _ => rng.below(3))
+  var next = 30
+  for step in reverse 0..30 {
+    expected = signals.filter(signal => has_fix(case, signal, step))
+    if not expected.is_empty() { next = step }
+    expect schedule.due(case.outages, signals, step).map(index => signals[index]) == expected
+    expect schedule.next_fix(case.outages, signals, step, 30) == next
+  }
 }
 
 test "a phase has its first step, but not the next one's" {

@@ -27,7 +27,10 @@ pub data Margin { start: Size, listed_length: Size?, with_others: Tolerance, alo
 // These outages block what the others do, and `length` steps from `start`, and nothing else.
 pub spec fn adds_outage(outages: [Outage], others: [Outage], start: Int, length: Int) -> Bool {
   every step: Size {
-    is_blocked(outages, step) == (is_blocked(others, step) or start <= step < start + length)
+    every signal: Size {
+      is_blocked(outages, signal, step)
+        == (is_blocked(others, signal, step) or start <= step < start + length)
+    }
   }
 }
 
