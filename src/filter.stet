@@ -14,7 +14,7 @@ pub type Filter {
   pub readonly model: Model,
   pub readonly step_seconds: F64,
   pub readonly signals: List<Size>,  // The signal that each measurement needs.
-  distinct_signals: List<Size>,
+  pub readonly distinct_signals: List<Size>,
   pub readonly coasts: List<Ladder>,  // For each of the model's motions.
   pub readonly drift_bounds: List<F64?>,
   pub readonly cycles: List<Cycle> = [],

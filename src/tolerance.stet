@@ -8,7 +8,7 @@ import parallel
 import ./filter { Doubt, Flight, Route, flights_agree }
 import ./passing { has_breach, is_breach, passes, stays_within, verdicts_agree }
 import ./survey { Survey }
-import ./timeline { Outage, agree_before, is_blocked, is_rising }
+import ./timeline { Outage, Signals, agree_before, is_blocked, is_rising }
 
 // It's unknown if the answer would rest on a fix that's too fine.
 pub type Tolerance = fails_anyway | steps(Size) | rest_of_flight | unknown(Doubt)
@@ -21,67 +21,92 @@ fn unless_doubted(answer: Tolerance, doubt: Doubt?) -> Tolerance {
   if doubt is some(found) { :unknown(found) } else { answer }
 }
 
-// How long an outage from `start` could last, with the study's other outages and without them.
-pub data Margin { start: Size, listed_length: Size?, with_others: Tolerance, alone: Tolerance }
+// How long an outage of these signals from `start` could last, with the study's other outages and
+// without them.
+pub data Margin {
+  start: Size,
+  signals: Signals,
+  listed_length: Size?,
+  with_others: Tolerance,
+  alone: Tolerance,
+}
 
-// These outages block what the others do, and `length` steps from `start`, and nothing else.
-pub spec fn adds_outage(outages: [Outage], others: [Outage], start: Int, length: Int) -> Bool {
+// These outages block what the others do, and the lost signals for `length` steps from `start`, and
+// nothing else.
+pub spec fn adds_outage(
+  outages: [Outage],
+  others: [Outage],
+  lost: Signals,
+  start: Int,
+  length: Int,
+) -> Bool {
   every step: Size {
     every signal: Size {
       is_blocked(outages, signal, step)
-        == (is_blocked(others, signal, step) or start <= step < start + length)
+        == (is_blocked(others, signal, step)
+          or (lost.has(signal) and start <= step < start + length))
     }
   }
 }
 
 // The whole flight passes with the route's outages and this one, however they're listed.
-pub spec fn passes_with(route: Route, start: Int, length: Int) -> Bool {
+pub spec fn passes_with(route: Route, lost: Signals, start: Int, length: Int) -> Bool {
   every outages: List<Outage> {
-    if adds_outage(outages, route.outages, start, length) { passes(Route { ..route, outages }) }
+    if adds_outage(outages, route.outages, lost, start, length) {
+      passes(Route { ..route, outages })
+    }
   }
 }
 
-pub spec fn fails_with(route: Route, start: Int, length: Int) -> Bool {
+pub spec fn fails_with(route: Route, lost: Signals, start: Int, length: Int) -> Bool {
   every outages: List<Outage> {
-    if adds_outage(outages, route.outages, start, length) { has_breach(Route { ..route, outages }) }
+    if adds_outage(outages, route.outages, lost, start, length) {
+      has_breach(Route { ..route, outages })
+    }
   }
 }
 
 // No hop of the whole flight with this outage has a fix that's too fine.
-pub spec fn is_clear_with(route: Route, start: Int, length: Int) -> Bool {
+pub spec fn is_clear_with(route: Route, lost: Signals, start: Int, length: Int) -> Bool {
   any outages: List<Outage> {
-    adds_outage(outages, route.outages, start, length)
+    adds_outage(outages, route.outages, lost, start, length)
       and Route { ..route, outages }.is_clear_before(route.schedule.steps)
   }
 }
 
 // That's rule 6, and the outages' part of rule 7. The route has the other outages.
-pub spec fn Tolerance.holds(self, route: Route, start: Int) -> Bool {
+pub spec fn Tolerance.holds(self, route: Route, lost: Signals, start: Int) -> Bool {
   match self {
-    :fails_anyway => fails_with(route, start, 0)
-    :steps(length) => passes_with(route, start, length)
-      and is_clear_with(route, start, length)
-      and fails_with(route, start, length + 1)
-    :rest_of_flight => passes_with(route, start, route.schedule.steps - start)
-      and is_clear_with(route, start, route.schedule.steps - start)
+    :fails_anyway => fails_with(route, lost, start, 0)
+    :steps(length) => passes_with(route, lost, start, length)
+      and is_clear_with(route, lost, start, length)
+      and fails_with(route, lost, start, length + 1)
+    :rest_of_flight => passes_with(route, lost, start, route.schedule.steps - start)
+      and is_clear_with(route, lost, start, route.schedule.steps - start)
     :unknown(_) => true
   }
 }
 
 // "With the others" leaves out just the outage that the margin is about, and "alone" them all.
+// Both are for that outage's own signals, or for every signal if it isn't listed.
 pub spec fn Margin.holds(self, route: Route) -> Bool {
-  @alone.holds(Route { ..route, outages: [] }, @start) and match @listed_length {
-    none => @with_others.holds(route, @start)
+  @alone.holds(Route { ..route, outages: [] }, @signals, @start) and match @listed_length {
+    none => @signals is :all and @with_others.holds(route, @signals, @start)
     some(length) => any own, outage in route.outages {
       outage.start == @start
         and outage.end == @start + length
-        and @with_others.holds(Route { ..route, outages: route.outages.without(own) }, @start)
+        and outage.signals == @signals
+        and @with_others.holds(
+          Route { ..route, outages: route.outages.without(own) },
+          @signals,
+          @start,
+        )
     }
   }
 }
 
 // An outage to lengthen, which is either new or one of the route's.
-type Question { start: Size, listed: Size? = none }
+type Question { start: Size, signals: Signals = :all, listed: Size? = none }
 
 fn Question.others(self, outages: [Outage]) -> List<Outage> {
   claim if @listed is some(own) {
@@ -105,7 +130,7 @@ pub fn margins(route: Route, new_starts: [Size]) -> List<Margin> {
   }
 
   questions = questions_for(route, new_starts)
-  unlisted = questions.map(question => Question { start: question.start })
+  unlisted = questions.map(question => Question { ..question, listed: none })
   (with_others, alone) = parallel.both_complete(
     () => longest_outages(route, questions),
     () => if route.outages.is_empty() {
@@ -117,6 +142,7 @@ pub fn margins(route: Route, new_starts: [Size]) -> List<Margin> {
 
   List.filled_by(questions.size, index => Margin {
     start: questions[index].start,
+    signals: questions[index].signals,
     listed_length: questions[index].listed.map(
       each => route.outages[each].end - route.outages[each].start
     ),
@@ -129,11 +155,12 @@ fn questions_for(route: Route, new_starts: [Size]) -> List<Question> {
   require every start in new_starts { start < route.schedule.steps }
 
   claim are_about(result, route)
+  claim every question in result { question.listed is not none or question.signals is :all }
 
   var questions = List<Question>()
   for index, outage in route.outages {
     if outage.start < route.schedule.steps {
-      questions.push(Question { start: outage.start, listed: index })
+      questions.push(Question { start: outage.start, signals: outage.signals, listed: index })
     }
   }
 
@@ -201,14 +228,19 @@ fn Question.answer(self, route: Route, arrival: read Arrival?, doubt: Doubt?) ->
 
   others = @others(route.outages)
   proof arrivals_agree(arrival?.flight, route, others, @start)
-  proof early_breach_stays(Route { ..route, outages: others }, @start)
+  proof early_breach_stays(Route { ..route, outages: others }, @signals, @start)
   start = arrival else return unless_doubted(:fails_anyway, doubt)
   unlisted = Route { ..route, outages: others }
-  Search { route: unlisted, at_start: start.flight, worst_before: start.worst }.longest()
+  Search {
+    route: unlisted,
+    lost: @signals,
+    at_start: start.flight,
+    worst_before: start.worst,
+  }.longest()
 }
 
 // The route has the other outages.
-type Search { route: Route, at_start: read Flight, worst_before: F64 = 0.0 }
+type Search { route: Route, lost: read Signals, at_start: read Flight, worst_before: F64 = 0.0 }
 
 // Within this share of the limit, rounding could decide whether a flight passes.
 const close_call = 1e-7
@@ -225,21 +257,21 @@ fn Search.attempt(self, length: Size) -> Attempt {
   claim if result.breach is some(step) { step < @route.schedule.steps }
   claim if @has_arrived() {
     if result.breach is none {
-      passes_with(@route, @at_start.step, length)
+      passes_with(@route, @lost, @at_start.step, length)
     } else {
-      fails_with(@route, @at_start.step, length)
+      fails_with(@route, @lost, @at_start.step, length)
     }
   }
 
   claim if @has_arrived() and result.breach is none and result.doubt is none {
-    is_clear_with(@route, @at_start.step, length)
+    is_clear_with(@route, @lost, @at_start.step, length)
   }
 
   start = @at_start.step
-  outages = @route.outages + [Outage { start, end: start + length }]
+  outages = @route.outages + [Outage { start, end: start + length, signals: @lost }]
   route = Route { ..@route, outages }
   proof arrivals_agree(@at_start, @route, outages, start)
-  proof one_listing_decides(@route, outages, start, length)
+  proof one_listing_decides(@route, outages, @lost, start, length)
   var survey = Survey(@at_start)
   var breach = survey.next_breach(route, route.schedule.steps)
   worst = max(@worst_before, survey.worst.scaled())
@@ -266,11 +298,11 @@ fn Search.longest(self) -> Tolerance {
     any length: Size { @attempt(length).doubt == doubt }
   }
 
-  claim if @has_arrived() { result.holds(@route, @at_start.step) }
+  claim if @has_arrived() { result.holds(@route, @lost, @at_start.step) }
 
   rest = @attempt(@route.schedule.steps - @at_start.step)
-  coasted_to = rest.breach else return unless_doubted(:rest_of_flight, rest.doubt)
-  var (passing, failing) = @bracket(@lengths_to_fixes(coasted_to), rest)
+  breach = rest.breach else return unless_doubted(:rest_of_flight, rest.doubt)
+  var (passing, failing) = @bracket(@lengths_to_fixes(breach), rest)
 
   // The lengths between those block no other fix that could help, so the first of them nearly
   // always fails. But its flight is rounded differently, which can matter if it just reaches the
@@ -330,14 +362,16 @@ fn Search.bracket(self, lengths: [Size], rest: Attempt) -> (Attempt, Attempt) {
 }
 
 // One more step of outage only matters if it blocks a fix, so the longest ends just in time for
-// one. Returns those lengths, for the fixes before `end`.
+// one. Returns those lengths, for the lost signals' fixes before `end`.
 fn Search.lengths_to_fixes(self, end: Size) -> List<Size> {
   claim is_rising(result) and every length in result { @at_start.step + length < end }
 
-  var lengths = List<Size>(), fix = @route.next_fix(@at_start.step, end)
+  Route { filter, schedule, outages } = @route
+  signals = filter.distinct_signals.filter(signal => @lost.has(signal))
+  var lengths = List<Size>(), fix = schedule.next_fix(outages, signals, @at_start.step, end)
   while fix < end {
     lengths.push(fix - @at_start.step)
-    fix = @route.next_fix(fix + 1, end)
+    fix = schedule.next_fix(outages, signals, fix + 1, end)
   }
 
   lengths

@@ -1,8 +1,9 @@
 import random
 import ./comparison { Comparison }
 import ./filter { Filter }
+import ./model { Measurement }
 import ./plain_filter {
-  Case, PlainPhase, long_case, random_case, random_walk, steady_schedule, with_phases,
+  Case, PlainPhase, jammed_case, long_case, random_case, random_walk, steady_schedule, with_phases,
 }
 import ./stepwise
 import ./study
@@ -64,7 +65,8 @@ test "the search agrees with flying the whole flight for every length" (seed: u6
     == expected
 }
 
-fn expect_longest(case: Case, others: [Outage], start: Size, found: Tolerance) {
+fn expect_longest(case: Case, others: [Outage], margin: Margin, found: Tolerance) {
+  Margin { start, signals, .. } = margin
   trials: List<(Size, Bool)> = match found {
     :fails_anyway => [(0, false)]
     :steps(length) => [(length, true), (length + 1, false)]
@@ -73,7 +75,7 @@ fn expect_longest(case: Case, others: [Outage], start: Size, found: Tolerance) {
   }
 
   for (length, passes) in trials {
-    outages = others + [Outage { start, end: start + length }]
+    outages = others + [Outage { start, end: start + length, signals }]
     expect (stepwise.first_breach(Case { ..case, outages }) is none) == passes
   }
 }
@@ -85,12 +87,12 @@ fn expect_margins(edit rng: random.Rng, drawn: Case) {
   for margin in margins(Route { filter, schedule, outages: case.outages }, []) {
     var others = copy case.outages
     if margin.listed_length is some(length) {
-      own = Outage { start: margin.start, end: margin.start + length }
+      own = Outage { start: margin.start, end: margin.start + length, signals: margin.signals }
       _ = others.remove(case.outages.find(own) else panic("it's listed"))
     }
 
-    expect_longest(case, others, margin.start, margin.with_others)
-    expect_longest(case, [], margin.start, margin.alone)
+    expect_longest(case, others, margin, margin.with_others)
+    expect_longest(case, [], margin, margin.alone)
   }
 }
 
@@ -105,6 +107,34 @@ test "so it does with phases" (seed: u64) {
   steady = long_case(edit rng, 2, 200)
   case = with_phases(edit rng, steady)
   expect_margins(edit rng, case)
+}
+
+test "and with outages of some signals" (seed: u64) {
+  var rng = random.new(seed)
+  case = jammed_case(edit rng, 2, 200)
+  expect_margins(edit rng, case)
+}
+
+test "both of a margin's lengths are for its own signals, and a new outage takes them all" {
+  // The variance is the time since the last fix. Signal 1 has just one, at 25 s.
+  var model = random_walk(1e-6)
+  model.measurements.push(Measurement { ..model.measurements[0], signal: 1 })
+  fixes = [
+    Fixes { signal: 0, first: 0, period: 10, last: 100 },
+    Fixes { signal: 1, first: 25, period: 1, last: 25 },
+  ]
+
+  schedule = steady_schedule(101, 2, fixes, F64(25.5).sqrt())
+  filter = Filter(model, 1.0, schedule)
+  outages = [
+    Outage { start: 11, end: 11, signals: :only([0]) },
+    Outage { start: 20, end: 30, signals: :only([1]) },
+  ]
+
+  found = margins(Route { filter, schedule, outages }, [11])
+  expect found.map(margin => margin.signals) == [:only([0]), :all, :only([1])]
+  expect found.map(margin => margin.with_others) == [:steps(19), :steps(19), :rest_of_flight]
+  expect found.map(margin => margin.alone) == [:steps(39), :steps(19), :rest_of_flight]
 }
 
 test "an outage is cut short by a later phase's limit" {
@@ -130,7 +160,7 @@ fn expect_longest_at_a_tie(seed: u64) {
   route = Route { filter, schedule, outages: [] }
   var at_start = Flight(filter)
   at_start.fly_to(route, start)
-  search = Search { route, at_start }
+  search = Search { route, lost: :all, at_start }
   match search.longest() {
     :fails_anyway => expect search.attempt(0).breach is not none
     :steps(length) =>

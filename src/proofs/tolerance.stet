@@ -3,7 +3,11 @@ part of tolerance
 
 spec fn Question.is_about(self, route: Route) -> Bool {
   @start <= route.schedule.steps
-    and if @listed is some(own) { route.outages.get(own)?.start == @start }
+    and if @listed is some(own) {
+      route.outages.get(own) is some(outage)
+        and outage.start == @start
+        and outage.signals == @signals
+    }
 }
 
 spec fn are_about(questions: [Question], route: Route) -> Bool {
@@ -14,9 +18,9 @@ spec fn are_about(questions: [Question], route: Route) -> Bool {
 }
 
 spec fn Question.has_answer(self, answer: Tolerance, route: Route) -> Bool {
-  own = @listed else return answer.holds(route, @start)
+  own = @listed else return answer.holds(route, @signals, @start)
   own < route.outages.size
-    and answer.holds(Route { ..route, outages: route.outages.without(own) }, @start)
+    and answer.holds(Route { ..route, outages: route.outages.without(own) }, @signals, @start)
 }
 
 // It's a flight that has stayed within the limit up to `start`, or none if there's a breach first.
@@ -38,27 +42,35 @@ proof fn arrivals_agree(arrival: Flight?, route: Route, outages: [Outage], start
   }
 }
 
-proof fn early_breach_stays(route: Route, start: Size) {
+proof fn early_breach_stays(route: Route, lost: Signals, start: Size) {
   require start <= route.schedule.steps
 
-  claim if is_arrival(none, route, start) { fails_with(route, start, 0) } by {
+  claim if is_arrival(none, route, start) { fails_with(route, lost, start, 0) } by {
     prove every outages: List<Outage> {
-      if adds_outage(outages, route.outages, start, 0) { has_breach(Route { ..route, outages }) }
+      if adds_outage(outages, route.outages, lost, start, 0) {
+        has_breach(Route { ..route, outages })
+      }
     } by {
       arrivals_agree(none, route, outages, start)
     }
   }
 }
 
-proof fn one_listing_decides(route: Route, listing: [Outage], start: Size, length: Size) {
-  require adds_outage(listing, route.outages, start, length)
+proof fn one_listing_decides(
+  route: Route,
+  listing: [Outage],
+  lost: Signals,
+  start: Size,
+  length: Size,
+) {
+  require adds_outage(listing, route.outages, lost, start, length)
 
   spec flown = Route { ..route, outages: listing }
-  claim if passes(flown) { passes_with(route, start, length) }
-  claim if has_breach(flown) { fails_with(route, start, length) }
+  claim if passes(flown) { passes_with(route, lost, start, length) }
+  claim if has_breach(flown) { fails_with(route, lost, start, length) }
 
   prove every outages: List<Outage> {
-    if adds_outage(outages, route.outages, start, length) {
+    if adds_outage(outages, route.outages, lost, start, length) {
       (if passes(flown) { passes(Route { ..route, outages }) })
         and if has_breach(flown) { has_breach(Route { ..route, outages }) }
     }
@@ -76,8 +88,8 @@ spec fn Search.has_passed(self, tried: Attempt) -> Bool {
       and tried == @attempt(length)
       and tried.breach is none
       and if @has_arrived() {
-        passes_with(@route, @at_start.step, length)
-          and if tried.doubt is none { is_clear_with(@route, @at_start.step, length) }
+        passes_with(@route, @lost, @at_start.step, length)
+          and if tried.doubt is none { is_clear_with(@route, @lost, @at_start.step, length) }
       })
 }
 
@@ -85,5 +97,5 @@ spec fn Search.has_failed(self, tried: Attempt) -> Bool {
   Size.of(tried.length) is some(length)
     and tried == @attempt(length)
     and tried.breach is not none
-    and if @has_arrived() { fails_with(@route, @at_start.step, length) }
+    and if @has_arrived() { fails_with(@route, @lost, @at_start.step, length) }
 }
