@@ -3,8 +3,8 @@ import json
 import ./matrix { Matrix, Term }
 import ./model { Input, Measurement, Model, Motion, Source, vehicle_name }
 import ./study_file {
-  Cost, During, FixLine, Interval, Limit, Seconds, Sensor, SensorSet, State, StudyFile, Time,
-  Weights,
+  Cost, During, FixLine, Interval, Limit, OutageLine, Seconds, Sensor, SensorSet, State, StudyFile,
+  Time, Weights,
 }
 import ./timeline { Fixes, Outage, Phase, Schedule, is_rising }
 
@@ -13,6 +13,7 @@ pub data Study {
   limit: Limit,
   schedule: Schedule,
   phase_names: List<Text>,  // Of the schedule's phases, or empty if the file lists none.
+  signal_names: List<Text>,
   outages: List<Outage>,
   candidates: List<Candidate>,
 }
@@ -37,6 +38,18 @@ spec fn is_line_of(fixes: Fixes, line: FixLine, file: StudyFile, signals: [Text]
       some(period) => is_time(fixes.period, period, file)
         and is_time(fixes.last, line.end else file.duration, file)
       none => fixes.last == fixes.first
+    }
+}
+
+// It has the line's times, and the signals that the line names, in that order, or else them all.
+spec fn is_outage_of(outage: Outage, line: OutageLine, file: StudyFile, signals: [Text]) -> Bool {
+  is_time(outage.start, line.start, file)
+    and is_time(outage.end, line.end, file)
+    and match line.signals {
+      some(names) => outage.signals is :only(lost)
+        and lost.size == names.size
+        and every index, signal in lost { signals.get(signal) == names[index] }
+      none => outage.signals is :all
     }
 }
 
@@ -109,6 +122,7 @@ fn build_study(file: StudyFile) -> Study {
   claim if succeeds {
     identical(result.limit, file.limit)
       and result.step == file.step
+      and result.signal_names == signals_of(file)
       and is_schedule_of(result.schedule, file, signals_of(file))
   }
 
@@ -119,8 +133,7 @@ fn build_study(file: StudyFile) -> Study {
 
   claim if succeeds {
     result.outages.size == file.outages.size and every index, line in file.outages {
-      is_time(result.outages[index].start, line.start, file)
-        and is_time(result.outages[index].end, line.end, file)
+      is_outage_of(result.outages[index], line, file, signals_of(file))
     }
   }
 
@@ -152,16 +165,20 @@ fn build_study(file: StudyFile) -> Study {
 
   schedule = build_schedule(file, signals)
   var outages = List<Outage>(), candidates = List<Candidate>()
-  for line in file.outages {
-    start = to_steps(line.start, file.step, "outages")
-    outages.push(Outage { start, end: to_steps(line.end, file.step, "outages") })
-  }
-
+  for line in file.outages { outages.push(build_outage(file, line, signals)) }
   for set in file.sets { candidates.push(build_candidate(file, set, signals)) }
   check_one_of(file)
 
   phase_names = file.phases.first_items(schedule.phases.size).map(line => "{line.name}")
-  Study { step: file.step, limit: file.limit, schedule, phase_names, outages, candidates }
+  Study {
+    step: file.step,
+    limit: file.limit,
+    schedule,
+    phase_names,
+    signal_names: signals,
+    outages,
+    candidates,
+  }
 }
 
 pub fn Study.has_phases(self) -> Bool { not @phase_names.is_empty() }
@@ -309,6 +326,20 @@ fn phase_starts(file: StudyFile) -> List<Size> {
   }
 
   starts
+}
+
+fn build_outage(file: StudyFile, line: OutageLine, signals: [Text]) -> Outage {
+  claim if succeeds { is_outage_of(result, line, file, signals) }
+
+  start = to_steps(line.start, file.step, "outages")
+  end = to_steps(line.end, file.step, "outages")
+  names = line.signals else return Outage { start, end }
+  check_distinct(names, "outages")
+  lost: List<Size> = names.map(name => {
+    signals.find(name) else fail Invalid { message: "outages: no fix has the signal \"{name}\"" }
+  })
+
+  Outage { start, end, signals: :only(lost) }
 }
 
 fn build_candidate(file: StudyFile, set: SensorSet, signals: [Text]) -> Candidate {

@@ -181,3 +181,41 @@ test "it may name the states that drives may, with weights in the same range" {
   expect during_refusal(`{"turn": {"range": 1}}`).ends_with(`has no state "range"`)
   expect during_refusal(`{"turn": {"position": 1e51}}`).ends_with("1e50 in size")
 }
+
+// The outage is replaced by this one, and the receiver gets a second signal, which is listed first.
+fn read_outage(outage: Str) -> Study {
+  bearing = `{"name": "bearing", "signal": "tower", "sigma": 9, "sees": {}}, `
+  read(
+    small_bytes.utf8_lossy()
+      .replace(`"measurements": [`, `"measurements": [` + bearing)
+      .replace(`"fixes": [`, `"fixes": [{"signal": "tower", "start": 5}, `)
+      .replace(`"start": 40, "end": 70`, outage)
+  )
+}
+
+test "an outage has the signals that it names, in its own order, or else them all" {
+  study = read_outage(`"start": 1, "end": 2, "signals": ["beacon", "tower"]`)
+  expect study.signal_names == ["tower", "beacon"]
+  expect study.outages == [Outage { start: 1, end: 2, signals: :only([1, 0]) }]
+  expect read_outage(`"start": 1, "end": 2` + each("", `, "signals": null`)).outages
+    == [Outage { start: 1, end: 2, signals: :all }]
+}
+
+fn signals_refusal(signals: Str) -> Text {
+  times = each(`"start": 40, "end": 70`, `"start": 9, "end": 9`, `"start": 200, "end": 230`)
+  _ = read_outage("{times}, \"signals\": {signals}") catch e { return e.message }
+  "accepted"
+}
+
+test "an unknown signal is refused, even in an outage that's empty or after the end" {
+  expect signals_refusal(`["beacon", "towr"]`) == `outages: no fix has the signal "towr"`
+}
+
+test "so is a repeated one" {
+  expect signals_refusal(`["tower", "beacon", "tower"]`)
+    == `outages: the name "tower" is used twice`
+}
+
+test "so is an empty list of signals" {
+  expect signals_refusal("[]") == `"outages[0].signals": needs at least one signal`
+}

@@ -74,7 +74,11 @@ pub data FixLine { signal: Name, start: Time, period: Interval?, end: Time? }
   where (end else start) >= start, "ends before it starts",
     end is none or period is not none, "has an end, so it needs a period"
 
-pub data OutageLine { start: Time, end: Time } where end >= start, "ends before it starts"
+// Without `signals`, every signal is lost.
+pub data OutageLine { start: Time, end: Time, signals: LostSignals? = none }
+  where end >= start, "ends before it starts"
+
+pub type LostSignals = List<Name> where not it.is_empty(), "needs at least one signal"
 
 // It lasts until the next one starts. Its `max` replaces the limit's.
 pub data PhaseLine { name: Name, start: Time, max: Positive? }
