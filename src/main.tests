@@ -1187,3 +1187,408 @@ test "the turn and the approach each rule out sets that can fly straight and lev
     expect printed.contains("meets the limit: laser+sbas\n")
   })
 }
+
+// The small study gets these outages, and a set with a camera that sights a landmark every 5 s.
+fn with_camera(outages: Str) -> Text {
+  camera = `{"name": "camera", "cost": 200, "measurements": `
+    + `[{"name": "sighting", "signal": "landmark", "sigma": 10, "sees": {"position": 1}}]}`
+  sighted = `{"name": "sighted", "sensors": ["air data", "receiver", "camera"]}, `
+  small
+    .replace("\n  ],\n  \"one_of\"", ", {camera}], \"one_of\"")
+    .replace(`{"name": "radar"`, sighted + `{"name": "radar"`)
+    .replace(`"period": 1}`, `"period": 1}, {"signal": "landmark", "start": 2, "period": 5}`)
+    .replace(`{"start": 40, "end": 70}`, outages)
+}
+
+const no_beacon = `{"start": 40, "end": 70, "signals": ["beacon"]}`
+
+test "a set can pass by the signal that an outage leaves alone" with scenarios {
+  with_tool(() => {
+    study = with_camera(no_beacon)
+    result = run_command("-", input: study)
+    expect result.exit_code == 0 and result.stderr == ""
+    expect result.stdout == """
+      Limit: 9 m (1 sigma of position)
+      set        cost  worst (m)  at (s)  verdict
+      basic    150.00     12.599      70  fails at 60 s
+      sighted  350.00     7.2096      67  passes
+      radar    950.00     7.2606      70  passes
+
+      Cheapest set that meets the limit: sighted
+
+      Longest outage that sighted tolerates
+      from (s)  listed (s)  with the others (s)       alone (s)  signals
+            40          30       rest of flight  rest of flight  beacon
+
+      Accuracy of sighted over time
+      up to (s)  best (m)  worst (m)
+              0       2.4          3  ##########
+              5    2.0977     2.6474  #########
+             10    2.1356     2.6103  #########
+             15    2.0994     2.5578  #########
+             20    2.0609     2.4836  ########
+             25    2.0413     2.4443  ########
+             30     2.033     2.4294  ########
+             35    2.0298     2.4238  ########
+             40    2.0285     2.4217  ########
+             45     2.752     3.9336  #############
+             50    4.1691     5.1292  #################
+             55    5.0024     5.9352  ####################
+             60    5.4908     6.5697  ######################
+             65    5.7385     7.0071  #######################
+             70    3.4342     7.2096  ########################
+             75    2.1039     3.6949  ############
+             80    2.0385     2.4488  ########
+             85    2.0351     2.4329  ########
+             90    2.0332     2.4296  ########
+             95    2.0305      2.425  ########
+            100    2.0289     2.4224  ########
+
+      Error budget of sighted at 67 s, before any fix: 7.2096 m
+      sensor     error (m)  share
+      camera        5.1183  50.4%  ###############
+      air data      5.0242  48.6%  ###############
+      receiver     0.73239   1.0%
+      (vehicle)   0.036034   0.0%
+
+      source               error (m)  share
+      camera: sighting        5.1183  50.4%  ###############
+      air data: wind          4.0224  31.1%  #########
+      air data: gusts         3.0105  17.4%  #####
+      receiver: range        0.73239   1.0%
+      (vehicle): position   0.036034   0.0%
+
+      """
+  })
+}
+
+test "an outage without signals takes them all, and so does one that's asked for" with scenarios {
+  with_tool(() => {
+    outages = `{"start": 70, "end": 80}, {"start": 10, "end": 22, "signals": ["beacon"]}`
+    study = with_camera(outages)
+      .replace(`"duration": 100`, `"duration": 150`)
+      .replace(`"max": 9`, `"max": 7.1`)
+    result = run_command("- --outage-at 121", input: study)
+    expect result.exit_code == 0 and result.stderr == ""
+    expect result.stdout == """
+      Limit: 7.1 m (1 sigma of position)
+      set        cost  worst (m)  at (s)  verdict
+      basic    150.00      7.193      22  fails at 22 s
+      sighted  350.00     6.3206      22  passes
+      radar    950.00     4.9595      22  passes
+
+      Cheapest set that meets the limit: sighted
+
+      Longest outage that sighted tolerates
+      from (s)  listed (s)  with the others (s)  alone (s)  signals
+            10          12                   21         21  beacon
+            70          10                   14         14  (all)
+           121           -                   14         14  (all)
+
+      Accuracy of sighted over time
+      up to (s)  best (m)  worst (m)
+              0       2.4          3  #############
+              8    2.0977     2.6474  ###########
+             16    2.1616     4.6987  ####################
+             24    2.3707     6.3206  ###########################
+             32    2.0308     2.6913  ###########
+             40    2.0304     2.4249  ##########
+             48    2.0286     2.4232  ##########
+             56    2.0281      2.421  ##########
+             64    2.0279     2.4207  ##########
+             72    2.0278     3.0854  #############
+             80    3.2774     5.7169  ########################
+             88    2.0357     3.5712  ###############
+             96     2.029     2.4224  ##########
+            104    2.0288     2.4233  ##########
+            112     2.028     2.4212  ##########
+            120    2.0279     2.4206  ##########
+            128    2.0278     2.4205  ##########
+            136    2.0278     2.4205  ##########
+            144    2.0278     2.4205  ##########
+            150    2.0278     2.4205  ##########
+
+      Error budget of sighted at 22 s, before any fix: 6.3206 m
+      sensor     error (m)  share
+      air data       4.997  62.5%  ###################
+      camera        2.9267  21.4%  ######
+      receiver      2.4018  14.4%  ####
+      (vehicle)    0.80369   1.6%
+
+      source               error (m)  share
+      air data: wind          3.7773  35.7%  ###########
+      air data: gusts         3.2714  26.8%  ########
+      camera: sighting        2.9267  21.4%  ######
+      receiver: range         2.4018  14.4%  ####
+      (vehicle): position    0.80369   1.6%
+
+      """
+  })
+}
+
+test "an outage's signals are shown in its own order, and a sensor keeps its others"
+    with scenarios {
+  with_tool(() => {
+    bearing = `{"name": "bearing", "signal": "tower", "sigma": 20, "sees": {"position": 1}}`
+    study = with_camera(`{"start": 40, "end": 70, "signals": ["landmark", "beacon"]}`)
+      .replace(`4, "sees": {"position": 1}}`, `4, "sees": {"position": 1}}, ` + bearing)
+      .replace(`"period": 5}`, `"period": 5}, {"signal": "tower", "start": 4, "period": 10}`)
+    result = run_command("- --set sighted --at 66", input: study)
+    expect result.exit_code == 0 and result.stderr == ""
+    expect result.stdout == """
+      Limit: 9 m (1 sigma of position)
+      set        cost  worst (m)  at (s)  verdict
+      basic    150.00     10.837      70  fails at 62 s
+      sighted  350.00     10.831      70  fails at 62 s
+      radar    950.00     6.8378      70  passes
+
+      Cheapest set that meets the limit: radar
+
+      Longest outage that sighted tolerates
+      from (s)  listed (s)  with the others (s)  alone (s)  signals
+            40          30                   21         21  landmark, beacon
+
+      Accuracy of sighted over time
+      up to (s)  best (m)  worst (m)
+              0       2.4          3  ########
+              5    2.0977     2.6474  #######
+             10    2.1335     2.6065  #######
+             15    2.0994     2.5576  #######
+             20    2.0586      2.477  #######
+             25    2.0412     2.4439  #######
+             30    2.0309     2.4257  #######
+             35    2.0297     2.4236  #######
+             40    2.0264     2.4181  #######
+             45    2.7514     4.0077  ###########
+             50    4.3343     5.6484  ################
+             55      5.98     6.9829  ###################
+             60     7.248     8.5791  ########################
+             65    8.8963     9.9331  ############################ over the limit
+             70    3.7523     10.831  ############################## over the limit
+             75    2.0995     3.9891  ###########
+             80    2.0375     2.4443  #######
+             85     2.038     2.4378  #######
+             90     2.033     2.4293  #######
+             95    2.0313     2.4264  #######
+            100    2.0272     2.4194  #######
+
+      Error budget of sighted at 66 s, before any fix: 9.5336 m
+      sensor     error (m)  share
+      air data      7.8089  67.1%  ####################
+      receiver      5.4579  32.8%  ##########
+      camera       0.34022   0.1%
+      (vehicle)    0.08109   0.0%
+
+      source               error (m)  share
+      air data: wind          6.4076  45.2%  ##############
+      receiver: bearing        4.942  26.9%  ########
+      air data: gusts         4.4634  21.9%  #######
+      receiver: range         2.3163   5.9%  ##
+      camera: sighting       0.34022   0.1%
+      (vehicle): position    0.08109   0.0%
+
+      """
+  })
+}
+
+test "an outage of no length asks how long its signals could be lost" with scenarios {
+  with_tool(() => {
+    study =
+      with_camera(`{"start": 31, "end": 31, "signals": ["beacon"]}`).replace(`"max": 9`, `"max": 6`)
+    result = run_command("- --set sighted --at 50", input: study)
+    expect result.exit_code == 0 and result.stderr == ""
+    expect result.stdout == """
+      Limit: 6 m (1 sigma of position)
+      set        cost  worst (m)  at (s)  verdict
+      basic    150.00          3       0  passes
+      sighted  350.00          3       0  passes
+      radar    950.00          3       0  passes
+
+      Cheapest set that meets the limit: basic
+
+      Longest outage that sighted tolerates
+      from (s)  listed (s)  with the others (s)  alone (s)  signals
+            31           0                   14         14  beacon
+
+      Accuracy of sighted over time
+      up to (s)  best (m)  worst (m)
+              0       2.4          3  ###############
+              5    2.0977     2.6474  #############
+             10    2.1356     2.6103  #############
+             15    2.0994     2.5578  #############
+             20    2.0609     2.4836  ############
+             25    2.0413     2.4443  ############
+             30     2.033     2.4294  ############
+             35    2.0298     2.4238  ############
+             40    2.0285     2.4217  ############
+             45    2.0281     2.4209  ############
+             50    2.0279     2.4206  ############
+             55    2.0279     2.4205  ############
+             60    2.0278     2.4205  ############
+             65    2.0278     2.4205  ############
+             70    2.0278     2.4205  ############
+             75    2.0278     2.4205  ############
+             80    2.0278     2.4205  ############
+             85    2.0278     2.4205  ############
+             90    2.0278     2.4205  ############
+             95    2.0278     2.4205  ############
+            100    2.0278     2.4205  ############
+
+      Error budget of sighted at 50 s, before any fix: 2.4104 m
+      sensor     error (m)  share
+      receiver      1.7125  50.5%  ###############
+      air data      1.6753  48.3%  ##############
+      camera       0.26552   1.2%
+      (vehicle)  0.0083541   0.0%
+
+      source               error (m)  share
+      receiver: range         1.7125  50.5%  ###############
+      air data: gusts          1.441  35.7%  ###########
+      air data: wind         0.85442  12.6%  ####
+      camera: sighting       0.26552   1.2%
+      (vehicle): position  0.0083541   0.0%
+
+      """
+  })
+}
+
+test "an outage of one signal is cut short by the approach that follows" with scenarios {
+  with_tool(() => {
+    phases = `{"name": "cruise", "start": 0}, {"name": "approach", "start": 80, "max": 3.5}`
+    study = with_phases(with_camera(no_beacon), phases)
+    result = run_command("-", input: study)
+    expect result.exit_code == 0 and result.stderr == ""
+    expect result.stdout == """
+      Limit: 9 m (1 sigma of position)
+      set        cost  worst (m)  limit (m)  at (s)  verdict
+      basic    150.00     12.599          9      70  fails at 60 s in cruise
+      sighted  350.00     7.2096          9      67  passes
+      radar    950.00     7.2606          9      70  passes
+
+      Cheapest set that meets the limit: sighted
+
+      Phases of sighted
+      phase     from (s)  limit (m)  worst (m)  at (s)  verdict
+      cruise           0          9     7.2096      67  passes
+      approach        80        3.5     2.4329      82  passes
+
+      Longest outage that sighted tolerates
+      from (s)  listed (s)  with the others (s)  alone (s)  signals
+            40          30                   38         38  beacon
+
+      Accuracy of sighted over time
+      up to (s)  best (m)  worst (m)
+              0       2.4          3  ##########
+              5    2.0977     2.6474  #########
+             10    2.1356     2.6103  #########
+             15    2.0994     2.5578  #########
+             20    2.0609     2.4836  ########
+             25    2.0413     2.4443  ########
+             30     2.033     2.4294  ########
+             35    2.0298     2.4238  ########
+             40    2.0285     2.4217  ########
+             45     2.752     3.9336  #############
+             50    4.1691     5.1292  #################
+             55    5.0024     5.9352  ####################
+             60    5.4908     6.5697  ######################
+             65    5.7385     7.0071  #######################
+             70    3.4342     7.2096  ########################
+             75    2.1039     3.6949  ############
+             80    2.0385     2.4488  ########
+             85    2.0351     2.4329  ########
+             90    2.0332     2.4296  ########
+             95    2.0305      2.425  ########
+            100    2.0289     2.4224  ########
+
+      Error budget of sighted at 67 s, before any fix: 7.2096 m
+      sensor     error (m)  share
+      camera        5.1183  50.4%  ###############
+      air data      5.0242  48.6%  ###############
+      receiver     0.73239   1.0%
+      (vehicle)   0.036034   0.0%
+
+      source               error (m)  share
+      camera: sighting        5.1183  50.4%  ###############
+      air data: wind          4.0224  31.1%  #########
+      air data: gusts         3.0105  17.4%  #####
+      receiver: range        0.73239   1.0%
+      (vehicle): position   0.036034   0.0%
+
+      """
+  })
+}
+
+test "an outage after the flight's end adds no column of signals" with scenarios {
+  with_tool(() => {
+    study =
+      with_camera(`{"start": 40, "end": 70}, {"start": 200, "end": 230, "signals": ["beacon"]}`)
+    result = run_command("-", input: study)
+    expect result.exit_code == 0 and result.stderr == ""
+    expect result.stdout == """
+      Limit: 9 m (1 sigma of position)
+      set        cost  worst (m)  at (s)  verdict
+      basic    150.00     12.599      70  fails at 60 s
+      sighted  350.00     12.588      70  fails at 60 s
+      radar    950.00     7.2606      70  passes
+
+      Cheapest set that meets the limit: radar
+
+      Longest outage that radar tolerates
+      from (s)  listed (s)  with the others (s)  alone (s)
+            40          30                   48         48
+
+      Accuracy of radar over time
+      up to (s)  best (m)  worst (m)
+              0       2.4          3  ##########
+              5    2.0826      2.706  #########
+             10    2.0693     2.4289  ########
+             15    2.0687     2.4175  ########
+             20    2.0687      2.417  ########
+             25    2.0687      2.417  ########
+             30    2.0687      2.417  ########
+             35    2.0687      2.417  ########
+             40    2.0687      2.417  ########
+             45    2.7211     3.6952  ############
+             50    3.9009     4.6332  ###############
+             55    4.7989      5.411  ##################
+             60    5.5535     6.0903  ####################
+             65    6.2173     6.7011  ######################
+             70    3.5035     7.2606  ########################
+             75    2.1171     3.7198  ############
+             80    2.0708     2.4586  ########
+             85    2.0688     2.4188  ########
+             90    2.0687     2.4171  ########
+             95    2.0687      2.417  ########
+            100    2.0687      2.417  ########
+
+      Error budget of radar at 70 s, before any fix: 7.2606 m
+      sensor      error (m)  share
+      doppler        7.0885  95.3%  #############################
+      receiver       1.5716   4.7%  #
+      (vehicle)  8.9608e-06   0.0%
+
+      source                error (m)  share
+      doppler: speckle         7.0885  95.3%  #############################
+      receiver: range          1.5716   4.7%  #
+      (vehicle): position  8.9608e-06   0.0%
+
+      """
+  })
+}
+
+test "nor does it change the outage that's tried halfway through" with scenarios {
+  with_tool(() => {
+    late = with_camera(`{"start": 101, "end": 130, "signals": ["beacon"]}`)
+    expect run_command("-", input: late) == run_command("-", input: with_camera(""))
+  })
+}
+
+test "a mistake in an outage's signals exits with 2" with scenarios {
+  with_tool(() => {
+    misspelled = no_beacon.replace(`"beacon"`, `"beacon", "landmrk"`)
+    expect run_command("-", input: with_camera(misspelled))
+      == refused(`outages: no fix has the signal "landmrk"`)
+    expect run_command("-", input: with_camera(no_beacon.replace(`"beacon"`, "")))
+      == refused(`"outages[0].signals": needs at least one signal`)
+  })
+}

@@ -9,6 +9,7 @@ import ./history { Extremes }
 import ./legs { Leg }
 import ./model { Source }
 import ./study { Study }
+import ./timeline { Signals }
 import ./tolerance { Margin, Tolerance }
 
 const bar_width = 30
@@ -208,8 +209,20 @@ pub fn margins(study: Study, trial: Trial, found: [Margin]) -> Text {
     ])
   }
 
+  if found.any(margin => margin.signals is not :all) {
+    rows[0].push("signals")
+    for index, margin in found { rows[index + 1].push(signals_text(study, margin.signals)) }
+  }
+
   "Longest outage that {trial.name} tolerates\n"
     + format_table(rows, [:right, :right, :right, :right])
+}
+
+fn signals_text(study: Study, signals: Signals) -> Text {
+  match signals {
+    :all => "(all)"
+    :only(lost) => lost.map(signal => study.signal_names[signal]).join(", ")
+  }
 }
 
 fn tolerance_text(study: Study, tolerance: Tolerance) -> Text {
