@@ -20,9 +20,7 @@ pub fn Signals.has(self, signal: Int) -> Bool {
   }
 }
 
-pub fn Outage.covers(self, step: Int) -> Bool { @start <= step < @end }
-
-fn Outage.blocks(self, signal: Size, step: Size) -> Bool { @covers(step) and @signals.has(signal) }
+fn Outage.covers(self, step: Int) -> Bool { @start <= step < @end }
 
 // It has the steps from `start` up to `end`. From each to the next, the errors drift as the
 // model's motion with this index says.
@@ -188,18 +186,16 @@ pub fn Schedule.due(self, outages: [Outage], signals: [Size], step: Size) -> Lis
     }
   }
 
+  current = outages.filter(outage => outage.covers(step))
   var due = List<Size>()
   for index, signal in signals {
     invariant every listed in due { listed < index }
 
-    if @has_due(outages, signal, step) { due.push(index) }
+    is_lost = current.any(outage => outage.signals.has(signal))
+    if @by_signal[signal].has(step) and not is_lost { due.push(index) }
   }
 
   due
-}
-
-fn Schedule.has_due(self, outages: [Outage], signal: Size, step: Size) -> Bool {
-  @by_signal[signal].has(step) and not outages.any(outage => outage.blocks(signal, step))
 }
 
 // Returns the first step from `start` on at which one of these signals is due, or else `end`.
@@ -223,10 +219,10 @@ pub fn Schedule.next_fix(self, outages: [Outage], signals: [Size], start: Size, 
       outage = outages.first_where(each => each.covers(step)) else return step
       if signals.all(signal => outage.signals.has(signal)) {
         step = outage.end
-      } else if signals.any(signal => @has_due(outages, signal, step)) {
-        return step
-      } else {
+      } else if @due(outages, signals, step).is_empty() {
         step += 1
+      } else {
+        return step
       }
     }
   }
