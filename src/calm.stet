@@ -110,7 +110,7 @@ pub fn Calm.of_rounds(route: Route, flight: Flight, limit: F64) -> Calm? {
 
   for cycle in route.filter.cycles {
     round = cycle.repeat.steps
-    steps = cycle.repeat.steps_ahead(flight.step, route.outages)
+    steps = cycle.repeat.steps_ahead(flight.step, route.outages, route.filter.signals)
     if steps < min_skipped_rounds * round { continue }
 
     // A run that can't be leapt over might as well be watched.

@@ -222,7 +222,7 @@ pub fn Flight.move(edit self, route: Route, end: Size) -> Move {
   claim if route.filter.is_for(route.schedule) { route.continues(old self, self) }
 
   for index, cycle in route.filter.cycles {
-    room = min(cycle.repeat.steps_ahead(@step, route.outages), end - @step)
+    room = min(cycle.repeat.steps_ahead(@step, route.outages, route.filter.signals), end - @step)
     for level, span in reverse cycle.spans {
       if span.steps > room { continue }
       carried = span.carry(@covariance) else continue

@@ -64,7 +64,7 @@ pub spec fn Route.has_rounds(self, rounds: Repeat, start: Int, end: Int) -> Bool
   rounds.fills(@schedule, @filter.signals, start, end)
     and rounds.moves_alike(@schedule, start, end)
     and every step in start..end {
-      every signal: Size { not is_blocked(@outages, signal, step) }
+      every signal in @filter.signals { not is_blocked(@outages, signal, step) }
     }
 }
 

@@ -40,11 +40,11 @@ pub spec fn Repeat.is_in(self, schedule: Schedule, signals: [Size]) -> Bool {
 
 pub fn Repeat.rounds(self) -> Int { @stretches.sum(each => (each.end - each.start) / @steps) }
 
-// If a round begins at `step`, returns how many steps the rounds go on for with no outage.
-// Otherwise it returns 0.
-pub fn Repeat.steps_ahead(self, step: Size, outages: [Outage]) -> Size {
+// If a round begins at `step`, returns how many steps the rounds go on for with no outage of one of
+// these signals. Otherwise it returns 0.
+pub fn Repeat.steps_ahead(self, step: Size, outages: [Outage], signals: [Size]) -> Size {
   claim every ahead in step..step + result {
-    every signal: Size { not is_blocked(outages, signal, ahead) }
+    every signal in signals { not is_blocked(outages, signal, ahead) }
   }
 
   claim result == 0 or any stretch in @stretches {
@@ -56,7 +56,11 @@ pub fn Repeat.steps_ahead(self, step: Size, outages: [Outage]) -> Size {
 
   var end = stretch.end
   for outage in outages {
-    if outage.end > step { end = min(end, max(outage.start, step)) }
+    if outage.end > step
+        and outage.start < end
+        and signals.any(signal => outage.signals.has(signal)) {
+      end = max(outage.start, step)
+    }
   }
 
   end - step

@@ -1,5 +1,7 @@
 import random
-import ./plain_filter { Case, PlainPhase, random_starts, random_walk, steady_schedule }
+import ./plain_filter {
+  Case, PlainPhase, random_signals, random_starts, random_walk, steady_schedule,
+}
 import ./timeline { Phase }
 
 test "a single fix splits a repeat in two, and other signals don't" {
@@ -22,6 +24,16 @@ test "phases cut a repeat, and those with the same motion share one" {
     == [[(1, 101), (337, 1000)], [(113, 300)]]
 }
 
+test "rounds go on through an outage of other signals" {
+  repeat = Repeat { steps: 10, stretches: [Stretch { start: 0, end: 1000 }] }
+  outages = [
+    Outage { start: 55, end: 500, signals: :only([2, 1]) },
+    Outage { start: 900, end: 910 },
+  ]
+  expect [0, 100].map(step => repeat.steps_ahead(step, outages, [0])) == [900, 800]
+  expect [0, 100].map(step => repeat.steps_ahead(step, outages, [0, 1])) == [55, 0]
+}
+
 test "periods that never come around together don't repeat" {
   periods: List<Period> = [1, (1 << 47) - 1, (1 << 47) + 1]
   fixes = periods.map(period => Fixes { signal: 0, first: 0, period, last: 999 })
@@ -38,7 +50,7 @@ test "every round that's promised has the same fixes due as the first" (seed: u6
 
   outages = List.filled_by(rng.below(4), _ => {
     start = rng.below(400)
-    Outage { start, end: start + rng.below(30) }
+    Outage { start, end: start + rng.below(30), signals: random_signals(edit rng) }
   })
 
   starts = if rng.chance(0.5) { random_starts(edit rng, 400) } else { [0] }
@@ -50,7 +62,7 @@ test "every round that's promised has the same fixes due as the first" (seed: u6
     first = repeat.stretches[0].start
     round = List.filled_by(repeat.steps, offset => schedule.due([], [0, 1], first + offset))
     for step in 0..400 {
-      for offset in 0..repeat.steps_ahead(step, outages) {
+      for offset in 0..repeat.steps_ahead(step, outages, [0, 1]) {
         expect due[step + offset] == round[offset % repeat.steps]
         expect case.phase_at(step + offset) == case.phase_at(step)
         expect case.phase_at(step).motion == case.phase_at(first + offset % repeat.steps).motion

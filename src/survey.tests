@@ -59,6 +59,19 @@ test "so it does through outages of some signals" (seed: u64, size: Few) {
   expect_stepwise_survey(edit rng, case)
 }
 
+test "an outage of a signal that the set doesn't use changes nothing, even in rounding" (
+  seed: u64,
+  size: Few,
+) {
+  var rng = random.new(seed)
+  case = long_case(edit rng, size, 400)
+  start = rng.below(400)
+  unused = Outage { start, end: start + rng.below(400), signals: :only([2]) }
+  factor = stepwise.largest_share(case)
+  expect surveyed(Case { ..case, outages: [unused] + case.outages }, factor)
+    == surveyed(case, factor)
+}
+
 // A random walk, with a fix at every step.
 fn aided_walk(outages: [Outage]) -> Case {
   fixes = Fixes { signal: 0, first: 0, period: 1, last: 999 }
