@@ -8,12 +8,12 @@ import random
 import server/scenarios { CommandResult, run_command }
 import ./plain_filter { Case }
 import ./plain_study {
-  case_of, random_file, seconds, sensors_of, with_clocks, with_limits_times, with_random_phases,
-  with_unknowns,
+  case_of, random_file, seconds, sensors_of, with_clocks, with_limits_times, with_lost_signals,
+  with_random_phases, with_unknowns,
 }
 import ./stepwise { is_close }
-import ./study_file { PhaseLine, StudyFile }
-import ./timeline { Outage }
+import ./study_file { OutageLine, PhaseLine, StudyFile }
+import ./timeline { Outage, Signals }
 
 const small_bytes: [u8] = embed "../examples/small.json"
 const small: Text = small_bytes.utf8_lossy()
@@ -171,11 +171,15 @@ fn drawn_file(edit rng: random.Rng, steps: Size, has_phases: Bool) -> StudyFile 
   if has_phases { with_random_phases(edit rng, file) } else { file }
 }
 
-test "a drawn study's CSV is what a plain reading of it gives" (seed: u64, has_phases: Bool)
-    with scenarios {
+test "a drawn study's CSV is what a plain reading of it gives" (
+  seed: u64,
+  has_phases: Bool,
+  has_signals: Bool,
+) with scenarios {
   var rng = random.new(seed)
   steps = 1 + rng.below(60)
-  file = drawn_file(edit rng, steps, has_phases)
+  var file = drawn_file(edit rng, steps, has_phases)
+  if has_signals { file = with_lost_signals(edit rng, file) }
   set = file.sets[rng.below(3)]
   case = case_of(file, set)
   with_tool(() => {
@@ -524,10 +528,14 @@ test "nor does it make a set fail anyway" with scenarios {
 
 // Returns a cell of the outage table, by flying ever longer outages in single steps until one
 // fails.
-fn plain_cell(case: Case, start: Size) -> Text {
+fn plain_cell(case: Case, start: Size, signals: Signals = :all) -> Text {
   var cell = "fails anyway"
   for length in 0..=case.steps - start {
-    flown = Case { ..case, outages: case.outages + [Outage { start, end: start + length }] }
+    flown = Case {
+      ..case,
+      outages: case.outages + [Outage { start, end: start + length, signals }],
+    }
+
     breach = stepwise.first_breach(flown) else case.steps
     is_sound = (stepwise.first_too_fine(flown)?.step else breach) >= breach
     if breach < case.steps {
@@ -1590,5 +1598,91 @@ test "a mistake in an outage's signals exits with 2" with scenarios {
       == refused(`outages: no fix has the signal "landmrk"`)
     expect run_command("-", input: with_camera(no_beacon.replace(`"beacon"`, "")))
       == refused(`"outages[0].signals": needs at least one signal`)
+  })
+}
+
+test "with signals, a drawn study's table of outages is what single steps give" (
+  seed: u64,
+  has_phases: Bool,
+  has_clocks: Bool,
+) with scenarios {
+  var rng = random.new(seed)
+  steps = 8 + rng.below(16)
+  var file = drawn_file(edit rng, steps, has_phases)
+  file = with_lost_signals(edit rng, file)
+  gap = 1 + rng.below(12)
+  if has_clocks { file = with_clocks(file, edit rng, gap) }
+  file.sets.truncate(1)
+
+  // The limits are near what the set needs if one of its outages is a little longer.
+  var longer = case_of(file, file.sets[0])
+  longer.outages[rng.below(file.outages.size)].end += rng.below(8)
+  nudge = if rng.chance(0.8) { 1.000001 } else { 0.999999 }
+  file = with_limits_times(file, stepwise.largest_share(longer) * nudge)
+  case = case_of(file, file.sets[0])
+  with_tool(() => {
+    result = run_command("-", input: json.encode(file))
+    if plain_refusal(file) is some(refusal) {
+      expect result == refusal
+      return
+    }
+
+    has_column = file.outages.any(line => line.start <= file.duration and line.signals is not none)
+    var expected = List<(Size, Text)>()
+    for index, outage in case.outages {
+      Outage { start, end, signals } = outage
+      if start >= steps { continue }
+      var others = copy case.outages
+      _ = others.remove(index)
+      var row: List<Text> = [
+        time_text(start),
+        time_text(end - start),
+        plain_cell(Case { ..case, outages: others }, start, signals),
+        plain_cell(Case { ..case, outages: [] }, start, signals),
+      ]
+
+      if has_column {
+        row.push(file.outages[index].signals.map(names => names.join(", ")) else "(all)")
+      }
+
+      expected.push((start, row.join(" ")))
+    }
+
+    section = result.stdout.cut_text(" tolerates\n").1 else panic("it has a table of outages")
+    rows =
+      section.cut_text("\n\n").0.lines().map(line => line.words().map(word => "{word}").join(" "))
+    expect rows[0].ends_with("signals") == has_column
+    expect rows[1..] == expected.sorted_by(each => each.0).map(each => each.1)
+  })
+}
+
+test "naming every signal gives the figures that naming none does" (seed: u64) with scenarios {
+  var rng = random.new(seed)
+  steps = 1 + rng.below(300)
+  unnamed = borderline_file(edit rng, steps)
+  names = Set.of(unnamed.fixes.map(line => line.signal)).keys()
+  named = StudyFile {
+    ..unnamed,
+    outages: unnamed.outages.map(line => OutageLine { ..line, signals: names }),
+  }
+
+  with_tool(() => {
+    printed = run_command("-", input: json.encode(named)).stdout
+    expect printed.replace("  signals\n", "\n").replace("  {names.join(", ")}\n", "\n")
+      == run_command("-", input: json.encode(unnamed)).stdout
+  })
+}
+
+test "the cheapest aircraft set holds its height if it keeps its barometer" with scenarios {
+  with_tool(() => {
+    silenced = aircraft_bytes.utf8_lossy()
+      .replace(`["pos_n", "pos_e"]`, `["pos_d"]`)
+      .replace(`"max": 185`, `"max": 50`)
+    expect run_command("-", input: silenced).stdout.contains("meets the limit: fiber+sbas\n")
+
+    jammed = silenced.replace(`"end": 2700`, `"end": 2700, "signals": ["gnss"]`)
+    printed = run_command("-", input: jammed).stdout
+    expect printed.contains("meets the limit: mems+gps\n")
+    expect 30.0 < number_in(cells(printed, "mems+gps")[1]) <= 31.0
   })
 }

@@ -128,6 +128,18 @@ fn random_during(edit rng: random.Rng, phases: [Text], states: [Text]) -> During
   during
 }
 
+// Adds an outage that starts during the flight, and lets most outages name their signals.
+pub fn with_lost_signals(edit rng: random.Rng, take file: StudyFile) -> StudyFile {
+  steps = steps_in(file.duration) + 1
+  start = rng.below(steps)
+  file.outages.push(OutageLine { start: seconds(start), end: seconds(start + rng.below(steps)) })
+  for edit line in file.outages {
+    if rng.chance(0.8) { line.signals = some_of(edit rng, signals, 1) }
+  }
+
+  file
+}
+
 pub fn with_limits_times(take file: StudyFile, factor: F64) -> StudyFile {
   file.limit.max *= factor
   for edit line in file.phases {
@@ -209,6 +221,11 @@ pub fn case_of(file: StudyFile, set: SensorSet) -> Case {
     outages: file.outages.map(line => Outage {
       start: steps_in(line.start),
       end: steps_in(line.end),
+      signals: if line.signals is some(names) {
+        :only(names.map(name => signal_number(name)))
+      } else {
+        :all
+      },
     }),
   }
 }
