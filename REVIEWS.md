@@ -60,3 +60,74 @@ These are documented, and look deliberate. I tried each, and each could hurt.
 - The 24 given cases, repeated keys and outages, a byte order mark, cut and doubled files, odd names,
   times at and past the flight's end, a link, a folder, a full disk, and the CSV piped back in.
 - Flights of up to 36 million steps, and up to 1,000 outages. Apart from bug 1's kind, none took over 9 s.
+
+## 2027-01-08, at 8488ef1
+This one looked where the last didn't: long flights, errors that the fixes can't tell apart, and studies
+that are large in other ways. I found two more bugs. The code is the same, so the two above still stand.
+I saw no set pass that should fail.
+
+### Bugs, worst first
+**1. Two unknown errors that the fixes can't tell apart can fail a good set, so a dearer one is chosen.**
+Here they're a tilt and an accelerometer's bias, on a ten-hour flight. Each has the sigma that README.md
+suggests for an unknown error, a million times the measurement's, and no fix is too fine:
+
+    {"step": 1, "duration": 36000, "limit": {"states": ["p"], "max": 1},
+     "phases": [{"name": "align", "start": 0, "max": 1e9}, {"name": "fly", "start": 60}],
+     "states": [{"name": "p", "sigma": 1}, {"name": "v", "sigma": 1, "drives": {"p": 1}},
+                {"name": "tilt", "sigma": 1e6, "drives": {"v": 9.81}}],
+     "sensors": [
+       {"name": "cheap", "cost": 100, "errors": [{"name": "bias", "sigma": 1e6, "drives": {"v": 1}}]},
+       {"name": "dear", "cost": 9000, "errors": [{"name": "bias", "sigma": 1, "drives": {"v": 1}}]},
+       {"name": "gps", "cost": 10,
+        "measurements": [{"name": "m", "signal": "g", "sigma": 1, "sees": {"p": 1}}]}],
+     "sets": [{"name": "A", "sensors": ["cheap", "gps"]}, {"name": "B", "sensors": ["dear", "gps"]}],
+     "fixes": [{"signal": "g", "start": 0, "period": 1}], "outages": [{"start": 18000, "end": 36000}]}
+
+- Right: A passes and is the set to buy, for 110. Its error at 36000 s is 0.22021 m, the same as B's, and
+  it tolerates the outage for the rest of the flight. This flight is a least-squares fit of a parabola to
+  18,000 fixes, which I solved in exact fractions.
+- Seen: A "fails at 32722 s in fly", with a worst of 1.4151 m, which is over six times too large. The set
+  to buy is B, for 9,010. The exit code is 0, and there's no warning in the report or on standard error.
+  `--set A` gives 14720 s as its longest outage, and A's rows and CSV are wrong too. The only hint is
+  there, in a budget that "rounding has blurred too much to split".
+- How far it goes: with both sigmas at 1e5 the error is 1.9 times too large, and at 1e4 it's 0.7% too
+  large. Two unknown errors of 1e6 that both drive the position itself give 1.5 times over ten days, so
+  it doesn't need an acceleration. Noise hides it: with a `random_walk` on `v` of 1e-6, A's last error is
+  37% above B's, and with 1e-5, 0.8%. aircraft.json's fiber+gps stayed right with such sigmas of up to 1e8.
+
+**2. A slightly longer period for one signal turns seconds into minutes, if another signal is frequent.**
+This is one set of the two-hour study, flown for eight hours with a 100 Hz barometer and a radar fix
+every 4 s. Its fixes repeat exactly, and it has just the study's four outages, of every signal:
+
+    python3 test/two_hours_study.py | python3 -c 'import json, sys
+    s = json.load(sys.stdin)
+    s.update(step=0.01, duration=28800, sets=s["sets"][5:6])
+    s["fixes"][1]["period"] = 4
+    s["fixes"][2]["period"] = 0.01
+    print(json.dumps(s))' | tmp/main -
+
+- Right: a report in seconds. With a period of 3 s, which gives more fixes, it takes 2.3 s. README.md says
+  that fixes that repeat are leapt over, and none of the exceptions that it lists applies.
+- Seen: 262 s on four cores. Over two hours it's 39 s against 0.7 s, and still 25 s with no outage listed.
+  With a 50 Hz barometer, a radar fix every 10 s takes 18 s, and one every 5 s takes 0.4 s.
+
+### For the owner to decide
+- **An overflow fails a set even if the limit has nothing to do with that state.** NOTES.md says that any
+  overflow fails. Add an unaided vertical channel to small.json, as the states
+  `{"name": "height", "sigma": 10, "drives": {"climb": 3.08e-6}}` and
+  `{"name": "climb", "sigma": 0.1, "drives": {"height": 1}}`. Over 50 hours, radar passes. Over 60, it
+  "fails at 200301 s" and no set meets the limit, though its position is as good as before. The row says
+  "overflow", but not of which state. Should it be named, or ignored?
+
+### What I tried
+- 500 drawn flights of 8,000 to 100,000 steps against a separate filter in quad precision that takes every
+  step. They had oscillating errors, up to 50 series of fixes with periods of up to 1,000 steps, and limits
+  as close as 0.01% to the peak. Verdicts, worst errors, rows, CSVs, budgets and the first outage's length
+  with the others all agreed.
+- About 1,700 flights with pairs of errors that can't be told apart, with sigmas of up to 3e9, which found
+  bug 1. Quad precision itself fails on some of these, so use exact fractions or 90 digits to check a fix.
+- 100,000 single fixes, 7,200 phases, 1,800 motions, 6,000 sets, over 500 states, 720 uses of `--outage-at`,
+  and steps of a microsecond. Those that I timed took 3.1 s at most. 100,000 series of fixes took 12 s.
+- Numbers with exponents, in quotes, at the ends of their ranges and as `null`; names that are wide, have
+  combining marks or look like options; and repeated, empty and malformed options. Each was read rightly
+  or refused, though of two `--at` or `--set` only the last counts.
