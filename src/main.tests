@@ -1686,3 +1686,200 @@ test "the cheapest aircraft set holds its height if it keeps its barometer" with
     expect 30.0 < number_in(cells(printed, "mems+gps")[1]) <= 31.0
   })
 }
+
+fn late_outage(start: Str) -> Text {
+  "navbudget: warning: an outage starts at {start} s, after the flight's end, so it's ignored\n"
+}
+
+fn late_phase(name: Str, start: Str) -> Text {
+  "navbudget: warning: phase \"{name}\" starts at {start} s, after the flight's end, so it's ignored\n"
+}
+
+// The small study, cut down to 40 s, with these outages.
+fn short_flight(outages: Str) -> Text {
+  small.replace(`"duration": 100`, `"duration": 40`).replace(`{"start": 40, "end": 70}`, outages)
+}
+
+test "an outage that starts after the flight's end gets a warning" with scenarios {
+  with_tool(() => {
+    study = short_flight(`{"start": 10, "end": 14}, {"start": 250, "end": 380}`)
+    result = run_command("-", input: study)
+    expect result.exit_code == 0 and result.stderr == late_outage("250")
+    expect result.stdout == """
+      Limit: 9 m (1 sigma of position)
+      set      cost  worst (m)  at (s)  verdict
+      basic  150.00     4.1423      14  passes
+      radar  950.00      3.478      14  passes
+
+      Cheapest set that meets the limit: basic
+
+      Longest outage that basic tolerates
+      from (s)  listed (s)  with the others (s)  alone (s)
+            10           4                   16         16
+
+      Accuracy of basic over time
+      up to (s)  best (m)  worst (m)
+              0       2.4          3  ##########
+              2    2.1454     2.6474  #########
+              4    2.1414     2.5612  #########
+              6    2.1736     2.6073  #########
+              8    2.1855     2.6133  #########
+             10    2.1791     2.5985  #########
+             12    2.9796     3.3702  ###########
+             14    2.8774     4.1423  ##############
+             16    2.3288     3.2323  ###########
+             18    2.1674     2.6797  #########
+             20    2.1122     2.5211  ########
+             22    2.0923     2.4672  ########
+             24    2.0844     2.4472  ########
+             26    2.0808     2.4388  ########
+             28    2.0787     2.4345  ########
+             30    2.0773     2.4319  ########
+             32    2.0764       2.43  ########
+             34    2.0756     2.4287  ########
+             36    2.0751     2.4277  ########
+             38    2.0747      2.427  ########
+             40    2.0745     2.4265  ########
+
+      Error budget of basic at 14 s, before any fix: 4.1423 m
+      sensor     error (m)  share
+      air data      3.3024  63.6%  ###################
+      receiver      2.4539  35.1%  ###########
+      (vehicle)    0.48083   1.3%
+
+      source               error (m)  share
+      receiver: range         2.4539  35.1%  ###########
+      air data: gusts         2.4133  33.9%  ##########
+      air data: wind          2.2543  29.6%  #########
+      (vehicle): position    0.48083   1.3%
+
+      """
+  })
+}
+
+test "so does such a phase, but not an outage that only ends after it" with scenarios {
+  with_tool(() => {
+    phases = `{"name": "cruise", "start": 0}, {"name": "landing", "start": 41, "max": 4}`
+    study = with_phases(short_flight(`{"start": 24, "end": 400}`), phases)
+    result = run_command("- --set radar", input: study)
+    expect result.exit_code == 0 and result.stderr == late_phase("landing", "41")
+    expect result.stdout == """
+      Limit: 9 m (1 sigma of position)
+      set      cost  worst (m)  limit (m)  at (s)  verdict
+      basic  150.00     7.8143          9      40  passes
+      radar  950.00     5.5536          9      40  passes
+
+      Cheapest set that meets the limit: basic
+
+      Phases of radar
+      phase   from (s)  limit (m)  worst (m)  at (s)  verdict
+      cruise         0          9     5.5536      40  passes
+
+      Longest outage that radar tolerates
+      from (s)  listed (s)  with the others (s)       alone (s)
+            24         376       rest of flight  rest of flight
+
+      Accuracy of radar over time
+      up to (s)  best (m)  worst (m)
+              0       2.4          3  ##########
+              2      2.16      2.706  #########
+              4    2.0947     2.4956  ########
+              6    2.0761     2.4393  ########
+              8    2.0708     2.4234  ########
+             10    2.0693     2.4188  ########
+             12    2.0689     2.4175  ########
+             14    2.0687     2.4172  ########
+             16    2.0687      2.417  ########
+             18    2.0687      2.417  ########
+             20    2.0687      2.417  ########
+             22    2.0687      2.417  ########
+             24    2.0687      2.417  ########
+             26    2.7211     2.9945  ##########
+             28    3.2449     3.4773  ############
+             30    3.6952     3.9009  #############
+             32    4.0963     4.2827  ##############
+             34    4.4614     4.6332  ###############
+             36    4.7989      4.959  #################
+             38    5.1141     5.2647  ##################
+             40     5.411     5.5536  ###################
+
+      Error budget of radar at 40 s, before any fix: 5.5536 m
+      sensor     error (m)  share
+      doppler       5.3265  92.0%  ############################
+      receiver      1.5716   8.0%  ##
+      (vehicle)  0.0013034   0.0%
+
+      source               error (m)  share
+      doppler: speckle        5.3265  92.0%  ############################
+      receiver: range         1.5716   8.0%  ##
+      (vehicle): position  0.0013034   0.0%
+
+      """
+  })
+}
+
+test "so does a late outage of no length, when no set passes" with scenarios {
+  with_tool(() => {
+    outages = `{"start": 5, "end": 400}, {"start": 41, "end": 41, "signals": ["beacon"]}`
+    result = run_command("-", input: short_flight(outages).replace(`"max": 9`, `"max": 6`))
+    expect result.exit_code == 1 and result.stderr == late_outage("41")
+    expect result.stdout == """
+      Limit: 6 m (1 sigma of position)
+      set      cost  worst (m)  at (s)  verdict
+      basic  150.00     17.436      40  fails at 13 s
+      radar  950.00      7.787      40  fails at 25 s
+
+      No listed set meets the limit.
+
+      Longest outage that radar tolerates
+      from (s)  listed (s)  with the others (s)  alone (s)
+             5         395                   19         19
+
+      Accuracy of radar over time
+      up to (s)  best (m)  worst (m)
+              0       2.4          3  ############
+              2      2.16      2.706  ##########
+              4    2.0947     2.4956  ##########
+              6    2.4393     2.7409  ###########
+              8    3.0125     3.2615  #############
+             10    3.4929     3.7098  ##############
+             12    3.9147     4.1095  ################
+             14    4.2954     4.4736  #################
+             16    4.6449     4.8102  ###################
+             18    4.9699     5.1247  ####################
+             20     5.275      5.421  #####################
+             22    5.5633      5.702  ######################
+             24    5.8374     5.9697  #######################
+             26    6.0992      6.226  ######################## over the limit
+             28    6.3502     6.4721  ######################### over the limit
+             30    6.5917     6.7091  ########################## over the limit
+             32    6.8246     6.9381  ########################### over the limit
+             34    7.0498     7.1598  ############################ over the limit
+             36    7.2681     7.3748  ############################ over the limit
+             38      7.48     7.5837  ############################# over the limit
+             40     7.686      7.787  ############################## over the limit
+
+      Error budget of radar at 40 s, before any fix: 7.787 m
+      sensor     error (m)  share
+      doppler       7.6036  95.3%  #############################
+      receiver      1.6081   4.3%  #
+      (vehicle)    0.48747   0.4%
+
+      source               error (m)  share
+      doppler: speckle        7.6036  95.3%  #############################
+      receiver: range         1.6081   4.3%  #
+      (vehicle): position    0.48747   0.4%
+
+      """
+  })
+}
+
+test "one extra 0 in an example gets a warning" with scenarios {
+  with_tool(() => {
+    aircraft = aircraft_bytes.utf8_lossy().replace(`2400, "end": 2700`, `24000, "end": 27000`)
+    expect run_command("-", input: aircraft).stderr == late_outage("24000")
+
+    approach = approach_bytes.utf8_lossy().replace(`"start": 3300`, `"start": 33000`)
+    expect run_command("-", input: approach).stderr == late_phase("approach", "33000")
+  })
+}
