@@ -1883,3 +1883,49 @@ test "one extra 0 in an example gets a warning" with scenarios {
     expect run_command("-", input: approach).stderr == late_phase("approach", "33000")
   })
 }
+
+// The warnings that the file's own times call for.
+fn late_warnings(file: StudyFile) -> Text {
+  var lines = ""
+  for line in file.outages {
+    if line.start > file.duration {
+      lines.add(late_outage(line.start.text().without_trailing_zeros()))
+    }
+  }
+
+  for line in file.phases {
+    if line.start <= file.duration { continue }
+    lines.add(late_phase(line.name, line.start.text().without_trailing_zeros()))
+  }
+
+  lines
+}
+
+// Returns the rows of the table that follows this title, without its headings.
+fn table_rows(printed: Str, title: Str) -> List<Text> {
+  section = printed.cut_text("{title}\n").1 else panic("it has that table")
+  section.cut_text("\n\n").0.lines()[1..].map(line => line.words().map(word => "{word}").join(" "))
+}
+
+test "each outage and each phase has a row or else a warning, whatever the options" (seed: u64)
+    with scenarios {
+  var rng = random.new(seed)
+  steps = 1 + rng.below(6)
+  var file = drawn_file(edit rng, steps, true)
+  for _ in 0..rng.below(5) {
+    start = rng.below(steps + 2)
+    file.outages.push(OutageLine { start: seconds(start), end: seconds(start + rng.below(3)) })
+  }
+
+  with_tool(() => {
+    result = run_command("- --set set0 --outage-at 0", input: json.encode(file))
+    listed_rows = table_rows(result.stdout, "set0 tolerates").size - 1
+    expect listed_rows + result.stderr.count("an outage starts") == file.outages.size
+    phase_rows = table_rows(result.stdout, "Phases of set0").size
+    expect phase_rows + result.stderr.count("phase \"") == file.phases.size
+
+    for options in ["-", "- --csv", "- --set set1 --at 0"] {
+      expect run_command(options, input: json.encode(file)).stderr == late_warnings(file)
+    }
+  })
+}
