@@ -23,6 +23,7 @@ None.
 12. An outage takes away no fix of a signal that it leaves out of its `signals`.
 13. A study in which no outage has `signals` gets the output that it did before outages had them,
     about as fast.
+14. No outage or phase is dropped without my being told.
 
 ## Other rules
 - The limit applies both just before a step's fixes and after them. So a flight that starts outside
@@ -51,6 +52,8 @@ None.
 - If no outage is listed within the flight or asked for, one is tried halfway through.
 - Fixes and outages after the flight's end are checked, and then ignored. Such an outage has no row,
   so its `signals` doesn't give the table of outages that column.
+- The warnings of late outages and phases come as soon as the study is read. So they're given before
+  the report and any other warning, and even if an option or a set is then refused.
 - An unknown field or name, a repeated name, a signal that no sensor measures and a measurement whose
   signal is never listed are all refused, since they're probably typing mistakes. So is a sensor
   named "(vehicle)", which is the budget's name for the vehicle, and so is an empty list in `one_of`.

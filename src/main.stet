@@ -157,7 +157,17 @@ fn run(options: Options) -> Outcome {
   }
 
   text = bytes.utf8() else fail Invalid { message: "the study isn't UTF-8" }
-  analyze(study.read(text), options)
+  plan = study.read(text)
+
+  // These come first, so that they're given even if the rest is refused or its output is lost.
+  warn(report.late_warnings(plan))
+  analyze(plan, options)
+}
+
+fn warn(warnings: [Text]) {
+  for warning in warnings {
+    Log.line("navbudget: warning: {system.unquoted_line(warning)}")
+  }
 }
 
 fn main() -> u8 {
@@ -177,9 +187,6 @@ fn main() -> u8 {
     return io.report(3, "navbudget: output was lost: {e}")
   }
 
-  for warning in outcome.warnings {
-    Log.line("navbudget: warning: {system.unquoted_line(warning)}")
-  }
-
+  warn(outcome.warnings)
   if outcome.has_passing_set { 0 } else { 1 }
 }

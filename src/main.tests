@@ -360,7 +360,7 @@ test "huge errors give the accuracy that large ones do, or a warning" (seed: u64
     result = run_command("- --csv --set {set.name}", input: json.encode(huge))
     if exponent > 8 and result.stderr.contains("for \"{set.name}\" may be wrong") { return }
 
-    expect exponent > 8 or result.stderr == ""
+    expect exponent > 8 or result.stderr == late_warnings(file)
     lines = result.stdout.lines()
     for step, expected in stepwise.history(case_of(with_unknowns(file, 1e6, seed), set)) {
       row = lines[1 + step].split(',').map(cell => number_in(cell))
@@ -380,7 +380,8 @@ fn plain_refusal(file: StudyFile) -> CommandResult? {
     if stepwise.first_breach(case) is some(breach) and breach <= doubt.step { continue }
 
     time = seconds(doubt.step).text().without_trailing_zeros()
-    return too_fine(set.name, case.model.sources[doubt.source].label(), time)
+    refusal = too_fine(set.name, case.model.sources[doubt.source].label(), time)
+    return CommandResult { ..refusal, stderr: late_warnings(file) + refusal.stderr }
   }
 
   none
@@ -1168,7 +1169,8 @@ test "a phase that overflows spoils nothing before it, and nothing at all if it'
     phases = `{"name": "cruise", "start": 0}, {"name": "spin", "start": START}`
     unflown = with_phases(runaway, phases.replace("START", "101"))
     steady = with_phases(small, `{"name": "cruise", "start": 0}`)
-    expect run_command("-", input: unflown) == run_command("-", input: steady)
+    expect run_command("-", input: unflown)
+      == CommandResult { ..run_command("-", input: steady), stderr: late_phase("spin", "101") }
 
     late = run_command(
       "- --set radar --at 70",
@@ -1531,7 +1533,7 @@ test "an outage after the flight's end adds no column of signals" with scenarios
     study =
       with_camera(`{"start": 40, "end": 70}, {"start": 200, "end": 230, "signals": ["beacon"]}`)
     result = run_command("-", input: study)
-    expect result.exit_code == 0 and result.stderr == ""
+    expect result.exit_code == 0 and result.stderr == late_outage("200")
     expect result.stdout == """
       Limit: 9 m (1 sigma of position)
       set        cost  worst (m)  at (s)  verdict
@@ -1587,7 +1589,8 @@ test "an outage after the flight's end adds no column of signals" with scenarios
 test "nor does it change the outage that's tried halfway through" with scenarios {
   with_tool(() => {
     late = with_camera(`{"start": 101, "end": 130, "signals": ["beacon"]}`)
-    expect run_command("-", input: late) == run_command("-", input: with_camera(""))
+    expect run_command("-", input: late)
+      == CommandResult { ..run_command("-", input: with_camera("")), stderr: late_outage("101") }
   })
 }
 

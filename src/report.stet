@@ -8,7 +8,7 @@ import ./filter { Accuracy, Doubt }
 import ./history { Extremes }
 import ./legs { Leg }
 import ./model { Source }
-import ./study { Study }
+import ./study { Study, seconds_text }
 import ./timeline { Signals }
 import ./tolerance { Margin, Tolerance }
 
@@ -78,6 +78,19 @@ fn verdict_row(study: Study, trial: Trial) -> List<Text> {
 
 fn verdict_text(study: Study, breach: Size?) -> Text {
   if breach is some(step) { "fails at {study.seconds(step)} s" } else { "passes" }
+}
+
+// Returns a line for each outage that's never flown, and then for each such phase.
+pub fn late_warnings(study: Study) -> List<Text> {
+  claim result.size
+    == study.outages.count(outage => outage.start >= study.schedule.steps) + study.late_phases.size
+
+  ignored = "after the flight's end, so it's ignored"
+  outages = study.outages.filter(outage => outage.start >= study.schedule.steps)
+  outages.map(outage => "an outage starts at {study.seconds(outage.start)} s, {ignored}")
+    + study.late_phases.map(
+      phase => "phase \"{phase.name}\" starts at {seconds_text(phase.start)} s, {ignored}"
+    )
 }
 
 fn too_fine(sources: [Source], doubt: Doubt) -> Text {

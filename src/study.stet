@@ -3,8 +3,8 @@ import json
 import ./matrix { Matrix, Term }
 import ./model { Input, Measurement, Model, Motion, Source, vehicle_name }
 import ./study_file {
-  Cost, During, FixLine, Interval, Limit, OutageLine, Seconds, Sensor, SensorSet, State, StudyFile,
-  Time, Weights,
+  Cost, During, FixLine, Interval, Limit, OutageLine, PhaseLine, Seconds, Sensor, SensorSet, State,
+  StudyFile, Time, Weights,
 }
 import ./timeline { Fixes, Outage, Phase, Schedule, is_rising }
 
@@ -12,7 +12,8 @@ pub data Study {
   step: Interval,
   limit: Limit,
   schedule: Schedule,
-  phase_names: List<Text>,  // Of the schedule's phases, or empty if the file lists none.
+  phase_names: List<Text>,       // Of the schedule's phases, or empty if the file lists none.
+  late_phases: List<PhaseLine>,  // Those that start after the flight's end.
   signal_names: List<Text>,
   outages: List<Outage>,
   candidates: List<Candidate>,
@@ -129,6 +130,7 @@ fn build_study(file: StudyFile) -> Study {
   claim if succeeds {
     result.phase_names.size == min(file.phases.size, result.schedule.phases.size)
       and every index, name in result.phase_names { name == file.phases[index].name }
+      and identical(result.late_phases[..], file.phases[result.phase_names.size..])
   }
 
   claim if succeeds {
@@ -175,6 +177,7 @@ fn build_study(file: StudyFile) -> Study {
     limit: file.limit,
     schedule,
     phase_names,
+    late_phases: file.phases[phase_names.size..],
     signal_names: signals,
     outages,
     candidates,
@@ -197,7 +200,7 @@ pub fn Study.step_at(self, time: Time, place: Str) -> Size {
   step
 }
 
-fn seconds_text(time: Seconds) -> Text { time.text().without_trailing_zeros() }
+pub fn seconds_text(time: Seconds) -> Text { time.text().without_trailing_zeros() }
 
 // A flight's history has an entry for each step, and no list can be longer than this.
 const max_steps = (1 << 48) - 1
