@@ -1932,3 +1932,27 @@ test "each outage and each phase has a row or else a warning, whatever the optio
     }
   })
 }
+
+// The error starts at this sigma, and levels off there again in the outage.
+fn leveling_study(sigma: Str, max: Str, time: Int, outage_end: Int) -> Text {
+  (
+    `{"step": 1, "duration": 600, "limit": {"states": ["p"], "max": MAX}, `
+      + `"states": [{"name": "p", "sigma": SIGMA, "correlation_time": TIME}], `
+      + `"sensors": [{"name": "r", "cost": 1, `
+      + `"measurements": [{"name": "m", "signal": "g", "sigma": 1, "sees": {"p": 1}}]}], `
+      + `"sets": [{"name": "A", "sensors": ["r"]}], `
+      + `"fixes": [{"signal": "g", "start": 0, "period": 1}], `
+      + `"outages": [{"start": 100, "end": END}]}`
+  )
+    .replace("SIGMA", sigma)
+    .replace("MAX", max)
+    .replace("TIME", "{time}")
+    .replace("END", "{outage_end}")
+}
+
+test "a set that passes just at its limit has no row over it" with scenarios {
+  with_tool(() => {
+    printed = run_command("-", input: leveling_study("3", "3", 20, 500)).stdout
+    expect cells(printed, "A").last() == "passes" and not printed.contains("over the limit")
+  })
+}
