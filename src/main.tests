@@ -1956,3 +1956,34 @@ test "a set that passes just at its limit has no row over it" with scenarios {
     expect cells(printed, "A").last() == "passes" and not printed.contains("over the limit")
   })
 }
+
+// Returns the time in a row that says "fails at".
+fn failure_in(row: Str) -> F64? { number_in((try row.cut_text("fails at ").1).cut(' ').0) }
+
+test "the rows and the phases agree with the verdict, even if rounding decides it" with scenarios {
+  var rng = random.new(u64(each(0..200)))
+  has_phases = each(false, true)
+  sigma = F64(1 + rng.below(90)) / 10.0
+  limit = F64.from_bits(sigma.bits() + u64(rng.below(2)))
+  var study = leveling_study("{sigma}", "{limit}", 1 + rng.below(20), 200 + rng.below(400))
+  if has_phases {
+    phases =
+      plain_filter.random_starts(edit rng, 600).map(at => "\{\"name\": \"x\", \"start\": {at}}")
+    study = with_phases(study, phases.join(", "))
+  }
+
+  with_tool(() => {
+    printed = run_command("-", input: study).stdout
+    failure = failure_in(cells(printed, "A").join(" "))
+    rows = table_rows(printed, "over time")
+    holding = failure.map(time => rows.count(row => number_in(row.cut(' ').0) < time))
+    expect rows.find_where(row => row.ends_with("over the limit")) == holding
+    if not has_phases { return }
+
+    failures = table_rows(printed, "Phases of A").filter_map(row => failure_in(row))
+    expect failures.first() == failure
+    for time in failures {
+      expect rows[rows.count(row => number_in(row.cut(' ').0) < time)].ends_with("over the limit")
+    }
+  })
+}
