@@ -24,6 +24,7 @@ None.
 13. A study in which no outage has `signals` gets the output that it did before outages had them,
     about as fast.
 14. No outage or phase is dropped without my being told.
+15. A set's rows never contradict its verdict.
 
 ## Other rules
 - The limit applies both just before a step's fixes and after them. So a flight that starts outside
@@ -49,6 +50,8 @@ None.
   since a lost fix can turn 50 s into 20 s. "Fails anyway" becomes `unknown` in the same way.
 - If the error levels off exactly at the limit, rounding decides the verdict, and a shorter outage may
   fail where a longer one passes. The length that's reported still passes once it's listed.
+- At such a tie the verdict also decides which rows are marked, and so does each phase's. The CSV has no
+  marks, and its last digit may be on the other side of the limit.
 - If no outage is listed within the flight or asked for, one is tried halfway through.
 - Fixes and outages after the flight's end are checked, and then ignored. Such an outage has no row,
   so its `signals` doesn't give the table of outages that column.

@@ -2,7 +2,9 @@
 // between two rows of the report.
 import parallel
 import ./filter { Flight, Route }
+import ./legs { Leg }
 import ./sprint
+import ./timeline { Phase }
 
 const rows = 20
 
@@ -61,4 +63,41 @@ fn watch(route: Route, edit flight: Flight, last_step: Size) -> Extremes {
   }
 
   found
+}
+
+// No row is marked before the flight's first breach, and the row that has it is. That's rule 15.
+pub spec fn show_verdict(stretches: [Extremes], breach: Size?) -> Bool {
+  every row, stretch in stretches {
+    if breach is some(step) and step <= stretch.last_step {
+      stretch.is_over or (row > 0 and step <= stretches[row - 1].last_step)
+    } else {
+      not stretch.is_over
+    }
+  }
+}
+
+// The rows are rounded differently from the verdicts, which matters if an error just meets its
+// limit. So the flight's breach settles the rows up to its own. A later row is marked if it has a
+// leg's breach, and otherwise only if one of its legs has already failed.
+pub fn as_judged(
+  stretches: [Extremes],
+  breach: Size?,
+  phases: [Phase],
+  legs: [Leg],
+) -> List<Extremes> {
+  claim result.size == stretches.size and show_verdict(result, breach)
+
+  List.filled_by(stretches.size, row => {
+    stretch = stretches[row]
+    first = if row == 0 { 0 } else { stretches[row - 1].last_step + 1 }
+    is_over = breach is some(step)
+      and step <= stretch.last_step
+      and (first <= step or any index, leg in legs {
+        leg.breach is some(own)
+          and own <= stretch.last_step
+          and (first <= own or (stretch.is_over and first < phases[index].end))
+      })
+
+    Extremes { ..stretch, is_over }
+  })
 }

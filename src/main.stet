@@ -121,6 +121,8 @@ fn details(
     are_legs_of(found, Route { filter, schedule: plan.schedule, outages: plan.outages })
   }
 
+  claim before report.over_time(_, _, _, found) { history.show_verdict(found, trial.breach) }
+
   step = budget_step else trial.worst.step
   route = Route { filter, schedule: plan.schedule, outages: plan.outages }
   ((over_time, by_phase), (margins, split)) = parallel.both_complete(
@@ -135,9 +137,10 @@ fn details(
     ),
   )
 
+  rows = history.as_judged(over_time, trial.breach, plan.schedule.phases, by_phase)
   var sections: List<Text> = [
     report.margins(plan, trial, margins),
-    report.over_time(plan, trial, by_phase, over_time),
+    report.over_time(plan, trial, by_phase, rows),
     report.shares(plan, trial, filter.model.sources, split),
   ]
 
