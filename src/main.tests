@@ -2080,3 +2080,62 @@ test "they fail no good set, however unknown they are" with scenarios {
     expect table_rows(result.stdout, "tolerates") == ["18000 18000 rest of flight rest of flight"]
   })
 }
+
+// Where two unknown errors act alike.
+type Meeting = in_speed | in_position | in_the_fix | in_two_speeds | in_turns | beside_a_third
+
+// A flight with no noise, whose fixes stop halfway. Only the sum of `a` and 0.7 of `b` matters.
+fn unknown_pair(meeting: Meeting, a: F64, b: F64, duration: Int) -> Text {
+  (of_a, of_b) = match meeting {
+    :in_speed => (`"drives": {"v": 1}`, `"drives": {"v": 0.7}`)
+    :in_position => (`"drives": {"p": 1}`, `"drives": {"p": 0.7}`)
+    :in_the_fix => (`"drives": {}`, `"drives": {}`)
+    :in_two_speeds => (`"drives": {"v": 1}`, `"drives": {"w": 0.7}`)
+    :in_turns => (`"during": {"turn": {"v": 1}}`, `"during": {"turn": {"w": 0.7}}`)
+    :beside_a_third => (`"drives": {"v": 1, "idle": 1}`, `"drives": {"v": 0.7}`)
+  }
+
+  (
+    `{"step": 1, "duration": END, "limit": {"states": ["p"], "max": 1e30}, "states": [`
+      + `{"name": "p", "sigma": 1}, {"name": "v", "sigma": 1, "drives": {"p": 1}}, `
+      + `{"name": "w", "sigma": 0, "drives": {"p": 1}}, {"name": "idle", "sigma": 0}, `
+      + "\{\"name\": \"a\", \"sigma\": {a}, {of_a}}], "
+      + `"sensors": [{"name": "r", "cost": 1, `
+      + "\"errors\": [\{\"name\": \"b\", \"sigma\": {b}, {of_b}}], "
+      + `"measurements": [{"name": "m", "signal": "g", "sigma": 1, "sees": {"p": 1SEEN}}]}], `
+      + `"sets": [{"name": "A", "sensors": ["r"]}], `
+      + `"fixes": [{"signal": "g", "start": 0, "period": 1}], `
+      + `"outages": [{"start": HALF, "end": END}], `
+      + `"phases": [{"name": "level", "start": 0}, {"name": "turn", "start": 5}, `
+      + `{"name": "level", "start": 9}, {"name": "turn", "start": HALF}]}`
+  )
+    .replace("SEEN", if meeting is :in_the_fix { `, "a": 1, "b": 0.7` } else { "" })
+    .replace("HALF", "{duration / 2}")
+    .replace("END", "{duration}")
+}
+
+// One error that stands for both has nothing to cancel with, so its figures are right.
+test "two unknown errors give the figures that their sum does, or a refusal" with scenarios {
+  meeting = each(Meeting.all)
+  exponent = each(-3..9)
+  var rng = random.new(u64(100 * Int(meeting) + exponent + 3))
+  duration = 100 + rng.below(30000)
+  sigma = F64.from_decimal(1, exponent) * (1.0 + rng.float())
+  with_tool(() => {
+    pair = run_command("-", input: unknown_pair(meeting, sigma, sigma, duration))
+    if exponent > -2 and pair.stderr.starts_with(`navbudget: set "A" can't be judged from`) {
+      expect pair.exit_code == 2 and pair.stdout == ""
+      return
+    }
+
+    whole = run_command("-", input: unknown_pair(meeting, sigma.hypot(0.7 * sigma), 0.0, duration))
+    expected = table_rows(whole.stdout, "over time")
+    for index, row in table_rows(pair.stdout, "over time") {
+      for column in 1..3 {
+        // The report has five digits.
+        figure = number_in(expected[index].words().list()[column])
+        expect number_in(row.words().list()[column]).is_near(figure, 1e-4 * figure)
+      }
+    }
+  })
+}
