@@ -25,6 +25,7 @@ None.
     about as fast.
 14. No outage or phase is dropped without my being told.
 15. A set's rows never contradict its verdict.
+16. No verdict or outage length that I'm given rests on errors beyond README.md's limit.
 
 ## Other rules
 - The limit applies both just before a step's fixes and after them. So a flight that starts outside
@@ -46,8 +47,9 @@ None.
   signal that another takes.
 - An outage whose `signals` names every signal shows those names, and not `(all)`. `"signals": null`
   is the same as leaving it out.
-- An outage's length is `unknown` if the next longer outage meets a too fine fix before its breach,
-  since a lost fix can turn 50 s into 20 s. "Fails anyway" becomes `unknown` in the same way.
+- An outage's length is `unknown` if the next longer outage meets a too fine fix, or errors that are too
+  alike, before its breach, since a lost fix can turn 50 s into 20 s. "Fails anyway" becomes `unknown`
+  in the same way.
 - If the error levels off exactly at the limit, rounding decides the verdict, and a shorter outage may
   fail where a longer one passes. The length that's reported still passes once it's listed.
 - At such a tie the verdict also decides which rows are marked, and so does each phase's. The CSV has no
@@ -69,7 +71,8 @@ None.
   take rounding for information. That's an exception to rule 2, but only for a flight that has
   already failed.
 - Of the too fine measurements at one step, the one that's named is the first in the order in which
-  the set lists its sensors.
+  the set lists its sensors. A too fine fix is named before errors that are too alike at that step, and
+  of those, the two with the largest parts are named.
 - The worst step is the first of those whose shares of their limits agree to about 14 digits, and so
   is a phase's. So if the error levels off, rounding decides which step that is. Failing sets are
   compared by about 13 digits, and the first of equals is shown.

@@ -35,10 +35,11 @@ pub fn Cycle.of(filter: Filter, schedule: Schedule, repeat: Repeat) -> Cycle? {
 
   // A real filter does at least as well as it would with the round's gains, so the errors that
   // those carry are a bound on its own.
-  var fineness = Fineness { own: math.dot(round.largest, sharpest), by_state: sharpest }
+  wary = wariness(filter, round, sharpest)
+  var fineness = Fineness { own: math.dot(round.largest, wary), by_state: wary }
   var carried = Matrix.identity(size), seen = List<List<F64>>()
   for hop in round.hops {
-    fineness.raise_to(carried.combine_magnitudes(sharpest))
+    fineness.raise_to(carried.combine_magnitudes(wary))
     seen.append(follow_hop(filter, hop, edit carried))
   }
 
@@ -68,6 +69,19 @@ fn sharpness(model: Model) -> List<F64> {
   }
 
   sharpest
+}
+
+// Returns weights for the standard deviations, by which a fix that leaves errors too alike counts
+// as too fine as well.
+fn wariness(filter: Filter, round: Round, take weights: List<F64>) -> List<F64> {
+  applied = Set.of(round.hops.flat_map(hop => hop.updates.map(update => update.measurement)))
+  for index in applied {
+    for state, sharp in filter.outlooks[index].sharpness {
+      weights[state] = max(weights[state], sharp.sqrt() / matrix.resolution)
+    }
+  }
+
+  weights
 }
 
 // One round, as it's flown by a filter that starts with no uncertainty and ends with `noise`.

@@ -6,6 +6,7 @@ import ./coast { Coast, Ladder }
 import ./cycle { Cycle }
 import ./matrix { Observation, Root, has_grown, is_too_fine }
 import ./model { Measurement, Model }
+import ./outlook { Outlook, Pair }
 import ./repeat { Repeat }
 import ./timeline { Outage, Schedule, agree_before, is_blocked, is_due, is_rising }
 
@@ -17,6 +18,7 @@ pub type Filter {
   pub readonly distinct_signals: List<Size>,
   pub readonly coasts: List<Ladder>,  // For each of the model's motions.
   pub readonly drift_bounds: List<F64?>,
+  pub readonly outlooks: List<Outlook>,  // For each measurement.
   pub readonly cycles: List<Cycle> = [],
 }
   claim @signals == @model.measurements.map(measurement => measurement.signal)
@@ -47,7 +49,17 @@ pub fn Filter.new(take model: Model, step_seconds: F64, schedule: Schedule) -> F
   })
 
   drift_bounds = ceiling.drift_bounds(model, schedule.phases, step_seconds)
-  var filter = Filter { model, step_seconds, signals, distinct_signals, coasts, drift_bounds }
+  outlooks = outlook.of_model(model, schedule, coasts)
+  var filter = Filter {
+    model,
+    step_seconds,
+    signals,
+    distinct_signals,
+    coasts,
+    drift_bounds,
+    outlooks,
+  }
+
   filter.cycles = repeat.find(schedule, filter.distinct_signals)
     .filter_map(each => Cycle.of(filter, schedule, each))
   filter
@@ -86,8 +98,9 @@ pub data Update { measurement: Size, gain: List<F64>, spread: F64 }
 // One step's fixes, and then one of the filter's coasts for a motion.
 pub data Hop { updates: List<Update>, motion: Size, coast: Size }
 
-// The first measurement that was too fine for the arithmetic. What follows it may be wrong.
-pub data Doubt { step: Size, source: Size }
+// The first measurement that was beyond the arithmetic. What follows it may be wrong. Either it was
+// too fine, or it left errors too alike.
+pub data Doubt { step: Size, source: Size, alike: Pair? = none }
 
 // Whether the flight's verdict rests on it. A breach at that step or earlier doesn't.
 pub fn Doubt.spoils(self, breach: Size?) -> Bool { breach is not some(step) or @step < step }
@@ -173,7 +186,20 @@ fn Flight.take_fixes(edit self, route: Route) -> List<Update> {
   }
 
   // The ceilings rest on this, so no verdict could be trusted without it.
-  if has_grown(before, @covariance.variances()) { panic("a fix never increases a variance") }
+  after = @covariance.variances()
+  if has_grown(before, after) { panic("a fix never increases a variance") }
+  if @doubt is not none { return updates }
+
+  for done, index in due {
+    invariant every earlier in due[..done] {
+      not route.filter.leaves_too_alike(earlier, @covariance)
+    }
+
+    alike = route.filter.outlooks[index].too_alike(@covariance, after) else continue
+    @doubt = Doubt { step: @step, source: route.filter.model.measurements[index].source, alike }
+    return updates
+  }
+
   updates
 }
 

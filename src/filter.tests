@@ -1,7 +1,7 @@
 import math
 import random
 import ./matrix { Matrix, Term }
-import ./model { Input, Measurement }
+import ./model { Input, Measurement, Motion }
 import ./plain_filter {
   Case, constant, jammed_case, long_case, random_case, random_walk, smooth, steady_schedule,
   walk_with_rates, with_phases,
@@ -207,5 +207,49 @@ test "a flight that leaps finds the too fine fix that single steps do" (seed: u6
   schedule = case.schedule()
   var flight = Flight(filter)
   flight.fly_to(Route { filter, schedule, outages: [] }, case.steps)
-  expect flight.doubt == stepwise.first_too_fine(case)
+  expect flight.doubt?.step == stepwise.first_doubt(case)
+  if flight.doubt?.alike is none { expect flight.doubt == stepwise.first_too_fine(case) }
+}
+
+// States 0 and 1 are unknown constants. Each drives a chain that ends in the state that's measured,
+// and a little noise may blur that.
+fn ambiguous_case(edit rng: random.Rng) -> Case {
+  var rates = Matrix.zeros(5, 5)
+  for state in 2..4 { rates.add(state, state + 1, 1.0 + rng.float()) }
+  depth = rng.below(3)
+  for unknown in 0..2 { rates.add(unknown, 2 + depth, 0.1 + rng.float()) }
+
+  sigma = (10.0).pow(5.0 + 2.0 * F64(depth) * rng.float() + 4.0 * rng.float())
+  seen = Term { index: 4, weight: 1.0 }
+  noise = Term {
+    index: 2 + rng.below(3),
+    weight: if rng.chance(0.5) { 0.0 } else { 0.01 * rng.float() },
+  }
+
+  model = Model {
+    ..random_walk(1.0),
+    motions: [Motion { rates, noises: [Input { source: 0, terms: [noise] }] }],
+    initial: List.filled_by(2, index => Input {
+      source: 0,
+      terms: [Term { index, weight: sigma }],
+    }),
+    measurements: [Measurement { source: 1, signal: 0, terms: [seen], sigma: 1.0 }],
+  }
+
+  fixes = Fixes { signal: 0, first: rng.below(3), period: 1 + rng.below(3), last: 2000 }
+  Case { model, steps: 2000, fixes: [fixes], outages: [] }
+}
+
+test "and the first fix that leaves errors too alike" (seed: u64) {
+  var rng = random.new(seed)
+  var case = ambiguous_case(edit rng)
+  if rng.chance(0.3) { case = with_phases(edit rng, case) }
+  filter = case.filter()
+  schedule = case.schedule()
+  var flight = Flight(filter)
+  flight.fly_to(Route { filter, schedule, outages: [] }, case.steps)
+
+  // Rounding has begun to show by then, so it may put the limit one fix away.
+  expected = stepwise.first_doubt(case) else case.steps
+  expect ((flight.doubt?.step else case.steps) - expected).abs() <= case.fixes[0].period
 }

@@ -145,7 +145,7 @@ fn details(
   ]
 
   if plan.has_phases() { sections.insert(0, report.phases(plan, trial, by_phase)) }
-  warnings = report.outage_warnings(plan, trial, filter.model.sources, margins)
+  warnings = report.outage_warnings(plan, trial, filter.model, margins)
   Details { text: sections.join("\n"), warnings }
 }
 

@@ -2117,13 +2117,13 @@ fn unknown_pair(meeting: Meeting, a: F64, b: F64, duration: Int) -> Text {
 // One error that stands for both has nothing to cancel with, so its figures are right.
 test "two unknown errors give the figures that their sum does, or a refusal" with scenarios {
   meeting = each(Meeting.all)
-  exponent = each(-3..9)
-  var rng = random.new(u64(100 * Int(meeting) + exponent + 3))
-  duration = 100 + rng.below(30000)
+  exponent = each(-1..11)
+  var rng = random.new(u64(100 * Int(meeting) + exponent + 1))
+  duration = 100 + rng.below(5000)
   sigma = F64.from_decimal(1, exponent) * (1.0 + rng.float())
   with_tool(() => {
     pair = run_command("-", input: unknown_pair(meeting, sigma, sigma, duration))
-    if exponent > -2 and pair.stderr.starts_with(`navbudget: set "A" can't be judged from`) {
+    if exponent > 1 and pair.stderr.starts_with(`navbudget: set "A" can't be judged from`) {
       expect pair.exit_code == 2 and pair.stdout == ""
       return
     }
@@ -2137,5 +2137,57 @@ test "two unknown errors give the figures that their sum does, or a refusal" wit
         expect number_in(row.words().list()[column]).is_near(figure, 1e-4 * figure)
       }
     }
+  })
+}
+
+const too_alike =
+  `"gps: m" can't tell "cheap: bias" from "(vehicle): tilt", and such errors are over `
+    + "5.3e+10 times larger on their own than together. Give them, or what drives them, smaller sigmas"
+
+// The tilt also drives a state that nothing sees, so it isn't exactly like a bias.
+fn with_heading(study: Str) -> Text {
+  study.replace(`{"v": 9.81}}`, `{"v": 9.81, "heading": 1}}, {"name": "heading", "sigma": 0}`)
+}
+
+test "errors that are too alike get the study refused" with scenarios {
+  with_tool(() => {
+    study = with_heading(tilted_study("1e4", "1e4"))
+    expect run_command(each("-", "- --csv", "- --set B"), input: study)
+      == refused("set \"A\" can't be judged from 1618 s on, since {too_alike}")
+  })
+}
+
+test "they don't while either is small enough" with scenarios {
+  with_tool(() => {
+    (tilt, bias) = each(("10", "10"), ("1e6", "1"))
+    result = run_command("-", input: with_heading(tilted_study(tilt, bias)))
+    expect result.exit_code == 0 and result.stderr == ""
+    expect table_rows(result.stdout, "over time").last() == "36000 0.19127 0.22021"
+  })
+}
+
+test "a set that has already failed only gets a warning of them" with scenarios {
+  with_tool(() => {
+    study = with_heading(tilted_study("1e4", "1e4")).replace("1e9", "2000")
+    result = run_command("- --csv", input: study)
+    expect result.exit_code == 1
+    expect result.stderr
+      == "navbudget: warning: the figures for \"A\" may be wrong from 1618 s on, since {too_alike}\n"
+  })
+}
+
+test "an outage's length is unknown if it rests on them" with scenarios {
+  with_tool(() => {
+    // The listed outage stops the fixes before they've found the sum that finely.
+    study = with_heading(tilted_study("1e4", "1e4"))
+      .replace(`18000, "end": 36000`, `1000, "end": 40000`)
+      .replace(`"max": 1}`, `"max": 1000}`)
+    result = run_command("- --outage-at 9000", input: study)
+    expect result.exit_code == 0
+    expect table_rows(result.stdout, "tolerates")
+      == ["1000 39000 rest of flight rest of flight", "9000 - rest of flight unknown"]
+    expect result.stderr
+      == "navbudget: warning: the longest outage that \"A\" tolerates from 9000 s is unknown, "
+        + "since {too_alike}\n"
   })
 }

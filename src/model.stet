@@ -46,6 +46,14 @@ pub fn Model.output_columns(self) -> Matrix {
   columns
 }
 
+// Returns the source of most of a state's initial error.
+pub fn Model.source_of(self, state: Size) -> Source {
+  own = @initial.filter(input => input.terms.any(term => term.index == state))
+  largest = own.max_by(input => input.terms.sum(term => term.weight.abs()))
+    else panic("a study gives each state a sigma")
+  @sources[largest.source]
+}
+
 // Returns the weight that a measurement gives to each state.
 pub fn Model.weights(self, measurement: Measurement) -> List<F64> {
   var weights = List.filled(@size(), 0.0)

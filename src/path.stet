@@ -32,10 +32,23 @@ spec fn Route.is_too_fine_at(self, flight: Flight) -> Bool {
   }
 }
 
-// Once it has taken this step's fixes, this is the first step at which one was too fine.
+spec fn Filter.leaves_too_alike(self, measurement: Int, covariance: Root) -> Bool {
+  @outlooks.get(measurement) is some(own)
+    and own.too_alike(covariance, covariance.variances()) is not none
+}
+
+spec fn Route.is_too_alike_at(self, flight: Flight) -> Bool {
+  any index, signal in @filter.signals {
+    is_due(@schedule, @outages, signal, flight.step)
+      and @filter.leaves_too_alike(index, @after_fixes(flight))
+  }
+}
+
+// Once it has taken this step's fixes, this is the first step at which one was too fine, or left
+// errors too alike.
 spec fn Route.doubt_after(self, flight: Flight) -> Size? {
   if flight.doubt is some(doubt) { return doubt.step }
-  if @is_too_fine_at(flight) { flight.step } else { none }
+  if @is_too_fine_at(flight) or @is_too_alike_at(flight) { flight.step } else { none }
 }
 
 // The steps from `start` up to `end` are in one phase, and this is one of its motion's coasts.
@@ -103,7 +116,7 @@ pub spec fn Route.reaches(self, flight: Flight) -> Bool {
     and any first: Flight { identical(first, Flight(@filter)) and @leads(first, flight) }
 }
 
-// A flight has followed the route as far as `end`, and no hop before that had a too fine fix.
+// A flight has followed the route as far as `end`, and no hop before that raised a doubt.
 pub spec fn Route.is_clear_before(self, end: Int) -> Bool {
   any flight: Flight {
     @reaches(flight) and end <= flight.step and end <= (flight.doubt?.step else end)

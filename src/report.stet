@@ -7,7 +7,8 @@ import ./comparison { Trial }
 import ./filter { Accuracy, Doubt }
 import ./history { Extremes }
 import ./legs { Leg }
-import ./model { Source }
+import ./model { Model, Source }
+import ./outlook
 import ./study { Study, seconds_text }
 import ./timeline { Signals }
 import ./tolerance { Margin, Tolerance }
@@ -93,16 +94,24 @@ pub fn late_warnings(study: Study) -> List<Text> {
     )
 }
 
-fn too_fine(sources: [Source], doubt: Doubt) -> Text {
-  "\"{sources[doubt.source].label()}\" is over 1e10 times finer than the errors that it sees. "
-    + "Give it a larger sigma, or them smaller ones"
+// Says what was beyond the arithmetic, and what to change.
+fn cause(study: Study, model: Model, doubt: Doubt) -> Text {
+  measurement = "\"{model.sources[doubt.source].label()}\""
+  pair = doubt.alike
+    else return "{measurement} is over 1e10 times finer than the errors that it sees. "
+      + "Give it a larger sigma, or them smaller ones"
+
+  limit = printf.format_double(outlook.max_cancellation(study.schedule.steps), 'g', 2)
+  "{measurement} can't tell \"{model.source_of(pair.first).label()}\" from "
+    + "\"{model.source_of(pair.second).label()}\", and such errors are over {limit} times larger on "
+    + "their own than together. Give them, or what drives them, smaller sigmas"
 }
 
 // Says why the study is refused, if this set's verdict rests on that fix.
 pub fn refusal(study: Study, set: Size, doubt: Doubt) -> Text {
   candidate = study.candidates[set]
   "set \"{candidate.name}\" can't be judged from {study.seconds(doubt.step)} s on, since "
-    + too_fine(candidate.model.sources, doubt)
+    + cause(study, candidate.model, doubt)
 }
 
 // Returns a line for each set whose figures can't be trusted.
@@ -112,7 +121,7 @@ pub fn warnings(study: Study, trials: [Trial]) -> List<Text> {
     doubt = trial.doubt else continue
     lines.push(
       "the figures for \"{trial.name}\" may be wrong from {study.seconds(doubt.step)} s on, since "
-        + too_fine(study.candidates[set].model.sources, doubt)
+        + cause(study, study.candidates[set].model, doubt)
     )
   }
 
@@ -248,15 +257,10 @@ fn tolerance_text(study: Study, tolerance: Tolerance) -> Text {
 }
 
 // Returns a line for each row of the outage table that has an unknown length.
-pub fn outage_warnings(
-  study: Study,
-  trial: Trial,
-  sources: [Source],
-  found: [Margin],
-) -> List<Text> {
+pub fn outage_warnings(study: Study, trial: Trial, model: Model, found: [Margin]) -> List<Text> {
   found.filter_map(margin => {
     doubt = try (margin.with_others.doubt() else margin.alone.doubt())
     "the longest outage that \"{trial.name}\" tolerates from {study.seconds(margin.start)} s is "
-      + "unknown, since {too_fine(sources, doubt)}"
+      + "unknown, since {cause(study, model, doubt)}"
   })
 }

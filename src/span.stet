@@ -54,7 +54,7 @@ pub fn Span.of(
 // Rounding grows with it, and in a budget it can grow with its square.
 const max_contrast = 1e5
 
-// Only a hop notices a fix that's too fine, so a leap stays short of one, by more than rounding.
+// Only a hop notices a doubt, so a leap stays short of one, by more than rounding.
 const max_fineness = 0.999 / matrix.resolution
 
 pub fn Span.can_take(self, deviations: [F64], contrast: F64 = max_contrast) -> Bool {

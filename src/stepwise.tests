@@ -2,13 +2,13 @@
 // it took shortcuts, and they're all tested against it.
 import ./dynamics
 import ./filter { Accuracy, Doubt }
-import ./matrix { Matrix, Root }
+import ./matrix { Matrix, Root, Term }
 import ./model { Measurement, Model }
 import ./plain_filter { Case, has_fix, step_seconds }
 
 // `fineness` is how many times finer the measurement is than the errors that it sees.
 type Update { measurement: Measurement, gain: List<F64>, fineness: F64 }
-type Step { accuracy: Accuracy, updates: List<Update> }
+type Step { accuracy: Accuracy, updates: List<Update>, fixed: Root }
 
 fn steps_of(case: Case) -> List<Step> {
   model = case.model
@@ -29,7 +29,12 @@ fn steps_of(case: Case) -> List<Step> {
       updates.push(Update { measurement, gain, fineness: seen / measurement.sigma })
     }
 
-    steps.push(Step { accuracy: Accuracy { before, after: accuracy(covariance, model) }, updates })
+    steps.push(Step {
+      accuracy: Accuracy { before, after: accuracy(covariance, model) },
+      updates,
+      fixed: covariance,
+    })
+
     motion = case.phase_at(step).motion
     covariance = noises[motion].plus(covariance.upper.times(transitions[motion]))
   }
@@ -68,6 +73,49 @@ pub fn first_too_fine(case: Case) -> Doubt? {
   }
 
   none
+}
+
+// What the errors do in some time with no fixes.
+type Wait { transition: Matrix, noise: Root }
+
+// Returns how many times larger the errors that a measurement would see after the wait are on their
+// own than together.
+fn cancellation(case: Case, covariance: Root, measurement: Measurement, wait: Wait) -> F64 {
+  seen = List.filled_by(case.model.size(), index => Term {
+    index,
+    weight: wait.transition.row_dot(index, measurement.terms),
+  })
+
+  noise = wait.noise.variance(measurement.terms) + measurement.sigma.powi(2) / F64(case.steps)
+  (seen.sum(term => covariance.variance([term])) / (covariance.variance(seen) + noise)).sqrt()
+}
+
+// Returns the first step with a fix that's too fine, or that leaves errors too alike.
+pub fn first_doubt(case: Case) -> Size? {
+  model = case.model
+  var waits = List<Wait>()
+  for phase in case.schedule().phases {
+    motion = model.motions[phase.motion]
+    var steps = 1
+    while steps < max(case.steps, 2) {
+      seconds = F64(steps) * step_seconds
+      wait = Wait {
+        transition: dynamics.transition(motion.rates, seconds),
+        noise: dynamics.accumulated_noise(motion.rates, model.rows(motion.noises), seconds),
+      }
+
+      growth = wait.transition.column_squares() + wait.noise.variances()
+      if steps > 1 and not growth.all(factor => factor <= 1e80) { break }
+      waits.push(wait)
+      steps *= 2
+    }
+  }
+
+  limit = 1e13 / F64(case.steps).sqrt()
+  steps_of(case).find_where(flown => flown.updates.any(update => {
+    update.fineness > 1e10
+      or waits.any(wait => cancellation(case, flown.fixed, update.measurement, wait) > limit)
+  }))
 }
 
 // Returns the variance that each source adds to the accuracy just before `step`'s fixes.

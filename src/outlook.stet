@@ -1,0 +1,92 @@
+// Notices errors that the fixes can't tell apart, once they cancel too finely for the arithmetic.
+//
+// The fixes pin down the sum of such errors, while each stays large. Rounding shifts each by a
+// share of its own size at every step, and that soon swamps their sum. They may meet anywhere on
+// their way to a measurement, so this looks at what it would see 1, 2, 4 and more steps ahead.
+import math
+import ./coast { Ladder, View, max_growth }
+import ./matrix { Matrix, Root }
+import ./model { Model }
+import ./timeline { Schedule }
+
+// Returns how many times larger errors may be on their own than together. Rounding gathers about
+// as a random walk does, and at this limit it leaves four or five digits.
+pub fn max_cancellation(steps: Size) -> F64 { 1e13 / F64(steps).sqrt() }
+
+// What one measurement would see, with a column for each of those times in each motion. The view's
+// noise includes the measurement's own, as if it were averaged over every step of the flight.
+pub type Outlook {
+  view: View,
+  squares: Matrix,  // Of the view's weights, each divided by the limit.
+
+  // No errors are beyond the limit while their variances, times these, add up to 1 or less.
+  pub readonly sharpness: List<F64>,
+}
+
+// Returns an outlook for each of the model's measurements.
+pub fn of_model(model: Model, schedule: Schedule, coasts: [Ladder]) -> List<Outlook> {
+  var columns = model.measurements.map(_ => List<Column>())
+  for motion, ladder in coasts {
+    if schedule.longest_phase(motion) == 0 { continue }
+    var transition = copy ladder[0].transition, noise = copy ladder[0].noise, ahead = 1
+    loop {
+      backward = transition.transposed()
+      for index, measurement in model.measurements {
+        columns[index].push(Column {
+          weights: backward.combine_rows(model.weights(measurement)),
+          noise: noise.variance(measurement.terms)
+            + measurement.sigma.powi(2) / F64(schedule.steps),
+        })
+      }
+
+      ahead *= 2
+      if ahead >= schedule.steps { break }
+      noise.absorb(noise.upper.times(transition))
+      transition = transition.times(transition)
+      if not (transition.column_squares() + noise.variances()).all(growth => growth <= max_growth) {
+        break
+      }
+    }
+  }
+
+  columns.map(own => Outlook(own, model.size(), max_cancellation(schedule.steps)))
+}
+
+type Column { weights: List<F64>, noise: F64 }
+
+fn Outlook.new(columns: [Column], size: Size, limit: F64) -> Outlook {
+  squares = columns.map(column => column.weights.map(weight => (weight / limit).powi(2)))
+  var sharpness = List.filled(size, 0.0)
+  for index, column in columns {
+    for state, edit each in sharpness { each = max(each, squares[index][state] / column.noise) }
+  }
+
+  weights = Matrix.of_rows(columns.map(column => column.weights), size).transposed()
+  Outlook {
+    view: View { weights, noise: columns.map(column => column.noise) },
+    squares: Matrix.of_rows(squares, size).transposed(),
+    sharpness,
+  }
+}
+
+// The two states that have the largest parts in a sum that cancels, in order.
+pub data Pair { first: Size, second: Size }
+
+// Returns none unless some errors are too alike. `variances` are the covariance's.
+pub fn Outlook.too_alike(self, covariance: Root, variances: [F64]) -> Pair? {
+  if math.dot(variances, @sharpness) <= 1.0 { return none }
+
+  // A variance may be infinite, and 0 times that would hide the others.
+  finite = variances.map(variance => min(variance, F64.max_value()))
+  together = @view.variances(covariance)
+  for column, alone in @squares.combine_rows(finite) {
+    if alone > together[column] {
+      states = List<Size>
+        .filled_by(finite.size, state => state)
+        .sorted_by(state => -finite[state] * @squares.at(state, column))
+      return Pair { first: min(states[0], states[1]), second: max(states[0], states[1]) }
+    }
+  }
+
+  none
+}
