@@ -7,6 +7,7 @@ import ./study_file {
   StudyFile, Time, Weights,
 }
 import ./timeline { Fixes, Outage, Phase, Schedule, is_rising }
+import ./twins
 
 pub data Study {
   step: Interval,
@@ -425,7 +426,7 @@ fn build_model(file: StudyFile, sensors: [Sensor], signals: [Text]) -> Model {
     first_error += sensor.errors.size
   }
 
-  model
+  twins.joined(model)
 }
 
 fn add_sensor(edit model: Model, scope: Scope, sensor: Sensor, signals: [Text]) {
