@@ -1,0 +1,29 @@
+#!/usr/bin/env python3
+"""Runs one set of the two-hour study with a barometer at every step, and a radar fix now and then.
+
+Each report takes a second or two of CPU time. Taking its fixes one at a time needs over 20 s.
+"""
+import pathlib
+
+from timed import report
+from two_hours_study import STUDY
+
+
+def study(step, radar_period):
+    return {
+        **STUDY,
+        "step": step,
+        "sets": [each for each in STUDY["sets"] if each["name"] == "fiber+gps+radar"],
+        "fixes": [
+            {"signal": "gnss", "start": 0, "period": 1},
+            {"signal": "doppler", "start": 0, "period": radar_period},
+            {"signal": "pressure", "start": 0, "period": step},
+        ],
+    }
+
+
+printed = report(study(0.02, 10), cpu_seconds=15)
+assert printed == pathlib.Path(__file__).with_name("frequent_report.txt").read_text(), printed
+
+for radar_period in [4, 59.99]:
+    assert " passes\n" in report(study(0.01, radar_period), cpu_seconds=30)
