@@ -7,7 +7,7 @@ import ./plain_filter {
   walk_with_rates, with_phases,
 }
 import ./stepwise { is_close }
-import ./timeline { Fixes }
+import ./timeline { Fixes, Period }
 
 type Few = Int where 1 <= it <= 5
 
@@ -252,4 +252,36 @@ test "and the first fix that leaves errors too alike" (seed: u64) {
   // Rounding has begun to show by then, so it may put the limit one fix away.
   expected = stepwise.first_doubt(case) else case.steps
   expect ((flight.doubt?.step else case.steps) - expected).abs() <= case.fixes[0].period
+}
+
+// A walk with a fix of signal 0 at every step, and of the other two at these periods.
+fn frequent_walk(edit rng: random.Rng, periods: [Period]) -> Case {
+  var case = Case { model: random_walk(1.0), steps: 100_000, fixes: [], outages: [] }
+  case.fixes.push(Fixes { signal: 0, first: rng.below(3), period: 1, last: case.steps })
+  for index, period in periods {
+    case.model.measurements.push(Measurement { ..case.model.measurements[0], signal: index + 1 })
+    case.fixes.push(Fixes { signal: index + 1, first: rng.below(period), period, last: case.steps })
+  }
+
+  case
+}
+
+fn count_moves(case: Case) -> Int {
+  filter = case.filter()
+  schedule = case.schedule()
+  var flight = Flight(filter), moves = 0
+  while flight.step < case.steps {
+    _ = flight.move(Route { filter, schedule, outages: case.outages }, case.steps)
+    moves += 1
+  }
+
+  moves
+}
+
+test "a flight's work goes by its rare fixes, and not by its frequent ones" (seed: u64) {
+  var rng = random.new(seed)
+  periods =
+    List<Period>.filled_by(2, _ => 100 * (1 + rng.below(60)) + rng.below(2) * rng.below(100))
+  case = frequent_walk(edit rng, periods)
+  expect count_moves(case) <= 30 * periods.sum(period => 1 + case.steps / period)
 }
