@@ -84,6 +84,16 @@ test "so it does with outages of some signals" (seed: u64, size: Few) {
   }
 }
 
+test "and with leaps between rare fixes" (seed: u64, size: Few) {
+  var rng = random.new(seed)
+  case = plain_filter.frequent_case(edit rng, size, 700)
+  step = rng.below(700)
+  expected = stepwise.budget(case, step)
+  for source, variance in budget_at(case, step) {
+    expect variance.is_near(expected[source], 1e-10 * math.sum(expected))
+  }
+}
+
 test "a walk and a fix share the error as worked out by hand" {
   // The fix at 1 s has a gain of a half, so a quarter of each variance gets through it.
   schedule = steady_schedule(3, 1, [Fixes { signal: 0, first: 1, period: 1, last: 2 }])

@@ -30,7 +30,7 @@ pub spec fn is_under_run(
   step: Int,
   limit: F64,
 ) -> Bool {
-  route.has_rounds(cycle.repeat, flight.step, step + 1) and any steps: Size {
+  route.has_rounds(cycle, flight.step, step + 1) and any steps: Size {
     flight.step + cycle.repeat.steps <= step < flight.step + steps
       and ceiling.of_run(route.filter, route.schedule, cycle, flight.covariance.deviations(), steps)
         <= limit
@@ -99,6 +99,34 @@ pub fn Calm.of_coast(route: Route, flight: Flight, end: Size, limit: F64) -> Cal
   none
 }
 
+// Returns as many of the steps up to `end` as would stay within the limit even with no fixes, if
+// that's a long coast's worth.
+pub fn Calm.without_fixes(route: Route, flight: Flight, end: Size, limit: F64) -> Calm? {
+  claim if result is some(calm) {
+    calm.start == flight.step < calm.end and calm.ceiling <= limit
+  }
+
+  claim if result is some(calm) and route.reaches(flight) { calm.is_on(route) }
+
+  start = flight.step
+  phase = route.schedule.phase_at(start)
+  stop = min(end, phase.end)
+  if stop - start < min_skipped_steps or flight.is_near_overflow() { return none }
+
+  accuracy = flight.accuracy(route.filter)
+  deviations = flight.covariance.deviations()
+  var longest: Calm? = none
+  for through in route.filter.coasts[phase.motion] {
+    if through.steps < min_skipped_steps { continue }
+    highest = coast_ceiling(through, flight, accuracy, deviations)
+    if not (highest <= limit) { break }
+    longest = Calm { start, end: min(start + through.steps, stop), ceiling: highest }
+    if start + through.steps >= stop { break }
+  }
+
+  longest
+}
+
 // A shorter run is as quick to watch as to skip.
 const min_skipped_rounds = 4
 
@@ -110,12 +138,15 @@ pub fn Calm.of_rounds(route: Route, flight: Flight, limit: F64) -> Calm? {
 
   for cycle in route.filter.cycles {
     round = cycle.repeat.steps
-    steps = cycle.repeat.steps_ahead(flight.step, route.outages, route.filter.signals)
-    if steps < min_skipped_rounds * round { continue }
+    ahead = cycle.repeat.steps_ahead(flight.step, route.outages, cycle.signals)
+    if ahead < min_skipped_rounds * round { continue }
 
     // A run that can't be leapt over might as well be watched.
     deviations = flight.covariance.deviations()
     if not cycle.spans[0].can_take(deviations) { continue }
+
+    steps = route.steps_with_only(cycle.signals, flight.step, ahead)
+    if steps < min_skipped_rounds * round { continue }
 
     end = flight.step + steps
     proof if route.reaches(flight) { rounds_are_ahead(route, cycle, flight.step, end) }

@@ -32,7 +32,8 @@ fn expect_ceilings_hold(edit rng: random.Rng, case: Case) -> Found {
     limit = if rng.chance(0.5) { 0.0 } else { F64.infinity() }
     rounds = Calm.of_rounds(route, flight, limit)
     coast = Calm.of_coast(route, flight, case.steps, F64.infinity())
-    for found in [rounds, coast] {
+    unaided = Calm.without_fixes(route, flight, case.steps, F64.infinity())
+    for found in [rounds, coast, unaided] {
       calm = found else continue
       expect history[calm.start..calm.end].all(step => step.is_within(calm.ceiling))
     }
@@ -69,6 +70,12 @@ test "nor with outages of some signals" (seed: u64, size: Few) {
   var rng = random.new(seed)
   drawn = drifting_case(edit rng, size)
   case = with_partial_outages(edit rng, drawn)
+  _ = expect_ceilings_hold(edit rng, case)
+}
+
+test "nor between rare fixes" (seed: u64, size: Few) {
+  var rng = random.new(seed)
+  case = plain_filter.frequent_case(edit rng, size, 700)
   _ = expect_ceilings_hold(edit rng, case)
 }
 

@@ -96,13 +96,14 @@ fn Ceiling.of(
 
   start = cycle.repeat.stretches[0].start
   end = start + cycle.repeat.steps
-  unblocked = Route { filter, schedule, outages: [] }
+  outages = filter.leaving_only(cycle.signals, schedule)
+  rounds = Route { filter, schedule, outages }
   var first = Flight.assuming(start, Root.of(Matrix.diagonal(larger)))
-  first.fly_to(unblocked, end)
+  first.fly_to(rounds, end)
 
   var second = Flight.assuming(start, first.covariance), worst = 0.0
   while second.step < end {
-    for step in second.advance(unblocked, end) { worst = max(worst, max(step.before, step.after)) }
+    for step in second.advance(rounds, end) { worst = max(worst, max(step.before, step.after)) }
   }
 
   Ceiling { deviations, accuracy: worst * (1.0 + rounding_margin) }

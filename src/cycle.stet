@@ -8,8 +8,9 @@ import ./repeat { Repeat }
 import ./span { Fineness, Span }
 import ./timeline { Schedule }
 
-// The spans are of one round, two, four and so on.
+// Its rounds have the fixes of just these signals. The spans are of one round, two, four and so on.
 pub type Cycle {
+  pub readonly signals: List<Size>,
   pub readonly repeat: Repeat,
   pub readonly spans: List<Span>,
   pub readonly usual_ceiling: Ceiling? = none,
@@ -20,9 +21,10 @@ pub type Cycle {
 const min_leaps = 6
 
 // Returns none if the fixes are too nearly perfect for a span, or the errors grow too fast.
-pub fn Cycle.of(filter: Filter, schedule: Schedule, repeat: Repeat) -> Cycle? {
+pub fn Cycle.of(filter: Filter, schedule: Schedule, signals: [Size], repeat: Repeat) -> Cycle? {
   claim if result is some(cycle) {
-    cycle.repeat == repeat
+    cycle.signals == signals
+      and cycle.repeat == repeat
       and cycle.spans.first()?.steps == repeat.steps
       and every level in 1..cycle.spans.size {
         cycle.spans[level].steps == 2 * cycle.spans[level - 1].steps
@@ -30,7 +32,7 @@ pub fn Cycle.of(filter: Filter, schedule: Schedule, repeat: Repeat) -> Cycle? {
   }
 
   size = filter.model.size()
-  round = Round(filter, schedule, repeat)
+  round = Round(filter, schedule, signals, repeat)
   sharpest = sharpness(filter.model)
 
   // A real filter does at least as well as it would with the round's gains, so the errors that
@@ -55,7 +57,7 @@ pub fn Cycle.of(filter: Filter, schedule: Schedule, repeat: Repeat) -> Cycle? {
     leaps = repeat.stretches.sum(each => (each.end - each.start) / spans[spans.size - 1].steps)
   }
 
-  var cycle = Cycle { repeat, spans }
+  var cycle = Cycle { signals, repeat, spans }
   cycle.usual_ceiling = ceiling.usual(filter, schedule, cycle)
   cycle
 }
@@ -88,17 +90,20 @@ fn wariness(filter: Filter, round: Round, take weights: List<F64>) -> List<F64> 
 // `largest` has each state's largest standard deviation at the start of a hop.
 pub data Round { hops: List<Hop>, noise: Root, largest: List<F64> }
 
-pub fn Round.new(filter: Filter, schedule: Schedule, repeat: Repeat) -> Round {
-  // It's the first round from end to end, with no outage.
+pub fn Round.new(filter: Filter, schedule: Schedule, signals: [Size], repeat: Repeat) -> Round {
+  // It's the first round from end to end, with all of these signals' fixes and no others.
   claim any last: Flight {
     first = Flight.assuming(repeat.first_step(), Root.zeros(filter.model.size()))
     last.step == first.step + repeat.steps
       and identical(last.covariance, result.noise)
-      and Route { filter, schedule, outages: [] }.leads(first, last)
+      and Route { filter, schedule, outages: filter.leaving_only(signals, schedule) }.leads(
+        first, last,
+      )
   }
 
   start = repeat.stretches[0].start
   end = start + repeat.steps
+  outages = filter.leaving_only(signals, schedule)
   var flight = Flight.assuming(start, Root.zeros(filter.model.size())), hops = List<Hop>()
   var largest = List.filled(filter.model.size(), 0.0)
   while flight.step < end {
@@ -106,7 +111,7 @@ pub fn Round.new(filter: Filter, schedule: Schedule, repeat: Repeat) -> Round {
       largest[state] = max(largest[state], deviation)
     }
 
-    hops.push(flight.hop(Route { filter, schedule, outages: [] }, end))
+    hops.push(flight.hop(Route { filter, schedule, outages }, end))
   }
 
   Round { hops, noise: flight.covariance, largest }

@@ -7,7 +7,7 @@ import ./cycle { Cycle }
 import ./matrix { Observation, Root, has_grown, is_too_fine }
 import ./model { Measurement, Model }
 import ./outlook { Outlook, Pair }
-import ./repeat { Repeat }
+import ./repeat
 import ./timeline { Outage, Schedule, agree_before, is_blocked, is_due, is_rising }
 
 // A model, with what's the same all through a flight worked out once.
@@ -31,7 +31,7 @@ const coasts_per_flight = 32
 pub const min_skipped_steps = coast.max_watched_steps + 1
 
 pub spec fn Filter.is_for(self, schedule: Schedule) -> Bool {
-  every cycle in @cycles { cycle.repeat.is_in(schedule, @signals) }
+  every cycle in @cycles { cycle.repeat.is_in(schedule, cycle.signals) }
 }
 
 // The filter is only for flights on this schedule, with any outages.
@@ -60,9 +60,34 @@ pub fn Filter.new(take model: Model, step_seconds: F64, schedule: Schedule) -> F
     outlooks,
   }
 
-  filter.cycles = repeat.find(schedule, filter.distinct_signals)
-    .filter_map(each => Cycle.of(filter, schedule, each))
+  filter.cycles = repeat.groups(schedule, filter.distinct_signals).flat_map(group => {
+    repeat.find(schedule, group).filter_map(each => Cycle.of(filter, schedule, group, each))
+  })
+
   filter
+}
+
+// Whether it can leap over some signals' fixes without the others'.
+pub fn Filter.has_groups(self) -> Bool {
+  @cycles.any(cycle => cycle.signals.size < @distinct_signals.size)
+}
+
+fn Filter.signals_outside(self, group: [Size]) -> List<Size> {
+  @distinct_signals.filter(signal => not group.has(signal))
+}
+
+// Returns outages that take the filter's other signals for the whole flight.
+pub fn Filter.leaving_only(self, group: [Size], schedule: Schedule) -> List<Outage> {
+  claim every step in 0..schedule.steps {
+    every signal in @signals { is_blocked(result, signal, step) == not group.has(signal) }
+  }
+
+  others = @signals_outside(group)
+  if others.is_empty() {
+    []
+  } else {
+    [Outage { start: 0, end: schedule.steps, signals: :only(others) }]
+  }
 }
 
 // What a flight goes through.
@@ -85,6 +110,24 @@ pub fn Route.next_fix(self, start: Size, end: Size) -> Size {
   claim min(start, end) <= result <= end and @is_quiet(start, result)
 
   @schedule.next_fix(@outages, @filter.distinct_signals, start, end)
+}
+
+// No signal outside the group is due from `start` up to `end`.
+pub spec fn Route.has_only(self, group: [Size], start: Int, end: Int) -> Bool {
+  every step in start..end {
+    every signal in @filter.signals {
+      group.has(signal) or not is_due(@schedule, @outages, signal, step)
+    }
+  }
+}
+
+// Returns how many of the next `steps` steps come before a fix of a signal outside the group.
+pub fn Route.steps_with_only(self, group: [Size], start: Size, steps: Size) -> Size {
+  claim result <= steps and @has_only(group, start, start + result)
+
+  others = @filter.signals_outside(group)
+  if others.is_empty() { return steps }
+  @schedule.next_fix(@outages, others, start, start + steps) - start
 }
 
 // The accuracy just before a step's fixes, and just after them. An overflow makes it infinite.
@@ -248,7 +291,12 @@ pub fn Flight.move(edit self, route: Route, end: Size) -> Move {
   claim if route.filter.is_for(route.schedule) { route.continues(old self, self) }
 
   for index, cycle in route.filter.cycles {
-    room = min(cycle.repeat.steps_ahead(@step, route.outages, route.filter.signals), end - @step)
+    ahead = min(cycle.repeat.steps_ahead(@step, route.outages, cycle.signals), end - @step)
+    room = route.steps_with_only(
+      cycle.signals,
+      @step,
+      min(ahead, cycle.spans[cycle.spans.size - 1].steps),
+    )
     for level, span in reverse cycle.spans {
       if span.steps > room { continue }
       carried = span.carry(@covariance) else continue

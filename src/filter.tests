@@ -91,6 +91,11 @@ test "they lose just the fixes of an outage's own signals" (seed: u64, size: Few
   expect_stepwise_moves(jammed_case(edit rng, size, 400))
 }
 
+test "a leap over frequent fixes passes no rare one" (seed: u64, size: Few) {
+  var rng = random.new(seed)
+  expect_stepwise_moves(plain_filter.frequent_case(edit rng, size, 700))
+}
+
 test "leaps count each fix once, and none in an outage" {
   // A constant that starts with a variance of 1 has 1 / (n + 1) after n fixes.
   schedule = steady_schedule(9000, 1, [

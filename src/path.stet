@@ -71,20 +71,21 @@ pub spec fn Route.is_hop(self, from: Flight, to: Flight) -> Bool {
     }
 }
 
-// From `start` up to `end`, the fixes that are due are the repeat's first round, again and again,
+// From `start` up to `end`, the fixes that are due are the cycle's first round, again and again,
 // and the errors drift as they do in that round.
-pub spec fn Route.has_rounds(self, rounds: Repeat, start: Int, end: Int) -> Bool {
-  rounds.fills(@schedule, @filter.signals, start, end)
-    and rounds.moves_alike(@schedule, start, end)
+pub spec fn Route.has_rounds(self, cycle: Cycle, start: Int, end: Int) -> Bool {
+  cycle.repeat.fills(@schedule, cycle.signals, start, end)
+    and cycle.repeat.moves_alike(@schedule, start, end)
+    and @has_only(cycle.signals, start, end)
     and every step in start..end {
-      every signal in @filter.signals { not is_blocked(@outages, signal, step) }
+      every signal in cycle.signals { not is_blocked(@outages, signal, step) }
     }
 }
 
 // A leap covers whole rounds, by a span of that cycle that's just as long.
 pub spec fn Route.is_leap(self, from: Flight, to: Flight) -> Bool {
   to.doubt == from.doubt and any cycle in @filter.cycles {
-    @has_rounds(cycle.repeat, from.step, to.step) and any span in cycle.spans {
+    @has_rounds(cycle, from.step, to.step) and any span in cycle.spans {
       to.step == from.step + span.steps
         and span.steps % cycle.repeat.steps == 0
         and span.carry(from.covariance) is some(carried)

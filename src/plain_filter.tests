@@ -5,7 +5,7 @@ import ./filter { Filter }
 import ./matrix { Matrix, Term }
 import ./model { Input, Measurement, Model, Motion, Source }
 import ./plain_matrix { product, random_terms, row_of, squared }
-import ./timeline { Fixes, Outage, Phase, Schedule, Signals }
+import ./timeline { Fixes, Outage, Period, Phase, Schedule, Signals }
 
 pub const step_seconds = 0.05
 
@@ -153,7 +153,7 @@ pub fn with_phases(edit rng: random.Rng, take case: Case) -> Case {
   case
 }
 
-// No measurement has signal 2.
+// Only a `frequent_case` has a measurement of signal 2.
 pub fn random_signals(edit rng: random.Rng) -> Signals {
   signals: List<Size> = [0, 1, 2]
   count = rng.below(4)
@@ -181,6 +181,22 @@ pub fn jammed_case(edit rng: random.Rng, size: Size, steps: Size) -> Case {
   var case = long_case(edit rng, size, steps)
   if rng.chance(0.3) { case = with_phases(edit rng, case) }
   with_partial_outages(edit rng, case)
+}
+
+// A long flight with a fix of signal 0 at every step. The other two are rare, and may not come
+// around together. It may have phases, and outages of some signals.
+pub fn frequent_case(edit rng: random.Rng, size: Size, steps: Size) -> Case {
+  var case = long_case(edit rng, size, steps)
+  rare = 32 + rng.below(10)
+  periods: List<Period> = [1, rare, if rng.chance(0.5) { 2 * rare } else { rare + rng.below(300) }]
+  case.fixes.clear()
+  for signal, period in periods {
+    case.model.measurements.push(Measurement { ..random_measurement(edit rng, size), signal })
+    case.fixes.push(Fixes { signal, first: rng.below(period + 3), period, last: steps })
+  }
+
+  for edit outage in case.outages { outage.signals = random_signals(edit rng) }
+  if rng.chance(0.3) { with_phases(edit rng, case) } else { case }
 }
 
 fn random_inputs(edit rng: random.Rng, size: Size) -> List<Input> {

@@ -69,9 +69,29 @@ pub fn Repeat.steps_ahead(self, step: Size, outages: [Outage], signals: [Size]) 
 // These only affect speed and memory. Leaping over a round costs as much as flying through a few
 // fixes, and getting ready to costs as much as several rounds.
 const min_fixes_in_round = 8
-const max_fixes_in_round = 300
+const max_fixes_in_round = 10_000
 const min_rounds = 6
 const max_repeats = 8
+const max_groups = 8
+
+// A signal is rare if this many fixes of another come between two of its own.
+const min_rarity = 32
+
+// Returns the groups of these signals whose repeats are worth finding, largest first. Beside them
+// all, there are the more frequent ones, which can be leapt over between a rare one's fixes.
+pub fn groups(schedule: Schedule, signals: [Size]) -> List<List<Size>> {
+  periods = Map.of(signals, signal => (signal, schedule.usual_period([signal])))
+  shortest = periods.values().min() else return []
+  var found: List<List<Size>> = [signals]
+  for rare in reverse periods.values().sorted() {
+    if rare / shortest >= min_rarity {
+      found.push_unique(signals.filter(signal => periods[signal] < rare))
+    }
+  }
+
+  found.truncate(max_groups)
+  found
+}
 
 // Returns the repeats in these signals' fixes that are most worth leaping over.
 pub fn find(schedule: Schedule, signals: [Size]) -> List<Repeat> {
@@ -130,7 +150,11 @@ fn in_fixes(schedule: Schedule, signals: [Size]) -> List<Repeat> {
     if end - start < min_fixes_in_round { continue }
     running = series.filter(line => line.first <= start and end <= line.last + 1)
     lead = running.min_by(line => line.period) else continue
-    first = start + (lead.first - start).floor_mod(lead.period)
+
+    // A leap over more frequent signals stops at the rarest one's fix, so that's where a round
+    // begins.
+    rarest = running.max_by(line => line.period) else lead
+    first = start + (rarest.first - start).floor_mod(rarest.period)
     steps = round_steps(running, lead.period, end - first) else continue
     beats = running.map(line => Beat(line, first))
     proof only_running_lines_count(schedule, signals, edges, index, running)

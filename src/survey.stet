@@ -123,7 +123,16 @@ fn Survey.calm_here(edit self, route: Route, end: Size, limit: F64) -> Calm? {
   }
 
   if (@rounds?.end else 0) <= @step { @rounds = Calm.of_rounds(route, @flight, limit) }
-  if @rounds is some(calm) and calm.start <= @step and calm.ceiling <= limit { return calm }
+  if @rounds is some(run) {
+    if run.start <= @step and run.ceiling <= limit { return run }
+
+    // Frequent fixes are slow to watch, and a round of them may be too brief for a tight ceiling.
+    if route.filter.has_groups() {
+      run_end = if run.ceiling <= limit { run.start } else { run.end }
+      return Calm.without_fixes(route, @flight, min(run_end, end), limit)
+    }
+  }
+
   Calm.of_coast(route, @flight, end, limit)
 }
 

@@ -59,6 +59,12 @@ test "so it does through outages of some signals" (seed: u64, size: Few) {
   expect_stepwise_survey(edit rng, case)
 }
 
+test "and between rare fixes" (seed: u64, size: Few) {
+  var rng = random.new(seed)
+  case = plain_filter.frequent_case(edit rng, size, 700)
+  expect_stepwise_survey(edit rng, case)
+}
+
 test "an outage of a signal that the set doesn't use changes nothing, even in rounding" (
   seed: u64,
   size: Few,

@@ -115,6 +115,12 @@ test "and with outages of some signals" (seed: u64) {
   expect_margins(edit rng, case)
 }
 
+test "and with a frequent signal beside rare ones" (seed: u64) {
+  var rng = random.new(seed)
+  case = plain_filter.frequent_case(edit rng, 2, 300)
+  expect_margins(edit rng, case)
+}
+
 test "both of a margin's lengths are for its own signals, and a new outage takes them all" {
   // The variance is the time since the last fix. Signal 1 has just one, at 25 s.
   var model = random_walk(1e-6)

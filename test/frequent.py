@@ -1,11 +1,11 @@
 #!/usr/bin/env python3
 """Runs one set of the two-hour study with a barometer at every step, and a radar fix now and then.
 
-Each report takes a second or two of CPU time. Taking its fixes one at a time needs over 20 s.
+Rarer fixes have to be about as quick. Taking the barometer's one at a time is some 50 times slower.
 """
 import pathlib
 
-from timed import report
+from timed import allowance, report
 from two_hours_study import STUDY
 
 
@@ -22,8 +22,9 @@ def study(step, radar_period):
     }
 
 
-printed = report(study(0.02, 10), cpu_seconds=15)
+printed = report(study(0.02, 10), allowance(study(0.02, 5)))
 assert printed == pathlib.Path(__file__).with_name("frequent_report.txt").read_text(), printed
 
-for radar_period in [4, 59.99]:
-    assert " passes\n" in report(study(0.01, radar_period), cpu_seconds=30)
+cpu_seconds = allowance(study(0.01, 3))
+for radar_period in [4, 60, 59.99]:
+    assert " passes\n" in report(study(0.01, radar_period), cpu_seconds)
