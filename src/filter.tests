@@ -290,3 +290,20 @@ test "a flight's work goes by its rare fixes, and not by its frequent ones" (see
   case = frequent_walk(edit rng, periods)
   expect count_moves(case) <= 30 * periods.sum(period => 1 + case.steps / period)
 }
+
+test "nor by the fixes that go on through an outage, however large the unseen errors grow" (
+  seed: u64,
+) {
+  var rng = random.new(seed)
+  periods = List<Period>.filled_by(2, _ => 1 + rng.below(if rng.chance(0.5) { 6 } else { 60 }))
+  var case = frequent_walk(edit rng, periods)
+
+  // Only the lost signal sees the second state.
+  lost = rng.below(3)
+  unseen = Term { index: 1, weight: F64.from_decimal(1, rng.below(4)) }
+  case.model.motions[0].rates = Matrix.zeros(2, 2)
+  case.model.motions[0].noises.push(Input { source: 0, terms: [unseen] })
+  case.model.measurements[lost].terms = [Term { ..unseen, weight: 1.0 }]
+  case.outages = [Outage { start: rng.below(1000), end: case.steps, signals: :only([lost]) }]
+  expect count_moves(case) <= 5000
+}
