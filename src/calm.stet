@@ -138,14 +138,14 @@ pub fn Calm.of_rounds(route: Route, flight: Flight, limit: F64) -> Calm? {
 
   for cycle in route.filter.cycles {
     round = cycle.repeat.steps
-    ahead = cycle.repeat.steps_ahead(flight.step, route.outages, cycle.signals)
+    ahead = route.rounds_ahead(cycle, flight.step)
     if ahead < min_skipped_rounds * round { continue }
 
     // A run that can't be leapt over might as well be watched.
     deviations = flight.covariance.deviations()
     if not cycle.spans[0].can_take(deviations) { continue }
 
-    steps = route.steps_with_only(cycle.signals, flight.step, ahead)
+    steps = route.steps_with_only(cycle.group.signals, flight.step, ahead)
     if steps < min_skipped_rounds * round { continue }
 
     end = flight.step + steps

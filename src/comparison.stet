@@ -14,7 +14,10 @@ pub spec fn is_filter_of(filter: Filter, study: Study, set: Int) -> Bool {
   opaque
 
   study.candidates.get(set) is some(candidate)
-    and identical(filter, Filter(candidate.model, study.step_seconds(), study.schedule))
+    and identical(
+      filter,
+      Filter(candidate.model, study.step_seconds(), study.schedule, study.outages),
+    )
     and filter.is_for(study.schedule)
 }
 
@@ -129,7 +132,7 @@ fn fly(study: Study, set: Size) -> Flown {
   claim is_filter_of(result.filter, study, set)
 
   Candidate { name, cost, model } = study.candidates[set]
-  filter = Filter(model, study.step_seconds(), study.schedule)
+  filter = Filter(model, study.step_seconds(), study.schedule, study.outages)
   route = Route { filter, schedule: study.schedule, outages: study.outages }
   var survey = Survey(Flight(filter))
   breach = survey.next_breach(route, study.schedule.steps)

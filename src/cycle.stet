@@ -4,13 +4,14 @@ import ./ceiling { Ceiling }
 import ./filter { Filter, Flight, Hop, Route }
 import ./matrix { Evidence, Matrix, Root }
 import ./model { Model }
-import ./repeat { Repeat }
+import ./repeat { Group, Repeat }
 import ./span { Fineness, Span }
 import ./timeline { Schedule }
 
-// Its rounds have the fixes of just these signals. The spans are of one round, two, four and so on.
+// Its rounds have the fixes of just the group's signals. The spans are of one round, two, four and
+// so on.
 pub type Cycle {
-  pub readonly signals: List<Size>,
+  pub readonly group: Group,
   pub readonly repeat: Repeat,
   pub readonly spans: List<Span>,
   pub readonly usual_ceiling: Ceiling? = none,
@@ -21,9 +22,9 @@ pub type Cycle {
 const min_leaps = 6
 
 // Returns none if the fixes are too nearly perfect for a span, or the errors grow too fast.
-pub fn Cycle.of(filter: Filter, schedule: Schedule, signals: [Size], repeat: Repeat) -> Cycle? {
+pub fn Cycle.of(filter: Filter, schedule: Schedule, group: Group, repeat: Repeat) -> Cycle? {
   claim if result is some(cycle) {
-    cycle.signals == signals
+    cycle.group == group
       and cycle.repeat == repeat
       and cycle.spans.first()?.steps == repeat.steps
       and every level in 1..cycle.spans.size {
@@ -32,12 +33,15 @@ pub fn Cycle.of(filter: Filter, schedule: Schedule, signals: [Size], repeat: Rep
   }
 
   size = filter.model.size()
-  round = Round(filter, schedule, signals, repeat)
-  sharpest = sharpness(filter.model)
+  round = Round(filter, schedule, group.signals, repeat)
+
+  // A measurement that the round doesn't take has no say in what it can leap over.
+  taken = Set.of(round.hops.flat_map(hop => hop.updates.map(update => update.measurement))).keys()
+  sharpest = sharpness(filter.model, taken)
 
   // A real filter does at least as well as it would with the round's gains, so the errors that
   // those carry are a bound on its own.
-  wary = wariness(filter, round, sharpest)
+  wary = wariness(filter, taken, sharpest)
   var fineness = Fineness { own: math.dot(round.largest, wary), by_state: wary }
   var carried = Matrix.identity(size), seen = List<List<F64>>()
   for hop in round.hops {
@@ -57,14 +61,15 @@ pub fn Cycle.of(filter: Filter, schedule: Schedule, signals: [Size], repeat: Rep
     leaps = repeat.stretches.sum(each => (each.end - each.start) / spans[spans.size - 1].steps)
   }
 
-  var cycle = Cycle { signals, repeat, spans }
+  var cycle = Cycle { group, repeat, spans }
   cycle.usual_ceiling = ceiling.usual(filter, schedule, cycle)
   cycle
 }
 
-fn sharpness(model: Model) -> List<F64> {
+fn sharpness(model: Model, taken: [Size]) -> List<F64> {
   var sharpest = List.filled(model.size(), 0.0)
-  for measurement in model.measurements {
+  for index in taken {
+    measurement = model.measurements[index]
     for term in measurement.terms {
       sharpest[term.index] = max(sharpest[term.index], term.weight.abs() / measurement.sigma)
     }
@@ -75,9 +80,8 @@ fn sharpness(model: Model) -> List<F64> {
 
 // Returns weights for the standard deviations, by which a fix that leaves errors too alike counts
 // as too fine as well.
-fn wariness(filter: Filter, round: Round, take weights: List<F64>) -> List<F64> {
-  applied = Set.of(round.hops.flat_map(hop => hop.updates.map(update => update.measurement)))
-  for index in applied {
+fn wariness(filter: Filter, taken: [Size], take weights: List<F64>) -> List<F64> {
+  for index in taken {
     for state, sharp in filter.outlooks[index].sharpness {
       weights[state] = max(weights[state], sharp.sqrt() / matrix.resolution)
     }

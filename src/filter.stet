@@ -31,11 +31,17 @@ const coasts_per_flight = 32
 pub const min_skipped_steps = coast.max_watched_steps + 1
 
 pub spec fn Filter.is_for(self, schedule: Schedule) -> Bool {
-  every cycle in @cycles { cycle.repeat.is_in(schedule, cycle.signals) }
+  every cycle in @cycles { cycle.repeat.is_in(schedule, cycle.group.signals) }
 }
 
-// The filter is only for flights on this schedule, with any outages.
-pub fn Filter.new(take model: Model, step_seconds: F64, schedule: Schedule) -> Filter {
+// The filter is only for flights on this schedule, with any outages. It's ready to leap through
+// outages of the same signals as those that are `expected`.
+pub fn Filter.new(
+  take model: Model,
+  step_seconds: F64,
+  schedule: Schedule,
+  expected: [Outage] = [],
+) -> Filter {
   claim identical(result.model, model) and identical(result.step_seconds, step_seconds)
   claim result.is_for(schedule)
 
@@ -60,16 +66,11 @@ pub fn Filter.new(take model: Model, step_seconds: F64, schedule: Schedule) -> F
     outlooks,
   }
 
-  filter.cycles = repeat.groups(schedule, filter.distinct_signals).flat_map(group => {
-    repeat.find(schedule, group).filter_map(each => Cycle.of(filter, schedule, group, each))
+  filter.cycles = repeat.groups(schedule, expected, filter.distinct_signals).flat_map(group => {
+    repeat.find(schedule, group.signals).filter_map(each => Cycle.of(filter, schedule, group, each))
   })
 
   filter
-}
-
-// Whether it can leap over some signals' fixes without the others'.
-pub fn Filter.has_groups(self) -> Bool {
-  @cycles.any(cycle => cycle.signals.size < @distinct_signals.size)
 }
 
 fn Filter.signals_outside(self, group: [Size]) -> List<Size> {
@@ -110,6 +111,27 @@ pub fn Route.next_fix(self, start: Size, end: Size) -> Size {
   claim min(start, end) <= result <= end and @is_quiet(start, result)
 
   @schedule.next_fix(@outages, @filter.distinct_signals, start, end)
+}
+
+// If one of the cycle's rounds begins at `step`, returns how many steps they go on for with no
+// outage of its signals. Otherwise it returns 0.
+pub fn Route.rounds_ahead(self, cycle: Cycle, step: Size) -> Size {
+  claim result <= cycle.repeat.steps_ahead(step, @outages, cycle.group.signals)
+
+  ahead = cycle.repeat.steps_ahead(step, @outages, cycle.group.signals)
+  if ahead > 0 and cycle.group.is_offered(step, @outages, @filter.distinct_signals) {
+    ahead
+  } else {
+    0
+  }
+}
+
+// Whether it could leap over some signals' fixes without the others' at this step.
+pub fn Route.has_groups(self, step: Size) -> Bool {
+  signals = @filter.distinct_signals
+  @filter.cycles.any(cycle => {
+    cycle.group.signals.size < signals.size and cycle.group.is_offered(step, @outages, signals)
+  })
 }
 
 // No signal outside the group is due from `start` up to `end`.
@@ -291,9 +313,9 @@ pub fn Flight.move(edit self, route: Route, end: Size) -> Move {
   claim if route.filter.is_for(route.schedule) { route.continues(old self, self) }
 
   for index, cycle in route.filter.cycles {
-    ahead = min(cycle.repeat.steps_ahead(@step, route.outages, cycle.signals), end - @step)
+    ahead = min(route.rounds_ahead(cycle, @step), end - @step)
     room = route.steps_with_only(
-      cycle.signals,
+      cycle.group.signals,
       @step,
       min(ahead, cycle.spans[cycle.spans.size - 1].steps),
     )

@@ -74,11 +74,11 @@ pub spec fn Route.is_hop(self, from: Flight, to: Flight) -> Bool {
 // From `start` up to `end`, the fixes that are due are the cycle's first round, again and again,
 // and the errors drift as they do in that round.
 pub spec fn Route.has_rounds(self, cycle: Cycle, start: Int, end: Int) -> Bool {
-  cycle.repeat.fills(@schedule, cycle.signals, start, end)
+  cycle.repeat.fills(@schedule, cycle.group.signals, start, end)
     and cycle.repeat.moves_alike(@schedule, start, end)
-    and @has_only(cycle.signals, start, end)
+    and @has_only(cycle.group.signals, start, end)
     and every step in start..end {
-      every signal in cycle.signals { not is_blocked(@outages, signal, step) }
+      every signal in cycle.group.signals { not is_blocked(@outages, signal, step) }
     }
 }
 

@@ -45,7 +45,7 @@ pub fn steady_schedule(steps: Size, signals: Size, fixes: [Fixes], limit: F64 = 
   Schedule(steps, signals, fixes, [Phase { start: 0, end: steps, limit }])
 }
 
-pub fn Case.filter(self) -> Filter { Filter(@model, step_seconds, @schedule()) }
+pub fn Case.filter(self) -> Filter { Filter(@model, step_seconds, @schedule(), @outages) }
 
 pub fn random_case(edit rng: random.Rng, size: Size, steps: Size) -> Case {
   rates = plain_matrix.random_matrix(edit rng, size, size)
