@@ -104,5 +104,20 @@ proof fn paths_agree(route: Route, outages: [Outage], from: Flight, to: Flight) 
     }
   } by {
     paths_agree(route, outages, from, stop)
+    moves_agree(route, outages, stop, to)
+  }
+}
+
+proof fn moves_agree(route: Route, outages: [Outage], from: Flight, to: Flight) {
+  require agree_before(route.outages, outages, to.step)
+
+  spec other = Route { ..route, outages }
+  claim if from.step < to.step and route.is_move(from, to) { other.is_move(from, to) }
+
+  if from.step < to.step {
+    prove identical(other.after_fixes(from), route.after_fixes(from))
+    prove other.doubt_after(from) == route.doubt_after(from)
+    prove if route.is_hop(from, to) { other.is_hop(from, to) }
+    prove if route.is_leap(from, to) { other.is_leap(from, to) }
   }
 }
