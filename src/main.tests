@@ -2191,3 +2191,12 @@ test "an outage's length is unknown if it rests on them" with scenarios {
         + "since {too_alike}\n"
   })
 }
+
+test "one error is never too alike, even if a step's growth is too large to square" with scenarios {
+  with_tool(() => {
+    study = leveling_study("1e-50", "1", 20, 500)
+      .replace(`"correlation_time": 20`, `"drives": {"p": 400}`)
+    result = run_command("-", input: study)
+    expect result.exit_code == 1 and not result.stderr.contains("can't tell")
+  })
+}

@@ -17,7 +17,7 @@ pub fn max_cancellation(steps: Size) -> F64 { 1e13 / F64(steps).sqrt() }
 // noise includes the measurement's own, as if it were averaged over every step of the flight.
 pub type Outlook {
   view: View,
-  squares: Matrix,  // Of the view's weights, each divided by the limit.
+  limit: F64,
 
   // No errors are beyond the limit while their variances, times these, add up to 1 or less.
   pub readonly sharpness: List<F64>,
@@ -55,18 +55,14 @@ pub fn of_model(model: Model, schedule: Schedule, coasts: [Ladder]) -> List<Outl
 type Column { weights: List<F64>, noise: F64 }
 
 fn Outlook.new(columns: [Column], size: Size, limit: F64) -> Outlook {
-  squares = columns.map(column => column.weights.map(weight => (weight / limit).powi(2)))
   var sharpness = List.filled(size, 0.0)
-  for index, column in columns {
-    for state, edit each in sharpness { each = max(each, squares[index][state] / column.noise) }
+  for column in columns {
+    scale = 1.0 / (limit * limit * column.noise)
+    for state, edit each in sharpness { each = max(each, column.weights[state].powi(2) * scale) }
   }
 
   weights = Matrix.of_rows(columns.map(column => column.weights), size).transposed()
-  Outlook {
-    view: View { weights, noise: columns.map(column => column.noise) },
-    squares: Matrix.of_rows(squares, size).transposed(),
-    sharpness,
-  }
+  Outlook { view: View { weights, noise: columns.map(column => column.noise) }, limit, sharpness }
 }
 
 // The two states that have the largest parts in a sum that cancels, in order.
@@ -77,13 +73,13 @@ pub fn Outlook.too_alike(self, covariance: Root, variances: [F64]) -> Pair? {
   if math.dot(variances, @sharpness) <= 1.0 { return none }
 
   // A variance may be infinite, and 0 times that would hide the others.
-  finite = variances.map(variance => min(variance, F64.max_value()))
-  together = @view.variances(covariance)
-  for column, alone in @squares.combine_rows(finite) {
-    if alone > together[column] {
-      states = List<Size>
-        .filled_by(finite.size, state => state)
-        .sorted_by(state => -finite[state] * @squares.at(state, column))
+  scaled = variances.map(variance => min(variance, F64.max_value()).sqrt() / @limit)
+  var parts = List.filled(variances.size, 0.0)
+  for column, together in @view.variances(covariance) {
+    for state, edit part in parts { part = scaled[state] * @view.weights.at(state, column) }
+    if math.dot(parts, parts) > together {
+      states =
+        List<Size>.filled_by(parts.size, state => state).sorted_by(state => -parts[state].abs())
       return Pair { first: min(states[0], states[1]), second: max(states[0], states[1]) }
     }
   }
