@@ -314,11 +314,13 @@ pub fn Flight.move(edit self, route: Route, end: Size) -> Move {
 
   for index, cycle in route.filter.cycles {
     ahead = min(route.rounds_ahead(cycle, @step), end - @step)
-    room = route.steps_with_only(
-      cycle.group.signals,
-      @step,
-      min(ahead, cycle.spans[cycle.spans.size - 1].steps),
-    )
+    if ahead < cycle.repeat.steps { continue }
+
+    // The search for another signal's fix goes no further than a leap could.
+    deviations = @covariance.deviations()
+    longest = cycle.spans.last_where(span => span.steps <= ahead and span.can_take(deviations))
+      else continue
+    room = route.steps_with_only(cycle.group.signals, @step, longest.steps)
     for level, span in reverse cycle.spans {
       if span.steps > room { continue }
       carried = span.carry(@covariance) else continue
