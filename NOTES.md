@@ -1,7 +1,10 @@
 # Notes
 
 ## Open questions
-None.
+- Should a perfect start be refused too? A state with a sigma of 0 and no noise, which a huge error
+  drives, loses that start to rounding, and neither of README.md's limits notices. One drawn study came out
+  7% too small: a sigma of 6e4, three integrations from the position, and 131,072 fixes. The ticket asked
+  for one simple rule, so README.md only advises against it.
 
 ## Rules that must always hold
 1. Adding a valid measurement never increases the uncertainty beyond rounding.

@@ -21,7 +21,7 @@ pub spec fn is_filter_of(filter: Filter, study: Study, set: Int) -> Bool {
     and filter.is_for(study.schedule)
 }
 
-// The verdict rests on no fix that's too fine.
+// The verdict rests on no doubt.
 pub spec fn Trial.is_sound(self) -> Bool { @doubt is not some(doubt) or not doubt.spoils(@breach) }
 
 // The verdict is what this set's filter gives with the study's outages, against each step's limit.

@@ -20,7 +20,8 @@ pub type Span {
 }
 
 // A bound on how many times finer any of a span's measurements is than the errors that it sees. It
-// has a part from the span's own noise, and one for each standard deviation at its start.
+// has a part from the span's own noise, and one for each standard deviation at its start. Errors
+// that could be too alike count as a fix that's too fine.
 pub data Fineness { own: F64 = 0.0, by_state: List<F64> }
 
 fn Fineness.given(self, deviations: [F64]) -> F64 { @own + math.dot(deviations, @by_state) }

@@ -183,7 +183,7 @@ pub fn Survey.catch_up(edit self, route: Route) -> Flight {
   @flight
 }
 
-// Given the first breach so far, returns any too fine fix that this verdict rests on. The stretches
+// Given the first breach so far, returns any doubt that this verdict rests on. The stretches
 // that were skipped can have one too, so it flies them.
 pub fn Survey.doubt(take self, route: Route, breach: Size?) -> Doubt? {
   claim if @is_on(route) and result is none and (breach else 0) <= @step {

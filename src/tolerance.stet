@@ -10,7 +10,7 @@ import ./passing { has_breach, is_breach, passes, stays_within, verdicts_agree }
 import ./survey { Survey }
 import ./timeline { Outage, Signals, agree_before, is_blocked, is_rising }
 
-// It's unknown if the answer would rest on a fix that's too fine.
+// It's unknown if the answer would rest on a doubt.
 pub type Tolerance = fails_anyway | steps(Size) | rest_of_flight | unknown(Doubt)
 
 pub fn Tolerance.doubt(self) -> Doubt? {
@@ -66,7 +66,7 @@ pub spec fn fails_with(route: Route, lost: Signals, start: Int, length: Int) -> 
   }
 }
 
-// No hop of the whole flight with this outage has a fix that's too fine.
+// No hop of the whole flight with this outage raises a doubt.
 pub spec fn is_clear_with(route: Route, lost: Signals, start: Int, length: Int) -> Bool {
   any outages: List<Outage> {
     adds_outage(outages, route.outages, lost, start, length)
@@ -190,7 +190,7 @@ fn longest_outages(route: Route, questions: [Question]) -> List<Tolerance> {
 type Arrival { flight: Flight, worst: F64 }
 
 // The questions are in order of time, so one flight takes them all to their starts. It stops at a
-// breach, and also returns any too fine fix that came before that.
+// breach, and also returns any doubt that came before that.
 fn flights_to(route: Route, questions: [Question]) -> (List<Arrival>, Doubt?) {
   proved require are_about(questions, route)
 
@@ -246,7 +246,7 @@ type Search { route: Route, lost: read Signals, at_start: read Flight, worst_bef
 const close_call = 1e-7
 
 // A flight with an outage of this length. It has the first step that's outside the limit, and any
-// too fine fix that its verdict rests on.
+// doubt that its verdict rests on.
 type Attempt { length: Int, breach: Size? = none, doubt: Doubt? = none }
 
 // It stands for the longest that passes, if even no outage fails.
