@@ -69,10 +69,13 @@ pub fn Repeat.steps_ahead(self, step: Size, outages: [Outage], signals: [Size]) 
 // These only affect speed and memory. Leaping over a round costs as much as flying through a few
 // fixes, and getting ready to costs as much as several rounds.
 const min_fixes_in_round = 8
-const max_fixes_in_round = 10_000
 const min_rounds = 6
 const max_repeats = 8
 const max_groups = 16
+
+// Returns how many fixes a round may have. A long one is slow to get ready, and has to be worth the
+// stops that the rarest line's fixes would otherwise take.
+fn max_fixes_in_round(rare_fixes: Size) -> Int { (30 * rare_fixes).clamp(300, 100_000) }
 
 // A signal is rare if this many fixes of another come between two of its own.
 const min_rarity = 32
@@ -183,7 +186,8 @@ fn in_fixes(schedule: Schedule, signals: [Size]) -> List<Repeat> {
     // begins.
     rarest = running.max_by(line => line.period) else lead
     first = start + (rarest.first - start).floor_mod(rarest.period)
-    steps = round_steps(running, lead.period, end - first) else continue
+    most = max_fixes_in_round((end - start) / rarest.period)
+    steps = round_steps(running, lead.period, end - first, most) else continue
     beats = running.map(line => Beat(line, first))
     proof only_running_lines_count(schedule, signals, edges, index, running)
     proof lines_give_beats(schedule, signals, running, beats, Stretch { start: first, end })
@@ -227,7 +231,7 @@ fn Beat.new(line: Fixes, round_start: Size) -> Beat {
 }
 
 // Returns a length in which every line comes around, if there's one that fits in `room`.
-fn round_steps(lines: [Fixes], shortest: Period, room: Int) -> Period? {
+fn round_steps(lines: [Fixes], shortest: Period, room: Int, max_fixes: Int) -> Period? {
   claim if result is some(steps) {
     steps <= room and every line in lines { steps % line.period == 0 }
   }
@@ -237,7 +241,7 @@ fn round_steps(lines: [Fixes], shortest: Period, room: Int) -> Period? {
     invariant steps >= 1 and every done in lines[..index] { steps % done.period == 0 }
 
     steps = try (steps / steps.gcd(line.period)).checked_mul(line.period)
-    if steps > room or steps / shortest > max_fixes_in_round { return none }
+    if steps > room or steps / shortest > max_fixes { return none }
   }
 
   times = min_fixes_in_round.ceil_div(steps / shortest)
