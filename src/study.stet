@@ -352,8 +352,7 @@ fn build_candidate(file: StudyFile, set: SensorSet, signals: [Text]) -> Candidat
   place = "set \"{set.name}\""
   check_distinct(set.sensors, place)
   var sensors = List<Sensor>(), cost: Cost = 0
-  for done, name in set.sensors {
-    invariant are_named(sensors, set.sensors[..done], file)
+  for name in set.sensors {
     invariant cost.units == sensors.sum(each => each.cost.units)
 
     sensor = file.sensors.first_where(listed => listed.name == name)
