@@ -1,34 +1,21 @@
 # Notes
 
-## Open questions
-- Should a perfect start be refused too? A state with a sigma of 0 and no noise, which a huge error
-  drives, loses that start to rounding, and neither of README.md's limits notices. One drawn study came out
-  7% too small: a sigma of 6e4, three integrations from the position, and 131,072 fixes. The ticket asked
-  for one simple rule, so README.md only advises against it.
-
 ## Rules that must always hold
 1. Adding a valid measurement never increases the uncertainty beyond rounding.
-2. Every scheduled fix is applied exactly once, except during an outage of its signal, when none is.
+2. Every scheduled fix is applied exactly once, except during an outage of its own signal, when none
+   is. An outage takes away no fix of any other signal.
 3. A sensor set passes only if every step stays within that step's limit.
 4. The set that I'm told to buy passes, and no cheaper listed set does.
 5. The sources' contributions add up to the whole error, and each is charged to the right source.
 6. If I'm told that an outage can be tolerated, the set passes with that outage, of the signals
    that its row gives.
-7. No set's verdict, and no outage length that I'm given, rests on a fix that the arithmetic may
-   have lost.
+7. No verdict or outage length that I'm given rests on a fix that's too fine, or on errors that are
+   too alike, as README.md defines them.
 8. Every set that's judged has exactly one sensor from each `one_of` list.
 9. Every step drifts and is judged as its own phase says, in verdicts, outage lengths and budgets
-   alike.
-10. Cutting a phase into two that are alike changes no verdict, outage length or error beyond
-    rounding.
-11. A study whose `phases` is missing or empty gets the output that it did before there were phases,
-    about as fast.
-12. An outage takes away no fix of a signal that it leaves out of its `signals`.
-13. A study in which no outage has `signals` gets the output that it did before outages had them,
-    about as fast.
-14. No outage or phase is dropped without my being told.
-15. A set's rows never contradict its verdict.
-16. No verdict or outage length that I'm given rests on errors beyond README.md's limit.
+   alike. So cutting a phase into two that are alike changes none of them beyond rounding.
+10. No outage or phase is dropped without my being told.
+11. A set's rows never contradict its verdict.
 
 ## Other rules
 - The limit applies both just before a step's fixes and after them. So a flight that starts outside

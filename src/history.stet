@@ -65,7 +65,7 @@ fn watch(route: Route, edit flight: Flight, last_step: Size) -> Extremes {
   found
 }
 
-// No row is marked before the flight's first breach, and the row that has it is. That's rule 15.
+// No row is marked before the flight's first breach, and the row that has it is. That's rule 11.
 pub spec fn show_verdict(stretches: [Extremes], breach: Size?) -> Bool {
   every row, stretch in stretches {
     if breach is some(step) and step <= stretch.last_step {

@@ -179,7 +179,7 @@ pub fn Schedule.due(self, outages: [Outage], signals: [Size], step: Size) -> Lis
     }
   }
 
-  // No outage takes away a fix of a signal that it leaves out. That's rule 12.
+  // No outage takes away a fix of a signal that it leaves out. That's part of rule 2.
   claim every index, signal in signals {
     result.has(index) or not @has(signal, step) or any outage in outages {
       outage.start <= step < outage.end and (outage.signals is not :only(lost) or lost.has(signal))
