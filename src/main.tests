@@ -6,6 +6,7 @@ import json
 import math
 import random
 import server/scenarios { CommandResult, run_command }
+import ./command/expected { whole_report }
 import ./plain_filter { Case }
 import ./plain_study {
   case_of, random_file, seconds, sensors_of, with_clocks, with_limits_times, with_lost_signals,
@@ -725,59 +726,7 @@ test "if no set passes, the one with the smallest share of a limit is shown" wit
     study = small.replace(`"duration": 100`, `"duration": 90`).replace("1.25", "1.5")
     result = run_command("-", input: with_phases(study, phases))
     expect result.exit_code == 1
-    expect result.stdout == """
-      Limit: 9 m (1 sigma of position)
-      set      cost  worst (m)  limit (m)  at (s)  verdict
-      basic  150.00     12.599         12      70  fails at 69 s in cruise
-      radar  950.00     2.6889        2.4      83  fails at 74 s in approach
-
-      No listed set meets the limit.
-
-      Phases of basic
-      phase     from (s)  limit (m)  worst (m)  at (s)  verdict
-      cruise           0         12     12.599      70  fails at 69 s
-      approach        74        2.6     2.5773      74  passes
-      rollout         83        2.4     2.4434      83  fails at 83 s
-
-      Longest outage that basic tolerates
-      from (s)  listed (s)  with the others (s)     alone (s)
-            40          30         fails anyway  fails anyway
-
-      Accuracy of basic over time
-      up to (s)  best (m)  worst (m)
-              0       2.4          3  #######
-              5    2.1414     2.6474  ######
-             10    2.1703     2.6133  ######
-             15    2.1232      2.567  ######
-             20    2.0949     2.4932  ######
-             25    2.0822     2.4534  ######
-             30     2.077     2.4363  ######
-             35     2.075     2.4294  ######
-             40    2.0744     2.4268  ######
-             45    2.7663     4.0859  ##########
-             50    4.4134     5.7312  ##############
-             55    6.0637     7.4071  ##################
-             60    7.7463     9.1151  ######################
-             65      9.46     10.848  ##########################
-             70    3.8125     12.599  ############################## over the limit
-             75    2.1186     4.0441  ##########
-             80    2.0839     2.4614  ######
-             85     2.084     2.4436  ###### over the limit
-             90    2.0794     2.4401  ###### over the limit
-
-      Error budget of basic at 70 s, before any fix: 12.599 m
-      sensor     error (m)  share
-      air data      12.036  91.3%  ###########################
-      receiver      3.7232   8.7%  ###
-      (vehicle)    0.12901   0.0%
-
-      source               error (m)  share
-      air data: wind          10.062  63.8%  ###################
-      air data: gusts         6.6048  27.5%  ########
-      receiver: range         3.7232   8.7%  ###
-      (vehicle): position    0.12901   0.0%
-
-      """
+    expect result.stdout == whole_report("smallest_share")
   })
 }
 
@@ -788,61 +737,7 @@ test "an outage in cruise is cut short by the approach that follows" with scenar
     study = with_phases(small.replace(`"duration": 100`, `"duration": 90`), phases)
     result = run_command("- --outage-at 10 --outage-at 84", input: study)
     expect result.exit_code == 0
-    expect result.stdout == """
-      Limit: 9 m (1 sigma of position)
-      set      cost  worst (m)  limit (m)  at (s)  verdict
-      basic  150.00     2.4436        2.5      82  passes
-      radar  950.00     2.4204        2.5      80  passes
-
-      Cheapest set that meets the limit: basic
-
-      Phases of basic
-      phase     from (s)  limit (m)  worst (m)  at (s)  verdict
-      cruise           0         15     12.599      70  passes
-      descent         72          9     3.1056      72  passes
-      approach        80        2.5     2.4436      82  passes
-
-      Longest outage that basic tolerates
-      from (s)  listed (s)  with the others (s)  alone (s)
-            10           -                   29         32
-            40          30                   31         31
-            84           -                    0          0
-
-      Accuracy of basic over time
-      up to (s)  best (m)  worst (m)
-              0       2.4          3  #######
-              5    2.1414     2.6474  ######
-             10    2.1703     2.6133  ######
-             15    2.1232      2.567  ######
-             20    2.0949     2.4932  ######
-             25    2.0822     2.4534  ######
-             30     2.077     2.4363  ######
-             35     2.075     2.4294  ######
-             40    2.0744     2.4268  ######
-             45    2.7663     4.0859  ##########
-             50    4.4134     5.7312  ##############
-             55    6.0637     7.4071  ##################
-             60    7.7463     9.1151  ######################
-             65      9.46     10.848  ##########################
-             70    3.8125     12.599  ##############################
-             75    2.1186     4.0441  ##########
-             80    2.0839     2.4614  ######
-             85     2.084     2.4436  ######
-             90    2.0794     2.4401  ######
-
-      Error budget of basic at 82 s, before any fix: 2.4436 m
-      sensor     error (m)  share
-      receiver       1.762  52.0%  ################
-      air data      1.6932  48.0%  ##############
-      (vehicle)  0.0011959   0.0%
-
-      source               error (m)  share
-      receiver: range          1.762  52.0%  ################
-      air data: gusts         1.4192  33.7%  ##########
-      air data: wind          0.9234  14.3%  ####
-      (vehicle): position  0.0011959   0.0%
-
-      """
+    expect result.stdout == whole_report("outage_before_approach")
   })
 }
 
@@ -862,64 +757,7 @@ test "a turn changes what a state, an error and a noise drive" with scenarios {
       + `{"name": "cruise", "start": 26}, {"name": "turn", "start": 50}, {"name": "cruise", "start": 58}`
     result = run_command("-", input: with_phases(study, phases))
     expect result.exit_code == 0
-    expect result.stdout == """
-      Limit: 10 m (1 sigma of position)
-      set      cost  worst (m)  limit (m)  at (s)  verdict
-      basic  150.00     10.518         10      70  fails at 69 s in cruise
-      radar  950.00     9.0325         10      70  passes
-
-      Cheapest set that meets the limit: radar
-
-      Phases of radar
-      phase   from (s)  limit (m)  worst (m)  at (s)  verdict
-      cruise         0         10          3       0  passes
-      turn          20         10     3.2201      25  passes
-      cruise        26         10     4.4891      49  passes
-      turn          50         10     7.4127      57  passes
-      cruise        58         10     9.0325      70  passes
-
-      Longest outage that radar tolerates
-      from (s)  listed (s)  with the others (s)       alone (s)
-            40          30       rest of flight  rest of flight
-
-      Accuracy of radar over time
-      up to (s)  best (m)  worst (m)
-              0       2.4          3  #########
-              4     2.096     2.7063  ########
-              8    2.0732      2.442  #######
-             12    2.0716     2.4228  #######
-             16    2.0715     2.4216  #######
-             20    2.0715     2.4215  #######
-             24    2.3051     3.1973  ##########
-             28     2.188     3.2284  ##########
-             32    2.0796     2.5199  ########
-             36    2.0718     2.4278  #######
-             40    2.0714     2.4215  #######
-             44    2.7273     3.4904  ##########
-             48    3.7108     4.3072  #############
-             52    4.4891      5.445  ################
-             56     5.836     7.0161  #####################
-             60    7.4127     8.0259  ########################
-             64    8.1313     8.4408  #########################
-             68    8.5418      8.839  ###########################
-             72    2.4263     9.0325  ###########################
-             76    2.0991     2.7318  ########
-             80    2.0736     2.4452  #######
-
-      Error budget of radar at 70 s, before any fix: 9.0325 m
-      sensor     error (m)  share
-      doppler       8.4324  87.2%  ##########################
-      (vehicle)     2.7485   9.3%  ###
-      receiver       1.711   3.6%  #
-
-      source               error (m)  share
-      doppler: speckle        8.1599  81.6%  ########################
-      (vehicle): heading       2.748   9.3%  ###
-      doppler: scale           2.126   5.5%  ##
-      receiver: range          1.711   3.6%  #
-      (vehicle): position    0.05301   0.0%
-
-      """
+    expect result.stdout == whole_report("turn")
 
     misspelled =
       with_phases(study.replace(`"turn": {"position": 1.5`, `"tunr": {"position": 2`), phases)
@@ -943,49 +781,7 @@ test "a phase at the last step is flown, and one after it isn't" with scenarios 
       + `{"name": "taxi", "start": 4.5, "max": 0.1}`
     result = run_command("- --at 2", input: with_phases(study, phases))
     expect result.exit_code == 1
-    expect result.stdout == """
-      Limit: 6 m (1 sigma of position)
-      set    cost  worst (m)  limit (m)  at (s)  verdict
-      only  60.00     4.4181          4       4  fails at 4 s in touchdown
-
-      No listed set meets the limit.
-
-      Phases of only
-      phase      from (s)  limit (m)  worst (m)  at (s)  verdict
-      align             0        100     8.0156       1  passes
-      climb           1.5          6     3.6082     2.5  passes
-      cruise            3          6     4.3611     3.5  passes
-      touchdown         4          4     4.4181       4  fails at 4 s
-
-      Longest outage that only tolerates
-      from (s)  listed (s)  with the others (s)     alone (s)
-             2           -         fails anyway  fails anyway
-
-      Accuracy of only over time
-      up to (s)  best (m)  worst (m)
-              0         8          8  ##############################
-            0.5    8.0078     8.0078  ##############################
-              1    2.8097     8.0156  ##############################
-            1.5    2.8318     2.8318  ###########
-              2    3.0853     3.0853  ############
-            2.5    3.6082     3.6082  ##############
-              3    4.3034     4.3034  ################
-            3.5    4.3611     4.3611  ################
-              4    2.4819     4.4181  ################# over the limit
-
-      Error budget of only at 2 s, before any fix: 3.0853 m
-      sensor     error (m)  share
-      receiver      2.6314  72.7%  ######################
-      (vehicle)     1.4022  20.7%  ######
-      odometer     0.79295   6.6%  ##
-
-      source               error (m)  share
-      receiver: range         2.6314  72.7%  ######################
-      (vehicle): speed             1  10.5%  ###
-      (vehicle): position    0.98294  10.1%  ###
-      odometer: slip         0.79295   6.6%  ##
-
-      """
+    expect result.stdout == whole_report("touchdown")
   })
 }
 
@@ -1022,68 +818,7 @@ test "a turn in an outage of a long flight" with scenarios {
       + `{"name": "approach", "start": 1831, "max": 8}`
     result = run_command("- --outage-at 1700", input: with_phases(study, phases))
     expect result.exit_code == 0
-    expect result.stdout == """
-      Limit: 60 m (2 sigma of position)
-      set      cost  worst (m)  limit (m)  at (s)  verdict
-      cheap  150.00     181.25         60    1300  fails at 1251 s in cruise
-      dear   950.00     37.281         60    1300  passes
-
-      Cheapest set that meets the limit: dear
-
-      Phases of dear
-      phase     from (s)  limit (m)  worst (m)  at (s)  verdict
-      cruise           0         60         20       0  passes
-      turn          1211         60     8.5826    1240  passes
-      cruise        1241         60     37.281    1300  passes
-      turn          1801         60     4.3956    1830  passes
-      approach      1831          8     4.5242    1864  passes
-
-      Longest outage that dear tolerates
-      from (s)  listed (s)  with the others (s)  alone (s)
-          1200         100                  144        144
-          1700           -                  130        130
-
-      Accuracy of dear over time
-      up to (s)  best (m)  worst (m)
-              0     8.165         20  ##########
-            120    4.6876     8.1748  ####
-            240    4.4818     4.7649  ##
-            360    4.3883     4.5209  ##
-            480     4.363      4.416  ##
-            600    4.3531     4.3881  ##
-            720    4.3473     4.3771  ##
-            840    4.3434     4.3707  ##
-            960    4.3407     4.3664  ##
-           1080    4.3387     4.3634  ##
-           1200    4.3371     4.3611  ##
-           1320    4.3709     37.281  ###################
-           1440    4.3453     4.8057  ##
-           1560    4.3372      4.368  ##
-           1680     4.335     4.3594  ##
-           1800    4.3339      4.357  ##
-           1920    4.3326     4.5242  ##
-           2040    4.3318     4.4119  ##
-           2160    4.3328     4.3563  ##
-           2280    4.3322     4.3555  ##
-           2400    4.3317     4.3539  ##
-
-      Error budget of dear at 1300 s, before any fix: 37.281 m
-      sensor     error (m)  share
-      (vehicle)     35.529  90.8%  ###########################
-      fine          10.047   7.3%  ##
-      receiver      5.1576   1.9%  #
-
-      source               error (m)  share
-      (vehicle): heading       35.52  90.8%  ###########################
-      fine: scale               8.88   5.7%  ##
-      fine: noise             4.6973   1.6%
-      receiver: offset        3.8414   1.1%
-      receiver: range         3.4416   0.9%
-      (vehicle): position    0.79306   0.0%
-      fine: bias             0.11686   0.0%
-      (vehicle): speed      0.075747   0.0%
-
-      """
+    expect result.stdout == whole_report("long_turn")
   })
 }
 
@@ -1217,58 +952,7 @@ test "a set can pass by the signal that an outage leaves alone" with scenarios {
     study = with_camera(no_beacon)
     result = run_command("-", input: study)
     expect result.exit_code == 0 and result.stderr == ""
-    expect result.stdout == """
-      Limit: 9 m (1 sigma of position)
-      set        cost  worst (m)  at (s)  verdict
-      basic    150.00     12.599      70  fails at 60 s
-      sighted  350.00     7.2096      67  passes
-      radar    950.00     7.2606      70  passes
-
-      Cheapest set that meets the limit: sighted
-
-      Longest outage that sighted tolerates
-      from (s)  listed (s)  with the others (s)       alone (s)  signals
-            40          30       rest of flight  rest of flight  beacon
-
-      Accuracy of sighted over time
-      up to (s)  best (m)  worst (m)
-              0       2.4          3  ##########
-              5    2.0977     2.6474  #########
-             10    2.1356     2.6103  #########
-             15    2.0994     2.5578  #########
-             20    2.0609     2.4836  ########
-             25    2.0413     2.4443  ########
-             30     2.033     2.4294  ########
-             35    2.0298     2.4238  ########
-             40    2.0285     2.4217  ########
-             45     2.752     3.9336  #############
-             50    4.1691     5.1292  #################
-             55    5.0024     5.9352  ####################
-             60    5.4908     6.5697  ######################
-             65    5.7385     7.0071  #######################
-             70    3.4342     7.2096  ########################
-             75    2.1039     3.6949  ############
-             80    2.0385     2.4488  ########
-             85    2.0351     2.4329  ########
-             90    2.0332     2.4296  ########
-             95    2.0305      2.425  ########
-            100    2.0289     2.4224  ########
-
-      Error budget of sighted at 67 s, before any fix: 7.2096 m
-      sensor     error (m)  share
-      camera        5.1183  50.4%  ###############
-      air data      5.0242  48.6%  ###############
-      receiver     0.73239   1.0%
-      (vehicle)   0.036034   0.0%
-
-      source               error (m)  share
-      camera: sighting        5.1183  50.4%  ###############
-      air data: wind          4.0224  31.1%  #########
-      air data: gusts         3.0105  17.4%  #####
-      receiver: range        0.73239   1.0%
-      (vehicle): position   0.036034   0.0%
-
-      """
+    expect result.stdout == whole_report("spared_signal")
   })
 }
 
@@ -1280,59 +964,7 @@ test "an outage without signals takes them all, and so does one that's asked for
       .replace(`"max": 9`, `"max": 7.1`)
     result = run_command("- --outage-at 121", input: study)
     expect result.exit_code == 0 and result.stderr == ""
-    expect result.stdout == """
-      Limit: 7.1 m (1 sigma of position)
-      set        cost  worst (m)  at (s)  verdict
-      basic    150.00      7.193      22  fails at 22 s
-      sighted  350.00     6.3206      22  passes
-      radar    950.00     4.9595      22  passes
-
-      Cheapest set that meets the limit: sighted
-
-      Longest outage that sighted tolerates
-      from (s)  listed (s)  with the others (s)  alone (s)  signals
-            10          12                   21         21  beacon
-            70          10                   14         14  (all)
-           121           -                   14         14  (all)
-
-      Accuracy of sighted over time
-      up to (s)  best (m)  worst (m)
-              0       2.4          3  #############
-              8    2.0977     2.6474  ###########
-             16    2.1616     4.6987  ####################
-             24    2.3707     6.3206  ###########################
-             32    2.0308     2.6913  ###########
-             40    2.0304     2.4249  ##########
-             48    2.0286     2.4232  ##########
-             56    2.0281      2.421  ##########
-             64    2.0279     2.4207  ##########
-             72    2.0278     3.0854  #############
-             80    3.2774     5.7169  ########################
-             88    2.0357     3.5712  ###############
-             96     2.029     2.4224  ##########
-            104    2.0288     2.4233  ##########
-            112     2.028     2.4212  ##########
-            120    2.0279     2.4206  ##########
-            128    2.0278     2.4205  ##########
-            136    2.0278     2.4205  ##########
-            144    2.0278     2.4205  ##########
-            150    2.0278     2.4205  ##########
-
-      Error budget of sighted at 22 s, before any fix: 6.3206 m
-      sensor     error (m)  share
-      air data       4.997  62.5%  ###################
-      camera        2.9267  21.4%  ######
-      receiver      2.4018  14.4%  ####
-      (vehicle)    0.80369   1.6%
-
-      source               error (m)  share
-      air data: wind          3.7773  35.7%  ###########
-      air data: gusts         3.2714  26.8%  ########
-      camera: sighting        2.9267  21.4%  ######
-      receiver: range         2.4018  14.4%  ####
-      (vehicle): position    0.80369   1.6%
-
-      """
+    expect result.stdout == whole_report("unnamed_signals")
   })
 }
 
@@ -1345,59 +977,7 @@ test "an outage's signals are shown in its own order, and a sensor keeps its oth
       .replace(`"period": 5}`, `"period": 5}, {"signal": "tower", "start": 4, "period": 10}`)
     result = run_command("- --set sighted --at 66", input: study)
     expect result.exit_code == 0 and result.stderr == ""
-    expect result.stdout == """
-      Limit: 9 m (1 sigma of position)
-      set        cost  worst (m)  at (s)  verdict
-      basic    150.00     10.837      70  fails at 62 s
-      sighted  350.00     10.831      70  fails at 62 s
-      radar    950.00     6.8378      70  passes
-
-      Cheapest set that meets the limit: radar
-
-      Longest outage that sighted tolerates
-      from (s)  listed (s)  with the others (s)  alone (s)  signals
-            40          30                   21         21  landmark, beacon
-
-      Accuracy of sighted over time
-      up to (s)  best (m)  worst (m)
-              0       2.4          3  ########
-              5    2.0977     2.6474  #######
-             10    2.1335     2.6065  #######
-             15    2.0994     2.5576  #######
-             20    2.0586      2.477  #######
-             25    2.0412     2.4439  #######
-             30    2.0309     2.4257  #######
-             35    2.0297     2.4236  #######
-             40    2.0264     2.4181  #######
-             45    2.7514     4.0077  ###########
-             50    4.3343     5.6484  ################
-             55      5.98     6.9829  ###################
-             60     7.248     8.5791  ########################
-             65    8.8963     9.9331  ############################ over the limit
-             70    3.7523     10.831  ############################## over the limit
-             75    2.0995     3.9891  ###########
-             80    2.0375     2.4443  #######
-             85     2.038     2.4378  #######
-             90     2.033     2.4293  #######
-             95    2.0313     2.4264  #######
-            100    2.0272     2.4194  #######
-
-      Error budget of sighted at 66 s, before any fix: 9.5336 m
-      sensor     error (m)  share
-      air data      7.8089  67.1%  ####################
-      receiver      5.4579  32.8%  ##########
-      camera       0.34022   0.1%
-      (vehicle)    0.08109   0.0%
-
-      source               error (m)  share
-      air data: wind          6.4076  45.2%  ##############
-      receiver: bearing        4.942  26.9%  ########
-      air data: gusts         4.4634  21.9%  #######
-      receiver: range         2.3163   5.9%  ##
-      camera: sighting       0.34022   0.1%
-      (vehicle): position    0.08109   0.0%
-
-      """
+    expect result.stdout == whole_report("order_of_signals")
   })
 }
 
@@ -1407,58 +987,7 @@ test "an outage of no length asks how long its signals could be lost" with scena
       with_camera(`{"start": 31, "end": 31, "signals": ["beacon"]}`).replace(`"max": 9`, `"max": 6`)
     result = run_command("- --set sighted --at 50", input: study)
     expect result.exit_code == 0 and result.stderr == ""
-    expect result.stdout == """
-      Limit: 6 m (1 sigma of position)
-      set        cost  worst (m)  at (s)  verdict
-      basic    150.00          3       0  passes
-      sighted  350.00          3       0  passes
-      radar    950.00          3       0  passes
-
-      Cheapest set that meets the limit: basic
-
-      Longest outage that sighted tolerates
-      from (s)  listed (s)  with the others (s)  alone (s)  signals
-            31           0                   14         14  beacon
-
-      Accuracy of sighted over time
-      up to (s)  best (m)  worst (m)
-              0       2.4          3  ###############
-              5    2.0977     2.6474  #############
-             10    2.1356     2.6103  #############
-             15    2.0994     2.5578  #############
-             20    2.0609     2.4836  ############
-             25    2.0413     2.4443  ############
-             30     2.033     2.4294  ############
-             35    2.0298     2.4238  ############
-             40    2.0285     2.4217  ############
-             45    2.0281     2.4209  ############
-             50    2.0279     2.4206  ############
-             55    2.0279     2.4205  ############
-             60    2.0278     2.4205  ############
-             65    2.0278     2.4205  ############
-             70    2.0278     2.4205  ############
-             75    2.0278     2.4205  ############
-             80    2.0278     2.4205  ############
-             85    2.0278     2.4205  ############
-             90    2.0278     2.4205  ############
-             95    2.0278     2.4205  ############
-            100    2.0278     2.4205  ############
-
-      Error budget of sighted at 50 s, before any fix: 2.4104 m
-      sensor     error (m)  share
-      receiver      1.7125  50.5%  ###############
-      air data      1.6753  48.3%  ##############
-      camera       0.26552   1.2%
-      (vehicle)  0.0083541   0.0%
-
-      source               error (m)  share
-      receiver: range         1.7125  50.5%  ###############
-      air data: gusts          1.441  35.7%  ###########
-      air data: wind         0.85442  12.6%  ####
-      camera: sighting       0.26552   1.2%
-      (vehicle): position  0.0083541   0.0%
-
-      """
+    expect result.stdout == whole_report("outage_of_no_length")
   })
 }
 
@@ -1468,63 +997,7 @@ test "an outage of one signal is cut short by the approach that follows" with sc
     study = with_phases(with_camera(no_beacon), phases)
     result = run_command("-", input: study)
     expect result.exit_code == 0 and result.stderr == ""
-    expect result.stdout == """
-      Limit: 9 m (1 sigma of position)
-      set        cost  worst (m)  limit (m)  at (s)  verdict
-      basic    150.00     12.599          9      70  fails at 60 s in cruise
-      sighted  350.00     7.2096          9      67  passes
-      radar    950.00     7.2606          9      70  passes
-
-      Cheapest set that meets the limit: sighted
-
-      Phases of sighted
-      phase     from (s)  limit (m)  worst (m)  at (s)  verdict
-      cruise           0          9     7.2096      67  passes
-      approach        80        3.5     2.4329      82  passes
-
-      Longest outage that sighted tolerates
-      from (s)  listed (s)  with the others (s)  alone (s)  signals
-            40          30                   38         38  beacon
-
-      Accuracy of sighted over time
-      up to (s)  best (m)  worst (m)
-              0       2.4          3  ##########
-              5    2.0977     2.6474  #########
-             10    2.1356     2.6103  #########
-             15    2.0994     2.5578  #########
-             20    2.0609     2.4836  ########
-             25    2.0413     2.4443  ########
-             30     2.033     2.4294  ########
-             35    2.0298     2.4238  ########
-             40    2.0285     2.4217  ########
-             45     2.752     3.9336  #############
-             50    4.1691     5.1292  #################
-             55    5.0024     5.9352  ####################
-             60    5.4908     6.5697  ######################
-             65    5.7385     7.0071  #######################
-             70    3.4342     7.2096  ########################
-             75    2.1039     3.6949  ############
-             80    2.0385     2.4488  ########
-             85    2.0351     2.4329  ########
-             90    2.0332     2.4296  ########
-             95    2.0305      2.425  ########
-            100    2.0289     2.4224  ########
-
-      Error budget of sighted at 67 s, before any fix: 7.2096 m
-      sensor     error (m)  share
-      camera        5.1183  50.4%  ###############
-      air data      5.0242  48.6%  ###############
-      receiver     0.73239   1.0%
-      (vehicle)   0.036034   0.0%
-
-      source               error (m)  share
-      camera: sighting        5.1183  50.4%  ###############
-      air data: wind          4.0224  31.1%  #########
-      air data: gusts         3.0105  17.4%  #####
-      receiver: range        0.73239   1.0%
-      (vehicle): position   0.036034   0.0%
-
-      """
+    expect result.stdout == whole_report("one_signal_before_approach")
   })
 }
 
@@ -1534,55 +1007,7 @@ test "an outage after the flight's end adds no column of signals" with scenarios
       with_camera(`{"start": 40, "end": 70}, {"start": 200, "end": 230, "signals": ["beacon"]}`)
     result = run_command("-", input: study)
     expect result.exit_code == 0 and result.stderr == late_outage("200")
-    expect result.stdout == """
-      Limit: 9 m (1 sigma of position)
-      set        cost  worst (m)  at (s)  verdict
-      basic    150.00     12.599      70  fails at 60 s
-      sighted  350.00     12.588      70  fails at 60 s
-      radar    950.00     7.2606      70  passes
-
-      Cheapest set that meets the limit: radar
-
-      Longest outage that radar tolerates
-      from (s)  listed (s)  with the others (s)  alone (s)
-            40          30                   48         48
-
-      Accuracy of radar over time
-      up to (s)  best (m)  worst (m)
-              0       2.4          3  ##########
-              5    2.0826      2.706  #########
-             10    2.0693     2.4289  ########
-             15    2.0687     2.4175  ########
-             20    2.0687      2.417  ########
-             25    2.0687      2.417  ########
-             30    2.0687      2.417  ########
-             35    2.0687      2.417  ########
-             40    2.0687      2.417  ########
-             45    2.7211     3.6952  ############
-             50    3.9009     4.6332  ###############
-             55    4.7989      5.411  ##################
-             60    5.5535     6.0903  ####################
-             65    6.2173     6.7011  ######################
-             70    3.5035     7.2606  ########################
-             75    2.1171     3.7198  ############
-             80    2.0708     2.4586  ########
-             85    2.0688     2.4188  ########
-             90    2.0687     2.4171  ########
-             95    2.0687      2.417  ########
-            100    2.0687      2.417  ########
-
-      Error budget of radar at 70 s, before any fix: 7.2606 m
-      sensor      error (m)  share
-      doppler        7.0885  95.3%  #############################
-      receiver       1.5716   4.7%  #
-      (vehicle)  8.9608e-06   0.0%
-
-      source                error (m)  share
-      doppler: speckle         7.0885  95.3%  #############################
-      receiver: range          1.5716   4.7%  #
-      (vehicle): position  8.9608e-06   0.0%
-
-      """
+    expect result.stdout == whole_report("late_outage_of_one_signal")
   })
 }
 
@@ -1708,55 +1133,7 @@ test "an outage that starts after the flight's end gets a warning" with scenario
     study = short_flight(`{"start": 10, "end": 14}, {"start": 250, "end": 380}`)
     result = run_command("-", input: study)
     expect result.exit_code == 0 and result.stderr == late_outage("250")
-    expect result.stdout == """
-      Limit: 9 m (1 sigma of position)
-      set      cost  worst (m)  at (s)  verdict
-      basic  150.00     4.1423      14  passes
-      radar  950.00      3.478      14  passes
-
-      Cheapest set that meets the limit: basic
-
-      Longest outage that basic tolerates
-      from (s)  listed (s)  with the others (s)  alone (s)
-            10           4                   16         16
-
-      Accuracy of basic over time
-      up to (s)  best (m)  worst (m)
-              0       2.4          3  ##########
-              2    2.1454     2.6474  #########
-              4    2.1414     2.5612  #########
-              6    2.1736     2.6073  #########
-              8    2.1855     2.6133  #########
-             10    2.1791     2.5985  #########
-             12    2.9796     3.3702  ###########
-             14    2.8774     4.1423  ##############
-             16    2.3288     3.2323  ###########
-             18    2.1674     2.6797  #########
-             20    2.1122     2.5211  ########
-             22    2.0923     2.4672  ########
-             24    2.0844     2.4472  ########
-             26    2.0808     2.4388  ########
-             28    2.0787     2.4345  ########
-             30    2.0773     2.4319  ########
-             32    2.0764       2.43  ########
-             34    2.0756     2.4287  ########
-             36    2.0751     2.4277  ########
-             38    2.0747      2.427  ########
-             40    2.0745     2.4265  ########
-
-      Error budget of basic at 14 s, before any fix: 4.1423 m
-      sensor     error (m)  share
-      air data      3.3024  63.6%  ###################
-      receiver      2.4539  35.1%  ###########
-      (vehicle)    0.48083   1.3%
-
-      source               error (m)  share
-      receiver: range         2.4539  35.1%  ###########
-      air data: gusts         2.4133  33.9%  ##########
-      air data: wind          2.2543  29.6%  #########
-      (vehicle): position    0.48083   1.3%
-
-      """
+    expect result.stdout == whole_report("late_outage")
   })
 }
 
@@ -1766,58 +1143,7 @@ test "so does such a phase, but not an outage that only ends after it" with scen
     study = with_phases(short_flight(`{"start": 24, "end": 400}`), phases)
     result = run_command("- --set radar", input: study)
     expect result.exit_code == 0 and result.stderr == late_phase("landing", "41")
-    expect result.stdout == """
-      Limit: 9 m (1 sigma of position)
-      set      cost  worst (m)  limit (m)  at (s)  verdict
-      basic  150.00     7.8143          9      40  passes
-      radar  950.00     5.5536          9      40  passes
-
-      Cheapest set that meets the limit: basic
-
-      Phases of radar
-      phase   from (s)  limit (m)  worst (m)  at (s)  verdict
-      cruise         0          9     5.5536      40  passes
-
-      Longest outage that radar tolerates
-      from (s)  listed (s)  with the others (s)       alone (s)
-            24         376       rest of flight  rest of flight
-
-      Accuracy of radar over time
-      up to (s)  best (m)  worst (m)
-              0       2.4          3  ##########
-              2      2.16      2.706  #########
-              4    2.0947     2.4956  ########
-              6    2.0761     2.4393  ########
-              8    2.0708     2.4234  ########
-             10    2.0693     2.4188  ########
-             12    2.0689     2.4175  ########
-             14    2.0687     2.4172  ########
-             16    2.0687      2.417  ########
-             18    2.0687      2.417  ########
-             20    2.0687      2.417  ########
-             22    2.0687      2.417  ########
-             24    2.0687      2.417  ########
-             26    2.7211     2.9945  ##########
-             28    3.2449     3.4773  ############
-             30    3.6952     3.9009  #############
-             32    4.0963     4.2827  ##############
-             34    4.4614     4.6332  ###############
-             36    4.7989      4.959  #################
-             38    5.1141     5.2647  ##################
-             40     5.411     5.5536  ###################
-
-      Error budget of radar at 40 s, before any fix: 5.5536 m
-      sensor     error (m)  share
-      doppler       5.3265  92.0%  ############################
-      receiver      1.5716   8.0%  ##
-      (vehicle)  0.0013034   0.0%
-
-      source               error (m)  share
-      doppler: speckle        5.3265  92.0%  ############################
-      receiver: range         1.5716   8.0%  ##
-      (vehicle): position  0.0013034   0.0%
-
-      """
+    expect result.stdout == whole_report("late_phase")
   })
 }
 
@@ -1826,54 +1152,7 @@ test "so does a late outage of no length, when no set passes" with scenarios {
     outages = `{"start": 5, "end": 400}, {"start": 41, "end": 41, "signals": ["beacon"]}`
     result = run_command("-", input: short_flight(outages).replace(`"max": 9`, `"max": 6`))
     expect result.exit_code == 1 and result.stderr == late_outage("41")
-    expect result.stdout == """
-      Limit: 6 m (1 sigma of position)
-      set      cost  worst (m)  at (s)  verdict
-      basic  150.00     17.436      40  fails at 13 s
-      radar  950.00      7.787      40  fails at 25 s
-
-      No listed set meets the limit.
-
-      Longest outage that radar tolerates
-      from (s)  listed (s)  with the others (s)  alone (s)
-             5         395                   19         19
-
-      Accuracy of radar over time
-      up to (s)  best (m)  worst (m)
-              0       2.4          3  ############
-              2      2.16      2.706  ##########
-              4    2.0947     2.4956  ##########
-              6    2.4393     2.7409  ###########
-              8    3.0125     3.2615  #############
-             10    3.4929     3.7098  ##############
-             12    3.9147     4.1095  ################
-             14    4.2954     4.4736  #################
-             16    4.6449     4.8102  ###################
-             18    4.9699     5.1247  ####################
-             20     5.275      5.421  #####################
-             22    5.5633      5.702  ######################
-             24    5.8374     5.9697  #######################
-             26    6.0992      6.226  ######################## over the limit
-             28    6.3502     6.4721  ######################### over the limit
-             30    6.5917     6.7091  ########################## over the limit
-             32    6.8246     6.9381  ########################### over the limit
-             34    7.0498     7.1598  ############################ over the limit
-             36    7.2681     7.3748  ############################ over the limit
-             38      7.48     7.5837  ############################# over the limit
-             40     7.686      7.787  ############################## over the limit
-
-      Error budget of radar at 40 s, before any fix: 7.787 m
-      sensor     error (m)  share
-      doppler       7.6036  95.3%  #############################
-      receiver      1.6081   4.3%  #
-      (vehicle)    0.48747   0.4%
-
-      source               error (m)  share
-      doppler: speckle        7.6036  95.3%  #############################
-      receiver: range         1.6081   4.3%  #
-      (vehicle): position    0.48747   0.4%
-
-      """
+    expect result.stdout == whole_report("late_outage_of_no_length")
   })
 }
 
@@ -2011,61 +1290,7 @@ test "a tilt and a bias that the fixes can't tell apart" with scenarios {
   with_tool(() => {
     result = run_command("- --at 1", input: tilted_study("10", "10"))
     expect result.exit_code == 0 and result.stderr == ""
-    expect result.stdout == """
-      Limit: 1 m (1 sigma of p)
-      set     cost  worst (m)  limit (m)  at (s)  verdict
-      A     110.00    0.39778          1      60  passes
-      B    9010.00    0.39778          1      60  passes
-
-      Cheapest set that meets the limit: A
-
-      Phases of A
-      phase  from (s)  limit (m)  worst (m)  at (s)  verdict
-      align         0      1e+09     49.319       1  passes
-      fly          60          1    0.39778      60  passes
-
-      Longest outage that A tolerates
-      from (s)  listed (s)  with the others (s)       alone (s)
-         18000       18000       rest of flight  rest of flight
-
-      Accuracy of A over time
-      up to (s)  best (m)  worst (m)
-              0   0.70711          1  #
-           1800  0.070593     49.319  ##############################
-           3600  0.049958    0.07075
-           5400  0.040802   0.050014
-           7200  0.035341   0.040832
-           9000  0.031612    0.03536
-          10800  0.028859   0.031626
-          12600   0.02672    0.02887
-          14400  0.024995   0.026728
-          16200  0.023566   0.025002
-          18000  0.022358   0.023572
-          19800  0.022368   0.032575
-          21600  0.032581   0.045123
-          23400  0.045131   0.059842
-          25200   0.05985   0.076654
-          27000  0.076664   0.095522
-          28800  0.095533    0.11643
-          30600   0.11644    0.13935
-          32400   0.13937     0.1643
-          34200   0.16431    0.19125
-          36000   0.19127    0.22021
-
-      Error budget of A at 1 s, before any fix: 49.319 m
-      sensor     error (m)  share
-      (vehicle)     49.063  99.0%  ##############################
-      cheap              5   1.0%
-      gps              0.5   0.0%
-
-      source           error (m)  share
-      (vehicle): tilt      49.05  98.9%  ##############################
-      cheap: bias              5   1.0%
-      (vehicle): v             1   0.0%
-      (vehicle): p           0.5   0.0%
-      gps: m                 0.5   0.0%
-
-      """
+    expect result.stdout == whole_report("tilt_and_bias")
   })
 }
 
