@@ -6,7 +6,11 @@ import json
 import math
 import random
 import server/scenarios { CommandResult, run_command }
-import ./command/expected { whole_report }
+import ./command/expected {
+  plain_cell, plain_refusal, doubtful_figures, late_outage, late_phase, late_warnings, refused,
+  time_text, too_alike, too_fine, unjudged, unknown_outage, whole_report,
+}
+import ./command/printed { cells, csv_rows, number_in, table_lines, table_rows }
 import ./plain_filter { Case }
 import ./plain_study {
   case_of, random_file, seconds, sensors_of, with_clocks, with_limits_times, with_lost_signals,
@@ -119,10 +123,6 @@ test "the CSV has every step" with scenarios {
   })
 }
 
-fn refused(message: Str) -> CommandResult {
-  CommandResult { exit_code: 2, stderr: "navbudget: {message}\n" }
-}
-
 test "a mistake exits with 2" with scenarios {
   with_tool(() => {
     expect run_command("small.json --at 101") == refused("--at: the flight ends at 100 s")
@@ -159,14 +159,6 @@ test "of equal sets, the first is shown, whether or not they pass" {
   expect Comparison(plan, none).shown == 0
 }
 
-fn number_in(text: Str) -> F64 { text.to_float() else panic("it's a number") }
-
-// Returns the cells that follow this label in its row of the report.
-fn cells(printed: Str, label: Str) -> List<Text> {
-  row = printed.lines().first_where(line => line.starts_with("{label} ")) else panic("it has a row")
-  row[label.size..].words().map(word => "{word}")
-}
-
 fn drawn_file(edit rng: random.Rng, steps: Size, has_phases: Bool) -> StudyFile {
   file = random_file(edit rng, steps)
   if has_phases { with_random_phases(edit rng, file) } else { file }
@@ -185,10 +177,10 @@ test "a drawn study's CSV is what a plain reading of it gives" (
   case = case_of(file, set)
   with_tool(() => {
     printed = run_command("- --csv --set {set.name}", input: json.encode(file)).stdout
-    lines = printed.lines()
-    expect lines.size == 1 + steps
+    rows = csv_rows(printed)
+    expect rows.size == steps
     for step, expected in stepwise.history(case) {
-      row = lines[1 + step].split(',').map(cell => number_in(cell))
+      row = rows[step]
       expect row.get(3) == if has_phases { case.phase_at(step).limit } else { none }
       expect is_close(row[0], 0.05 * F64(step))
       expect is_close(row[1], expected.before) and is_close(row[2], expected.after)
@@ -238,7 +230,7 @@ test "its verdicts, its choice and its exit code are right" (seed: u64) with sce
     for index, set in file.sets {
       verdict = cells(result.stdout, set.name)[3..]
       if histories[index].find_where(step => step.before > file.limit.max) is some(breach) {
-        expect verdict == ["fails", "at", seconds(breach).text().without_trailing_zeros(), "s"]
+        expect verdict == ["fails", "at", time_text(breach), "s"]
       } else {
         expect verdict == ["passes"]
         passing.push((sensors_of(file, set).sum(sensor => sensor.cost.units), set.name))
@@ -262,19 +254,6 @@ fn with_unknown_biases(sigma: Str, weight: Str = "1") -> Text {
     .replace(`"sees": {`, "\"sees\": \{\"clock\": {weight}, \"delay\": {weight}, ")
 }
 
-fn warning(set: Str, time: Str) -> Text {
-  "navbudget: warning: the figures for \"{set}\" may be wrong from {time} s on, since "
-    + "\"receiver: range\" is over 1e10 times finer than the errors that it sees. "
-    + "Give it a larger sigma, or them smaller ones\n"
-}
-
-fn too_fine(set: Str, measurement: Str, time: Str) -> CommandResult {
-  refused(
-    "set \"{set}\" can't be judged from {time} s on, since \"{measurement}\" is over 1e10 times "
-      + "finer than the errors that it sees. Give it a larger sigma, or them smaller ones"
-  )
-}
-
 test "a fix that's lost beside huge errors gets the study refused" with scenarios {
   with_tool(() => {
     modest = run_command("-", input: with_unknown_biases("1e6"))
@@ -283,7 +262,7 @@ test "a fix that's lost beside huge errors gets the study refused" with scenario
 
     for options in ["-", "- --csv", "- --set radar --at 5 --outage-at 9"] {
       expect run_command(options, input: with_unknown_biases("1e12"))
-        == too_fine("basic", "receiver: range", "0")
+        == unjudged("basic", "0", too_fine("receiver: range"))
     }
   })
 }
@@ -293,7 +272,7 @@ test "a large weight makes a fix too fine for modest errors" with scenarios {
     expect run_command(
       "- --csv --set radar",
       input: with_unknown_biases("1000", each("3e8", "-3e8")),
-    ) == too_fine("basic", "receiver: range", "0")
+    ) == unjudged("basic", "0", too_fine("receiver: range"))
   })
 }
 
@@ -315,7 +294,7 @@ test "a weight of 0 on an error that's too large to square hides no fix" with sc
       .replace(`{"name": "clock"`, chain + `{"name": "clock"`)
       .replace(`"sees": {`, `"sees": {"x": 0, `)
       .replace(`"start": 0`, `"start": 1`)
-    expect run_command("-", input: study) == too_fine("basic", "receiver: range", "1")
+    expect run_command("-", input: study) == unjudged("basic", "1", too_fine("receiver: range"))
   })
 }
 
@@ -324,10 +303,12 @@ test "a set keeps its verdict only if it broke the limit by that step" with scen
     // The position starts at 3 m.
     at_once = run_command("-", input: with_unknown_biases("1e12").replace(`"max": 9`, `"max": 2.9`))
     expect at_once.exit_code == 1 and at_once.stdout.count("fails at 0 s") == 2
-    expect at_once.stderr == warning("basic", "0") + warning("radar", "0")
+    expect at_once.stderr
+      == doubtful_figures("basic", "0", too_fine("receiver: range"))
+        + doubtful_figures("radar", "0", too_fine("receiver: range"))
 
     expect run_command("-", input: with_unknown_biases("1e12").replace(`"max": 9`, `"max": 3.1`))
-      == too_fine("basic", "receiver: range", "0")
+      == unjudged("basic", "0", too_fine("receiver: range"))
   })
 }
 
@@ -336,7 +317,8 @@ test "a failing set's runaway errors only get a warning" with scenarios {
     // The wind grows about e-fold each second, so the outage multiplies it by 1e13.
     unstable =
       run_command("-", input: small.replace(`60, "drives": {`, `60, "drives": {"wind": 1, `))
-    expect unstable.exit_code == 0 and unstable.stderr == warning("basic", "70")
+    expect unstable.exit_code == 0
+      and unstable.stderr == doubtful_figures("basic", "70", too_fine("receiver: range"))
     expect cells(unstable.stdout, "basic")
       == ["150.00", "8.2488e+13", "70", "fails", "at", "4", "s"]
     expect cells(unstable.stdout, "radar") == ["950.00", "7.2606", "70", "passes"]
@@ -362,30 +344,13 @@ test "huge errors give the accuracy that large ones do, or a warning" (seed: u64
     if exponent > 8 and result.stderr.contains("for \"{set.name}\" may be wrong") { return }
 
     expect exponent > 8 or result.stderr == late_warnings(file)
-    lines = result.stdout.lines()
+    rows = csv_rows(result.stdout)
     for step, expected in stepwise.history(case_of(with_unknowns(file, 1e6, seed), set)) {
-      row = lines[1 + step].split(',').map(cell => number_in(cell))
+      row = rows[step]
       expect row[1].is_near(expected.before, 1e-5 * expected.before)
       expect row[2].is_near(expected.after, 1e-5 * expected.after)
     }
   })
-}
-
-// Returns what flying each set in single steps says that the study has to be refused with.
-fn plain_refusal(file: StudyFile) -> CommandResult? {
-  for set in file.sets {
-    // One step's measurements are taken in the order of the set's sensors.
-    sensors = file.sensors.sorted_by(sensor => set.sensors.find(sensor.name) else 0)
-    case = case_of(StudyFile { ..file, sensors }, set)
-    doubt = stepwise.first_too_fine(case) else continue
-    if stepwise.first_breach(case) is some(breach) and breach <= doubt.step { continue }
-
-    time = seconds(doubt.step).text().without_trailing_zeros()
-    refusal = too_fine(set.name, case.model.sources[doubt.source].label(), time)
-    return CommandResult { ..refusal, stderr: late_warnings(file) + refusal.stderr }
-  }
-
-  none
 }
 
 test "huge errors give the verdicts that large ones do, or a refusal" (seed: u64) with scenarios {
@@ -408,12 +373,6 @@ test "huge errors give the verdicts that large ones do, or a refusal" (seed: u64
     expect result.exit_code == if passing.has(true) { 0 } else { 1 }
     expect file.sets.map(set => cells(result.stdout, set.name).last() == "passes") == passing
   })
-}
-
-fn unknown_outage(set: Str, start: Str, measurement: Str) -> Text {
-  "navbudget: warning: the longest outage that \"{set}\" tolerates from {start} s is unknown, "
-    + "since \"{measurement}\" is over 1e10 times finer than the errors that it sees. "
-    + "Give it a larger sigma, or them smaller ones\n"
 }
 
 // The receiver gets these errors, and one more measurement after its range.
@@ -454,7 +413,7 @@ test "a leap doesn't hide a fix that's too fine while errors swell and die away"
       .replace(`"duration": 100`, `"duration": 1000`)
       .replace(`{"start": 40, "end": 70}`, "")
     expect run_command(each("-", "- --csv"), input: swelling)
-      == too_fine("basic", "receiver: range", "1")
+      == unjudged("basic", "1", too_fine("receiver: range"))
   })
 }
 
@@ -469,7 +428,7 @@ test "nor one that's too fine in the middle of every round" with scenarios {
       .replace(`"max": 9`, `"max": 1e5`)
       .replace(`"duration": 100`, `"duration": 1000`)
       .replace(`{"start": 40, "end": 70}`, "")
-    expect run_command("-", input: runaway) == too_fine("basic", "receiver: range", "30")
+    expect run_command("-", input: runaway) == unjudged("basic", "30", too_fine("receiver: range"))
   })
 }
 
@@ -477,7 +436,7 @@ test "an outage's length is unknown if a fix after it is too fine" with scenario
   with_tool(() => {
     result = run_command("- --outage-at 90", input: with_tick("6e-10"))
     expect result.exit_code == 0
-      and result.stderr == unknown_outage("radar", "40", "receiver: tick")
+      and result.stderr == unknown_outage("radar", "40", too_fine("receiver: tick"))
     expect result.stdout.contains("""
       from (s)  listed (s)  with the others (s)       alone (s)
             40          30              unknown         unknown
@@ -508,7 +467,7 @@ test "a lost fix doesn't cut an outage's length short" with scenarios {
       .replace(`"max": 9`, `"max": 10.5`)
     result = run_command("-", input: runaway)
     expect result.stdout.contains("\n      40          10              unknown    unknown\n")
-    expect result.stderr == unknown_outage("radar", "40", "receiver: range")
+    expect result.stderr == unknown_outage("radar", "40", too_fine("receiver: range"))
   })
 }
 
@@ -524,36 +483,8 @@ test "nor does it make a set fail anyway" with scenarios {
     result = run_command("-", input: blocked)
     expect result.stdout.contains("\n      40          30              unknown    unknown\n")
     expect result.exit_code == 1
-      and result.stderr == unknown_outage("radar", "40", "receiver: sight")
+      and result.stderr == unknown_outage("radar", "40", too_fine("receiver: sight"))
   })
-}
-
-// Returns a cell of the outage table, by flying ever longer outages in single steps until one
-// fails.
-fn plain_cell(case: Case, start: Size, signals: Signals = :all) -> Text {
-  var cell = "fails anyway"
-  for length in 0..=case.steps - start {
-    flown = Case {
-      ..case,
-      outages: case.outages + [Outage { start, end: start + length, signals }],
-    }
-
-    breach = stepwise.first_breach(flown) else case.steps
-    is_sound = (stepwise.first_too_fine(flown)?.step else breach) >= breach
-    if breach < case.steps {
-      return if is_sound { cell } else { "unknown" }
-    }
-
-    cell = if not is_sound {
-      "unknown"
-    } else if start + length == case.steps {
-      "rest of flight"
-    } else {
-      seconds(length).text().without_trailing_zeros()
-    }
-  }
-
-  cell
 }
 
 test "a drawn outage is unknown just if its length rests on a too fine fix" (
@@ -577,8 +508,8 @@ test "a drawn outage is unknown just if its length rests on a too fine fix" (
       return
     }
 
-    rows = result.stdout.lines().map(line => line.words().map(word => "{word}").join(" "))
-    time = seconds(start).text().without_trailing_zeros()
+    rows = table_rows(result.stdout, "tolerates")
+    time = time_text(start)
     with_others = plain_cell(case, start)
     alone = plain_cell(Case { ..case, outages: [] }, start)
     expect rows.has("{time} - {with_others} {alone}")
@@ -708,14 +639,16 @@ test "a too fine fix gets the study refused unless a step before it broke its ow
     tight = `{"name": "taxi", "start": 0}, {"name": "climb", "start": START, "max": 3}`
     in_time = run_command("-", input: with_phases(study, tight.replace("START", "2")))
     expect in_time.exit_code == 1 and in_time.stdout.count("fails at 2 s in climb\n") == 2
-    expect in_time.stderr == warning("basic", "2") + warning("radar", "2")
+    expect in_time.stderr
+      == doubtful_figures("basic", "2", too_fine("receiver: range"))
+        + doubtful_figures("radar", "2", too_fine("receiver: range"))
 
     expect run_command("-", input: with_phases(study, tight.replace("START", "3")))
-      == too_fine("basic", "receiver: range", "2")
+      == unjudged("basic", "2", too_fine("receiver: range"))
 
     loose = `{"name": "taxi", "start": 0, "max": 9}, {"name": "climb", "start": 3}`
     expect run_command("-", input: with_phases(study.replace(`"max": 9`, `"max": 1`), loose))
-      == too_fine("basic", "receiver: range", "2")
+      == unjudged("basic", "2", too_fine("receiver: range"))
   })
 }
 
@@ -821,8 +754,6 @@ test "a turn in an outage of a long flight" with scenarios {
     expect result.stdout == whole_report("long_turn")
   })
 }
-
-fn time_text(step: Size) -> Text { seconds(step).text().without_trailing_zeros() }
 
 // Its limits are just above or below what some set needs.
 fn borderline_file(edit rng: random.Rng, steps: Size) -> StudyFile {
@@ -1076,9 +1007,7 @@ test "with signals, a drawn study's table of outages is what single steps give" 
       expected.push((start, row.join(" ")))
     }
 
-    section = result.stdout.cut_text(" tolerates\n").1 else panic("it has a table of outages")
-    rows =
-      section.cut_text("\n\n").0.lines().map(line => line.words().map(word => "{word}").join(" "))
+    rows = table_lines(result.stdout, "tolerates")
     expect rows[0].ends_with("signals") == has_column
     expect rows[1..] == expected.sorted_by(each => each.0).map(each => each.1)
   })
@@ -1113,14 +1042,6 @@ test "the cheapest aircraft set holds its height if it keeps its barometer" with
     expect printed.contains("meets the limit: mems+gps\n")
     expect 30.0 < number_in(cells(printed, "mems+gps")[1]) <= 31.0
   })
-}
-
-fn late_outage(start: Str) -> Text {
-  "navbudget: warning: an outage starts at {start} s, after the flight's end, so it's ignored\n"
-}
-
-fn late_phase(name: Str, start: Str) -> Text {
-  "navbudget: warning: phase \"{name}\" starts at {start} s, after the flight's end, so it's ignored\n"
 }
 
 // The small study, cut down to 40 s, with these outages.
@@ -1164,29 +1085,6 @@ test "one extra 0 in an example gets a warning" with scenarios {
     approach = approach_bytes.utf8_lossy().replace(`"start": 3300`, `"start": 33000`)
     expect run_command("-", input: approach).stderr == late_phase("approach", "33000")
   })
-}
-
-// The warnings that the file's own times call for.
-fn late_warnings(file: StudyFile) -> Text {
-  var lines = ""
-  for line in file.outages {
-    if line.start > file.duration {
-      lines.add(late_outage(line.start.text().without_trailing_zeros()))
-    }
-  }
-
-  for line in file.phases {
-    if line.start <= file.duration { continue }
-    lines.add(late_phase(line.name, line.start.text().without_trailing_zeros()))
-  }
-
-  lines
-}
-
-// Returns the rows of the table that follows this title, without its headings.
-fn table_rows(printed: Str, title: Str) -> List<Text> {
-  section = printed.cut_text("{title}\n").1 else panic("it has that table")
-  section.cut_text("\n\n").0.lines()[1..].map(line => line.words().map(word => "{word}").join(" "))
 }
 
 test "each outage and each phase has a row or else a warning, whatever the options" (seed: u64)
@@ -1365,10 +1263,6 @@ test "two unknown errors give the figures that their sum does, or a refusal" wit
   })
 }
 
-const too_alike =
-  `"gps: m" can't tell "cheap: bias" from "(vehicle): tilt", and such errors are over `
-    + "5.3e+10 times larger on their own than together. Give them, or what drives them, smaller sigmas"
-
 // The tilt also drives a state that nothing sees, so it isn't exactly like a bias.
 fn with_heading(study: Str) -> Text {
   study.replace(`{"v": 9.81}}`, `{"v": 9.81, "heading": 1}}, {"name": "heading", "sigma": 0}`)
@@ -1378,7 +1272,7 @@ test "errors that are too alike get the study refused" with scenarios {
   with_tool(() => {
     study = with_heading(tilted_study("1e4", "1e4"))
     expect run_command(each("-", "- --csv", "- --set B"), input: study)
-      == refused("set \"A\" can't be judged from 1618 s on, since {too_alike}")
+      == unjudged("A", "1618", too_alike("5.3e+10"))
   })
 }
 
@@ -1396,8 +1290,7 @@ test "a set that has already failed only gets a warning of them" with scenarios 
     study = with_heading(tilted_study("1e4", "1e4")).replace("1e9", "2000")
     result = run_command("- --csv", input: study)
     expect result.exit_code == 1
-    expect result.stderr
-      == "navbudget: warning: the figures for \"A\" may be wrong from 1618 s on, since {too_alike}\n"
+    expect result.stderr == doubtful_figures("A", "1618", too_alike("5.3e+10"))
   })
 }
 
@@ -1411,9 +1304,7 @@ test "an outage's length is unknown if it rests on them" with scenarios {
     expect result.exit_code == 0
     expect table_rows(result.stdout, "tolerates")
       == ["1000 39000 rest of flight rest of flight", "9000 - rest of flight unknown"]
-    expect result.stderr
-      == "navbudget: warning: the longest outage that \"A\" tolerates from 9000 s is unknown, "
-        + "since {too_alike}\n"
+    expect result.stderr == unknown_outage("A", "9000", too_alike("5.3e+10"))
   })
 }
 
