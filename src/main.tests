@@ -11,6 +11,7 @@ import ./command/expected {
   time_text, too_alike, too_fine, unjudged, unknown_outage, whole_report,
 }
 import ./command/printed { cells, csv_rows, number_in, table_lines, table_rows }
+import ./command/studies { borderline_file, drawn_file }
 import ./plain_filter { Case }
 import ./plain_study {
   case_of, random_file, seconds, sensors_of, with_clocks, with_limits_times, with_lost_signals,
@@ -27,41 +28,19 @@ fn with_tool(scene: fn()) {
   scenarios.run(main, autostart: false, files: [("small.json", small)], scene)
 }
 
-test "the report picks the cheapest set that passes" with scenarios {
-  with_tool(() => {
-    result = run_command("small.json")
-    expect result.exit_code == 0
-    expect result.stdout.starts_with("""
-      Limit: 9 m (1 sigma of position)
-      set      cost  worst (m)  at (s)  verdict
-      basic  150.00     12.599      70  fails at 60 s
-      radar  950.00     7.2606      70  passes
-
-      Cheapest set that meets the limit: radar
-
-      Longest outage that radar tolerates
-      from (s)  listed (s)  with the others (s)  alone (s)
-            40          30                   48         48
-
-      Accuracy of radar over time
-      up to (s)  best (m)  worst (m)
-              0       2.4          3  ##########
-              5    2.0826      2.706  #########
-      """)
-    expect result.stdout.contains("\n      100    2.0687      2.417  ########\n")
-
-    looser = run_command("-", input: small.replace(`"max": 9`, `"max": 13`))
-    expect looser.stdout.contains("Cheapest set that meets the limit: basic\n")
+// Runs the real main on a new simulated machine, which has small.json.
+pub fn run_main(arguments: Str, input: Str = "") -> CommandResult {
+  var result: CommandResult? = none
+  scenarios.run(main, autostart: false, files: [("small.json", small)], () => {
+    result = run_command(arguments, input)
   })
+
+  result else panic("the scene has run")
 }
 
-test "if no set passes, it exits with 1 and shows the closest" with scenarios {
-  with_tool(() => {
-    result = run_command("-", input: small.replace(`"max": 9`, `"max": 7.26`))
-    expect result.exit_code == 1
-    expect result.stdout.contains("No listed set meets the limit.\n\nLongest outage that radar")
-    expect result.stdout.count("over the limit") == 1
-  })
+// Gives the study to main as its standard input.
+pub fn run_study(file: StudyFile, options: Str = "") -> CommandResult {
+  run_main("- {options}", json.encode(file))
 }
 
 test "the budget is for the worst step, or the one that's asked for" with scenarios {
@@ -91,17 +70,6 @@ test "each outage gets its longest length" with scenarios {
 
     no_outages = run_command("- --set radar", input: small.replace(`{"start": 40, "end": 70}`, ""))
     expect no_outages.stdout.contains("\n      50           -                   48         48\n")
-  })
-}
-
-test "a set that overflows fails, and doesn't stop the others" with scenarios {
-  with_tool(() => {
-    unstable = small.replace(`60, "drives": {`, `60, "drives": {"wind": 50, `)
-    result = run_command("- --set basic", input: unstable)
-    expect result.exit_code == 0
-    expect result.stdout.contains("basic  150.00   overflow")
-    expect result.stdout.contains("meets the limit: radar\n")
-    expect result.stdout.contains("before any fix: overflow\n")
   })
 }
 
@@ -153,17 +121,6 @@ test "an odd number anywhere in a study is refused or reported on, without a pan
   }
 }
 
-test "of equal sets, the first is shown, whether or not they pass" {
-  twins = small.replace(`["air data", "receiver"]`, `["doppler", "receiver"]`)
-  plan = study.read(twins.replace(`"max": 9`, each(`"max": 9`, `"max": 1`)))
-  expect Comparison(plan, none).shown == 0
-}
-
-fn drawn_file(edit rng: random.Rng, steps: Size, has_phases: Bool) -> StudyFile {
-  file = random_file(edit rng, steps)
-  if has_phases { with_random_phases(edit rng, file) } else { file }
-}
-
 test "a drawn study's CSV is what a plain reading of it gives" (
   seed: u64,
   has_phases: Bool,
@@ -213,35 +170,6 @@ test "its budget charges each source and sensor by name" (seed: u64, has_phases:
       allowed = 1e-4 * variance.sqrt() + 1e-10 * math.sum(variances).sqrt()
       expect number_in(cells(printed, label)[0]).is_near(variance.sqrt(), allowed)
     }
-  })
-}
-
-test "its verdicts, its choice and its exit code are right" (seed: u64) with scenarios {
-  var rng = random.new(seed)
-  steps = 1 + rng.below(120)
-  var file = random_file(edit rng, steps)
-  histories = file.sets.map(set => stepwise.history(case_of(file, set)))
-  peak = histories[rng.below(3)].map(step => step.before).max() else panic("it has steps")
-  file.limit.max = peak * if rng.chance(0.5) { 1.000001 } else { 0.999999 }
-
-  with_tool(() => {
-    result = run_command("-", input: json.encode(file))
-    var passing = List<(Int, Text)>()
-    for index, set in file.sets {
-      verdict = cells(result.stdout, set.name)[3..]
-      if histories[index].find_where(step => step.before > file.limit.max) is some(breach) {
-        expect verdict == ["fails", "at", time_text(breach), "s"]
-      } else {
-        expect verdict == ["passes"]
-        passing.push((sensors_of(file, set).sum(sensor => sensor.cost.units), set.name))
-      }
-    }
-
-    expect result.exit_code == if passing.is_empty() { 1 } else { 0 }
-    expect result.stdout.contains(match passing.min() {
-      some((_, name)) => "meets the limit: {name}\n\nLongest outage that {name} tolerates"
-      none => "No listed set meets the limit."
-    })
   })
 }
 
@@ -752,47 +680,6 @@ test "a turn in an outage of a long flight" with scenarios {
     result = run_command("- --outage-at 1700", input: with_phases(study, phases))
     expect result.exit_code == 0
     expect result.stdout == whole_report("long_turn")
-  })
-}
-
-// Its limits are just above or below what some set needs.
-fn borderline_file(edit rng: random.Rng, steps: Size) -> StudyFile {
-  file = drawn_file(edit rng, steps, true)
-  peak = stepwise.largest_share(case_of(file, file.sets[rng.below(3)]))
-  with_limits_times(file, peak * if rng.chance(0.5) { 1.000001 } else { 0.999999 })
-}
-
-test "with phases, a drawn study's verdicts and the set that's shown are right" (seed: u64)
-    with scenarios {
-  var rng = random.new(seed)
-  steps = 1 + rng.below(300)
-  file = borderline_file(edit rng, steps)
-  with_tool(() => {
-    result = run_command("-", input: json.encode(file))
-    var passing = List<(Int, Text)>(), shares = List<F64>()
-    for set in file.sets {
-      case = case_of(file, set)
-      row = cells(result.stdout, set.name)
-      shares.push(stepwise.largest_share(case))
-      share = shares[shares.size - 1]
-      expect (number_in(row[1]) / number_in(row[2])).is_near(share, 2e-4 * share)
-      if stepwise.first_breach(case) is some(breach) {
-        phase =
-          file.phases.last_where(line => line.start <= seconds(breach)) else panic("one is at 0")
-        expect row[4..].join(" ") == "fails at {time_text(breach)} s in {phase.name}"
-      } else {
-        expect row[4..] == ["passes"]
-        passing.push((sensors_of(file, set).sum(sensor => sensor.cost.units), set.name))
-      }
-    }
-
-    expect result.exit_code == if passing.is_empty() { 1 } else { 0 }
-    shown = file.sets.find_where(set => result.stdout.contains("Phases of {set.name}\n"))
-      else panic("one is shown")
-    match passing.min() {
-      some((_, name)) => expect file.sets[shown].name == name
-      none => expect shares.all(share => shares[shown] <= share * (1.0 + 1e-10))
-    }
   })
 }
 

@@ -1,0 +1,50 @@
+// The studies that the command's tests share, and the parts to change them with.
+import json
+import random
+import ../plain_study { case_of, random_file, with_limits_times, with_random_phases }
+import ../stepwise
+import ../study_file {
+  FixLine, Interval, LostSignals, OutageLine, PhaseLine, Sensor, SensorSet, State, StudyFile, Time,
+  Weights,
+}
+
+const small_bytes: [u8] = embed "../../examples/small.json"
+pub const small_text: Text = small_bytes.utf8_lossy()
+
+pub fn decoded(bytes: [u8]) -> StudyFile { json.decode_strict<StudyFile>(bytes) }
+
+// Its radar set can be worked out by hand. The variance grows by 1.25² each second, and a fix has a
+// variance of 16, so before each fix it settles at 5.842, the root of p² - 1.5625p - 25.
+pub fn small() -> StudyFile { decoded(small_bytes) }
+
+pub fn with_max(take file: StudyFile, max: F64) -> StudyFile {
+  file.limit.max = max
+  file
+}
+
+pub fn sensor(file: StudyFile, name: Str) -> edit Sensor {
+  file.sensors[file.sensors.find_where(each => each.name == name) else panic("it has that sensor")]
+}
+
+// The small study's wind also drives itself, at this rate.
+pub fn with_unstable_wind(rate: F64) -> StudyFile {
+  var file = small()
+  sensor(edit file, "air data").errors[0].drives["wind"] = rate
+  file
+}
+
+pub fn series(signal: Str, start: Time, period: Interval, end: Time? = none) -> FixLine {
+  FixLine { signal, start, period, end }
+}
+
+pub fn drawn_file(edit rng: random.Rng, steps: Size, has_phases: Bool) -> StudyFile {
+  file = random_file(edit rng, steps)
+  if has_phases { with_random_phases(edit rng, file) } else { file }
+}
+
+// Its limits are just above or below what some set needs.
+pub fn borderline_file(edit rng: random.Rng, steps: Size) -> StudyFile {
+  file = drawn_file(edit rng, steps, true)
+  peak = stepwise.largest_share(case_of(file, file.sets[rng.below(3)]))
+  with_limits_times(file, peak * if rng.chance(0.5) { 1.000001 } else { 0.999999 })
+}
