@@ -3,7 +3,6 @@
 // The radar set can be worked out by hand. Its variance grows by 1.25² each second, and a fix has a
 // variance of 16, so before each fix it settles at 5.842, the root of p² - 1.5625p - 25.
 import json
-import math
 import random
 import server/scenarios { CommandResult, run_command }
 import ./command/expected {
@@ -11,7 +10,7 @@ import ./command/expected {
   time_text, too_alike, too_fine, unjudged, unknown_outage, whole_report,
 }
 import ./command/printed { cells, csv_rows, number_in, table_lines, table_rows }
-import ./command/studies { borderline_file, drawn_file }
+import ./command/studies { borderline_file, drawn_file, failing_at_once }
 import ./plain_filter { Case }
 import ./plain_study {
   case_of, random_file, seconds, sensors_of, with_clocks, with_limits_times, with_lost_signals,
@@ -43,20 +42,6 @@ pub fn run_study(file: StudyFile, options: Str = "") -> CommandResult {
   run_main("- {options}", json.encode(file))
 }
 
-test "the budget is for the worst step, or the one that's asked for" with scenarios {
-  with_tool(() => {
-    expect run_command("small.json").stdout.contains("of radar at 70 s, before any fix: 7.2606 m\n")
-
-    // The first fix has a gain of 9/25, which leaves 16/25 of 3 m, and adds 9/25 of 4 m.
-    expect run_command("small.json --at 1").stdout.contains("""
-      source               error (m)  share
-      (vehicle): position       1.92  50.3%  ###############
-      receiver: range           1.44  28.3%  ########
-      doppler: speckle          1.25  21.3%  ######
-      """)
-  })
-}
-
 test "each outage gets its longest length" with scenarios {
   with_tool(() => {
     // (9² - 5.842) / 1.5625 is 48.1. An outage from 10 s can't run into the listed one.
@@ -70,14 +55,6 @@ test "each outage gets its longest length" with scenarios {
 
     no_outages = run_command("- --set radar", input: small.replace(`{"start": 40, "end": 70}`, ""))
     expect no_outages.stdout.contains("\n      50           -                   48         48\n")
-  })
-}
-
-test "a flight may be one step with no error" with scenarios {
-  with_tool(() => {
-    brief = small.replace(`"duration": 100`, `"duration": 0`).replace(`"sigma": 3`, `"sigma": 0`)
-    expect run_command("-", input: brief).stdout
-      .contains("basic at 0 s, before any fix: no error\n")
   })
 }
 
@@ -141,34 +118,6 @@ test "a drawn study's CSV is what a plain reading of it gives" (
       expect row.get(3) == if has_phases { case.phase_at(step).limit } else { none }
       expect is_close(row[0], 0.05 * F64(step))
       expect is_close(row[1], expected.before) and is_close(row[2], expected.after)
-    }
-  })
-}
-
-test "its budget charges each source and sensor by name" (seed: u64, has_phases: Bool)
-    with scenarios {
-  var rng = random.new(seed)
-  steps = 1 + rng.below(120)
-  file = drawn_file(edit rng, steps, has_phases)
-  set = file.sets[rng.below(3)]
-  step = rng.below(steps)
-  case = case_of(file, set)
-  variances = stepwise.budget(case, step)
-  var expected = Map<Text, F64>()
-  for index, source in case.model.sources {
-    sensor = source.sensor else "(vehicle)"
-    expected.get_or_insert(sensor, 0.0) += variances[index]
-    expected["{sensor}: {source.name}"] = variances[index]
-  }
-
-  with_tool(() => {
-    printed =
-      run_command("- --set {set.name} --at {seconds(step)}", input: json.encode(file)).stdout
-    expect printed.count("%") == expected.size
-    for label, variance in expected {
-      // The report has five digits.
-      allowed = 1e-4 * variance.sqrt() + 1e-10 * math.sum(variances).sqrt()
-      expect number_in(cells(printed, label)[0]).is_near(variance.sqrt(), allowed)
     }
   })
 }
@@ -251,12 +200,6 @@ test "a failing set's runaway errors only get a warning" with scenarios {
       == ["150.00", "8.2488e+13", "70", "fails", "at", "4", "s"]
     expect cells(unstable.stdout, "radar") == ["950.00", "7.2606", "70", "passes"]
   })
-}
-
-// Every set fails at 0 s, so the study is reported on however fine its fixes are.
-fn failing_at_once(take file: StudyFile) -> StudyFile {
-  file.limit.max = 1e-3
-  file
 }
 
 // An unknown constant that's far larger than all else does the same harm, whatever its size.
@@ -442,49 +385,6 @@ test "a drawn outage is unknown just if its length rests on a too fine fix" (
     alone = plain_cell(Case { ..case, outages: [] }, start)
     expect rows.has("{time} - {with_others} {alone}")
     expect result.stderr.count("is unknown") == rows.count(row => row.contains("unknown"))
-  })
-}
-
-test "an error that rounding has blurred isn't split" with scenarios {
-  with_tool(() => {
-    // Two ranges find the clock's error at once, so it adds nothing to the position's. The sets
-    // fail at 0 s, or those ranges would get the study refused.
-    study = small
-      .replace(`"max": 9`, `"max": 2`)
-      .replace(`"cost": 50,`, `"cost": 50, "errors": [{"name": "clock", "sigma": 1e20}],`)
-      .replace(`"sees": {"position": 1}}`, `"sees": {"position": 1, "clock": 0.7}}, OTHER`)
-      .replace("OTHER", `{"name": "b", "signal": "beacon", "sigma": 1, "sees": {"clock": 1.6}}`)
-    expect run_command("- --at 9", input: study).stdout
-      .ends_with("at 9 s, before any fix: 2.4228 m, which rounding has blurred too much to split\n")
-  })
-}
-
-test "a printed budget adds up, however large the errors start" (seed: u64) with scenarios {
-  var rng = random.new(seed)
-  steps = 1 + rng.below(120)
-  exponent = rng.between(0, 30)
-  file = with_unknowns(random_file(edit rng, steps), F64.from_decimal(1, exponent), seed)
-  options = "--set {file.sets[rng.below(3)].name} --at {seconds(rng.below(steps))}"
-  with_tool(() => {
-    printed = run_command("- {options}", input: json.encode(failing_at_once(file))).stdout
-    if exponent > 8 and printed.ends_with("too much to split\n") { return }
-
-    budget = printed.cut_text("before any fix: ").1 else panic("it has a budget")
-    whole = number_in(budget.cut(' ').0)
-    by_source = budget.cut_text("\n\n").1 else panic("it has two tables")
-    parts = by_source.lines()[1..].map(row => number_in(row.words().list()[2]))
-    expect math.dot(parts, parts).sqrt().is_near(whole, 2e-4 * whole)
-  })
-}
-
-test "whatever a sensor is named, it has a row of its own or is refused" with scenarios {
-  with_tool(() => {
-    usual = run_command("small.json").stdout
-    for word in Set.of(usual.words().map(word => "{word}")) {
-      renamed = run_command("-", input: small.replace(`"doppler"`, "\"{word}\""))
-      if renamed.stderr.contains("sensors: the name \"{word}\"") { continue }
-      expect renamed.stdout.lines().size == usual.lines().size
-    }
   })
 }
 

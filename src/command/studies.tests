@@ -4,8 +4,8 @@ import random
 import ../plain_study { case_of, random_file, with_limits_times, with_random_phases }
 import ../stepwise
 import ../study_file {
-  FixLine, Interval, LostSignals, OutageLine, PhaseLine, Sensor, SensorSet, State, StudyFile, Time,
-  Weights,
+  FixLine, Interval, LostSignals, OutageLine, PhaseLine, Reading, Sensor, SensorSet, State,
+  StudyFile, Time, Weights,
 }
 
 const small_bytes: [u8] = embed "../../examples/small.json"
@@ -16,6 +16,12 @@ pub fn decoded(bytes: [u8]) -> StudyFile { json.decode_strict<StudyFile>(bytes) 
 // Its radar set can be worked out by hand. The variance grows by 1.25² each second, and a fix has a
 // variance of 16, so before each fix it settles at 5.842, the root of p² - 1.5625p - 25.
 pub fn small() -> StudyFile { decoded(small_bytes) }
+
+// This is for a change that only a study's text can show. It fails the test if it finds no `from`.
+pub fn edited(text: Str, from: Str, to: Str) -> Text {
+  expect text.contains(from)
+  text.replace(from, to)
+}
 
 pub fn with_max(take file: StudyFile, max: F64) -> StudyFile {
   file.limit.max = max
@@ -36,6 +42,22 @@ pub fn with_unstable_wind(rate: F64) -> StudyFile {
 pub fn series(signal: Str, start: Time, period: Interval, end: Time? = none) -> FixLine {
   FixLine { signal, start, period, end }
 }
+
+pub fn weights(pairs: [(Text, F64)]) -> Weights {
+  var found: Weights = Map()
+  for (name, weight) in pairs { found[name] = weight }
+  found
+}
+
+// Unless it's changed, it has no noise and drives nothing.
+pub fn constant(name: Str, sigma: F64) -> State { State { name, sigma, correlation_time: none } }
+
+pub fn reading(name: Str, signal: Str, sigma: F64, sees: [(Text, F64)]) -> Reading {
+  Reading { name, signal, sigma, sees: weights(sees) }
+}
+
+// Every set of a drawn study fails at 0 s, so it's reported on however fine its fixes are.
+pub fn failing_at_once(take file: StudyFile) -> StudyFile { with_max(file, 1e-3) }
 
 pub fn drawn_file(edit rng: random.Rng, steps: Size, has_phases: Bool) -> StudyFile {
   file = random_file(edit rng, steps)
