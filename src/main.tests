@@ -10,14 +10,16 @@ import ./command/expected {
   time_text, too_alike, too_fine, unjudged, unknown_outage, whole_report,
 }
 import ./command/printed { cells, csv_rows, number_in, table_lines, table_rows }
-import ./command/studies { borderline_file, drawn_file, failing_at_once }
+import ./command/studies {
+  borderline_file, drawn_file, failing_at_once, with_max, leveling, constant, weights,
+}
 import ./plain_filter { Case }
 import ./plain_study {
   case_of, random_file, seconds, sensors_of, with_clocks, with_limits_times, with_lost_signals,
   with_random_phases, with_unknowns,
 }
 import ./stepwise { is_close }
-import ./study_file { OutageLine, PhaseLine, StudyFile }
+import ./study_file { OutageLine, PhaseLine, State, StudyFile }
 import ./timeline { Outage, Signals }
 
 const small_bytes: [u8] = embed "../examples/small.json"
@@ -58,16 +60,6 @@ test "each outage gets its longest length" with scenarios {
   })
 }
 
-test "the CSV has every step" with scenarios {
-  with_tool(() => {
-    lines = run_command("small.json --csv --set basic").stdout.lines().map(line => "{line}")
-    expect lines.size == 102
-    expect lines[0] == "seconds,before_fixes,after_fixes"
-    expect lines[1].starts_with("0,3,2.4")
-    expect lines[71].starts_with("70,12.59")
-  })
-}
-
 test "a mistake exits with 2" with scenarios {
   with_tool(() => {
     expect run_command("small.json --at 101") == refused("--at: the flight ends at 100 s")
@@ -96,30 +88,6 @@ test "an odd number anywhere in a study is refused or reported on, without a pan
     expect shown == set
       and details(plan, trials[set], filter, none, []).text.contains("Error budget")
   }
-}
-
-test "a drawn study's CSV is what a plain reading of it gives" (
-  seed: u64,
-  has_phases: Bool,
-  has_signals: Bool,
-) with scenarios {
-  var rng = random.new(seed)
-  steps = 1 + rng.below(60)
-  var file = drawn_file(edit rng, steps, has_phases)
-  if has_signals { file = with_lost_signals(edit rng, file) }
-  set = file.sets[rng.below(3)]
-  case = case_of(file, set)
-  with_tool(() => {
-    printed = run_command("- --csv --set {set.name}", input: json.encode(file)).stdout
-    rows = csv_rows(printed)
-    expect rows.size == steps
-    for step, expected in stepwise.history(case) {
-      row = rows[step]
-      expect row.get(3) == if has_phases { case.phase_at(step).limit } else { none }
-      expect is_close(row[0], 0.05 * F64(step))
-      expect is_close(row[1], expected.before) and is_close(row[2], expected.after)
-    }
-  })
 }
 
 // The receiver's range has two constant errors of this size, which no fix can tell apart.
@@ -433,20 +401,6 @@ test "an empty list of phases changes no output" with scenarios {
   with_tool(() => {
     options = each("-", "- --csv")
     expect run_command(options, input: with_phases(small, "")) == run_command(options, input: small)
-  })
-}
-
-test "with phases, the CSV has each step's limit" with scenarios {
-  with_tool(() => {
-    study = `{"step": 1, "duration": 4, "limit": {"states": ["position"], "max": 9}, `
-      + `"states": [{"name": "position", "sigma": 3}], "sensors": [], `
-      + `"sets": [{"name": "none", "sensors": []}]}`
-    phases = `{"name": "align", "start": 0, "max": 100}, {"name": "cruise", "start": 1}, `
-      + `{"name": "approach", "start": 3, "max": 2.5}`
-    result = run_command("- --csv", input: with_phases(study, phases))
-    expect result.exit_code == 1
-    expect result.stdout
-      == "seconds,before_fixes,after_fixes,limit\n0,3,3,100\n1,3,3,9\n2,3,3,9\n3,3,3,2.5\n4,3,3,2.5\n"
   })
 }
 
@@ -897,61 +851,6 @@ test "each outage and each phase has a row or else a warning, whatever the optio
   })
 }
 
-// The error starts at this sigma, and levels off there again in the outage.
-fn leveling_study(sigma: Str, max: Str, time: Int, outage_end: Int) -> Text {
-  (
-    `{"step": 1, "duration": 600, "limit": {"states": ["p"], "max": MAX}, `
-      + `"states": [{"name": "p", "sigma": SIGMA, "correlation_time": TIME}], `
-      + `"sensors": [{"name": "r", "cost": 1, `
-      + `"measurements": [{"name": "m", "signal": "g", "sigma": 1, "sees": {"p": 1}}]}], `
-      + `"sets": [{"name": "A", "sensors": ["r"]}], `
-      + `"fixes": [{"signal": "g", "start": 0, "period": 1}], `
-      + `"outages": [{"start": 100, "end": END}]}`
-  )
-    .replace("SIGMA", sigma)
-    .replace("MAX", max)
-    .replace("TIME", "{time}")
-    .replace("END", "{outage_end}")
-}
-
-test "a set that passes just at its limit has no row over it" with scenarios {
-  with_tool(() => {
-    printed = run_command("-", input: leveling_study("3", "3", 20, 500)).stdout
-    expect cells(printed, "A").last() == "passes" and not printed.contains("over the limit")
-  })
-}
-
-// Returns the time in a row that says "fails at".
-fn failure_in(row: Str) -> F64? { number_in((try row.cut_text("fails at ").1).cut(' ').0) }
-
-test "the rows and the phases agree with the verdict, even if rounding decides it" with scenarios {
-  var rng = random.new(u64(each(0..200)))
-  has_phases = each(false, true)
-  sigma = F64(1 + rng.below(90)) / 10.0
-  limit = F64.from_bits(sigma.bits() + u64(rng.below(2)))
-  var study = leveling_study("{sigma}", "{limit}", 1 + rng.below(20), 200 + rng.below(400))
-  if has_phases {
-    phases =
-      plain_filter.random_starts(edit rng, 600).map(at => "\{\"name\": \"x\", \"start\": {at}}")
-    study = with_phases(study, phases.join(", "))
-  }
-
-  with_tool(() => {
-    printed = run_command("-", input: study).stdout
-    failure = failure_in(cells(printed, "A").join(" "))
-    rows = table_rows(printed, "over time")
-    holding = failure.map(time => rows.count(row => number_in(row.cut(' ').0) < time))
-    expect rows.find_where(row => row.ends_with("over the limit")) == holding
-    if not has_phases { return }
-
-    failures = table_rows(printed, "Phases of A").filter_map(row => failure_in(row))
-    expect failures.first() == failure
-    for time in failures {
-      expect rows[rows.count(row => number_in(row.cut(' ').0) < time)].ends_with("over the limit")
-    }
-  })
-}
-
 // No fix can tell the tilt from an accelerometer's bias. The dear one's sigma is 1.
 fn tilted_study(tilt: Str, bias: Str) -> Text {
   (
@@ -1097,9 +996,9 @@ test "an outage's length is unknown if it rests on them" with scenarios {
 
 test "one error is never too alike, even if a step's growth is too large to square" with scenarios {
   with_tool(() => {
-    study = leveling_study("1e-50", "1", 20, 500)
-      .replace(`"correlation_time": 20`, `"drives": {"p": 400}`)
-    result = run_command("-", input: study)
+    var file = with_max(leveling(), 1.0)
+    file.states = [State { ..constant("p", 1e-50), drives: weights([("p", 400.0)]) }]
+    result = run_command("-", input: json.encode(file))
     expect result.exit_code == 1 and not result.stderr.contains("can't tell")
   })
 }

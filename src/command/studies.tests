@@ -17,6 +17,11 @@ pub fn decoded(bytes: [u8]) -> StudyFile { json.decode_strict<StudyFile>(bytes) 
 // variance of 16, so before each fix it settles at 5.842, the root of p² - 1.5625p - 25.
 pub fn small() -> StudyFile { decoded(small_bytes) }
 
+const leveling_bytes: [u8] = embed "studies/leveling.json"
+
+// Its one error starts at its limit, and levels off there again in the outage.
+pub fn leveling() -> StudyFile { decoded(leveling_bytes) }
+
 // This is for a change that only a study's text can show. It fails the test if it finds no `from`.
 pub fn edited(text: Str, from: Str, to: Str) -> Text {
   expect text.contains(from)
@@ -37,6 +42,10 @@ pub fn with_unstable_wind(rate: F64) -> StudyFile {
   var file = small()
   sensor(edit file, "air data").errors[0].drives["wind"] = rate
   file
+}
+
+pub fn phase(name: Str, start: Time, max: F64? = none) -> PhaseLine {
+  PhaseLine { name, start, max: max.map(each => each) }
 }
 
 pub fn series(signal: Str, start: Time, period: Interval, end: Time? = none) -> FixLine {
