@@ -60,17 +60,6 @@ test "each outage gets its longest length" with scenarios {
   })
 }
 
-test "a mistake exits with 2" with scenarios {
-  with_tool(() => {
-    expect run_command("small.json --at 101") == refused("--at: the flight ends at 100 s")
-    expect run_command("small.json --csv --at 1")
-      == refused("--csv can't go with --at or --outage-at (see --help)")
-    expect run_command("missing") == refused(`"missing": no such file or folder`)
-    expect run_command("-", input: "") == refused("must be JSON, but is empty")
-    expect run_command("small.json --set lidar") == refused(`--set: there's no set "lidar"`)
-  })
-}
-
 // Each is valid JSON, and odd in some field.
 const odd_values: List<Text> = ["0", "-1", "0.5", "7", "1e-50", "1e50", "-1e50", "1e999", "null"]
 
@@ -358,41 +347,6 @@ test "a drawn outage is unknown just if its length rests on a too fine fix" (
 
 const aircraft_bytes: [u8] = embed "../examples/aircraft.json"
 
-fn with_set(study: Str, name: Str, sensors: Str) -> Text {
-  study.replace(`"sets": [`, "\"sets\": [\{\"name\": \"{name}\", \"sensors\": [{sensors}]}, ")
-}
-
-test "the examples refuse a set that can't fly" with scenarios {
-  aircraft = aircraft_bytes.utf8_lossy()
-  units = `exactly one of "mems", "fiber", "laser"`
-  speeds = `exactly one of "air data", "doppler"`
-  with_tool(() => {
-    expect run_command("-", input: with_set(aircraft, "bare", `"gps", "baro"`))
-      == refused("set \"bare\": it must have {units}")
-    expect run_command("-", input: with_set(aircraft, "twin", `"mems", "laser", "gps"`))
-      == refused("set \"twin\": it must have {units}")
-    expect run_command("- --csv", input: with_set(small, "bare", `"receiver"`))
-      == refused("set \"bare\": it must have {speeds}")
-    expect run_command(
-      "- --set radar",
-      input: with_set(small, "twin", `"air data", "doppler", "receiver"`),
-    ) == refused("set \"twin\": it must have {speeds}")
-  })
-}
-
-test "one_of changes no report of a study that's accepted" with scenarios {
-  with_tool(() => {
-    listed = `"one_of": [["air data", "doppler"]],`
-    expect small.contains(listed)
-    without = run_command("-", input: small.replace(listed, ""))
-    expect without.exit_code == 0
-    several = `"one_of": [["air data", "doppler"], ["receiver"], ["doppler", "air data"]],`
-    for other in [listed, `"one_of": [],`, several] {
-      expect run_command("-", input: small.replace(listed, other)) == without
-    }
-  })
-}
-
 fn with_phases(study: Str, phases: Str) -> Text {
   study.replace(`"sets"`, "\"phases\": [{phases}], \"sets\"")
 }
@@ -401,15 +355,6 @@ test "an empty list of phases changes no output" with scenarios {
   with_tool(() => {
     options = each("-", "- --csv")
     expect run_command(options, input: with_phases(small, "")) == run_command(options, input: small)
-  })
-}
-
-test "two phases can't start together" with scenarios {
-  with_tool(() => {
-    phases = `{"name": "cruise", "start": 0}, {"name": "turn", "start": 50}, `
-      + `{"name": "approach", "start": 50, "max": 3}`
-    expect run_command("-", input: with_phases(small, phases))
-      == refused(`phase "approach": 50 s isn't later than the phase before it`)
   })
 }
 

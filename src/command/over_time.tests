@@ -5,9 +5,9 @@ import ../main { run_main, run_study }
 import ../plain_filter { random_starts }
 import ../plain_study { case_of, with_lost_signals }
 import ../stepwise { is_close }
-import ../study_file { Limit, Seconds, SensorSet, StudyFile }
+import ../study_file { Limit, Seconds, StudyFile }
 import ./printed { cells, csv_rows, number_in, table_rows }
-import ./studies { constant, drawn_file, leveling, phase, with_max }
+import ./studies { constant, drawn_file, leveling, phase, set_of, with_max }
 
 test "the CSV has every step" with scenarios {
   lines = run_main("small.json --csv --set basic").stdout.lines().map(line => "{line}")
@@ -24,7 +24,7 @@ test "with phases, the CSV has each step's limit" with scenarios {
     limit: Limit { states: ["position"], max: 9.0 },
     states: [constant("position", 3.0)],
     sensors: [],
-    sets: [SensorSet { name: "none", sensors: [] }],
+    sets: [set_of("none", [])],
     phases: [phase("align", 0, max: 100.0), phase("cruise", 1), phase("approach", 3, max: 2.5)],
   }
 

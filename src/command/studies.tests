@@ -4,7 +4,7 @@ import random
 import ../plain_study { case_of, random_file, with_limits_times, with_random_phases }
 import ../stepwise
 import ../study_file {
-  FixLine, Interval, LostSignals, OutageLine, PhaseLine, Reading, Sensor, SensorSet, State,
+  FixLine, Interval, LostSignals, Name, OutageLine, PhaseLine, Reading, Sensor, SensorSet, State,
   StudyFile, Time, Weights,
 }
 
@@ -16,6 +16,10 @@ pub fn decoded(bytes: [u8]) -> StudyFile { json.decode_strict<StudyFile>(bytes) 
 // Its radar set can be worked out by hand. The variance grows by 1.25² each second, and a fix has a
 // variance of 16, so before each fix it settles at 5.842, the root of p² - 1.5625p - 25.
 pub fn small() -> StudyFile { decoded(small_bytes) }
+
+const aircraft_bytes: [u8] = embed "../../examples/aircraft.json"
+
+pub fn aircraft() -> StudyFile { decoded(aircraft_bytes) }
 
 const leveling_bytes: [u8] = embed "studies/leveling.json"
 
@@ -44,8 +48,10 @@ pub fn with_unstable_wind(rate: F64) -> StudyFile {
   file
 }
 
+pub fn set_of(name: Str, sensors: List<Name>) -> SensorSet { SensorSet { name, sensors } }
+
 pub fn phase(name: Str, start: Time, max: F64? = none) -> PhaseLine {
-  PhaseLine { name, start, max: max.map(each => each) }
+  PhaseLine { name, start, max }
 }
 
 pub fn series(signal: Str, start: Time, period: Interval, end: Time? = none) -> FixLine {
