@@ -30,7 +30,7 @@ fn with_tool(scene: fn()) {
 }
 
 // Runs the real main on a new simulated machine, which has small.json.
-pub fn run_main(arguments: Str, input: Str = "") -> CommandResult {
+pub fn run_main(arguments: Str, input: [u8] = []) -> CommandResult {
   var result: CommandResult? = none
   scenarios.run(main, autostart: false, files: [("small.json", small)], () => {
     result = run_command(arguments, input)
@@ -351,13 +351,6 @@ fn with_phases(study: Str, phases: Str) -> Text {
   study.replace(`"sets"`, "\"phases\": [{phases}], \"sets\"")
 }
 
-test "an empty list of phases changes no output" with scenarios {
-  with_tool(() => {
-    options = each("-", "- --csv")
-    expect run_command(options, input: with_phases(small, "")) == run_command(options, input: small)
-  })
-}
-
 test "a too fine fix gets the study refused unless a step before it broke its own limit"
     with scenarios {
   with_tool(() => {
@@ -379,176 +372,7 @@ test "a too fine fix gets the study refused unless a step before it broke its ow
   })
 }
 
-test "if no set passes, the one with the smallest share of a limit is shown" with scenarios {
-  with_tool(() => {
-    phases = `{"name": "cruise", "start": 0, "max": 12}, `
-      + `{"name": "approach", "start": 74, "max": 2.6}, {"name": "rollout", "start": 83, "max": 2.4}`
-    study = small.replace(`"duration": 100`, `"duration": 90`).replace("1.25", "1.5")
-    result = run_command("-", input: with_phases(study, phases))
-    expect result.exit_code == 1
-    expect result.stdout == whole_report("smallest_share")
-  })
-}
-
-test "an outage in cruise is cut short by the approach that follows" with scenarios {
-  with_tool(() => {
-    phases = `{"name": "cruise", "start": 0, "max": 15}, {"name": "descent", "start": 72}, `
-      + `{"name": "approach", "start": 80, "max": 2.5}`
-    study = with_phases(small.replace(`"duration": 100`, `"duration": 90`), phases)
-    result = run_command("- --outage-at 10 --outage-at 84", input: study)
-    expect result.exit_code == 0
-    expect result.stdout == whole_report("outage_before_approach")
-  })
-}
-
-test "a turn changes what a state, an error and a noise drive" with scenarios {
-  with_tool(() => {
-    heading = `{"name": "heading", "sigma": 0.01, "during": {"turn": {"position": 40}}}`
-    scale = `{"name": "scale", "sigma": 0.02, "drives": {"position": 2, "heading": 0.01}, `
-      + `"during": {"turn": {"position": -15}}}`
-    study = small
-      .replace(`"duration": 100`, `"duration": 80`)
-      .replace(`"max": 9`, `"max": 10`)
-      .replace(`"sigma": 3}`, `"sigma": 3}, ` + heading)
-      .replace(`"sigma": 0.5,`, `"sigma": 0.5, "during": {"turn": {"position": 0}},`)
-      .replace(`1.25,`, `1.25, "during": {"turn": {"position": 1.5}},`)
-      .replace(`"cost": 900,`, "\"cost\": 900, \"errors\": [{scale}],")
-    phases = `{"name": "cruise", "start": 0}, {"name": "turn", "start": 20}, `
-      + `{"name": "cruise", "start": 26}, {"name": "turn", "start": 50}, {"name": "cruise", "start": 58}`
-    result = run_command("-", input: with_phases(study, phases))
-    expect result.exit_code == 0
-    expect result.stdout == whole_report("turn")
-
-    misspelled =
-      with_phases(study.replace(`"turn": {"position": 1.5`, `"tunr": {"position": 2`), phases)
-    expect run_command("-", input: misspelled) == refused(`during: there's no phase "tunr"`)
-  })
-}
-
-test "a phase at the last step is flown, and one after it isn't" with scenarios {
-  with_tool(() => {
-    study = `{"step": 0.5, "duration": 4, "limit": {"states": ["position"], "max": 6}, `
-      + `"states": [{"name": "position", "sigma": 8}, {"name": "speed", "sigma": 2, `
-      + `"during": {"climb": {"position": 1}, "taxi": {"position": 9}}}], `
-      + `"sensors": [{"name": "odometer", "cost": 10, "noises": [{"name": "slip", "density": 1, `
-      + `"drives": {"position": 1}, "during": {"align": {"position": 0.5}}}]}, `
-      + `{"name": "receiver", "cost": 50, "measurements": `
-      + `[{"name": "range", "signal": "beacon", "sigma": 3, "sees": {"position": 1}}]}], `
-      + `"sets": [{"name": "only", "sensors": ["odometer", "receiver"]}], `
-      + `"fixes": [{"signal": "beacon", "start": 1}, {"signal": "beacon", "start": 4}]}`
-    phases = `{"name": "align", "start": 0, "max": 100}, {"name": "climb", "start": 1.5}, `
-      + `{"name": "cruise", "start": 3}, {"name": "touchdown", "start": 4, "max": 4}, `
-      + `{"name": "taxi", "start": 4.5, "max": 0.1}`
-    result = run_command("- --at 2", input: with_phases(study, phases))
-    expect result.exit_code == 1
-    expect result.stdout == whole_report("touchdown")
-  })
-}
-
-fn inertial_unit(name: Str, cost: Str, bias: Str, scale: Str) -> Text {
-  (
-    `{"name": "NAME", "cost": COST, "errors": [{"name": "bias", "sigma": BIAS, "drives": {"speed": 1}}, `
-      + `{"name": "scale", "sigma": SCALE, "during": {"turn": {"speed": 4}}}], `
-      + `"noises": [{"name": "noise", "density": 0.002, "drives": {"speed": 1}}]}, `
-  )
-    .replace("NAME", name)
-    .replace("COST", cost)
-    .replace("BIAS", bias)
-    .replace("SCALE", scale)
-}
-
-test "a turn in an outage of a long flight" with scenarios {
-  with_tool(() => {
-    study =
-      `{"step": 1, "duration": 2400, "limit": {"states": ["position"], "sigmas": 2, "max": 60}, `
-        + `"states": [{"name": "position", "sigma": 10}, `
-        + `{"name": "speed", "sigma": 0.1, "drives": {"position": 1}}, `
-        + `{"name": "heading", "sigma": 0.002, "during": {"turn": {"speed": 4}}}], "sensors": [`
-        + inertial_unit("coarse", "100", "0.003", "0.01")
-        + inertial_unit("fine", "900", "0.001", "0.0005")
-        + `{"name": "receiver", "cost": 50, "errors": [{"name": "offset", "sigma": 2}], `
-        + `"measurements": [{"name": "range", "signal": "beacon", "sigma": 4, `
-        + `"sees": {"position": 1, "offset": 1}}]}], "one_of": [["coarse", "fine"]], `
-        + `"sets": [{"name": "cheap", "sensors": ["coarse", "receiver"]}, `
-        + `{"name": "dear", "sensors": ["fine", "receiver"]}], `
-        + `"fixes": [{"signal": "beacon", "start": 0, "period": 2}], `
-        + `"outages": [{"start": 1200, "end": 1300}]}`
-    phases = `{"name": "cruise", "start": 0}, {"name": "turn", "start": 1211}, `
-      + `{"name": "cruise", "start": 1241}, {"name": "turn", "start": 1801}, `
-      + `{"name": "approach", "start": 1831, "max": 8}`
-    result = run_command("- --outage-at 1700", input: with_phases(study, phases))
-    expect result.exit_code == 0
-    expect result.stdout == whole_report("long_turn")
-  })
-}
-
-// Returns every set's trial, and the first set's outage lengths and its budget at this step.
-fn outcome_of(file: StudyFile, budget_step: Size) -> (List<Trial>, List<tolerance.Margin>, Budget) {
-  plan = study.read(json.encode(file))
-  Comparison { trials, filter, .. } = Comparison(plan, 0)
-  route = Route { filter, schedule: plan.schedule, outages: plan.outages }
-  (trials, tolerance.margins(route, [budget_step]), Budget(route, budget_step))
-}
-
-test "cutting a phase in two changes no verdict, outage length or error" (seed: u64) {
-  var rng = random.new(seed)
-  steps = 2 + rng.below(400)
-  whole = borderline_file(edit rng, steps)
-  start = seconds(rng.below(steps))
-  index = whole.phases.find_last_where(line => line.start <= start) else panic("one is at 0")
-  if whole.phases[index].start == start { return }
-  var cut = copy whole
-  cut.phases.insert(index + 1, PhaseLine { ..whole.phases[index], start })
-
-  step = rng.below(steps)
-  (trials, margins, split) = outcome_of(whole, step)
-  (cut_trials, cut_margins, cut_split) = outcome_of(cut, step)
-  for set, trial in trials {
-    expect cut_trials[set].breach == trial.breach
-    expect is_close(cut_trials[set].worst.scaled(), trial.worst.scaled())
-  }
-
-  expect cut_margins == margins and is_close(cut_split.whole, split.whole)
-  for source, variance in split.variances {
-    expect cut_split.variances[source].is_near(variance, 1e-10 * split.whole * split.whole)
-  }
-}
-
-test "a phase that overflows spoils nothing before it, and nothing at all if it's never flown"
-    with scenarios {
-  with_tool(() => {
-    runaway = small.replace(`"sigma": 3}`, `"sigma": 3, "during": {"spin": {"position": 1e50}}}`)
-    phases = `{"name": "cruise", "start": 0}, {"name": "spin", "start": START}`
-    unflown = with_phases(runaway, phases.replace("START", "101"))
-    steady = with_phases(small, `{"name": "cruise", "start": 0}`)
-    expect run_command("-", input: unflown)
-      == CommandResult { ..run_command("-", input: steady), stderr: late_phase("spin", "101") }
-
-    late = run_command(
-      "- --set radar --at 70",
-      input: with_phases(runaway, phases.replace("START", "80")),
-    )
-    expect cells(late.stdout, "radar").join(" ") == "950.00 overflow 9 81 fails at 81 s in spin"
-    expect cells(late.stdout, "cruise") == ["0", "9", "7.2606", "70", "passes"]
-    expect late.stdout.cut_text("Error budget").1
-      == run_command("small.json").stdout.cut_text("Error budget").1
-  })
-}
-
 const approach_bytes: [u8] = embed "../examples/approach.json"
-
-test "the turn and the approach each rule out sets that can fly straight and level" with scenarios {
-  with_tool(() => {
-    level = run_command("-", input: aircraft_bytes.utf8_lossy()).stdout
-    expect level.contains("meets the limit: fiber+gps\n")
-      and cells(level, "laser+gps")[3] == "passes"
-
-    printed = run_command("-", input: approach_bytes.utf8_lossy()).stdout
-    expect cells(printed, "fiber+gps")[4..].join(" ") == "fails at 2512 s in cruise"
-    expect cells(printed, "laser+gps")[4..].join(" ") == "fails at 3300 s in approach"
-    expect printed.contains("meets the limit: laser+sbas\n")
-  })
-}
 
 // The small study gets these outages, and a set with a camera that sights a landmark every 5 s.
 fn with_camera(outages: Str) -> Text {

@@ -17,9 +17,11 @@ pub fn decoded(bytes: [u8]) -> StudyFile { json.decode_strict<StudyFile>(bytes) 
 // variance of 16, so before each fix it settles at 5.842, the root of p² - 1.5625p - 25.
 pub fn small() -> StudyFile { decoded(small_bytes) }
 
-const aircraft_bytes: [u8] = embed "../../examples/aircraft.json"
+pub const aircraft_bytes: [u8] = embed "../../examples/aircraft.json"
 
 pub fn aircraft() -> StudyFile { decoded(aircraft_bytes) }
+
+pub const approach_bytes: [u8] = embed "../../examples/approach.json"
 
 const leveling_bytes: [u8] = embed "studies/leveling.json"
 
