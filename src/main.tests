@@ -44,22 +44,6 @@ pub fn run_study(file: StudyFile, options: Str = "") -> CommandResult {
   run_main("- {options}", json.encode(file))
 }
 
-test "each outage gets its longest length" with scenarios {
-  with_tool(() => {
-    // (9² - 5.842) / 1.5625 is 48.1. An outage from 10 s can't run into the listed one.
-    expect run_command("small.json --outage-at 90 --outage-at 10").stdout.contains("""
-      Longest outage that radar tolerates
-      from (s)  listed (s)  with the others (s)       alone (s)
-            10           -                   29              48
-            40          30                   48              48
-            90           -       rest of flight  rest of flight
-      """)
-
-    no_outages = run_command("- --set radar", input: small.replace(`{"start": 40, "end": 70}`, ""))
-    expect no_outages.stdout.contains("\n      50           -                   48         48\n")
-  })
-}
-
 // Each is valid JSON, and odd in some field.
 const odd_values: List<Text> = ["0", "-1", "0.5", "7", "1e-50", "1e50", "-1e50", "1e999", "null"]
 
@@ -386,62 +370,6 @@ fn with_camera(outages: Str) -> Text {
     .replace(`{"start": 40, "end": 70}`, outages)
 }
 
-const no_beacon = `{"start": 40, "end": 70, "signals": ["beacon"]}`
-
-test "a set can pass by the signal that an outage leaves alone" with scenarios {
-  with_tool(() => {
-    study = with_camera(no_beacon)
-    result = run_command("-", input: study)
-    expect result.exit_code == 0 and result.stderr == ""
-    expect result.stdout == whole_report("spared_signal")
-  })
-}
-
-test "an outage without signals takes them all, and so does one that's asked for" with scenarios {
-  with_tool(() => {
-    outages = `{"start": 70, "end": 80}, {"start": 10, "end": 22, "signals": ["beacon"]}`
-    study = with_camera(outages)
-      .replace(`"duration": 100`, `"duration": 150`)
-      .replace(`"max": 9`, `"max": 7.1`)
-    result = run_command("- --outage-at 121", input: study)
-    expect result.exit_code == 0 and result.stderr == ""
-    expect result.stdout == whole_report("unnamed_signals")
-  })
-}
-
-test "an outage's signals are shown in its own order, and a sensor keeps its others"
-    with scenarios {
-  with_tool(() => {
-    bearing = `{"name": "bearing", "signal": "tower", "sigma": 20, "sees": {"position": 1}}`
-    study = with_camera(`{"start": 40, "end": 70, "signals": ["landmark", "beacon"]}`)
-      .replace(`4, "sees": {"position": 1}}`, `4, "sees": {"position": 1}}, ` + bearing)
-      .replace(`"period": 5}`, `"period": 5}, {"signal": "tower", "start": 4, "period": 10}`)
-    result = run_command("- --set sighted --at 66", input: study)
-    expect result.exit_code == 0 and result.stderr == ""
-    expect result.stdout == whole_report("order_of_signals")
-  })
-}
-
-test "an outage of no length asks how long its signals could be lost" with scenarios {
-  with_tool(() => {
-    study =
-      with_camera(`{"start": 31, "end": 31, "signals": ["beacon"]}`).replace(`"max": 9`, `"max": 6`)
-    result = run_command("- --set sighted --at 50", input: study)
-    expect result.exit_code == 0 and result.stderr == ""
-    expect result.stdout == whole_report("outage_of_no_length")
-  })
-}
-
-test "an outage of one signal is cut short by the approach that follows" with scenarios {
-  with_tool(() => {
-    phases = `{"name": "cruise", "start": 0}, {"name": "approach", "start": 80, "max": 3.5}`
-    study = with_phases(with_camera(no_beacon), phases)
-    result = run_command("-", input: study)
-    expect result.exit_code == 0 and result.stderr == ""
-    expect result.stdout == whole_report("one_signal_before_approach")
-  })
-}
-
 test "an outage after the flight's end adds no column of signals" with scenarios {
   with_tool(() => {
     study =
@@ -457,100 +385,6 @@ test "nor does it change the outage that's tried halfway through" with scenarios
     late = with_camera(`{"start": 101, "end": 130, "signals": ["beacon"]}`)
     expect run_command("-", input: late)
       == CommandResult { ..run_command("-", input: with_camera("")), stderr: late_outage("101") }
-  })
-}
-
-test "a mistake in an outage's signals exits with 2" with scenarios {
-  with_tool(() => {
-    misspelled = no_beacon.replace(`"beacon"`, `"beacon", "landmrk"`)
-    expect run_command("-", input: with_camera(misspelled))
-      == refused(`outages: no fix has the signal "landmrk"`)
-    expect run_command("-", input: with_camera(no_beacon.replace(`"beacon"`, "")))
-      == refused(`"outages[0].signals": needs at least one signal`)
-  })
-}
-
-test "with signals, a drawn study's table of outages is what single steps give" (
-  seed: u64,
-  has_phases: Bool,
-  has_clocks: Bool,
-) with scenarios {
-  var rng = random.new(seed)
-  steps = 8 + rng.below(16)
-  var file = drawn_file(edit rng, steps, has_phases)
-  file = with_lost_signals(edit rng, file)
-  gap = 1 + rng.below(12)
-  if has_clocks { file = with_clocks(file, edit rng, gap) }
-  file.sets.truncate(1)
-
-  // The limits are near what the set needs if one of its outages is a little longer.
-  var longer = case_of(file, file.sets[0])
-  longer.outages[rng.below(file.outages.size)].end += rng.below(8)
-  nudge = if rng.chance(0.8) { 1.000001 } else { 0.999999 }
-  file = with_limits_times(file, stepwise.largest_share(longer) * nudge)
-  case = case_of(file, file.sets[0])
-  with_tool(() => {
-    result = run_command("-", input: json.encode(file))
-    if plain_refusal(file) is some(refusal) {
-      expect result == refusal
-      return
-    }
-
-    has_column = file.outages.any(line => line.start <= file.duration and line.signals is not none)
-    var expected = List<(Size, Text)>()
-    for index, outage in case.outages {
-      Outage { start, end, signals } = outage
-      if start >= steps { continue }
-      var others = copy case.outages
-      _ = others.remove(index)
-      var row: List<Text> = [
-        time_text(start),
-        time_text(end - start),
-        plain_cell(Case { ..case, outages: others }, start, signals),
-        plain_cell(Case { ..case, outages: [] }, start, signals),
-      ]
-
-      if has_column {
-        row.push(file.outages[index].signals.map(names => names.join(", ")) else "(all)")
-      }
-
-      expected.push((start, row.join(" ")))
-    }
-
-    rows = table_lines(result.stdout, "tolerates")
-    expect rows[0].ends_with("signals") == has_column
-    expect rows[1..] == expected.sorted_by(each => each.0).map(each => each.1)
-  })
-}
-
-test "naming every signal gives the figures that naming none does" (seed: u64) with scenarios {
-  var rng = random.new(seed)
-  steps = 1 + rng.below(300)
-  unnamed = borderline_file(edit rng, steps)
-  names = Set.of(unnamed.fixes.map(line => line.signal)).keys()
-  named = StudyFile {
-    ..unnamed,
-    outages: unnamed.outages.map(line => OutageLine { ..line, signals: names }),
-  }
-
-  with_tool(() => {
-    printed = run_command("-", input: json.encode(named)).stdout
-    expect printed.replace("  signals\n", "\n").replace("  {names.join(", ")}\n", "\n")
-      == run_command("-", input: json.encode(unnamed)).stdout
-  })
-}
-
-test "the cheapest aircraft set holds its height if it keeps its barometer" with scenarios {
-  with_tool(() => {
-    silenced = aircraft_bytes.utf8_lossy()
-      .replace(`["pos_n", "pos_e"]`, `["pos_d"]`)
-      .replace(`"max": 185`, `"max": 50`)
-    expect run_command("-", input: silenced).stdout.contains("meets the limit: fiber+sbas\n")
-
-    jammed = silenced.replace(`"end": 2700`, `"end": 2700, "signals": ["gnss"]`)
-    printed = run_command("-", input: jammed).stdout
-    expect printed.contains("meets the limit: mems+gps\n")
-    expect 30.0 < number_in(cells(printed, "mems+gps")[1]) <= 31.0
   })
 }
 

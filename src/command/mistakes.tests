@@ -2,7 +2,7 @@
 import server/scenarios
 import ../main { run_main, run_study }
 import ./expected { refused }
-import ./studies { phase, small }
+import ./studies { edited, outage, phase, small, small_text, with_camera }
 
 test "a mistake exits with 2" with scenarios {
   expect run_main("small.json --at 101") == refused("--at: the flight ends at 100 s")
@@ -18,4 +18,11 @@ test "two phases can't start together" with scenarios {
   var file = small()
   file.phases = [phase("cruise", 0), phase("turn", 50), phase("approach", 50, max: 3.0)]
   expect run_study(file) == refused(`phase "approach": 50 s isn't later than the phase before it`)
+}
+
+test "a mistake in an outage's signals exits with 2" with scenarios {
+  expect run_study(with_camera([outage(40, 70, ["beacon", "landmrk"])]))
+    == refused(`outages: no fix has the signal "landmrk"`)
+  expect run_main("-", edited(small_text, `"end": 70`, `"end": 70, "signals": []`))
+    == refused(`"outages[0].signals": needs at least one signal`)
 }

@@ -43,6 +43,16 @@ pub fn sensor(file: StudyFile, name: Str) -> edit Sensor {
   file.sensors[file.sensors.find_where(each => each.name == name) else panic("it has that sensor")]
 }
 
+// The small study gets these outages, and a set with a camera that sights a landmark every 5 s.
+pub fn with_camera(outages: List<OutageLine>) -> StudyFile {
+  var file = StudyFile { ..small(), outages }
+  sighting = reading("sighting", "landmark", 10.0, [("position", 1.0)])
+  file.sensors.push(Sensor { name: "camera", cost: 200, measurements: [sighting] })
+  file.sets.insert(1, set_of("sighted", ["air data", "receiver", "camera"]))
+  file.fixes.push(series("landmark", 2, 5))
+  file
+}
+
 // The small study's wind also drives itself, at this rate.
 pub fn with_unstable_wind(rate: F64) -> StudyFile {
   var file = small()
@@ -54,6 +64,10 @@ pub fn set_of(name: Str, sensors: List<Name>) -> SensorSet { SensorSet { name, s
 
 pub fn phase(name: Str, start: Time, max: F64? = none) -> PhaseLine {
   PhaseLine { name, start, max }
+}
+
+pub fn outage(start: Time, end: Time, signals: LostSignals? = none) -> OutageLine {
+  OutageLine { start, end, signals }
 }
 
 pub fn series(signal: Str, start: Time, period: Interval, end: Time? = none) -> FixLine {
