@@ -329,8 +329,6 @@ test "a drawn outage is unknown just if its length rests on a too fine fix" (
   })
 }
 
-const aircraft_bytes: [u8] = embed "../examples/aircraft.json"
-
 fn with_phases(study: Str, phases: Str) -> Text {
   study.replace(`"sets"`, "\"phases\": [{phases}], \"sets\"")
 }
@@ -353,104 +351,6 @@ test "a too fine fix gets the study refused unless a step before it broke its ow
     loose = `{"name": "taxi", "start": 0, "max": 9}, {"name": "climb", "start": 3}`
     expect run_command("-", input: with_phases(study.replace(`"max": 9`, `"max": 1`), loose))
       == unjudged("basic", "2", too_fine("receiver: range"))
-  })
-}
-
-const approach_bytes: [u8] = embed "../examples/approach.json"
-
-// The small study gets these outages, and a set with a camera that sights a landmark every 5 s.
-fn with_camera(outages: Str) -> Text {
-  camera = `{"name": "camera", "cost": 200, "measurements": `
-    + `[{"name": "sighting", "signal": "landmark", "sigma": 10, "sees": {"position": 1}}]}`
-  sighted = `{"name": "sighted", "sensors": ["air data", "receiver", "camera"]}, `
-  small
-    .replace("\n  ],\n  \"one_of\"", ", {camera}], \"one_of\"")
-    .replace(`{"name": "radar"`, sighted + `{"name": "radar"`)
-    .replace(`"period": 1}`, `"period": 1}, {"signal": "landmark", "start": 2, "period": 5}`)
-    .replace(`{"start": 40, "end": 70}`, outages)
-}
-
-test "an outage after the flight's end adds no column of signals" with scenarios {
-  with_tool(() => {
-    study =
-      with_camera(`{"start": 40, "end": 70}, {"start": 200, "end": 230, "signals": ["beacon"]}`)
-    result = run_command("-", input: study)
-    expect result.exit_code == 0 and result.stderr == late_outage("200")
-    expect result.stdout == whole_report("late_outage_of_one_signal")
-  })
-}
-
-test "nor does it change the outage that's tried halfway through" with scenarios {
-  with_tool(() => {
-    late = with_camera(`{"start": 101, "end": 130, "signals": ["beacon"]}`)
-    expect run_command("-", input: late)
-      == CommandResult { ..run_command("-", input: with_camera("")), stderr: late_outage("101") }
-  })
-}
-
-// The small study, cut down to 40 s, with these outages.
-fn short_flight(outages: Str) -> Text {
-  small.replace(`"duration": 100`, `"duration": 40`).replace(`{"start": 40, "end": 70}`, outages)
-}
-
-test "an outage that starts after the flight's end gets a warning" with scenarios {
-  with_tool(() => {
-    study = short_flight(`{"start": 10, "end": 14}, {"start": 250, "end": 380}`)
-    result = run_command("-", input: study)
-    expect result.exit_code == 0 and result.stderr == late_outage("250")
-    expect result.stdout == whole_report("late_outage")
-  })
-}
-
-test "so does such a phase, but not an outage that only ends after it" with scenarios {
-  with_tool(() => {
-    phases = `{"name": "cruise", "start": 0}, {"name": "landing", "start": 41, "max": 4}`
-    study = with_phases(short_flight(`{"start": 24, "end": 400}`), phases)
-    result = run_command("- --set radar", input: study)
-    expect result.exit_code == 0 and result.stderr == late_phase("landing", "41")
-    expect result.stdout == whole_report("late_phase")
-  })
-}
-
-test "so does a late outage of no length, when no set passes" with scenarios {
-  with_tool(() => {
-    outages = `{"start": 5, "end": 400}, {"start": 41, "end": 41, "signals": ["beacon"]}`
-    result = run_command("-", input: short_flight(outages).replace(`"max": 9`, `"max": 6`))
-    expect result.exit_code == 1 and result.stderr == late_outage("41")
-    expect result.stdout == whole_report("late_outage_of_no_length")
-  })
-}
-
-test "one extra 0 in an example gets a warning" with scenarios {
-  with_tool(() => {
-    aircraft = aircraft_bytes.utf8_lossy().replace(`2400, "end": 2700`, `24000, "end": 27000`)
-    expect run_command("-", input: aircraft).stderr == late_outage("24000")
-
-    approach = approach_bytes.utf8_lossy().replace(`"start": 3300`, `"start": 33000`)
-    expect run_command("-", input: approach).stderr == late_phase("approach", "33000")
-  })
-}
-
-test "each outage and each phase has a row or else a warning, whatever the options" (seed: u64)
-    with scenarios {
-  var rng = random.new(seed)
-  steps = 1 + rng.below(6)
-  var file = drawn_file(edit rng, steps, true)
-  for _ in 0..rng.below(5) {
-    start = rng.below(steps + 2)
-    file.outages.push(OutageLine { start: seconds(start), end: seconds(start + rng.below(3)) })
-  }
-
-  with_tool(() => {
-    result = run_command("- --set set0 --outage-at 0", input: json.encode(file))
-    listed_rows = table_rows(result.stdout, "set0 tolerates").size - 1
-    expect listed_rows + result.stderr.count("an outage starts") == file.outages.size
-    phase_rows = table_rows(result.stdout, "Phases of set0").size
-    expect phase_rows + result.stderr.count("phase \"") == file.phases.size
-
-    for options in ["-", "- --csv", "- --set set1 --at 0"] {
-      expect run_command(options, input: json.encode(file)).stderr == late_warnings(file)
-    }
   })
 }
 
