@@ -14,7 +14,7 @@ import ../tolerance
 import ./expected { late_phase, refused, whole_report }
 import ./printed { cells }
 import ./studies {
-  aircraft_bytes, approach_bytes, borderline_file, constant, edited, phase, sensor, small,
+  aircraft_bytes, approach_bytes, borderline_file, constant, driving, edited, phase, sensor, small,
   small_text, weights, with_max,
 }
 
@@ -65,8 +65,7 @@ test "a turn changes what a state, an error and a noise drive" with scenarios {
   heading.during["turn"] = weights([("position", 40.0)])
   file.states.push(heading)
 
-  var scale = constant("scale", 0.02)
-  scale.drives = weights([("position", 2.0), ("heading", 0.01)])
+  var scale = driving("scale", 0.02, [("position", 2.0), ("heading", 0.01)])
   scale.during["turn"] = weights([("position", -15.0)])
   sensor(edit file, "doppler").errors = [scale]
   sensor(edit file, "doppler").noises[0].during["turn"] = weights([("position", 1.5)])

@@ -83,6 +83,10 @@ pub fn weights(pairs: [(Text, F64)]) -> Weights {
 // Unless it's changed, it has no noise and drives nothing.
 pub fn constant(name: Str, sigma: F64) -> State { State { name, sigma, correlation_time: none } }
 
+pub fn driving(name: Str, sigma: F64, drives: [(Text, F64)]) -> State {
+  State { ..constant(name, sigma), drives: weights(drives) }
+}
+
 pub fn reading(name: Str, signal: Str, sigma: F64, sees: [(Text, F64)]) -> Reading {
   Reading { name, signal, sigma, sees: weights(sees) }
 }
