@@ -1,17 +1,14 @@
 import math
 import random
 import ./plain_filter {
-  Case, constant, jammed_case, long_case, random_case, random_walk, steady_schedule, with_phases,
+  Case, Few, constant, jammed_case, long_case, random_case, random_walk, steady_schedule,
+  with_phases,
 }
 import ./stepwise
 import ./timeline { Fixes }
 
-type Few = Int where 1 <= it <= 5
-
 fn budget_at(case: Case, step: Size) -> List<F64> {
-  filter = case.filter()
-  schedule = case.schedule()
-  Budget(Route { filter, schedule, outages: case.outages }, step).variances
+  Budget(case.prepared().route(), step).variances
 }
 
 fn expect_plain_budget(seed: u64, size: Few) {
@@ -38,7 +35,7 @@ test "the sources add up to the filter's own variance" (seed: u64) {
   size = 1 + rng.below(18)
   case = random_case(edit rng, size, 40)
   step = rng.below(40)
-  whole = case.filter().fly(case.schedule(), case.outages)[step].before.powi(2)
+  whole = case.prepared().history()[step].before.powi(2)
   expect math.sum(budget_at(case, step)).is_near(whole, 1e-11 * whole)
 }
 

@@ -1,14 +1,13 @@
 import random
 import ./plain_filter {
-  Case, PlainPhase, long_case, random_walk, smooth, with_partial_outages, with_phases,
+  Case, Few, PlainPhase, Prepared, long_case, random_walk, smooth, with_partial_outages,
+  with_phases,
 }
 import ./plain_study
 import ./stepwise
 import ./timeline { Fixes, Outage }
 import ./model { Input, Model, Motion }
 import ./matrix { Matrix, Term }
-
-type Few = Int where 1 <= it <= 5
 
 fn drifting_case(edit rng: random.Rng, size: Size) -> Case {
   var case = long_case(edit rng, size, 300)
@@ -24,10 +23,8 @@ type Found { runs: Int = 0, coasts: Int = 0 }
 
 fn expect_ceilings_hold(edit rng: random.Rng, case: Case) -> Found {
   history = stepwise.history(case)
-  filter = case.filter()
-  schedule = case.schedule()
-  route = Route { filter, schedule, outages: case.outages }
-  var flight = Flight(filter), finite = Found {}
+  route = case.prepared().route()
+  var flight = Flight(route.filter), finite = Found {}
   while flight.step < case.steps {
     limit = if rng.chance(0.5) { 0.0 } else { F64.infinity() }
     rounds = Calm.of_rounds(route, flight, limit)
@@ -137,10 +134,10 @@ test "a ceiling allows for dozens of unseen errors that all push one way" {
 
   fixes = Fixes { signal: 0, first: 0, period: 2, last: 299 }
   case = Case { model, steps: 300, fixes: [fixes], outages: [] }
-  filter = case.filter()
+  Prepared { filter, schedule, .. } = case.prepared()
 
   // These errors are too large for the ceiling that's kept for reuse, which is far looser.
-  highest = ceiling.of_run(filter, case.schedule(), filter.cycles[0], List.filled(size, 100.0), 300)
+  highest = ceiling.of_run(filter, schedule, filter.cycles[0], List.filled(size, 100.0), 300)
   var larger = copy case
   for edit term in larger.model.initial[0].terms { term.weight = 100.0 }
   expect stepwise.history(larger)[16..].all(step => step.is_within(highest))
@@ -149,10 +146,8 @@ test "a ceiling allows for dozens of unseen errors that all push one way" {
 test "the ceiling over a walk with steady fixes is close to its accuracy" {
   fixes = Fixes { signal: 0, first: 0, period: 2, last: 999 }
   case = Case { model: random_walk(0.3), steps: 1000, fixes: [fixes], outages: [] }
-  filter = case.filter()
-  schedule = case.schedule()
-  calm = Calm.of_rounds(Route { filter, schedule, outages: [] }, Flight(filter), 0.5)
-    else panic("it repeats")
+  route = case.prepared().route()
+  calm = Calm.of_rounds(route, Flight(route.filter), 0.5) else panic("it repeats")
   settled = stepwise.history(case)[998].before
   expect (calm.start, calm.end) == (16, 1000) and settled < calm.ceiling < 1.01 * settled
 }

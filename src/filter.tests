@@ -3,19 +3,15 @@ import random
 import ./matrix { Matrix, Term }
 import ./model { Input, Measurement, Motion }
 import ./plain_filter {
-  Case, constant, jammed_case, long_case, random_case, random_walk, smooth, steady_schedule,
+  Case, Few, constant, jammed_case, long_case, random_case, random_walk, smooth, steady_schedule,
   walk_with_rates, with_phases,
 }
 import ./stepwise { is_close }
 import ./timeline { Fixes, Period }
 
-type Few = Int where 1 <= it <= 5
-
-fn flown(case: Case) -> List<Accuracy> { case.filter().fly(case.schedule(), case.outages) }
-
 // The tolerance is for the plain filter's Runge-Kutta steps.
 fn expect_plain_history(case: Case) {
-  history = flown(case)
+  history = case.prepared().history()
   for step, expected in plain_filter.fly(case) {
     tolerance = 1e-7 * (1.0 + math.sum(expected.before))
     expect history[step].before.powi(2).is_near(math.sum(expected.before), tolerance)
@@ -44,7 +40,7 @@ test "coasting between fixes gives what single steps do" (seed: u64, size: Few) 
   var rng = random.new(seed)
   var case = long_case(edit rng, 2 * size, 100)
   for edit line in case.fixes { line.period *= 1 + rng.below(9) }
-  history = flown(case)
+  history = case.prepared().history()
   for step, expected in stepwise.history(case) {
     expect is_close(history[step].before, expected.before)
     expect is_close(history[step].after, expected.after)
@@ -55,28 +51,26 @@ test "leaping over rounds of fixes gives what single steps do" (seed: u64, size:
   var rng = random.new(seed)
   case = long_case(edit rng, size, 400)
   expected = stepwise.history(case)
-  filter = case.filter()
-  schedule = case.schedule()
-  var flight = Flight(filter)
+  route = case.prepared().route()
+  var flight = Flight(route.filter)
   for step in [rng.below(399), 399] {
-    flight.fly_to(Route { filter, schedule, outages: case.outages }, step)
-    expect flight.step == step and is_close(flight.accuracy(filter), expected[step].before)
+    flight.fly_to(route, step)
+    expect flight.step == step and is_close(flight.accuracy(route.filter), expected[step].before)
   }
 }
 
 fn expect_stepwise_moves(case: Case) {
   expected = stepwise.history(case)
-  for step, seen in flown(case) {
+  for step, seen in case.prepared().history() {
     expect is_close(seen.before, expected[step].before)
       and is_close(seen.after, expected[step].after)
   }
 
-  filter = case.filter()
-  schedule = case.schedule()
-  var flight = Flight(filter)
+  route = case.prepared().route()
+  var flight = Flight(route.filter)
   while flight.step < case.steps - 1 {
-    _ = flight.move(Route { filter, schedule, outages: case.outages }, case.steps - 1)
-    expect is_close(flight.accuracy(filter), expected[flight.step].before)
+    _ = flight.move(route, case.steps - 1)
+    expect is_close(flight.accuracy(route.filter), expected[flight.step].before)
   }
 }
 
@@ -113,7 +107,7 @@ test "leaps count each fix once, and none in an outage" {
 test "an error overflows at the same step as it does in single steps" {
   model = walk_with_rates(Matrix.identity(1).scaled(each(9.0, 77.0, 3000.0)))
   case = Case { model, steps: 1000, fixes: [], outages: [] }
-  overflow = flown(case).find_where(step => not step.before.is_finite())
+  overflow = case.prepared().history().find_where(step => not step.before.is_finite())
   expect overflow is not none
   expect overflow == stepwise.history(case).find_where(step => not step.before.is_finite())
 }
@@ -121,10 +115,10 @@ test "an error overflows at the same step as it does in single steps" {
 test "another measurement never makes any step worse" (seed: u64, size: Few) {
   var rng = random.new(seed)
   var case = random_case(edit rng, size, 20)
-  without = flown(case)
+  without = case.prepared().history()
   position = rng.below(case.model.measurements.size + 1)
   case.model.measurements.insert(position, plain_filter.random_measurement(edit rng, size))
-  for step, aided in flown(case) {
+  for step, aided in case.prepared().history() {
     expect aided.after <= aided.before * (1.0 + 1e-12)
     expect aided.before <= without[step].before * (1.0 + 1e-12)
     expect aided.after <= without[step].after * (1.0 + 1e-12)
@@ -208,10 +202,9 @@ fn swelling_case(edit rng: random.Rng) -> Case {
 test "a flight that leaps finds the too fine fix that single steps do" (seed: u64) {
   var rng = random.new(seed)
   case = swelling_case(edit rng)
-  filter = case.filter()
-  schedule = case.schedule()
-  var flight = Flight(filter)
-  flight.fly_to(Route { filter, schedule, outages: [] }, case.steps)
+  route = case.prepared().route()
+  var flight = Flight(route.filter)
+  flight.fly_to(route, case.steps)
   expect flight.doubt?.step == stepwise.first_doubt(case)
   if flight.doubt?.alike is none { expect flight.doubt == stepwise.first_too_fine(case) }
 }
@@ -249,10 +242,9 @@ test "and the first fix that leaves errors too alike" (seed: u64) {
   var rng = random.new(seed)
   var case = ambiguous_case(edit rng)
   if rng.chance(0.3) { case = with_phases(edit rng, case) }
-  filter = case.filter()
-  schedule = case.schedule()
-  var flight = Flight(filter)
-  flight.fly_to(Route { filter, schedule, outages: [] }, case.steps)
+  route = case.prepared().route()
+  var flight = Flight(route.filter)
+  flight.fly_to(route, case.steps)
 
   // Rounding has begun to show by then, so it may put the limit one fix away.
   expected = stepwise.first_doubt(case) else case.steps
@@ -272,11 +264,10 @@ fn frequent_walk(edit rng: random.Rng, periods: [Period]) -> Case {
 }
 
 fn count_moves(case: Case) -> Int {
-  filter = case.filter()
-  schedule = case.schedule()
-  var flight = Flight(filter), moves = 0
+  route = case.prepared().route()
+  var flight = Flight(route.filter), moves = 0
   while flight.step < case.steps {
-    _ = flight.move(Route { filter, schedule, outages: case.outages }, case.steps)
+    _ = flight.move(route, case.steps)
     moves += 1
   }
 

@@ -1,19 +1,17 @@
 import random
 import ./matrix { Term }
 import ./model { Input, Model }
-import ./plain_filter { Case, jammed_case, long_case, random_walk, with_phases }
+import ./plain_filter { Case, Few, jammed_case, long_case, nudged, random_walk, with_phases }
 import ./stepwise { is_close }
 import ./timeline { Fixes, Outage }
 
-type Few = Int where 1 <= it <= 5
+fn rows_of(case: Case) -> List<Extremes> { extremes(case.prepared().route()) }
 
 fn expect_stepwise_extremes(case: Case) {
-  filter = case.filter()
-  schedule = case.schedule()
   expected = stepwise.history(case)
   shares = stepwise.shares(case)
   var start = 0
-  for row in extremes(Route { filter, schedule, outages: case.outages }) {
+  for row in rows_of(case) {
     steps = expected[start..row.last_step + 1]
     expect is_close(row.best, steps.map(step => step.after).min() else panic("a row has steps"))
     expect is_close(row.worst, steps.map(step => step.before).max() else panic("a row has steps"))
@@ -48,18 +46,10 @@ test "a row is over the limit just if one of its steps is over its own" (seed: u
   steady = long_case(edit rng, size, steps)
   case = with_phases(edit rng, steady)
   near = max(stepwise.shares(case)[rng.below(steps)], 1e-50)
-  expect_stepwise_extremes(
-    case.with_limits_times(near * if rng.chance(0.5) { 1.000001 } else { 0.999999 })
-  )
+  expect_stepwise_extremes(case.with_limits_times(nudged(edit rng, near)))
 }
 
 type Help = another_measurement | more_fixes | shorter_outage
-
-fn rows_of(case: Case) -> List<Extremes> {
-  filter = case.filter()
-  schedule = case.schedule()
-  extremes(Route { filter, schedule, outages: case.outages })
-}
 
 test "more measurements make no row worse, by leaps and sprints" (
   seed: u64,

@@ -1,16 +1,12 @@
 import random
-import ./plain_filter { Case, PlainPhase, long_case, random_walk, with_phases }
+import ./plain_filter { Case, Few, PlainPhase, long_case, nudged, random_walk, with_phases }
 import ./stepwise { is_close }
 import ./timeline { Fixes }
 
-type Few = Int where 1 <= it <= 5
-
 // Returns the verdict's breach and worst step too.
 fn flown(case: Case) -> (List<Leg>, Size?, Peak) {
-  filter = case.filter()
-  schedule = case.schedule()
-  route = Route { filter, schedule, outages: case.outages }
-  var survey = Survey(Flight(filter))
+  route = case.prepared().route()
+  var survey = Survey(Flight(route.filter))
   breach = survey.next_breach(route, case.steps)
   worst = survey.finish(route, case.steps)
   (of_route(route, worst), breach, worst)
@@ -21,7 +17,7 @@ test "each leg has its own first breach and its largest error" (seed: u64, size:
   steady = long_case(edit rng, size, 400)
   drawn = with_phases(edit rng, steady)
   near = max(stepwise.shares(drawn)[rng.below(400)], 1e-50)
-  case = drawn.with_limits_times(near * if rng.chance(0.5) { 1.000001 } else { 0.999999 })
+  case = drawn.with_limits_times(nudged(edit rng, near))
   errors = stepwise.history(case).map(step => step.before)
   phases = case.schedule().phases
   legs = flown(case).0

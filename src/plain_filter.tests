@@ -1,7 +1,7 @@
 // A textbook filter to test against, and random flights to try it on. It keeps a whole covariance
 // for each source, integrates by Runge-Kutta, and uses none of the kernels or the schedule's table.
 import random
-import ./filter { Filter }
+import ./filter { Accuracy, Filter, Route }
 import ./matrix { Matrix, Term }
 import ./model { Input, Measurement, Model, Motion, Source }
 import ./plain_matrix { product, random_terms, row_of, squared }
@@ -45,7 +45,30 @@ pub fn steady_schedule(steps: Size, signals: Size, fixes: [Fixes], limit: F64 = 
   Schedule(steps, signals, fixes, [Phase { start: 0, end: steps, limit }])
 }
 
-pub fn Case.filter(self) -> Filter { Filter(@model, step_seconds, @schedule(), @outages) }
+// A case as the real filter needs it. It owns what its route borrows.
+pub data Prepared { filter: Filter, schedule: Schedule, outages: List<Outage> }
+
+pub fn Case.prepared(self) -> Prepared {
+  schedule = @schedule()
+  Prepared { filter: Filter(@model, step_seconds, schedule, @outages), schedule, outages: @outages }
+}
+
+pub fn Prepared.route(self) -> Route {
+  Route { filter: @filter, schedule: @schedule, outages: @outages }
+}
+
+pub fn Prepared.history(self) -> List<Accuracy> { @filter.fly(@schedule, @outages) }
+
+// A number of states that's quick to fly in single steps.
+pub type Few = Int where 1 <= it <= 5
+
+// A limit that's this share away from an error is close, but too far for rounding to decide.
+const nudge = 1e-6
+
+// Returns a limit that's just above this error, or else just below it.
+pub fn nudged(edit rng: random.Rng, error: F64, chance_above: F64 = 0.5) -> F64 {
+  error * if rng.chance(chance_above) { 1.0 + nudge } else { 1.0 - nudge }
+}
 
 pub fn random_case(edit rng: random.Rng, size: Size, steps: Size) -> Case {
   rates = plain_matrix.random_matrix(edit rng, size, size)

@@ -2,21 +2,17 @@ import math
 import random
 import ./matrix { Matrix }
 import ./model { Input, Model }
-import ./plain_filter { Case, long_case, random_walk, smooth }
+import ./plain_filter { Case, Few, long_case, random_walk, smooth }
 import ./stepwise { is_close }
 import ./timeline { Fixes }
 
-type Few = Int where 1 <= it <= 5
-
 fn sprint_between(case: Case, first: Size, last: Size) -> Extremes? {
-  filter = case.filter()
-  schedule = case.schedule()
-  route = Route { filter, schedule, outages: case.outages }
-  var finish = Flight(filter)
+  route = case.prepared().route()
+  var finish = Flight(route.filter)
   finish.fly_to(route, first)
   start = finish
   finish.fly_to(route, last)
-  Course(filter, 0).run(route, start, finish)
+  Course(route.filter, 0).run(route, start, finish)
 }
 
 test "a sprint through a well scaled flight finds the extremes" (seed: u64, size: Few) {

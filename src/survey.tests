@@ -3,20 +3,16 @@ import random
 import ./matrix { Matrix, Term }
 import ./model { Input, Model }
 import ./plain_filter {
-  Case, PlainPhase, constant, jammed_case, long_case, random_walk, smooth, walk_with_rates,
-  with_phases,
+  Case, Few, PlainPhase, constant, jammed_case, long_case, nudged, random_walk, smooth,
+  walk_with_rates, with_phases,
 }
 import ./stepwise { is_close }
 import ./timeline { Fixes, Outage }
 
-type Few = Int where 1 <= it <= 5
-
 // The case's limits are multiplied by `factor`.
 fn surveyed(case: Case, factor: F64) -> (Size?, Peak) {
-  filter = case.filter()
-  schedule = case.with_limits_times(factor).schedule()
-  route = Route { filter, schedule, outages: case.outages }
-  var survey = Survey(Flight(filter))
+  route = case.with_limits_times(factor).prepared().route()
+  var survey = Survey(Flight(route.filter))
   breach = survey.next_breach(route, case.steps)
   (breach, survey.finish(route, case.steps))
 }
@@ -27,7 +23,7 @@ test "a survey finds what looking at every step does" (seed: u64, size: Few) {
   history = stepwise.history(case)
   largest = history.map(step => step.before).max() else panic("it has steps")
   for near in [largest, history[rng.below(400)].before, 3.0 * largest] {
-    limit = near * if rng.chance(0.5) { 1.000001 } else { 0.999999 }
+    limit = nudged(edit rng, near)
     (breach, worst) = surveyed(case, limit)
     expect breach == history.find_where(step => step.before > limit or step.after > limit)
     expect is_close(worst.error, largest) and is_close(history[worst.step].before, largest)
@@ -38,7 +34,7 @@ fn expect_stepwise_survey(edit rng: random.Rng, case: Case) {
   shares = stepwise.shares(case)
   largest = shares.max() else panic("it has steps")
   for near in [largest, shares[rng.below(case.steps)], 3.0 * largest] {
-    factor = max(near, 1e-50) * if rng.chance(0.5) { 1.000001 } else { 0.999999 }
+    factor = nudged(edit rng, max(near, 1e-50))
     (breach, worst) = surveyed(case, factor)
     expect breach == shares.find_where(share => share > factor)
     expect is_close(shares[worst.step], largest)

@@ -3,7 +3,8 @@ import ./comparison { Comparison }
 import ./filter { Filter }
 import ./model { Measurement }
 import ./plain_filter {
-  Case, PlainPhase, jammed_case, long_case, random_case, random_walk, steady_schedule, with_phases,
+  Case, PlainPhase, Prepared, jammed_case, long_case, nudged, random_case, random_walk,
+  steady_schedule, with_phases,
 }
 import ./stepwise
 import ./study
@@ -44,8 +45,7 @@ test "other outages count, whether they're earlier or later" {
 test "the search agrees with flying the whole flight for every length" (seed: u64) {
   var rng = random.new(seed)
   case = random_case(edit rng, 2, 24)
-  filter = case.filter()
-  schedule = case.schedule()
+  Prepared { filter, schedule, .. } = case.prepared()
   start = rng.below(24)
   peaks = List.filled_by(24 - start + 1, length => {
     history = filter.fly(schedule, case.outages + [Outage { start, end: start + length }])
@@ -53,16 +53,15 @@ test "the search agrees with flying the whole flight for every length" (seed: u6
   })
 
   // Limits near the peaks reach each kind of answer.
-  limit = peaks[rng.below(peaks.size)] * if rng.chance(0.5) { 1.000001 } else { 0.999999 }
+  near = peaks[rng.below(peaks.size)]
+  limit = nudged(edit rng, near)
   expected: Tolerance = match peaks.find_where(peak => peak > limit) {
     none => :rest_of_flight
     some(0) => :fails_anyway
     some(length) => :steps(length - 1)
   }
 
-  limited = case.with_limits_times(limit).schedule()
-  expect longest_outage(Route { filter, schedule: limited, outages: case.outages }, start)
-    == expected
+  expect longest_outage(case.with_limits_times(limit).prepared().route(), start) == expected
 }
 
 fn expect_longest(case: Case, others: [Outage], margin: Margin, found: Tolerance) {
@@ -82,9 +81,7 @@ fn expect_longest(case: Case, others: [Outage], margin: Margin, found: Tolerance
 
 fn expect_margins(edit rng: random.Rng, drawn: Case) {
   case = drawn.with_limits_times(stepwise.largest_share(drawn) * (0.9 + 0.3 * rng.float()))
-  filter = case.filter()
-  schedule = case.schedule()
-  for margin in margins(Route { filter, schedule, outages: case.outages }, []) {
+  for margin in margins(case.prepared().route(), []) {
     var others = copy case.outages
     if margin.listed_length is some(length) {
       own = Outage { start: margin.start, end: margin.start + length, signals: margin.signals }
@@ -148,9 +145,7 @@ test "an outage is cut short by a later phase's limit" {
   phases = [PlainPhase { start: 0, limit: 9.0 }, PlainPhase { start: 55, limit: 0.71 }]
   fixes = Fixes { signal: 0, first: 0, period: 10, last: 100 }
   case = Case { model: random_walk(1e-6), steps: 101, fixes: [fixes], outages: [], phases }
-  filter = case.filter()
-  schedule = case.schedule()
-  expect longest_outage(Route { filter, schedule, outages: [] }, 11) == :steps(39)
+  expect longest_outage(case.prepared().route(), 11) == :steps(39)
 }
 
 // The limit is exactly one flight's peak, so rounding decides which lengths pass.
@@ -159,12 +154,10 @@ fn expect_longest_at_a_tie(seed: u64) {
   case = long_case(edit rng, 2, 100)
   start = rng.below(50)
   tied = Outage { start, end: start + rng.below(40) }
-  filter = case.filter()
-  limit =
-    filter.fly(case.schedule(), [tied]).map(step => step.before).max() else panic("it has steps")
-  schedule = case.with_limits_times(limit).schedule()
-  route = Route { filter, schedule, outages: [] }
-  var at_start = Flight(filter)
+  history = Prepared { ..case.prepared(), outages: [tied] }.history()
+  limit = history.map(step => step.before).max() else panic("it has steps")
+  route = Route { ..case.with_limits_times(limit).prepared().route(), outages: [] }
+  var at_start = Flight(route.filter)
   at_start.fly_to(route, start)
   search = Search { route, lost: :all, at_start }
   match search.longest() {

@@ -2,11 +2,9 @@ import math
 import random
 import ./matrix { Matrix }
 import ./model { Measurement }
-import ./plain_filter { Case, random_case, with_phases }
+import ./plain_filter { Case, Few, random_case, with_phases }
 import ./stepwise { is_close }
 import ./plain_matrix
-
-type Few = Int where 1 <= it <= 4
 
 // What keeps two states from being twins.
 type Flaw = no_flaw | decay | drive | driven | measured | output

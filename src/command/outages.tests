@@ -2,7 +2,7 @@
 import random
 import server/scenarios
 import ../main { run_main, run_study }
-import ../plain_filter { Case }
+import ../plain_filter { Case, nudged }
 import ../plain_study { case_of, with_clocks, with_limits_times, with_lost_signals }
 import ../stepwise
 import ../study_file { FixLine, Limit, StudyFile }
@@ -77,8 +77,8 @@ test "with signals, a drawn study's table of outages is what single steps give" 
   // The limits are near what the set needs if one of its outages is a little longer.
   var longer = case_of(file, file.sets[0])
   longer.outages[rng.below(file.outages.size)].end += rng.below(8)
-  nudge = if rng.chance(0.8) { 1.000001 } else { 0.999999 }
-  file = with_limits_times(file, stepwise.largest_share(longer) * nudge)
+  file =
+    with_limits_times(file, nudged(edit rng, stepwise.largest_share(longer), chance_above: 0.8))
   case = case_of(file, file.sets[0])
   result = run_study(file)
   if plain_refusal(file) is some(refusal) {

@@ -1,6 +1,7 @@
 // The studies that the command's tests share, and the parts to change them with.
 import json
 import random
+import ../plain_filter { nudged }
 import ../plain_study { case_of, random_file, with_limits_times, with_random_phases }
 import ../stepwise
 import ../study_file {
@@ -103,5 +104,5 @@ pub fn drawn_file(edit rng: random.Rng, steps: Size, has_phases: Bool) -> StudyF
 pub fn borderline_file(edit rng: random.Rng, steps: Size) -> StudyFile {
   file = drawn_file(edit rng, steps, true)
   peak = stepwise.largest_share(case_of(file, file.sets[rng.below(3)]))
-  with_limits_times(file, peak * if rng.chance(0.5) { 1.000001 } else { 0.999999 })
+  with_limits_times(file, nudged(edit rng, peak))
 }

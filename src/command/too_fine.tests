@@ -2,7 +2,7 @@
 import random
 import server/scenarios { CommandResult }
 import ../main { run_study }
-import ../plain_filter { Case }
+import ../plain_filter { Case, nudged }
 import ../plain_study {
   case_of, random_file, seconds, with_clocks, with_limits_times, with_unknowns,
 }
@@ -258,7 +258,7 @@ test "a drawn outage is unknown just if its length rests on a too fine fix" (
   start = rng.below(steps)
   tried = Outage { start, end: start + rng.below(15) }
   peak = stepwise.largest_share(Case { ..case_of(file, file.sets[0]), outages: [tried] })
-  file = with_limits_times(file, peak * if rng.chance(0.8) { 1.000001 } else { 0.999999 })
+  file = with_limits_times(file, nudged(edit rng, peak, chance_above: 0.8))
   case = case_of(file, file.sets[0])
   result = run_study(file, "--outage-at {seconds(start)}")
   if plain_refusal(file) is some(refusal) {

@@ -4,6 +4,7 @@ import random
 import server/scenarios
 import ../comparison { Comparison }
 import ../main { run_main, run_study }
+import ../plain_filter { nudged }
 import ../plain_study { case_of, random_file, seconds, sensors_of }
 import ../stepwise
 import ../study
@@ -75,7 +76,7 @@ test "a drawn study's verdicts, choice and exit code are right" (seed: u64) with
   var file = random_file(edit rng, steps)
   histories = file.sets.map(set => stepwise.history(case_of(file, set)))
   peak = histories[rng.below(3)].map(step => step.before).max() else panic("it has steps")
-  file.limit.max = peak * if rng.chance(0.5) { 1.000001 } else { 0.999999 }
+  file.limit.max = nudged(edit rng, peak)
 
   result = run_study(file)
   var passing = List<(Int, Text)>()
