@@ -1,8 +1,7 @@
 import math
 import random
 import ./plain_filter {
-  Case, Few, constant, jammed_case, long_case, random_case, random_walk, steady_schedule,
-  with_phases,
+  Case, Few, Kind, constant, random_case, random_walk, steady_schedule, with_phases,
 }
 import ./stepwise
 import ./timeline { Fixes }
@@ -11,9 +10,10 @@ fn budget_at(case: Case, step: Size) -> List<F64> {
   Budget(case.prepared().route(), step).variances
 }
 
-fn expect_plain_budget(seed: u64, size: Few) {
+fn expect_plain_budget(seed: u64, size: Few, has_phases: Bool) {
   var rng = random.new(seed)
-  case = random_case(edit rng, size, 12)
+  var case = random_case(edit rng, size, 12)
+  if has_phases { case = with_phases(edit rng, case) }
   step = rng.below(12)
   expected = plain_filter.fly(case)[step].before
   for source, variance in budget_at(case, step) {
@@ -23,11 +23,11 @@ fn expect_plain_budget(seed: u64, size: Few) {
 }
 
 test "each source gets what its own covariance would give it" (seed: u64, size: Few) {
-  expect_plain_budget(seed, size)
+  expect_plain_budget(seed, size, has_phases: each(false, true))
 }
 
-test "so does one in a flight that needs short Runge-Kutta steps" {
-  expect_plain_budget(17179869189, 5)
+test "the textbook's budget agrees in a flight that needs short Runge-Kutta steps" {
+  expect_plain_budget(17179869189, 5, has_phases: false)
 }
 
 test "the sources add up to the filter's own variance" (seed: u64) {
@@ -41,50 +41,8 @@ test "the sources add up to the filter's own variance" (seed: u64) {
 
 test "a long flight's budget is what single steps give" (seed: u64, size: Few) {
   var rng = random.new(seed)
-  case = long_case(edit rng, size, 400)
-  step = rng.below(400)
-  expected = stepwise.budget(case, step)
-  for source, variance in budget_at(case, step) {
-    expect variance.is_near(expected[source], 1e-10 * math.sum(expected))
-  }
-}
-
-test "with phases, each source still gets what its own covariance would" (seed: u64, size: Few) {
-  var rng = random.new(seed)
-  steady = random_case(edit rng, size, 12)
-  case = with_phases(edit rng, steady)
-  step = rng.below(12)
-  expected = plain_filter.fly(case)[step].before
-  for source, variance in budget_at(case, step) {
-    expect variance.is_near(expected[source], 1e-7 * (1.0 + math.sum(expected)))
-  }
-}
-
-test "and in a long flight, what single steps give" (seed: u64, size: Few) {
-  var rng = random.new(seed)
-  steady = long_case(edit rng, size, 600)
-  case = with_phases(edit rng, steady)
-  step = rng.below(600)
-  expected = stepwise.budget(case, step)
-  for source, variance in budget_at(case, step) {
-    expect variance.is_near(expected[source], 1e-10 * math.sum(expected))
-  }
-}
-
-test "so it does with outages of some signals" (seed: u64, size: Few) {
-  var rng = random.new(seed)
-  case = jammed_case(edit rng, size, 400)
-  step = rng.below(400)
-  expected = stepwise.budget(case, step)
-  for source, variance in budget_at(case, step) {
-    expect variance.is_near(expected[source], 1e-10 * math.sum(expected))
-  }
-}
-
-test "and with leaps between rare fixes" (seed: u64, size: Few) {
-  var rng = random.new(seed)
-  case = plain_filter.frequent_case(edit rng, size, 700)
-  step = rng.below(700)
+  case = each(Kind.all).draw(edit rng, size)
+  step = rng.below(case.steps)
   expected = stepwise.budget(case, step)
   for source, variance in budget_at(case, step) {
     expect variance.is_near(expected[source], 1e-10 * math.sum(expected))

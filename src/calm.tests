@@ -1,16 +1,13 @@
 import random
-import ./plain_filter {
-  Case, Few, PlainPhase, Prepared, long_case, random_walk, smooth, with_partial_outages,
-  with_phases,
-}
+import ./plain_filter { Case, Few, Kind, PlainPhase, Prepared, long_case, random_walk, smooth }
 import ./plain_study
 import ./stepwise
 import ./timeline { Fixes, Outage }
 import ./model { Input, Model, Motion }
 import ./matrix { Matrix, Term }
 
-fn drifting_case(edit rng: random.Rng, size: Size) -> Case {
-  var case = long_case(edit rng, size, 300)
+fn drifting_case(edit rng: random.Rng, size: Size, steps: Size = 300) -> Case {
+  var case = long_case(edit rng, size, steps)
 
   // Inputs of their own make more of the states drifts.
   for edit input in case.model.initial { input.terms.truncate(1 + rng.below(9) / 8) }
@@ -45,34 +42,16 @@ fn expect_ceilings_hold(edit rng: random.Rng, case: Case) -> Found {
 
 test "no step is above a ceiling" (seed: u64, size: Few) {
   var rng = random.new(seed)
-  case = drifting_case(edit rng, size)
+  kind = each(Kind.all)
+  long = each(drifting_case(edit rng, size, kind.steps), long_case(edit rng, size, kind.steps))
+  case = kind.shape(edit rng, long)
   _ = expect_ceilings_hold(edit rng, case)
 }
 
-test "nor with dozens of states" (seed: u64) {
+test "no step is above a ceiling with dozens of states" (seed: u64) {
   var rng = random.new(seed)
   size = rng.between(6, 52)
   case = drifting_case(edit rng, size)
-  _ = expect_ceilings_hold(edit rng, case)
-}
-
-test "nor with phases" (seed: u64, size: Few) {
-  var rng = random.new(seed)
-  steady = drifting_case(edit rng, size)
-  case = with_phases(edit rng, steady)
-  _ = expect_ceilings_hold(edit rng, case)
-}
-
-test "nor with outages of some signals" (seed: u64, size: Few) {
-  var rng = random.new(seed)
-  drawn = drifting_case(edit rng, size)
-  case = with_partial_outages(edit rng, drawn)
-  _ = expect_ceilings_hold(edit rng, case)
-}
-
-test "nor between rare fixes" (seed: u64, size: Few) {
-  var rng = random.new(seed)
-  case = plain_filter.frequent_case(edit rng, size, 700)
   _ = expect_ceilings_hold(edit rng, case)
 }
 
@@ -101,7 +80,7 @@ test "a ceiling allows for what an earlier phase did to an error that now only d
   expect expect_ceilings_hold(edit rng, case).runs > 0
 }
 
-test "with a long outage, such flights have both kinds of ceiling" {
+test "drawn flights with a long outage have ceilings over both runs and coasts" {
   size = each(9, 17, 33, 52)
   var rng = random.new(size)
   found = List.filled_by(8, _ => {

@@ -3,7 +3,7 @@ import random
 import ./matrix { Matrix, Term }
 import ./model { Input, Measurement, Motion }
 import ./plain_filter {
-  Case, Few, constant, jammed_case, long_case, random_case, random_walk, smooth, steady_schedule,
+  Case, Few, Kind, constant, long_case, random_case, random_walk, smooth, steady_schedule,
   walk_with_rates, with_phases,
 }
 import ./stepwise { is_close }
@@ -19,27 +19,20 @@ fn expect_plain_history(case: Case) {
   }
 }
 
-test "a flight matches the textbook filter" (seed: u64, size: Few) {
+test "a flight matches the textbook filter, with or without phases" (seed: u64, size: Few) {
   var rng = random.new(seed)
-  expect_plain_history(random_case(edit rng, size, 8))
+  var case = random_case(edit rng, size, 8)
+  if each(false, true) { case = with_phases(edit rng, case) }
+  expect_plain_history(case)
 }
 
-test "so does one with several strips of states" {
+test "a flight with several strips of states matches the textbook filter" {
   size = each(17, 33)
   var rng = random.new(size)
   expect_plain_history(random_case(edit rng, size, 4))
 }
 
-test "and one with phases" (seed: u64, size: Few) {
-  var rng = random.new(seed)
-  steady = random_case(edit rng, size, 8)
-  expect_plain_history(with_phases(edit rng, steady))
-}
-
-test "coasting between fixes gives what single steps do" (seed: u64, size: Few) {
-  var rng = random.new(seed)
-  var case = long_case(edit rng, 2 * size, 100)
-  for edit line in case.fixes { line.period *= 1 + rng.below(9) }
+fn expect_stepwise_history(case: Case) {
   history = case.prepared().history()
   for step, expected in stepwise.history(case) {
     expect is_close(history[step].before, expected.before)
@@ -47,47 +40,36 @@ test "coasting between fixes gives what single steps do" (seed: u64, size: Few) 
   }
 }
 
-test "leaping over rounds of fixes gives what single steps do" (seed: u64, size: Few) {
+test "coasting between sparse fixes gives what single steps do" (seed: u64, size: Few) {
   var rng = random.new(seed)
-  case = long_case(edit rng, size, 400)
-  expected = stepwise.history(case)
-  route = case.prepared().route()
-  var flight = Flight(route.filter)
-  for step in [rng.below(399), 399] {
-    flight.fly_to(route, step)
-    expect flight.step == step and is_close(flight.accuracy(route.filter), expected[step].before)
-  }
+  var case = long_case(edit rng, 2 * size, 100)
+  for edit line in case.fixes { line.period *= 1 + rng.below(9) }
+  expect_stepwise_history(case)
 }
 
-fn expect_stepwise_moves(case: Case) {
-  expected = stepwise.history(case)
-  for step, seen in case.prepared().history() {
-    expect is_close(seen.before, expected[step].before)
-      and is_close(seen.after, expected[step].after)
-  }
+test "a long flight's accuracy at every step is what single steps give" (seed: u64, size: Few) {
+  var rng = random.new(seed)
+  expect_stepwise_history(each(Kind.all).draw(edit rng, size))
+}
 
+test "each hop and leap ends where single steps do" (seed: u64, size: Few) {
+  var rng = random.new(seed)
+  case = each(Kind.all).draw(edit rng, size)
+  expected = stepwise.history(case)
   route = case.prepared().route()
+  last = case.steps - 1
   var flight = Flight(route.filter)
-  while flight.step < case.steps - 1 {
-    _ = flight.move(route, case.steps - 1)
+  while flight.step < last {
+    _ = flight.move(route, last)
     expect is_close(flight.accuracy(route.filter), expected[flight.step].before)
   }
-}
 
-test "coasts and leaps drift as each step's phase says" (seed: u64, size: Few) {
-  var rng = random.new(seed)
-  steady = long_case(edit rng, size, 600)
-  expect_stepwise_moves(with_phases(edit rng, steady))
-}
-
-test "they lose just the fixes of an outage's own signals" (seed: u64, size: Few) {
-  var rng = random.new(seed)
-  expect_stepwise_moves(jammed_case(edit rng, size, 400))
-}
-
-test "a leap over frequent fixes passes no rare one" (seed: u64, size: Few) {
-  var rng = random.new(seed)
-  expect_stepwise_moves(plain_filter.frequent_case(edit rng, size, 700))
+  // A flight can also stop at any step, and go on from there.
+  flight = Flight(route.filter)
+  for stop in [rng.below(last), last] {
+    flight.fly_to(route, stop)
+    expect flight.step == stop and is_close(flight.accuracy(route.filter), expected[stop].before)
+  }
 }
 
 test "leaps count each fix once, and none in an outage" {
@@ -238,7 +220,9 @@ fn ambiguous_case(edit rng: random.Rng) -> Case {
   Case { model, steps: 2000, fixes: [fixes], outages: [] }
 }
 
-test "and the first fix that leaves errors too alike" (seed: u64) {
+test "a flight that leaps finds errors too alike within a fix of where single steps do" (
+  seed: u64,
+) {
   var rng = random.new(seed)
   var case = ambiguous_case(edit rng)
   if rng.chance(0.3) { case = with_phases(edit rng, case) }
@@ -282,7 +266,7 @@ test "a flight's work goes by its rare fixes, and not by its frequent ones" (see
   expect count_moves(case) <= 30 * periods.sum(period => 1 + case.steps / period)
 }
 
-test "nor by the fixes that go on through an outage, however large the unseen errors grow" (
+test "a flight leaps over the fixes that an outage spares, however large the unseen errors grow" (
   seed: u64,
 ) {
   var rng = random.new(seed)

@@ -1,7 +1,7 @@
 import random
 import ./matrix { Term }
 import ./model { Input, Model }
-import ./plain_filter { Case, Few, jammed_case, long_case, nudged, random_walk, with_phases }
+import ./plain_filter { Case, Few, Kind, long_case, nudged, random_walk }
 import ./stepwise { is_close }
 import ./timeline { Fixes, Outage }
 
@@ -22,31 +22,21 @@ fn expect_stepwise_extremes(case: Case) {
   expect start == case.steps
 }
 
-test "each row has the extremes of its steps" (seed: u64, size: Few) {
+test "each row has its steps' extremes, and is over a limit just if one is" (seed: u64, size: Few) {
   var rng = random.new(seed)
-  steps = 3 + rng.below(500)
-  expect_stepwise_extremes(long_case(edit rng, size, steps))
+
+  // The rows of 500 steps are long enough for sprints.
+  steps = each(3 + rng.below(700), 500)
+  case = each(Kind.all).draw(edit rng, size, steps)
+  near = max(stepwise.shares(case)[rng.below(steps)], 1e-50)
+  expect_stepwise_extremes(case.with_limits_times(nudged(edit rng, near)))
 }
 
-test "so does a row that's too sharp for a sprint" {
+test "a row whose fixes are too sharp for a sprint still has its steps' extremes" {
   vague = Input { source: 0, terms: [Term { index: 0, weight: 1e9 }] }
   fixes = Fixes { signal: 0, first: each(0, 7), period: 2, last: 999 }
   model = Model { ..random_walk(1.0), initial: [vague] }
   expect_stepwise_extremes(Case { model, steps: 1000, fixes: [fixes], outages: [] })
-}
-
-test "and one with outages of some signals" (seed: u64, size: Few) {
-  var rng = random.new(seed)
-  expect_stepwise_extremes(jammed_case(edit rng, size, 500))
-}
-
-test "a row is over the limit just if one of its steps is over its own" (seed: u64, size: Few) {
-  var rng = random.new(seed)
-  steps = 3 + rng.below(700)
-  steady = long_case(edit rng, size, steps)
-  case = with_phases(edit rng, steady)
-  near = max(stepwise.shares(case)[rng.below(steps)], 1e-50)
-  expect_stepwise_extremes(case.with_limits_times(nudged(edit rng, near)))
 }
 
 type Help = another_measurement | more_fixes | shorter_outage

@@ -1,5 +1,5 @@
 import random
-import ./plain_filter { Case, Few, PlainPhase, long_case, nudged, random_walk, with_phases }
+import ./plain_filter { Case, Few, Kind, PlainPhase, nudged, random_walk }
 import ./stepwise { is_close }
 import ./timeline { Fixes }
 
@@ -14,8 +14,7 @@ fn flown(case: Case) -> (List<Leg>, Size?, Peak) {
 
 test "each leg has its own first breach and its largest error" (seed: u64, size: Few) {
   var rng = random.new(seed)
-  steady = long_case(edit rng, size, 400)
-  drawn = with_phases(edit rng, steady)
+  drawn = Kind.phases.draw(edit rng, size, 400)
   near = max(stepwise.shares(drawn)[rng.below(400)], 1e-50)
   case = drawn.with_limits_times(nudged(edit rng, near))
   errors = stepwise.history(case).map(step => step.before)

@@ -176,7 +176,7 @@ pub fn with_phases(edit rng: random.Rng, take case: Case) -> Case {
   case
 }
 
-// Only a `frequent_case` has a measurement of signal 2.
+// Only a case with frequent fixes has a measurement of signal 2.
 pub fn random_signals(edit rng: random.Rng) -> Signals {
   signals: List<Size> = [0, 1, 2]
   count = rng.below(4)
@@ -199,17 +199,10 @@ pub fn with_partial_outages(edit rng: random.Rng, take case: Case) -> Case {
   case
 }
 
-// A long flight with such outages, which may have phases too.
-pub fn jammed_case(edit rng: random.Rng, size: Size, steps: Size) -> Case {
-  var case = long_case(edit rng, size, steps)
-  if rng.chance(0.3) { case = with_phases(edit rng, case) }
-  with_partial_outages(edit rng, case)
-}
-
-// A long flight with a fix of signal 0 at every step. The other two are rare, and may not come
-// around together. It may have phases, and outages of some signals.
-pub fn frequent_case(edit rng: random.Rng, size: Size, steps: Size) -> Case {
-  var case = long_case(edit rng, size, steps)
+// Gives signal 0 a fix at every step. The other two are rare, and may not come around together.
+// Most outages take just some of them.
+fn with_frequent_fixes(edit rng: random.Rng, take case: Case) -> Case {
+  (size, steps) = (case.model.size(), case.steps)
   rare = 32 + rng.below(10)
   periods: List<Period> = [1, rare, if rng.chance(0.5) { 2 * rare } else { rare + rng.below(300) }]
   case.fixes.clear()
@@ -219,7 +212,41 @@ pub fn frequent_case(edit rng: random.Rng, size: Size, steps: Size) -> Case {
   }
 
   for edit outage in case.outages { outage.signals = random_signals(edit rng) }
+  case
+}
+
+fn with_phases_at_times(edit rng: random.Rng, take case: Case) -> Case {
   if rng.chance(0.3) { with_phases(edit rng, case) } else { case }
+}
+
+// The kinds of long flight that every shortcut is tried on, with enough steps for each to need
+// them. A test takes `each(Kind.all)`, so a kind that's added here gets them all.
+pub table Kind    | steps: Size {
+  steady          | 400
+  phases          | 600
+  partial_outages | 400
+  frequent_fixes  | 700
+}
+
+// Turns a `long_case` into one of this kind.
+pub fn Kind.shape(self, edit rng: random.Rng, take case: Case) -> Case {
+  match self {
+    :steady => case
+    :phases => with_phases(edit rng, case)
+    :partial_outages => {
+      phased = with_phases_at_times(edit rng, case)
+      with_partial_outages(edit rng, phased)
+    }
+    :frequent_fixes => {
+      frequent = with_frequent_fixes(edit rng, case)
+      with_phases_at_times(edit rng, frequent)
+    }
+  }
+}
+
+pub fn Kind.draw(self, edit rng: random.Rng, size: Size, steps: Size? = none) -> Case {
+  long = long_case(edit rng, size, steps else @steps)
+  @shape(edit rng, long)
 }
 
 fn random_inputs(edit rng: random.Rng, size: Size) -> List<Input> {

@@ -3,8 +3,7 @@ import random
 import ./matrix { Matrix, Term }
 import ./model { Input, Model }
 import ./plain_filter {
-  Case, Few, PlainPhase, constant, jammed_case, long_case, nudged, random_walk, smooth,
-  walk_with_rates, with_phases,
+  Case, Few, Kind, PlainPhase, constant, long_case, nudged, random_walk, smooth, walk_with_rates,
 }
 import ./stepwise { is_close }
 import ./timeline { Fixes, Outage }
@@ -17,48 +16,18 @@ fn surveyed(case: Case, factor: F64) -> (Size?, Peak) {
   (breach, survey.finish(route, case.steps))
 }
 
-test "a survey finds what looking at every step does" (seed: u64, size: Few) {
+test "a survey finds what judging every step by its own limit does" (seed: u64, size: Few) {
   var rng = random.new(seed)
-  case = long_case(edit rng, size, 400)
-  history = stepwise.history(case)
-  largest = history.map(step => step.before).max() else panic("it has steps")
-  for near in [largest, history[rng.below(400)].before, 3.0 * largest] {
-    limit = nudged(edit rng, near)
-    (breach, worst) = surveyed(case, limit)
-    expect breach == history.find_where(step => step.before > limit or step.after > limit)
-    expect is_close(worst.error, largest) and is_close(history[worst.step].before, largest)
-  }
-}
-
-fn expect_stepwise_survey(edit rng: random.Rng, case: Case) {
+  case = each(Kind.all).draw(edit rng, size)
   shares = stepwise.shares(case)
   largest = shares.max() else panic("it has steps")
   for near in [largest, shares[rng.below(case.steps)], 3.0 * largest] {
     factor = nudged(edit rng, max(near, 1e-50))
     (breach, worst) = surveyed(case, factor)
-    expect breach == shares.find_where(share => share > factor)
+    expect breach == stepwise.first_breach(case.with_limits_times(factor))
     expect is_close(shares[worst.step], largest)
     expect is_close(worst.error / case.phase_at(worst.step).limit, largest)
   }
-}
-
-test "with phases, it judges each step by its own limit" (seed: u64, size: Few) {
-  var rng = random.new(seed)
-  steady = long_case(edit rng, size, 400)
-  case = with_phases(edit rng, steady)
-  expect_stepwise_survey(edit rng, case)
-}
-
-test "so it does through outages of some signals" (seed: u64, size: Few) {
-  var rng = random.new(seed)
-  case = jammed_case(edit rng, size, 400)
-  expect_stepwise_survey(edit rng, case)
-}
-
-test "and between rare fixes" (seed: u64, size: Few) {
-  var rng = random.new(seed)
-  case = plain_filter.frequent_case(edit rng, size, 700)
-  expect_stepwise_survey(edit rng, case)
 }
 
 test "an outage of a signal that the set doesn't use changes nothing, even in rounding" (
@@ -86,7 +55,7 @@ test "one step outside the limit fails a set, even if its fix mends it at once" 
   expect surveyed(aided_walk([Outage { start: step - 1, end: step }]), 0.3).0 == step
 }
 
-test "so does a phase of one step whose limit is only met after its fix" {
+test "a phase of one step fails a set if its limit is only met after its fix" {
   // The error is 0.24 before each fix, and 0.09 after it.
   start = each(2, 500, 503, 999)
   var case = aided_walk([])
@@ -96,7 +65,7 @@ test "so does a phase of one step whose limit is only met after its fix" {
   expect breach == start and worst.step == start
 }
 
-test "so does an overflow" {
+test "an overflow fails a set" {
   model = walk_with_rates(Matrix.identity(1).scaled(each(9.0, 77.0, 1e6)))
   case = Case { model, steps: 1000, fixes: [], outages: [] }
   step =

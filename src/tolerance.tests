@@ -3,8 +3,7 @@ import ./comparison { Comparison }
 import ./filter { Filter }
 import ./model { Measurement }
 import ./plain_filter {
-  Case, PlainPhase, Prepared, jammed_case, long_case, nudged, random_case, random_walk,
-  steady_schedule, with_phases,
+  Case, Kind, PlainPhase, Prepared, long_case, nudged, random_case, random_walk, steady_schedule,
 }
 import ./stepwise
 import ./study
@@ -31,7 +30,7 @@ test "an outage has to end in time for a fix" {
   expect walk_tolerance(25.5, 11) == :steps(19)
 }
 
-test "the extremes" {
+test "an outage may be tolerated for no time, not at all, or for the rest of the flight" {
   expect walk_tolerance(10.5, 10) == :steps(0)
   expect walk_tolerance(9.5, each(0, 50, 100)) == :fails_anyway
   expect walk_tolerance(25.5, each(81, 100)) == :rest_of_flight
@@ -79,7 +78,10 @@ fn expect_longest(case: Case, others: [Outage], margin: Margin, found: Tolerance
   }
 }
 
-fn expect_margins(edit rng: random.Rng, drawn: Case) {
+test "in a long flight, each margin passes in single steps, and one step more fails" (seed: u64) {
+  var rng = random.new(seed)
+  kind = each(Kind.all)
+  drawn = kind.draw(edit rng, 2, kind.steps / 2)
   case = drawn.with_limits_times(stepwise.largest_share(drawn) * (0.9 + 0.3 * rng.float()))
   for margin in margins(case.prepared().route(), []) {
     var others = copy case.outages
@@ -91,31 +93,6 @@ fn expect_margins(edit rng: random.Rng, drawn: Case) {
     expect_longest(case, others, margin, margin.with_others)
     expect_longest(case, [], margin, margin.alone)
   }
-}
-
-test "in a long flight, each margin passes in single steps, and one step more fails" (seed: u64) {
-  var rng = random.new(seed)
-  case = long_case(edit rng, 2, 200)
-  expect_margins(edit rng, case)
-}
-
-test "so it does with phases" (seed: u64) {
-  var rng = random.new(seed)
-  steady = long_case(edit rng, 2, 200)
-  case = with_phases(edit rng, steady)
-  expect_margins(edit rng, case)
-}
-
-test "and with outages of some signals" (seed: u64) {
-  var rng = random.new(seed)
-  case = jammed_case(edit rng, 2, 200)
-  expect_margins(edit rng, case)
-}
-
-test "and with a frequent signal beside rare ones" (seed: u64) {
-  var rng = random.new(seed)
-  case = plain_filter.frequent_case(edit rng, 2, 300)
-  expect_margins(edit rng, case)
 }
 
 test "both of a margin's lengths are for its own signals, and a new outage takes them all" {
