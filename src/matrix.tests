@@ -9,7 +9,7 @@ test "a product matches the plain one" (seed: u64, height: Side, inner: Side, wi
   expect_near(left.times(right), plain_matrix.product(left, right), 1e-13)
 }
 
-test "so does a product that skips a triangle of zeros" (seed: u64, size: Side) {
+test "a product that skips a triangle of zeros matches the plain one" (seed: u64, size: Side) {
   var rng = random.new(seed)
   left = upper_triangle(random_matrix(edit rng, size, size))
   right = random_matrix(edit rng, size, size)
@@ -193,7 +193,7 @@ test "a leap's evidence increases no variance, however it's scaled" (seed: u64, 
   }
 }
 
-test "nor do a sprint's measurements" (seed: u64, size: Side) {
+test "a sprint's measurements increase no variance" (seed: u64, size: Side) {
   var rng = random.new(seed)
   scales = List.filled_by(size, _ => F64.from_decimal(1, rng.between(-20, 20)))
   root = badly_scaled_root(edit rng, scales)

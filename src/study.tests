@@ -1,13 +1,8 @@
+import ./command/studies { edited, small_text }
 import ./filter { Filter }
 import ./plain_filter { steady_schedule }
 
-const small_bytes: [u8] = embed "../examples/small.json"
-
-fn read_edited(from: Str, to: Str) -> Study {
-  small = small_bytes.utf8_lossy()
-  expect small.contains(from)
-  read(small.replace(from, to))
-}
+fn read_edited(from: Str, to: Str) -> Study { read(edited(small_text, from, to)) }
 
 fn refusal(from: Str, to: Str) -> Text {
   _ = read_edited(from, to) catch e { return e.message }
@@ -148,7 +143,7 @@ test "a phase that's out of order or between steps is refused by name, even afte
     == `phase "taxi": 200.5 s isn't a whole number of 1 s steps`
 }
 
-test "so is one with a number that's out of range" {
+test "a phase with a number that's out of range is refused by name" {
   expect phase_refusal(cruise + `{"name": "turn", "start": -5}`)
     == `phase "turn": "phases[1].start": can't be negative`
   expect phase_refusal(cruise + `{"name": "turn", "start": 0.3333333}`)
@@ -161,10 +156,9 @@ test "so is one with a number that's out of range" {
 // Gives a state, an error and a noise this `during` in turn. The turn is after the flight's end.
 fn during_refusal(during: Str, phases: Str = `{"name": "turn", "start": 500}`) -> Text {
   field = [`"sigma": 3`, `"sigma": 0.5`, `"density": 1.25`][each(0..3)]
-  text = small_bytes.utf8_lossy()
-    .replace(`"sets"`, with_phases(if phases.is_empty() { "" } else { cruise + phases }))
-    .replace(field, "{field}, \"during\": {during}")
-  _ = read(text) catch e { return e.message }
+  listed = with_phases(if phases.is_empty() { "" } else { cruise + phases })
+  phased = edited(small_text, `"sets"`, listed)
+  _ = read(edited(phased, field, "{field}, \"during\": {during}")) catch e { return e.message }
   "accepted"
 }
 
@@ -172,12 +166,12 @@ test "during may name any listed phase, even one that's never flown" {
   expect during_refusal(`{"turn": {"position": 0}, "cruise": {}}`) == "accepted"
 }
 
-test "but no other" {
+test "during may not name a phase that isn't listed" {
   expect during_refusal(`{"tunr": {"position": 2}}`) == `during: there's no phase "tunr"`
   expect during_refusal(`{"turn": {}}`, "") == `during: there's no phase "turn"`
 }
 
-test "it may name the states that drives may, with weights in the same range" {
+test "during may name the states that drives may, with weights in the same range" {
   expect during_refusal(`{"turn": {"range": 1}}`).ends_with(`has no state "range"`)
   expect during_refusal(`{"turn": {"position": 1e51}}`).ends_with("1e50 in size")
 }
@@ -185,12 +179,9 @@ test "it may name the states that drives may, with weights in the same range" {
 // The outage is replaced by this one, and the receiver gets a second signal, which is listed first.
 fn read_outage(outage: Str) -> Study {
   bearing = `{"name": "bearing", "signal": "tower", "sigma": 9, "sees": {}}, `
-  read(
-    small_bytes.utf8_lossy()
-      .replace(`"measurements": [`, `"measurements": [` + bearing)
-      .replace(`"fixes": [`, `"fixes": [{"signal": "tower", "start": 5}, `)
-      .replace(`"start": 40, "end": 70`, outage)
-  )
+  measured = edited(small_text, `"measurements": [`, `"measurements": [` + bearing)
+  scheduled = edited(measured, `"fixes": [`, `"fixes": [{"signal": "tower", "start": 5}, `)
+  read(edited(scheduled, `"start": 40, "end": 70`, outage))
 }
 
 test "an outage has the signals that it names, in its own order, or else them all" {
@@ -211,11 +202,11 @@ test "an unknown signal is refused, even in an outage that's empty or after the 
   expect signals_refusal(`["beacon", "towr"]`) == `outages: no fix has the signal "towr"`
 }
 
-test "so is a repeated one" {
+test "a repeated signal is refused, even in an outage that's empty or after the end" {
   expect signals_refusal(`["tower", "beacon", "tower"]`)
     == `outages: the name "tower" is used twice`
 }
 
-test "so is an empty list of signals" {
+test "an empty list of signals is refused, even in an outage that's empty or after the end" {
   expect signals_refusal("[]") == `"outages[0].signals": needs at least one signal`
 }
