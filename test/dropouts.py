@@ -4,9 +4,7 @@
 That has to be about as quick as losing every signal. Taking the barometer's fixes one at a time is
 some 100 times slower.
 """
-import pathlib
-
-from timed import allowance, report
+from program import allowance, run, saved_report
 from two_hours_study import STUDY
 
 
@@ -25,8 +23,8 @@ def study(spacing, **signals):
     }
 
 
-printed = report(study(300, signals=["gnss"]), allowance(study(300)))
-assert printed == pathlib.Path(__file__).with_name("dropouts_report.txt").read_text(), printed
+printed = run(study(300, signals=["gnss"]), cpu_seconds=allowance(study(300)))
+assert printed == saved_report("dropouts"), printed
 
-printed = report(study(30, signals=["gnss"]), allowance(study(30)))
+printed = run(study(30, signals=["gnss"]), cpu_seconds=allowance(study(30)))
 assert printed.count("rest of flight") == 2 * 239, printed

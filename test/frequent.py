@@ -3,9 +3,7 @@
 
 Rarer fixes have to be about as quick. Taking the barometer's one at a time is some 50 times slower.
 """
-import pathlib
-
-from timed import allowance, report
+from program import allowance, run, saved_report
 from two_hours_study import STUDY
 
 
@@ -22,9 +20,9 @@ def study(step, radar_period):
     }
 
 
-printed = report(study(0.02, 10), allowance(study(0.02, 5)))
-assert printed == pathlib.Path(__file__).with_name("frequent_report.txt").read_text(), printed
+printed = run(study(0.02, 10), cpu_seconds=allowance(study(0.02, 5)))
+assert printed == saved_report("frequent"), printed
 
 cpu_seconds = allowance(study(0.01, 3))
 for radar_period in [4, 60, 59.99]:
-    assert " passes\n" in report(study(0.01, radar_period), cpu_seconds)
+    assert " passes\n" in run(study(0.01, radar_period), cpu_seconds=cpu_seconds)

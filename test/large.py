@@ -4,11 +4,10 @@
 With no fixes, every step's variance is known. With nearly perfect ones, the error when the outage
 ends is between that of the white noise alone and that of an unaided flight as long as the outage.
 """
-import json
 import math
-import os
 import re
-import subprocess
+
+from program import run
 
 BIASES = [(0.001 * (1 + index % 7), 20.0 + 10 * index) for index in range(95)]
 COAST_SECONDS = 600.1
@@ -37,11 +36,6 @@ study = {
 }
 
 
-def run(*options):
-    command = [os.environ["PROGRAM"], "-", *options]
-    return subprocess.check_output(command, input=json.dumps(study), text=True)
-
-
 def unaided_variance(seconds):
     return 4 * seconds + sum(
         2 * (sigma * time) ** 2 * (seconds / time + math.expm1(-seconds / time))
@@ -49,13 +43,13 @@ def unaided_variance(seconds):
     )
 
 
-rows = run("--set", "unaided", "--csv").splitlines()[1:]
+rows = run(study, "--set", "unaided", "--csv").splitlines()[1:]
 assert len(rows) == 36001
 for row in rows:
     seconds, before, _ = map(float, row.split(","))
     assert math.isclose(before**2, unaided_variance(seconds), rel_tol=1e-10), row
 
-report = run()
+report = run(study)
 assert "Cheapest set that meets the limit: aided\n" in report, report
 worst = float(re.search(r"at 2400 s, before any fix: (\S+) m", report)[1])
 assert 4 * COAST_SECONDS < worst**2 < unaided_variance(COAST_SECONDS), worst

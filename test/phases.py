@@ -4,21 +4,8 @@
 Its report skips steps, so that's checked against its CSV, which has them all. And phases that are
 all alike have to give the figures that the study has without them.
 """
-import csv
-import io
-import json
-import os
-import pathlib
-import subprocess
-
+from program import csv_rows, run, saved_report
 from two_hours_study import PHASED, STUDY
-
-
-def run(study, *options):
-    command = [os.environ["PROGRAM"], "-", *options]
-    result = subprocess.run(command, input=json.dumps(study), text=True, stdout=subprocess.PIPE)
-    assert result.returncode in (0, 1), result
-    return result.stdout
 
 
 def row(report, label):
@@ -42,7 +29,7 @@ def verdict(breach):
 
 
 def check(name):
-    steps = list(csv.DictReader(io.StringIO(run(PHASED, "--set", name, "--csv"))))
+    steps = csv_rows(PHASED, "--set", name)
     report = run(PHASED, "--set", name)
     starts = [round(10 * phase["start"]) for phase in PHASED["phases"]]
     failures = []
@@ -63,7 +50,7 @@ assert [check(name) for name in ["mems+gps", "fiber+gps", "laser+sbas+radar"]] =
 
 alike = [{"name": "cruise", "start": phase["start"]} for phase in PHASED["phases"]]
 cut = run({**STUDY, "phases": alike})
-whole = pathlib.Path(__file__).with_name("two_hours_report.txt").read_text()
+whole = saved_report("two_hours")
 assert cut.split("Longest outage")[1] == whole.split("Longest outage")[1], cut
 for name in (sensor_set["name"] for sensor_set in STUDY["sets"]):
     cost, error, _, *rest = row(cut, name)

@@ -4,14 +4,10 @@
 Such an outage has to give the accuracy of a schedule that leaves those fixes out. And each length in
 the report has to pass, and one step more to fail, in the CSV, which skips no step.
 """
-import csv
-import io
-import json
 import math
-import os
 import re
-import subprocess
 
+from program import csv_rows, run
 from two_hours_study import STUDY
 
 RADAR_SET = next(each for each in STUDY["sets"] if each["name"] == "fiber+gps+radar")
@@ -22,15 +18,8 @@ OUTAGES = [
 JAMMED = {**STUDY, "sets": [RADAR_SET], "outages": OUTAGES}
 
 
-def run(study, *options):
-    command = [os.environ["PROGRAM"], "-", *options]
-    result = subprocess.run(command, input=json.dumps(study), text=True, stdout=subprocess.PIPE)
-    assert result.returncode in (0, 1), result
-    return result.stdout
-
-
 def errors(study):
-    return [float(row["before_fixes"]) for row in csv.DictReader(io.StringIO(run(study, "--csv")))]
+    return [float(row["before_fixes"]) for row in csv_rows(study)]
 
 
 def passes(outages):
@@ -51,7 +40,7 @@ assert len(expected) == 72001
 for step, error in enumerate(errors(JAMMED)):
     assert math.isclose(error, expected[step], rel_tol=1e-10), step
 
-report = run(JAMMED)
+report = run(JAMMED, exit_codes=(0, 1))
 lines = report.split(" tolerates\n")[1].split("\n\n")[0].splitlines()[1:]
 rows = [re.split(" {2,}", line.strip()) for line in lines]
 assert [row[4] for row in rows] == ["gnss", "pressure, doppler"], report

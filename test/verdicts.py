@@ -1,33 +1,26 @@
 #!/usr/bin/env python3
 """Checks the two-hour study's verdicts, which skip steps, against its CSV, which has them all."""
-import csv
-import io
 import itertools
-import json
-import os
-import subprocess
 
+from program import csv_rows, run
 from two_hours_study import STUDY
 
-
-def run(study, *options):
-    command = [os.environ["PROGRAM"], "-", *options]
-    return subprocess.run(command, input=json.dumps(study), text=True, stdout=subprocess.PIPE)
+# A limit that's this share away from an error is close, but too far for rounding to decide.
+NUDGE = 1e-6
 
 
 def check(study):
-    rows = list(csv.DictReader(io.StringIO(run(study, "--csv").stdout)))
+    rows = csv_rows(study)
     errors = [max(float(row["before_fixes"]), float(row["after_fixes"])) for row in rows]
 
     # A limit on either side of a record is where a ceiling that's too low would show.
     records = sorted(set(itertools.accumulate(errors, max)))
-    for share, nudge in itertools.product([0.1, 0.5, 0.9, 1], [0.999999, 1.000001]):
-        limit = records[round(share * (len(records) - 1))] * nudge
+    for share, side in itertools.product([0.1, 0.5, 0.9, 1], [1 - NUDGE, 1 + NUDGE]):
+        limit = records[round(share * (len(records) - 1))] * side
         breach = next((row for row, error in zip(rows, errors) if error > limit), None)
-        expected = (1, f"fails at {breach['seconds']} s") if breach else (0, "passes")
-        result = run({**study, "limit": {**study["limit"], "max": limit}})
-        verdict = result.stdout.splitlines()[2].split(maxsplit=4)[4]
-        assert (result.returncode, verdict) == expected, (limit, expected, result.stdout)
+        exit_code, verdict = (1, f"fails at {breach['seconds']} s") if breach else (0, "passes")
+        report = run({**study, "limit": {**study["limit"], "max": limit}}, exit_codes=(exit_code,))
+        assert report.splitlines()[2].split(maxsplit=4)[4] == verdict, (limit, verdict, report)
 
 
 # With a perfect start, the records are set during the runs of fixes.
