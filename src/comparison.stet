@@ -1,6 +1,7 @@
 // Flies every sensor set, judges each against the limit, and picks the cheapest that passes.
 import parallel
-import ./filter { Doubt, Filter, Flight, Route }
+import ./doubt { Doubt }
+import ./filter { Filter, Flight, Route }
 import ./passing { first_fails_at, passes }
 import ./study { Candidate, Study }
 import ./study_file { Cost }

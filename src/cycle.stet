@@ -83,7 +83,7 @@ fn sharpness(model: Model, taken: [Size]) -> List<F64> {
 fn wariness(filter: Filter, taken: [Size], take weights: List<F64>) -> List<F64> {
   for index in taken {
     for state, sharp in filter.outlooks[index].sharpness {
-      weights[state] = max(weights[state], sharp.sqrt() / matrix.resolution)
+      weights[state] = max(weights[state], sharp.sqrt() * matrix.max_fineness)
     }
   }
 

@@ -4,9 +4,10 @@ part path, proofs/filter
 import ./ceiling
 import ./coast { Coast, Ladder }
 import ./cycle { Cycle }
-import ./matrix { Observation, Root, has_grown, is_too_fine }
+import ./doubt { Doubt, Fixing, is_too_fine }
+import ./matrix { Observation, Root, has_grown }
 import ./model { Measurement, Model }
-import ./outlook { Outlook, Pair }
+import ./outlook { Outlook }
 import ./repeat
 import ./timeline { Outage, Schedule, agree_before, is_blocked, is_due, is_rising }
 
@@ -163,13 +164,6 @@ pub data Update { measurement: Size, gain: List<F64>, spread: F64 }
 // One step's fixes, and then one of the filter's coasts for a motion.
 pub data Hop { updates: List<Update>, motion: Size, coast: Size }
 
-// The first measurement that was beyond the arithmetic. What follows it may be wrong. Either it was
-// too fine, or it left errors too alike.
-pub data Doubt { step: Size, source: Size, alike: Pair? = none }
-
-// Whether the flight's verdict rests on it. A breach at that step or earlier doesn't.
-pub fn Doubt.spoils(self, breach: Size?) -> Bool { breach is not some(step) or @step < step }
-
 // A flight in progress, which has reached `step` but not yet taken its fixes.
 pub type Flight {
   pub readonly step: Size,
@@ -237,13 +231,7 @@ fn Flight.take_fixes(edit self, route: Route) -> List<Update> {
       route.measured(old self, due.get(done) else route.filter.signals.size),
     )
 
-    invariant @doubt?.step == route.doubt_among(old self, due[..done])
-
     measurement = route.filter.model.measurements[index]
-    if @doubt is none and is_too_fine(measurement.terms, measurement.sigma, before) {
-      @doubt = Doubt { step: @step, source: measurement.source }
-    }
-
     Observation { gain, spread } = @covariance.observe(measurement.terms, measurement.sigma)
     updates.push(Update { measurement: index, gain, spread })
     prove identical(@covariance, route.measured(old self, index + 1))
@@ -253,16 +241,14 @@ fn Flight.take_fixes(edit self, route: Route) -> List<Update> {
   // The ceilings rest on this, so no verdict could be trusted without it.
   after = @covariance.variances()
   if has_grown(before, after) { panic("a fix never increases a variance") }
-  if @doubt is not none { return updates }
-
-  for done, index in due {
-    invariant every earlier in due[..done] {
-      not route.filter.leaves_too_alike(earlier, @covariance)
-    }
-
-    alike = route.filter.outlooks[index].too_alike(@covariance, after) else continue
-    @doubt = Doubt { step: @step, source: route.filter.model.measurements[index].source, alike }
-    return updates
+  if @doubt is none {
+    @doubt = Fixing {
+      step: @step,
+      due,
+      variances_before: before,
+      after: @covariance,
+      variances_after: after,
+    }.doubt(route.filter)
   }
 
   updates

@@ -188,7 +188,9 @@ test "a flight that leaps finds the too fine fix that single steps do" (seed: u6
   var flight = Flight(route.filter)
   flight.fly_to(route, case.steps)
   expect flight.doubt?.step == stepwise.first_doubt(case)
-  if flight.doubt?.alike is none { expect flight.doubt == stepwise.first_too_fine(case) }
+  if flight.doubt?.cause is not some(:too_alike(_)) {
+    expect flight.doubt == stepwise.first_too_fine(case)
+  }
 }
 
 // States 0 and 1 are unknown constants. Each drives a chain that ends in the state that's measured,

@@ -4,11 +4,13 @@ import printf
 import unicode { Align, format_table }
 import ./budget { Budget }
 import ./comparison { Trial }
-import ./filter { Accuracy, Doubt }
+import ./doubt { Doubt }
+import ./filter { Accuracy }
 import ./history { Extremes }
 import ./legs { Leg }
+import ./matrix { max_fineness }
 import ./model { Model, Source }
-import ./outlook
+import ./outlook { max_cancellation }
 import ./study { Study, seconds_text }
 import ./timeline { Signals }
 import ./tolerance { Margin, Tolerance }
@@ -97,14 +99,19 @@ pub fn late_warnings(study: Study) -> List<Text> {
 // Says what was beyond the arithmetic, and what to change.
 fn cause(study: Study, model: Model, doubt: Doubt) -> Text {
   measurement = "\"{model.sources[doubt.source].label()}\""
-  pair = doubt.alike
-    else return "{measurement} is over 1e10 times finer than the errors that it sees. "
-      + "Give it a larger sigma, or them smaller ones"
-
-  limit = printf.format_double(outlook.max_cancellation(study.schedule.steps), 'g', 2)
-  "{measurement} can't tell \"{model.source_of(pair.first).label()}\" from "
-    + "\"{model.source_of(pair.second).label()}\", and such errors are over {limit} times larger on "
-    + "their own than together. Give them, or what drives them, smaller sigmas"
+  match doubt.cause {
+    :too_fine => {
+      limit = printf.format_double(max_fineness, 'g', 2).replace("+", "")
+      "{measurement} is over {limit} times finer than the errors that it sees. "
+        + "Give it a larger sigma, or them smaller ones"
+    }
+    :too_alike(pair) => {
+      limit = printf.format_double(max_cancellation(study.schedule.steps), 'g', 2)
+      "{measurement} can't tell \"{model.source_of(pair.first).label()}\" from "
+        + "\"{model.source_of(pair.second).label()}\", and such errors are over {limit} times larger "
+        + "on their own than together. Give them, or what drives them, smaller sigmas"
+    }
+  }
 }
 
 // Says why the study is refused, if this set's verdict rests on that fix.

@@ -160,21 +160,13 @@ simd fn Panel.reflect(self, tails: [Tile], edit top: Tile, edit rest: [Tile]) {
   }
 }
 
-// An innovation has to be this large, beside the terms that it's summed from, to stand clear of the
-// rounding that a long flight gathers.
-pub const resolution = 1e-10
+// An innovation that's over this many times smaller than the terms that it's summed from may be no
+// more than the rounding that a long flight gathers. So a measurement that's any finer may be lost.
+pub const max_fineness = 1e10
 
-// Whether a measurement is so much finer than the errors that it sees that `observe` may ignore it,
-// or rounding may spoil what it leaves.
-pub fn is_too_fine(terms: [Term], sigma: F64, variances: [F64]) -> Bool {
-  // A variance may be infinite, and 0 times that would hide the other terms.
-  seen = terms.sum(term => if term.weight == 0.0 {
-    0.0
-  } else {
-    term.weight * term.weight * variances[term.index]
-  })
-
-  sigma * sigma < resolution * resolution * seen
+// Whether the first of these variances is that much smaller than the second.
+pub inline fn is_lost_beside(variance: F64, larger: F64) -> Bool {
+  variance < (1.0 / max_fineness) * (1.0 / max_fineness) * larger
 }
 
 // A measurement's Kalman gain, and the standard deviation of its innovation.
@@ -208,7 +200,7 @@ pub simd fn Root.observe(edit self, terms: [Term], sigma: F64) -> Observation {
   // If the sum is already known to within rounding, there's nothing to learn. Taking the rounding
   // for a signal would shrink errors that the sensor can't see.
   variance = sigma * sigma + total(squares)
-  if variance < resolution * resolution * total(term_squares) {
+  if is_lost_beside(variance, total(term_squares)) {
     return Observation { gain: List.filled(@upper.width, 0.0), spread: variance.sqrt() }
   }
 

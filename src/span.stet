@@ -56,7 +56,7 @@ pub fn Span.of(
 const max_contrast = 1e5
 
 // Only a hop notices a doubt, so a leap stays short of one, by more than rounding.
-const max_fineness = 0.999 / matrix.resolution
+const max_fineness = 0.999 * matrix.max_fineness
 
 pub fn Span.can_take(self, deviations: [F64], contrast: F64 = max_contrast) -> Bool {
   math.dot(deviations, @sharpness) <= contrast and math.dot(deviations, deviations) <= max_variance

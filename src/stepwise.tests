@@ -1,7 +1,8 @@
 // The square-root filter and its budget, one step at a time. This is how the program worked before
 // it took shortcuts, and they're all tested against it.
+import ./doubt { Doubt }
 import ./dynamics
-import ./filter { Accuracy, Doubt }
+import ./filter { Accuracy }
 import ./matrix { Matrix, Root, Term }
 import ./model { Measurement, Model }
 import ./plain_filter { Case, has_fix, step_seconds }
@@ -69,7 +70,7 @@ pub fn first_breach(case: Case) -> Size? {
 pub fn first_too_fine(case: Case) -> Doubt? {
   for step, flown in steps_of(case) {
     update = flown.updates.first_where(each => each.fineness > 1e10) else continue
-    return Doubt { step, source: update.measurement.source }
+    return Doubt { step, source: update.measurement.source, cause: :too_fine }
   }
 
   none

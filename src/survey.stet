@@ -1,7 +1,8 @@
 // Finds a flight's first breach of its limits, and its worst step. It looks at every step, apart
 // from the stretches whose ceiling shows that they can't matter.
 import ./calm { Calm }
-import ./filter { Doubt, Flight, Route }
+import ./doubt { Doubt }
+import ./filter { Flight, Route }
 import ./passing { is_above, is_breach, stays_under, stays_within }
 
 // The error just before a step's fixes, and that step's scale.

@@ -5,7 +5,8 @@
 part proofs/tolerance
 
 import parallel
-import ./filter { Doubt, Flight, Route, flights_agree }
+import ./doubt { Doubt }
+import ./filter { Flight, Route, flights_agree }
 import ./passing { has_breach, is_breach, passes, stays_within, verdicts_agree }
 import ./survey { Survey }
 import ./timeline { Outage, Signals, agree_before, is_blocked, is_rising }

@@ -10,17 +10,6 @@ spec fn Route.lists_due(self, step: Int, due: [Size]) -> Bool {
     }
 }
 
-// It's `doubt_after`, for just these of the measurements.
-spec fn Route.doubt_among(self, flight: Flight, indexes: [Size]) -> Size? {
-  if flight.doubt is some(doubt) { return doubt.step }
-  has_too_fine = any index in indexes {
-    @filter.model.measurements.get(index) is some(measurement)
-      and is_too_fine(measurement.terms, measurement.sigma, flight.covariance.variances())
-  }
-
-  if has_too_fine { flight.step } else { none }
-}
-
 // Nothing is applied between one measurement that's due and the next.
 proof fn none_between(route: Route, flight: Flight, due: [Size], done: Int) {
   require route.lists_due(flight.step, due), 0 <= done <= due.size
