@@ -71,8 +71,8 @@ fn largest_deviations(
 // ones with 1 + slack times the first group's covariance and 1 + 1/slack times the second's.
 const slack = 0.02
 
-// A ceiling doesn't need many digits, so it can take far more contrast than a leap.
-const max_contrast = 1e12
+// A ceiling doesn't need many digits, so it can take far finer fixes than a leap.
+const max_ceiling_fineness = 1e12
 const rounding_margin = 1e-3
 
 fn Ceiling.of(
@@ -92,7 +92,7 @@ fn Ceiling.of(
     }
   })
 
-  if not cycle.spans[0].can_take(larger, max_contrast) { return none }
+  if not cycle.spans[0].can_take(larger, max_ceiling_fineness) { return none }
 
   start = cycle.repeat.stretches[0].start
   end = start + cycle.repeat.steps

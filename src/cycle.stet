@@ -1,12 +1,12 @@
 // A repeat in the schedule, and what its rounds do to one set's errors.
-import math
 import ./ceiling { Ceiling }
+import ./doubt { fineness_weights }
 import ./filter { Filter, Flight, Hop, Route }
 import ./matrix { Evidence, Matrix, Root }
-import ./model { Model }
 import ./repeat { Group, Repeat }
-import ./span { Fineness, Span }
-import ./timeline { Schedule }
+import ./span { Span }
+import ./strain { Strain }
+import ./timeline { Period, Schedule }
 
 // Its rounds have the fixes of just the group's signals. The spans are of one round, two, four and
 // so on.
@@ -32,28 +32,8 @@ pub fn Cycle.of(filter: Filter, schedule: Schedule, group: Group, repeat: Repeat
       }
   }
 
-  size = filter.model.size()
   round = Round(filter, schedule, group.signals, repeat)
-
-  // A measurement that the round doesn't take has no say in what it can leap over.
-  taken = Set.of(round.hops.flat_map(hop => hop.updates.map(update => update.measurement))).keys()
-  sharpest = sharpness(filter.model, taken)
-
-  // A real filter does at least as well as it would with the round's gains, so the errors that
-  // those carry are a bound on its own.
-  wary = wariness(filter, taken, sharpest)
-  var fineness = Fineness { own: math.dot(round.largest, wary), by_state: wary }
-  var carried = Matrix.identity(size), seen = List<List<F64>>()
-  for hop in round.hops {
-    fineness.raise_to(carried.combine_magnitudes(wary))
-    seen.append(follow_hop(filter, hop, edit carried))
-  }
-
-  evidence = Evidence.zeros(size).plus(Matrix.of_rows(seen, size).transposed())
-  var spans: List<Span> = [
-    try Span.of(repeat.steps, evidence, carried.transposed(), round.noise, sharpest, fineness),
-  ]
-
+  var spans: List<Span> = [try round.span(filter, repeat.steps)]
   var leaps = repeat.rounds()
   while leaps / 2 >= min_leaps {
     doubled = spans[spans.size - 1].doubled() else break
@@ -64,30 +44,6 @@ pub fn Cycle.of(filter: Filter, schedule: Schedule, group: Group, repeat: Repeat
   var cycle = Cycle { group, repeat, spans }
   cycle.usual_ceiling = ceiling.usual(filter, schedule, cycle)
   cycle
-}
-
-fn sharpness(model: Model, taken: [Size]) -> List<F64> {
-  var sharpest = List.filled(model.size(), 0.0)
-  for index in taken {
-    measurement = model.measurements[index]
-    for term in measurement.terms {
-      sharpest[term.index] = max(sharpest[term.index], term.weight.abs() / measurement.sigma)
-    }
-  }
-
-  sharpest
-}
-
-// Returns weights for the standard deviations, by which a fix that leaves errors too alike counts
-// as too fine as well.
-fn wariness(filter: Filter, taken: [Size], take weights: List<F64>) -> List<F64> {
-  for index in taken {
-    for state, sharp in filter.outlooks[index].sharpness {
-      weights[state] = max(weights[state], sharp.sqrt() * matrix.max_fineness)
-    }
-  }
-
-  weights
 }
 
 // One round, as it's flown by a filter that starts with no uncertainty and ends with `noise`.
@@ -119,6 +75,29 @@ pub fn Round.new(filter: Filter, schedule: Schedule, signals: [Size], repeat: Re
   }
 
   Round { hops, noise: flight.covariance, largest }
+}
+
+// Returns the span of this one round, or none if that would lose too many digits.
+fn Round.span(self, filter: Filter, steps: Period) -> Span? {
+  claim if result is some(span) { span.steps == steps }
+
+  // A measurement that the round doesn't take has no say in what it can leap over.
+  taken = Set.of(@hops.flat_map(hop => hop.updates.map(update => update.measurement))).keys()
+  at_a_fix = Strain.of(filter, taken)
+
+  // A real filter does at least as well as it would with the round's gains, so the errors that
+  // those carry are a bound on its own.
+  size = filter.model.size()
+  var strain = at_a_fix.with_noise(@largest)
+  var carried = Matrix.identity(size), seen = List<List<F64>>()
+  for hop in @hops {
+    strain.allow_for(at_a_fix, carried)
+    seen.append(follow_hop(filter, hop, edit carried))
+  }
+
+  evidence = Evidence.zeros(size).plus(Matrix.of_rows(seen, size).transposed())
+  weights = fineness_weights(filter.model, taken)
+  Span.of(steps, evidence, carried.transposed(), @noise, weights, strain)
 }
 
 // Carries each column of errors through the round. Returns what each update saw of them, in units

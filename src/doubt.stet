@@ -1,4 +1,5 @@
 // The arithmetic's two limits, which a hop checks at each of its fixes. That's rule 7.
+// strain.stet keeps a leap within them.
 //
 // - A fix is too fine if its fineness is over `max_fineness`. That's how many times finer it is
 //   than the errors that it sees. root.stet has the limit, since that's where such a fix is lost.
@@ -6,6 +7,7 @@
 //   larger they are on their own than together. outlook.stet has the limit, and looks for them.
 import ./filter { Filter }
 import ./matrix { Root, Term, is_lost_beside }
+import ./model { Model }
 import ./outlook { Pair }
 
 // The first measurement that was beyond one of the limits. What follows it may be wrong.
@@ -27,6 +29,20 @@ pub fn is_too_fine(terms: [Term], sigma: F64, variances: [F64]) -> Bool {
   })
 
   is_lost_beside(sigma * sigma, seen)
+}
+
+// Returns a weight for each state. The standard deviations, times these, add up to at least the
+// fineness of any of these measurements.
+pub fn fineness_weights(model: Model, measurements: [Size]) -> List<F64> {
+  var weights = List.filled(model.size(), 0.0)
+  for index in measurements {
+    measurement = model.measurements[index]
+    for term in measurement.terms {
+      weights[term.index] = max(weights[term.index], term.weight.abs() / measurement.sigma)
+    }
+  }
+
+  weights
 }
 
 // The measurements that were due at one step, and the errors on both sides of them.

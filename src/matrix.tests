@@ -164,11 +164,11 @@ test "a leap's evidence increases no variance, however it's scaled" (seed: u64, 
   scales = List.filled_by(size, _ => F64.from_decimal(1, rng.between(-20, 20)))
   before = badly_scaled_root(edit rng, scales)
 
-  // A leap is only taken up to a contrast of 1e5.
-  contrast = F64.from_decimal(1, rng.between(-20, 5))
+  // A leap is only taken up to a fineness of 1e5.
+  fineness = F64.from_decimal(1, rng.between(-20, 5))
   unscaled = random_matrix(edit rng, size, 1 + rng.below(40))
   seen =
-    Matrix.filled_by(size, unscaled.width, (row, k) => contrast * unscaled.at(row, k) / scales[row])
+    Matrix.filled_by(size, unscaled.width, (row, k) => fineness * unscaled.at(row, k) / scales[row])
   after = before.given(Evidence.zeros(size).plus(seen))
   for terms in balanced_sums(edit rng, scales) {
     rounding = 1e-10 * math.sum_of(terms, term => before.variance([term]).sqrt())

@@ -20,7 +20,7 @@ pub type Outlook {
   limit: F64,
 
   // No errors are beyond the limit while their variances, times these, add up to 1 or less.
-  pub readonly sharpness: List<F64>,
+  variance_weights: List<F64>,
 }
 
 // Returns an outlook for each of the model's measurements.
@@ -55,22 +55,32 @@ pub fn of_model(model: Model, schedule: Schedule, coasts: [Ladder]) -> List<Outl
 type Column { weights: List<F64>, noise: F64 }
 
 fn Outlook.new(columns: [Column], size: Size, limit: F64) -> Outlook {
-  var sharpness = List.filled(size, 0.0)
+  var variance_weights = List.filled(size, 0.0)
   for column in columns {
     scale = 1.0 / (limit * limit * column.noise)
-    for state, edit each in sharpness { each = max(each, column.weights[state].powi(2) * scale) }
+    for state, edit each in variance_weights {
+      each = max(each, column.weights[state].powi(2) * scale)
+    }
   }
 
   weights = Matrix.of_rows(columns.map(column => column.weights), size).transposed()
-  Outlook { view: View { weights, noise: columns.map(column => column.noise) }, limit, sharpness }
+  Outlook {
+    view: View { weights, noise: columns.map(column => column.noise) },
+    limit,
+    variance_weights,
+  }
 }
+
+// Returns a weight for each state. No errors are beyond the limit while their standard deviations,
+// times these, add up to 1 or less.
+pub fn Outlook.share_weights(self) -> List<F64> { @variance_weights.map(weight => weight.sqrt()) }
 
 // The two states that have the largest parts in a sum that cancels, in order.
 pub data Pair { first: Size, second: Size }
 
 // Returns none unless some errors are too alike. `variances` are the covariance's.
 pub fn Outlook.too_alike(self, covariance: Root, variances: [F64]) -> Pair? {
-  if math.dot(variances, @sharpness) <= 1.0 { return none }
+  if math.dot(variances, @variance_weights) <= 1.0 { return none }
 
   // A variance may be infinite, and 0 times that would hide the others.
   scaled = variances.map(variance => min(variance, F64.max_value()).sqrt() / @limit)

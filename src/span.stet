@@ -8,6 +8,7 @@
 import math
 import ./coast { max_growth, max_variance }
 import ./matrix { Evidence, Matrix, Root, has_grown }
+import ./strain { Strain }
 import ./timeline { Period }
 
 pub type Span {
@@ -15,51 +16,40 @@ pub type Span {
   evidence: Evidence,
   transition: Matrix,
   noise: Root,
-  sharpness: List<F64>,  // One over the least error in each state that the fixes could see.
-  fineness: Fineness,
+  fineness_weights: List<F64>,  // Of its fixes, whether they're taken one at a time or as one.
+  strain: Strain,
 }
 
-// A bound on how many times finer any of a span's measurements is than the errors that it sees. It
-// has a part from the span's own noise, and one for each standard deviation at its start. Errors
-// that could be too alike count as a fix that's too fine.
-pub data Fineness { own: F64 = 0.0, by_state: List<F64> }
-
-fn Fineness.given(self, deviations: [F64]) -> F64 { @own + math.dot(deviations, @by_state) }
-
-pub fn Fineness.raise_to(edit self, by_state: [F64]) {
-  for state, edit each in @by_state { each = max(each, by_state[state]) }
-}
-
-// `sharpness` is that of the span's measurements, taken one at a time. Returns none if the span
+// `single_weights` are the fineness weights of its fixes, one at a time. Returns none if the span
 // would lose too many digits, or come near to overflow.
 pub fn Span.of(
   steps: Period,
   take evidence: Evidence,
   take transition: Matrix,
   take noise: Root,
-  sharpness: [F64],
-  take fineness: Fineness,
+  single_weights: [F64],
+  take strain: Strain,
 ) -> Span? {
   if not transition.column_squares().all(growth => growth <= max_growth) { return none }
 
-  var sharpest = evidence.upper.transposed().column_norms()
-  for state, edit each in sharpest {
-    if each < sharpness[state] { each = sharpness[state] }
+  var fineness_weights = evidence.upper.transposed().column_norms()
+  for state, edit each in fineness_weights {
+    if each < single_weights[state] { each = single_weights[state] }
   }
 
-  span = Span { steps, evidence, transition, noise, sharpness: sharpest, fineness }
+  span = Span { steps, evidence, transition, noise, fineness_weights, strain }
   if span.can_take(span.noise.deviations()) { span } else { none }
 }
 
-// The contrast is how many times larger the errors are than the least that the fixes could see.
-// Rounding grows with it, and in a budget it can grow with its square.
-const max_contrast = 1e5
+// A span has the same two ways to lose digits as a hop, and loses them sooner. In a budget,
+// rounding can grow with the square of its fineness. Beyond these the flight hops, so they only
+// affect speed.
+const max_leap_fineness = 1e5
+const max_leap_cancellation = 1e5
 
-// Only a hop notices a doubt, so a leap stays short of one, by more than rounding.
-const max_fineness = 0.999 * matrix.max_fineness
-
-pub fn Span.can_take(self, deviations: [F64], contrast: F64 = max_contrast) -> Bool {
-  math.dot(deviations, @sharpness) <= contrast and math.dot(deviations, deviations) <= max_variance
+pub fn Span.can_take(self, deviations: [F64], fineness: F64 = max_leap_fineness) -> Bool {
+  math.dot(deviations, @fineness_weights) <= fineness
+    and math.dot(deviations, deviations) <= max_variance
 }
 
 // Given a bound on each standard deviation at the span's start, returns one for its end.
@@ -80,7 +70,7 @@ pub fn Span.carry(self, covariance: Root) -> Root? {
     or not has_grown(covariance.variances(), covariance.given(@evidence).variances())
 
   before = covariance.deviations()
-  if not (@can_take(before) and @fineness.given(before) <= max_fineness) { return none }
+  if not (@can_take(before) and @strain.is_safe(before)) { return none }
 
   measured = covariance.given(@evidence)
   if has_grown(covariance.variances(), measured.variances()) { return none }
@@ -88,7 +78,9 @@ pub fn Span.carry(self, covariance: Root) -> Root? {
   carried = @noise.plus(measured.upper.times(@transition))
   after = carried.deviations()
   for state, uncanceled in @transition.combine_magnitudes(before) {
-    if not (uncanceled <= max_contrast * max(after[state], matrix.negligible)) { return none }
+    if not (uncanceled <= max_leap_cancellation * max(after[state], matrix.negligible)) {
+      return none
+    }
   }
 
   if @can_take(after) { carried } else { none }
@@ -106,15 +98,15 @@ pub fn Span.doubled(self) -> Span? {
   gains = @noise.upper.times(blurred).transposed().times(@noise.upper)
   var uncorrected = copy @transition
   uncorrected.add_scaled(seen.times(gains), -1.0)
-  var fineness = Fineness { ..@fineness, own: @fineness.given(@noise.deviations()) }
-  fineness.raise_to(@transition.transposed().combine_magnitudes(@fineness.by_state))
+  var strain = @strain.with_noise(@noise.deviations())
+  strain.allow_for(@strain, @transition.transposed())
   Span.of(
     2 * @steps,
     @evidence.plus(seen),
     uncorrected.times(@transition),
     noise,
-    @sharpness,
-    fineness,
+    @fineness_weights,
+    strain,
   )
 }
 

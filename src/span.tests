@@ -18,8 +18,8 @@ fn random_round(edit rng: random.Rng, size: Size) -> Round {
 fn Round.span(self) -> Span {
   size = @seen.height
   zeros = List.filled(size, 0.0)
-  Span.of(1, Evidence.zeros(size).plus(@seen), @transition, @noise, zeros, Fineness {
-    by_state: zeros,
+  Span.of(1, Evidence.zeros(size).plus(@seen), @transition, @noise, zeros, Strain {
+    weights: zeros,
   }) else panic("it's well scaled")
 }
 
