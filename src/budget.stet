@@ -115,7 +115,7 @@ fn Tracer.undo_rounds(edit self, route: Route, cycle: Cycle, take leaps: List<Ro
   }
 
   (at_start, at_end) = leaps.remove(0).upper.unpaired(filter.model.size())
-  round = Round(filter, route.schedule, cycle.group.signals, cycle.repeat)
+  round = Round(filter, route.schedule, cycle.group, cycle.repeat)
   var errors = at_start.transposed()
   var innovations = round.follow(filter, edit errors)
   @sensitivity = at_end.transposed()

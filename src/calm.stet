@@ -145,7 +145,7 @@ pub fn Calm.of_rounds(route: Route, flight: Flight, limit: F64) -> Calm? {
     deviations = flight.covariance.deviations()
     if not cycle.spans[0].can_take(deviations) { continue }
 
-    steps = route.steps_with_only(cycle.group.signals, flight.step, ahead)
+    steps = cycle.group.steps_alone(route, flight.step, ahead)
     if steps < min_skipped_rounds * round { continue }
 
     end = flight.step + steps

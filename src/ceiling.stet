@@ -96,7 +96,7 @@ fn Ceiling.of(
 
   start = cycle.repeat.stretches[0].start
   end = start + cycle.repeat.steps
-  outages = filter.leaving_only(cycle.group.signals, schedule)
+  outages = cycle.group.outages_of_others(filter, schedule)
   rounds = Route { filter, schedule, outages }
   var first = Flight.assuming(start, Root.of(Matrix.diagonal(larger)))
   first.fly_to(rounds, end)

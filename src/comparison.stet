@@ -76,7 +76,7 @@ spec fn Flown.is_of(self, study: Study, named: Size?) -> Bool {
 }
 
 // With fewer, the cores are slower to start.
-const max_groups = 4
+const max_batches = 4
 
 // Flies the sets from `first` up to `end`, side by side. They're joined in the order of the list,
 // and not as they end, so that a proof can follow it.
@@ -87,23 +87,23 @@ fn fly_sets(study: Study, named: Size?, first: Size, end: Size) -> Flown {
 
   if end - first == 1 { return fly(study, first) }
 
-  count = min(end - first, max_groups)
-  bounds = List<Size>.filled_by(count + 1, group => first + (end - first) * group / count)
-  var groups =
-    parallel.filled_by(count, group => fly_sets(study, named, bounds[group], bounds[group + 1]))
-  prove every index in 0..count { groups[index].first == bounds[index] }
-  prove every index in 0..count { groups[index].is_of(study, named) }
-  var joined = groups.remove(count - 1)
+  count = min(end - first, max_batches)
+  bounds = List<Size>.filled_by(count + 1, batch => first + (end - first) * batch / count)
+  var batches =
+    parallel.filled_by(count, batch => fly_sets(study, named, bounds[batch], bounds[batch + 1]))
+  prove every index in 0..count { batches[index].first == bounds[index] }
+  prove every index in 0..count { batches[index].is_of(study, named) }
+  var joined = batches.remove(count - 1)
   prove joined.is_of(study, named)
-  while groups.pop() is some(earlier) {
-    invariant groups.size < count
-      and joined.first == bounds[groups.size]
+  while batches.pop() is some(earlier) {
+    invariant batches.size < count
+      and joined.first == bounds[batches.size]
       and joined.end() == end
       and joined.is_of(study, named)
-    invariant every index, group in groups {
-      group.first == bounds[index]
-        and group.end() == bounds[index + 1]
-        and group.is_of(study, named)
+    invariant every index, batch in batches {
+      batch.first == bounds[index]
+        and batch.end() == bounds[index + 1]
+        and batch.is_of(study, named)
     }
 
     joined = earlier.join(joined, named)

@@ -2,8 +2,9 @@
 import ./ceiling { Ceiling }
 import ./doubt { fineness_weights }
 import ./filter { Filter, Flight, Hop, Route }
+import ./group { Group }
 import ./matrix { Evidence, Matrix, Root }
-import ./repeat { Group, Repeat }
+import ./repeat { Repeat }
 import ./span { Span }
 import ./strain { Strain }
 import ./timeline { Period, Schedule }
@@ -32,7 +33,7 @@ pub fn Cycle.of(filter: Filter, schedule: Schedule, group: Group, repeat: Repeat
       }
   }
 
-  round = Round(filter, schedule, group.signals, repeat)
+  round = Round(filter, schedule, group, repeat)
   var spans: List<Span> = [try round.span(filter, repeat.steps)]
   var leaps = repeat.rounds()
   while leaps / 2 >= min_leaps {
@@ -50,20 +51,20 @@ pub fn Cycle.of(filter: Filter, schedule: Schedule, group: Group, repeat: Repeat
 // `largest` has each state's largest standard deviation at the start of a hop.
 pub data Round { hops: List<Hop>, noise: Root, largest: List<F64> }
 
-pub fn Round.new(filter: Filter, schedule: Schedule, signals: [Size], repeat: Repeat) -> Round {
-  // It's the first round from end to end, with all of these signals' fixes and no others.
+pub fn Round.new(filter: Filter, schedule: Schedule, group: Group, repeat: Repeat) -> Round {
+  // It's the first round from end to end, with all of the group's fixes and no others.
   claim any last: Flight {
     first = Flight.assuming(repeat.first_step(), Root.zeros(filter.model.size()))
     last.step == first.step + repeat.steps
       and identical(last.covariance, result.noise)
-      and Route { filter, schedule, outages: filter.leaving_only(signals, schedule) }.leads(
+      and Route { filter, schedule, outages: group.outages_of_others(filter, schedule) }.leads(
         first, last,
       )
   }
 
   start = repeat.stretches[0].start
   end = start + repeat.steps
-  outages = filter.leaving_only(signals, schedule)
+  outages = group.outages_of_others(filter, schedule)
   var flight = Flight.assuming(start, Root.zeros(filter.model.size())), hops = List<Hop>()
   var largest = List.filled(filter.model.size(), 0.0)
   while flight.step < end {

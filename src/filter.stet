@@ -5,6 +5,7 @@ import ./ceiling
 import ./coast { Coast, Ladder }
 import ./cycle { Cycle }
 import ./doubt { Doubt, Fixing, is_too_fine }
+import ./group
 import ./matrix { Observation, Root, has_grown }
 import ./model { Measurement, Model }
 import ./outlook { Outlook }
@@ -35,13 +36,13 @@ pub spec fn Filter.is_for(self, schedule: Schedule) -> Bool {
   every cycle in @cycles { cycle.repeat.is_in(schedule, cycle.group.signals) }
 }
 
-// The filter is only for flights on this schedule, with any outages. It's ready to leap through
-// outages of the same signals as those that are `expected`.
+// The filter is only for flights on this schedule, with any outages. Those that are listed here
+// only affect its speed, since they choose its groups.
 pub fn Filter.new(
   take model: Model,
   step_seconds: F64,
   schedule: Schedule,
-  expected: [Outage] = [],
+  listed_outages: [Outage] = [],
 ) -> Filter {
   claim identical(result.model, model) and identical(result.step_seconds, step_seconds)
   claim result.is_for(schedule)
@@ -67,29 +68,11 @@ pub fn Filter.new(
     outlooks,
   }
 
-  filter.cycles = repeat.groups(schedule, expected, filter.distinct_signals).flat_map(group => {
-    repeat.find(schedule, group.signals).filter_map(each => Cycle.of(filter, schedule, group, each))
+  filter.cycles = group.for_set(filter.distinct_signals, schedule, listed_outages).flat_map(own => {
+    repeat.find(schedule, own.signals).filter_map(each => Cycle.of(filter, schedule, own, each))
   })
 
   filter
-}
-
-fn Filter.signals_outside(self, group: [Size]) -> List<Size> {
-  @distinct_signals.filter(signal => not group.has(signal))
-}
-
-// Returns outages that take the filter's other signals for the whole flight.
-pub fn Filter.leaving_only(self, group: [Size], schedule: Schedule) -> List<Outage> {
-  claim every step in 0..schedule.steps {
-    every signal in @signals { is_blocked(result, signal, step) == not group.has(signal) }
-  }
-
-  others = @signals_outside(group)
-  if others.is_empty() {
-    []
-  } else {
-    [Outage { start: 0, end: schedule.steps, signals: :only(others) }]
-  }
 }
 
 // What a flight goes through.
@@ -120,37 +103,7 @@ pub fn Route.rounds_ahead(self, cycle: Cycle, step: Size) -> Size {
   claim result <= cycle.repeat.steps_ahead(step, @outages, cycle.group.signals)
 
   ahead = cycle.repeat.steps_ahead(step, @outages, cycle.group.signals)
-  if ahead > 0 and cycle.group.is_offered(step, @outages, @filter.distinct_signals) {
-    ahead
-  } else {
-    0
-  }
-}
-
-// Whether it could leap over some signals' fixes without the others' at this step.
-pub fn Route.has_groups(self, step: Size) -> Bool {
-  signals = @filter.distinct_signals
-  @filter.cycles.any(cycle => {
-    cycle.group.signals.size < signals.size and cycle.group.is_offered(step, @outages, signals)
-  })
-}
-
-// No signal outside the group is due from `start` up to `end`.
-pub spec fn Route.has_only(self, group: [Size], start: Int, end: Int) -> Bool {
-  every step in start..end {
-    every signal in @filter.signals {
-      group.has(signal) or not is_due(@schedule, @outages, signal, step)
-    }
-  }
-}
-
-// Returns how many of the next `steps` steps come before a fix of a signal outside the group.
-pub fn Route.steps_with_only(self, group: [Size], start: Size, steps: Size) -> Size {
-  claim result <= steps and @has_only(group, start, start + result)
-
-  others = @filter.signals_outside(group)
-  if others.is_empty() { return steps }
-  @schedule.next_fix(@outages, others, start, start + steps) - start
+  if ahead > 0 and cycle.group.is_usable(self, step) { ahead } else { 0 }
 }
 
 // The accuracy just before a step's fixes, and just after them. An overflow makes it infinite.
@@ -306,7 +259,7 @@ pub fn Flight.move(edit self, route: Route, end: Size) -> Move {
     deviations = @covariance.deviations()
     longest = cycle.spans.last_where(span => span.steps <= ahead and span.can_take(deviations))
       else continue
-    room = route.steps_with_only(cycle.group.signals, @step, longest.steps)
+    room = cycle.group.steps_alone(route, @step, longest.steps)
     for level, span in reverse cycle.spans {
       if span.steps > room { continue }
       carried = span.carry(@covariance) else continue

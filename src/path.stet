@@ -76,7 +76,7 @@ pub spec fn Route.is_hop(self, from: Flight, to: Flight) -> Bool {
 pub spec fn Route.has_rounds(self, cycle: Cycle, start: Int, end: Int) -> Bool {
   cycle.repeat.fills(@schedule, cycle.group.signals, start, end)
     and cycle.repeat.moves_alike(@schedule, start, end)
-    and @has_only(cycle.group.signals, start, end)
+    and cycle.group.is_alone(self, start, end)
     and every step in start..end {
       every signal in cycle.group.signals { not is_blocked(@outages, signal, step) }
     }

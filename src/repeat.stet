@@ -71,58 +71,10 @@ pub fn Repeat.steps_ahead(self, step: Size, outages: [Outage], signals: [Size]) 
 const min_fixes_in_round = 8
 const min_rounds = 6
 const max_repeats = 8
-const max_groups = 16
 
 // Returns how many fixes a round may have. A long one is slow to get ready, and has to be worth the
 // stops that the rarest line's fixes would otherwise take.
 fn max_fixes_in_round(rare_fixes: Size) -> Int { (30 * rare_fixes).clamp(300, 100_000) }
-
-// A signal is rare if this many fixes of another come between two of its own.
-const min_rarity = 32
-
-// Some of a set's signals, whose repeats are worth finding. If it has `spared`, it's only for an
-// outage that leaves the set just those. So no outage changes how a flight without it is rounded.
-pub data Group { signals: List<Size>, spared: List<Size>? = none }
-
-fn spared_by(outage: Outage, signals: [Size]) -> List<Size> {
-  signals.filter(signal => not outage.signals.has(signal))
-}
-
-// `signals` are all of the set's.
-pub fn Group.is_offered(self, step: Size, outages: [Outage], signals: [Size]) -> Bool {
-  spared = @spared else return true
-  outages.any(outage => outage.start <= step < outage.end and spared_by(outage, signals) == spared)
-}
-
-// Returns the groups for a set with these signals, largest first.
-pub fn groups(schedule: Schedule, outages: [Outage], signals: [Size]) -> List<Group> {
-  usual = ever_more_frequent(schedule, signals)
-  var found = usual.map(each => Group { signals: each })
-  flown = outages.filter(outage => outage.start < schedule.steps)
-  for spared in Set.of(flown.map(outage => spared_by(outage, signals))) {
-    for each in ever_more_frequent(schedule, spared) {
-      if not usual.has(each) { found.push(Group { signals: each, spared }) }
-    }
-  }
-
-  found.truncate(max_groups)
-  found.sorted_by(group => (-group.signals.size, group.signals[..]))
-}
-
-// Returns these signals, and then for each rare one, those that can be leapt over between its
-// fixes.
-fn ever_more_frequent(schedule: Schedule, signals: [Size]) -> List<List<Size>> {
-  periods = Map.of(signals, signal => (signal, schedule.usual_period([signal])))
-  shortest = periods.values().min() else return []
-  var found: List<List<Size>> = [signals]
-  for rare in reverse periods.values().sorted() {
-    if rare / shortest >= min_rarity {
-      found.push_unique(signals.filter(signal => periods[signal] < rare))
-    }
-  }
-
-  found
-}
 
 // Returns the repeats in these signals' fixes that are most worth leaping over.
 pub fn find(schedule: Schedule, signals: [Size]) -> List<Repeat> {

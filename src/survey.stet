@@ -128,7 +128,9 @@ fn Survey.calm_here(edit self, route: Route, end: Size, limit: F64) -> Calm? {
     if run.start <= @step and run.ceiling <= limit { return run }
 
     // Frequent fixes are slow to watch, and a round of them may be too brief for a tight ceiling.
-    if route.has_groups(@step) {
+    if route.filter.cycles.any(
+      cycle => cycle.group.is_partial(route.filter) and cycle.group.is_usable(route, @step)
+    ) {
       run_end = if run.ceiling <= limit { run.start } else { run.end }
       return Calm.without_fixes(route, @flight, min(run_end, end), limit)
     }

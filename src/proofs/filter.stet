@@ -45,7 +45,7 @@ proof fn one_more_move(route: Route, stop: Flight, to: Flight) {
 // The steps that a repeat says are ahead have nothing but its rounds.
 pub proof fn rounds_are_ahead(route: Route, cycle: Cycle, start: Size, end: Int) {
   require cycle.repeat.is_in(route.schedule, cycle.group.signals),
-    route.has_only(cycle.group.signals, start, end)
+    cycle.group.is_alone(route, start, end)
   require start < end <= start + cycle.repeat.steps_ahead(start, route.outages, cycle.group.signals)
 
   claim route.has_rounds(cycle, start, end)
