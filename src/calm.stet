@@ -63,8 +63,39 @@ fn coast_ceiling(through: Coast, flight: Flight, accuracy: F64, deviations: [F64
   if highest.is_nan() { F64.infinity() } else { highest * (1.0 + rounding_margin) }
 }
 
-// Returns a long coast from here, if there's one that's sure to stay within the limit.
-pub fn Calm.of_coast(route: Route, flight: Flight, end: Size, limit: F64) -> Calm? {
+// How far a coast may be skipped. Its ceiling holds either way.
+pub type Reach = to_next_fix | through_fixes(end: Size)
+
+// `run` is the run of rounds that the flight is in, if any, and can't be skipped from this step.
+//
+// Fixes are usually worth watching, since each lowers the ceilings after it. But those that a
+// partial group leaps over are frequent, and a round of them may be too brief for a tight ceiling.
+// So a coast goes through those, to where the run can be skipped, or else to its end.
+pub fn Reach.at(route: Route, step: Size, run: Calm?, limit: F64) -> Reach {
+  rounds = run else return :to_next_fix
+  is_frequent = route.filter.cycles.any(cycle => {
+    cycle.group.is_partial(route.filter) and cycle.group.is_usable(route, step)
+  })
+
+  if not is_frequent { return :to_next_fix }
+  :through_fixes(if rounds.ceiling <= limit { rounds.start } else { rounds.end })
+}
+
+// Returns how many of the steps from `start` up to `end` one of these coasts may skip.
+fn Reach.steps(self, route: Route, coasts: [Coast], start: Size, end: Size) -> Size {
+  claim result == 0 or start + result <= end
+
+  match self {
+    :to_next_fix => {
+      room = route.next_fix(start, end) - start
+      coasts.last_where(each => each.steps <= room)?.steps else 0
+    }
+    :through_fixes(last) => max(min(last, end) - start, 0)
+  }
+}
+
+// Returns the longest stretch from here that a long coast shows to be within the limit, if any.
+pub fn Calm.of_coast(route: Route, flight: Flight, end: Size, limit: F64, reach: Reach) -> Calm? {
   claim if result is some(calm) {
     calm.start == flight.step < calm.end and calm.ceiling <= limit
   }
@@ -74,57 +105,30 @@ pub fn Calm.of_coast(route: Route, flight: Flight, end: Size, limit: F64) -> Cal
   start = flight.step
   phase = route.schedule.phase_at(start)
   stop = min(end, phase.end)
-  if route.next_fix(start, min(start + min_skipped_steps, stop)) < start + min_skipped_steps {
+  ladder = route.filter.coasts[phase.motion]
+  coasts = ladder[try ladder.find_where(each => each.steps >= min_skipped_steps)..]
+  if reach.steps(route, coasts, start, min(start + coasts[0].steps, stop)) < min_skipped_steps {
     return none
   }
 
   if flight.is_near_overflow() { return none }
 
-  // If even the shortest is too high, the rest aren't worth a look.
+  // A longer coast has a higher ceiling, so if the shortest is too high, the rest aren't worth a
+  // look.
   accuracy = flight.accuracy(route.filter)
   deviations = flight.covariance.deviations()
-  coasts = route.filter.coasts[phase.motion]
-  shortest = try coasts.find_where(each => each.steps >= min_skipped_steps)
-  if coast_ceiling(coasts[shortest], flight, accuracy, deviations) > limit { return none }
+  if coast_ceiling(coasts[0], flight, accuracy, deviations) > limit { return none }
 
-  room = route.next_fix(start, min(start + coasts[coasts.size - 1].steps, stop)) - start
-  for through in reverse coasts[shortest..] {
-    if through.steps > room { continue }
+  room = reach.steps(route, coasts, start, min(start + coasts[coasts.size - 1].steps, stop))
+  enough = coasts.find_where(each => each.steps >= room) else panic("the longest is")
+  for through in reverse coasts[..enough + 1] {
     highest = coast_ceiling(through, flight, accuracy, deviations)
     if highest <= limit {
-      return Calm { start, end: start + through.steps, ceiling: highest }
+      return Calm { start, end: start + min(through.steps, room), ceiling: highest }
     }
   }
 
   none
-}
-
-// Returns as many of the steps up to `end` as would stay within the limit even with no fixes, if
-// that's a long coast's worth.
-pub fn Calm.without_fixes(route: Route, flight: Flight, end: Size, limit: F64) -> Calm? {
-  claim if result is some(calm) {
-    calm.start == flight.step < calm.end and calm.ceiling <= limit
-  }
-
-  claim if result is some(calm) and route.reaches(flight) { calm.is_on(route) }
-
-  start = flight.step
-  phase = route.schedule.phase_at(start)
-  stop = min(end, phase.end)
-  if stop - start < min_skipped_steps or flight.is_near_overflow() { return none }
-
-  accuracy = flight.accuracy(route.filter)
-  deviations = flight.covariance.deviations()
-  var longest: Calm? = none
-  for through in route.filter.coasts[phase.motion] {
-    if through.steps < min_skipped_steps { continue }
-    highest = coast_ceiling(through, flight, accuracy, deviations)
-    if not (highest <= limit) { break }
-    longest = Calm { start, end: min(start + through.steps, stop), ceiling: highest }
-    if start + through.steps >= stop { break }
-  }
-
-  longest
 }
 
 // A shorter run is as quick to watch as to skip.

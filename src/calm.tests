@@ -25,8 +25,8 @@ fn expect_ceilings_hold(edit rng: random.Rng, case: Case) -> Found {
   while flight.step < case.steps {
     limit = if rng.chance(0.5) { 0.0 } else { F64.infinity() }
     rounds = Calm.of_rounds(route, flight, limit)
-    coast = Calm.of_coast(route, flight, case.steps, F64.infinity())
-    unaided = Calm.without_fixes(route, flight, case.steps, F64.infinity())
+    coast = Calm.of_coast(route, flight, case.steps, F64.infinity(), :to_next_fix)
+    unaided = Calm.of_coast(route, flight, case.steps, F64.infinity(), :through_fixes(case.steps))
     for found in [rounds, coast, unaided] {
       calm = found else continue
       expect history[calm.start..calm.end].all(step => step.is_within(calm.ceiling))

@@ -1,6 +1,6 @@
 // Finds a flight's first breach of its limits, and its worst step. It looks at every step, apart
 // from the stretches whose ceiling shows that they can't matter.
-import ./calm { Calm }
+import ./calm { Calm, Reach }
 import ./doubt { Doubt }
 import ./filter { Flight, Route }
 import ./passing { is_above, is_breach, stays_under, stays_within }
@@ -124,19 +124,8 @@ fn Survey.calm_here(edit self, route: Route, end: Size, limit: F64) -> Calm? {
   }
 
   if (@rounds?.end else 0) <= @step { @rounds = Calm.of_rounds(route, @flight, limit) }
-  if @rounds is some(run) {
-    if run.start <= @step and run.ceiling <= limit { return run }
-
-    // Frequent fixes are slow to watch, and a round of them may be too brief for a tight ceiling.
-    if route.filter.cycles.any(
-      cycle => cycle.group.is_partial(route.filter) and cycle.group.is_usable(route, @step)
-    ) {
-      run_end = if run.ceiling <= limit { run.start } else { run.end }
-      return Calm.without_fixes(route, @flight, min(run_end, end), limit)
-    }
-  }
-
-  Calm.of_coast(route, @flight, end, limit)
+  if @rounds is some(run) and run.start <= @step and run.ceiling <= limit { return run }
+  Calm.of_coast(route, @flight, end, limit, Reach.at(route, @step, @rounds, limit))
 }
 
 fn Survey.watch(edit self, route: Route, end: Size, limit: F64) -> Size? {
