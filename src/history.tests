@@ -5,17 +5,17 @@ import ./plain_filter { Case, Few, Kind, long_case, nudged, random_walk }
 import ./stepwise { is_close }
 import ./timeline { Fixes, Outage }
 
-fn rows_of(case: Case) -> List<Extremes> { extremes(case.prepared().route()) }
+fn case_rows(case: Case) -> List<Row> { rows_of(case.prepared().route()) }
 
 fn expect_stepwise_extremes(case: Case) {
   expected = stepwise.history(case)
   shares = stepwise.shares(case)
   var start = 0
-  for row in rows_of(case) {
+  for row in case_rows(case) {
     steps = expected[start..row.last_step + 1]
     expect is_close(row.best, steps.map(step => step.after).min() else panic("a row has steps"))
     expect is_close(row.worst, steps.map(step => step.before).max() else panic("a row has steps"))
-    expect row.is_over == shares[start..row.last_step + 1].any(share => share > 1.0)
+    expect (row.largest_share > 1.0) == shares[start..row.last_step + 1].any(share => share > 1.0)
     start = row.last_step + 1
   }
 
@@ -49,7 +49,7 @@ test "more measurements make no row worse, by leaps and sprints" (
   var rng = random.new(seed)
   var case = long_case(edit rng, 2 * size, 420)
   case.outages.insert(0, Outage { start: 200, end: 240 })
-  without = rows_of(case)
+  without = case_rows(case)
   match help {
     :another_measurement =>
       case.model.measurements.push(plain_filter.random_measurement(edit rng, 2 * size))
@@ -62,7 +62,7 @@ test "more measurements make no row worse, by leaps and sprints" (
     :shorter_outage => case.outages[0].end -= 1 + rng.below(40)
   }
 
-  for index, row in rows_of(case) {
+  for index, row in case_rows(case) {
     expect row.best <= without[index].best * (1.0 + 1e-10)
     expect row.worst <= without[index].worst * (1.0 + 1e-10)
   }

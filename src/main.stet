@@ -121,15 +121,19 @@ fn details(
     are_legs_of(found, Route { filter, schedule: plan.schedule, outages: plan.outages })
   }
 
-  claim before report.over_time(_, _, _, found) { history.show_verdict(found, trial.breach) }
+  claim before report.over_time(_, _, _, found, marks) {
+    history.show_verdict(found, marks, trial.breach)
+  }
 
   step = budget_step else trial.worst.step
   route = Route { filter, schedule: plan.schedule, outages: plan.outages }
-  ((over_time, by_phase), (margins, split)) = parallel.both_complete(
+  ((rows, by_phase), (margins, split)) = parallel.both_complete(
     () => if plan.has_phases() {
-      parallel.both_complete(() => history.extremes(route), () => legs.of_route(route, trial.worst))
+      parallel.both_complete(() => history.rows_of(route), () => legs.of_route(route, trial.worst))
     } else {
-      (history.extremes(route), [Leg { breach: trial.breach, worst: trial.worst }])
+      // Without phases the whole flight is one leg, which the trial has judged already. The marks
+      // and the bars still go by it.
+      (history.rows_of(route), [Leg { breach: trial.breach, worst: trial.worst }])
     },
     () => parallel.both_complete(
       () => tolerance.margins(route, outage_starts),
@@ -137,10 +141,10 @@ fn details(
     ),
   )
 
-  rows = history.as_judged(over_time, trial.breach, plan.schedule.phases, by_phase)
+  marked = history.marks(rows, trial.breach, plan.schedule.phases, by_phase)
   var sections: List<Text> = [
     report.margins(plan, trial, margins),
-    report.over_time(plan, trial, by_phase, rows),
+    report.over_time(plan, trial, by_phase, rows, marked),
     report.shares(plan, trial, filter.model.sources, split),
   ]
 

@@ -6,7 +6,7 @@ import ./budget { Budget }
 import ./comparison { Trial }
 import ./doubt { Doubt }
 import ./filter { Accuracy }
-import ./history { Extremes }
+import ./history { Row }
 import ./legs { Leg }
 import ./matrix { max_fineness }
 import ./model { Model, Source }
@@ -156,14 +156,14 @@ pub fn phases(study: Study, trial: Trial, legs: [Leg]) -> Text {
   "Phases of {trial.name}\n" + format_table(rows, [:left, :right, :right, :right, :right])
 }
 
-pub fn over_time(study: Study, trial: Trial, legs: [Leg], stretches: [Extremes]) -> Text {
+pub fn over_time(study: Study, trial: Trial, legs: [Leg], history: [Row], marked: [Bool]) -> Text {
   limit = study.limit
   var full: F64 = limit.max
   for leg in legs { full = max(full, leg.worst.error) }
   var rows: List<List<Text>> = [["up to (s)", "best ({limit.unit})", "worst ({limit.unit})"]]
-  for stretch in stretches {
-    Extremes { last_step, best, worst, is_over } = stretch
-    warning = if is_over { " over the limit" } else { "" }
+  for index, row in history {
+    Row { last_step, best, worst, .. } = row
+    warning = if marked[index] { " over the limit" } else { "" }
     rows.push([study.seconds(last_step), number(best), number(worst), bar(worst, full) + warning])
   }
 

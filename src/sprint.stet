@@ -2,7 +2,6 @@
 // out in full. It gives up if rounding could show, or if it doesn't arrive where the flight did.
 import ./coast { Coast, View }
 import ./filter { Filter, Flight, Route }
-import ./history { Extremes }
 import ./matrix { Drift, Layout, Table, Term, Vector }
 import ./model { Measurement }
 import ./timeline { Period }
@@ -65,6 +64,9 @@ fn Change.new(layout: Layout, start: View, later: View, time: Size, outputs: Siz
 const max_shrinking = 1e7
 const agreement = 1e-9
 
+// The least and greatest error.
+pub data Extremes { best: F64, worst: F64 }
+
 // The least and greatest variance so far.
 type Range { least: F64 = F64.infinity(), greatest: F64 = 0.0 }
 
@@ -113,7 +115,7 @@ pub fn Course.run(self, route: Route, start: Flight, finish: Flight) -> Extremes
   if not @take_fixes(edit full, route, step) { return none }
   range.add(full.sum_of_variances(@outputs))
   if not (range.greatest <= max_shrinking * range.least) { return none }
-  Extremes { last_step: step, best: range.least.sqrt(), worst: range.greatest.sqrt() }
+  Extremes { best: range.least.sqrt(), worst: range.greatest.sqrt() }
 }
 
 // Returns false if a measurement is too sharp for a table.
