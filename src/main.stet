@@ -10,8 +10,8 @@ import ./legs { Leg, are_legs_of }
 import ./matrix { Root, Table }
 import ./report
 import ./sprint { Course }
-import ./study { Invalid, Study }
-import ./study_file { Time }
+import ./study { Study }
+import ./study_file { Invalid, Time }
 import ./tolerance
 
 // No single measurement is applied by any way that the claims about fixes don't cover.

@@ -83,6 +83,9 @@ pub type LostSignals = List<Name> where not it.is_empty(), "needs at least one s
 // It lasts until the next one starts. Its `max` replaces the limit's.
 pub data PhaseLine { name: Name, start: Time, max: Positive? }
 
+// A mistake in a study or an option, in words for the engineer.
+pub data Invalid { message: Text }
+
 // Says what's wrong with a file. The reader only knows a phase by its position, so this names it.
 pub fn explain(error: json.Error, text: Str) -> Text {
   for index, phase in json.try_decode<PhaseNames>(text)?.phases else [] {
