@@ -11,8 +11,9 @@ import ./legs { Leg }
 import ./matrix { max_fineness }
 import ./model { Model, Source }
 import ./outlook { max_cancellation }
-import ./study { Study, seconds_text }
+import ./study { Study }
 import ./timeline { Signals }
+import ./timing { seconds_text }
 import ./tolerance { Margin, Tolerance }
 
 const bar_width = 30

@@ -1,6 +1,7 @@
 import ./command/studies { edited, small_text }
 import ./filter { Filter }
 import ./plain_filter { steady_schedule }
+import ./timeline { Fixes }
 
 fn read_edited(from: Str, to: Str) -> Study { read(edited(small_text, from, to)) }
 
