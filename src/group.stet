@@ -24,8 +24,7 @@ const max_groups = 16
 pub fn for_set(signals: [Size], schedule: Schedule, outages: [Outage]) -> List<Group> {
   usual = ever_more_frequent(schedule, signals)
   var found = usual.map(each => Group { signals: each })
-  flown = outages.filter(outage => outage.start < schedule.steps)
-  for spared in Set.of(flown.map(outage => spared_by(outage, signals))) {
+  for spared in Set.of(outages.map(outage => spared_by(outage, signals))) {
     for each in ever_more_frequent(schedule, spared) {
       if not usual.has(each) {
         found.push(Group { signals: each, occasion: :outage_sparing(spared) })

@@ -84,17 +84,18 @@ fn verdict_text(study: Study, breach: Size?) -> Text {
   if breach is some(step) { "fails at {study.seconds(step)} s" } else { "passes" }
 }
 
-// Returns a line for each outage that's never flown, and then for each such phase.
+// Returns a line for each outage and phase that's never flown.
 pub fn late_warnings(study: Study) -> List<Text> {
-  claim result.size
-    == study.outages.count(outage => outage.start >= study.schedule.steps) + study.late_phases.size
+  claim result.size == study.late.size
 
-  ignored = "after the flight's end, so it's ignored"
-  outages = study.outages.filter(outage => outage.start >= study.schedule.steps)
-  outages.map(outage => "an outage starts at {study.seconds(outage.start)} s, {ignored}")
-    + study.late_phases.map(
-      phase => "phase \"{phase.name}\" starts at {seconds_text(phase.start)} s, {ignored}"
-    )
+  study.late.map(late => {
+    subject = match late {
+      :outage(start) => "an outage starts at {seconds_text(start)} s"
+      :phase(name, start) => "phase \"{name}\" starts at {seconds_text(start)} s"
+    }
+
+    "{subject}, after the flight's end, so it's ignored"
+  })
 }
 
 // Says what was beyond the arithmetic, and what to change.

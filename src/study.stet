@@ -5,23 +5,27 @@ import ./model { Model }
 import ./names { check_distinct, check_names, check_one_of }
 import ./set_model { build_model }
 import ./study_file {
-  Cost, Interval, Invalid, Limit, PhaseLine, Seconds, Sensor, SensorSet, StudyFile, Time,
+  Cost, Interval, Invalid, Limit, Name, Seconds, Sensor, SensorSet, StudyFile, Time,
 }
 import ./timeline { Outage, Schedule }
 import ./timing {
-  build_outage, build_schedule, is_outage_of, is_schedule_of, seconds_text, to_steps,
+  are_outages_of, build_outages, build_schedule, is_schedule_of, seconds_text, to_steps,
 }
 
 pub data Study {
   step: Interval,
   limit: Limit,
   schedule: Schedule,
-  phase_names: List<Text>,       // Of the schedule's phases, or empty if the file lists none.
-  late_phases: List<PhaseLine>,  // Those that start after the flight's end.
+  phase_names: List<Text>,  // Of the schedule's phases, or empty if the file lists none.
   signal_names: List<Text>,
   outages: List<Outage>,
   candidates: List<Candidate>,
+  late: List<Late>,
 }
+
+// What starts after the flight's end is checked like the rest, and then only kept to be warned of.
+// So all of a study's phases and outages start during the flight.
+pub type Late = outage(start: Time) | phase(name: Name, start: Time)
 
 pub data Candidate { name: Text, cost: Cost, model: Model }
 
@@ -64,13 +68,20 @@ fn build_study(file: StudyFile) -> Study {
   claim if succeeds {
     result.phase_names.size == min(file.phases.size, result.schedule.phases.size)
       and every index, name in result.phase_names { name == file.phases[index].name }
-      and identical(result.late_phases[..], file.phases[result.phase_names.size..])
   }
 
   claim if succeeds {
-    result.outages.size == file.outages.size and every index, line in file.outages {
-      is_outage_of(result.outages[index], line, file, signals_of(file))
-    }
+    are_outages_of(result.outages, file, signals_of(file))
+      and every outage in result.outages { outage.start < result.schedule.steps }
+  }
+
+  // The other outages and phases are late. That's half of rule 10.
+  claim if succeeds {
+    result.late
+      == file.outages
+          .filter(line => line.start > file.duration)
+          .map(line => Late.outage(line.start))
+        + file.phases[result.phase_names.size..].map(line => Late.phase(line.name, line.start))
   }
 
   claim if succeeds {
@@ -93,8 +104,8 @@ fn build_study(file: StudyFile) -> Study {
   for sensor in file.sensors { _ = build_model(file, [sensor], signals) }
 
   schedule = build_schedule(file, signals)
-  var outages = List<Outage>(), candidates = List<Candidate>()
-  for line in file.outages { outages.push(build_outage(file, line, signals)) }
+  outages = build_outages(file, signals)
+  var candidates = List<Candidate>()
   for set in file.sets { candidates.push(build_candidate(file, set, signals)) }
   check_one_of(file)
 
@@ -104,11 +115,17 @@ fn build_study(file: StudyFile) -> Study {
     limit: file.limit,
     schedule,
     phase_names,
-    late_phases: file.phases[phase_names.size..],
     signal_names: signals,
     outages,
     candidates,
+    late: late_in(file, phase_names.size),
   }
+}
+
+fn late_in(file: StudyFile, flown_phases: Size) -> List<Late> {
+  outages = file.outages.filter(line => line.start > file.duration)
+  outages.map(line => Late.outage(line.start))
+    + file.phases[flown_phases..].map(line => Late.phase(line.name, line.start))
 }
 
 pub fn Study.has_phases(self) -> Bool { not @phase_names.is_empty() }

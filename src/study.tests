@@ -211,3 +211,12 @@ test "a repeated signal is refused, even in an outage that's empty or after the 
 test "an empty list of signals is refused, even in an outage that's empty or after the end" {
   expect signals_refusal("[]") == `"outages[0].signals": needs at least one signal`
 }
+
+test "late outages and phases are set aside, and the rest keep their order" {
+  outages = `{"start": 101, "end": 102}, {"start": 100, "end": 300}, {"start": 5, "end": 6}`
+  phased = edited(small_text, `"sets"`, with_phases(cruise + `{"name": "taxi", "start": 101}`))
+  study = read(edited(phased, `{"start": 40, "end": 70}`, outages))
+  expect study.outages == [Outage { start: 100, end: 300 }, Outage { start: 5, end: 6 }]
+  expect study.phase_names == ["cruise"]
+  expect study.late == [:outage(101), :phase("taxi", 101)]
+}

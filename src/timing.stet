@@ -140,12 +140,7 @@ fn phase_starts(file: StudyFile) -> List<Size> {
 }
 
 // It has the line's times, and the signals that the line names, in that order, or else them all.
-pub spec fn is_outage_of(
-  outage: Outage,
-  line: OutageLine,
-  file: StudyFile,
-  signals: [Text],
-) -> Bool {
+spec fn is_outage_of(outage: Outage, line: OutageLine, file: StudyFile, signals: [Text]) -> Bool {
   is_time(outage.start, line.start, file)
     and is_time(outage.end, line.end, file)
     and match line.signals {
@@ -156,7 +151,28 @@ pub spec fn is_outage_of(
     }
 }
 
-pub fn build_outage(file: StudyFile, line: OutageLine, signals: [Text]) -> Outage {
+// They're the listed outages that start during the flight, in the same order.
+pub spec fn are_outages_of(outages: [Outage], file: StudyFile, signals: [Text]) -> Bool {
+  flown = file.outages.filter(line => line.start <= file.duration)
+  outages.size == flown.size
+    and every index, line in flown { is_outage_of(outages[index], line, file, signals) }
+}
+
+pub fn build_outages(file: StudyFile, signals: [Text]) -> List<Outage> {
+  claim if succeeds { are_outages_of(result, file, signals) }
+
+  // A mistake in an outage is reported even if it's late.
+  for line in file.outages { _ = build_outage(file, line, signals) }
+
+  var outages = List<Outage>()
+  for line in file.outages.filter(each => each.start <= file.duration) {
+    outages.push(build_outage(file, line, signals))
+  }
+
+  outages
+}
+
+fn build_outage(file: StudyFile, line: OutageLine, signals: [Text]) -> Outage {
   claim if succeeds { is_outage_of(result, line, file, signals) }
 
   start = to_steps(line.start, file.step, "outages")

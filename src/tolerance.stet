@@ -121,10 +121,11 @@ fn Question.others(self, outages: [Outage]) -> List<Outage> {
   others
 }
 
-// Returns a margin for each listed outage that starts during the flight, and for a new outage at
-// each of `new_starts`, in order of time. If that would be none, it tries one halfway through.
+// Returns a margin for each listed outage, and for a new outage at each of `new_starts`, in order
+// of time. If that would be none, it tries one halfway through.
 pub fn margins(route: Route, new_starts: [Size]) -> List<Margin> {
   require every start in new_starts { start < route.schedule.steps }
+  require every outage in route.outages { outage.start < route.schedule.steps }
 
   claim if route.filter.is_for(route.schedule) {
     every margin in result { margin.holds(route) }
@@ -154,15 +155,14 @@ pub fn margins(route: Route, new_starts: [Size]) -> List<Margin> {
 
 fn questions_for(route: Route, new_starts: [Size]) -> List<Question> {
   require every start in new_starts { start < route.schedule.steps }
+  require every outage in route.outages { outage.start < route.schedule.steps }
 
   claim are_about(result, route)
   claim every question in result { question.listed is not none or question.signals is :all }
 
   var questions = List<Question>()
   for index, outage in route.outages {
-    if outage.start < route.schedule.steps {
-      questions.push(Question { start: outage.start, signals: outage.signals, listed: index })
-    }
+    questions.push(Question { start: outage.start, signals: outage.signals, listed: index })
   }
 
   for start in new_starts { questions.push(Question { start }) }
