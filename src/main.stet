@@ -8,6 +8,7 @@ import ./filter { Filter, Flight, Route }
 import ./history
 import ./legs { Leg, are_legs_of }
 import ./matrix { Root, Table }
+import ./messages
 import ./report
 import ./sprint { Course }
 import ./study { Study }
@@ -83,13 +84,13 @@ fn analyze(plan: Study, options: Options) -> Outcome {
   Comparison { trials, shown, filter } = Comparison(plan, named)
   for set, trial in trials {
     if trial.doubt is some(doubt) and doubt.spoils(trial.breach) {
-      fail Invalid { message: report.refusal(plan, set, doubt) }
+      fail Invalid { message: messages.refusal(plan, set, doubt) }
     }
   }
 
   cheapest = cheapest_passing(trials)
   has_passing_set = cheapest is not none
-  warnings = report.warnings(plan, trials)
+  warnings = messages.trial_warnings(plan, trials)
   if options.csv {
     steps = filter.fly(plan.schedule, plan.outages)
     return Outcome { text: report.history_csv(plan, steps), warnings, has_passing_set }
@@ -149,7 +150,7 @@ fn details(
   ]
 
   if plan.has_phases() { sections.insert(0, report.phases(plan, trial, by_phase)) }
-  warnings = report.outage_warnings(plan, trial, filter.model, margins)
+  warnings = messages.outage_warnings(plan, trial, filter.model, margins)
   Details { text: sections.join("\n"), warnings }
 }
 
@@ -167,7 +168,7 @@ fn run(options: Options) -> Outcome {
   plan = study.read(text)
 
   // These come first, so that they're given even if the rest is refused or its output is lost.
-  warn(report.late_warnings(plan))
+  warn(messages.late_warnings(plan))
   analyze(plan, options)
 }
 

@@ -174,12 +174,12 @@ fn edges_of(lines: [Fixes], steps: Size) -> List<Size> {
   edges
 }
 
-// A line's part in a round. Its first fix is `phase` steps in.
-type Beat { signal: Size, period: Period, phase: Size }
+// A line's part in a round. Its first fix is `offset` steps in.
+type Beat { signal: Size, period: Period, offset: Size }
 
 fn Beat.new(line: Fixes, round_start: Size) -> Beat {
-  phase = (line.first - round_start).floor_mod(line.period)
-  Beat { signal: line.signal, period: line.period, phase }
+  offset = (line.first - round_start).floor_mod(line.period)
+  Beat { signal: line.signal, period: line.period, offset }
 }
 
 // Returns a length in which every line comes around, if there's one that fits in `room`.

@@ -3,7 +3,9 @@
 part of repeat
 
 spec fn is_on_beat(beats: [Beat], signal: Int, offset: Int) -> Bool {
-  any beat in beats { beat.signal == signal and offset % beat.period == beat.phase }
+  any beat in beats {
+    beat.signal == signal and offset % beat.period == beat.offset
+  }
 }
 
 // These signals are scheduled on the beats, and at no other step of the stretch.
