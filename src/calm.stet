@@ -81,16 +81,24 @@ pub fn Reach.at(route: Route, step: Size, run: Calm?, limit: F64) -> Reach {
   :through_fixes(if rounds.ceiling <= limit { rounds.start } else { rounds.end })
 }
 
-// Returns how many of the steps from `start` up to `end` one of these coasts may skip.
-fn Reach.steps(self, route: Route, coasts: [Coast], start: Size, end: Size) -> Size {
+// Returns how many of the steps from `start` up to `end` may be skipped.
+fn Reach.steps(self, route: Route, start: Size, end: Size) -> Size {
   claim result == 0 or start + result <= end
 
   match self {
-    :to_next_fix => {
-      room = route.next_fix(start, end) - start
-      coasts.last_where(each => each.steps <= room)?.steps else 0
-    }
+    :to_next_fix => max(route.next_fix(start, end) - start, 0)
     :through_fixes(last) => max(min(last, end) - start, 0)
+  }
+}
+
+// Returns the longest of these coasts that's worth trying for so many steps. Only one that goes
+// through fixes is cut short.
+fn Reach.longest(self, coasts: [Coast], steps: Size) -> Size? {
+  claim if result is some(index) { index < coasts.size }
+
+  match self {
+    :to_next_fix => coasts.find_last_where(each => each.steps <= steps)
+    :through_fixes(_) => coasts.find_where(each => each.steps >= steps)
   }
 }
 
@@ -105,13 +113,14 @@ pub fn Calm.of_coast(route: Route, flight: Flight, end: Size, limit: F64, reach:
   start = flight.step
   phase = route.schedule.phase_at(start)
   stop = min(end, phase.end)
-  ladder = route.filter.coasts[phase.motion]
-  coasts = ladder[try ladder.find_where(each => each.steps >= min_skipped_steps)..]
-  if reach.steps(route, coasts, start, min(start + coasts[0].steps, stop)) < min_skipped_steps {
+  if reach.steps(route, start, min(start + min_skipped_steps, stop)) < min_skipped_steps {
     return none
   }
 
   if flight.is_near_overflow() { return none }
+
+  ladder = route.filter.coasts[phase.motion]
+  coasts = ladder[try ladder.find_where(each => each.steps >= min_skipped_steps)..]
 
   // A longer coast has a higher ceiling, so if the shortest is too high, the rest aren't worth a
   // look.
@@ -119,9 +128,9 @@ pub fn Calm.of_coast(route: Route, flight: Flight, end: Size, limit: F64, reach:
   deviations = flight.covariance.deviations()
   if coast_ceiling(coasts[0], flight, accuracy, deviations) > limit { return none }
 
-  room = reach.steps(route, coasts, start, min(start + coasts[coasts.size - 1].steps, stop))
-  enough = coasts.find_where(each => each.steps >= room) else panic("the longest is")
-  for through in reverse coasts[..enough + 1] {
+  room = reach.steps(route, start, min(start + coasts[coasts.size - 1].steps, stop))
+  longest = try reach.longest(coasts, room)
+  for through in reverse coasts[..longest + 1] {
     highest = coast_ceiling(through, flight, accuracy, deviations)
     if highest <= limit {
       return Calm { start, end: start + min(through.steps, room), ceiling: highest }

@@ -55,7 +55,7 @@ pub data Fixing {
 }
 
 // A fix that's too fine comes before any errors that are too alike.
-pub fn Fixing.doubt(self, filter: Filter) -> Doubt? {
+pub inline fn Fixing.doubt(self, filter: Filter) -> Doubt? {
   claim if result is some(doubt) { doubt.step == @step }
   claim (result is not none) == any index in @due {
     (filter.model.measurements.get(index) is some(measurement)
