@@ -32,7 +32,7 @@ test "each row has its steps' extremes, and is over a limit just if one is" (see
   expect_stepwise_extremes(case.with_limits_times(nudged(edit rng, near)))
 }
 
-test "a row whose fixes are too sharp for a sprint still has its steps' extremes" {
+test "a row whose fixes are too precise for a sprint still has its steps' extremes" {
   vague = Input { source: 0, terms: [Term { index: 0, weight: 1e9 }] }
   fixes = Fixes { signal: 0, first: each(0, 7), period: 2, last: 999 }
   model = Model { ..random_walk(1.0), initial: [vague] }

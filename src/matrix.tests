@@ -185,7 +185,7 @@ test "a sprint's measurements increase no variance" (seed: u64, size: Side) {
   before = Table(layout, root)
   var after = copy before
 
-  // A sprint gives up on a sharper one.
+  // A sprint gives up on a more precise one.
   for _ in 0..5 {
     after.observe(layout.terms(sums[rng.below(sums.size)]), F64.from_decimal(1, rng.between(-4, 9)))
   }

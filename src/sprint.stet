@@ -118,7 +118,7 @@ pub fn Course.run(self, route: Route, start: Flight, finish: Flight) -> Extremes
   Extremes { best: range.least.sqrt(), worst: range.greatest.sqrt() }
 }
 
-// Returns false if a measurement is too sharp for a table.
+// Returns false if a measurement is too precise for a table.
 fn Course.take_fixes(self, edit full: Table, route: Route, step: Size) -> Bool {
   // The measurements that are applied are exactly those that are due, each of them once.
   claim if result { Table.observe.calls.size == route.due(step).size }

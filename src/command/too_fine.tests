@@ -7,7 +7,7 @@ import ../plain_study {
   case_of, random_file, seconds, with_clocks, with_limits_times, with_unknowns,
 }
 import ../stepwise
-import ../study_file { Reading, State, StudyFile, Time }
+import ../study_file { Reading, State, StudyFile }
 import ../timeline { Outage }
 import ./expected {
   doubtful_figures, late_warnings, plain_cell, plain_refusal, time_text, too_fine, unjudged,
