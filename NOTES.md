@@ -18,35 +18,21 @@
 11. A set's rows never contradict its verdict.
 
 ## Other rules
-- The limit applies both just before a step's fixes and after them. So a flight that starts outside
-  the limit fails, even with a fix at 0 s.
 - One signal that's scheduled twice at one time is one fix.
-- From one step to the next, errors drift as the earlier step's phase says, and they carry over
-  unchanged into a new phase. So a phase's limit applies at its first step, but its motion first
+- Errors carry over unchanged into a new phase. Its limit applies at its first step, but its motion first
   shows at the step after that.
-- A phase that starts after the flight's end is checked, and so is a `during` that names it, but it's
-  never flown or shown.
 - A noise still needs `drives`. One that only acts in some phases has `"drives": {}`.
-- A fix between two steps is refused, since moving it could carry it into or out of an outage.
-- Of sets that pass at the same cost, the first listed is chosen. If none passes, the details are for
-  the one whose largest share of a limit is smallest. `--set` doesn't change the exit code.
-- An outage is tolerated only if the whole flight passes, including the wait for the next fix.
-  "With the others" keeps the other listed outages, and "alone" drops them. "Fails anyway" means that
-  the set fails even without this outage. Each of the others keeps its own signals.
 - Where outages overlap, a signal is lost if any of them takes it. So one outage can't give back a
   signal that another takes.
 - An outage whose `signals` names every signal shows those names, and not `(all)`. `"signals": null`
   is the same as leaving it out.
-- An outage's length is `unknown` if the next longer outage meets a too fine fix, or errors that are too
-  alike, before its breach, since a lost fix can turn 50 s into 20 s. "Fails anyway" becomes `unknown`
-  in the same way.
+- "Fails anyway" becomes `unknown` if the flight without that outage meets a too fine fix, or errors that
+  are too alike, before its breach.
 - If the error levels off exactly at the limit, rounding decides the verdict, and a shorter outage may
-  fail where a longer one passes. The length that's reported still passes once it's listed.
-- At such a tie the verdict also decides which rows are marked, and so does each phase's. The CSV has no
-  marks, and its last digit may be on the other side of the limit.
-- If no outage is listed within the flight or asked for, one is tried halfway through.
-- Fixes and outages after the flight's end are checked, and then ignored. Such an outage has no row,
-  so its `signals` doesn't give the table of outages that column.
+  fail where a longer one passes. The verdict then decides which rows are marked, and so does each
+  phase's. The CSV has no marks, and its last digit may be on the other side of the limit.
+- Fixes, outages and phases after the flight's end are checked like the rest, and so is a `during` that
+  names such a phase. They get no row, so a late outage's `signals` doesn't give the table that column.
 - The warnings of late outages and phases come as soon as the study is read. So they're given before
   the report and any other warning, and even if an option or a set is then refused.
 - An unknown field or name, a repeated name, a signal that no sensor measures and a measurement whose
